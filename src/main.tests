@@ -37,3 +37,30 @@ test "only an admin adds staff, and their accounts survive a crash" {
     expect dee.post("/logout", "").status() == 204
   })
 }
+
+test "an admin changes a role, and removes someone for good" {
+  with_server(() => {
+    admin = log_in("admin")
+    (ann, id) = hire(admin, "ann", "analyst")
+    expect ann.put("/staff/{id}", `{"role":"director"}`).status() == 403
+    expect admin.put("/staff/{id}", `{"role":"finance"}`).status() == 204
+    expect admin.get("/staff").int_at("staff.size") == 1
+    expect admin.get("/staff").text_at("staff.0.role") == "finance"
+
+    expect admin.delete("/staff/{id}").status() == 204
+    expect ann.post("/logout", "").status() == 401
+    expect admin.put("/staff/{id}", `{"role":"finance"}`).status() == 404
+    expect admin.get("/staff").int_at("staff.size") == 0
+  })
+}
+
+test "a new password shuts out whoever knew the first one" {
+  with_server(() => {
+    (ann, _) = hire(log_in("admin"), "ann", "analyst")
+    change = `{"password":"ann password","new_password":"known only to ann"}`
+    expect ann.post("/password", change).status() == 200
+    expect anonymous().post("/login", `{"name":"ann","password":"ann password"}`).status() == 401
+    expect anonymous().post("/login", `{"name":"ann","password":"known only to ann"}`).status()
+      == 200
+  })
+}

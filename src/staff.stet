@@ -1,4 +1,5 @@
 // The admin's routes, which say who works for the club and in what role.
+import error
 import json { Json }
 import server/http { Created, Reply, Request, Response, Staff }
 import server/members
@@ -6,6 +7,9 @@ import server/verbs { Verbs }
 import ./state { database, Role }
 
 pub fn add_routes(edit router: http.Router<Text>) {
+  router.read("GET /staff", list)
+  router.write("PUT /staff/:id", set_role)
+  router.write("DELETE /staff/:id", remove)
   router.with(members.slow, group => group.write("POST /staff", add))
 }
 
@@ -18,5 +22,38 @@ fn add(admin: Staff<Text>, request: Request, new: NewColleague) -> Response {
     member = members.add_account(edit tx, new.name, password, database)
     state.staff.insert(member.id, new.role)
     Created(Colleague { id: member.id, name: member.name, role: new.role }).respond()
+  })
+}
+
+data Colleagues is Json { staff: List<Colleague> }
+
+fn list(_: Staff<Text>, request: Request) -> Colleagues {
+  accounts = database.members().list().items
+  database.read(request, state => {
+    staff = accounts.filter_map(member => {
+      Colleague { id: member.id, name: member.name, role: try state.staff.get(member.id) }
+    })
+
+    Colleagues { staff }
+  })
+}
+
+data NewRole is Json { role: Role }
+
+fn set_role(admin: Staff<Text>, request: Request, id: Str, new: NewRole) -> Response {
+  database.write(request, admin, (state, tx) => {
+    if not state.staff.has(id) { fail error.not_found() }
+    state.staff.put(id, new.role)
+    tx.withhold_stored_responses(id)
+    http.empty(204)
+  })
+}
+
+fn remove(admin: Staff<Text>, request: Request, id: Str) -> Response {
+  database.write(request, admin, (state, tx) => {
+    if not state.staff.has(id) { fail error.not_found() }
+    state.staff.remove(id)
+    members.remove_account(edit tx, id, members.as_staff(admin), database)
+    http.empty(204)
   })
 }
