@@ -1,0 +1,8 @@
+// Short ways to write the values that several modules' tests need.
+import time
+import ./units { Month }
+import ./player { Term }
+
+pub fn month(text: Str) -> Month { time.YearMonth.parse(text) else panic("that's a month") }
+
+pub fn term(from: Str, until: Str) -> Term { Term { from: month(from), until: month(until) } }

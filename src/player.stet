@@ -1,0 +1,57 @@
+// A player's contract and what happens to it, and what that costs the club in each season.
+part write_off
+
+import json { Json }
+import ./units {
+  Month, Pounds, Season, first_season, last_season, month_number, season_of, season_start,
+}
+
+pub const max_extensions = 20
+
+pub type Name = Text where 1 <= it.size <= 200
+
+// A contract or an extension. It covers both `from` and `until`.
+pub data Term { from: Month, until: Month }
+  where month_number(from) <= month_number(until), "can't end before it starts"
+
+pub fn Term.start(self) -> Int { month_number(@from) }
+
+// The first month that the term doesn't cover.
+pub fn Term.end(self) -> Int { month_number(@until) + 1 }
+
+// An extension starts while the term before it runs or straight after it, and ends later.
+pub fn Term.extends(self, earlier: Term) -> Bool {
+  earlier.start() < @start() <= earlier.end() < @end()
+}
+
+// The player leaves at the start of `month`.
+pub data Sale { month: Month, price: Pounds }
+
+pub type Extensions = List<Term> where it.size <= max_extensions
+
+// Each extension replaces the term before it, from its own first month on.
+pub data Player {
+  name: Name,
+  fee: Pounds,
+  contract: Term,
+  extensions: Extensions = [],
+  sale: Sale? = none,
+}
+  where are_in_order(contract, extensions),
+    "each extension must start after the term before it starts, leave no gap, and end later",
+    if sale is some(sold) { is_covered(contract, extensions, sold.month) },
+    "must be sold while under contract"
+
+pub Player is Json
+
+fn are_in_order(contract: Term, extensions: [Term]) -> Bool {
+  every i in 0..extensions.size {
+    extensions[i].extends(latest_term(contract, extensions[..i]))
+  }
+}
+
+fn latest_term(contract: Term, extensions: [Term]) -> Term { extensions.last() else contract }
+
+fn is_covered(contract: Term, extensions: [Term], month: Month) -> Bool {
+  contract.start() <= month_number(month) < latest_term(contract, extensions).end()
+}

@@ -1,0 +1,60 @@
+import ./fixtures { month, term }
+
+fn bought(fee: Pounds, from: Str, until: Str) -> Player {
+  Player { name: "Ade Okoro", fee, contract: term(from, until) }
+}
+
+// What's written off in each season from 2026 to 2031.
+fn write_offs(player: Player) -> List<Int> {
+  List.filled_by(6, i => player.amortisation(2026 + i) + player.book_value_sold(2026 + i))
+}
+
+test "a fee is spread over the months of the contract" {
+  expect write_offs(bought(500, "2026-07", "2031-06")) == [100, 100, 100, 100, 100, 0]
+  expect write_offs(bought(450, "2027-01", "2031-06")) == [50, 100, 100, 100, 100, 0]
+  expect write_offs(bought(450, "2027-06", "2027-06")) == [450, 0, 0, 0, 0, 0]
+}
+
+test "a fee that doesn't divide evenly is still written off in full" {
+  expect write_offs(bought(100, "2026-07", "2029-06")) == [33, 33, 34, 0, 0, 0]
+}
+
+test "an extension spreads what's left over the new term" {
+  player = bought(400, "2026-07", "2030-06")
+  expect write_offs(Player { ..player, extensions: [term("2028-07", "2032-06")] })
+    == [100, 100, 50, 50, 50, 50]
+
+  // Nothing is left for one that starts as the contract ends.
+  expect write_offs(Player { ..player, extensions: [term("2030-07", "2032-06")] })
+    == [100, 100, 100, 100, 0, 0]
+}
+
+test "a sale writes off the rest, and a later extension lapses" {
+  player = Player {
+    ..bought(400, "2026-07", "2030-06"),
+    extensions: [term("2028-07", "2032-06")],
+    sale: Sale { month: month("2028-01"), price: 7 },
+  }
+
+  expect write_offs(player) == [100, 300, 0, 0, 0, 0]
+  expect player.book_value_sold(2027) == 250
+}
+
+fn is_read(contract: Str, more: Str) -> Bool {
+  json.try_decode<Player>(`{"name":"A","fee":1,"contract":` + contract + more + "}") is not none
+}
+
+test "dates that make no sense are refused as they're read" {
+  contract = `{"from":"2026-07","until":"2028-06"}`
+  expect is_read(contract, "")
+  expect not is_read(`{"from":"2026-07","until":"2026-06"}`, "")
+  expect not is_read(`{"from":"2000-06","until":"2026-06"}`, "")
+  expect not is_read(`{"from":"2026-07","until":"2100-07"}`, "")
+  expect is_read(contract, `,"extensions":[{"from":"2028-07","until":"2029-06"}]`)
+  expect not is_read(contract, `,"extensions":[{"from":"2028-08","until":"2029-06"}]`)
+  expect not is_read(contract, `,"extensions":[{"from":"2026-07","until":"2029-06"}]`)
+  expect not is_read(contract, `,"extensions":[{"from":"2027-07","until":"2028-06"}]`)
+  expect is_read(contract, `,"sale":{"month":"2028-06","price":1}`)
+  expect not is_read(contract, `,"sale":{"month":"2028-07","price":1}`)
+  expect not is_read(contract, `,"sale":{"month":"2026-06","price":1}`)
+}
