@@ -1,5 +1,5 @@
 // A player's contract and what happens to it, and what that costs the club in each season.
-part write_off
+part costs, write_off
 
 import json { Json }
 import ./units {
@@ -7,12 +7,18 @@ import ./units {
 }
 
 pub const max_extensions = 20
+pub const max_bonuses = 100
 
 pub type Name = Text where 1 <= it.size <= 200
+pub type Percent = Int where 0 <= it <= 100
 
 // A contract or an extension. It covers both `from` and `until`.
-pub data Term { from: Month, until: Month }
-  where month_number(from) <= month_number(until), "can't end before it starts"
+pub data Term {
+  from: Month,
+  until: Month,
+  yearly_wage: Pounds,
+  relegation_wage_cut_percent: Percent = 0,
+} where month_number(from) <= month_number(until), "can't end before it starts"
 
 pub fn Term.start(self) -> Int { month_number(@from) }
 
@@ -27,20 +33,27 @@ pub fn Term.extends(self, earlier: Term) -> Bool {
 // The player leaves at the start of `month`.
 pub data Sale { month: Month, price: Pounds }
 
-pub type Extensions = List<Term> where it.size <= max_extensions
+pub data Bonus { month: Month, amount: Pounds }
 
-// Each extension replaces the term before it, from its own first month on.
+pub type Extensions = List<Term> where it.size <= max_extensions
+pub type Bonuses = List<Bonus> where it.size <= max_bonuses
+
+// Each extension replaces the term before it, from its own first month on. A sale cancels the
+// extensions and bonuses that come after it.
 pub data Player {
   name: Name,
   fee: Pounds,
   contract: Term,
   extensions: Extensions = [],
+  bonuses: Bonuses = [],
   sale: Sale? = none,
 }
   where are_in_order(contract, extensions),
     "each extension must start after the term before it starts, leave no gap, and end later",
     if sale is some(sold) { is_covered(contract, extensions, sold.month) },
-    "must be sold while under contract"
+    "must be sold while under contract",
+    bonuses.all(bonus => is_covered(contract, extensions, bonus.month)),
+    "each bonus must fall due while under contract"
 
 pub Player is Json
 

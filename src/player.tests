@@ -45,16 +45,52 @@ fn is_read(contract: Str, more: Str) -> Bool {
 }
 
 test "dates that make no sense are refused as they're read" {
-  contract = `{"from":"2026-07","until":"2028-06"}`
+  contract = `{"from":"2026-07","until":"2028-06","yearly_wage":1}`
   expect is_read(contract, "")
-  expect not is_read(`{"from":"2026-07","until":"2026-06"}`, "")
-  expect not is_read(`{"from":"2000-06","until":"2026-06"}`, "")
-  expect not is_read(`{"from":"2026-07","until":"2100-07"}`, "")
-  expect is_read(contract, `,"extensions":[{"from":"2028-07","until":"2029-06"}]`)
-  expect not is_read(contract, `,"extensions":[{"from":"2028-08","until":"2029-06"}]`)
-  expect not is_read(contract, `,"extensions":[{"from":"2026-07","until":"2029-06"}]`)
-  expect not is_read(contract, `,"extensions":[{"from":"2027-07","until":"2028-06"}]`)
+  expect not is_read(`{"from":"2026-07","until":"2026-06","yearly_wage":1}`, "")
+  expect not is_read(`{"from":"2000-06","until":"2026-06","yearly_wage":1}`, "")
+  expect not is_read(`{"from":"2026-07","until":"2100-07","yearly_wage":1}`, "")
+  expect is_read(contract, `,"extensions":[{"from":"2028-07","until":"2029-06","yearly_wage":1}]`)
+  expect not is_read(
+    contract,
+    `,"extensions":[{"from":"2028-08","until":"2029-06","yearly_wage":1}]`,
+  )
+  expect not is_read(
+    contract,
+    `,"extensions":[{"from":"2026-07","until":"2029-06","yearly_wage":1}]`,
+  )
+  expect not is_read(
+    contract,
+    `,"extensions":[{"from":"2027-07","until":"2028-06","yearly_wage":1}]`,
+  )
   expect is_read(contract, `,"sale":{"month":"2028-06","price":1}`)
   expect not is_read(contract, `,"sale":{"month":"2028-07","price":1}`)
   expect not is_read(contract, `,"sale":{"month":"2026-06","price":1}`)
+  expect is_read(contract, `,"bonuses":[{"month":"2028-06","amount":1}]`)
+  expect not is_read(contract, `,"bonuses":[{"month":"2028-07","amount":1}]`)
+}
+
+test "wages follow the term that's in force, and stop at a sale" {
+  player = Player {
+    ..bought(0, "2027-01", "2029-06"),
+    contract: Term { ..term("2027-01", "2029-06", 1200), relegation_wage_cut_percent: 25 },
+    extensions: [term("2027-10", "2030-06", 2400)],
+    sale: Sale { month: month("2028-08"), price: 7 },
+  }
+
+  expect List.filled_by(5, i => player.costs(2025 + i).wages) == [0, 600, 2100, 200, 0]
+  expect player.costs(2027).wages_if_relegated == 2025
+  expect player.costs(2028)
+    == Costs { wages: 200, wages_if_relegated: 200, sale_proceeds: 7, players_sold: 1 }
+}
+
+test "a bonus counts in its own season, unless the player has been sold before its month" {
+  bonuses = [("2027-06", 1), ("2027-07", 10), ("2028-01", 100), ("2028-02", 1000)]
+  player = Player {
+    ..bought(0, "2026-07", "2029-06"),
+    bonuses: bonuses.map(((due, amount)) => Bonus { month: month(due), amount }),
+    sale: Sale { month: month("2028-01"), price: 0 },
+  }
+
+  expect (player.costs(2026).bonuses, player.costs(2027).bonuses) == (1, 110)
 }
