@@ -1,10 +1,31 @@
 // Short ways to write the values that several modules' tests need.
 import time
 import ./units { Month, Pounds }
-import ./player { Term }
+import ./outlook { Books, Cap, Forecast, Trading }
+import ./player { Player, Term }
 
 pub fn month(text: Str) -> Month { time.YearMonth.parse(text) else panic("that's a month") }
 
 pub fn term(from: Str, until: Str, yearly_wage: Pounds = 0) -> Term {
   Term { from: month(from), until: month(until), yearly_wage }
+}
+
+// A club in 2026/27 with forecasts from 2024 to 2031. It loses 10 a season before its players, or
+// 15 if it's relegated. Its one player, "ade", costs 10 a season in fee and 12 in wages until June
+// 2029, and relegation halves his wage.
+pub fn sample_books() -> Books {
+  var forecasts = Map<Int, Forecast>()
+  for season in 2024..=2031 {
+    forecasts[season] = Forecast {
+      staying_up: Trading { revenue: 100, other_costs: 110 },
+      relegated: Trading { revenue: 60, other_costs: 75 },
+    }
+  }
+
+  contract = Term { ..term("2025-07", "2029-06", 12), relegation_wage_cut_percent: 50 }
+  Books {
+    cap: Cap { current_season: 2026, period_seasons: 3, max_loss: 150, relegation_cut: 10 },
+    forecasts,
+    squad: Map.of_pairs([("ade", Player { name: "Ade Okoro", fee: 40, contract })]),
+  }
 }

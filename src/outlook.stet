@@ -1,0 +1,93 @@
+// The club's losses and headroom, from the cap, the forecasts and the squad.
+import json { Json }
+import ./player { Costs, Player }
+import ./units { Pounds, Season, first_season, last_season }
+
+pub type PlayerId = Text
+  where 1 <= it.size <= 64 and it.bytes.all(b => b is 'a'..='z' | '0'..='9' | '-'),
+    "must be 1 to 64 lower-case letters, digits or hyphens"
+
+pub type Squad = Map<Text, Player>
+
+// If it's relegated, the club goes down at the end of the current season and stays down.
+pub type Scenario = staying_up | relegated
+
+pub type PeriodLength = Int where 1 <= it <= 10
+
+// The club may lose `max_loss` over any `period_seasons` seasons in a row, less `relegation_cut`
+// for each of those that it spends relegated. Seasons before `current_season` are closed.
+pub data Cap {
+  current_season: Season,
+  period_seasons: PeriodLength,
+  max_loss: Pounds,
+  relegation_cut: Pounds,
+} where relegation_cut * period_seasons <= max_loss, "relegation can't cut the cap below zero"
+
+pub Cap is Json
+
+// `other_costs` is every cost that counts toward the cap, apart from the players' contracts.
+pub data Trading { revenue: Pounds, other_costs: Pounds }
+
+// Only a season after the current one needs `relegated`.
+pub data Forecast { staying_up: Trading, relegated: Trading? = none }
+pub Forecast is Json
+
+// Everything that the headroom depends on.
+pub data Books { cap: Cap, forecasts: Map<Int, Forecast>, squad: Squad }
+
+// The books, with the squad's costs added up once for each season.
+pub type Outlook { pub readonly cap: Cap, forecasts: Map<Int, Forecast>, totals: List<Costs> }
+
+pub fn Books.outlook(self) -> Outlook {
+  var totals = List.filled(last_season + 1 - first_season, Costs {})
+  for _, player in @squad {
+    for i, edit total in totals { total = total.plus(player.costs(first_season + i)) }
+  }
+
+  Outlook { cap: @cap, forecasts: @forecasts, totals }
+}
+
+// No contract reaches a season that's out of range, though a period may.
+pub fn Outlook.squad_costs(self, season: Int) -> Costs {
+  @totals.get(season - first_season) else Costs {}
+}
+
+fn Cap.is_down(self, season: Int, scenario: Scenario) -> Bool {
+  scenario is :relegated and season > @current_season
+}
+
+// A period is named by its last season. This is its first.
+pub fn Cap.period_start(self, period: Int) -> Int { period + 1 - @period_seasons }
+
+// The last period that has a season in which a contract can run.
+pub fn Cap.last_period(self) -> Int { last_season + @period_seasons - 1 }
+
+pub fn Cap.permitted_loss(self, period: Int, scenario: Scenario) -> Int {
+  var permitted: Int = @max_loss
+  for season in @period_start(period)..=period {
+    if @is_down(season, scenario) { permitted -= @relegation_cut }
+  }
+
+  permitted
+}
+
+// A profit is a negative loss. Returns none if finance hasn't made the forecast.
+pub fn Outlook.season_loss(self, season: Int, scenario: Scenario) -> Int? {
+  (forecast, squad) = (try @forecasts.get(season), @squad_costs(season))
+  (trading, wages) = if @cap.is_down(season, scenario) {
+    (try forecast.relegated, squad.wages_if_relegated)
+  } else {
+    (forecast.staying_up, squad.wages)
+  }
+
+  spent = trading.other_costs + wages + squad.bonuses + squad.amortisation + squad.book_value_sold
+  spent - trading.revenue - squad.sale_proceeds
+}
+
+// How much more the club could lose in a period, which is negative if it's over the cap. Returns
+// none if one of its seasons has no forecast.
+pub fn Outlook.headroom(self, period: Int, scenario: Scenario) -> Int? {
+  var left = @cap.permitted_loss(period, scenario)
+  for season in @cap.period_start(period)..=period { left -= try @season_loss(season, scenario) }
+  left
+}

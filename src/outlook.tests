@@ -1,0 +1,31 @@
+import ./fixtures { sample_books }
+
+test "headroom is the cap less the losses of the period's seasons" {
+  outlook = sample_books().outlook()
+  expect outlook.headroom(2026, :staying_up) == 150 - 10 - 32 - 32
+  expect outlook.headroom(2028, :staying_up) == 150 - 32 - 32 - 32
+  expect outlook.headroom(2031, :staying_up) == 150 - 10 - 10 - 10
+}
+
+test "relegation changes the cap, trading and wages, but only after the current season" {
+  outlook = sample_books().outlook()
+  expect outlook.headroom(2026, :relegated) == outlook.headroom(2026, :staying_up)
+  expect outlook.headroom(2027, :relegated) == 140 - 32 - 32 - 31
+  expect outlook.headroom(2029, :relegated) == 120 - 31 - 31 - 15
+}
+
+test "one season's profit offsets another's loss" {
+  var books = sample_books()
+  books.forecasts[2024] = Forecast { staying_up: Trading { revenue: 500, other_costs: 0 } }
+  expect books.outlook().headroom(2026, :staying_up) == 150 + 500 - 32 - 32
+}
+
+test "a period has no headroom until each of its seasons has the forecast that it needs" {
+  var books = sample_books()
+  expect books.outlook().headroom(2032, :staying_up) is none
+
+  for season in [2026, 2027] { books.forecasts[season].relegated = none }
+  expect books.outlook().headroom(2026, :relegated) is not none
+  expect books.outlook().headroom(2027, :staying_up) is not none
+  expect books.outlook().headroom(2027, :relegated) is none
+}
