@@ -1,6 +1,7 @@
 // These tests run the real server on a simulated network, disk and clock.
 import json
 import server/scenarios { TestClient, anonymous, as_user, kill, start }
+import ./fixtures { sample_books }
 
 with scenarios
 
@@ -62,5 +63,47 @@ test "a new password shuts out whoever knew the first one" {
     expect anonymous().post("/login", `{"name":"ann","password":"ann password"}`).status() == 401
     expect anonymous().post("/login", `{"name":"ann","password":"known only to ann"}`).status()
       == 200
+  })
+}
+
+data Club { admin: TestClient, finance: TestClient, analyst: TestClient, director: TestClient }
+
+// Hires one person in each role, and enters `sample_books`.
+fn set_up_club() -> Club {
+  (admin, books) = (log_in("admin"), sample_books())
+  finance = hire(admin, "fay", "finance").0
+  expect finance.put("/cap", json.encode(books.cap)).status() == 204
+  for season, forecast in books.forecasts {
+    expect finance.put("/forecasts/{season}", json.encode(forecast)).status() == 204
+  }
+
+  Club {
+    admin,
+    finance,
+    analyst: hire(admin, "ann", "analyst").0,
+    director: hire(admin, "dee", "director").0,
+  }
+}
+
+test "finance enters the cap and the forecasts, and the rest of the staff can only read them" {
+  with_server(() => {
+    Club { admin, finance, analyst, director } = set_up_club()
+    cap = `{"current_season":2026,"period_seasons":3,"max_loss":66,"relegation_cut":22}`
+    forecast = `{"staying_up":{"revenue":7,"other_costs":0}}`
+    for other in [admin, analyst, director] {
+      expect other.put("/cap", cap).status() == 403
+      expect other.put("/forecasts/2024", forecast).status() == 403
+    }
+
+    expect finance.put("/cap", cap.replace("66", "65")).status() == 400
+    expect finance.put("/forecasts/2024", forecast.replace("7", "-7")).status() == 400
+    expect finance.put("/forecasts/2100", forecast).status() == 404
+    expect analyst.get("/cap").int_at("max_loss") == 150
+
+    expect finance.put("/cap", cap).status() == 204
+    expect finance.put("/forecasts/2024", forecast).status() == 204
+    expect director.get("/cap").body == cap
+    expect analyst.get("/forecasts").int_at("forecasts.0.staying_up.revenue") == 7
+    expect admin.get("/cap").status() == 403
   })
 }

@@ -2,6 +2,7 @@
 // synced to a log on disk before its response is sent.
 import server/saved_state { Tx }
 import server/store
+import ./outlook { Cap, Forecast }
 
 // The role in server/members of whoever manages the accounts. It gives no access to the books.
 pub const admin_role = 1
@@ -11,6 +12,8 @@ pub type Role = finance | analyst | director
 // One server holds one club, and all of its staff may read all of this.
 pub type State {
   pub staff: store.Table<Text, Role> = store.Table(),  // by member id
+  pub cap: Cap? = none,
+  pub forecasts: store.Table<Int, Forecast> = store.Table(),  // by season
 }
 
 pub State is store.Tables
@@ -23,9 +26,15 @@ pub State is saved_state.Stored {
   // This runs after every change, whichever route made it. If a rule is broken, nothing is saved.
   fn rules(before: State, after: State, edit tx: Tx) {
     // A new table won't compile until it's listed here.
-    State { staff } = after
+    State { staff, cap, forecasts } = after
 
     by_admin = staff.all_changes(before.staff, (_, _, _) => tx.role >= admin_role)
     tx.guard_rule("only an admin gives or takes a role", by_admin)
+
+    role = before.staff.get(tx.user_id)
+    by_finance = role == :finance
+      or (cap == before.cap and forecasts.all_changes(before.forecasts, (_, _, _) => false))
+    kept_by_finance = tx.keeps_rule("only finance sets the cap and the forecasts", by_finance)
+    proved require kept_by_finance
   }
 }

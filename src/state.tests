@@ -1,5 +1,6 @@
 // These tests break each rule in `State.rules` on purpose. The routes never do, so nothing else
 // would notice if a rule were weakened or removed.
+import ./fixtures { sample_books }
 
 // A club with one member of staff in each role, whose id is the role's name.
 fn club() -> State {
@@ -21,4 +22,17 @@ test "only an admin gives or takes a role" {
   expect broken_rule(club(), "admin", state => state.staff.put("analyst", :director)) is none
   expect broken_rule(club(), "analyst", state => state.staff.put("analyst", :director))
     == "only an admin gives or takes a role"
+}
+
+test "only finance sets the cap and the forecasts" {
+  (books, user_id) = (sample_books(), each("finance", "analyst", "director", "admin"))
+  expected: Text? = if user_id == "finance" {
+    none
+  } else {
+    "only finance sets the cap and the forecasts"
+  }
+
+  expect broken_rule(club(), user_id, state => state.cap = books.cap) == expected
+  expect broken_rule(club(), user_id, state => state.forecasts.put(2026, books.forecasts[2026]))
+    == expected
 }

@@ -1,0 +1,60 @@
+// The routes for the cap and the forecasts.
+import error
+import json { Json }
+import server/http { Request, Response, SignedIn }
+import server/verbs { Verbs }
+import ./access
+import ./outlook { Cap, Forecast, Trading }
+import ./state { database }
+import ./units { Season }
+
+pub fn add_routes(edit router: http.Router<Text>) {
+  router.read("GET /cap", show_cap)
+
+  // allow(mass-assignment): finance sets every field of the cap
+  router.write("PUT /cap", set_cap)
+  router.read("GET /forecasts", list_forecasts)
+
+  // allow(mass-assignment): finance sets every field of a forecast
+  router.write("PUT /forecasts/:season", set_forecast)
+}
+
+fn show_cap(caller: SignedIn<Text>, request: Request) -> Cap {
+  access.view(caller, request, state => error.found(state.cap))
+}
+
+fn set_cap(caller: SignedIn<Text>, request: Request, cap: Cap) -> Response {
+  database.write(request, caller, (state, tx) => {
+    access.permit(state, tx.user_id, :keep_books)
+    state.cap = cap
+    http.empty(204)
+  })
+}
+
+data SeasonForecast { season: Int, staying_up: Trading, relegated: Trading? }
+data Forecasts is Json { forecasts: List<SeasonForecast> }
+
+fn list_forecasts(caller: SignedIn<Text>, request: Request) -> Forecasts {
+  access.view(caller, request, state => {
+    forecasts = state.forecasts.all()
+      .to_list()
+      .map(((season, Forecast { staying_up, relegated })) => {
+        SeasonForecast { season, staying_up, relegated }
+      })
+
+    Forecasts { forecasts }
+  })
+}
+
+fn set_forecast(
+  caller: SignedIn<Text>,
+  request: Request,
+  season: Season,
+  forecast: Forecast,
+) -> Response {
+  database.write(request, caller, (state, tx) => {
+    access.permit(state, tx.user_id, :keep_books)
+    state.forecasts.put(season, forecast)
+    http.empty(204)
+  })
+}
