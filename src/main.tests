@@ -77,6 +77,10 @@ fn set_up_club() -> Club {
     expect finance.put("/forecasts/{season}", json.encode(forecast)).status() == 204
   }
 
+  for id, player in books.squad {
+    expect finance.put("/players/{id}", json.encode(player)).status() == 201
+  }
+
   Club {
     admin,
     finance,
@@ -105,5 +109,33 @@ test "finance enters the cap and the forecasts, and the rest of the staff can on
     expect director.get("/cap").body == cap
     expect analyst.get("/forecasts").int_at("forecasts.0.staying_up.revenue") == 7
     expect admin.get("/cap").status() == 403
+  })
+}
+
+test "finance corrects the version of a player that it read, or removes him" {
+  with_server(() => {
+    Club { finance, analyst, .. } = set_up_club()
+    corrected = finance.get("/players/ade").body.replace(`"fee":40`, `"fee":44`)
+    expect analyst.put("/players/ade", corrected).status() == 403
+    expect finance.put("/players/ade", corrected).int_at("version") == 2
+    expect finance.put("/players/ade", corrected).text_at("error") == "stale_version"
+    expect analyst.get("/players").int_at("players.0.fee") == 44
+
+    expect analyst.delete("/players/ade").status() == 403
+    expect finance.delete("/players/ade").status() == 204
+    expect finance.get("/players/ade").status() == 404
+  })
+}
+
+test "a contract that makes no sense is refused, with the reason" {
+  with_server(() => {
+    finance = set_up_club().finance
+    player = json.encode(sample_books().squad["ade"])
+    backward = finance.put("/players/bo", player.replace("2029-06", "2025-06"))
+    expect backward.status() == 400 and backward.contains("can't end before it starts")
+
+    sold_late = player.replace(`"fee"`, `"sale":{"month":"2029-07","price":1},"fee"`)
+    expect finance.put("/players/bo", sold_late).contains("must be sold while under contract")
+    expect finance.put("/players/bo", player.replace("extensions", "extension")).status() == 400
   })
 }

@@ -36,3 +36,22 @@ test "only finance sets the cap and the forecasts" {
   expect broken_rule(club(), user_id, state => state.forecasts.put(2026, books.forecasts[2026]))
     == expected
 }
+
+fn add_players(edit state: State, count: Int) {
+  row = PlayerRow { player: sample_books().squad["ade"], version: 1 }
+  for i in 0..count { state.players.put("player-{i}", row) }
+}
+
+test "only finance changes the squad" {
+  expect broken_rule(
+    club(),
+    each("analyst", "director", "admin"),
+    state => add_players(edit state, 1),
+  ) == "only finance changes the squad"
+}
+
+test "the books have at most 2,000 players" {
+  expect broken_rule(club(), "finance", state => add_players(edit state, 2_000)) is none
+  expect broken_rule(club(), "finance", state => add_players(edit state, 2_001))
+    == "The books have too many players."
+}

@@ -1,0 +1,62 @@
+// The routes by which finance records and corrects players' contracts.
+import error
+import format { Flat }
+import json { Json }
+import server/http { Request, Response, SignedIn }
+import server/verbs { Verbs }
+import ./access
+import ./outlook { PlayerId }
+import ./player { Player }
+import ./state { database, PlayerRow }
+
+pub fn add_routes(edit router: http.Router<Text>) {
+  router.read("GET /players", list)
+  router.read("GET /players/:id", show)
+
+  // allow(mass-assignment): finance sets every field of a Player, and the server's are in PlayerRow
+  router.write("PUT /players/:id", save)
+  router.write("DELETE /players/:id", remove)
+}
+
+// A player's record, which can be read, edited and sent back. A new player's version is 0.
+data Record is Json { version: Int = 0, player: Flat<Player> }
+
+fn record_of(row: PlayerRow) -> Record { Record { version: row.version, player: Flat(row.player) } }
+
+data Listed { id: Text, record: Flat<Record> }
+data Players is Json { players: List<Listed> }
+
+fn list(caller: SignedIn<Text>, request: Request) -> Players {
+  access.view(caller, request, state => {
+    rows = state.players.all().to_list()
+    Players { players: rows.map(((id, row)) => Listed { id, record: Flat(record_of(row)) }) }
+  })
+}
+
+fn show(caller: SignedIn<Text>, request: Request, id: Str) -> Record {
+  access.view(caller, request, state => record_of(error.found(state.players.get(id))))
+}
+
+// The version keeps a correction from undoing a deal that was committed since the record was read.
+fn save(caller: SignedIn<Text>, request: Request, id: PlayerId, sent: Record) -> Response {
+  database.write(request, caller, (state, tx) => {
+    access.permit(state, tx.user_id, :keep_books)
+    version = state.players.get(id)?.version else 0
+    if sent.version != version {
+      fail error.conflict("the player's record is at version {version}", code: "stale_version")
+    }
+
+    row = PlayerRow { player: sent.player.value, version: version + 1 }
+    state.players.put(id, row)
+    http.json_of(if version == 0 { 201 } else { 200 }, record_of(row))
+  })
+}
+
+fn remove(caller: SignedIn<Text>, request: Request, id: Str) -> Response {
+  database.write(request, caller, (state, tx) => {
+    access.permit(state, tx.user_id, :keep_books)
+    if not state.players.has(id) { fail error.not_found() }
+    state.players.remove(id)
+    http.empty(204)
+  })
+}
