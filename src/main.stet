@@ -11,6 +11,7 @@ import server/members
 import server/saved_state
 import ./accounts
 import ./finance
+import ./headroom
 import ./squad
 import ./staff
 import ./state { admin_role, database }
@@ -20,6 +21,7 @@ fn add_routes(edit router: http.Router<Text>) {
   staff.add_routes(edit router)
   finance.add_routes(edit router)
   squad.add_routes(edit router)
+  headroom.add_routes(edit router)
   router.health("/healthz", () => true)
 }
 

@@ -139,3 +139,28 @@ test "a contract that makes no sense is refused, with the reason" {
     expect finance.put("/players/bo", player.replace("extensions", "extension")).status() == 400
   })
 }
+
+test "staff see the real headroom in each period, and each season's figures" {
+  with_server(() => {
+    Club { finance, director, .. } = set_up_club()
+    expect finance.put("/forecasts/2032", `{"staying_up":{"revenue":0,"other_costs":0}}`).status()
+      == 204
+
+    report = director.get("/headroom")
+    expect report.int_at("periods.size") == 7 and report.int_at("periods.1.first_season") == 2025
+    expect report.json_at("periods.1.staying_up") == `{"permitted_loss":150,"headroom":54}`
+    expect report.json_at("periods.1.relegated") == `{"permitted_loss":140,"headroom":45}`
+    expect report.json_at("periods.6.relegated") == `{"permitted_loss":120,"headroom":null}`
+    expect report.int_at("seasons.0.season") == 2024
+    expect report.int_at("seasons.3.squad.amortisation") == 10
+    expect report.int_at("seasons.3.loss_staying_up") == 32
+    expect report.int_at("seasons.3.loss_relegated") == 31
+  })
+}
+
+test "there's no headroom until there's a cap" {
+  with_server(() => {
+    (ann, _) = hire(log_in("admin"), "ann", "analyst")
+    expect ann.get("/headroom").text_at("error") == "no_cap"
+  })
+}

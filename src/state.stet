@@ -1,8 +1,9 @@
 // The stored data, and the rules that it follows. Rows are kept in memory, and each change is
 // synced to a log on disk before its response is sent.
+import error
 import server/saved_state { Tx }
 import server/store
-import ./outlook { Cap, Forecast }
+import ./outlook { Books, Cap, Forecast }
 import ./player { Player }
 
 // The role in server/members of whoever manages the accounts. It gives no access to the books.
@@ -26,6 +27,13 @@ pub type State {
 pub State is store.Tables
 
 pub const database = saved_state.Database<State>.new()
+
+// The club's real books. Fails with 409 until finance has entered the cap.
+pub fn State.books(self) -> Books {
+  cap = @cap else fail error.conflict("finance hasn't entered the cap", code: "no_cap")
+  squad = Map.of(@players.all().to_list(), ((id, row)) => (id, row.player))
+  Books { cap, forecasts: @forecasts.all().to_map(), squad }
+}
 
 pub State is saved_state.Stored {
   keeps_members = true
