@@ -1,6 +1,7 @@
 // Short ways to write the values that several modules' tests need.
 import time
 import ./units { Month, Pounds }
+import ./moves { Extending, Move, Rewarding, Selling, Signing }
 import ./outlook { Books, Cap, Forecast, Trading }
 import ./player { Player, Term }
 
@@ -8,6 +9,20 @@ pub fn month(text: Str) -> Month { time.YearMonth.parse(text) else panic("that's
 
 pub fn term(from: Str, until: Str, yearly_wage: Pounds = 0) -> Term {
   Term { from: month(from), until: month(until), yearly_wage }
+}
+
+pub fn sign(id: Str, fee: Pounds, contract: Term) -> Move {
+  :sign(Signing { player: id, name: "A Signing", fee, contract })
+}
+
+pub fn sell(id: Str, when: Str, price: Pounds) -> Move {
+  :sell(Selling { player: id, month: month(when), price })
+}
+
+pub fn extend(id: Str, contract: Term) -> Move { :extend(Extending { player: id, contract }) }
+
+pub fn bonus(id: Str, when: Str, amount: Pounds) -> Move {
+  :bonus(Rewarding { player: id, month: month(when), amount })
 }
 
 // A club in 2026/27 with forecasts from 2024 to 2031. It loses 10 a season before its players, or

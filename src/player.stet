@@ -26,7 +26,7 @@ pub fn Term.start(self) -> Int { month_number(@from) }
 pub fn Term.end(self) -> Int { month_number(@until) + 1 }
 
 // An extension starts while the term before it runs or straight after it, and ends later.
-pub fn Term.extends(self, earlier: Term) -> Bool {
+fn Term.extends(self, earlier: Term) -> Bool {
   earlier.start() < @start() <= earlier.end() < @end()
 }
 
@@ -56,6 +56,14 @@ pub data Player {
     "each bonus must fall due while under contract"
 
 pub Player is Json
+
+pub fn Player.is_under_contract(self, month: Month) -> Bool {
+  is_covered(@contract, @extensions, month)
+}
+
+pub fn Player.can_extend_by(self, extension: Term) -> Bool {
+  extension.extends(latest_term(@contract, @extensions))
+}
 
 fn are_in_order(contract: Term, extensions: [Term]) -> Bool {
   every i in 0..extensions.size {

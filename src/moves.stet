@@ -1,0 +1,110 @@
+// The signings, sales, extensions and bonuses that a package is made of.
+import json { Json }
+import ./outlook { Books, PlayerId }
+import ./player { Bonus, Name, Player, Sale, Term }
+import ./units { Month, Pounds, season_of }
+
+pub const max_moves = 100
+
+pub data Signing { player: PlayerId, name: Name, fee: Pounds, contract: Term }
+pub data Selling { player: PlayerId, month: Month, price: Pounds }
+pub data Extending { player: PlayerId, contract: Term }
+pub data Rewarding { player: PlayerId, month: Month, amount: Pounds }
+
+pub type Move = sign(Signing) | sell(Selling) | extend(Extending) | bonus(Rewarding)
+pub Move is Json { tag = :member("type") }
+
+pub type Moves = List<Move> where it.size <= max_moves
+
+pub table Obstacle   | reason: Literal {
+  season_closed      | "is dated before the current season"
+  player_exists      | "signs a player whose id is already in the books"
+  no_such_player     | "is for a player who isn't in the books"
+  already_sold       | "is for a player who has been sold"
+  not_under_contract | "is dated outside the player's contract"
+  not_an_extension   | "must start after the player's latest term starts, leave no gap, and end later"
+  record_full        | "gives the player too many extensions or bonuses"
+}
+
+// The move at index `at` can't be made.
+pub data BadMove { at: Int, obstacle: Obstacle }
+
+pub fn Move.player(self) -> Str {
+  match self {
+    :sign(signing) => signing.player
+    :sell(selling) => selling.player
+    :extend(extending) => extending.player
+    :bonus(rewarding) => rewarding.player
+  }
+}
+
+fn Move.month(self) -> Month {
+  match self {
+    :sign(signing) => signing.contract.from
+    :sell(selling) => selling.month
+    :extend(extending) => extending.contract.from
+    :bonus(rewarding) => rewarding.month
+  }
+}
+
+// The books as they would be after these moves, made in order.
+pub fn after_moves(books: Books, moves: [Move]) -> Books {
+  claim if succeeds {
+    result.cap == books.cap and identical(result.forecasts, books.forecasts)
+  }
+
+  var squad = copy books.squad
+  for at, move in moves {
+    if season_of(move.month()) < books.cap.current_season {
+      fail BadMove { at, obstacle: :season_closed }
+    }
+
+    moved = move.applied_to(squad.get(move.player())) catch obstacle {
+      fail BadMove { at, obstacle }
+    }
+
+    squad[move.player()] = moved
+  }
+
+  Books { ..books, squad }
+}
+
+fn Move.applied_to(self, found: Player?) -> Player {
+  claim never panics
+
+  // No move changes what a player cost, or sells him a second time.
+  claim if succeeds and found is some(was) {
+    result.fee == was.fee
+      and result.contract == was.contract
+      and (was.sale is none or result.sale == was.sale)
+  }
+
+  match (self, found) {
+    (:sign(Signing { name, fee, contract, .. }), none) => Player { name, fee, contract }
+    (:sign(_), some(_)) => fail Obstacle.player_exists
+    (_, none) => fail Obstacle.no_such_player
+    (:sell(Selling { month, price, .. }), some(was)) => sold(was, Sale { month, price })
+    (:extend(extending), some(was)) => extended(was, extending.contract)
+    (:bonus(Rewarding { month, amount, .. }), some(was)) => rewarded(was, Bonus { month, amount })
+  }
+}
+
+fn sold(was: Player, sale: Sale) -> Player {
+  if was.sale is not none { fail Obstacle.already_sold }
+  if not was.is_under_contract(sale.month) { fail Obstacle.not_under_contract }
+  Player { ..was, sale }
+}
+
+fn extended(was: Player, extension: Term) -> Player {
+  if was.sale is not none { fail Obstacle.already_sold }
+  if not was.can_extend_by(extension) { fail Obstacle.not_an_extension }
+  if was.extensions.size == player.max_extensions { fail Obstacle.record_full }
+  Player { ..was, extensions: was.extensions + [extension] }
+}
+
+fn rewarded(was: Player, bonus: Bonus) -> Player {
+  if was.sale is some(sale) and sale.month < bonus.month { fail Obstacle.already_sold }
+  if not was.is_under_contract(bonus.month) { fail Obstacle.not_under_contract }
+  if was.bonuses.size == player.max_bonuses { fail Obstacle.record_full }
+  Player { ..was, bonuses: was.bonuses + [bonus] }
+}

@@ -1,0 +1,60 @@
+import ./fixtures { bonus, extend, month, sample_books, sell, sign, term }
+
+test "a move builds on those before it" {
+  (contract, extension) = (term("2027-01", "2028-06"), term("2028-01", "2030-06"))
+  moves = [
+    sign("bo", 9, contract),
+    extend("bo", extension),
+    sell("bo", "2029-07", 5),
+    bonus("bo", "2029-07", 1),
+  ]
+  squad = after_moves(sample_books(), moves).squad
+  expect squad["ade"] == sample_books().squad["ade"]
+  expect squad["bo"] == Player {
+    name: "A Signing",
+    fee: 9,
+    contract,
+    extensions: [extension],
+    bonuses: [Bonus { month: month("2029-07"), amount: 1 }],
+    sale: Sale { month: month("2029-07"), price: 5 },
+  }
+}
+
+fn obstacle_to(moves: [Move]) -> Obstacle? {
+  _ = after_moves(sample_books(), moves) catch bad {
+    expect bad.at == moves.size - 1
+    return bad.obstacle
+  }
+
+  none
+}
+
+test "nothing is dated back into a closed season" {
+  expect obstacle_to([sell("ade", "2026-07", 1)]) is none
+  expect obstacle_to([sell("ade", "2026-06", 1)]) == :season_closed
+  expect obstacle_to([bonus("ade", "2026-06", 1)]) == :season_closed
+  expect obstacle_to([extend("ade", term("2026-06", "2030-06"))]) == :season_closed
+  expect obstacle_to([sign("bo", 1, term("2026-06", "2030-06"))]) == :season_closed
+}
+
+test "a player is bought once and sold once" {
+  sale = sell("ade", "2027-01", 1)
+  expect obstacle_to([sign("ade", 1, term("2027-01", "2030-06"))]) == :player_exists
+  expect obstacle_to([sell("bo", "2027-01", 1)]) == :no_such_player
+  expect obstacle_to([sale, sale]) == :already_sold
+  expect obstacle_to([sale, extend("ade", term("2026-09", "2030-06"))]) == :already_sold
+  expect obstacle_to([sale, bonus("ade", "2027-02", 1)]) == :already_sold
+}
+
+test "a move has to fit the player's contract" {
+  expect obstacle_to([sell("ade", "2029-07", 1)]) == :not_under_contract
+  expect obstacle_to([bonus("ade", "2029-07", 1)]) == :not_under_contract
+  expect obstacle_to([extend("ade", term("2029-08", "2031-06"))]) == :not_an_extension
+  expect obstacle_to([extend("ade", term("2027-01", "2029-06"))]) == :not_an_extension
+}
+
+test "a player's record has room for 20 extensions and 100 bonuses" {
+  expect obstacle_to(List.filled(101, bonus("ade", "2027-01", 1))) == :record_full
+  yearly = List.filled_by(21, i => extend("ade", term("{2029 + i}-07", "{2030 + i}-06")))
+  expect obstacle_to(yearly) == :record_full
+}
