@@ -12,6 +12,7 @@ import server/saved_state
 import ./accounts
 import ./finance
 import ./headroom
+import ./packages
 import ./squad
 import ./staff
 import ./state { admin_role, database }
@@ -22,6 +23,7 @@ fn add_routes(edit router: http.Router<Text>) {
   finance.add_routes(edit router)
   squad.add_routes(edit router)
   headroom.add_routes(edit router)
+  packages.add_routes(edit router)
   router.health("/healthz", () => true)
 }
 

@@ -1,7 +1,8 @@
 // These tests run the real server on a simulated network, disk and clock.
 import json
-import server/scenarios { TestClient, anonymous, as_user, kill, start }
-import ./fixtures { sample_books }
+import server/scenarios { TestClient, anonymous, as_user, kill, start, wait }
+import ./fixtures { bonus, sample_books, sell, sign, term }
+import ./moves { Move }
 
 with scenarios
 
@@ -162,5 +163,64 @@ test "there's no headroom until there's a cap" {
   with_server(() => {
     (ann, _) = hire(log_in("admin"), "ann", "analyst")
     expect ann.get("/headroom").text_at("error") == "no_cap"
+  })
+}
+
+fn draft(moves: List<Move>) -> Text {
+  json.object().put("name", "January").put("moves", moves).finish()
+}
+
+// Saves a trial package, and returns its path.
+fn build(analyst: TestClient, moves: List<Move>) -> Text {
+  "/packages/{analyst.post("/packages", draft(moves)).text_at("id")}"
+}
+
+test "building, revising and discarding a trial never changes the real books" {
+  with_server(() => {
+    analyst = set_up_club().analyst
+    real = (analyst.get("/headroom").body, analyst.get("/players").body)
+    path = build(analyst, [sign("bo", 900, term("2027-01", "2029-06", 50))])
+    expect (analyst.get("/headroom").body, analyst.get("/players").body) == real
+
+    expect analyst.put(path, draft([sell("ade", "2027-01", 5)])).int_at("version") == 2
+    expect analyst.get(path).json_at("moves")
+      == `[{"type":"sell","player":"ade","month":"2027-01","price":5}]`
+    expect (analyst.get("/headroom").body, analyst.get("/players").body) == real
+
+    expect analyst.delete(path).status() == 204
+    expect analyst.get(path).status() == 404
+    expect (analyst.get("/headroom").body, analyst.get("/players").body) == real
+  })
+}
+
+test "a package with a move that can't be made is refused, with the reason" {
+  with_server(() => {
+    analyst = set_up_club().analyst
+    bad = draft([bonus("ade", "2027-01", 1), sell("bo", "2027-01", 5)])
+    for reply in [analyst.post("/packages", bad), analyst.put(build(analyst, []), bad)] {
+      expect reply.status() == 409 and reply.text_at("error") == "no_such_player"
+      expect reply.text_at("message") == "moves[1] is for a player who isn't in the books"
+    }
+  })
+}
+
+test "all staff see a trial, only its author changes it, and it goes when they do" {
+  with_server(() => {
+    Club { admin, finance, analyst, director } = set_up_club()
+    (al, al_id) = hire(admin, "al", "analyst")
+    (kept, path) = (build(analyst, []), build(al, []))
+    for other in [finance, analyst, director] {
+      expect other.get(path).text_at("author") == al_id
+      expect other.put(path, draft([])).status() == 403 and other.delete(path).status() == 403
+    }
+
+    expect director.post("/packages", draft([])).status() == 403
+    first = director.get("/packages?limit=1")
+    expect "/packages/{first.text_at("packages.0.id")}" == path
+    expect director.get("/packages?from={first.text_at("next")}").int_at("packages.size") == 1
+
+    expect admin.delete("/staff/{al_id}").status() == 204
+    wait(1m)
+    expect director.get(path).status() == 404 and director.get(kept).status() == 200
   })
 }

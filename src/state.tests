@@ -55,3 +55,22 @@ test "the books have at most 2,000 players" {
   expect broken_rule(club(), "finance", state => add_players(edit state, 2_001))
     == "The books have too many players."
 }
+
+fn add_trials(edit state: State, count: Int) {
+  package = Package { author: "analyst", name: "January", moves: [], version: 1 }
+  for i in 0..count { state.packages.put("{i}", package) }
+}
+
+test "only its author changes a trial package" {
+  var before = club()
+  add_trials(edit before, 1)
+  expect broken_rule(before, "analyst", state => state.packages.remove("0")) is none
+  expect broken_rule(before, each("finance", "director"), state => state.packages.remove("0"))
+    == "only its author changes a trial package"
+}
+
+test "an analyst has at most 1,000 trial packages" {
+  expect broken_rule(club(), "analyst", state => add_trials(edit state, 1_000)) is none
+  expect broken_rule(club(), "analyst", state => add_trials(edit state, 1_001))
+    == "You have too many trial packages."
+}

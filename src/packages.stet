@@ -1,0 +1,91 @@
+// The routes by which analysts build trial packages.
+import error
+import format { Flat }
+import json { Json }
+import server/http { Created, Reply, Request, Response, SignedIn }
+import server/members
+import server/verbs { Verbs }
+import ./access
+import ./moves { Move, Moves }
+import ./outlook { Books }
+import ./player { Name }
+import ./state { database, Package, State }
+
+pub fn add_routes(edit router: http.Router<Text>) {
+  router.read("GET /packages", list)
+  router.read("GET /packages/:id", show)
+  router.write("POST /packages", create)
+  router.write("PUT /packages/:id", revise)
+  router.write("DELETE /packages/:id", discard)
+  members.on_removed(edit router, database, State.remove_trials)
+}
+
+data Summary { id: Text, name: Text, author: Text, version: Int }
+data Detail is Json { summary: Flat<Summary>, moves: List<Move> }
+
+fn summary_of(id: Str, package: Package) -> Summary {
+  Summary { id, name: package.name, author: package.author, version: package.version }
+}
+
+fn detail_of(id: Str, package: Package) -> Detail {
+  Detail { summary: Flat(summary_of(id, package)), moves: package.moves }
+}
+
+type PageSize = Int where 1 <= it <= 200
+data Wanted is http.Query { from: Text = "", limit: PageSize = 50 }
+
+data Page { packages: List<Summary>, next: Text? }
+Page is Json { writes_null = true }
+
+// Newest first.
+fn list(caller: SignedIn<Text>, request: Request, wanted: Wanted) -> Page {
+  access.view(caller, request, state => {
+    page = state.packages.all()
+      .reversed()
+      .page(wanted.from, wanted.limit, (id, package) => summary_of(id, package))
+    Page { packages: page.items, next: page.next }
+  })
+}
+
+fn show(caller: SignedIn<Text>, request: Request, id: Str) -> Detail {
+  access.view(caller, request, state => detail_of(id, error.found(state.packages.get(id))))
+}
+
+data Draft is Json { name: Name, moves: Moves }
+
+fn create(caller: SignedIn<Text>, request: Request, draft: Draft) -> Response {
+  database.write(request, caller, (state, tx) => {
+    access.permit(state, tx.user_id, :build_packages)
+    _ = books_after(state.books(), draft.moves)
+    id = tx.new_id()
+    package = Package { author: tx.user_id, name: draft.name, moves: draft.moves, version: 1 }
+    state.packages.insert(id, package)
+    Created(detail_of(id, package)).respond()
+  })
+}
+
+fn revise(caller: SignedIn<Text>, request: Request, id: Str, draft: Draft) -> Response {
+  database.write(request, caller, (state, tx) => {
+    was = access.own_trial(state, tx.user_id, id)
+    _ = books_after(state.books(), draft.moves)
+    package = Package { ..was, name: draft.name, moves: draft.moves, version: was.version + 1 }
+    state.packages.put(id, package)
+    http.json_of(200, detail_of(id, package))
+  })
+}
+
+fn discard(caller: SignedIn<Text>, request: Request, id: Str) -> Response {
+  database.write(request, caller, (state, tx) => {
+    _ = access.own_trial(state, tx.user_id, id)
+    state.packages.remove(id)
+    http.empty(204)
+  })
+}
+
+// Fails with 409 if a move can't be made. A saved package can come to that, as when another one
+// sells its player first.
+fn books_after(books: Books, to_make: [Move]) -> Books {
+  moves.after_moves(books, to_make) catch bad {
+    fail error.conflict("moves[{bad.at}] {bad.obstacle.reason}", code: "{bad.obstacle}")
+  }
+}
