@@ -3,6 +3,7 @@ import json
 import server/scenarios { TestClient, anonymous, as_user, kill, start, wait }
 import ./fixtures { bonus, sample_books, sell, sign, term }
 import ./moves { Move }
+import ./outlook { Cap }
 
 with scenarios
 
@@ -222,5 +223,25 @@ test "all staff see a trial, only its author changes it, and it goes when they d
     expect admin.delete("/staff/{al_id}").status() == 204
     wait(1m)
     expect director.get(path).status() == 404 and director.get(kept).status() == 200
+  })
+}
+
+test "a trial is assessed against the books as they are now" {
+  with_server(() => {
+    Club { finance, analyst, director, .. } = set_up_club()
+    path = "{build(analyst, [bonus("ade", "2027-01", 40)])}/assessment"
+    first = director.get(path)
+    expect first.json_at("fits") == "false" and first.int_at("periods.size") == 3
+    expect first.json_at("periods.2.relegated")
+      == `{"permitted_loss":130,"headroom_before":36,"headroom":-4}`
+
+    expect finance.put("/cap", json.encode(Cap { ..sample_books().cap, max_loss: 154 })).status()
+      == 204
+    expect director.get(path).json_at("fits") == "true"
+
+    expect finance.put("/cap", json.encode(Cap { ..sample_books().cap, current_season: 2027 }))
+        .status()
+      == 204
+    expect director.get(path).text_at("error") == "season_closed"
   })
 }

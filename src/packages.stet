@@ -6,6 +6,7 @@ import server/http { Created, Reply, Request, Response, SignedIn }
 import server/members
 import server/verbs { Verbs }
 import ./access
+import ./assessment { Assessment, assess }
 import ./moves { Move, Moves }
 import ./outlook { Books }
 import ./player { Name }
@@ -14,6 +15,7 @@ import ./state { database, Package, State }
 pub fn add_routes(edit router: http.Router<Text>) {
   router.read("GET /packages", list)
   router.read("GET /packages/:id", show)
+  router.read("GET /packages/:id/assessment", show_assessment)
   router.write("POST /packages", create)
   router.write("PUT /packages/:id", revise)
   router.write("DELETE /packages/:id", discard)
@@ -49,6 +51,16 @@ fn list(caller: SignedIn<Text>, request: Request, wanted: Wanted) -> Page {
 
 fn show(caller: SignedIn<Text>, request: Request, id: Str) -> Detail {
   access.view(caller, request, state => detail_of(id, error.found(state.packages.get(id))))
+}
+
+data Assessed is Json { version: Int, assessment: Flat<Assessment> }
+
+fn show_assessment(caller: SignedIn<Text>, request: Request, id: Str) -> Assessed {
+  access.view(caller, request, state => {
+    (package, books) = (error.found(state.packages.get(id)), state.books())
+    assessed = assess(books.outlook(), books_after(books, package.moves).outlook())
+    Assessed { version: package.version, assessment: Flat(assessed) }
+  })
 }
 
 data Draft is Json { name: Name, moves: Moves }

@@ -1,0 +1,74 @@
+// What a package would do to the headroom, and whether it fits.
+import json { Json }
+import ./outlook { Outlook, Scenario }
+
+// One period in one scenario. Both headrooms are null if a forecast is missing.
+pub data Effect { permitted_loss: Int, headroom_before: Int?, headroom: Int? }
+pub Effect is Json { writes_null = true }
+
+pub data AffectedPeriod {
+  first_season: Int,
+  last_season: Int,
+  staying_up: Effect,
+  relegated: Effect,
+}
+
+// `missing_forecasts` lists the seasons that finance has to forecast before the package can fit.
+pub data Assessment { fits: Bool, missing_forecasts: List<Int>, periods: List<AffectedPeriod> }
+pub Assessment is Json
+
+// Compares the club's outlook before a package with its outlook after.
+pub fn assess(before: Outlook, after: Outlook) -> Assessment {
+  periods = affected_periods(before, after)
+  fits =
+    periods.all(period => period.staying_up.is_within_cap() and period.relegated.is_within_cap())
+  Assessment { fits, missing_forecasts: missing_forecasts(after, periods), periods }
+}
+
+fn Effect.is_within_cap(self) -> Bool { @headroom is some(left) and left >= 0 }
+
+// A period is affected if any line of the squad's costs changes in one of its seasons, even if the
+// changes cancel out. A sale always changes `players_sold`, so its price has no say in this.
+fn is_affected(before: Outlook, after: Outlook, period: Int) -> Bool {
+  for season in after.cap.period_start(period)..=period {
+    if before.squad_costs(season) != after.squad_costs(season) { return true }
+  }
+
+  false
+}
+
+fn affected_periods(before: Outlook, after: Outlook) -> List<AffectedPeriod> {
+  var periods = List<AffectedPeriod>()
+  for period in after.cap.current_season..=after.cap.last_period() {
+    if not is_affected(before, after, period) { continue }
+    periods.push(AffectedPeriod {
+      first_season: after.cap.period_start(period),
+      last_season: period,
+      staying_up: effect(before, after, period, :staying_up),
+      relegated: effect(before, after, period, :relegated),
+    })
+  }
+
+  periods
+}
+
+fn effect(before: Outlook, after: Outlook, period: Int, scenario: Scenario) -> Effect {
+  Effect {
+    permitted_loss: after.cap.permitted_loss(period, scenario),
+    headroom_before: before.headroom(period, scenario),
+    headroom: after.headroom(period, scenario),
+  }
+}
+
+fn missing_forecasts(outlook: Outlook, periods: [AffectedPeriod]) -> List<Int> {
+  var seasons = List<Int>()
+  for period in periods {
+    for season in period.first_season..=period.last_season {
+      if Scenario.all.any(scenario => outlook.season_loss(season, scenario) is none) {
+        seasons.push_unique(season)
+      }
+    }
+  }
+
+  seasons
+}
