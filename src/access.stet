@@ -3,13 +3,14 @@ import error
 import server/http { Request, SignedIn }
 import ./state { database, Package, Role, State }
 
-pub type Action = see | keep_books | build_packages
+pub type Action = see | keep_books | build_packages | commit_packages
 
 table may(role: Role, action: Action) -> Bool {
-  _        | :see            => true
-  :finance | :keep_books     => true
-  :analyst | :build_packages => true
-  _        | _               => false
+  _         | :see             => true
+  :finance  | :keep_books      => true
+  :analyst  | :build_packages  => true
+  :director | :commit_packages => true
+  _         | _                => false
 }
 
 // Inside a change, pass `tx.user_id`, which is who the rules in state.stet are about.
@@ -22,7 +23,7 @@ pub fn permit(state: State, user_id: Str, action: Action) {
 // Returns a package that this user may revise or discard.
 pub fn own_trial(state: State, user_id: Str, id: Str) -> Package {
   permit(state, user_id, :build_packages)
-  package = error.found(state.packages.get(id))
+  package = state.trial(id)
   if package.author != user_id {
     fail error.forbidden("that's another analyst's package", code: "not_yours")
   }

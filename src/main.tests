@@ -1,6 +1,6 @@
 // These tests run the real server on a simulated network, disk and clock.
 import json
-import server/scenarios { TestClient, anonymous, as_user, kill, start, wait }
+import server/scenarios { Reply, TestClient, anonymous, as_user, kill, start, wait }
 import ./fixtures { bonus, sample_books, sell, sign, term }
 import ./moves { Move }
 import ./outlook { Cap }
@@ -243,5 +243,56 @@ test "a trial is assessed against the books as they are now" {
         .status()
       == 204
     expect director.get(path).text_at("error") == "season_closed"
+  })
+}
+
+fn commit(director: TestClient, path: Str, version: Int = 1) -> Reply {
+  director.post("{path}/commit", json.object().put("version", version).finish())
+}
+
+// The sample's tightest period, which starts with 36.
+fn least_headroom(client: TestClient) -> Int {
+  client.get("/headroom").int_at("periods.2.relegated.headroom")
+}
+
+test "a director commits a package once, and the real headroom becomes what was shown" {
+  with_server(() => {
+    Club { admin, finance, analyst, director } = set_up_club()
+    path = build(analyst, [sign("bo", 30, term("2027-01", "2028-06")), bonus("bo", "2027-01", 6)])
+    shown = director.get("{path}/assessment")
+    for other in [admin, finance, analyst] { expect commit(other, path).status() == 403 }
+
+    expect commit(director, path).status() == 200
+    expect least_headroom(analyst) == 0 and shown.int_at("periods.2.relegated.headroom") == 0
+    expect analyst.get("{path}/assessment").body == shown.body
+    for again in [commit(director, path), analyst.put(path, draft([])), analyst.delete(path)] {
+      expect again.text_at("error") == "committed"
+    }
+
+    expect finance.put("/players/bo", finance.get("/players/bo").body).int_at("version") == 2
+    expect finance.delete("/players/bo").text_at("error") == "in_a_package"
+  })
+}
+
+test "a package that's over the cap, or runs past the forecasts, isn't committed" {
+  with_server(() => {
+    Club { analyst, director, .. } = set_up_club()
+    real = director.get("/players").body
+    expect commit(director, build(analyst, [bonus("ade", "2027-01", 37)])).text_at("error")
+      == "over_cap"
+    late = build(analyst, [sign("bo", 1, term("2030-07", "2031-06"))])
+    expect commit(director, late).text_at("message") == "season 2032 needs a forecast"
+    expect director.get("/players").body == real
+  })
+}
+
+test "nobody acts on a version that they haven't seen" {
+  with_server(() => {
+    Club { finance, analyst, director, .. } = set_up_club()
+    (path, record) = (build(analyst, []), finance.get("/players/ade").body)
+    expect analyst.put(path, draft([sell("ade", "2027-01", 5)])).status() == 200
+    expect commit(director, path, 1).text_at("error") == "stale_version"
+    expect commit(director, path, 2).status() == 200
+    expect finance.put("/players/ade", record).text_at("error") == "stale_version"
   })
 }

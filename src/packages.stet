@@ -1,4 +1,4 @@
-// The routes by which analysts build trial packages.
+// The routes by which analysts build trial packages, and directors commit them.
 import error
 import format { Flat }
 import json { Json }
@@ -10,7 +10,7 @@ import ./assessment { Assessment, assess }
 import ./moves { Move, Moves }
 import ./outlook { Books }
 import ./player { Name }
-import ./state { database, Package, State }
+import ./state { Commitment, database, Package, PlayerRow, State }
 
 pub fn add_routes(edit router: http.Router<Text>) {
   router.read("GET /packages", list)
@@ -19,14 +19,31 @@ pub fn add_routes(edit router: http.Router<Text>) {
   router.write("POST /packages", create)
   router.write("PUT /packages/:id", revise)
   router.write("DELETE /packages/:id", discard)
+  router.write("POST /packages/:id/commit", commit)
   members.on_removed(edit router, database, State.remove_trials)
 }
 
-data Summary { id: Text, name: Text, author: Text, version: Int }
+// A trial has no `committed_by` or `committed_at`.
+data Summary {
+  id: Text,
+  name: Text,
+  author: Text,
+  version: Int,
+  committed_by: Text?,
+  committed_at: Moment?,
+}
+
 data Detail is Json { summary: Flat<Summary>, moves: List<Move> }
 
 fn summary_of(id: Str, package: Package) -> Summary {
-  Summary { id, name: package.name, author: package.author, version: package.version }
+  Summary {
+    id,
+    name: package.name,
+    author: package.author,
+    version: package.version,
+    committed_by: package.commitment?.director,
+    committed_at: package.commitment?.at,
+  }
 }
 
 fn detail_of(id: Str, package: Package) -> Detail {
@@ -55,10 +72,17 @@ fn show(caller: SignedIn<Text>, request: Request, id: Str) -> Detail {
 
 data Assessed is Json { version: Int, assessment: Flat<Assessment> }
 
+// A trial is assessed afresh. A committed package shows the figures that it was committed on.
 fn show_assessment(caller: SignedIn<Text>, request: Request, id: Str) -> Assessed {
   access.view(caller, request, state => {
-    (package, books) = (error.found(state.packages.get(id)), state.books())
-    assessed = assess(books.outlook(), books_after(books, package.moves).outlook())
+    package = error.found(state.packages.get(id))
+    assessed = if package.commitment is some(commitment) {
+      commitment.assessment
+    } else {
+      books = state.books()
+      assess(books.outlook(), books_after(books, package.moves).outlook())
+    }
+
     Assessed { version: package.version, assessment: Flat(assessed) }
   })
 }
@@ -92,6 +116,47 @@ fn discard(caller: SignedIn<Text>, request: Request, id: Str) -> Response {
     state.packages.remove(id)
     http.empty(204)
   })
+}
+
+// The version that the director read, so that an analyst's later edit isn't committed unseen.
+data Approval is Json { version: Int }
+
+// The test and the edits are one change, so two packages can't both spend the same headroom.
+fn commit(caller: SignedIn<Text>, request: Request, id: Str, approval: Approval) -> Response {
+  database.write(request, caller, (state, tx) => {
+    access.permit(state, tx.user_id, :commit_packages)
+    trial = state.trial(id)
+    if approval.version != trial.version {
+      fail error.conflict("the package is at version {trial.version}", code: "stale_version")
+    }
+
+    before = state.books()
+    after = books_after(before, trial.moves)
+    assessed = assess(before.outlook(), after.outlook())
+    if not assessed.fits { fail refusal(assessed) }
+
+    for player_id in Set.of(trial.moves.map(move => Text(move.player()))) {
+      version = (state.players.get(player_id)?.version else 0) + 1
+      state.players.put(player_id, PlayerRow {
+        player: after.squad[player_id],
+        version,
+        is_in_a_package: true,
+      })
+    }
+
+    commitment = Commitment { director: tx.user_id, at: tx.now, assessment: assessed }
+    package = Package { ..trial, commitment }
+    state.packages.put(id, package)
+    http.json_of(200, detail_of(id, package))
+  })
+}
+
+fn refusal(assessed: Assessment) -> error.Error {
+  if assessed.missing_forecasts.first() is some(season) {
+    error.conflict("season {season} needs a forecast", code: "missing_forecast")
+  } else {
+    error.conflict("an affected period would be over the cap", code: "over_cap")
+  }
 }
 
 // Fails with 409 if a move can't be made. A saved package can come to that, as when another one

@@ -41,21 +41,26 @@ fn show(caller: SignedIn<Text>, request: Request, id: Str) -> Record {
 fn save(caller: SignedIn<Text>, request: Request, id: PlayerId, sent: Record) -> Response {
   database.write(request, caller, (state, tx) => {
     access.permit(state, tx.user_id, :keep_books)
-    version = state.players.get(id)?.version else 0
+    was = state.players.get(id)
+    (version, is_in_a_package) = (was?.version else 0, was?.is_in_a_package else false)
     if sent.version != version {
       fail error.conflict("the player's record is at version {version}", code: "stale_version")
     }
 
-    row = PlayerRow { player: sent.player.value, version: version + 1 }
+    row = PlayerRow { player: sent.player.value, version: version + 1, is_in_a_package }
     state.players.put(id, row)
     http.json_of(if version == 0 { 201 } else { 200 }, record_of(row))
   })
 }
 
+// This is for a player who was entered by mistake. One who has left stays in the books.
 fn remove(caller: SignedIn<Text>, request: Request, id: Str) -> Response {
   database.write(request, caller, (state, tx) => {
     access.permit(state, tx.user_id, :keep_books)
-    if not state.players.has(id) { fail error.not_found() }
+    if error.found(state.players.get(id)).is_in_a_package {
+      fail error.conflict("the player is in a committed package", code: "in_a_package")
+    }
+
     state.players.remove(id)
     http.empty(204)
   })

@@ -3,9 +3,11 @@
 import error
 import server/saved_state { Tx }
 import server/store
+import ./assessment { Assessment }
 import ./moves { Moves }
-import ./outlook { Books, Cap, Forecast }
+import ./outlook { Books, Cap, Forecast, Scenario }
 import ./player { Name, Player }
+import ./units
 
 // The role in server/members of whoever manages the accounts. It gives no access to the books.
 pub const admin_role = 1
@@ -15,16 +17,26 @@ pub const max_trials_per_analyst = 1_000
 
 pub type Role = finance | analyst | director
 
-// `version` goes up with each change.
-pub data PlayerRow { player: Player, version: Int }
+// `version` goes up with each change. `is_in_a_package` counts only committed ones.
+pub data PlayerRow { player: Player, version: Int, is_in_a_package: Bool = false }
 
-// A package holds only its moves, so it's always tested against the books as they are now.
-pub data Package { author: Text, name: Name, moves: Moves, version: Int }
+pub data Commitment { director: Text, at: Moment, assessment: Assessment }
+
+// A trial holds only its moves, so it's always tested against the books as they are now.
+pub data Package {
+  author: Text,
+  name: Name,
+  moves: Moves,
+  version: Int,
+  commitment: Commitment? = none,
+}
 
 pub data PackageIndexes { trial_author: store.Index<Text> }
 
 pub PackageIndexes is store.Indexes<Text, Package> {
-  fn add_keys(edit self, _id: Text, package: Package) { @trial_author.add(package.author) }
+  fn add_keys(edit self, _id: Text, package: Package) {
+    if package.commitment is none { @trial_author.add(package.author) }
+  }
 }
 
 // One server holds one club, and all of its staff may read all of this.
@@ -45,6 +57,16 @@ pub fn State.books(self) -> Books {
   cap = @cap else fail error.conflict("finance hasn't entered the cap", code: "no_cap")
   squad = Map.of(@players.all().to_list(), ((id, row)) => (id, row.player))
   Books { cap, forecasts: @forecasts.all().to_map(), squad }
+}
+
+// Fails with 404 if there's no such package, and with 409 if it has been committed.
+pub fn State.trial(self, id: Str) -> Package {
+  package = error.found(@packages.get(id))
+  if package.commitment is not none {
+    fail error.conflict("the package has been committed", code: "committed")
+  }
+
+  package
 }
 
 // Deletes a removed member's trial packages. The library calls it as that member.
@@ -71,13 +93,36 @@ pub State is saved_state.Stored {
     kept_by_finance = tx.keeps_rule("only finance sets the cap and the forecasts", by_finance)
     proved require kept_by_finance
 
-    squad_by_finance = players.all_changes(before.players, (_, _, _) => role == :finance)
-    kept_squad = tx.keeps_rule("only finance changes the squad", squad_by_finance)
+    commits = packages.total_change(before.packages, package => Int(package.commitment is not none))
+    is_squad_same = players.all_changes(before.players, (_, _, _) => false)
+    trials_change_nothing = is_squad_same or role == :finance or commits > 0
+    kept_squad = tx.keeps_rule("only finance or a commit changes the squad", trials_change_nothing)
     proved require kept_squad
 
-    by_author = packages.all_old_rows(before.packages, package => package.author == tx.user_id)
+    by_director = packages.all_changes(
+      before.packages,
+      (_, _, now) => now?.commitment is none or role == :director,
+    )
+    kept_by_director = tx.keeps_rule("only a director commits a package", by_director)
+    proved require kept_by_director
+
+    is_final = packages.all_old_rows(before.packages, package => package.commitment is none)
+    kept_final = tx.keeps_rule("a committed package never changes", is_final)
+    proved require kept_final
+
+    by_author = packages.all_changes(before.packages, (_, was, now) => match (was, now) {
+      (some(trial), some(committed)) if committed.commitment is not none =>
+        committed.moves == trial.moves
+      else =>
+        (was?.author else tx.user_id) == tx.user_id and (now?.author else tx.user_id) == tx.user_id
+    })
+
     kept_by_author = tx.keeps_rule("only its author changes a trial package", by_author)
     proved require kept_by_author
+
+    // Finance records facts, even bad ones.
+    within_cap = is_squad_same or role == :finance or changes_stay_within_cap(before, after)
+    tx.guard_rule("every period that a commit changes is within the cap", within_cap)
 
     tx.guard_rule(
       "an analyst has at most 1,000 trial packages",
@@ -91,4 +136,20 @@ pub State is saved_state.Stored {
       message: "The books have too many players.",
     )
   }
+}
+
+// This is a second opinion on a commit, from the rows that are about to be saved. It doesn't use
+// the assessment, and it looks at closed periods too.
+fn changes_stay_within_cap(before: State, after: State) -> Bool {
+  (was, now) = (before.books().outlook(), after.books().outlook()) catch _ { return false }
+  for period in units.first_season..=now.cap.last_period() {
+    for scenario in Scenario.all {
+      left = now.headroom(period, scenario)
+      if left != was.headroom(period, scenario) and not (left is some(pounds) and pounds >= 0) {
+        return false
+      }
+    }
+  }
+
+  true
 }

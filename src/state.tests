@@ -1,6 +1,6 @@
 // These tests break each rule in `State.rules` on purpose. The routes never do, so nothing else
 // would notice if a rule were weakened or removed.
-import ./fixtures { sample_books }
+import ./fixtures { sample_books, term }
 
 // A club with one member of staff in each role, whose id is the role's name.
 fn club() -> State {
@@ -42,12 +42,12 @@ fn add_players(edit state: State, count: Int) {
   for i in 0..count { state.players.put("player-{i}", row) }
 }
 
-test "only finance changes the squad" {
+test "only finance or a commit changes the squad" {
   expect broken_rule(
     club(),
     each("analyst", "director", "admin"),
     state => add_players(edit state, 1),
-  ) == "only finance changes the squad"
+  ) == "only finance or a commit changes the squad"
 }
 
 test "the books have at most 2,000 players" {
@@ -73,4 +73,42 @@ test "an analyst has at most 1,000 trial packages" {
   expect broken_rule(club(), "analyst", state => add_trials(edit state, 1_000)) is none
   expect broken_rule(club(), "analyst", state => add_trials(edit state, 1_001))
     == "You have too many trial packages."
+}
+
+fn club_with_trial() -> State {
+  var state = club()
+  books = sample_books()
+  state.cap = books.cap
+  for season, forecast in books.forecasts { state.forecasts.put(season, forecast) }
+  add_trials(edit state, 1)
+  state
+}
+
+// Marks the trial as committed, and adds a player who costs `fee` in 2026.
+fn commit(edit state: State, fee: units.Pounds) {
+  assessment = Assessment { fits: true, missing_forecasts: [], periods: [] }
+  commitment = Commitment { director: "director", at: Moment.epoch(), assessment }
+  _ = state.packages.update("0", package => { package.commitment = commitment })
+  player = Player { name: "Bo", fee, contract: term("2027-01", "2027-06") }
+  state.players.put("bo", PlayerRow { player, version: 1 })
+}
+
+test "only a director commits a package" {
+  expect broken_rule(club_with_trial(), "director", state => commit(edit state, 1)) is none
+  expect broken_rule(club_with_trial(), each("analyst", "finance"), state => commit(edit state, 1))
+    == "only a director commits a package"
+}
+
+test "a committed package never changes" {
+  var before = club_with_trial()
+  commit(edit before, 1)
+  expect broken_rule(before, "analyst", state => state.packages.remove("0"))
+    == "a committed package never changes"
+}
+
+test "every period that a commit changes is within the cap" {
+  // If the club is relegated, the period that ends in 2028 has 130 - 10 - 15 - 15.
+  expect broken_rule(club_with_trial(), "director", state => commit(edit state, 90)) is none
+  expect broken_rule(club_with_trial(), "director", state => commit(edit state, 91))
+    == "every period that a commit changes is within the cap"
 }
