@@ -1,6 +1,8 @@
 // What a package would do to the headroom, and whether it fits.
 import json { Json }
+import ./moves { Move, Selling }
 import ./outlook { Outlook, Scenario }
+import ./units { season_of }
 
 // One period in one scenario. Both headrooms are null if a forecast is missing.
 pub data Effect { permitted_loss: Int, headroom_before: Int?, headroom: Int? }
@@ -13,16 +15,28 @@ pub data AffectedPeriod {
   relegated: Effect,
 }
 
+// The lowest price at which this sale makes the package fit, with the other moves as they are. It's
+// null if no price would. `lowest_price_staying_up` leaves relegation out.
+pub data Quote { player: Text, price: Int, lowest_price: Int?, lowest_price_staying_up: Int? }
+pub Quote is Json { writes_null = true }
+
 // `missing_forecasts` lists the seasons that finance has to forecast before the package can fit.
-pub data Assessment { fits: Bool, missing_forecasts: List<Int>, periods: List<AffectedPeriod> }
+pub data Assessment {
+  fits: Bool,
+  missing_forecasts: List<Int>,
+  periods: List<AffectedPeriod>,
+  sales: List<Quote>,
+}
+
 pub Assessment is Json
 
-// Compares the club's outlook before a package with its outlook after.
-pub fn assess(before: Outlook, after: Outlook) -> Assessment {
+// Compares the club's outlook before these moves with its outlook after them.
+pub fn assess(before: Outlook, after: Outlook, moves: [Move]) -> Assessment {
   periods = affected_periods(before, after)
   fits =
     periods.all(period => period.staying_up.is_within_cap() and period.relegated.is_within_cap())
-  Assessment { fits, missing_forecasts: missing_forecasts(after, periods), periods }
+  sales = moves.filter_map(move => if move is :sell(sale) { quote(periods, sale) } else { none })
+  Assessment { fits, missing_forecasts: missing_forecasts(after, periods), periods, sales }
 }
 
 fn Effect.is_within_cap(self) -> Bool { @headroom is some(left) and left >= 0 }
@@ -72,3 +86,43 @@ fn missing_forecasts(outlook: Outlook, periods: [AffectedPeriod]) -> List<Int> {
 
   seasons
 }
+
+fn quote(periods: [AffectedPeriod], sale: Selling) -> Quote {
+  staying_up = lowest_price(periods, :staying_up, sale)
+  relegated = lowest_price(periods, :relegated, sale)
+  Quote {
+    player: sale.player,
+    price: sale.price,
+    lowest_price: if (staying_up, relegated) is (some(up), some(down)) {
+      max(up, down)
+    } else {
+      none
+    },
+    lowest_price_staying_up: staying_up,
+  }
+}
+
+// Each pound of the price is a pound of headroom in the periods that have the sale's season. No
+// price helps any other period.
+fn lowest_price(periods: [AffectedPeriod], scenario: Scenario, sale: Selling) -> Int? {
+  var lowest = 0
+  for period in periods {
+    left = try period.effect(scenario).headroom
+    if period.has_season(season_of(sale.month)) {
+      lowest = max(lowest, sale.price - left)
+    } else if left < 0 {
+      return none
+    }
+  }
+
+  lowest
+}
+
+fn AffectedPeriod.effect(self, scenario: Scenario) -> Effect {
+  match scenario {
+    :staying_up => @staying_up
+    :relegated => @relegated
+  }
+}
+
+fn AffectedPeriod.has_season(self, season: Int) -> Bool { @first_season <= season <= @last_season }

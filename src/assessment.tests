@@ -1,9 +1,10 @@
 import ./fixtures { bonus, extend, sample_books, sell, sign, term }
 import ./moves { Move, after_moves }
 import ./outlook { Books }
+import ./units { Pounds }
 
 fn assessed(moves: [Move], books: Books = sample_books()) -> Assessment {
-  assess(books.outlook(), after_moves(books, moves).outlook())
+  assess(books.outlook(), after_moves(books, moves).outlook(), moves)
 }
 
 fn affected(moves: [Move]) -> List<Int> {
@@ -56,4 +57,36 @@ test "a cost can't be hidden beyond the forecasts" {
   books.forecasts[2028].relegated = none
   half_known = assessed([bonus("ade", "2027-01", 1)], books)
   expect not half_known.fits and half_known.missing_forecasts == [2028]
+}
+
+fn swap_at(price: Pounds) -> List<Move> {
+  [sign("bo", 90, term("2027-01", "2027-06")), sell("ade", "2027-01", price)]
+}
+
+test "the lowest price fits and a pound less doesn't, whatever price was tried" {
+  // 2026 loses 136: 10 of trading, 90 for bo, and 30 of fee and 6 of wages for ade. If the club
+  // goes down, the period that ends in 2027 may lose 140, and its other seasons lose 32 and 15.
+  price = each(0, 28, 5_000)
+  expect assessed(swap_at(price)).sales
+    == [Quote { player: "ade", price, lowest_price: 43, lowest_price_staying_up: 28 }]
+  expect assessed(swap_at(43)).fits and not assessed(swap_at(42)).fits
+}
+
+test "the lowest price is 0 if the player could be given away" {
+  expect assessed([sell("ade", "2027-01", 9)]).sales[0].lowest_price == 0
+}
+
+test "no price helps a period that doesn't have the sale, or that has no forecast" {
+  too_late = assessed([bonus("ade", "2027-01", 77), sell("ade", "2027-07", 5_000)]).sales[0]
+  expect too_late.lowest_price is none and too_late.lowest_price_staying_up is none
+
+  var books = sample_books()
+  books.forecasts[2030].relegated = none
+  unknown = assessed([sell("ade", "2027-01", 9)], books).sales[0]
+  expect unknown.lowest_price is none and unknown.lowest_price_staying_up == 0
+}
+
+test "each sale is priced with the others as they are" {
+  moves = swap_at(10) + [sell("bo", "2027-03", 20)]
+  expect assessed(moves).sales.map(sale => sale.lowest_price else -1) == [23, 33]
 }

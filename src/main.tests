@@ -296,3 +296,17 @@ test "nobody acts on a version that they haven't seen" {
     expect finance.put("/players/ade", record).text_at("error") == "stale_version"
   })
 }
+
+test "a package is committed at the lowest sale price, and not at a pound less" {
+  with_server(() => {
+    Club { analyst, director, .. } = set_up_club()
+    signing = sign("bo", 90, term("2027-01", "2027-06"))
+    path = build(analyst, [signing, sell("ade", "2027-01", 0)])
+    expect analyst.get("{path}/assessment").json_at("sales")
+      == `[{"player":"ade","price":0,"lowest_price":43,"lowest_price_staying_up":28}]`
+
+    expect commit(director, build(analyst, [signing, sell("ade", "2027-01", 42)])).status() == 409
+    expect commit(director, build(analyst, [signing, sell("ade", "2027-01", 43)])).status() == 200
+    expect analyst.get("{path}/assessment").text_at("error") == "player_exists"
+  })
+}

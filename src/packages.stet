@@ -80,7 +80,7 @@ fn show_assessment(caller: SignedIn<Text>, request: Request, id: Str) -> Assesse
       commitment.assessment
     } else {
       books = state.books()
-      assess(books.outlook(), books_after(books, package.moves).outlook())
+      assess(books.outlook(), books_after(books, package.moves).outlook(), package.moves)
     }
 
     Assessed { version: package.version, assessment: Flat(assessed) }
@@ -132,7 +132,7 @@ fn commit(caller: SignedIn<Text>, request: Request, id: Str, approval: Approval)
 
     before = state.books()
     after = books_after(before, trial.moves)
-    assessed = assess(before.outlook(), after.outlook())
+    assessed = assess(before.outlook(), after.outlook(), trial.moves)
     if not assessed.fits { fail refusal(assessed) }
 
     for player_id in Set.of(trial.moves.map(move => Text(move.player()))) {

@@ -86,7 +86,7 @@ fn club_with_trial() -> State {
 
 // Marks the trial as committed, and adds a player who costs `fee` in 2026.
 fn commit(edit state: State, fee: units.Pounds) {
-  assessment = Assessment { fits: true, missing_forecasts: [], periods: [] }
+  assessment = Assessment { fits: true, missing_forecasts: [], periods: [], sales: [] }
   commitment = Commitment { director: "director", at: Moment.epoch(), assessment }
   _ = state.packages.update("0", package => { package.commitment = commitment })
   player = Player { name: "Bo", fee, contract: term("2027-01", "2027-06") }
