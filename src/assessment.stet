@@ -2,7 +2,7 @@
 import json { Json }
 import ./moves { Move, Selling }
 import ./outlook { Outlook, Scenario }
-import ./units { season_of }
+import ./units { Pounds, season_of }
 
 // One period in one scenario. Both headrooms are null if a forecast is missing.
 pub data Effect { permitted_loss: Int, headroom_before: Int?, headroom: Int? }
@@ -32,18 +32,38 @@ pub Assessment is Json
 
 // Compares the club's outlook before these moves with its outlook after them.
 pub fn assess(before: Outlook, after: Outlook, moves: [Move]) -> Assessment {
+  claim result.fits == every period in after.cap.current_season..after.cap.last_period() + 1 {
+    if changes_a_season(before, after, period) {
+      is_safe(after, period, :staying_up) and is_safe(after, period, :relegated)
+    }
+  }
+
+  // The harm: a package that fits never moves an open period's headroom and leaves it below zero.
+  claim if result.fits
+      and before.cap == after.cap
+      and identical(before.forecasts, after.forecasts) {
+    every period: Int, scenario: Scenario {
+      period < after.cap.current_season
+        or after.exact_headroom(period, scenario) == before.exact_headroom(period, scenario)
+        or is_safe(after, period, scenario)
+    }
+  }
+
   periods = affected_periods(before, after)
-  fits =
-    periods.all(period => period.staying_up.is_within_cap() and period.relegated.is_within_cap())
+  fits = periods.all(period => period.fits())
   sales = moves.filter_map(move => if move is :sell(sale) { quote(periods, sale) } else { none })
   Assessment { fits, missing_forecasts: missing_forecasts(after, periods), periods, sales }
 }
+
+fn AffectedPeriod.fits(self) -> Bool { @staying_up.is_within_cap() and @relegated.is_within_cap() }
 
 fn Effect.is_within_cap(self) -> Bool { @headroom is some(left) and left >= 0 }
 
 // A period is affected if any line of the squad's costs changes in one of its seasons, even if the
 // changes cancel out. A sale always changes `players_sold`, so its price has no say in this.
 fn is_affected(before: Outlook, after: Outlook, period: Int) -> Bool {
+  claim result == changes_a_season(before, after, period)
+
   for season in after.cap.period_start(period)..=period {
     if before.squad_costs(season) != after.squad_costs(season) { return true }
   }
@@ -52,6 +72,13 @@ fn is_affected(before: Outlook, after: Outlook, period: Int) -> Bool {
 }
 
 fn affected_periods(before: Outlook, after: Outlook) -> List<AffectedPeriod> {
+  claim result.all(listed => listed.fits())
+    == every period in after.cap.current_season..after.cap.last_period() + 1 {
+      if changes_a_season(before, after, period) {
+        is_safe(after, period, :staying_up) and is_safe(after, period, :relegated)
+      }
+    }
+
   var periods = List<AffectedPeriod>()
   for period in after.cap.current_season..=after.cap.last_period() {
     if not is_affected(before, after, period) { continue }
@@ -88,6 +115,11 @@ fn missing_forecasts(outlook: Outlook, periods: [AffectedPeriod]) -> List<Int> {
 }
 
 fn quote(periods: [AffectedPeriod], sale: Selling) -> Quote {
+  claim every price: Pounds {
+    (result.lowest_price is some(lowest) and price >= lowest)
+      == (fits_at(periods, :staying_up, sale, price) and fits_at(periods, :relegated, sale, price))
+  }
+
   staying_up = lowest_price(periods, :staying_up, sale)
   relegated = lowest_price(periods, :relegated, sale)
   Quote {
@@ -105,6 +137,10 @@ fn quote(periods: [AffectedPeriod], sale: Selling) -> Quote {
 // Each pound of the price is a pound of headroom in the periods that have the sale's season. No
 // price helps any other period.
 fn lowest_price(periods: [AffectedPeriod], scenario: Scenario, sale: Selling) -> Int? {
+  claim every price: Pounds {
+    (result is some(lowest) and price >= lowest) == fits_at(periods, scenario, sale, price)
+  }
+
   var lowest = 0
   for period in periods {
     left = try period.effect(scenario).headroom
@@ -126,3 +162,22 @@ fn AffectedPeriod.effect(self, scenario: Scenario) -> Effect {
 }
 
 fn AffectedPeriod.has_season(self, season: Int) -> Bool { @first_season <= season <= @last_season }
+
+spec fn changes_a_season(before: Outlook, after: Outlook, period: Int) -> Bool {
+  any season in period + 1 - after.cap.period_seasons..period + 1 {
+    before.exact_costs(season) != after.exact_costs(season)
+  }
+}
+
+spec fn is_safe(outlook: Outlook, period: Int, scenario: Scenario) -> Bool {
+  outlook.is_forecast_through(period, scenario) and outlook.exact_headroom(period, scenario) >= 0
+}
+
+// Whether these periods would all be within the cap if the sale were made at `price`.
+spec fn fits_at(periods: [AffectedPeriod], scenario: Scenario, sale: Selling, price: Int) -> Bool {
+  every period in periods {
+    period.effect(scenario).headroom is some(left)
+      and left + (if period.has_season(season_of(sale.month)) { price - sale.price } else { 0 })
+        >= 0
+  }
+}

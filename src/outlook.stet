@@ -36,7 +36,12 @@ pub Forecast is Json
 pub data Books { cap: Cap, forecasts: Map<Int, Forecast>, squad: Squad }
 
 // The books, with the squad's costs added up once for each season.
-pub type Outlook { pub readonly cap: Cap, forecasts: Map<Int, Forecast>, totals: List<Costs> }
+pub type Outlook {
+  pub readonly cap: Cap,
+  pub readonly forecasts: Map<Int, Forecast>,
+  totals: List<Costs>,
+}
+  claim @totals.size == last_season + 1 - first_season
 
 pub fn Books.outlook(self) -> Outlook {
   var totals = List.filled(last_season + 1 - first_season, Costs {})
@@ -63,16 +68,20 @@ pub fn Cap.period_start(self, period: Int) -> Int { period + 1 - @period_seasons
 pub fn Cap.last_period(self) -> Int { last_season + @period_seasons - 1 }
 
 pub fn Cap.permitted_loss(self, period: Int, scenario: Scenario) -> Int {
-  var permitted: Int = @max_loss
-  for season in @period_start(period)..=period {
-    if @is_down(season, scenario) { permitted -= @relegation_cut }
+  seasons_down = if scenario is :relegated {
+    (period - @current_season).clamp(0, @period_seasons)
+  } else {
+    0
   }
 
-  permitted
+  @max_loss - seasons_down * @relegation_cut
 }
 
 // A profit is a negative loss. Returns none if finance hasn't made the forecast.
 pub fn Outlook.season_loss(self, season: Int, scenario: Scenario) -> Int? {
+  claim (result is not none) == @is_forecast(season, scenario)
+  claim if result is some(loss) { loss == @exact_loss(season, scenario) }
+
   (forecast, squad) = (try @forecasts.get(season), @squad_costs(season))
   (trading, wages) = if @cap.is_down(season, scenario) {
     (try forecast.relegated, squad.wages_if_relegated)
@@ -87,7 +96,62 @@ pub fn Outlook.season_loss(self, season: Int, scenario: Scenario) -> Int? {
 // How much more the club could lose in a period, which is negative if it's over the cap. Returns
 // none if one of its seasons has no forecast.
 pub fn Outlook.headroom(self, period: Int, scenario: Scenario) -> Int? {
+  claim (result is not none) == @is_forecast_through(period, scenario)
+  claim if result is some(pounds) { pounds == @exact_headroom(period, scenario) }
+
   var left = @cap.permitted_loss(period, scenario)
-  for season in @cap.period_start(period)..=period { left -= try @season_loss(season, scenario) }
+  for season in @cap.period_start(period)..period + 1 {
+    invariant every done in @cap.period_start(period)..season { @is_forecast(done, scenario) }
+    invariant left
+      == @cap.permitted_loss(period, scenario)
+        - @exact_losses(@cap.period_start(period), season, scenario)
+
+    left -= try @season_loss(season, scenario)
+  }
+
   left
+}
+
+spec fn Outlook.is_forecast(self, season: Int, scenario: Scenario) -> Bool {
+  @forecasts.get(season) is some(forecast)
+    and (forecast.relegated is not none or scenario is :staying_up or season <= @cap.current_season)
+}
+
+pub spec fn Outlook.is_forecast_through(self, period: Int, scenario: Scenario) -> Bool {
+  every season in period + 1 - @cap.period_seasons..period + 1 { @is_forecast(season, scenario) }
+}
+
+pub spec fn Outlook.exact_costs(self, season: Int) -> Costs {
+  if 0 <= season - first_season < @totals.size { @totals[season - first_season] } else { Costs {} }
+}
+
+spec fn Outlook.exact_loss(self, season: Int, scenario: Scenario) -> Int {
+  forecast = @forecasts.get(season) else return 0
+  squad = @exact_costs(season)
+  transfers = squad.amortisation + squad.book_value_sold - squad.sale_proceeds
+  if scenario is :relegated and season > @cap.current_season and forecast.relegated is some(down) {
+    down.other_costs - down.revenue + squad.wages_if_relegated + squad.bonuses + transfers
+  } else {
+    forecast.staying_up.other_costs
+      - forecast.staying_up.revenue
+      + squad.wages
+      + squad.bonuses
+      + transfers
+  }
+}
+
+spec fn Outlook.exact_losses(self, from: Int, to: Int, scenario: Scenario) -> Int {
+  range_list(from, to).sum(season => @exact_loss(season, scenario))
+}
+
+pub spec fn Outlook.exact_headroom(self, period: Int, scenario: Scenario) -> Int {
+  seasons_down = if scenario is :relegated {
+    min(max(period - @cap.current_season, 0), @cap.period_seasons)
+  } else {
+    0
+  }
+
+  @cap.max_loss
+    - seasons_down * @cap.relegation_cut
+    - @exact_losses(period + 1 - @cap.period_seasons, period + 1, scenario)
 }
