@@ -1,6 +1,8 @@
-import ./fixtures { bonus, extend, sample_books, sell, sign, term }
+import ./fixtures { bonus, extend, month, sample_books, sell, sign, term }
+import ./model
 import ./moves { Move, after_moves }
-import ./outlook { Books }
+import ./outlook { Books, Cap, PeriodLength }
+import ./player { Percent, Term }
 import ./units { Pounds }
 
 fn assessed(moves: [Move], books: Books = sample_books()) -> Assessment {
@@ -89,4 +91,86 @@ test "no price helps a period that doesn't have the sale, or that has no forecas
 test "each sale is priced with the others as they are" {
   moves = swap_at(10) + [sell("bo", "2027-03", 20)]
   expect assessed(moves).sales.map(sale => sale.lowest_price else -1) == [23, 33]
+}
+
+// Small choices, so that moves often meet the same player and packages land near the cap.
+type Who = ade | bo | cy
+type Kind = signing | sale | extension | reward
+type Offset = Int where 0 <= it <= 47
+type Amount = Int where 0 <= it <= 200
+
+data Step {
+  kind: Kind,
+  who: Who,
+  start: Offset,
+  length: Offset,
+  amount: Amount,
+  wage: Amount,
+  cut: Percent,
+}
+
+fn Step.move(self) -> Move {
+  from = month("2026-07").plus_months(@start) else panic("that's in range")
+  until = from.plus_months(@length) else panic("that's in range")
+  contract = Term { from, until, yearly_wage: @wage, relegation_wage_cut_percent: @cut }
+  match @kind {
+    :signing => sign(@who.name, @amount, contract)
+    :sale => sell(@who.name, "{from}", @amount)
+    :extension => extend(@who.name, contract)
+    :reward => bonus(@who.name, "{from}", @amount)
+  }
+}
+
+// The books with forecasts for most of what the steps can reach, and the moves that can be made.
+fn generated(steps: [Step], period_seasons: PeriodLength, spare: Amount) -> (Books, List<Move>) {
+  var books = sample_books(), moves = List<Move>()
+  books.cap = Cap { ..books.cap, period_seasons, max_loss: 40 * period_seasons + spare }
+  for season in 2017..=2036 { books.forecasts[season] = sample_books().forecasts[2026] }
+  for step in steps {
+    _ = after_moves(books, moves + [step.move()]) catch _ { continue }
+    moves.push(step.move())
+  }
+
+  (books, moves)
+}
+
+test "every figure agrees with a month-by-month model" (
+  steps: List<Step>,
+  length: PeriodLength,
+  spare: Amount,
+) {
+  (before, moves) = generated(steps, length, spare)
+  (after, found) = (after_moves(before, moves), assessed(moves, before))
+  for season in 2017..=2046 {
+    listed = found.periods.first_where(period => period.last_season == season)
+    for scenario in Scenario.all {
+      was = model.headroom(before, season, scenario is :relegated)
+      now = model.headroom(after, season, scenario is :relegated)
+      if listed is some(period) {
+        expect (period.effect(scenario).headroom_before, period.effect(scenario).headroom)
+          == (was, now)
+      } else {
+        expect now == was
+      }
+    }
+  }
+}
+
+test "a package fits at a price if and only if it's at least the lowest" (
+  steps: List<Step>,
+  length: PeriodLength,
+  spare: Amount,
+) {
+  (books, moves) = generated(steps, length, spare)
+  for quoted in assessed(moves, books).sales {
+    lowest = quoted.lowest_price else 100_000_000_000
+    for price in [0, max(lowest - 1, 0), lowest] {
+      repriced = moves.map(move => match move {
+        :sell(sale) if sale.player == quoted.player => Move.sell(Selling { ..sale, price })
+        else => move
+      })
+
+      expect assessed(repriced, books).fits == (quoted.lowest_price is not none and price == lowest)
+    }
+  }
 }

@@ -1,0 +1,60 @@
+// A slow model of the books, which goes through each contract a month at a time. It calls none of
+// the code that it checks.
+import ./outlook { Books }
+import ./player { Player }
+import ./units { Month }
+
+fn index(month: Month) -> Int { (month.year - 2000) * 12 + month.month - 7 }
+
+// What the player costs in a season, less what he's sold for.
+fn net_cost(player: Player, season: Int, is_down: Bool) -> Int {
+  var term = player.contract, to_spread: Int = player.fee, unspent: Int = player.fee
+  var cost = 0, wages_in_1200ths = 0, now = index(term.from)
+  loop {
+    counts = 2000 + now / 12 == season
+    for bonus in player.bonuses {
+      if counts and index(bonus.month) == now { cost += bonus.amount }
+    }
+
+    if player.sale is some(sale) and index(sale.month) == now {
+      if counts { cost += unspent - sale.price }
+      break
+    }
+
+    for extension in player.extensions {
+      if index(extension.from) == now {
+        term = extension
+        to_spread = unspent
+      }
+    }
+
+    if now > index(term.until) { break }
+    left =
+      (to_spread * (index(term.until) - now)).ceil_div(index(term.until) + 1 - index(term.from))
+    if counts {
+      cost += unspent - left
+      wages_in_1200ths += term.yearly_wage
+        * (100 - if is_down { term.relegation_wage_cut_percent } else { 0 })
+    }
+
+    unspent = left
+    now += 1
+  }
+
+  cost + wages_in_1200ths.ceil_div(1200)
+}
+
+pub fn headroom(books: Books, last_season: Int, is_relegated: Bool) -> Int? {
+  var left: Int = books.cap.max_loss
+  for back in 0..books.cap.period_seasons {
+    season = last_season - back
+    is_down = is_relegated and season > books.cap.current_season
+    forecast = try books.forecasts.get(season)
+    trading = if is_down { try forecast.relegated } else { forecast.staying_up }
+    if is_down { left -= books.cap.relegation_cut }
+    left += trading.revenue - trading.other_costs
+    for _, player in books.squad { left -= net_cost(player, season, is_down) }
+  }
+
+  left
+}
