@@ -1,7 +1,10 @@
 // These tests run the real server on a simulated network, disk and clock.
 import json
+import tasks
+import server/access_test { Customer }
+import server/request_search
 import server/scenarios { Reply, TestClient, anonymous, as_user, kill, start, wait }
-import ./fixtures { bonus, sample_books, sell, sign, term }
+import ./fixtures { bonus, extend, sample_books, sell, sign, term }
 import ./moves { Move }
 import ./outlook { Cap }
 
@@ -309,4 +312,103 @@ test "a package is committed at the lowest sale price, and not at a pound less" 
     expect commit(director, build(analyst, [signing, sell("ade", "2027-01", 43)])).status() == 200
     expect analyst.get("{path}/assessment").text_at("error") == "player_exists"
   })
+}
+
+// With `only: []` there are no faults, and just the order of the server's tasks changes.
+test "when directors race for the same headroom or the same player, only one wins" {
+  with_server(() => {
+    Club { admin, analyst, director, .. } = set_up_club()
+    directors = [director, hire(admin, "don", "director").0]
+    move = each(bonus("ade", "2027-01", 20), sell("ade", "2027-01", 0))
+    paths = [build(analyst, [move]), build(analyst, [move])]
+    promised = analyst.get("{paths[0]}/assessment").int_at("periods.2.relegated.headroom")
+    statuses =
+      simulate(only: [], () => tasks.map_index(2, i => commit(directors[i], paths[i]).status()))
+    expect statuses.sorted() == [200, 409] and least_headroom(analyst) == promised
+  })
+}
+
+test "a revision that races with a commit is never committed" {
+  with_server(() => {
+    Club { analyst, director, .. } = set_up_club()
+    path = build(analyst, [bonus("ade", "2027-01", 1)])
+    statuses = simulate(only: [], () => tasks.map_index(2, i => {
+      reply = if i == 0 {
+        commit(director, path)
+      } else {
+        analyst.put(path, draft([bonus("ade", "2027-01", 9)]))
+      }
+
+      reply.status()
+    }))
+
+    expect statuses.sorted() == [200, 409]
+    expect least_headroom(analyst) == if statuses[0] == 200 { 35 } else { 36 }
+  })
+}
+
+// Each run has a different fault: a crash, a power loss, a full disk or a failed sync.
+test "whatever fails, a commit is saved whole or not at all, and a retry doesn't repeat it" {
+  set_time_limit(5m)
+  with_server(() => {
+    Club { analyst, director, .. } = set_up_club()
+    path = build(analyst, [sign("bo", 10, term("2027-01", "2027-06")), bonus("ade", "2027-01", 1)])
+    reply = simulate(() => commit(director, path))
+
+    is_committed = analyst.get(path).contains("committed_at")
+    if reply.end is :status(200) { expect is_committed }
+    expect least_headroom(analyst) == if is_committed { 25 } else { 36 }
+    expect commit(director, path).status() == if is_committed { 409 } else { 200 }
+    expect least_headroom(analyst) == 25
+  })
+}
+
+// The next two tests find each route by themselves. A server holds one club, so their "customers"
+// are two teams of its staff.
+fn set_up_team(name: Str) -> Customer {
+  (admin, books) = (log_in("admin"), sample_books())
+  finance = hire(admin, "{name}-finance", "finance").0
+  analyst = hire(admin, "{name}-analyst", "analyst").0
+  director = hire(admin, "{name}-director", "director").0
+  (leaver, leaver_id) = hire(admin, "{name}-leaver", "finance")
+
+  _ = finance.put("/cap", json.encode(books.cap))
+  for season in 2024..=2030 {
+    _ = finance.put("/forecasts/{season}", json.encode(books.forecasts[season]))
+  }
+
+  for id in [name, "{name}-spare"] {
+    _ = finance.put("/players/{id}", json.encode(books.squad["ade"]))
+  }
+
+  _ = commit(director, build(analyst, [sell(name, "2027-01", 200)]))
+  _ = build(analyst, [sign("{name}-new", 10, term("2027-01", "2028-06"))])
+  _ = build(analyst, [extend("{name}-spare", term("2027-01", "2030-06"))])
+  _ = build(analyst, [bonus("{name}-spare", "2027-01", 1)])
+  _ = build(analyst, [sell("{name}-spare", "2027-01", 1)])
+  _ = admin.delete("/staff/{leaver_id}")
+
+  Customer {
+    people: [finance, analyst, director],
+    staff: [admin],
+    staff_only: ["/staff/*"],
+    refused: [
+      (admin, "/* except /staff/* /login /logout /password /healthz"),
+      (leaver, "/* except /login /healthz"),
+      (finance, "POST PUT DELETE /packages/*"),
+      (analyst, "POST PUT DELETE /* except /packages /packages/:id /login /logout /password"),
+      (director, "POST PUT DELETE /* except /packages/:id/commit /login /logout /password"),
+    ],
+  }
+}
+
+test "each route turns away the roles that may not use it" {
+  set_time_limit(5m)
+  access_test.run(with_server, set_up_team, [:shared("/*")])
+}
+
+// This fails if a generated request breaks a rule in state.stet, causes a panic or gets a 500.
+test "no sequence of requests breaks a rule" (seed: request_search.Seed) {
+  set_time_limit(5m)
+  request_search.run(with_server, seed, set_up_team)
 }
