@@ -1,7 +1,7 @@
 // The club's losses and headroom, from the cap, the forecasts and the squad.
 import json { Json }
 import ./player { Costs, Player }
-import ./units { Pounds, Season, first_season, last_season }
+import ./units { Pounds, Season, first_season, last_season, season_count }
 
 pub type PlayerId = Text
   where 1 <= it.size <= 64 and it.bytes.all(b => b is 'a'..='z' | '0'..='9' | '-'),
@@ -41,12 +41,13 @@ pub type Outlook {
   pub readonly forecasts: Map<Int, Forecast>,
   totals: List<Costs>,
 }
-  claim @totals.size == last_season + 1 - first_season
+  claim @totals.size == season_count
 
 pub fn Books.outlook(self) -> Outlook {
-  var totals = List.filled(last_season + 1 - first_season, Costs {})
+  var totals = List.filled(season_count, Costs {})
   for _, player in @squad {
-    for i, edit total in totals { total = total.plus(player.costs(first_season + i)) }
+    costs = player.costs()
+    for i, edit total in totals { total = total.plus(costs[i]) }
   }
 
   Outlook { cap: @cap, forecasts: @forecasts, totals }

@@ -1,4 +1,5 @@
-import ./fixtures { sample_books }
+import ./fixtures { month, sample_books, term }
+import ./player { Bonus }
 
 test "headroom is the cap less the losses of the period's seasons" {
   outlook = sample_books().outlook()
@@ -28,4 +29,16 @@ test "a period has no headroom until each of its seasons has the forecast that i
   expect books.outlook().headroom(2026, :relegated) is not none
   expect books.outlook().headroom(2027, :staying_up) is not none
   expect books.outlook().headroom(2027, :relegated) is none
+}
+
+test "the most players at the highest amounts don't overflow" {
+  most = 100_000_000_000
+  bonuses = List.filled(100, Bonus { month: month("2026-07"), amount: most })
+  star = Player { name: "A Star", fee: most, contract: term("2026-07", "2027-06", most), bonuses }
+  books = Books {
+    ..sample_books(),
+    squad: Map.of_pairs(List.filled_by(2_000, i => ("p{i}", star))),
+  }
+
+  expect books.outlook().headroom(2026, :staying_up) == 150 - 30 - 2_000 * 102 * most
 }

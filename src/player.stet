@@ -3,7 +3,8 @@ part costs, write_off
 
 import json { Json }
 import ./units {
-  Month, Pounds, Season, first_season, last_season, month_number, season_of, season_start,
+  Month, Pounds, Season, first_season, last_season, month_number, season_count, season_of,
+  season_start,
 }
 
 pub const max_extensions = 20

@@ -6,7 +6,10 @@ fn bought(fee: Pounds, from: Str, until: Str) -> Player {
 
 // What's written off in each season from 2026 to 2031.
 fn write_offs(player: Player) -> List<Int> {
-  List.filled_by(6, i => player.amortisation(2026 + i) + player.book_value_sold(2026 + i))
+  List.filled_by(
+    6,
+    i => player.costs_in(2026 + i).amortisation + player.costs_in(2026 + i).book_value_sold,
+  )
 }
 
 test "a fee is spread over the months of the contract" {
@@ -37,7 +40,7 @@ test "a sale writes off the rest, and a later extension lapses" {
   }
 
   expect write_offs(player) == [100, 300, 0, 0, 0, 0]
-  expect player.book_value_sold(2027) == 250
+  expect player.costs_in(2027).book_value_sold == 250
 }
 
 fn is_read(contract: Str, more: Str) -> Bool {
@@ -70,6 +73,8 @@ test "dates that make no sense are refused as they're read" {
   expect not is_read(contract, `,"bonuses":[{"month":"2028-07","amount":1}]`)
 }
 
+fn Player.costs_in(self, season: Season) -> Costs { @costs()[season - first_season] }
+
 test "wages follow the term that's in force, and stop at a sale" {
   player = Player {
     ..bought(0, "2027-01", "2029-06"),
@@ -78,9 +83,9 @@ test "wages follow the term that's in force, and stop at a sale" {
     sale: Sale { month: month("2028-08"), price: 7 },
   }
 
-  expect List.filled_by(5, i => player.costs(2025 + i).wages) == [0, 600, 2100, 200, 0]
-  expect player.costs(2027).wages_if_relegated == 2025
-  expect player.costs(2028)
+  expect List.filled_by(5, i => player.costs_in(2025 + i).wages) == [0, 600, 2100, 200, 0]
+  expect player.costs_in(2027).wages_if_relegated == 2025
+  expect player.costs_in(2028)
     == Costs { wages: 200, wages_if_relegated: 200, sale_proceeds: 7, players_sold: 1 }
 }
 
@@ -92,5 +97,5 @@ test "a bonus counts in its own season, unless the player has been sold before i
     sale: Sale { month: month("2028-01"), price: 0 },
   }
 
-  expect (player.costs(2026).bonuses, player.costs(2027).bonuses) == (1, 110)
+  expect (player.costs_in(2026).bonuses, player.costs_in(2027).bonuses) == (1, 110)
 }

@@ -6,6 +6,7 @@ pub type Pounds = Int where 0 <= it <= 100_000_000_000
 
 pub const first_season = 2000
 pub const last_season = 2099
+pub const season_count = last_season + 1 - first_season
 
 // A season runs from July to June, and is named by the year that it starts in.
 pub type Season = Int where first_season <= it <= last_season

@@ -14,83 +14,115 @@ fn Term.value_left(self, value: Pounds, at: Int) -> Pounds {
   value - value * (at - @start()) / (@end() - @start())
 }
 
-// What's left of the fee at the start of month `at`, if the player hasn't been sold by then.
-pub fn Player.book_value(self, at: Int) -> Pounds {
-  claim never panics
-  claim result == value_after(@fee, @contract, @extensions, at)
-
-  var term = @contract, opening = @fee
-  for i, extension in @extensions {
-    invariant term == latest_term(@contract, @extensions[..i])
-    invariant opening
-      == if i == 0 {
-        @fee
-      } else {
-        value_after(@fee, @contract, @extensions[..i - 1], min(at, term.start()))
-      }
-
-    opening = term.value_left(opening, min(at, extension.start()))
-    term = extension
-  }
-
-  term.value_left(opening, at)
-}
-
-// Each extension spreads what was left when it started.
+// What's left of the fee at the start of month `at`, if the player hasn't been sold by then. Each
+// extension spreads what was left when it started.
 spec fn value_after(fee: Pounds, contract: Term, extensions: [Term], at: Int) -> Pounds {
   latest = extensions.last() else return contract.value_left(fee, at)
   earlier = extensions[..extensions.size - 1]
   latest.value_left(value_after(fee, contract, earlier, min(at, latest.start())), at)
 }
 
-// The part of the fee that's written off month by month in this season.
-pub fn Player.amortisation(self, season: Season) -> Pounds {
-  claim never panics  // so it's never negative
-
-  (from, to) = (@until_sold(season_start(season)), @until_sold(season_start(season + 1)))
-  proof value_never_rises(@fee, @contract, @extensions, from, to)
-  @book_value(from) - @book_value(to)
-}
-
-// The rest of the fee, which is written off at once in the season of a sale.
-pub fn Player.book_value_sold(self, season: Season) -> Pounds {
-  sale = @sale else return 0
-  if season_of(sale.month) == season { @book_value(month_number(sale.month)) } else { 0 }
-}
-
 fn Player.until_sold(self, at: Int) -> Int {
   if @sale is some(sale) { min(at, month_number(sale.month)) } else { at }
 }
 
-// Whatever the extensions and the sale, the seasons' write-offs add up to the fee.
-pub proof fn fee_is_written_off_once(player: Player) {
-  claim player.written_off_before(last_season + 1) == player.fee
+// The book value at the start of each season, and at the end of the last. From a sale on, it stays
+// at the value that was sold.
+fn Player.book_values(self) -> List<Pounds> {
+  claim result.size == season_count + 1
+  claim every i, value in result {
+    value == value_after(@fee, @contract, @extensions, @until_sold(season_start(first_season + i)))
+  }
 
-  write_offs_leave_book_value(player, last_season + 1)
+  var values = List<Pounds>(), term = @contract, opening = @fee, begun = 0
+  for i in 0..season_count + 1 {
+    invariant values.size == i and every done, value in values {
+      value
+        == value_after(@fee, @contract, @extensions, @until_sold(season_start(first_season + done)))
+    }
+
+    invariant @is_in_force(begun, term, opening, @until_sold(season_start(first_season + i)))
+
+    at = @until_sold(season_start(first_season + i))
+    while begun < @extensions.size and @extensions[begun].start() <= at {
+      invariant @is_in_force(begun, term, opening, at)
+
+      opening = term.value_left(opening, @extensions[begun].start())
+      term = @extensions[begun]
+      begun += 1
+    }
+
+    proof later_terms_change_nothing(@fee, @contract, @extensions, begun, at)
+    values.push(term.value_left(opening, at))
+  }
+
+  values
 }
 
-spec fn Player.written_off_before(self, end: Int) -> Int {
-  decreases end
-
-  season = Season.of(end - 1) else return 0
-  @written_off_before(season) + @amortisation(season) + @book_value_sold(season)
+// Whether `term` is the one that follows `begun` extensions, and began by month `at` with
+// `opening`.
+spec fn Player.is_in_force(self, begun: Int, term: Term, opening: Pounds, at: Int) -> Bool {
+  if begun == 0 { return term == @contract and opening == @fee }
+  0 < begun <= @extensions.size
+    and term == @extensions[begun - 1]
+    and term.start() <= at
+    and opening == value_after(@fee, @contract, @extensions[..begun - 1], term.start())
 }
 
-proof fn write_offs_leave_book_value(player: Player, season: Int) {
-  require first_season <= season <= last_season + 1
-  decreases season
-  claim player.written_off_before(season)
-    == player.fee
-      - if player.sale is some(sale) and season_of(sale.month) < season {
-        0
-      } else {
-        player.book_value(season_start(season))
-      }
+// The part of the fee that's written off in one season: month by month, and at once by a sale.
+data WriteOff { amortisation: Pounds, book_value_sold: Pounds }
 
-  if season > first_season {
-    write_offs_leave_book_value(player, season - 1)
-  } else {
-    value_starts_at_fee(player.fee, player.contract, player.extensions, season_start(season))
+// Has an item for each season.
+fn Player.write_offs(self) -> List<WriteOff> {
+  claim never panics  // so no write-off is negative
+  claim result.size == season_count
+  claim result.sum(part => part.amortisation + part.book_value_sold) == @fee
+
+  values = @book_values()
+  proof value_starts_at_fee(@fee, @contract, @extensions, @until_sold(season_start(first_season)))
+  var parts = List<WriteOff>()
+  for i in 0..season_count {
+    invariant parts.size == i
+    invariant parts.sum(part => part.amortisation + part.book_value_sold)
+      == @fee
+        - if @sale is some(sale) and season_of(sale.month) < first_season + i {
+          0
+        } else {
+          values[i]
+        }
+
+    season = first_season + i
+    proof value_never_rises(
+      @fee,
+      @contract,
+      @extensions,
+      @until_sold(season_start(season)),
+      @until_sold(season_start(season + 1)),
+    )
+    is_sold = @sale is some(sale) and season_of(sale.month) == season
+    parts.push(WriteOff {
+      amortisation: values[i] - values[i + 1],
+      book_value_sold: if is_sold { values[i + 1] } else { 0 },
+    })
+  }
+
+  parts
+}
+
+proof fn later_terms_change_nothing(
+  fee: Pounds,
+  contract: Term,
+  extensions: [Term],
+  begun: Int,
+  at: Int,
+) {
+  require 0 <= begun <= extensions.size,
+    every i in begun..extensions.size { at <= extensions[i].start() }
+  claim value_after(fee, contract, extensions, at)
+    == value_after(fee, contract, extensions[..begun], at)
+
+  if begun < extensions.size {
+    later_terms_change_nothing(fee, contract, extensions[..extensions.size - 1], begun, at)
   }
 }
 

@@ -1,0 +1,127 @@
+// Runs the built server on the largest books that its limits allow: 2,000 players, each with every
+// extension and bonus that he may have over 91 seasons, and a package of 100 sales.
+//
+// It runs in an empty folder, with the program's path in PROGRAM, a free port in PORT, and its
+// address in URL.
+import exec
+import json { Json }
+import settings
+import web
+
+const most = 100_000_000_000
+
+data Token is Json { token: Text }
+data Made is Json { id: Text }
+
+// Starts the server, and waits until it says that it's ready.
+fn start() -> exec.Child {
+  program = settings.program("PROGRAM") else panic("PROGRAM isn't set")
+  options = exec.Start {
+    output: :pipe,
+    overrides: exec.any_environment(),
+    settings: [
+      exec.EnvVar { name: "ADMIN_NAME", value: "admin" },
+      exec.EnvVar { name: "ADMIN_PASSWORD", value: "admin password" },
+    ],
+  }
+
+  :started(server) = exec.start(program, options) else panic("the server didn't start")
+  if Exec.stream(server, :output)?.next() is none { panic("the server didn't start") }
+  server
+}
+
+fn log_in(name: Str) -> web.Client {
+  url = settings.url("URL") else panic("URL isn't set")
+  guest = web.Client { site: web.site(url) }
+  login = json.object().put("name", name).put("password", "{name} password").finish()
+  web.Client {
+    ..guest,
+    auth: web.bearer_from_secret(guest.post_json<Token>("/login", login).token, url),
+  }
+}
+
+fn hire(admin: web.Client, role: Str) -> web.Client {
+  person = json.object().put("name", role).put("password", "{role} password").put("role", role)
+  _ = admin.post_json<Made>("/staff", person.finish())
+  log_in(role)
+}
+
+// Like the other calls here, this fails unless the status is a 2xx.
+fn put(client: web.Client, path: Url, body: Str) {
+  _ = client.request(path, web.Request {
+    method: "PUT",
+    body: :bytes("application/json", copy body.bytes),
+  })
+}
+
+data Term { from: Text, until: Text, yearly_wage: Int = 1_000_003 }
+data Bonus { month: Text, amount: Int = 1_000 }
+
+data Player is Json {
+  name: Text,
+  fee: Int,
+  contract: Term,
+  extensions: List<Term>,
+  bonuses: List<Bonus>,
+}
+
+data Sale { kind: Text = "sell", player: Text, month: Text = "2009-07", price: Int = most }
+Sale is Json { kind as "type" }
+
+fn enter_books(finance: web.Client) {
+  put(
+    finance,
+    "/cap",
+    `{"current_season":2009,"period_seasons":10,"max_loss":10,"relegation_cut":1}`,
+  )
+  trading = json.object().put("revenue", most).put("other_costs", 0)
+  forecast = json.object().object("staying_up", trading).object("relegated", trading).finish()
+  for season in 2000..2100 { put(finance, "/forecasts/{season}", forecast) }
+
+  player = json.encode(Player {
+    name: "n".repeat(200),
+    fee: 999_999_937,
+    contract: Term { from: "2000-07", until: "2071-06" },
+    extensions: List.filled_by(20, i => Term { from: "{2001 + i}-07", until: "{2072 + i}-06" }),
+    bonuses: List.filled_by(100, i => Bonus { month: "{2000 + i % 91}-07" }),
+  })
+
+  for i in 0..2_000 { put(finance, "/players/p{i}", player) }
+}
+
+fn timed_get(client: web.Client, path: Url) -> json.Doc {
+  began = Clock.monotonic()
+  response = client.get(path)
+  Console.print("GET {Str(path)}: {response.body.size} bytes in {Clock.monotonic() - began}")
+  response.json()
+}
+
+fn main() {
+  var server = start()
+  admin = log_in("admin")
+  (finance, analyst, director) =
+    (hire(admin, "finance"), hire(admin, "analyst"), hire(admin, "director"))
+  enter_books(finance)
+  if timed_get(analyst, "/players").at("players").items().count() != 2_000 {
+    panic("a player is missing")
+  }
+
+  sales = List.filled_by(100, i => Sale { player: "p{i}" })
+  id = analyst.post_json<Made>(
+    "/packages",
+    json.object().put("name", "Clear-out").put("moves", sales).finish(),
+  ).id
+  assessment = timed_get(director, "/packages/{id}/assessment")
+  promised = assessment.at("periods").item(0).at("relegated").at("headroom").int()
+
+  began = Clock.monotonic()
+  _ = director.post_json<Made>("/packages/{id}/commit", `{"version":1}`)
+  Console.print("commit: {Clock.monotonic() - began}")
+
+  // The commit is really on the disk.
+  _ = exec.stop(server, :kill, 0s)
+  server = start()
+  real = timed_get(director, "/headroom").at("periods").item(0).at("relegated").at("headroom").int()
+  if real != promised { panic("the headroom isn't what the director was shown") }
+  if exec.stop(server, :term, 10s) is not :exited(0) { panic("the server didn't stop cleanly") }
+}
