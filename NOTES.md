@@ -15,3 +15,32 @@
 4. Only a director commits a package, only once, and only as they last saw it.
 5. A package fits at the lowest sale price that's quoted, and doesn't at a pound less.
 6. Only the club's staff see its figures, and only finance sets the cap and the forecasts.
+
+## Other rules
+
+**Accounting**
+- A fee is written off evenly by the month. An extension spreads what's left from its own first month to its last, and its wage starts then too.
+- An extension starts after the player's latest term starts, leaves no gap, and ends later.
+- A sale takes effect at the start of its month. The whole price and the rest of the fee count in that season, however the cash is paid.
+- A sale cancels later extensions and bonuses. A bonus in the month of the sale is still paid.
+- A bonus counts in full in the season that it falls due, with or without relegation.
+- A book value, and a player's wages for a season, are rounded up to a pound.
+- A season's profit offsets another's loss in the same period. Headroom of exactly 0 is within the cap.
+- For a closed season, finance enters the actual figures as its forecast. `other_costs` leaves out the players who are in the books.
+
+**Packages**
+- Periods roll: one ends with each season. A package affects a period if it changes any line of the squad's costs in one of its seasons, even if the changes cancel out. So forecasts have to run past a new contract's end, by a period less one season.
+- The current season is whichever finance says, and not the clock's. No move may be dated before it.
+- Moves are made in order. A package whose moves can't be made isn't saved, and one that the books have since overtaken gets 409 when it's assessed or committed.
+- With several sales, each one's lowest price holds the others at the package's prices. It's null if a period without that sale is over the cap, or a forecast is missing.
+- A committed package keeps the figures that it was committed on.
+- A player's id is 1 to 64 lower-case letters, digits or hyphens, chosen by whoever enters him. A player who is sold and bought back needs a new one.
+
+**Finance and accounts**
+- Finance's entries aren't tested against the cap, and may put the club over it. Finance may correct any player, including what a committed package did to him, but can't delete one who is in a committed package.
+- Each person has one role, and the admin has none, so can't read the books from that account. The admin chooses a person's first password.
+- Removing someone deletes their trials, and keeps their committed packages. If an analyst moves to another role, their trials stay as they are.
+
+**Limits**
+- Amounts go up to £100 billion, seasons from 2000 to 2099, and a period has 1 to 10 seasons.
+- The books hold 2,000 players, each with 20 extensions and 100 bonuses. An analyst may keep 1,000 trials, each with 100 moves. A name has up to 200 bytes, and a request up to 64 KiB.
