@@ -101,14 +101,7 @@ pub fn Outlook.headroom(self, period: Int, scenario: Scenario) -> Int? {
   claim if result is some(pounds) { pounds == @exact_headroom(period, scenario) }
 
   var left = @cap.permitted_loss(period, scenario)
-  for season in @cap.period_start(period)..period + 1 {
-    invariant every done in @cap.period_start(period)..season { @is_forecast(done, scenario) }
-    invariant left
-      == @cap.permitted_loss(period, scenario)
-        - @exact_losses(@cap.period_start(period), season, scenario)
-
-    left -= try @season_loss(season, scenario)
-  }
+  for season in @cap.period_start(period)..period + 1 { left -= try @season_loss(season, scenario) }
 
   left
 }

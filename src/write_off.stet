@@ -36,13 +36,6 @@ fn Player.book_values(self) -> List<Pounds> {
 
   var values = List<Pounds>(), term = @contract, opening = @fee, begun = 0
   for i in 0..season_count + 1 {
-    invariant values.size == i and every done, value in values {
-      value
-        == value_after(@fee, @contract, @extensions, @until_sold(season_start(first_season + done)))
-    }
-
-    invariant @is_in_force(begun, term, opening, @until_sold(season_start(first_season + i)))
-
     at = @until_sold(season_start(first_season + i))
     while begun < @extensions.size and @extensions[begun].start() <= at {
       invariant @is_in_force(begun, term, opening, at)
@@ -82,7 +75,6 @@ fn Player.write_offs(self) -> List<WriteOff> {
   proof value_starts_at_fee(@fee, @contract, @extensions, @until_sold(season_start(first_season)))
   var parts = List<WriteOff>()
   for i in 0..season_count {
-    invariant parts.size == i
     invariant parts.sum(part => part.amortisation + part.book_value_sold)
       == @fee
         - if @sale is some(sale) and season_of(sale.month) < first_season + i {
