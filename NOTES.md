@@ -32,7 +32,7 @@
 - Periods roll: one ends with each season. A package affects a period if it changes any line of the squad's costs in one of its seasons, even if the changes cancel out. So forecasts have to run past a new contract's end, by a period less one season.
 - The current season is whichever finance says, and not the clock's. No move may be dated before it.
 - Moves are made in order. A package whose moves can't be made isn't saved, and one that the books have since overtaken gets 409 when it's assessed or committed.
-- With several sales, each one's lowest price holds the others at the package's prices. It's null if a period without that sale is over the cap, or a forecast is missing.
+- With several sales, each one's lowest price holds the others at the package's prices. It's null if a period without that sale is over the cap, a forecast is missing, or it would be over £100 billion, which can't be entered.
 - A committed package keeps the figures that it was committed on.
 - A player's id is 1 to 64 lower-case letters, digits or hyphens, chosen by whoever enters him. A player who is sold and bought back needs a new one.
 

@@ -16,7 +16,7 @@ pub data AffectedPeriod {
 }
 
 // The lowest price at which this sale makes the package fit, with the other moves as they are. It's
-// null if no price would. `lowest_price_staying_up` leaves relegation out.
+// null if no price that can be entered would. `lowest_price_staying_up` leaves relegation out.
 pub data Quote { player: Text, price: Int, lowest_price: Int?, lowest_price_staying_up: Int? }
 pub Quote is Json { writes_null = true }
 
@@ -136,7 +136,7 @@ fn quote(periods: [AffectedPeriod], sale: Selling) -> Quote {
 
 // Each pound of the price is a pound of headroom in the periods that have the sale's season. No
 // price helps any other period.
-fn lowest_price(periods: [AffectedPeriod], scenario: Scenario, sale: Selling) -> Int? {
+fn lowest_price(periods: [AffectedPeriod], scenario: Scenario, sale: Selling) -> Pounds? {
   claim every price: Pounds {
     (result is some(lowest) and price >= lowest) == fits_at(periods, scenario, sale, price)
   }
@@ -151,7 +151,7 @@ fn lowest_price(periods: [AffectedPeriod], scenario: Scenario, sale: Selling) ->
     }
   }
 
-  lowest
+  Pounds.of(lowest)
 }
 
 fn AffectedPeriod.effect(self, scenario: Scenario) -> Effect {

@@ -1,8 +1,8 @@
 import ./fixtures { bonus, extend, month, sample_books, sell, sign, term }
 import ./model
 import ./moves { Move, after_moves }
-import ./outlook { Books, Cap, PeriodLength }
-import ./player { Percent, Term }
+import ./outlook { Books, Cap, Forecast, PeriodLength, Trading }
+import ./player { Percent, Player, Term }
 import ./units { Pounds }
 
 fn assessed(moves: [Move], books: Books = sample_books()) -> Assessment {
@@ -86,6 +86,27 @@ test "no price helps a period that doesn't have the sale, or that has no forecas
   books.forecasts[2030].relegated = none
   unknown = assessed([sell("ade", "2027-01", 9)], books).sales[0]
   expect unknown.lowest_price is none and unknown.lowest_price_staying_up == 0
+}
+
+// Sells a player who costs nothing, when any three seasons are over the cap by `shortfall`'s sum.
+fn quote_when_short_by(shortfall: List<Pounds>) -> Quote {
+  var books = sample_books()
+  books.cap = Cap { ..books.cap, max_loss: 0, relegation_cut: 0 }
+  for season in 2024..=2031 {
+    trading = Trading { revenue: 0, other_costs: shortfall[season % 3] }
+    books.forecasts[season] = Forecast { staying_up: trading, relegated: trading }
+  }
+
+  books.squad["ade"] = Player { name: "Ade", fee: 0, contract: term("2025-07", "2027-06") }
+  assessed([sell("ade", "2027-01", 5)], books).sales[0]
+}
+
+test "a price that's too high to enter isn't quoted" {
+  most = 100_000_000_000
+  expect quote_when_short_by([most, 0, 0])
+    == Quote { player: "ade", price: 5, lowest_price: most, lowest_price_staying_up: most }
+  expect quote_when_short_by(each([most, 1, 0], [most, most, most]))
+    == Quote { player: "ade", price: 5, lowest_price: none, lowest_price_staying_up: none }
 }
 
 test "each sale is priced with the others as they are" {
