@@ -43,4 +43,4 @@
 
 **Limits**
 - Amounts go up to £100 billion, seasons from 2000 to 2099, and a period has 1 to 10 seasons.
-- The books hold 2,000 players, each with 20 extensions and 100 bonuses. An analyst may keep 1,000 trials, each with 100 moves. A name has up to 200 bytes, and a request up to 64 KiB.
+- The books hold 2,000 players, each with 20 extensions and 100 bonuses. Those who have been sold count, and a signing can't be made once the books are full. An analyst may keep 1,000 trials, each with 100 moves. A name has up to 200 bytes, and a request up to 64 KiB.

@@ -1,6 +1,6 @@
 // The signings, sales, extensions and bonuses that a package is made of.
 import json { Json }
-import ./outlook { Books, PlayerId }
+import ./outlook { Books, max_players, PlayerId }
 import ./player { Bonus, Name, Player, Sale, Term }
 import ./units { Month, Pounds, season_of }
 
@@ -24,6 +24,7 @@ pub table Obstacle   | reason: Literal {
   not_under_contract | "is dated outside the player's contract"
   not_an_extension   | "must start after the player's latest term starts, leave no gap, and end later"
   record_full        | "gives the player too many extensions or bonuses"
+  books_full         | "signs a player when the books have no room for another"
 }
 
 // The move at index `at` can't be made.
@@ -63,6 +64,7 @@ pub fn after_moves(books: Books, moves: [Move]) -> Books {
       fail BadMove { at, obstacle }
     }
 
+    if move is :sign(_) and squad.size >= max_players { fail BadMove { at, obstacle: :books_full } }
     squad[move.player()] = moved
   }
 

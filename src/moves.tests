@@ -20,8 +20,8 @@ test "a move builds on those before it" {
   }
 }
 
-fn obstacle_to(moves: [Move]) -> Obstacle? {
-  _ = after_moves(sample_books(), moves) catch bad {
+fn obstacle_to(moves: [Move], books: Books = sample_books()) -> Obstacle? {
+  _ = after_moves(books, moves) catch bad {
     expect bad.at == moves.size - 1
     return bad.obstacle
   }
@@ -57,4 +57,14 @@ test "a player's record has room for 20 extensions and 100 bonuses" {
   expect obstacle_to(List.filled(101, bonus("ade", "2027-01", 1))) == :record_full
   yearly = List.filled_by(21, i => extend("ade", term("{2029 + i}-07", "{2030 + i}-06")))
   expect obstacle_to(yearly) == :record_full
+}
+
+test "the books have room for 2,000 players, including those who have been sold" {
+  var books = sample_books()
+  for i in 1..1_999 { books.squad["p{i}"] = books.squad["ade"] }
+
+  contract = term("2027-01", "2028-06")
+  moves = [sign("bo", 1, contract), sell("ade", "2027-01", 1)]
+  expect obstacle_to(moves, books) is none
+  expect obstacle_to(moves + [sign("cy", 1, contract)], books) == :books_full
 }

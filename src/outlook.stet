@@ -9,6 +9,9 @@ pub type PlayerId = Text
 
 pub type Squad = Map<Text, Player>
 
+// This counts the players who have left, since they stay in the books.
+pub const max_players = 2_000
+
 // If it's relegated, the club goes down at the end of the current season and stays down.
 pub type Scenario = staying_up | relegated
 

@@ -5,14 +5,13 @@ import server/saved_state { Tx }
 import server/store
 import ./assessment { Assessment }
 import ./moves { Moves }
-import ./outlook { Books, Cap, Forecast, Scenario }
+import ./outlook { Books, Cap, Forecast, max_players, Scenario }
 import ./player { Name, Player }
 import ./units
 
 // The role in server/members of whoever manages the accounts. It gives no access to the books.
 pub const admin_role = 1
 
-pub const max_players = 2_000
 pub const max_trials_per_analyst = 1_000
 
 pub type Role = finance | analyst | director

@@ -68,7 +68,17 @@ data Player is Json {
 data Sale { kind: Text = "sell", player: Text, month: Text = "2009-07", price: Int = most }
 Sale is Json { kind as "type" }
 
-fn enter_books(finance: web.Client) {
+data Signing {
+  kind: Text = "sign",
+  player: Text = "bo",
+  name: Text = "Bo",
+  fee: Int = 1,
+  contract: Term,
+}
+
+Signing is Json { kind as "type" }
+
+fn enter_forecasts(finance: web.Client) {
   put(
     finance,
     "/cap",
@@ -77,7 +87,9 @@ fn enter_books(finance: web.Client) {
   trading = json.object().put("revenue", most).put("other_costs", 0)
   forecast = json.object().object("staying_up", trading).object("relegated", trading).finish()
   for season in 2000..2100 { put(finance, "/forecasts/{season}", forecast) }
+}
 
+fn enter_players(finance: web.Client) {
   player = json.encode(Player {
     name: "n".repeat(200),
     fee: 999_999_937,
@@ -87,6 +99,17 @@ fn enter_books(finance: web.Client) {
   })
 
   for i in 0..2_000 { put(finance, "/players/p{i}", player) }
+}
+
+// Saves a signing while there's room for him, and returns the package's id.
+fn try_signing(analyst: web.Client) -> Text {
+  signing = Signing { contract: Term { from: "2009-07", until: "2010-06" } }
+  draft = json.object().put("name", "One more").put("moves", [signing]).finish()
+  analyst.post_json<Made>("/packages", draft).id
+}
+
+fn is_conflict(client: web.Client, path: Url) -> Bool {
+  client.send(path, web.Request {}) is :response(response) and response.status == 409
 }
 
 fn timed_get(client: web.Client, path: Url) -> json.Doc {
@@ -101,7 +124,13 @@ fn main() {
   admin = log_in("admin")
   (finance, analyst, director) =
     (hire(admin, "finance"), hire(admin, "analyst"), hire(admin, "director"))
-  enter_books(finance)
+  enter_forecasts(finance)
+  signing_id = try_signing(analyst)
+  enter_players(finance)
+  if not is_conflict(director, "/packages/{signing_id}/assessment") {
+    panic("a signing was assessed, though the books have no room for him")
+  }
+
   if timed_get(analyst, "/players").at("players").items().count() != 2_000 {
     panic("a player is missing")
   }
