@@ -142,12 +142,14 @@ pub State is saved_state.Stored {
 fn changes_stay_within_cap(before: State, after: State) -> Bool {
   (was, now) = (before.books().outlook(), after.books().outlook()) catch _ { return false }
   for period in units.first_season..=now.cap.last_period() {
-    for scenario in Scenario.all {
-      left = now.headroom(period, scenario)
-      if left != was.headroom(period, scenario) and not (left is some(pounds) and pounds >= 0) {
-        return false
-      }
+    // This compares costs, since a period with no forecast has no headroom to compare.
+    is_changed = any season in now.cap.period_start(period)..period + 1 {
+      now.squad_costs(season) != was.squad_costs(season)
     }
+
+    is_within_cap =
+      Scenario.all.all(scenario => now.headroom(period, scenario) is some(left) and left >= 0)
+    if is_changed and not is_within_cap { return false }
   }
 
   true

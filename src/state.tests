@@ -84,12 +84,12 @@ fn club_with_trial() -> State {
   state
 }
 
-// Marks the trial as committed, and adds a player who costs `fee` in 2026.
-fn commit(edit state: State, fee: units.Pounds) {
+// Marks the trial as committed, and adds a player who costs `fee` in the season of `month`.
+fn commit(edit state: State, fee: units.Pounds, month: Str = "2027-01") {
   assessment = Assessment { fits: true, missing_forecasts: [], periods: [], sales: [] }
   commitment = Commitment { director: "director", at: Moment.epoch(), assessment }
   _ = state.packages.update("0", package => { package.commitment = commitment })
-  player = Player { name: "Bo", fee, contract: term("2027-01", "2027-06") }
+  player = Player { name: "Bo", fee, contract: term(month, month) }
   state.players.put("bo", PlayerRow { player, version: 1 })
 }
 
@@ -110,5 +110,21 @@ test "every period that a commit changes is within the cap" {
   // If the club is relegated, the period that ends in 2028 has 130 - 10 - 15 - 15.
   expect broken_rule(club_with_trial(), "director", state => commit(edit state, 90)) is none
   expect broken_rule(club_with_trial(), "director", state => commit(edit state, 91))
+    == "every period that a commit changes is within the cap"
+}
+
+test "a commit can't put a cost where a forecast is missing" {
+  // The forecasts end with season 2031, and a cost in 2029 is in the periods up to that one.
+  expect broken_rule(club_with_trial(), "director", state => commit(edit state, 1, "2030-06"))
+    is none
+  month = each("2030-07", "2040-07", "2100-06")
+  expect broken_rule(club_with_trial(), "director", state => commit(edit state, 1, month))
+    == "every period that a commit changes is within the cap"
+}
+
+test "a commit can't put a cost where only staying up is forecast" {
+  var before = club_with_trial()
+  _ = before.forecasts.update(2028, forecast => { forecast.relegated = none })
+  expect broken_rule(before, "director", state => commit(edit state, 1))
     == "every period that a commit changes is within the cap"
 }
