@@ -1,6 +1,6 @@
 import ./fixtures { bonus, extend, month, sample_books, sell, sign, term }
 import ./model
-import ./moves { Move, after_moves }
+import ./moves { BadMove, Move, after_moves }
 import ./outlook { Books, Cap, Forecast, PeriodLength, Trading }
 import ./player { Percent, Player, Term }
 import ./units { Pounds }
@@ -142,26 +142,80 @@ fn Step.move(self) -> Move {
   }
 }
 
-// The books with forecasts for most of what the steps can reach, and the moves that can be made.
-fn generated(steps: [Step], period_seasons: PeriodLength, spare: Amount) -> (Books, List<Move>) {
-  var books = sample_books(), moves = List<Move>()
-  books.cap = Cap { ..books.cap, period_seasons, max_loss: 40 * period_seasons + spare }
-  for season in 2017..=2036 { books.forecasts[season] = sample_books().forecasts[2026] }
-  for step in steps {
-    _ = after_moves(books, moves + [step.move()]) catch _ { continue }
-    moves.push(step.move())
-  }
+// How finance has changed one season's forecast.
+type Ahead = Int where 0 <= it <= 19
 
-  (books, moves)
+type Revision =
+  | richer(Amount)
+  | poorer(Amount)
+  | poorer_if_down(Amount)
+  | only_staying_up
+  | withdrawn
+
+type Closed = Int where 0 <= it <= 1
+
+data Club {
+  period_seasons: PeriodLength,
+  spare: Amount,
+  seasons_closed: Closed,
+  revisions: List<(Ahead, Revision)>,
 }
 
-test "every figure agrees with a month-by-month model" (
-  steps: List<Step>,
-  length: PeriodLength,
-  spare: Amount,
-) {
-  (before, moves) = generated(steps, length, spare)
-  (after, found) = (after_moves(before, moves), assessed(moves, before))
+// Each season has its own forecast, and they cover most of what the steps can reach.
+fn Club.books(self) -> Books {
+  var books = sample_books()
+  books.cap = Cap {
+    ..books.cap,
+    current_season: 2026 + @seasons_closed,
+    period_seasons: @period_seasons,
+    max_loss: 40 * @period_seasons + @spare,
+  }
+
+  for season in 2017..=2036 {
+    books.forecasts[season] = Forecast {
+      staying_up: Trading { revenue: 100 + season % 7, other_costs: 110 + season % 5 },
+      relegated: Trading { revenue: 60 + season % 3, other_costs: 70 + season % 11 },
+    }
+  }
+
+  for (ahead, revision) in @revisions.first_items(3) {
+    edit forecast = books.forecasts.get(2017 + ahead) else continue
+    match revision {
+      :richer(amount) => forecast.staying_up.revenue += amount
+      :poorer(amount) => forecast.staying_up.other_costs += amount
+      :poorer_if_down(amount) => if edit forecast.relegated is some(down) {
+        down.other_costs += amount
+      }
+      :only_staying_up => forecast.relegated = none
+      :withdrawn => _ = books.forecasts.swap_remove(2017 + ahead)
+    }
+  }
+
+  books
+}
+
+// The moves that the model allows, and its books after them. The others have to be refused.
+fn possible_moves(books: Books, steps: [Step]) -> (List<Move>, Books) {
+  var after = copy books, moves = List<Move>()
+  for step in steps {
+    if model.after_move(after, step.move()) is some(next) {
+      after = next
+      moves.push(step.move())
+    } else {
+      expect after_moves(books, moves + [step.move()]) fails BadMove { .. }
+    }
+  }
+
+  (moves, after)
+}
+
+test "every figure agrees with a month-by-month model" (club: Club, steps: List<Step>) {
+  before = club.books()
+  (moves, after) = possible_moves(before, steps)
+  expect after_moves(before, moves) == after
+
+  found = assessed(moves, before)
+  var fits = true
   for season in 2017..=2046 {
     listed = found.periods.first_where(period => period.last_season == season)
     for scenario in Scenario.all {
@@ -170,19 +224,22 @@ test "every figure agrees with a month-by-month model" (
       if listed is some(period) {
         expect (period.effect(scenario).headroom_before, period.effect(scenario).headroom)
           == (was, now)
+        if not (now is some(left) and left >= 0) { fits = false }
       } else {
         expect now == was
       }
     }
   }
+
+  expect found.fits == fits
 }
 
 test "a package fits at a price if and only if it's at least the lowest" (
+  club: Club,
   steps: List<Step>,
-  length: PeriodLength,
-  spare: Amount,
 ) {
-  (books, moves) = generated(steps, length, spare)
+  books = club.books()
+  moves = possible_moves(books, steps).0
   for quoted in assessed(moves, books).sales {
     lowest = quoted.lowest_price else 100_000_000_000
     for price in [0, max(lowest - 1, 0), lowest] {

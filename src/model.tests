@@ -1,7 +1,8 @@
 // A slow model of the books, which goes through each contract a month at a time. It calls none of
 // the code that it checks.
+import ./moves { Move }
 import ./outlook { Books }
-import ./player { Player }
+import ./player { Bonus, Player, Sale }
 import ./units { Month }
 
 fn index(month: Month) -> Int { (month.year - 2000) * 12 + month.month - 7 }
@@ -57,4 +58,52 @@ pub fn headroom(books: Books, last_season: Int, is_relegated: Bool) -> Int? {
   }
 
   left
+}
+
+// The books after one move, or none if NOTES.md doesn't allow it.
+pub fn after_move(books: Books, move: Move) -> Books? {
+  var after = copy books
+  when = match move {
+    :sign(signing) => {
+      if books.squad.has(signing.player) or books.squad.size == 2_000 { return none }
+      after.squad[signing.player] = Player {
+        name: signing.name,
+        fee: signing.fee,
+        contract: signing.contract,
+      }
+
+      signing.contract.from
+    }
+    :sell(selling) => {
+      was = try books.squad.get(selling.player)
+      if was.sale is not none or not plays_in(was, selling.month) { return none }
+      sale = Sale { month: selling.month, price: selling.price }
+      after.squad[selling.player] = Player { ..was, sale }
+      selling.month
+    }
+    :extend(extending) => {
+      (was, next) = (try books.squad.get(extending.player), extending.contract)
+      last = was.extensions.last() else was.contract
+      starts_in_time = last.from < next.from and index(next.from) <= index(last.until) + 1
+      if was.sale is not none or not starts_in_time or next.until <= last.until { return none }
+      if was.extensions.size == 20 { return none }
+      after.squad[extending.player] = Player { ..was, extensions: was.extensions + [next] }
+      next.from
+    }
+    :bonus(rewarding) => {
+      was = try books.squad.get(rewarding.player)
+      if not plays_in(was, rewarding.month) or was.bonuses.size == 100 { return none }
+      bonus = Bonus { month: rewarding.month, amount: rewarding.amount }
+      after.squad[rewarding.player] = Player { ..was, bonuses: was.bonuses + [bonus] }
+      rewarding.month
+    }
+  }
+
+  if 2000 + index(when) / 12 < books.cap.current_season { none } else { after }
+}
+
+// Whether one of his terms has this month, and he wasn't sold before it.
+fn plays_in(player: Player, month: Month) -> Bool {
+  if player.sale is some(sale) and sale.month < month { return false }
+  (player.extensions + [player.contract]).any(term => term.from <= month <= term.until)
 }
