@@ -25,9 +25,55 @@ pub fn Costs.plus(self, other: Costs) -> Costs {
 
 pub Costs is Json
 
+// Names a field of Costs, so that one claim can be about them all.
+pub type Line =
+  | wages
+  | wages_if_relegated
+  | bonuses
+  | amortisation
+  | book_value_sold
+  | sale_proceeds
+  | players_sold
+
+pub spec fn Costs.amount(self, line: Line) -> Int {
+  match line {
+    :wages => @wages
+    :wages_if_relegated => @wages_if_relegated
+    :bonuses => @bonuses
+    :amortisation => @amortisation
+    :book_value_sold => @book_value_sold
+    :sale_proceeds => @sale_proceeds
+    :players_sold => @players_sold
+  }
+}
+
+// One line of a player's costs in one season, by the rules in NOTES.md.
+pub spec fn Player.exact_cost(self, season: Int, line: Line) -> Int {
+  opaque
+  if not (first_season <= season <= last_season) { return 0 }
+  is_sold = @sale is some(sale) and season_of(sale.month) == season
+  match line {
+    :wages => @parts_paid(season, false).ceil_div(1200)
+    :wages_if_relegated => @parts_paid(season, true).ceil_div(1200)
+    :bonuses => @bonuses.sum(bonus => @bonus_paid(bonus, season))
+    :amortisation => @book_value(season) - @book_value(season + 1)
+    :book_value_sold => if is_sold { @book_value(season + 1) } else { 0 }
+    :sale_proceeds => if is_sold and @sale is some(sale) { sale.price } else { 0 }
+    :players_sold => if is_sold { 1 } else { 0 }
+  }
+}
+
+spec fn Player.bonus_paid(self, bonus: Bonus, season: Int) -> Int {
+  is_canceled = @sale is some(sale) and month_number(sale.month) < month_number(bonus.month)
+  if season_of(bonus.month) == season and not is_canceled { bonus.amount } else { 0 }
+}
+
 // Has an item for each season, from `first_season` to `last_season`.
 pub fn Player.costs(self) -> List<Costs> {
   claim result.size == season_count
+  claim every i, costs in result {
+    every line: Line { costs.amount(line) == @exact_cost(first_season + i, line) }
+  }
 
   // Whatever the extensions and the sale, the fee is written off exactly once.
   claim result.sum(line => line.amortisation + line.book_value_sold) == @fee
@@ -42,7 +88,14 @@ pub fn Player.costs(self) -> List<Costs> {
   })
 
   // A bonus in the month of a sale is still paid, as a pay-off would be.
-  for bonus in @bonuses {
+  spec without_bonuses = costs
+  for at, bonus in @bonuses {
+    invariant costs.size == season_count
+    invariant every i, line in costs {
+      line == Costs { ..without_bonuses[i], bonuses: line.bonuses }
+        and line.bonuses == @bonuses[..at].sum(earlier => @bonus_paid(earlier, first_season + i))
+    }
+
     due = month_number(bonus.month)
     if @until_sold(due) == due {
       costs[season_of(bonus.month) - first_season].bonuses += bonus.amount
@@ -56,30 +109,4 @@ pub fn Player.costs(self) -> List<Costs> {
   }
 
   costs
-}
-
-// A month's share of a percentage of a yearly wage is a whole number of these. Only a season's
-// total is rounded, and that's upward, so that rounding never adds headroom.
-const parts_per_pound = 12 * 100
-
-data WageParts { full: Int = 0, cut: Int = 0 }
-
-fn Player.wages(self) -> List<WageParts> {
-  var wages = List.filled(season_count, WageParts {})
-  var until = @until_sold(season_start(last_season + 1))
-  for count in reverse 0..=@extensions.size {
-    term = latest_term(@contract, @extensions[..count])
-    for season in season_of(term.from)..=season_of(term.until) {
-      months = min(min(until, term.end()), season_start(season + 1))
-        - max(term.start(), season_start(season))
-      if months <= 0 { break }
-      edit parts = wages[season - first_season]
-      parts.full += months * term.yearly_wage * 100
-      parts.cut += months * term.yearly_wage * (100 - term.relegation_wage_cut_percent)
-    }
-
-    until = min(until, term.start())
-  }
-
-  wages
 }

@@ -26,8 +26,18 @@ fn Player.until_sold(self, at: Int) -> Int {
   if @sale is some(sale) { min(at, month_number(sale.month)) } else { at }
 }
 
-// The book value at the start of each season, and at the end of the last. From a sale on, it stays
-// at the value that was sold.
+// The book value at the start of a season. From a sale on, it stays at the value that was sold.
+spec fn Player.book_value(self, season: Int) -> Pounds {
+  at = season_start(season.clamp(first_season, last_season + 1))
+  value_after(
+    @fee,
+    @contract,
+    @extensions,
+    if @sale is some(sale) { min(at, month_number(sale.month)) } else { at },
+  )
+}
+
+// Has an item for each season, and one for the end of the last.
 fn Player.book_values(self) -> List<Pounds> {
   claim result.size == season_count + 1
   claim every i, value in result {
@@ -70,6 +80,10 @@ fn Player.write_offs(self) -> List<WriteOff> {
   claim never panics  // so no write-off is negative
   claim result.size == season_count
   claim result.sum(part => part.amortisation + part.book_value_sold) == @fee
+  claim every i, part in result {
+    part.amortisation == @exact_cost(first_season + i, :amortisation)
+      and part.book_value_sold == @exact_cost(first_season + i, :book_value_sold)
+  }
 
   values = @book_values()
   proof value_starts_at_fee(@fee, @contract, @extensions, @until_sold(season_start(first_season)))
