@@ -1,5 +1,6 @@
 // What a package would do to the headroom, and whether it fits.
 import json { Json }
+import ./ledger { affects, fits_either_way, Ledger }
 import ./moves { Move, Selling }
 import ./outlook { Outlook, Scenario }
 import ./units { Pounds, season_of }
@@ -32,21 +33,14 @@ pub Assessment is Json
 
 // Compares the club's outlook before these moves with its outlook after them.
 pub fn assess(before: Outlook, after: Outlook, moves: [Move]) -> Assessment {
-  claim result.fits == every period in after.cap.current_season..after.cap.last_period() + 1 {
-    if changes_a_season(before, after, period) {
-      is_safe(after, period, :staying_up) and is_safe(after, period, :relegated)
-    }
-  }
-
-  // The harm: a package that fits never moves an open period's headroom and leaves it below zero.
+  claim lists_affected_periods(result.periods, before.ledger(), after.ledger())
+  claim result.fits == fits_either_way(before.ledger(), after.ledger())
   claim if result.fits
       and before.cap == after.cap
       and identical(before.forecasts, after.forecasts) {
-    every period: Int, scenario: Scenario {
-      period < after.cap.current_season
-        or after.exact_headroom(period, scenario) == before.exact_headroom(period, scenario)
-        or is_safe(after, period, scenario)
-    }
+    ledger.does_no_harm(before.ledger(), after.ledger())
+  } by {
+    ledger.what_fits_does_no_harm(before.ledger(), after.ledger())
   }
 
   periods = affected_periods(before, after)
@@ -62,7 +56,7 @@ fn Effect.is_within_cap(self) -> Bool { @headroom is some(left) and left >= 0 }
 // A period is affected if any line of the squad's costs changes in one of its seasons, even if the
 // changes cancel out. A sale always changes `players_sold`, so its price has no say in this.
 fn is_affected(before: Outlook, after: Outlook, period: Int) -> Bool {
-  claim result == changes_a_season(before, after, period)
+  claim result == affects(before.ledger(), after.ledger(), period)
 
   for season in after.cap.period_start(period)..=period {
     if before.squad_costs(season) != after.squad_costs(season) { return true }
@@ -72,15 +66,12 @@ fn is_affected(before: Outlook, after: Outlook, period: Int) -> Bool {
 }
 
 fn affected_periods(before: Outlook, after: Outlook) -> List<AffectedPeriod> {
-  claim result.all(listed => listed.fits())
-    == every period in after.cap.current_season..after.cap.last_period() + 1 {
-      if changes_a_season(before, after, period) {
-        is_safe(after, period, :staying_up) and is_safe(after, period, :relegated)
-      }
-    }
+  claim lists_affected_periods(result, before.ledger(), after.ledger())
 
   var periods = List<AffectedPeriod>()
-  for period in after.cap.current_season..=after.cap.last_period() {
+  for period in after.cap.current_season..after.cap.last_period() + 1 {
+    invariant lists_periods_before(period, periods, before.ledger(), after.ledger())
+
     if not is_affected(before, after, period) { continue }
     periods.push(AffectedPeriod {
       first_season: after.cap.period_start(period),
@@ -94,6 +85,8 @@ fn affected_periods(before: Outlook, after: Outlook) -> List<AffectedPeriod> {
 }
 
 fn effect(before: Outlook, after: Outlook, period: Int, scenario: Scenario) -> Effect {
+  claim result.is_true_of(before.ledger(), after.ledger(), period, scenario)
+
   Effect {
     permitted_loss: after.cap.permitted_loss(period, scenario),
     headroom_before: before.headroom(period, scenario),
@@ -163,14 +156,42 @@ fn AffectedPeriod.effect(self, scenario: Scenario) -> Effect {
 
 fn AffectedPeriod.has_season(self, season: Int) -> Bool { @first_season <= season <= @last_season }
 
-spec fn changes_a_season(before: Outlook, after: Outlook, period: Int) -> Bool {
-  any season in period + 1 - after.cap.period_seasons..period + 1 {
-    before.exact_costs(season) != after.exact_costs(season)
-  }
+// Whether these are just the open periods that are affected, in order, with the right figures.
+spec fn lists_affected_periods(periods: [AffectedPeriod], before: Ledger, after: Ledger) -> Bool {
+  lists_periods_before(units.last_season + after.cap.period_seasons, periods, before, after)
 }
 
-spec fn is_safe(outlook: Outlook, period: Int, scenario: Scenario) -> Bool {
-  outlook.is_forecast_through(period, scenario) and outlook.exact_headroom(period, scenario) >= 0
+spec fn lists_periods_before(
+  end: Int,
+  periods: [AffectedPeriod],
+  before: Ledger,
+  after: Ledger,
+) -> Bool {
+  every listed in periods {
+    after.cap.current_season <= listed.last_season < end
+      and affects(before, after, listed.last_season)
+      and listed.first_season == listed.last_season + 1 - after.cap.period_seasons
+      and listed.staying_up.is_true_of(before, after, listed.last_season, :staying_up)
+      and listed.relegated.is_true_of(before, after, listed.last_season, :relegated)
+  }
+    and every i in 1..periods.size { periods[i - 1].last_season < periods[i].last_season }
+    and every period in after.cap.current_season..end {
+      if affects(before, after, period) {
+        any listed in periods { listed.last_season == period }
+      }
+    }
+}
+
+spec fn Effect.is_true_of(
+  self,
+  before: Ledger,
+  after: Ledger,
+  period: Int,
+  scenario: Scenario,
+) -> Bool {
+  @permitted_loss == after.permitted_loss(period, scenario)
+    and before.has_headroom(@headroom_before, period, scenario)
+    and after.has_headroom(@headroom, period, scenario)
 }
 
 // Whether these periods would all be within the cap if the sale were made at `price`.

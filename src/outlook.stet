@@ -1,6 +1,7 @@
 // The club's losses and headroom, from the cap, the forecasts and the squad.
 import json { Json }
-import ./player { Costs, Player }
+import ./ledger { Ledger, total }
+import ./player { Costs, Line, Player }
 import ./units { Pounds, Season, first_season, last_season, season_count }
 
 pub type PlayerId = Text
@@ -38,26 +39,66 @@ pub Forecast is Json
 // Everything that the headroom depends on.
 pub data Books { cap: Cap, forecasts: Map<Int, Forecast>, squad: Squad }
 
+pub spec fn Books.ledger(self) -> Ledger {
+  Ledger { cap: @cap, forecasts: SpecMap.of(@forecasts), squad: SpecMap.of(@squad) }
+}
+
 // The books, with the squad's costs added up once for each season.
 pub type Outlook {
   pub readonly cap: Cap,
   pub readonly forecasts: Map<Int, Forecast>,
   totals: List<Costs>,
+  squad: ProofOnly<SpecMap<Text, Player>>,
 }
   claim @totals.size == season_count
-
-pub fn Books.outlook(self) -> Outlook {
-  var totals = List.filled(season_count, Costs {})
-  for _, player in @squad {
-    costs = player.costs()
-    for i, edit total in totals { total = total.plus(costs[i]) }
+  claim every i, costs in @totals {
+    every line: Line { costs.amount(line) == total(@squad, first_season + i, line) }
   }
 
-  Outlook { cap: @cap, forecasts: @forecasts, totals }
+pub spec fn Outlook.ledger(self) -> Ledger {
+  Ledger { cap: @cap, forecasts: SpecMap.of(@forecasts), squad: @squad }
+}
+
+pub fn Books.outlook(self) -> Outlook {
+  claim identical(result.ledger(), @ledger())
+
+  var totals = List.filled(season_count, Costs {})
+  spec entries = @squad.entry_list()
+  spec var done = 0
+  for _, player in @squad {
+    invariant totals.size == season_count
+      and 0 <= done <= entries.size
+      and identical(_rest.entry_list(), entries[done..])
+    invariant every i, costs in totals {
+      every line: Line {
+        costs.amount(line)
+          == entries[..done].sum(entry => entry.value.exact_cost(first_season + i, line))
+      }
+    }
+
+    add_costs(edit totals, player.costs())
+    spec done += 1
+  }
+
+  Outlook { cap: @cap, forecasts: @forecasts, totals, squad: proof_only(SpecMap.of(@squad)) }
+}
+
+fn add_costs(edit totals: List<Costs>, costs: [Costs]) {
+  require totals.size == costs.size
+  claim totals.size == costs.size
+  claim every i, sum in totals {
+    every line: Line {
+      sum.amount(line) == (old totals)[i].amount(line) + costs[i].amount(line)
+    }
+  }
+
+  for i, edit sum in totals { sum = sum.plus(costs[i]) }
 }
 
 // No contract reaches a season that's out of range, though a period may.
 pub fn Outlook.squad_costs(self, season: Int) -> Costs {
+  claim every line: Line { result.amount(line) == total(@ledger().squad, season, line) }
+
   @totals.get(season - first_season) else Costs {}
 }
 
@@ -83,8 +124,8 @@ pub fn Cap.permitted_loss(self, period: Int, scenario: Scenario) -> Int {
 
 // A profit is a negative loss. Returns none if finance hasn't made the forecast.
 pub fn Outlook.season_loss(self, season: Int, scenario: Scenario) -> Int? {
-  claim (result is not none) == @is_forecast(season, scenario)
-  claim if result is some(loss) { loss == @exact_loss(season, scenario) }
+  claim (result is not none) == @ledger().has_forecast(season, scenario)
+  claim if result is some(loss) { loss == @ledger().loss(season, scenario) }
 
   (forecast, squad) = (try @forecasts.get(season), @squad_costs(season))
   (trading, wages) = if @cap.is_down(season, scenario) {
@@ -100,55 +141,11 @@ pub fn Outlook.season_loss(self, season: Int, scenario: Scenario) -> Int? {
 // How much more the club could lose in a period, which is negative if it's over the cap. Returns
 // none if one of its seasons has no forecast.
 pub fn Outlook.headroom(self, period: Int, scenario: Scenario) -> Int? {
-  claim (result is not none) == @is_forecast_through(period, scenario)
-  claim if result is some(pounds) { pounds == @exact_headroom(period, scenario) }
+  claim (result is not none) == @ledger().is_forecast(period, scenario)
+  claim if result is some(pounds) { pounds == @ledger().headroom(period, scenario) }
 
   var left = @cap.permitted_loss(period, scenario)
   for season in @cap.period_start(period)..period + 1 { left -= try @season_loss(season, scenario) }
 
   left
-}
-
-spec fn Outlook.is_forecast(self, season: Int, scenario: Scenario) -> Bool {
-  @forecasts.get(season) is some(forecast)
-    and (forecast.relegated is not none or scenario is :staying_up or season <= @cap.current_season)
-}
-
-pub spec fn Outlook.is_forecast_through(self, period: Int, scenario: Scenario) -> Bool {
-  every season in period + 1 - @cap.period_seasons..period + 1 { @is_forecast(season, scenario) }
-}
-
-pub spec fn Outlook.exact_costs(self, season: Int) -> Costs {
-  if 0 <= season - first_season < @totals.size { @totals[season - first_season] } else { Costs {} }
-}
-
-spec fn Outlook.exact_loss(self, season: Int, scenario: Scenario) -> Int {
-  forecast = @forecasts.get(season) else return 0
-  squad = @exact_costs(season)
-  transfers = squad.amortisation + squad.book_value_sold - squad.sale_proceeds
-  if scenario is :relegated and season > @cap.current_season and forecast.relegated is some(down) {
-    down.other_costs - down.revenue + squad.wages_if_relegated + squad.bonuses + transfers
-  } else {
-    forecast.staying_up.other_costs
-      - forecast.staying_up.revenue
-      + squad.wages
-      + squad.bonuses
-      + transfers
-  }
-}
-
-spec fn Outlook.exact_losses(self, from: Int, to: Int, scenario: Scenario) -> Int {
-  range_list(from, to).sum(season => @exact_loss(season, scenario))
-}
-
-pub spec fn Outlook.exact_headroom(self, period: Int, scenario: Scenario) -> Int {
-  seasons_down = if scenario is :relegated {
-    min(max(period - @cap.current_season, 0), @cap.period_seasons)
-  } else {
-    0
-  }
-
-  @cap.max_loss
-    - seasons_down * @cap.relegation_cut
-    - @exact_losses(period + 1 - @cap.period_seasons, period + 1, scenario)
 }

@@ -28,7 +28,7 @@ fn Player.until_sold(self, at: Int) -> Int {
 
 // The book value at the start of a season. From a sale on, it stays at the value that was sold.
 spec fn Player.book_value(self, season: Int) -> Pounds {
-  at = season_start(season.clamp(first_season, last_season + 1))
+  at = july_of(season.clamp(first_season, last_season + 1))
   value_after(
     @fee,
     @contract,

@@ -1,0 +1,120 @@
+// What the books mean, for claims to use: the rules in NOTES.md, written as plainly as possible and
+// in exact arithmetic. None of this runs, and it mustn't call the code that's proved against it.
+import ./outlook { Cap, Forecast, Scenario }
+import ./player { Line, Player }
+import ./units { first_season, last_season }
+
+pub spec data Ledger { cap: Cap, forecasts: SpecMap<Int, Forecast>, squad: SpecMap<Text, Player> }
+
+// One line of the whole squad's costs in a season.
+pub spec fn total(squad: SpecMap<Text, Player>, season: Int, line: Line) -> Int {
+  claim first_season <= season <= last_season or result == 0
+
+  squad.entry_list().sum(entry => entry.value.exact_cost(season, line))
+}
+
+pub spec fn Ledger.has_forecast(self, season: Int, scenario: Scenario) -> Bool {
+  @forecasts.get(season) is some(forecast)
+    and (forecast.relegated is not none or scenario is :staying_up or season <= @cap.current_season)
+}
+
+pub spec fn Ledger.is_forecast(self, period: Int, scenario: Scenario) -> Bool {
+  every season in period + 1 - @cap.period_seasons..period + 1 { @has_forecast(season, scenario) }
+}
+
+pub spec fn Ledger.loss(self, season: Int, scenario: Scenario) -> Int {
+  forecast = @forecasts.get(season) else return 0
+  either_way = total(@squad, season, :bonuses)
+    + total(@squad, season, :amortisation)
+    + total(@squad, season, :book_value_sold)
+    - total(@squad, season, :sale_proceeds)
+  if scenario is :relegated and season > @cap.current_season and forecast.relegated is some(down) {
+    down.other_costs - down.revenue + total(@squad, season, :wages_if_relegated) + either_way
+  } else {
+    up = forecast.staying_up
+    up.other_costs - up.revenue + total(@squad, season, :wages) + either_way
+  }
+}
+
+pub spec fn Ledger.losses(self, from: Int, to: Int, scenario: Scenario) -> Int {
+  range_list(from, to).sum(season => @loss(season, scenario))
+}
+
+pub spec fn Ledger.permitted_loss(self, period: Int, scenario: Scenario) -> Int {
+  seasons_down = if scenario is :relegated {
+    min(max(period - @cap.current_season, 0), @cap.period_seasons)
+  } else {
+    0
+  }
+
+  @cap.max_loss - seasons_down * @cap.relegation_cut
+}
+
+pub spec fn Ledger.headroom(self, period: Int, scenario: Scenario) -> Int {
+  @permitted_loss(period, scenario)
+    - @losses(period + 1 - @cap.period_seasons, period + 1, scenario)
+}
+
+// Whether `shown` is the period's headroom, or none for want of a forecast.
+pub spec fn Ledger.has_headroom(self, shown: Int?, period: Int, scenario: Scenario) -> Bool {
+  if shown is some(pounds) {
+    @is_forecast(period, scenario) and pounds == @headroom(period, scenario)
+  } else {
+    not @is_forecast(period, scenario)
+  }
+}
+
+pub spec fn Ledger.is_within_cap(self, period: Int, scenario: Scenario) -> Bool {
+  @is_forecast(period, scenario) and @headroom(period, scenario) >= 0
+}
+
+pub spec fn changes_season(before: Ledger, after: Ledger, season: Int) -> Bool {
+  any line: Line {
+    total(before.squad, season, line) != total(after.squad, season, line)
+  }
+}
+
+pub spec fn affects(before: Ledger, after: Ledger, period: Int) -> Bool {
+  any season in period + 1 - after.cap.period_seasons..period + 1 {
+    changes_season(before, after, season)
+  }
+}
+
+// Whether every open period that's affected is within the cap.
+pub spec fn fits(before: Ledger, after: Ledger, scenario: Scenario) -> Bool {
+  every period in after.cap.current_season..last_season + after.cap.period_seasons {
+    if affects(before, after, period) { after.is_within_cap(period, scenario) }
+  }
+}
+
+pub spec fn fits_either_way(before: Ledger, after: Ledger) -> Bool {
+  fits(before, after, :staying_up) and fits(before, after, :relegated)
+}
+
+// The harm that mustn't happen: an open period's headroom moves, and ends up below zero.
+pub spec fn does_no_harm(before: Ledger, after: Ledger) -> Bool {
+  every period: Int, scenario: Scenario {
+    period < after.cap.current_season
+      or after.headroom(period, scenario) == before.headroom(period, scenario)
+      or after.is_within_cap(period, scenario)
+  }
+}
+
+pub proof fn what_fits_does_no_harm(before: Ledger, after: Ledger) {
+  claim if fits_either_way(before, after)
+      and before.cap == after.cap
+      and identical(before.forecasts, after.forecasts) {
+    does_no_harm(before, after)
+  }
+
+  if before.cap == after.cap and identical(before.forecasts, after.forecasts) {
+    prove every period: Int, scenario: Scenario {
+      affects(before, after, period)
+        or after.headroom(period, scenario) == before.headroom(period, scenario)
+    }
+
+    prove every period: Int {
+      period < last_season + after.cap.period_seasons or not affects(before, after, period)
+    }
+  }
+}
