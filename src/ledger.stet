@@ -1,8 +1,11 @@
 // What the books mean, for claims to use: the rules in NOTES.md, written as plainly as possible and
 // in exact arithmetic. None of this runs, and it mustn't call the code that's proved against it.
+part ledger_moves
+
+import ./moves { Extending, Move, Rewarding, Selling, Signing }
 import ./outlook { Cap, Forecast, Scenario }
-import ./player { Line, Player }
-import ./units { first_season, last_season }
+import ./player { Bonus, Line, Player, Sale }
+import ./units { first_season, last_season, Month, month_number, season_of }
 
 pub spec data Ledger { cap: Cap, forecasts: SpecMap<Int, Forecast>, squad: SpecMap<Text, Player> }
 

@@ -1,5 +1,6 @@
 // The signings, sales, extensions and bonuses that a package is made of.
 import json { Json }
+import ./ledger
 import ./outlook { Books, max_players, PlayerId }
 import ./player { Bonus, Name, Player, Sale, Term }
 import ./units { Month, Pounds, season_of }
@@ -54,8 +55,22 @@ pub fn after_moves(books: Books, moves: [Move]) -> Books {
     result.cap == books.cap and identical(result.forecasts, books.forecasts)
   }
 
+  claim succeeds == (books.ledger().after(moves) is not none)
+  claim if succeeds {
+    books.ledger().after(moves) is some(after) and identical(after, result.ledger())
+  }
+
   var squad = copy books.squad
   for at, move in moves {
+    invariant books.ledger().after(moves[..at]) is some(so_far)
+      and identical(so_far.squad, SpecMap.of(squad))
+
+    prove if books.ledger().after(moves[..at + 1]) is none {
+      books.ledger().after(moves) is none
+    } by {
+      ledger.one_bad_move_stops_them_all(books.ledger(), moves, at + 1)
+    }
+
     if season_of(move.month()) < books.cap.current_season {
       fail BadMove { at, obstacle: :season_closed }
     }
@@ -65,7 +80,15 @@ pub fn after_moves(books: Books, moves: [Move]) -> Books {
     }
 
     if move is :sign(_) and squad.size >= max_players { fail BadMove { at, obstacle: :books_full } }
+    spec was = SpecMap.of(squad)
+    spec id = ledger.player_of(move)
+    prove identical(was.get(id), squad.get(move.player()))
+    prove identical(ledger.player_after(was.get(id), move), some(moved))
+    prove books.ledger().after(moves[..at + 1]) is some(next)
+      and identical(next.squad, was.with_entry(id, moved))
+    spec wanted = was.with_entry(id, moved)
     squad[move.player()] = moved
+    prove identical(SpecMap.of(squad), wanted)
   }
 
   Books { ..books, squad }
@@ -73,6 +96,10 @@ pub fn after_moves(books: Books, moves: [Move]) -> Books {
 
 fn Move.applied_to(self, found: Player?) -> Player {
   claim never panics
+  claim succeeds == (ledger.player_after(found, self) is not none)
+  claim if succeeds {
+    ledger.player_after(found, self) is some(expected) and identical(result, expected)
+  }
 
   // No move changes what a player cost, or sells him a second time.
   claim if succeeds and found is some(was) {

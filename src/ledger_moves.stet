@@ -1,0 +1,110 @@
+// What a package's moves mean, for claims to use.
+part of ledger
+
+// The ledger after these moves, made in order, or none if one of them can't be made.
+pub spec fn Ledger.after(self, moves: [Move]) -> Ledger? {
+  claim if result is some(after) { after.cap == @cap and identical(after.forecasts, @forecasts) }
+
+  last = moves.last() else return self
+  (try @after(moves[..moves.size - 1])).after_move(last)
+}
+
+pub spec fn Ledger.after_move(self, move: Move) -> Ledger? {
+  if season_of(date_of(move)) < @cap.current_season { return none }
+  if move is :sign(_) and @squad.size() >= 2_000 { return none }
+  player = try player_after(@squad.get(player_of(move)), move)
+  Ledger { ..self, squad: @squad.with_entry(player_of(move), player) }
+}
+
+pub spec fn player_after(found: Player?, move: Move) -> Player? {
+  if move is :sign(Signing { name, fee, contract, .. }) {
+    return if found is none { Player { name, fee, contract } } else { none }
+  }
+
+  was = try found
+  (latest, when) = (was.extensions.last() else was.contract, month_number(date_of(move)))
+  is_under_contract = month_number(was.contract.from) <= when <= month_number(latest.until)
+  match move {
+    :sell(Selling { month, price, .. }) if is_under_contract and was.sale is none => Player {
+      ..was,
+      sale: Sale { month, price },
+    }
+    :extend(Extending { contract, .. })
+      if was.sale is none
+        and month_number(latest.from) < when <= month_number(latest.until) + 1
+        and month_number(contract.until) > month_number(latest.until)
+        and was.extensions.size < 20 => Player { ..was, extensions: was.extensions + [contract] }
+    :bonus(Rewarding { month, amount, .. })
+      if is_under_contract
+        and not (was.sale is some(sale) and month_number(sale.month) < when)
+        and was.bonuses.size < 100 => Player {
+          ..was,
+          bonuses: was.bonuses + [Bonus { month, amount }],
+        }
+    else => none
+  }
+}
+
+pub spec fn player_of(move: Move) -> Text {
+  match move {
+    :sign(Signing { player, .. })
+      | :sell(Selling { player, .. })
+      | :extend(Extending { player, .. })
+      | :bonus(Rewarding { player, .. }) => player
+  }
+}
+
+pub spec fn date_of(move: Move) -> Month {
+  match move {
+    :sign(Signing { contract, .. }) | :extend(Extending { contract, .. }) => contract.from
+    :sell(Selling { month, .. }) | :bonus(Rewarding { month, .. }) => month
+  }
+}
+
+pub proof fn one_bad_move_stops_them_all(before: Ledger, moves: [Move], count: Int) {
+  require 0 <= count <= moves.size, before.after(moves[..count]) is none
+  claim before.after(moves) is none
+
+  if count < moves.size {
+    one_bad_move_stops_them_all(before, moves[..moves.size - 1], count)
+  }
+}
+
+// The harm: a package changes a player who isn't in it, or one of its players goes missing.
+pub proof fn only_its_players_change(before: Ledger, moves: [Move]) {
+  claim if before.after(moves) is some(after) {
+    every id: Text {
+      if moves.any(move => player_of(move) == id) {
+        after.squad.has(id)
+      } else {
+        identical(after.squad.get(id), before.squad.get(id))
+      }
+    }
+  }
+
+  if not moves.is_empty() { only_its_players_change(before, moves[..moves.size - 1]) }
+}
+
+// The harm: a later move loses or alters an earlier one.
+pub proof fn no_move_is_lost(before: Ledger, moves: [Move]) {
+  claim if before.after(moves) is some(after) {
+    every move in moves {
+      after.squad.get(player_of(move)) is some(player) and shows(player, move)
+    }
+  }
+
+  if moves.last() is some(last) {
+    earlier = moves[..moves.size - 1]
+    no_move_is_lost(before, earlier)
+    prove every move in moves { move == last or earlier.has(move) }
+  }
+}
+
+spec fn shows(player: Player, move: Move) -> Bool {
+  match move {
+    :sign(signing) => player.fee == signing.fee and player.contract == signing.contract
+    :sell(Selling { month, price, .. }) => player.sale == Sale { month, price }
+    :extend(extending) => player.extensions.has(extending.contract)
+    :bonus(Rewarding { month, amount, .. }) => player.bonuses.has(Bonus { month, amount })
+  }
+}
