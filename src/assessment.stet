@@ -1,6 +1,6 @@
 // What a package would do to the headroom, and whether it fits.
 import json { Json }
-import ./ledger { affects, fits_either_way, Ledger }
+import ./ledger { affects, fits_either_way, Ledger, repriced }
 import ./moves { Move, Selling }
 import ./outlook { Outlook, Scenario }
 import ./units { Pounds, season_of }
@@ -33,19 +33,26 @@ pub Assessment is Json
 
 // Compares the club's outlook before these moves with its outlook after them.
 pub fn assess(before: Outlook, after: Outlook, moves: [Move]) -> Assessment {
+  proved require identical(before.ledger().after(moves), some(after.ledger()))
   claim lists_affected_periods(result.periods, before.ledger(), after.ledger())
   claim result.fits == fits_either_way(before.ledger(), after.ledger())
-  claim if result.fits
-      and before.cap == after.cap
-      and identical(before.forecasts, after.forecasts) {
-    ledger.does_no_harm(before.ledger(), after.ledger())
-  } by {
+  claim if result.fits { ledger.does_no_harm(before.ledger(), after.ledger()) } by {
     ledger.what_fits_does_no_harm(before.ledger(), after.ledger())
+  }
+
+  claim result.sales.size == sales_in(moves).size
+  claim every i, quoted in result.sales {
+    quoted.is_lowest(sales_in(moves)[i], before.ledger(), moves)
   }
 
   periods = affected_periods(before, after)
   fits = periods.all(period => period.fits())
-  sales = moves.filter_map(move => if move is :sell(sale) { quote(periods, sale) } else { none })
+  sold = moves.filter_map(move => if move is :sell(sale) { sale } else { none })
+  prove every sale in sold { predicts_every_price(periods, sale, before.ledger(), moves) } by {
+    periods_predict_every_price(periods, sale, before.ledger(), after.ledger(), moves)
+  }
+
+  sales = sold.map(sale => quote(periods, sale))
   Assessment { fits, missing_forecasts: missing_forecasts(after, periods), periods, sales }
 }
 
@@ -108,6 +115,12 @@ fn missing_forecasts(outlook: Outlook, periods: [AffectedPeriod]) -> List<Int> {
 }
 
 fn quote(periods: [AffectedPeriod], sale: Selling) -> Quote {
+  claim result.player == sale.player and result.price == sale.price and result.can_be_entered()
+  claim every price: Pounds {
+    (result.lowest_price_staying_up is some(lowest) and price >= lowest)
+      == fits_at(periods, :staying_up, sale, price)
+  }
+
   claim every price: Pounds {
     (result.lowest_price is some(lowest) and price >= lowest)
       == (fits_at(periods, :staying_up, sale, price) and fits_at(periods, :relegated, sale, price))
@@ -200,5 +213,60 @@ spec fn fits_at(periods: [AffectedPeriod], scenario: Scenario, sale: Selling, pr
     period.effect(scenario).headroom is some(left)
       and left + (if period.has_season(season_of(sale.month)) { price - sale.price } else { 0 })
         >= 0
+  }
+}
+
+spec fn sales_in(moves: [Move]) -> [Selling] {
+  moves.filter_map(move => if move is :sell(sale) { sale } else { none })
+}
+
+// Rule 5: with this sale at another price, the package fits just if that's at least the lowest.
+spec fn Quote.is_lowest(self, sale: Selling, before: Ledger, moves: [Move]) -> Bool {
+  @player == sale.player and @price == sale.price and @can_be_entered() and every price: Pounds {
+    fits_if_up = before.has_room_for(repriced(moves, sale.player, price), :staying_up)
+    fits_if_down = before.has_room_for(repriced(moves, sale.player, price), :relegated)
+    (@lowest_price is some(lowest) and price >= lowest) == (fits_if_up and fits_if_down)
+      and (@lowest_price_staying_up is some(lowest) and price >= lowest) == fits_if_up
+  }
+}
+
+spec fn Quote.can_be_entered(self) -> Bool {
+  0 <= (@lowest_price else 0) <= 100_000_000_000
+    and 0 <= (@lowest_price_staying_up else 0) <= 100_000_000_000
+}
+
+spec fn predicts_every_price(
+  periods: [AffectedPeriod],
+  sale: Selling,
+  before: Ledger,
+  moves: [Move],
+) -> Bool {
+  every price: Pounds, scenario: Scenario {
+    fits_at(periods, scenario, sale, price)
+      == before.has_room_for(repriced(moves, sale.player, price), scenario)
+  }
+}
+
+proof fn periods_predict_every_price(
+  periods: [AffectedPeriod],
+  sale: Selling,
+  before: Ledger,
+  after: Ledger,
+  moves: [Move],
+) {
+  require identical(before.after(moves), some(after)),
+    moves.has(:sell(sale)),
+    lists_affected_periods(periods, before, after)
+  claim predicts_every_price(periods, sale, before, moves)
+
+  prove every price: Pounds, scenario: Scenario {
+    fits_at(periods, scenario, sale, price)
+      == before.has_room_for(repriced(moves, sale.player, price), scenario)
+  } by {
+    ledger.a_pound_of_price_is_a_pound_of_headroom(before, after, moves, sale, price, scenario)
+    prove fits_at(periods, scenario, sale, price)
+        == ledger.fits_pound_for_pound(before, after, scenario, sale, price) by {
+      cases scenario
+    }
   }
 }

@@ -1,11 +1,11 @@
 // What the books mean, for claims to use: the rules in NOTES.md, written as plainly as possible and
 // in exact arithmetic. None of this runs, and it mustn't call the code that's proved against it.
-part ledger_moves
+part ledger_moves, ledger_prices
 
 import ./moves { Extending, Move, Rewarding, Selling, Signing }
 import ./outlook { Cap, Forecast, Scenario }
 import ./player { Bonus, Line, Player, Sale }
-import ./units { first_season, last_season, Month, month_number, season_of }
+import ./units { first_season, last_season, Month, month_number, Pounds, season_of }
 
 pub spec data Ledger { cap: Cap, forecasts: SpecMap<Int, Forecast>, squad: SpecMap<Text, Player> }
 
@@ -119,5 +119,34 @@ pub proof fn what_fits_does_no_harm(before: Ledger, after: Ledger) {
     prove every period: Int {
       period < last_season + after.cap.period_seasons or not affects(before, after, period)
     }
+  }
+}
+
+proof fn total_with_player(
+  squad: SpecMap<Text, Player>,
+  id: Text,
+  record: Player,
+  season: Int,
+  line: Line,
+) {
+  claim total(squad.with_entry(id, record), season, line)
+    == total(squad, season, line)
+      + record.exact_cost(season, line)
+      - if squad.get(id) is some(was) { was.exact_cost(season, line) } else { 0 }
+}
+
+// The order of the players doesn't matter.
+proof fn same_players_cost_the_same(
+  a: SpecMap<Text, Player>,
+  b: SpecMap<Text, Player>,
+  season: Int,
+  line: Line,
+) {
+  require a == b
+  decreases a.size()
+  claim total(a, season, line) == total(b, season, line)
+
+  if a.keys().first() is some(id) {
+    same_players_cost_the_same(a.without(id), b.without(id), season, line)
   }
 }

@@ -1,5 +1,5 @@
 // A player's contract and what happens to it, and what that costs the club in each season.
-part costs, wages, write_off
+part cost_facts, costs, wages, write_off
 
 import json { Json }
 import ./units {

@@ -1,0 +1,243 @@
+// What a sale's price does to a package, for claims to use.
+part of ledger
+
+// The same moves, with this player sold at another price.
+pub spec fn repriced(moves: [Move], id: Text, price: Pounds) -> [Move] {
+  moves.map(move => with_price(move, id, price))
+}
+
+spec fn with_price(move: Move, id: Text, price: Pounds) -> Move {
+  if move is :sell(sale) and sale.player == id {
+    Move.sell(Selling { ..sale, price })
+  } else {
+    move
+  }
+}
+
+// Whether these moves can be made, and fit.
+pub spec fn Ledger.has_room_for(self, moves: [Move], scenario: Scenario) -> Bool {
+  @after(moves) is some(after) and fits(self, after, scenario)
+}
+
+// What `fits` would be if each pound of this sale's price were a pound of headroom in the periods
+// that have its season, and changed nothing else.
+pub spec fn fits_pound_for_pound(
+  before: Ledger,
+  after: Ledger,
+  scenario: Scenario,
+  sale: Selling,
+  price: Pounds,
+) -> Bool {
+  every period in after.cap.current_season..last_season + after.cap.period_seasons {
+    if affects(before, after, period) {
+      after.is_forecast(period, scenario)
+        and after.headroom(period, scenario)
+            + gain(sale, price, period + 1 - after.cap.period_seasons, period + 1)
+          >= 0
+    }
+  }
+}
+
+// What selling at `price` instead would add to the seasons `from..to`.
+pub spec fn gain(sale: Selling, price: Pounds, from: Int, to: Int) -> Int {
+  if from <= season_of(sale.month) < to { price - sale.price } else { 0 }
+}
+
+pub proof fn a_pound_of_price_is_a_pound_of_headroom(
+  before: Ledger,
+  after: Ledger,
+  moves: [Move],
+  sale: Selling,
+  price: Pounds,
+  scenario: Scenario,
+) {
+  require identical(before.after(moves), some(after)), moves.has(:sell(sale))
+  claim before.has_room_for(repriced(moves, sale.player, price), scenario)
+    == fits_pound_for_pound(before, after, scenario, sale, price)
+
+  price_changes_one_record(before, moves, sale.player, price)
+  no_move_is_lost(before, moves)
+  sales_add_up(before, moves, season_of(sale.month))
+  if before.after(repriced(moves, sale.player, price)) is some(other)
+      and after.squad.get(sale.player) is some(sold) {
+    prove sold.sale == Sale { month: sale.month, price: sale.price }
+    prove other.squad == after.squad.with_entry(sale.player, sold.sold_for(price))
+    prove every season: Int, line: Line {
+      total(other.squad, season, line)
+        == total(after.squad, season, line)
+          + if line is :sale_proceeds { gain(sale, price, season, season + 1) } else { 0 }
+    } by {
+      same_players_cost_the_same(
+        other.squad,
+        after.squad.with_entry(sale.player, sold.sold_for(price)),
+        season,
+        line,
+      )
+      total_with_player(after.squad, sale.player, sold.sold_for(price), season, line)
+      player.price_changes_only_proceeds(
+        sold,
+        Sale { month: sale.month, price: sale.price },
+        price,
+        season,
+        line,
+      )
+    }
+
+    prove total(after.squad, season_of(sale.month), :players_sold)
+      > total(before.squad, season_of(sale.month), :players_sold)
+    proceeds_move_headroom(before, after, other, sale, price, scenario)
+  }
+}
+
+// `other` is `after` with the sale's proceeds changed. The sale affects its periods at any price.
+proof fn proceeds_move_headroom(
+  before: Ledger,
+  after: Ledger,
+  other: Ledger,
+  sale: Selling,
+  price: Pounds,
+  scenario: Scenario,
+) {
+  require other.cap == after.cap,
+    identical(other.forecasts, after.forecasts),
+    differ_by_proceeds(after, other, sale, price),
+    total(after.squad, season_of(sale.month), :players_sold)
+      > total(before.squad, season_of(sale.month), :players_sold)
+  claim fits(before, other, scenario) == fits_pound_for_pound(before, after, scenario, sale, price)
+
+  prove every season: Int {
+    changes_season(before, other, season) == changes_season(before, after, season)
+  }
+
+  prove every period in first_season..last_season + 10 {
+    affects(before, other, period) == affects(before, after, period)
+      and other.is_forecast(period, scenario) == after.is_forecast(period, scenario)
+  }
+
+  prove every period in first_season..last_season + 10 {
+    if after.is_forecast(period, scenario) {
+      other.headroom(period, scenario)
+        == after.headroom(period, scenario)
+          + gain(sale, price, period + 1 - after.cap.period_seasons, period + 1)
+    }
+  } by {
+    proceeds_move_losses(
+      after,
+      other,
+      sale,
+      price,
+      scenario,
+      period + 1 - after.cap.period_seasons,
+      period + 1,
+    )
+  }
+}
+
+proof fn proceeds_move_losses(
+  after: Ledger,
+  other: Ledger,
+  sale: Selling,
+  price: Pounds,
+  scenario: Scenario,
+  from: Int,
+  to: Int,
+) {
+  require other.cap == after.cap,
+    identical(other.forecasts, after.forecasts),
+    differ_by_proceeds(after, other, sale, price),
+    every season in from..to { after.has_forecast(season, scenario) }
+  decreases to - from
+  claim other.losses(from, to, scenario)
+    == after.losses(from, to, scenario) - gain(sale, price, from, to)
+
+  if from < to {
+    proceeds_move_losses(after, other, sale, price, scenario, from, to - 1)
+    prove other.loss(to - 1, scenario)
+      == after.loss(to - 1, scenario) - gain(sale, price, to - 1, to)
+  }
+}
+
+spec fn differ_by_proceeds(after: Ledger, other: Ledger, sale: Selling, price: Pounds) -> Bool {
+  every season: Int, line: Line {
+    total(other.squad, season, line)
+      == total(after.squad, season, line)
+        + if line is :sale_proceeds { gain(sale, price, season, season + 1) } else { 0 }
+  }
+}
+
+// The moves can be made at any price, and only the price in that player's record differs.
+proof fn price_changes_one_record(before: Ledger, moves: [Move], id: Text, price: Pounds) {
+  claim if before.after(moves) is some(after) {
+    before.after(repriced(moves, id, price)) is some(other)
+      and differ_by_price(after, other, id, price, moves.any(move => is_sale_of(move, id)))
+  }
+
+  if moves.last() is some(last) {
+    earlier = moves[..moves.size - 1]
+    price_changes_one_record(before, earlier, id, price)
+    prove repriced(moves, id, price)[..moves.size - 1] == repriced(earlier, id, price)
+    prove moves.any(move => is_sale_of(move, id))
+      == (earlier.any(move => is_sale_of(move, id)) or is_sale_of(last, id))
+    if before.after(earlier) is some(so_far)
+        and before.after(repriced(earlier, id, price)) is some(other) {
+      price_changes_one_move(
+        so_far,
+        other,
+        last,
+        id,
+        price,
+        earlier.any(move => is_sale_of(move, id)),
+      )
+    }
+  }
+}
+
+proof fn price_changes_one_move(
+  a: Ledger,
+  b: Ledger,
+  move: Move,
+  id: Text,
+  price: Pounds,
+  is_sold: Bool,
+) {
+  require differ_by_price(a, b, id, price, is_sold)
+  claim if a.after_move(move) is some(after) {
+    b.after_move(with_price(move, id, price)) is some(other)
+      and differ_by_price(after, other, id, price, is_sold or is_sale_of(move, id))
+  } by {
+    cases move
+  }
+}
+
+spec fn is_sale_of(move: Move, id: Text) -> Bool { move is :sell(sale) and sale.player == id }
+
+spec fn differ_by_price(a: Ledger, b: Ledger, id: Text, price: Pounds, is_sold: Bool) -> Bool {
+  a.cap == b.cap
+    and a.squad.size() == b.squad.size()
+    and every other: Text { other == id or a.squad.get(other) == b.squad.get(other) }
+    and if is_sold {
+      a.squad.get(id) is some(sold)
+        and sold.sale is not none
+        and b.squad.get(id) == sold.sold_for(price)
+    } else {
+      a.squad.get(id) == b.squad.get(id)
+    }
+}
+
+proof fn sales_add_up(before: Ledger, moves: [Move], season: Int) {
+  claim if before.after(moves) is some(after) {
+    total(after.squad, season, :players_sold)
+      == total(before.squad, season, :players_sold)
+        + moves.count(move => move is :sell(sale) and season_of(sale.month) == season)
+  }
+
+  if moves.last() is some(last) {
+    sales_add_up(before, moves[..moves.size - 1], season)
+    if before.after(moves[..moves.size - 1]) is some(so_far)
+        and player_after(so_far.squad.get(player_of(last)), last) is some(moved) {
+      total_with_player(so_far.squad, player_of(last), moved, season, :players_sold)
+      player.sale_counts_once(moved, season)
+      if so_far.squad.get(player_of(last)) is some(was) { player.sale_counts_once(was, season) }
+    }
+  }
+}
