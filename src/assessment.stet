@@ -36,8 +36,9 @@ pub fn assess(before: Outlook, after: Outlook, moves: [Move]) -> Assessment {
   proved require identical(before.ledger().after(moves), some(after.ledger()))
   claim lists_affected_periods(result.periods, before.ledger(), after.ledger())
   claim result.fits == fits_either_way(before.ledger(), after.ledger())
+  claim result.fits == ledger.stays_within_cap(before.ledger(), after.ledger())
   claim if result.fits { ledger.does_no_harm(before.ledger(), after.ledger()) } by {
-    ledger.what_fits_does_no_harm(before.ledger(), after.ledger())
+    ledger.staying_within_cap_does_no_harm(before.ledger(), after.ledger())
   }
 
   claim result.sales.size == sales_in(moves).size
@@ -45,6 +46,7 @@ pub fn assess(before: Outlook, after: Outlook, moves: [Move]) -> Assessment {
     quoted.is_lowest(sales_in(moves)[i], before.ledger(), moves)
   }
 
+  proof ledger.open_periods_are_enough(before.ledger(), after.ledger(), moves)
   periods = affected_periods(before, after)
   fits = periods.all(period => period.fits())
   sold = moves.filter_map(move => if move is :sell(sale) { sale } else { none })

@@ -36,6 +36,70 @@ pub proof fn sale_counts_once(player: Player, season: Int) {
     == if player.sale is some(sale) and season_of(sale.month) == season { 1 } else { 0 }
 }
 
+pub proof fn signing_spares_earlier_seasons(
+  name: Name,
+  fee: Pounds,
+  contract: Term,
+  season: Int,
+  line: Line,
+) {
+  require season < season_of(contract.from)
+
+  spec player = Player { name, fee, contract }
+  claim player.exact_cost(season, line) == 0
+
+  spec to = min(july_of(season + 1), july_of(last_season + 1))
+  months_split(player, 0, contract, july_of(season), to, false)
+  months_split(player, 0, contract, july_of(season), to, true)
+  no_terms_pay_nothing(player, july_of(season), min(to, contract.start()))
+}
+
+pub proof fn change_spares_earlier_seasons(
+  was: Player,
+  now: Player,
+  when: Month,
+  season: Int,
+  line: Line,
+) {
+  require season < season_of(when), is_changed_from(was, now, when)
+  claim now.exact_cost(season, line) == was.exact_cost(season, line)
+
+  spec terms = was.extensions.size + 1
+  spec from = july_of(season)
+  spec to = min(
+    july_of(season + 1),
+    if was.sale is some(sale) { month_number(sale.month) } else { july_of(last_season + 1) },
+  )
+  same_terms_pay_the_same(was, now, terms, from, to)
+  if now.extensions.size == terms {
+    months_split(now, terms, now.extensions[terms - 1], from, to, false)
+    months_split(now, terms, now.extensions[terms - 1], from, to, true)
+  }
+}
+
+// Whether `now` is `was` with no more than a sale, an extension and a bonus, all dated `when`.
+pub spec fn is_changed_from(was: Player, now: Player, when: Month) -> Bool {
+  is_sold = was.sale is none and now.sale?.month == when
+  is_extended = now.extensions.last() is some(extension)
+    and extension.from == when
+    and now.extensions == was.extensions + [extension]
+  is_rewarded = now.bonuses.last() is some(bonus)
+    and bonus.month == when
+    and now.bonuses == was.bonuses + [bonus]
+  now.fee == was.fee
+    and now.contract == was.contract
+    and (now.sale == was.sale or is_sold)
+    and (now.extensions == was.extensions or is_extended)
+    and (now.bonuses == was.bonuses or is_rewarded)
+}
+
+proof fn no_terms_pay_nothing(player: Player, from: Int, to: Int) {
+  decreases to - from
+  claim every is_cut: Bool { player.parts_between(0, from, to, is_cut) == 0 }
+
+  if from < to { no_terms_pay_nothing(player, from, to - 1) }
+}
+
 proof fn same_terms_pay_the_same(a: Player, b: Player, terms: Int, from: Int, to: Int) {
   require share_terms(a, b, terms)
   decreases to - from

@@ -5,7 +5,7 @@ part ledger_moves, ledger_prices
 import ./moves { Extending, Move, Rewarding, Selling, Signing }
 import ./outlook { Cap, Forecast, Scenario }
 import ./player { Bonus, Line, Player, Sale }
-import ./units { first_season, last_season, Month, month_number, Pounds, season_of }
+import ./units { first_season, last_season, Month, month_number, Pounds, Season, season_of }
 
 pub spec data Ledger { cap: Cap, forecasts: SpecMap<Int, Forecast>, squad: SpecMap<Text, Player> }
 
@@ -94,31 +94,47 @@ pub spec fn fits_either_way(before: Ledger, after: Ledger) -> Bool {
   fits(before, after, :staying_up) and fits(before, after, :relegated)
 }
 
-// The harm that mustn't happen: an open period's headroom moves, and ends up below zero.
+// Rule 2, of every period that there is.
+pub spec fn stays_within_cap(before: Ledger, after: Ledger) -> Bool {
+  every period: Int, scenario: Scenario {
+    if affects(before, after, period) { after.is_within_cap(period, scenario) }
+  }
+}
+
+// The harm that mustn't happen: a period's headroom moves, and ends up below zero.
 pub spec fn does_no_harm(before: Ledger, after: Ledger) -> Bool {
   every period: Int, scenario: Scenario {
-    period < after.cap.current_season
-      or after.headroom(period, scenario) == before.headroom(period, scenario)
+    after.headroom(period, scenario) == before.headroom(period, scenario)
       or after.is_within_cap(period, scenario)
   }
 }
 
-pub proof fn what_fits_does_no_harm(before: Ledger, after: Ledger) {
-  claim if fits_either_way(before, after)
-      and before.cap == after.cap
-      and identical(before.forecasts, after.forecasts) {
-    does_no_harm(before, after)
+// No package affects a closed period, or one after the last contract can end.
+pub proof fn open_periods_are_enough(before: Ledger, after: Ledger, moves: [Move]) {
+  require identical(before.after(moves), some(after))
+  claim fits_either_way(before, after) == stays_within_cap(before, after)
+
+  prove every season: Season, line: Line {
+    if season < before.cap.current_season {
+      total(after.squad, season, line) == total(before.squad, season, line)
+    }
+  } by {
+    closed_seasons_never_change(before, moves, season, line)
   }
 
-  if before.cap == after.cap and identical(before.forecasts, after.forecasts) {
-    prove every period: Int, scenario: Scenario {
-      affects(before, after, period)
-        or after.headroom(period, scenario) == before.headroom(period, scenario)
-    }
+  prove every period: Int {
+    after.cap.current_season <= period < last_season + after.cap.period_seasons
+      or not affects(before, after, period)
+  }
+}
 
-    prove every period: Int {
-      period < last_season + after.cap.period_seasons or not affects(before, after, period)
-    }
+pub proof fn staying_within_cap_does_no_harm(before: Ledger, after: Ledger) {
+  require before.cap == after.cap, identical(before.forecasts, after.forecasts)
+  claim if stays_within_cap(before, after) { does_no_harm(before, after) }
+
+  prove every period: Int, scenario: Scenario {
+    affects(before, after, period)
+      or after.headroom(period, scenario) == before.headroom(period, scenario)
   }
 }
 

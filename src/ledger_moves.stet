@@ -108,3 +108,24 @@ spec fn shows(player: Player, move: Move) -> Bool {
     :bonus(Rewarding { month, amount, .. }) => player.bonuses.has(Bonus { month, amount })
   }
 }
+
+// The harm: a package rewrites a season that's closed.
+pub proof fn closed_seasons_never_change(before: Ledger, moves: [Move], season: Int, line: Line) {
+  require season < before.cap.current_season
+  claim if before.after(moves) is some(after) {
+    total(after.squad, season, line) == total(before.squad, season, line)
+  }
+
+  if moves.last() is some(last)
+      and before.after(moves[..moves.size - 1]) is some(so_far)
+      and so_far.after_move(last) is not none
+      and player_after(so_far.squad.get(player_of(last)), last) is some(moved) {
+    closed_seasons_never_change(before, moves[..moves.size - 1], season, line)
+    total_with_player(so_far.squad, player_of(last), moved, season, line)
+    if so_far.squad.get(player_of(last)) is some(was) {
+      player.change_spares_earlier_seasons(was, moved, date_of(last), season, line)
+    } else {
+      player.signing_spares_earlier_seasons(moved.name, moved.fee, moved.contract, season, line)
+    }
+  }
+}
