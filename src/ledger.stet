@@ -166,3 +166,68 @@ proof fn same_players_cost_the_same(
     same_players_cost_the_same(a.without(id), b.without(id), season, line)
   }
 }
+
+// Two ledgers that are `==` may list their players and forecasts in different orders.
+pub proof fn same_books_stay_within_cap(
+  before: Ledger,
+  after: Ledger,
+  same_before: Ledger,
+  same_after: Ledger,
+) {
+  require before == same_before, after == same_after
+  claim stays_within_cap(before, after) == stays_within_cap(same_before, same_after)
+
+  prove every season: Season, line: Line {
+    total(before.squad, season, line) == total(same_before.squad, season, line)
+      and total(after.squad, season, line) == total(same_after.squad, season, line)
+  } by {
+    same_players_cost_the_same(before.squad, same_before.squad, season, line)
+    same_players_cost_the_same(after.squad, same_after.squad, season, line)
+  }
+
+  prove every period: Int {
+    affects(before, after, period) == affects(same_before, same_after, period)
+  }
+
+  prove every period: Int, scenario: Scenario {
+    after.is_within_cap(period, scenario) == same_after.is_within_cap(period, scenario)
+  }
+}
+
+pub proof fn same_books_same_verdict(a: Ledger, b: Ledger, moves: [Move]) {
+  require a == b
+  claim a.after(moves) == b.after(moves)
+  claim if a.after(moves) is some(after_a) and b.after(moves) is some(after_b) {
+    stays_within_cap(a, after_a) == stays_within_cap(b, after_b)
+  }
+
+  same_books_same_moves(a, b, moves)
+  if a.after(moves) is some(after_a) and b.after(moves) is some(after_b) {
+    same_books_stay_within_cap(a, after_a, b, after_b)
+  }
+}
+
+proof fn same_books_same_moves(a: Ledger, b: Ledger, moves: [Move]) {
+  require a == b
+  claim a.after(moves) == b.after(moves)
+
+  if moves.last() is some(last) {
+    earlier = moves[..moves.size - 1]
+    same_books_same_moves(a, b, earlier)
+    if a.after(earlier) is some(next_a) and b.after(earlier) is some(next_b) {
+      same_books_same_move(next_a, next_b, last)
+    }
+  }
+}
+
+proof fn same_books_same_move(a: Ledger, b: Ledger, move: Move) {
+  require a == b
+  claim a.after_move(move) == b.after_move(move)
+
+  prove a.squad.size() == b.squad.size()
+  prove identical(a.squad.get(player_of(move)), b.squad.get(player_of(move)))
+
+  if player_after(a.squad.get(player_of(move)), move) is some(moved) {
+    prove a.squad.with_entry(player_of(move), moved) == b.squad.with_entry(player_of(move), moved)
+  }
+}

@@ -4,13 +4,15 @@ import format { Flat }
 import json { Json }
 import server/http { Created, Reply, Request, Response, SignedIn }
 import server/members
+import server/store
 import server/verbs { Verbs }
 import ./access
 import ./assessment { Assessment, assess }
+import ./ledger
 import ./moves { Move, Moves }
-import ./outlook { Books }
+import ./outlook { Books, Squad }
 import ./player { Name }
-import ./state { Commitment, database, Package, PlayerRow, State }
+import ./state { Commitment, database, is_fair_commit, Package, PlayerRow, State }
 
 pub fn add_routes(edit router: http.Router<Text>) {
   router.read("GET /packages", list)
@@ -125,30 +127,82 @@ data Approval is Json { version: Int }
 fn commit(caller: SignedIn<Text>, request: Request, id: Str, approval: Approval) -> Response {
   database.write(request, caller, (state, tx) => {
     access.permit(state, tx.user_id, :commit_packages)
-    trial = state.trial(id)
-    if approval.version != trial.version {
-      fail error.conflict("the package is at version {trial.version}", code: "stale_version")
-    }
-
-    before = state.books()
-    after = books_after(before, trial.moves)
-    assessed = assess(before.outlook(), after.outlook(), trial.moves)
-    if not assessed.fits { fail refusal(assessed) }
-
-    for player_id in Set.of(trial.moves.map(move => Text(move.player()))) {
-      version = (state.players.get(player_id)?.version else 0) + 1
-      state.players.put(player_id, PlayerRow {
-        player: after.squad[player_id],
-        version,
-        is_in_a_package: true,
-      })
-    }
-
-    commitment = Commitment { director: tx.user_id, at: tx.now, assessment: assessed }
-    package = Package { ..trial, commitment }
-    state.packages.put(id, package)
+    package = commit_trial(edit state, id, approval.version, tx.user_id, tx.now)
     http.json_of(200, detail_of(id, package))
   })
+}
+
+fn commit_trial(edit state: State, id: Str, version: Int, director: Str, at: Moment) -> Package {
+  claim succeeds == can_commit(old state, id, version)
+  claim if succeeds { is_fair_commit(old state, state, result.moves) }
+
+  trial = state.trial(id)
+  if version != trial.version {
+    fail error.conflict("the package is at version {trial.version}", code: "stale_version")
+  }
+
+  spec was = state.ledger()
+  before = state.books()
+  proof if was is some(stored) {
+    ledger.same_books_same_verdict(before.ledger(), stored, trial.moves)
+  }
+
+  after = books_after(before, trial.moves)
+  assessed = assess(before.outlook(), after.outlook(), trial.moves)
+  if not assessed.fits { fail refusal(assessed) }
+
+  proof ledger.only_its_players_change(before.ledger(), trial.moves)
+  save_players(edit state.players, after.squad, trial.moves)
+  package = Package { ..trial, commitment: Commitment { director, at, assessment: assessed } }
+  state.packages.put(id, package)
+  proof if was is some(stored) and state.ledger() is some(now) {
+    prove now.squad == after.ledger().squad
+    prove now == after.ledger()
+    ledger.same_books_stay_within_cap(before.ledger(), after.ledger(), stored, now)
+  }
+
+  package
+}
+
+// Whether that's a trial at this version, whose moves can be made and keep within the cap.
+spec fn can_commit(state: State, id: Str, version: Int) -> Bool {
+  state.packages.row(id) is some(trial)
+    and trial.commitment is none
+    and trial.version == version
+    and state.ledger() is some(was)
+    and was.after(trial.moves) is some(now)
+    and ledger.stays_within_cap(was, now)
+}
+
+// Saves the records of the players who are in these moves.
+fn save_players(edit players: store.Table<Text, PlayerRow>, squad: Squad, made: [Move]) {
+  claim every id: Text {
+    players.row(id)?.player
+      == if made.any(move => ledger.player_of(move) == id) {
+        squad.get(id)
+      } else {
+        (old players).row(id)?.player
+      }
+  }
+
+  ids = Set.of(made.map(move => Text(move.player())))
+  prove every id: Text {
+    ids.has(id) == made.any(move => ledger.player_of(move) == id)
+  }
+
+  for id in ids {
+    invariant every other: Text {
+      players.row(other)?.player
+        == if ids.has(other) and not _rest.has(other) {
+          squad.get(other)
+        } else {
+          (old players).row(other)?.player
+        }
+    }
+
+    version = (players.get(id)?.version else 0) + 1
+    players.put(id, PlayerRow { player: squad[id], version, is_in_a_package: true })
+  }
 }
 
 fn refusal(assessed: Assessment) -> error.Error {

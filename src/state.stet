@@ -4,7 +4,8 @@ import error
 import server/saved_state { Tx }
 import server/store
 import ./assessment { Assessment }
-import ./moves { Moves }
+import ./ledger { Ledger }
+import ./moves { Move, Moves }
 import ./outlook { Books, Cap, Forecast, max_players, Scenario }
 import ./player { Name, Player }
 import ./units
@@ -53,9 +54,44 @@ pub const database = saved_state.Database<State>.new()
 
 // The club's real books. Fails with 409 until finance has entered the cap.
 pub fn State.books(self) -> Books {
+  claim succeeds == (@cap is not none)
+  claim if succeeds { @ledger() is some(stored) and result.ledger() == stored }
+
   cap = @cap else fail error.conflict("finance hasn't entered the cap", code: "no_cap")
   squad = Map.of(@players.all().to_list(), ((id, row)) => (id, row.player))
   Books { cap, forecasts: @forecasts.all().to_map(), squad }
+}
+
+// What the stored rows mean, for claims to use.
+pub spec fn State.ledger(self) -> Ledger? {
+  claim if result is some(stored) {
+    every id: Text { stored.squad.get(id) == @players.row(id)?.player }
+  }
+
+  Ledger {
+    cap: try @cap,
+    forecasts: @forecasts.contents(),
+    squad: squad_of(@players.contents(), @players.contents().keys()),
+  }
+}
+
+spec fn squad_of(rows: SpecMap<Text, PlayerRow>, ids: [Text]) -> SpecMap<Text, Player> {
+  claim every id: Text {
+    result.get(id) == if ids.has(id) { rows.get(id)?.player } else { none }
+  }
+
+  last = ids.last() else return SpecMap<Text, Player>()
+  others = squad_of(rows, ids[..ids.size - 1])
+  if rows.get(last) is some(row) { others.with_entry(last, row.player) } else { others }
+}
+
+// Rule 2: the books have changed by just these moves, and each affected period is within the cap.
+pub spec fn is_fair_commit(before: State, after: State, moves: [Move]) -> Bool {
+  before.ledger() is some(was)
+    and after.ledger() is some(now)
+    and was.after(moves) is some(expected)
+    and now == expected
+    and ledger.stays_within_cap(was, now)
 }
 
 // Fails with 404 if there's no such package, and with 409 if it has been committed.
@@ -118,6 +154,17 @@ pub State is saved_state.Stored {
 
     kept_by_author = tx.keeps_rule("only its author changes a trial package", by_author)
     proved require kept_by_author
+
+    // This is only proved, and never runs. The check below it guards the cap at run time.
+    if not tx.skips_proof {
+      proved require every id: Text {
+        if packages.row(id) is some(package)
+            and package.commitment is not none
+            and before.packages.row(id)?.commitment is none {
+          is_fair_commit(before, after, package.moves)
+        }
+      }
+    }
 
     // Finance records facts, even bad ones.
     within_cap = is_squad_same or role == :finance or changes_stay_within_cap(before, after)
