@@ -125,6 +125,10 @@ data Approval is Json { version: Int }
 
 // The test and the edits are one change, so two packages can't both spend the same headroom.
 fn commit(caller: SignedIn<Text>, request: Request, id: Str, approval: Approval) -> Response {
+  claim before commit_trial(_, committed, version, _, _) {
+    committed == id and version == approval.version
+  }
+
   database.write(request, caller, (state, tx) => {
     access.permit(state, tx.user_id, :commit_packages)
     package = commit_trial(edit state, id, approval.version, tx.user_id, tx.now)
@@ -135,6 +139,9 @@ fn commit(caller: SignedIn<Text>, request: Request, id: Str, approval: Approval)
 fn commit_trial(edit state: State, id: Str, version: Int, director: Str, at: Moment) -> Package {
   claim succeeds == can_commit(old state, id, version)
   claim if succeeds { is_fair_commit(old state, state, result.moves) }
+  claim if succeeds {
+    result.commitment is not none and state.packages.row(id) == result
+  }
 
   trial = state.trial(id)
   if version != trial.version {

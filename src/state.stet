@@ -155,6 +155,18 @@ pub State is saved_state.Stored {
     kept_by_author = tx.keeps_rule("only its author changes a trial package", by_author)
     proved require kept_by_author
 
+    // Otherwise the version that a director sends wouldn't say which package they saw.
+    is_versioned = packages.all_changes(before.packages, (_, was, now) => match (was, now) {
+      (some(trial), some(revised)) if revised.commitment is none => revised.version > trial.version
+      (_, some(package)) if package.commitment is not none => was
+        == Package { ..package, commitment: none }
+      else => true
+    })
+
+    kept_version =
+      tx.keeps_rule("a revision has a new version, and a commit isn't one", is_versioned)
+    proved require kept_version
+
     // This is only proved, and never runs. The check below it guards the cap at run time.
     if not tx.skips_proof {
       proved require every id: Text {

@@ -106,6 +106,18 @@ test "a committed package never changes" {
     == "a committed package never changes"
 }
 
+test "a revision has a new version, and a commit isn't one" {
+  broken = "a revision has a new version, and a commit isn't one"
+  (before, version) = (club_with_trial(), each(0, 1, 2))
+  revised = Package { author: "analyst", name: "February", moves: [], version }
+  expected: Text? = if version == 2 { none } else { broken }
+  expect broken_rule(before, "analyst", state => state.packages.put("0", revised)) == expected
+  expect broken_rule(before, "director", state => {
+    state.packages.put("0", revised)
+    commit(edit state, 1)
+  }) == broken
+}
+
 test "every period that a commit changes is within the cap" {
   // If the club is relegated, the period that ends in 2028 has 130 - 10 - 15 - 15.
   expect broken_rule(club_with_trial(), "director", state => commit(edit state, 90)) is none
