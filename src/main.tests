@@ -4,6 +4,7 @@ import tasks
 import server/access_test { Customer }
 import server/request_search
 import server/scenarios { Reply, TestClient, anonymous, as_user, kill, start, wait }
+import server/two_worlds
 import ./fixtures { bonus, extend, sample_books, sell, sign, term }
 import ./moves { Move }
 import ./outlook { Cap }
@@ -360,6 +361,41 @@ test "whatever fails, a commit is saved whole or not at all, and a retry doesn't
     expect least_headroom(analyst) == if is_committed { 25 } else { 36 }
     expect commit(director, path).status() == if is_committed { 409 } else { 200 }
     expect least_headroom(analyst) == 25
+  })
+}
+
+type Secret = cap | forecast | new_player | removed_player | trial | commitment
+
+// The admin has no role, and the leaver has lost his. Neither may notice a change to the books by
+// any reply, count or refusal, and nor may a stranger.
+test "nobody outside the club's staff can tell what's in its books" {
+  set_time_limit(5m)
+  secret = each(Secret.all)
+  two_worlds.run(with_server, worlds => {
+    Club { admin, finance, analyst, director } = set_up_club()
+    (leaver, leaver_id) = hire(admin, "lee", "director")
+    expect admin.delete("/staff/{leaver_id}").status() == 204
+
+    (books, path) = (sample_books(), build(analyst, [sell("ade", "2027-01", 5)]))
+    outsiders = [admin, leaver, anonymous()]
+    made = worlds.secretly(owner: director, outsiders, () => match secret {
+      :cap => finance.put("/cap", json.encode(Cap { ..books.cap, max_loss: 30 }))
+      :forecast => finance.put("/forecasts/2032", json.encode(books.forecasts[2031]))
+      :new_player => finance.put("/players/bo", json.encode(books.squad["ade"]))
+      :removed_player => finance.delete("/players/ade")
+      :trial => analyst.post("/packages", draft([bonus("ade", "2027-01", 1)]))
+      :commitment => commit(director, path)
+    })
+
+    expect made.status() < 300
+
+    // These need several inputs that agree, which the generated requests may not have.
+    for outsider in outsiders {
+      _ = commit(outsider, path)
+      _ = outsider.put(path, draft([sell("bo", "2027-01", 5)]))
+      _ = outsider.put("/players/ade", json.encode(books.squad["ade"]))
+      _ = outsider.put("/players/bo", json.encode(books.squad["ade"]))
+    }
   })
 }
 
