@@ -5,7 +5,6 @@ import server/http { Request, Response, SignedIn }
 import server/verbs { Verbs }
 import ./access
 import ./outlook { Cap, Forecast, Trading }
-import ./state { database }
 import ./units { Season }
 
 pub fn add_routes(edit router: http.Router<Text>) {
@@ -24,7 +23,7 @@ fn show_cap(caller: SignedIn<Text>, request: Request) -> Cap {
 }
 
 fn set_cap(caller: SignedIn<Text>, request: Request, cap: Cap) -> Response {
-  database.write(request, caller, (state, tx) => {
+  access.change(caller, request, (state, tx) => {
     access.permit(state, tx.user_id, :keep_books)
     state.cap = cap
     http.empty(204)
@@ -52,7 +51,7 @@ fn set_forecast(
   season: Season,
   forecast: Forecast,
 ) -> Response {
-  database.write(request, caller, (state, tx) => {
+  access.change(caller, request, (state, tx) => {
     access.permit(state, tx.user_id, :keep_books)
     state.forecasts.put(season, forecast)
     http.empty(204)

@@ -13,6 +13,7 @@ import ./accounts
 import ./finance
 import ./headroom
 import ./packages
+import ./privacy
 import ./squad
 import ./staff
 import ./state { admin_role, database }

@@ -92,7 +92,7 @@ fn show_assessment(caller: SignedIn<Text>, request: Request, id: Str) -> Assesse
 data Draft is Json { name: Name, moves: Moves }
 
 fn create(caller: SignedIn<Text>, request: Request, draft: Draft) -> Response {
-  database.write(request, caller, (state, tx) => {
+  access.change(caller, request, (state, tx) => {
     access.permit(state, tx.user_id, :build_packages)
     _ = books_after(state.books(), draft.moves)
     id = tx.new_id()
@@ -103,7 +103,7 @@ fn create(caller: SignedIn<Text>, request: Request, draft: Draft) -> Response {
 }
 
 fn revise(caller: SignedIn<Text>, request: Request, id: Str, draft: Draft) -> Response {
-  database.write(request, caller, (state, tx) => {
+  access.change(caller, request, (state, tx) => {
     was = access.own_trial(state, tx.user_id, id)
     _ = books_after(state.books(), draft.moves)
     package = Package { ..was, name: draft.name, moves: draft.moves, version: was.version + 1 }
@@ -113,7 +113,7 @@ fn revise(caller: SignedIn<Text>, request: Request, id: Str, draft: Draft) -> Re
 }
 
 fn discard(caller: SignedIn<Text>, request: Request, id: Str) -> Response {
-  database.write(request, caller, (state, tx) => {
+  access.change(caller, request, (state, tx) => {
     _ = access.own_trial(state, tx.user_id, id)
     state.packages.remove(id)
     http.empty(204)
@@ -129,7 +129,7 @@ fn commit(caller: SignedIn<Text>, request: Request, id: Str, approval: Approval)
     committed == id and version == approval.version
   }
 
-  database.write(request, caller, (state, tx) => {
+  access.change(caller, request, (state, tx) => {
     access.permit(state, tx.user_id, :commit_packages)
     package = commit_trial(edit state, id, approval.version, tx.user_id, tx.now)
     http.json_of(200, detail_of(id, package))

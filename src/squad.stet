@@ -7,7 +7,7 @@ import server/verbs { Verbs }
 import ./access
 import ./outlook { PlayerId }
 import ./player { Player }
-import ./state { database, PlayerRow }
+import ./state { PlayerRow }
 
 pub fn add_routes(edit router: http.Router<Text>) {
   router.read("GET /players", list)
@@ -39,7 +39,7 @@ fn show(caller: SignedIn<Text>, request: Request, id: Str) -> Record {
 
 // The version keeps a correction from undoing a deal that was committed since the record was read.
 fn save(caller: SignedIn<Text>, request: Request, id: PlayerId, sent: Record) -> Response {
-  database.write(request, caller, (state, tx) => {
+  access.change(caller, request, (state, tx) => {
     access.permit(state, tx.user_id, :keep_books)
     was = state.players.get(id)
     (version, is_in_a_package) = (was?.version else 0, was?.is_in_a_package else false)
@@ -55,7 +55,7 @@ fn save(caller: SignedIn<Text>, request: Request, id: PlayerId, sent: Record) ->
 
 // This is for a player who was entered by mistake. One who has left stays in the books.
 fn remove(caller: SignedIn<Text>, request: Request, id: Str) -> Response {
-  database.write(request, caller, (state, tx) => {
+  access.change(caller, request, (state, tx) => {
     access.permit(state, tx.user_id, :keep_books)
     if error.found(state.players.get(id)).is_in_a_package {
       fail error.conflict("the player is in a committed package", code: "in_a_package")

@@ -4,6 +4,7 @@ import json { Json }
 import server/http { Created, Reply, Request, Response, Staff }
 import server/members
 import server/verbs { Verbs }
+import ./access
 import ./state { database, Role }
 
 pub fn add_routes(edit router: http.Router<Text>) {
@@ -18,20 +19,20 @@ data Colleague is Json { id: Text, name: Text, role: Role }
 
 fn add(admin: Staff<Text>, request: Request, new: NewColleague) -> Response {
   password = members.hash_password(new.password, database)
-  database.write(request, admin, (state, tx) => {
+  access.change_roles(admin, request, (roles, tx) => {
     member = members.add_account(edit tx, new.name, password, database)
-    state.staff.insert(member.id, new.role)
+    roles.insert(member.id, new.role)
     Created(Colleague { id: member.id, name: member.name, role: new.role }).respond()
   })
 }
 
 data Colleagues is Json { staff: List<Colleague> }
 
-fn list(_: Staff<Text>, request: Request) -> Colleagues {
+fn list(admin: Staff<Text>, request: Request) -> Colleagues {
   accounts = database.members().list().items
-  database.read(request, state => {
+  access.view_roles(admin, request, roles => {
     staff = accounts.filter_map(member => {
-      Colleague { id: member.id, name: member.name, role: try state.staff.get(member.id) }
+      Colleague { id: member.id, name: member.name, role: try roles.get(member.id) }
     })
 
     Colleagues { staff }
@@ -41,18 +42,18 @@ fn list(_: Staff<Text>, request: Request) -> Colleagues {
 data NewRole is Json { role: Role }
 
 fn set_role(admin: Staff<Text>, request: Request, id: Str, new: NewRole) -> Response {
-  database.write(request, admin, (state, tx) => {
-    if not state.staff.has(id) { fail error.not_found() }
-    state.staff.put(id, new.role)
+  access.change_roles(admin, request, (roles, tx) => {
+    if not roles.has(id) { fail error.not_found() }
+    roles.put(id, new.role)
     tx.withhold_stored_responses(id)
     http.empty(204)
   })
 }
 
 fn remove(admin: Staff<Text>, request: Request, id: Str) -> Response {
-  database.write(request, admin, (state, tx) => {
-    if not state.staff.has(id) { fail error.not_found() }
-    state.staff.remove(id)
+  access.change_roles(admin, request, (roles, tx) => {
+    if not roles.has(id) { fail error.not_found() }
+    roles.remove(id)
     members.remove_account(edit tx, id, members.as_staff(admin), database)
     http.empty(204)
   })
