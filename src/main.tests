@@ -417,9 +417,12 @@ fn set_up_team(name: Str) -> Customer {
     _ = finance.put("/players/{id}", json.encode(books.squad["ade"]))
   }
 
+  // The access test copies a route's first request, and makes up the other kinds of move. It can't
+  // make up an extension that ends later than the contract, so that one has to come first.
+  extension = extend("{name}-spare", term("2027-01", "2030-06"))
+  _ = analyst.put(build(analyst, [extension]), draft([extension]))
   _ = commit(director, build(analyst, [sell(name, "2027-01", 200)]))
   _ = build(analyst, [sign("{name}-new", 10, term("2027-01", "2028-06"))])
-  _ = build(analyst, [extend("{name}-spare", term("2027-01", "2030-06"))])
   _ = build(analyst, [bonus("{name}-spare", "2027-01", 1)])
   _ = build(analyst, [sell("{name}-spare", "2027-01", 1)])
   _ = admin.delete("/staff/{leaver_id}")
