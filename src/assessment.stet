@@ -79,8 +79,6 @@ fn affected_periods(before: Outlook, after: Outlook) -> List<AffectedPeriod> {
 
   var periods = List<AffectedPeriod>()
   for period in after.cap.current_season..after.cap.last_period() + 1 {
-    invariant lists_periods_before(period, periods, before.ledger(), after.ledger())
-
     if not is_affected(before, after, period) { continue }
     periods.push(AffectedPeriod {
       first_season: after.cap.period_start(period),

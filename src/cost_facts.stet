@@ -21,14 +21,6 @@ pub proof fn price_changes_only_proceeds(
       } else {
         0
       }
-
-  same_terms_pay_the_same(
-    player,
-    player.sold_for(price),
-    player.extensions.size + 1,
-    july_of(season),
-    min(july_of(season + 1), month_number(sale.month)),
-  )
 }
 
 pub proof fn sale_counts_once(player: Player, season: Int) {
@@ -107,19 +99,7 @@ proof fn same_terms_pay_the_same(a: Player, b: Player, terms: Int, from: Int, to
     a.parts_between(terms, from, to, is_cut) == b.parts_between(terms, from, to, is_cut)
   }
 
-  if from < to {
-    same_terms_pay_the_same(a, b, terms, from, to - 1)
-    same_terms_pay_a_month_the_same(a, b, terms, to - 1)
-  }
-}
-
-proof fn same_terms_pay_a_month_the_same(a: Player, b: Player, terms: Int, month: Int) {
-  require share_terms(a, b, terms)
-  claim every is_cut: Bool {
-    a.parts_in_month(terms, month, is_cut) == b.parts_in_month(terms, month, is_cut)
-  }
-
-  if terms > 0 { same_terms_pay_a_month_the_same(a, b, terms - 1, month) }
+  if from < to { same_terms_pay_the_same(a, b, terms, from, to - 1) }
 }
 
 // Whether their first `terms` terms are the same.

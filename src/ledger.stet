@@ -122,6 +122,7 @@ pub proof fn open_periods_are_enough(before: Ledger, after: Ledger, moves: [Move
     closed_seasons_never_change(before, moves, season, line)
   }
 
+  // A later period has no season in which a player can cost anything.
   prove every period: Int {
     after.cap.current_season <= period < last_season + after.cap.period_seasons
       or not affects(before, after, period)
@@ -225,9 +226,4 @@ proof fn same_books_same_move(a: Ledger, b: Ledger, move: Move) {
   claim a.after_move(move) == b.after_move(move)
 
   prove a.squad.size() == b.squad.size()
-  prove identical(a.squad.get(player_of(move)), b.squad.get(player_of(move)))
-
-  if player_after(a.squad.get(player_of(move)), move) is some(moved) {
-    prove a.squad.with_entry(player_of(move), moved) == b.squad.with_entry(player_of(move), moved)
-  }
 }

@@ -96,7 +96,6 @@ pub proof fn no_move_is_lost(before: Ledger, moves: [Move]) {
   if moves.last() is some(last) {
     earlier = moves[..moves.size - 1]
     no_move_is_lost(before, earlier)
-    prove every move in moves { move == last or earlier.has(move) }
   }
 }
 

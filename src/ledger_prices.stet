@@ -61,7 +61,6 @@ pub proof fn a_pound_of_price_is_a_pound_of_headroom(
   if before.after(repriced(moves, sale.player, price)) is some(other)
       and after.squad.get(sale.player) is some(sold) {
     prove sold.sale == Sale { month: sale.month, price: sale.price }
-    prove other.squad == after.squad.with_entry(sale.player, sold.sold_for(price))
     prove every season: Int, line: Line {
       total(other.squad, season, line)
         == total(after.squad, season, line)

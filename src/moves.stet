@@ -82,8 +82,6 @@ pub fn after_moves(books: Books, moves: [Move]) -> Books {
     if move is :sign(_) and squad.size >= max_players { fail BadMove { at, obstacle: :books_full } }
     spec was = SpecMap.of(squad)
     spec id = ledger.player_of(move)
-    prove identical(was.get(id), squad.get(move.player()))
-    prove identical(ledger.player_after(was.get(id), move), some(moved))
     prove books.ledger().after(moves[..at + 1]) is some(next)
       and identical(next.squad, was.with_entry(id, moved))
     spec wanted = was.with_entry(id, moved)

@@ -66,6 +66,7 @@ pub fn Books.outlook(self) -> Outlook {
   spec entries = @squad.entry_list()
   spec var done = 0
   for _, player in @squad {
+    // `done` counts the players who have been added.
     invariant totals.size == season_count
       and 0 <= done <= entries.size
       and identical(_rest.entry_list(), entries[done..])

@@ -164,7 +164,6 @@ fn commit_trial(edit state: State, id: Str, version: Int, director: Str, at: Mom
   state.packages.put(id, package)
   proof if was is some(stored) and state.ledger() is some(now) {
     prove now.squad == after.ledger().squad
-    prove now == after.ledger()
     ledger.same_books_stay_within_cap(before.ledger(), after.ledger(), stored, now)
   }
 

@@ -19,7 +19,6 @@ fn Player.wages(self) -> List<WageParts> {
   var wages = List.filled(season_count, WageParts {})
   var until = @until_sold(season_start(last_season + 1))
   for count in reverse 0..@extensions.size + 1 {
-    invariant wages.size == season_count
     invariant every i, parts in wages {
       every is_cut: Bool {
         parts.amount(is_cut) + @parts_from_terms(count, until, first_season + i, is_cut)
@@ -43,7 +42,6 @@ fn Term.add_wages(self, edit wages: List<WageParts>, until: Int) {
   claim every i, parts in wages { @was_added((old wages)[i], parts, until, first_season + i) }
 
   for season in season_of(@from)..season_of(@until) + 1 {
-    invariant wages.size == season_count
     invariant every i, parts in wages {
       if first_season + i < season {
         @was_added((old wages)[i], parts, until, first_season + i)
