@@ -6,6 +6,7 @@ import server/request_search
 import server/scenarios { Reply, TestClient, anonymous, as_user, kill, start, wait }
 import server/two_worlds
 import ./fixtures { bonus, extend, sample_books, sell, sign, term }
+import ./model
 import ./moves { Move }
 import ./outlook { Cap }
 
@@ -275,6 +276,46 @@ test "a director commits a package once, and the real headroom becomes what was 
 
     expect finance.put("/players/bo", finance.get("/players/bo").body).int_at("version") == 2
     expect finance.delete("/players/bo").text_at("error") == "in_a_package"
+  })
+}
+
+// The proofs stop short of the replies, so this follows figures that all differ through the routes.
+test "the headroom that's sent, before and after a commit, is the model's" {
+  with_server(() => {
+    Club { finance, analyst, director, .. } = set_up_club()
+    var before = sample_books()
+    for season, edit forecast in before.forecasts {
+      forecast.staying_up.revenue += (season - 2020) * (season - 2020)
+      if edit forecast.relegated is some(down) { down.revenue += 7 * (season - 2020) }
+      expect finance.put("/forecasts/{season}", json.encode(forecast)).status() == 204
+    }
+
+    moves = [
+      sign("bo", 31, term("2027-01", "2028-06", 5)),
+      extend("bo", term("2028-02", "2030-06", 7)),
+      bonus("bo", "2029-08", 3),
+      sell("ade", "2027-11", 19),
+    ]
+    var after = copy before
+    for move in moves {
+      after = model.after_move(after, move) else panic("that move can be made")
+    }
+
+    path = build(analyst, moves)
+    (was, assessed) = (director.get("/headroom"), director.get("{path}/assessment"))
+    expect commit(director, path).status() == 200
+    now = director.get("/headroom")
+    for season in 2026..=2031 {
+      for scenario in ["staying_up", "relegated"] {
+        at = "periods.{season - 2026}.{scenario}"
+        left_before = model.headroom(before, season, scenario == "relegated")
+        left_after = model.headroom(after, season, scenario == "relegated")
+        expect was.int_at("{at}.headroom") == left_before
+        expect assessed.int_at("{at}.headroom_before") == left_before
+        expect assessed.int_at("{at}.headroom") == left_after
+        expect now.int_at("{at}.headroom") == left_after
+      }
+    }
   })
 }
 
