@@ -13,7 +13,7 @@
 2. A package is committed only if every period that it affects stays within the cap, with and without relegation. A period with no forecast never counts as within it.
 3. An analyst's trial package never changes the club's real headroom.
 4. Only a director commits a package, only once, and only as they last saw it.
-5. A package fits at the lowest sale price that's quoted, and doesn't at a pound less.
+5. A package fits at the lowest sale price that's quoted, and doesn't at a pound less. No price is quoted that can't be entered.
 6. Only the club's staff see its figures, and only finance sets the cap and the forecasts.
 
 ## Other rules

@@ -81,16 +81,24 @@ Each move has a `type` and a `player`. A `sign` also has `name`, `fee` and `cont
 
 ## What's proved, and what isn't
 
+The proofs compare the code with a plain statement of the accounting rules, in `Player.exact_cost` and src/ledger.stet, so those are what to read. They take the toolchain's word for its store and its sign-in, and they don't say that a request finishes within the server's limits on time and memory.
+
 Proved:
 - Whatever his extensions and sale, a player's write-offs add up to exactly his fee, and none is negative. No move changes the fee or the first contract of a player who's in the books, or sells him twice.
-- Given the squad's costs in each season, a package is said to fit exactly when every period from the current one on, in which those costs change, is fully forecast and within the cap, with and without relegation.
-- Given the assessment's headrooms, and that a pound of price adds a pound to each period that has the sale, those periods all fit at the quoted lowest price and above, and at no lower one. If none is quoted, no price that can be entered fits.
+- Each season's wages, bonuses, write-offs and sale proceeds follow from the players' records by those rules, and so do the squad's totals and each period's headroom. A headroom is unknown just when a forecast is missing.
+- The books after a package hold exactly its moves, and its moves are refused only if one can't be made. No other player changes, and nor does a closed season.
+- An assessment lists just the periods that the package affects, with their headroom before and after it. It says that the package fits exactly when each of them is fully forecast and within the cap, with and without relegation.
+- Each sale gets a quote, which is never too high to enter. With that sale at any price that can be entered, the package fits if and only if the price is at least the quoted one. If none is quoted, no such price fits. The same goes for the quote that leaves out relegation.
+- On every route, if a package becomes committed, the stored books change by exactly its moves, and every period that they affect is fully forecast and within the cap, with and without relegation. The commit's own code accepts any trial that fits, at the version that the director sent, and at no other.
 - On every route, only finance changes the cap and the forecasts, and the squad changes only by finance or along with a commit. So a trial changes nothing that the real headroom is worked out from.
-- On every route, only a director commits, only its author changes a trial's moves or discards it, and a committed package never changes.
+- On every route, only a director commits, only its author changes a trial or discards it, each revision has a higher version, a commit changes nothing else in the package, and a committed package never changes.
+- Someone with no role gets the same refusal from `access.view` and `access.change`, whatever is in the books. package.stet lets no other module call the store to read or change the books, and the admin's handlers are given only the roles. This doesn't cover timing, the library's own routes and replies, or the hooks that it calls when a password changes or a member is removed.
 
-Checked on every change, before it's saved: no commit changes a period's headroom and leaves it below zero, only an admin changes roles, and the quotas hold.
+Checked on every change, before it's saved: only an admin changes roles, and the quotas hold. The proved rules on who may change what are checked then too, and so is a second opinion that each period whose costs a commit changes is forecast and within the cap.
 
 Only tested:
-- Wages, bonuses, which season each part of a fee falls in, and adding up the squad. Generated packages are compared with a month-by-month model, and are assessed again at the lowest price and a pound below it.
-- That the commit route saves the moves that it assessed, and refuses a stale version or a missing forecast.
-- Who may read, racing commits, and crashes during a commit. test/largest.stet runs the largest books, on which a commit takes about a tenth of a second.
+- That the routes save what was sent, and that `GET /headroom` and an assessment send the proved figures for the stored books. The same goes for `missing_forecasts`, the reason for a refusal, and the figures that a committed package keeps.
+- How months are numbered, and when a term starts and ends, which the proofs share with the code. Generated packages and forecasts are compared with a month-by-month model that makes the moves itself, and are assessed again at the lowest price and a pound below it.
+- That a package which fits also passes the checks before saving, so that its commit gets a 200.
+- That the whole server gives nothing away. A stranger, the admin and someone who has left get the same replies, byte for byte, whether or not the cap, a forecast, a player, a trial or a commit has changed.
+- Racing commits, and crashes during a commit. test/largest.stet runs the largest books, on which a commit takes about a tenth of a second.
