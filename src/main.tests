@@ -342,6 +342,30 @@ test "nobody acts on a version that they haven't seen" {
   })
 }
 
+test "a correction to a deleted player doesn't overwrite whoever has his id now" {
+  with_server(() => {
+    Club { finance, analyst, director, .. } = set_up_club()
+    stale = finance.get("/players/ade").body
+    expect finance.delete("/players/ade").status() == 204
+
+    kill()
+    start([])
+    if each(true, false) {
+      signing = build(analyst, [sign("ade", 30, term("2027-01", "2028-06"))])
+      expect commit(director, signing).status() == 200
+    } else {
+      other = json.encode(sample_books().squad["ade"]).replace(`"fee":40`, `"fee":30`)
+      expect finance.put("/players/ade", other).status() == 201
+    }
+
+    refused = finance.put("/players/ade", stale)
+    expect refused.status() == 409 and refused.text_at("error") == "stale_version"
+    current = finance.get("/players/ade")
+    expect current.int_at("fee") == 30
+    expect finance.put("/players/ade", current.body).status() == 200
+  })
+}
+
 test "a package is committed at the lowest sale price, and not at a pound less" {
   with_server(() => {
     Club { analyst, director, .. } = set_up_club()
