@@ -45,6 +45,7 @@ pub type State {
   pub cap: Cap? = none,
   pub forecasts: store.Table<Int, Forecast> = store.Table(),  // by season
   pub players: store.Table<Text, PlayerRow> = store.Table(),
+  pub highest_deleted_version: Int = 0,  // of any player, so that his id can be used again
   pub packages: store.Table<Text, Package, store.InMemory, PackageIndexes> = store.Table(),
 }
 
@@ -117,7 +118,7 @@ pub State is saved_state.Stored {
   // This runs after every change, whichever route made it. If a rule is broken, nothing is saved.
   fn rules(before: State, after: State, edit tx: Tx) {
     // A new table won't compile until it's listed here.
-    State { staff, cap, forecasts, players, packages } = after
+    State { staff, cap, forecasts, players, highest_deleted_version, packages } = after
 
     by_admin = staff.all_changes(before.staff, (_, _, _) => tx.role >= admin_role)
     tx.guard_rule("only an admin gives or takes a role", by_admin)
@@ -133,6 +134,18 @@ pub State is saved_state.Stored {
     trials_change_nothing = is_squad_same or role == :finance or commits > 0
     kept_squad = tx.keeps_rule("only finance or a commit changes the squad", trials_change_nothing)
     proved require kept_squad
+
+    // Otherwise the version that finance sends wouldn't say which record it read.
+    is_new_version = highest_deleted_version >= before.highest_deleted_version
+      and players.all_changes(before.players, (_, was, now) => match (was, now) {
+        (some(earlier), some(row)) => row.version > earlier.version
+        (none, some(row)) => row.version > before.highest_deleted_version
+        (some(deleted), none) => highest_deleted_version >= deleted.version
+        (none, none) => true
+      })
+
+    kept_new_version = tx.keeps_rule("a player's id never has a version twice", is_new_version)
+    proved require kept_new_version
 
     by_director = packages.all_changes(
       before.packages,

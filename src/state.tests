@@ -50,6 +50,27 @@ test "only finance or a commit changes the squad" {
   ) == "only finance or a commit changes the squad"
 }
 
+test "a player's id never has a version twice" {
+  var before = club()
+  before.highest_deleted_version = 3
+  row = PlayerRow { player: sample_books().squad["ade"], version: 5 }
+  before.players.put("ade", row)
+
+  // Each edit is tried with the lowest number that's safe, and with one less.
+  short_by = each(0, 1)
+  expected: Text? = if short_by == 0 { none } else { "a player's id never has a version twice" }
+  corrected = PlayerRow { player: Player { ..row.player, fee: 1 }, version: 6 - short_by }
+  added = PlayerRow { ..row, version: 4 - short_by }
+  expect broken_rule(before, "finance", state => state.players.put("ade", corrected)) == expected
+  expect broken_rule(before, "finance", state => state.players.put("bo", added)) == expected
+  expect broken_rule(before, "finance", state => state.highest_deleted_version = 3 - short_by)
+    == expected
+  expect broken_rule(before, "finance", state => {
+    state.players.remove("ade")
+    state.highest_deleted_version = 5 - short_by
+  }) == expected
+}
+
 test "the books have at most 2,000 players" {
   expect broken_rule(club(), "finance", state => add_players(edit state, 2_000)) is none
   expect broken_rule(club(), "finance", state => add_players(edit state, 2_001))
