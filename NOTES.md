@@ -15,6 +15,7 @@
 4. Only a director commits a package, only once, and only as they last saw it.
 5. A package fits at the lowest sale price that's quoted, and doesn't at a pound less. No price is quoted that can't be entered.
 6. Only the club's staff see its figures, and only finance sets the cap and the forecasts.
+7. A correction to a player is saved only over the record that finance read, even if his id has since been deleted and used again.
 
 ## Other rules
 
@@ -38,6 +39,7 @@
 
 **Finance and accounts**
 - Finance's entries aren't tested against the cap, and may put the club over it. Finance may correct any player, including what a committed package did to him, but can't delete one who is in a committed package.
+- A player's `version` only goes up. Once anyone has been deleted, a new player's doesn't start at 1.
 - Each person has one role, and the admin has none, so can't read the books from that account. The admin chooses a person's first password.
 - Removing someone deletes their trials, and keeps their committed packages. If an analyst moves to another role, their trials stay as they are.
 

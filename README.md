@@ -92,13 +92,15 @@ Proved:
 - On every route, if a package becomes committed, the stored books change by exactly its moves, and every period that they affect is fully forecast and within the cap, with and without relegation. The commit's own code accepts any trial that fits, at the version that the director sent, and at no other.
 - On every route, only finance changes the cap and the forecasts, and the squad changes only by finance or along with a commit. So a trial changes nothing that the real headroom is worked out from.
 - On every route, only a director commits, only its author changes a trial or discards it, each revision has a higher version, a commit changes nothing else in the package, and a committed package never changes.
+- On every route, a player's record that changes gets a version that his id has never had.
 - Someone with no role gets the same refusal, whatever is in the books, from the test that src/access.stet makes before each read or change. package.stet lets no other module call the database's reads and writes, and the admin's handlers are given only the roles. This trusts access.stet to pass the real caller, and doesn't cover timing, the library's own routes and replies, or the hooks that it calls when a password changes or a member is removed.
 
-Checked on every change, before it's saved: only an admin changes roles, and the quotas hold. The proved rules on who may change what are checked then too, and so is a second opinion that each period whose costs a commit changes is forecast and within the cap.
+Checked on every change, before it's saved: only an admin changes roles, and the quotas hold. The proved rules on versions and on who may change what are checked then too, and so is a second opinion that each period whose costs a commit changes is forecast and within the cap.
 
 Only tested:
 - That the routes save what was sent, and that `GET /headroom` and an assessment send the proved figures for the stored books. The same goes for `missing_forecasts`, the reason for a refusal, and the figures that a committed package keeps.
 - How months are numbered, and when a term starts and ends, which the proofs share with the code. Generated packages and forecasts are compared with a month-by-month model that makes the moves itself, and are assessed again at the lowest price and a pound below it.
+- That a correction is refused unless it has the player's latest version, and that a player in a committed package can't be deleted.
 - That a package which fits also passes the checks before saving, so that its commit gets a 200.
 - That the whole server gives nothing away. A stranger, the admin and someone who has left get the same replies, byte for byte, whether or not the cap, a forecast, a player, a trial or a commit has changed.
 - Each route's refusal of the wrong roles, racing commits, and crashes during a commit. test/largest.stet runs the largest books, on which a commit takes about a tenth of a second.

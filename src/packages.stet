@@ -4,7 +4,6 @@ import format { Flat }
 import json { Json }
 import server/http { Created, Reply, Request, Response, SignedIn }
 import server/members
-import server/store
 import server/verbs { Verbs }
 import ./access
 import ./assessment { Assessment, assess }
@@ -139,6 +138,7 @@ fn commit(caller: SignedIn<Text>, request: Request, id: Str, approval: Approval)
 fn commit_trial(edit state: State, id: Str, version: Int, director: Str, at: Moment) -> Package {
   claim succeeds == can_commit(old state, id, version)
   claim if succeeds { is_fair_commit(old state, state, result.moves) }
+  claim has_new_versions(old state, state)
   claim if succeeds {
     result.commitment is not none and state.packages.row(id) == result
   }
@@ -159,7 +159,7 @@ fn commit_trial(edit state: State, id: Str, version: Int, director: Str, at: Mom
   if not assessed.fits { fail refusal(assessed) }
 
   proof ledger.only_its_players_change(before.ledger(), trial.moves)
-  save_players(edit state.players, after.squad, trial.moves)
+  save_players(edit state, after.squad, trial.moves)
   package = Package { ..trial, commitment: Commitment { director, at, assessment: assessed } }
   state.packages.put(id, package)
   proof if was is some(stored) and state.ledger() is some(now) {
@@ -181,13 +181,14 @@ spec fn can_commit(state: State, id: Str, version: Int) -> Bool {
 }
 
 // Saves the records of the players who are in these moves.
-fn save_players(edit players: store.Table<Text, PlayerRow>, squad: Squad, made: [Move]) {
+fn save_players(edit state: State, squad: Squad, made: [Move]) {
+  claim has_new_versions(old state, state)
   claim every id: Text {
-    players.row(id)?.player
+    state.players.row(id)?.player
       == if made.any(move => ledger.player_of(move) == id) {
         squad.get(id)
       } else {
-        (old players).row(id)?.player
+        (old state).players.row(id)?.player
       }
   }
 
@@ -197,17 +198,26 @@ fn save_players(edit players: store.Table<Text, PlayerRow>, squad: Squad, made: 
   }
 
   for id in ids {
+    invariant has_new_versions(old state, state)
     invariant every other: Text {
-      players.row(other)?.player
+      state.players.row(other)?.player
         == if ids.has(other) and not _rest.has(other) {
           squad.get(other)
         } else {
-          (old players).row(other)?.player
+          (old state).players.row(other)?.player
         }
     }
 
-    version = (players.get(id)?.version else 0) + 1
-    players.put(id, PlayerRow { player: squad[id], version, is_in_a_package: true })
+    version = state.next_version(id)
+    state.players.put(id, PlayerRow { player: squad[id], version, is_in_a_package: true })
+  }
+}
+
+// Whether no player has been deleted, and each one who has changed has a new version.
+spec fn has_new_versions(before: State, after: State) -> Bool {
+  after.highest_deleted_version == before.highest_deleted_version and every id: Text {
+    after.players.row(id) == before.players.row(id)
+      or (after.players.row(id) is some(row) and row.version >= before.next_version(id))
   }
 }
 

@@ -18,7 +18,7 @@ pub fn add_routes(edit router: http.Router<Text>) {
   router.write("DELETE /players/:id", remove)
 }
 
-// A player's record, which can be read, edited and sent back. A new player's version is 0.
+// A player's record, which can be read, edited and sent back. A new player is sent with version 0.
 data Record is Json { version: Int = 0, player: Flat<Player> }
 
 fn record_of(row: PlayerRow) -> Record { Record { version: row.version, player: Flat(row.player) } }
@@ -47,9 +47,9 @@ fn save(caller: SignedIn<Text>, request: Request, id: PlayerId, sent: Record) ->
       fail error.conflict("the player's record is at version {version}", code: "stale_version")
     }
 
-    row = PlayerRow { player: sent.player.value, version: version + 1, is_in_a_package }
+    row = PlayerRow { player: sent.player.value, version: state.next_version(id), is_in_a_package }
     state.players.put(id, row)
-    http.json_of(if version == 0 { 201 } else { 200 }, record_of(row))
+    http.json_of(if was is none { 201 } else { 200 }, record_of(row))
   })
 }
 
@@ -57,11 +57,13 @@ fn save(caller: SignedIn<Text>, request: Request, id: PlayerId, sent: Record) ->
 fn remove(caller: SignedIn<Text>, request: Request, id: Str) -> Response {
   access.change(caller, request, (state, tx) => {
     access.permit(state, tx.user_id, :keep_books)
-    if error.found(state.players.get(id)).is_in_a_package {
+    row = error.found(state.players.get(id))
+    if row.is_in_a_package {
       fail error.conflict("the player is in a committed package", code: "in_a_package")
     }
 
     state.players.remove(id)
+    state.highest_deleted_version = max(state.highest_deleted_version, row.version)
     http.empty(204)
   })
 }

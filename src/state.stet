@@ -95,6 +95,11 @@ pub spec fn is_fair_commit(before: State, after: State, moves: [Move]) -> Bool {
     and ledger.stays_within_cap(was, now)
 }
 
+// The version for this player's next record. If he's new, a deleted player may have had his id.
+pub fn State.next_version(self, id: Str) -> Int {
+  (@players.get(id)?.version else @highest_deleted_version) + 1
+}
+
 // Fails with 404 if there's no such package, and with 409 if it has been committed.
 pub fn State.trial(self, id: Str) -> Package {
   package = error.found(@packages.get(id))
