@@ -30,7 +30,7 @@
 - For a closed season, finance enters the actual figures as its forecast. `other_costs` leaves out the players who are in the books.
 
 **Packages**
-- Periods roll: one ends with each season. A package affects a period if it changes any line of the squad's costs in one of its seasons, even if the changes cancel out. So forecasts have to run past a new contract's end, by a period less one season.
+- Periods roll: one ends with each season. A package affects a period if it changes any line of the squad's totals in one of its seasons, even if another line makes up for it. So forecasts have to run past the last season that it changes, by a period less one season. A signing who costs exactly what a sold player would have doesn't change the seasons after the sale.
 - The current season is whichever finance says, and not the clock's. No move may be dated before it.
 - Moves are made in order. A package whose moves can't be made isn't saved, and one that the books have since overtaken gets 409 when it's assessed or committed.
 - With several sales, each one's lowest price holds the others at the package's prices. It's null if a period without that sale is over the cap, a forecast is missing, or it would be over £100 billion, which can't be entered.

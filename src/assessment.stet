@@ -62,8 +62,8 @@ fn AffectedPeriod.fits(self) -> Bool { @staying_up.is_within_cap() and @relegate
 
 fn Effect.is_within_cap(self) -> Bool { @headroom is some(left) and left >= 0 }
 
-// A period is affected if any line of the squad's costs changes in one of its seasons, even if the
-// changes cancel out. A sale always changes `players_sold`, so its price has no say in this.
+// A period is affected if any line of the squad's totals changes in one of its seasons, even if
+// another line makes up for it. A sale always changes `players_sold`, whatever its price.
 fn is_affected(before: Outlook, after: Outlook, period: Int) -> Bool {
   claim result == affects(before.ledger(), after.ledger(), period)
 

@@ -27,6 +27,14 @@ test "a sale affects its periods even at the price that leaves them as they were
     and period.relegated.headroom == period.relegated.headroom_before
 }
 
+test "a replacement at exactly the same cost affects only the periods that have the sale" {
+  (sale, contract) = (sell("ade", "2027-07", 20), term("2027-07", "2029-06", 12))
+  same = Term { ..contract, relegation_wage_cut_percent: 50 }
+  expect affected([sale, sign("bo", 20, same)]) == [2027, 2028, 2029]
+  expect affected([sale, sign("bo", 20, Term { ..same, yearly_wage: 11 })])
+    == [2027, 2028, 2029, 2030]
+}
+
 test "a package fits up to the last pound of headroom, in whichever scenario has less" {
   // The period that ends in 2028 has 54 if the club stays up, and 36 if it doesn't.
   expect assessed([bonus("ade", "2027-01", 36)]).fits

@@ -279,6 +279,21 @@ test "a director commits a package once, and the real headroom becomes what was 
   })
 }
 
+test "a committed package names its author, and the director who committed it" {
+  with_server(() => {
+    admin = set_up_club().admin
+    ((al, al_id), (don, don_id)) = (hire(admin, "al", "analyst"), hire(admin, "don", "director"))
+    path = build(al, [bonus("ade", "2027-01", 1)])
+    expect commit(don, path).status() == 200
+
+    // It outlasts its author's account, as a trial doesn't.
+    expect admin.delete("/staff/{al_id}").status() == 204
+    wait(1m)
+    package = don.get(path)
+    expect package.text_at("author") == al_id and package.text_at("committed_by") == don_id
+  })
+}
+
 // The proofs stop short of the replies, so this follows figures that all differ through the routes.
 test "the headroom that's sent, before and after a commit, is the model's" {
   with_server(() => {
