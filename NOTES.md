@@ -6,6 +6,13 @@
 2. **May a director commit a package that helps a period which is over the cap, but not by enough?** The spec says every affected period has to be within the cap, so no. If such a sale happens anyway, finance records it on the player.
 3. **When does relegation happen?** At the end of the season that finance names as the current one, and the club stays down. Finance gives the lower revenue, the cut in the cap and each contract's cut in wages.
 4. **Is a fee spread over at most five years, as the real leagues now require?** No. The spec says the contract's length, so a fee on an eight-year contract takes eight years.
+5. **What happens once the club really is relegated?** Nothing records that. When finance moves the current season on, that season gets the full cap and full wages again, so with the README's cap, a director may commit against £105m where £83m applies. Until there's a division for each season, finance has to add the cut to `other_costs` and correct the wages by hand. A club that has just been promoted has the same problem.
+6. **May a move be dated in a month that has passed?** Yes, back to July of the current season, and that removes wages and bonuses that have been paid. In the README's example, dating the January sale in July lowers its price from £16.5m to £14m. The alternative is for finance to name a current month.
+7. **May a package fit because of a sale that nobody has agreed to?** Yes. A sale counts at any price and any later date, and only the director judges it. The alternative is for finance to approve each price.
+8. **Should a commit be refused if the books have changed since the director read the assessment?** It isn't, so long as it still fits, and it may leave less headroom than they saw. Likewise the cap and the forecasts have no version, so the later of two edits wins, even if it reopens a closed season.
+9. **Is the admin trusted with the books?** In effect, yes. They can make themselves an account in any role, and they know each first password, which nobody has to change. An admin also can't be removed: starting with a new `ADMIN_NAME` adds a second, and the first keeps working. When one leaves, someone has to take over their account and change its password.
+10. **May someone commit a package that they wrote?** Yes, if the admin has since made them a director. The alternative is to require a second person.
+11. **Does a replacement at exactly the same cost affect the later periods?** No, since their figures don't move. So it can be committed though one of them is over the cap or has no forecast, while the same deal at a pound less in wages can't.
 
 ## Rules that must always hold
 
@@ -44,5 +51,5 @@
 - Removing someone deletes their trials, and keeps their committed packages. If an analyst moves to another role, their trials stay as they are.
 
 **Limits**
-- Amounts go up to £100 billion, seasons from 2000 to 2099, and a period has 1 to 10 seasons.
+- Amounts go up to £100 billion, seasons from 2000 to 2099, and a period has 1 to 10 seasons. A period that runs outside those seasons can't be forecast, so a package that affects one never fits. A forecast can be replaced, but not deleted.
 - The books hold 2,000 players, each with 20 extensions and 100 bonuses. Those who have been sold count, and a signing can't be made once the books are full. An analyst may keep 1,000 trials, each with 100 moves. A name has up to 200 bytes, and a request up to 64 KiB.
