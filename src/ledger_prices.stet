@@ -82,6 +82,7 @@ pub proof fn a_pound_of_price_is_a_pound_of_headroom(
       )
     }
 
+    // The sale's season changes at any price, so the same periods are affected.
     prove total(after.squad, season_of(sale.month), :players_sold)
       > total(before.squad, season_of(sale.month), :players_sold)
     proceeds_move_headroom(before, after, other, sale, price, scenario)
