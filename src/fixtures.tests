@@ -44,3 +44,26 @@ pub fn sample_books() -> Books {
     squad: Map.of_pairs([("ade", Player { name: "Ade Okoro", fee: 40, contract })]),
   }
 }
+
+// The cap, the forecasts and the player in README.md's worked example.
+pub fn readme_books() -> Books {
+  var forecasts = Map<Int, Forecast>()
+  for season in 2024..=2032 {
+    forecasts[season] = Forecast {
+      staying_up: Trading { revenue: 180_000_000, other_costs: 195_000_000 },
+      relegated: Trading { revenue: 90_000_000, other_costs: 85_000_000 },
+    }
+  }
+
+  contract = Term { ..term("2025-07", "2029-06", 5_000_000), relegation_wage_cut_percent: 40 }
+  Books {
+    cap: Cap {
+      current_season: 2026,
+      period_seasons: 3,
+      max_loss: 105_000_000,
+      relegation_cut: 22_000_000,
+    },
+    forecasts,
+    squad: Map.of_pairs([("ade-okoro", Player { name: "Ade Okoro", fee: 40_000_000, contract })]),
+  }
+}

@@ -5,10 +5,10 @@ import server/access_test { Customer }
 import server/request_search
 import server/scenarios { Reply, TestClient, anonymous, as_user, kill, start, wait }
 import server/two_worlds
-import ./fixtures { bonus, extend, sample_books, sell, sign, term }
+import ./fixtures { bonus, extend, readme_books, sample_books, sell, sign, term }
 import ./model
 import ./moves { Move }
-import ./outlook { Cap }
+import ./outlook { Books, Cap }
 
 with scenarios
 
@@ -75,9 +75,9 @@ test "a new password shuts out whoever knew the first one" {
 
 data Club { admin: TestClient, finance: TestClient, analyst: TestClient, director: TestClient }
 
-// Hires one person in each role, and enters `sample_books`.
-fn set_up_club() -> Club {
-  (admin, books) = (log_in("admin"), sample_books())
+// Hires one person in each role, and enters the books.
+fn set_up_club(books: Books = sample_books()) -> Club {
+  admin = log_in("admin")
   finance = hire(admin, "fay", "finance").0
   expect finance.put("/cap", json.encode(books.cap)).status() == 204
   for season, forecast in books.forecasts {
@@ -392,6 +392,113 @@ test "a package is committed at the lowest sale price, and not at a pound less" 
     expect commit(director, build(analyst, [signing, sell("ade", "2027-01", 42)])).status() == 409
     expect commit(director, build(analyst, [signing, sell("ade", "2027-01", 43)])).status() == 200
     expect analyst.get("{path}/assessment").text_at("error") == "player_exists"
+  })
+}
+
+// The README's cap in this season, with any `more` fields.
+fn readme_cap(season: Int, more: Str = "") -> Text {
+  limits = `"period_seasons":3,"max_loss":105000000,"relegation_cut":22000000`
+  fields = `"current_season":` + "{season},{limits}"
+  if more.is_empty() { "\{{fields}}" } else { "\{{fields},{more}}" }
+}
+
+// The README's club, once it has gone down at the end of season 2026.
+fn set_up_relegated_club() -> Club {
+  club = set_up_club(readme_books())
+  forecast = `{"relegated":{"revenue":80000000,"other_costs":85000000}}`
+  expect club.finance.put("/cap", readme_cap(2027, `"seasons_down":[2027]`)).status() == 204
+  expect club.finance.put("/forecasts/2027", forecast).status() == 204
+  expect club.analyst.get("/forecasts").json_at("forecasts.3") == `{"season":2027,` + forecast[1..]
+  club
+}
+
+// A period's permitted loss and its headroom, in millions.
+fn standing(report: Reply, last_season: Int, scenario: Str) -> (Int, Int) {
+  at = "periods.{last_season - report.int_at("periods.0.last_season")}.{scenario}"
+  (permitted, left) = (report.int_at("{at}.permitted_loss"), report.int_at("{at}.headroom"))
+  expect permitted % 1_000_000 == 0 and left % 1_000_000 == 0
+  (permitted / 1_000_000, left / 1_000_000)
+}
+
+test "a club that has been relegated commits against the lower cap" {
+  with_server(() => {
+    Club { analyst, director, .. } = set_up_relegated_club()
+    report = director.get("/headroom")
+    expect report.int_at("seasons.2.season") == 2027
+    for scenario in ["staying_up", "relegated"] {
+      expect report.int_at("seasons.2.loss_{scenario}") == 18_000_000
+      expect standing(report, 2027, scenario) == (83, 5)
+    }
+
+    expect standing(report, 2029, "staying_up") == (83, 20)
+    expect standing(report, 2029, "relegated") == (39, 18)
+
+    over = commit(director, build(analyst, [bonus("ade-okoro", "2027-08", 5_000_001)]))
+    expect over.status() == 409 and over.text_at("error") == "over_cap"
+    expect commit(director, build(analyst, [bonus("ade-okoro", "2027-08", 5_000_000)])).status()
+      == 200
+  })
+}
+
+test "a later season that's listed as down isn't cut twice" {
+  with_server(() => {
+    Club { finance, director, .. } = set_up_relegated_club()
+    expect finance.put("/cap", readme_cap(2027, `"seasons_down":[2028,2027]`)).status() == 204
+    expect director.get("/cap").json_at("seasons_down") == "[2027,2028]"
+    for scenario in ["staying_up", "relegated"] {
+      expect standing(director.get("/headroom"), 2028, scenario) == (61, 5)
+    }
+  })
+}
+
+test "a cap without seasons down clears them, and the relegated forecast doesn't stand in" {
+  with_server(() => {
+    Club { finance, analyst, director, .. } = set_up_relegated_club()
+    expect finance.put("/cap", readme_cap(2027)).status() == 204
+    expect director.get("/cap").json_at("seasons_down") == "[]"
+    for scenario in ["staying_up", "relegated"] {
+      expect director.get("/headroom").json_at("periods.0.{scenario}")
+        == `{"permitted_loss":105000000,"headroom":null}`
+    }
+
+    path = build(analyst, [bonus("ade-okoro", "2027-08", 1)])
+    expect director.get("{path}/assessment").json_at("missing_forecasts") == "[2027]"
+    refused = commit(director, path)
+    expect refused.status() == 409 and refused.text_at("error") == "missing_forecast"
+  })
+}
+
+test "a promoted club's cap is cut for the seasons that it spent down" {
+  with_server(() => {
+    Club { finance, director, .. } = set_up_club(readme_books())
+    expect finance.put("/cap", readme_cap(2026, `"seasons_down":[2024,2025]`)).status() == 204
+    (report, periods) = (director.get("/headroom"), [2026, 2027, 2028])
+    expect periods.map(last => standing(report, last, "staying_up"))
+      == [(61, 28), (83, 15), (105, 15)]
+    expect periods.map(last => standing(report, last, "relegated"))
+      == [(61, 28), (61, 15), (61, 15)]
+  })
+}
+
+test "a cap or a forecast that makes no sense is refused, and changes nothing" {
+  with_server(() => {
+    finance = set_up_club(readme_books()).finance
+    was = (finance.get("/cap").body, finance.get("/forecasts").body)
+    for more in [
+      `"seasons_down":[2025,2025]`,
+      `"seasons_down":[2025,2024,2025]`,
+      `"seasons_down":[1999]`,
+      `"seasons_down":[2100]`,
+    ] {
+      expect finance.put("/cap", readme_cap(2026, more)).status() == 400
+    }
+
+    for forecast in [`{}`, `{"staying_up":null,"relegated":null}`] {
+      expect finance.put("/forecasts/2026", forecast).status() == 400
+    }
+
+    expect (finance.get("/cap").body, finance.get("/forecasts").body) == was
+    expect finance.put("/cap", readme_cap(2026, `"seasons_down":[2099,2000]`)).status() == 204
   })
 }
 
