@@ -3,7 +3,7 @@ import ./model
 import ./moves { BadMove, Move, after_moves }
 import ./outlook { Books, Cap, Forecast, PeriodLength, Trading }
 import ./player { Percent, Player, Term }
-import ./units { Pounds }
+import ./units { Pounds, Season }
 
 fn assessed(moves: [Move], books: Books = sample_books()) -> Assessment {
   assess(books.outlook(), after_moves(books, moves).outlook(), moves)
@@ -46,14 +46,14 @@ test "a package fits up to the last pound of headroom, in whichever scenario has
     == Effect { permitted_loss: 130, headroom_before: 36, headroom: -1 }
 
   var books = sample_books()
-  books.forecasts[2028].staying_up.revenue -= 50
+  books.forecasts[2028].staying_up = Trading { revenue: 50, other_costs: 110 }
   expect assessed([bonus("ade", "2027-01", 4)], books).fits
   expect not assessed([bonus("ade", "2027-01", 5)], books).fits
 }
 
 test "a period that's over the cap stops only the packages that affect it" {
   var books = sample_books()
-  books.forecasts[2024].staying_up.other_costs += 1_000
+  books.forecasts[2024].staying_up = Trading { revenue: 100, other_costs: 1_110 }
   expect assessed([bonus("ade", "2027-07", 1)], books).fits
   expect not assessed([sell("ade", "2027-01", 500)], books).fits
 }
@@ -158,6 +158,7 @@ type Revision =
   | poorer(Amount)
   | poorer_if_down(Amount)
   | only_staying_up
+  | only_relegated
   | withdrawn
 
 type Closed = Int where 0 <= it <= 1
@@ -166,6 +167,7 @@ data Club {
   period_seasons: PeriodLength,
   spare: Amount,
   seasons_closed: Closed,
+  seasons_down: List<Ahead>,
   revisions: List<(Ahead, Revision)>,
 }
 
@@ -177,6 +179,7 @@ fn Club.books(self) -> Books {
     current_season: 2026 + @seasons_closed,
     period_seasons: @period_seasons,
     max_loss: 40 * @period_seasons + @spare,
+    seasons_down: Set.of(@seasons_down.map(ahead => Season(2017 + ahead))).keys(),
   }
 
   for season in 2017..=2036 {
@@ -189,12 +192,13 @@ fn Club.books(self) -> Books {
   for (ahead, revision) in @revisions.first_items(3) {
     edit forecast = books.forecasts.get(2017 + ahead) else continue
     match revision {
-      :richer(amount) => forecast.staying_up.revenue += amount
-      :poorer(amount) => forecast.staying_up.other_costs += amount
+      :richer(amount) => if edit forecast.staying_up is some(up) { up.revenue += amount }
+      :poorer(amount) => if edit forecast.staying_up is some(up) { up.other_costs += amount }
       :poorer_if_down(amount) => if edit forecast.relegated is some(down) {
         down.other_costs += amount
       }
-      :only_staying_up => forecast.relegated = none
+      :only_staying_up => if forecast.staying_up is not none { forecast.relegated = none }
+      :only_relegated => if forecast.relegated is not none { forecast.staying_up = none }
       :withdrawn => _ = books.forecasts.swap_remove(2017 + ahead)
     }
   }

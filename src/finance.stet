@@ -30,7 +30,7 @@ fn set_cap(caller: SignedIn<Text>, request: Request, cap: Cap) -> Response {
   })
 }
 
-data SeasonForecast { season: Int, staying_up: Trading, relegated: Trading? }
+data SeasonForecast { season: Int, staying_up: Trading?, relegated: Trading? }
 data Forecasts is Json { forecasts: List<SeasonForecast> }
 
 fn list_forecasts(caller: SignedIn<Text>, request: Request) -> Forecasts {

@@ -3,7 +3,7 @@
 part ledger_moves, ledger_prices
 
 import ./moves { Extending, Move, Rewarding, Selling, Signing }
-import ./outlook { Cap, Forecast, Scenario }
+import ./outlook { Cap, Forecast, Scenario, Trading }
 import ./player { Bonus, Line, Player, Sale }
 import ./units { first_season, last_season, Month, month_number, Pounds, Season, season_of }
 
@@ -16,9 +16,19 @@ pub spec fn total(squad: SpecMap<Text, Player>, season: Int, line: Line) -> Int 
   squad.entry_list().sum(entry => entry.value.exact_cost(season, line))
 }
 
+spec fn Ledger.is_down(self, season: Int, scenario: Scenario) -> Bool {
+  any listed in @cap.seasons_down { listed == season }
+    or (scenario is :relegated and season > @cap.current_season)
+}
+
+// The half of a season's forecast that applies. The other half never stands in.
+spec fn Ledger.trading(self, season: Int, scenario: Scenario) -> Trading? {
+  forecast = try @forecasts.get(season)
+  if @is_down(season, scenario) { forecast.relegated } else { forecast.staying_up }
+}
+
 pub spec fn Ledger.has_forecast(self, season: Int, scenario: Scenario) -> Bool {
-  @forecasts.get(season) is some(forecast)
-    and (forecast.relegated is not none or scenario is :staying_up or season <= @cap.current_season)
+  @trading(season, scenario) is not none
 }
 
 pub spec fn Ledger.is_forecast(self, period: Int, scenario: Scenario) -> Bool {
@@ -26,17 +36,15 @@ pub spec fn Ledger.is_forecast(self, period: Int, scenario: Scenario) -> Bool {
 }
 
 pub spec fn Ledger.loss(self, season: Int, scenario: Scenario) -> Int {
-  forecast = @forecasts.get(season) else return 0
-  either_way = total(@squad, season, :bonuses)
+  trading = @trading(season, scenario) else return 0
+  wages: Line = if @is_down(season, scenario) { :wages_if_relegated } else { :wages }
+  trading.other_costs
+    - trading.revenue
+    + total(@squad, season, wages)
+    + total(@squad, season, :bonuses)
     + total(@squad, season, :amortisation)
     + total(@squad, season, :book_value_sold)
     - total(@squad, season, :sale_proceeds)
-  if scenario is :relegated and season > @cap.current_season and forecast.relegated is some(down) {
-    down.other_costs - down.revenue + total(@squad, season, :wages_if_relegated) + either_way
-  } else {
-    up = forecast.staying_up
-    up.other_costs - up.revenue + total(@squad, season, :wages) + either_way
-  }
 }
 
 pub spec fn Ledger.losses(self, from: Int, to: Int, scenario: Scenario) -> Int {
@@ -44,13 +52,8 @@ pub spec fn Ledger.losses(self, from: Int, to: Int, scenario: Scenario) -> Int {
 }
 
 pub spec fn Ledger.permitted_loss(self, period: Int, scenario: Scenario) -> Int {
-  seasons_down = if scenario is :relegated {
-    min(max(period - @cap.current_season, 0), @cap.period_seasons)
-  } else {
-    0
-  }
-
-  @cap.max_loss - seasons_down * @cap.relegation_cut
+  seasons = range_list(period + 1 - @cap.period_seasons, period + 1)
+  @cap.max_loss - seasons.count(season => @is_down(season, scenario)) * @cap.relegation_cut
 }
 
 pub spec fn Ledger.headroom(self, period: Int, scenario: Scenario) -> Int {
@@ -107,6 +110,33 @@ pub spec fn does_no_harm(before: Ledger, after: Ledger) -> Bool {
     after.headroom(period, scenario) == before.headroom(period, scenario)
       or after.is_within_cap(period, scenario)
   }
+}
+
+// The harm: a season that finance adds to the list isn't cut from a period that holds it, or is cut
+// twice, or its loss depends on the scenario or on how the club would have traded had it been up.
+pub proof fn a_listed_season_is_down_once(
+  was: Ledger,
+  now: Ledger,
+  season: Season,
+  period: Int,
+  scenario: Scenario,
+) {
+  require now.cap == Cap { ..was.cap, seasons_down: now.cap.seasons_down },
+    every other: Season {
+      now.cap.seasons_down.has(other) == (other == season or was.cap.seasons_down.has(other))
+    }
+
+  claim now.permitted_loss(period, scenario)
+    == was.permitted_loss(period, scenario)
+      - if period - was.cap.period_seasons < season <= period
+          and not was.is_down(season, scenario) {
+            was.cap.relegation_cut
+          } else {
+            0
+          }
+
+  claim now.trading(season, scenario) == now.forecasts.get(season)?.relegated
+  claim now.loss(season, :staying_up) == now.loss(season, :relegated)
 }
 
 // No package affects a closed period, or one after the last contract can end.

@@ -113,7 +113,7 @@ test "finance enters the cap and the forecasts, and the rest of the staff can on
 
     expect finance.put("/cap", cap).status() == 204
     expect finance.put("/forecasts/2024", forecast).status() == 204
-    expect director.get("/cap").body == cap
+    expect director.get("/cap").body == cap.replace("}", `,"seasons_down":[]}`)
     expect analyst.get("/forecasts").int_at("forecasts.0.staying_up.revenue") == 7
     expect admin.get("/cap").status() == 403
   })
@@ -300,7 +300,7 @@ test "the headroom that's sent, before and after a commit, is the model's" {
     Club { finance, analyst, director, .. } = set_up_club()
     var before = sample_books()
     for season, edit forecast in before.forecasts {
-      forecast.staying_up.revenue += (season - 2020) * (season - 2020)
+      if edit forecast.staying_up is some(up) { up.revenue += (season - 2020) * (season - 2020) }
       if edit forecast.relegated is some(down) { down.revenue += 7 * (season - 2020) }
       expect finance.put("/forecasts/{season}", json.encode(forecast)).status() == 204
     }
@@ -595,7 +595,7 @@ fn set_up_team(name: Str) -> Customer {
   director = hire(admin, "{name}-director", "director").0
   (leaver, leaver_id) = hire(admin, "{name}-leaver", "finance")
 
-  _ = finance.put("/cap", json.encode(books.cap))
+  _ = finance.put("/cap", json.encode(Cap { ..books.cap, seasons_down: [2024, 2025] }))
   for season in 2024..=2030 {
     _ = finance.put("/forecasts/{season}", json.encode(books.forecasts[season]))
   }

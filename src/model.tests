@@ -49,9 +49,10 @@ pub fn headroom(books: Books, last_season: Int, is_relegated: Bool) -> Int? {
   var left: Int = books.cap.max_loss
   for back in 0..books.cap.period_seasons {
     season = last_season - back
-    is_down = is_relegated and season > books.cap.current_season
+    is_listed = books.cap.seasons_down.any(listed => listed == season)
+    is_down = is_listed or (is_relegated and season > books.cap.current_season)
     forecast = try books.forecasts.get(season)
-    trading = if is_down { try forecast.relegated } else { forecast.staying_up }
+    trading = if is_down { try forecast.relegated } else { try forecast.staying_up }
     if is_down { left -= books.cap.relegation_cut }
     left += trading.revenue - trading.other_costs
     for _, player in books.squad { left -= net_cost(player, season, is_down) }

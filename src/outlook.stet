@@ -13,10 +13,14 @@ pub type Squad = Map<Text, Player>
 // This counts the players who have left, since they stay in the books.
 pub const max_players = 2_000
 
-// If it's relegated, the club goes down at the end of the current season and stays down.
+// If it's relegated, the club is down in every season after the current one. In both scenarios,
+// it's down in the seasons that the cap lists.
 pub type Scenario = staying_up | relegated
 
 pub type PeriodLength = Int where 1 <= it <= 10
+
+pub type Seasons = List<Season>
+  where every i in 0..it.size { not it[..i].has(it[i]) }, "can't list a season twice"
 
 // The club may lose `max_loss` over any `period_seasons` seasons in a row, less `relegation_cut`
 // for each of those that it spends relegated. Seasons before `current_season` are closed.
@@ -25,6 +29,7 @@ pub data Cap {
   period_seasons: PeriodLength,
   max_loss: Pounds,
   relegation_cut: Pounds,
+  seasons_down: Seasons = [],
 } where relegation_cut * period_seasons <= max_loss, "relegation can't cut the cap below zero"
 
 pub Cap is Json
@@ -32,8 +37,10 @@ pub Cap is Json
 // `other_costs` is every cost that counts toward the cap, apart from the players' contracts.
 pub data Trading { revenue: Pounds, other_costs: Pounds }
 
-// Only a season after the current one needs `relegated`.
-pub data Forecast { staying_up: Trading, relegated: Trading? = none }
+// A season needs `relegated` for a scenario in which it's down, and otherwise `staying_up`.
+pub data Forecast { staying_up: Trading? = none, relegated: Trading? = none }
+  where staying_up is not none or relegated is not none, "needs staying_up, relegated or both"
+
 pub Forecast is Json
 
 // Everything that the headroom depends on.
@@ -132,7 +139,7 @@ pub fn Outlook.season_loss(self, season: Int, scenario: Scenario) -> Int? {
   (trading, wages) = if @cap.is_down(season, scenario) {
     (try forecast.relegated, squad.wages_if_relegated)
   } else {
-    (forecast.staying_up, squad.wages)
+    (try forecast.staying_up, squad.wages)
   }
 
   spent = trading.other_costs + wages + squad.bonuses + squad.amortisation + squad.book_value_sold
