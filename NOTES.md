@@ -4,9 +4,7 @@
 
 1. **Must a package fit under relegation too, to be committed?** The spec shows both cases but doesn't say which one binds. We took the safer reading: both have to fit.
 2. **May a director commit a package that helps a period which is over the cap, but not by enough?** The spec says every affected period has to be within the cap, so no. If such a sale happens anyway, finance records it on the player.
-3. **When does relegation happen?** At the end of the season that finance names as the current one, and the club stays down. Finance gives the lower revenue, the cut in the cap and each contract's cut in wages.
 4. **Is a fee spread over at most five years, as the real leagues now require?** No. The spec says the contract's length, so a fee on an eight-year contract takes eight years.
-5. **What happens once the club really is relegated?** Nothing records that. When finance moves the current season on, that season gets the full cap and full wages again, so with the README's cap, a director may commit against £105m where £83m applies. Until there's a division for each season, finance has to add the cut to `other_costs` and correct the wages by hand. A club that has just been promoted has the same problem.
 6. **May a move be dated in a month that has passed?** Yes, back to July of the current season, and that removes wages and bonuses that have been paid. In the README's example, dating the January sale in July lowers its price from £16.5m to £14m. The alternative is for finance to name a current month.
 7. **May a package fit because of a sale that nobody has agreed to?** Yes. A sale counts at any price and any later date, and only the director judges it. The alternative is for finance to approve each price.
 8. **Should a commit be refused if the books have changed since the director read the assessment?** It isn't, so long as it still fits, and it may leave less headroom than they saw. Likewise the cap and the forecasts have no version, so the later of two edits wins, even if it reopens a closed season.
@@ -23,6 +21,7 @@
 5. A package fits at the lowest sale price that's quoted, and doesn't at a pound less. No price is quoted that can't be entered.
 6. Only the club's staff see its figures, and only finance sets the cap and the forecasts.
 7. A correction to a player is saved only over the record that finance read, even if his id has since been deleted and used again.
+8. A season that finance lists as down counts as down, exactly once, in every headroom, quote and commit.
 
 ## Other rules
 
@@ -35,6 +34,12 @@
 - A book value, and a player's wages for a season, are rounded up to a pound.
 - A season's profit offsets another's loss in the same period. Headroom of exactly 0 is within the cap.
 - For a closed season, finance enters the actual figures as its forecast. `other_costs` leaves out the players who are in the books.
+
+**Relegation**
+- A season in the cap's `seasons_down` is down in both cases, `staying_up` and `relegated`. Any other is down only in the `relegated` case, and only if it's after the current one. So for a club that's down now, `staying_up` means going back up.
+- A season that's down uses its `relegated` forecast and the contracts' relegation wages, and takes `relegation_cut` from each period that holds it.
+- A season that lacks the half of its forecast that a case needs has no forecast in that case. The other half never stands in.
+- Moving the current season on doesn't record a relegation. Finance has to list the season, and go on listing it in each `PUT /cap`.
 
 **Packages**
 - Periods roll: one ends with each season. A package affects a period if it changes any line of the squad's totals in one of its seasons, even if another line makes up for it. So forecasts have to run past the last season that it changes, by a period less one season. A signing who costs exactly what a sold player would have doesn't change the seasons after the sale.

@@ -58,6 +58,14 @@ call $analyst PUT /packages/$id "$(swap 16500000)"
 call $director POST /packages/$id/commit '{"version":2}'
 ```
 
+If the club does go down, finance moves the season on and lists it in `seasons_down`, which holds every season that the club spent, spends or knows that it will spend in the lower division:
+
+```sh
+call $finance PUT /cap '{"current_season":2027,"period_seasons":3,"max_loss":105000000,"relegation_cut":22000000,
+  "seasons_down":[2027]}'
+call $finance PUT /forecasts/2027 '{"relegated":{"revenue":80000000,"other_costs":85000000}}'
+```
+
 ## Routes
 
 | Route | Who | Body or reply |
@@ -66,8 +74,8 @@ call $director POST /packages/$id/commit '{"version":2}'
 | `POST /password` | anyone with an account | `password`, `new_password` |
 | `GET /staff`, `POST /staff` | admin | `name`, `password`, `role` |
 | `PUT /staff/:id`, `DELETE /staff/:id` | admin | `role` |
-| `PUT /cap` | finance | as above |
-| `PUT /forecasts/:season` | finance | as above; only seasons after the current one need `relegated` |
+| `PUT /cap` | finance | as above, with any `seasons_down`, in any order and without repeats. It replaces the whole cap |
+| `PUT /forecasts/:season` | finance | as above, or with just one half. A season needs `relegated` in a case where it's down, and otherwise `staying_up` |
 | `PUT /players/:id`, `DELETE /players/:id` | finance | as above, with any `extensions` (each like `contract`), `bonuses` (`month`, `amount`) and `sale` (`month`, `price`). To correct a record, send the `version` that you read |
 | `POST /packages`, `PUT /packages/:id`, `DELETE /packages/:id` | analyst | `name`, `moves` |
 | `POST /packages/:id/commit` | director | the `version` that you read |

@@ -17,7 +17,7 @@ pub data AffectedPeriod {
 }
 
 // The lowest price at which this sale makes the package fit, with the other moves as they are. It's
-// null if no price that can be entered would. `lowest_price_staying_up` leaves relegation out.
+// null if no price that can be entered would. `lowest_price_staying_up` is for that scenario alone.
 pub data Quote { player: Text, price: Int, lowest_price: Int?, lowest_price_staying_up: Int? }
 pub Quote is Json { writes_null = true }
 
@@ -95,7 +95,7 @@ fn effect(before: Outlook, after: Outlook, period: Int, scenario: Scenario) -> E
   claim result.is_true_of(before.ledger(), after.ledger(), period, scenario)
 
   Effect {
-    permitted_loss: after.cap.permitted_loss(period, scenario),
+    permitted_loss: after.permitted_loss(period, scenario),
     headroom_before: before.headroom(period, scenario),
     headroom: after.headroom(period, scenario),
   }

@@ -19,7 +19,8 @@ pub fn add_routes(edit router: http.Router<Text>) {
 }
 
 fn show_cap(caller: SignedIn<Text>, request: Request) -> Cap {
-  access.view(caller, request, state => error.found(state.cap))
+  cap = access.view(caller, request, state => error.found(state.cap))
+  Cap { ..cap, seasons_down: cap.seasons_down.sorted() }
 }
 
 fn set_cap(caller: SignedIn<Text>, request: Request, cap: Cap) -> Response {

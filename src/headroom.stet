@@ -50,7 +50,7 @@ fn show(caller: SignedIn<Text>, request: Request) -> Report {
 
 fn standing(outlook: Outlook, period: Int, scenario: Scenario) -> Standing {
   Standing {
-    permitted_loss: outlook.cap.permitted_loss(period, scenario),
+    permitted_loss: outlook.permitted_loss(period, scenario),
     headroom: outlook.headroom(period, scenario),
   }
 }

@@ -51,9 +51,13 @@ pub spec fn Ledger.losses(self, from: Int, to: Int, scenario: Scenario) -> Int {
   range_list(from, to).sum(season => @loss(season, scenario))
 }
 
+spec fn Ledger.count_down(self, from: Int, to: Int, scenario: Scenario) -> Int {
+  range_list(from, to).count(season => @is_down(season, scenario))
+}
+
 pub spec fn Ledger.permitted_loss(self, period: Int, scenario: Scenario) -> Int {
-  seasons = range_list(period + 1 - @cap.period_seasons, period + 1)
-  @cap.max_loss - seasons.count(season => @is_down(season, scenario)) * @cap.relegation_cut
+  cuts = @count_down(period + 1 - @cap.period_seasons, period + 1, scenario)
+  @cap.max_loss - cuts * @cap.relegation_cut
 }
 
 pub spec fn Ledger.headroom(self, period: Int, scenario: Scenario) -> Int {
@@ -121,11 +125,7 @@ pub proof fn a_listed_season_is_down_once(
   period: Int,
   scenario: Scenario,
 ) {
-  require now.cap == Cap { ..was.cap, seasons_down: now.cap.seasons_down },
-    every other: Season {
-      now.cap.seasons_down.has(other) == (other == season or was.cap.seasons_down.has(other))
-    }
-
+  require lists_one_more(was.cap, now.cap, season)
   claim now.permitted_loss(period, scenario)
     == was.permitted_loss(period, scenario)
       - if period - was.cap.period_seasons < season <= period
@@ -137,6 +137,32 @@ pub proof fn a_listed_season_is_down_once(
 
   claim now.trading(season, scenario) == now.forecasts.get(season)?.relegated
   claim now.loss(season, :staying_up) == now.loss(season, :relegated)
+
+  one_more_is_down(was, now, season, period + 1 - was.cap.period_seasons, period + 1, scenario)
+}
+
+proof fn one_more_is_down(
+  was: Ledger,
+  now: Ledger,
+  season: Season,
+  from: Int,
+  to: Int,
+  scenario: Scenario,
+) {
+  require lists_one_more(was.cap, now.cap, season)
+  decreases to - from
+  claim now.count_down(from, to, scenario)
+    == was.count_down(from, to, scenario)
+      + if from <= season < to and not was.is_down(season, scenario) { 1 } else { 0 }
+
+  if from < to { one_more_is_down(was, now, season, from, to - 1, scenario) }
+}
+
+// Whether `now` is `was` with this season listed too, in any order.
+spec fn lists_one_more(was: Cap, now: Cap, season: Season) -> Bool {
+  now == Cap { ..was, seasons_down: now.seasons_down } and every other: Season {
+    now.seasons_down.has(other) == (other == season or was.seasons_down.has(other))
+  }
 }
 
 // No package affects a closed period, or one after the last contract can end.

@@ -110,8 +110,10 @@ pub fn Outlook.squad_costs(self, season: Int) -> Costs {
   @totals.get(season - first_season) else Costs {}
 }
 
+// A period may run past the seasons that can be listed.
 fn Cap.is_down(self, season: Int, scenario: Scenario) -> Bool {
-  scenario is :relegated and season > @current_season
+  is_listed = Season.of(season) is some(in_range) and @seasons_down.has(in_range)
+  is_listed or (scenario is :relegated and season > @current_season)
 }
 
 // A period is named by its last season. This is its first.
@@ -120,14 +122,15 @@ pub fn Cap.period_start(self, period: Int) -> Int { period + 1 - @period_seasons
 // The last period that has a season in which a contract can run.
 pub fn Cap.last_period(self) -> Int { last_season + @period_seasons - 1 }
 
-pub fn Cap.permitted_loss(self, period: Int, scenario: Scenario) -> Int {
-  seasons_down = if scenario is :relegated {
-    (period - @current_season).clamp(0, @period_seasons)
-  } else {
-    0
+pub fn Outlook.permitted_loss(self, period: Int, scenario: Scenario) -> Int {
+  claim result == @ledger().permitted_loss(period, scenario)
+
+  var cuts = 0
+  for season in @cap.period_start(period)..period + 1 {
+    if @cap.is_down(season, scenario) { cuts += 1 }
   }
 
-  @max_loss - seasons_down * @relegation_cut
+  @cap.max_loss - cuts * @cap.relegation_cut
 }
 
 // A profit is a negative loss. Returns none if finance hasn't made the forecast.
@@ -152,8 +155,14 @@ pub fn Outlook.headroom(self, period: Int, scenario: Scenario) -> Int? {
   claim (result is not none) == @ledger().is_forecast(period, scenario)
   claim if result is some(pounds) { pounds == @ledger().headroom(period, scenario) }
 
-  var left = @cap.permitted_loss(period, scenario)
-  for season in @cap.period_start(period)..period + 1 { left -= try @season_loss(season, scenario) }
+  var left = @permitted_loss(period, scenario)
+  for season in @cap.period_start(period)..period + 1 {
+    invariant left
+      == @ledger().permitted_loss(period, scenario)
+        - @ledger().losses(period + 1 - @cap.period_seasons, season, scenario)
+
+    left -= try @season_loss(season, scenario)
+  }
 
   left
 }

@@ -8,11 +8,31 @@ test "headroom is the cap less the losses of the period's seasons" {
   expect outlook.headroom(2031, :staying_up) == 150 - 10 - 10 - 10
 }
 
-test "relegation changes the cap, trading and wages, but only after the current season" {
+test "relegation changes the cap, trading and wages, but of unlisted seasons only the later ones" {
   outlook = sample_books().outlook()
   expect outlook.headroom(2026, :relegated) == outlook.headroom(2026, :staying_up)
   expect outlook.headroom(2027, :relegated) == 140 - 32 - 32 - 31
   expect outlook.headroom(2029, :relegated) == 120 - 31 - 31 - 15
+}
+
+test "a listed season is down in both scenarios, whether it's past, current or to come" {
+  var books = sample_books()
+  books.cap = Cap { ..books.cap, seasons_down: [each(2025, 2026, 2027)] }
+  outlook = books.outlook()
+  expect outlook.headroom(2027, :staying_up) == 140 - 32 - 32 - 31
+  expect outlook.headroom(2027, :relegated)
+    == if books.cap.seasons_down == [2027] { 140 - 32 - 32 - 31 } else { 130 - 32 - 31 - 31 }
+}
+
+test "neither half of a forecast stands in for the other" {
+  var books = sample_books()
+  books.cap = Cap { ..books.cap, seasons_down: [2024] }
+  books.forecasts[2024].relegated = none
+  books.forecasts[2027].staying_up = none
+  outlook = books.outlook()
+  expect outlook.season_loss(2024, each(Scenario.all)) is none
+  expect outlook.season_loss(2027, :staying_up) is none
+  expect outlook.season_loss(2027, :relegated) == 31
 }
 
 test "one season's profit offsets another's loss" {
