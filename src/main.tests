@@ -9,6 +9,7 @@ import ./fixtures { bonus, extend, readme_books, sample_books, sell, sign, term 
 import ./model
 import ./moves { Move }
 import ./outlook { Books, Cap }
+import ./units { Pounds }
 
 with scenarios
 
@@ -445,6 +446,7 @@ test "a later season that's listed as down isn't cut twice" {
     Club { finance, director, .. } = set_up_relegated_club()
     expect finance.put("/cap", readme_cap(2027, `"seasons_down":[2028,2027]`)).status() == 204
     expect director.get("/cap").json_at("seasons_down") == "[2027,2028]"
+    expect director.get("/cap").text_at("current_month") == "2027-07"
     for scenario in ["staying_up", "relegated"] {
       expect standing(director.get("/headroom"), 2028, scenario) == (61, 5)
     }
@@ -489,6 +491,8 @@ test "a cap or a forecast that makes no sense is refused, and changes nothing" {
       `"seasons_down":[2025,2024,2025]`,
       `"seasons_down":[1999]`,
       `"seasons_down":[2100]`,
+      `"current_month":"2027-07"`,
+      `"current_month":"2026-06"`,
     ] {
       expect finance.put("/cap", readme_cap(2026, more)).status() == 400
     }
@@ -499,6 +503,90 @@ test "a cap or a forecast that makes no sense is refused, and changes nothing" {
 
     expect (finance.get("/cap").body, finance.get("/forecasts").body) == was
     expect finance.put("/cap", readme_cap(2026, `"seasons_down":[2099,2000]`)).status() == 204
+  })
+}
+
+// The README's package, with its sale in this month.
+fn readme_swap(sold_in: Str, price: Pounds) -> List<Move> {
+  signing = sign("luis-vega", 45_000_000, term("2027-01", "2031-06", 6_000_000))
+  [signing, sell("ade-okoro", sold_in, price)]
+}
+
+fn set_month(finance: TestClient, month: Str) {
+  expect finance.put("/cap", readme_cap(2026, `"current_month":` + json.quote(month))).status()
+    == 204
+}
+
+test "a sale can't be backdated to erase wages that have been paid" {
+  with_server(() => {
+    Club { finance, analyst, .. } = set_up_club(readme_books())
+    set_month(finance, "2027-01")
+    path = build(analyst, readme_swap("2027-01", 0))
+    expect analyst.get("{path}/assessment").int_at("sales.0.lowest_price") == 16_500_000
+
+    was = (analyst.get("/packages").body, analyst.get(path).body)
+    for (sold_in, code) in [
+      ("2026-12", "month_closed"),
+      ("2026-07", "month_closed"),
+      ("2026-06", "season_closed"),
+    ] {
+      backdated = draft(readme_swap(sold_in, 0))
+      for reply in [analyst.post("/packages", backdated), analyst.put(path, backdated)] {
+        expect reply.status() == 409 and reply.text_at("error") == code
+      }
+    }
+
+    expect (analyst.get("/packages").body, analyst.get(path).body) == was
+  })
+}
+
+test "a trial that the month has overtaken is refused, and a committed package keeps its figures" {
+  with_server(() => {
+    Club { finance, analyst, director, .. } = set_up_club(readme_books())
+    set_month(finance, "2027-01")
+    path = build(analyst, readme_swap("2027-01", 0))
+    expect analyst.put(path, draft(readme_swap("2027-01", 16_500_000))).status() == 200
+    shown = director.get("{path}/assessment").body
+
+    set_month(finance, "2027-02")
+    for reply in [director.get("{path}/assessment"), commit(director, path, 2)] {
+      expect reply.status() == 409 and reply.text_at("error") == "month_closed"
+    }
+
+    set_month(finance, "2027-01")
+    expect commit(director, path, 2).status() == 200
+
+    later = readme_cap(2026, `"seasons_down":[2026],"current_month":"2027-02"`)
+    expect finance.put("/cap", later).status() == 204
+    kill()
+    start([])
+    expect director.get("/cap").body == later
+    expect director.get("{path}/assessment").body == shown
+  })
+}
+
+test "a closed month stops neither finance's correction, nor an author's revision or discard" {
+  with_server(() => {
+    Club { finance, analyst, .. } = set_up_club(readme_books())
+    moves = [bonus("ade-okoro", "2026-07", 1)]
+    (revised, discarded) = (build(analyst, moves), build(analyst, moves))
+    set_month(finance, "2027-06")
+    expect analyst.put(revised, draft([bonus("ade-okoro", "2027-06", 1)])).status() == 200
+    expect analyst.delete(discarded).status() == 204
+
+    record = finance.get("/players/ade-okoro").body
+    sold = record.replace(`"fee"`, `"sale":{"month":"2026-08","price":1},"fee"`)
+    expect finance.put("/players/ade-okoro", sold).text_at("sale.month") == "2026-08"
+  })
+}
+
+test "a cap without a current month is in July of its season" {
+  with_server(() => {
+    Club { finance, analyst, .. } = set_up_club(readme_books())
+    set_month(finance, "2027-01")
+    expect finance.put("/cap", readme_cap(2026)).status() == 204
+    expect analyst.get("/cap").text_at("current_month") == "2026-07"
+    expect analyst.post("/packages", draft(readme_swap("2026-07", 0))).status() == 201
   })
 }
 
