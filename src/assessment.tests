@@ -3,7 +3,7 @@ import ./model
 import ./moves { BadMove, Move, after_moves }
 import ./outlook { Books, Cap, Forecast, PeriodLength, Trading }
 import ./player { Percent, Player, Term }
-import ./units { Pounds, Season }
+import ./units { Month, Pounds, Season }
 
 fn assessed(moves: [Move], books: Books = sample_books()) -> Assessment {
   assess(books.outlook(), after_moves(books, moves).outlook(), moves)
@@ -162,11 +162,13 @@ type Revision =
   | withdrawn
 
 type Closed = Int where 0 <= it <= 1
+type MonthsGone = Int where 0 <= it <= 11
 
 data Club {
   period_seasons: PeriodLength,
   spare: Amount,
   seasons_closed: Closed,
+  months_gone: MonthsGone?,
   seasons_down: List<Ahead>,
   revisions: List<(Ahead, Revision)>,
 }
@@ -174,9 +176,13 @@ data Club {
 // Each season has its own forecast, and they cover most of what the steps can reach.
 fn Club.books(self) -> Books {
   var books = sample_books()
+  july = month("{2026 + @seasons_closed}-07")
   books.cap = Cap {
     ..books.cap,
     current_season: 2026 + @seasons_closed,
+    current_month: @months_gone.map(
+      gone => Month(july.plus_months(gone) else panic("that's in range"))
+    ),
     period_seasons: @period_seasons,
     max_loss: 40 * @period_seasons + @spare,
     seasons_down: Set.of(@seasons_down.map(ahead => Season(2017 + ahead))).keys(),
@@ -244,6 +250,25 @@ test "every figure agrees with a month-by-month model" (club: Club, steps: List<
   }
 
   expect found.fits == fits
+}
+
+// This takes whichever moves the code accepts, so it doesn't depend on the model's rule for dates.
+test "no package changes what a player has cost before the current month" (
+  club: Club,
+  steps: List<Step>,
+) {
+  before = club.books()
+  var after = copy before
+  for step in steps {
+    after = after_moves(after, [step.move()]) catch _ { continue }
+  }
+
+  for who in Who.all {
+    for is_down in [false, true] {
+      expect model.cost_so_far(after, who.name, is_down)
+        == model.cost_so_far(before, who.name, is_down)
+    }
+  }
 }
 
 test "a package fits at a price if and only if it's at least the lowest" (

@@ -69,6 +69,36 @@ pub proof fn change_spares_earlier_seasons(
   }
 }
 
+pub proof fn signing_spares_earlier_months(
+  name: Name,
+  fee: Pounds,
+  contract: Term,
+  month: Month,
+  line: Line,
+) {
+  require month_number(month) < contract.start()
+  claim Player { name, fee, contract }.cost_in_month(month, line) == 0
+}
+
+pub proof fn change_spares_earlier_months(
+  was: Player,
+  now: Player,
+  when: Month,
+  month: Month,
+  line: Line,
+) {
+  require month_number(month) < month_number(when), is_changed_from(was, now, when)
+  claim now.cost_in_month(month, line) == was.cost_in_month(month, line)
+
+  same_terms_pay_the_same(
+    was,
+    now,
+    was.extensions.size + 1,
+    month_number(month),
+    month_number(month) + 1,
+  )
+}
+
 // Whether `now` is `was` with no more than a sale, an extension and a bonus, all dated `when`.
 pub spec fn is_changed_from(was: Player, now: Player, when: Month) -> Bool {
   is_sold = was.sale is none and now.sale?.month == when

@@ -68,6 +68,28 @@ spec fn Player.bonus_paid(self, bonus: Bonus, season: Int) -> Int {
   if season_of(bonus.month) == season and not is_canceled { bonus.amount } else { 0 }
 }
 
+// One line of a player's costs in one month. Wages are in parts of a pound, since only a season's
+// are rounded.
+pub spec fn Player.cost_in_month(self, month: Month, line: Line) -> Int {
+  opaque
+  at = month_number(month)
+  (is_paid, is_sold) = (at < @until_sold(at + 1), @sale?.month == month)
+  opening = value_after(@fee, @contract, @extensions, @until_sold(at))
+  match line {
+    :wages => if is_paid { @parts_in_month(@extensions.size + 1, at, false) } else { 0 }
+    :wages_if_relegated => if is_paid { @parts_in_month(@extensions.size + 1, at, true) } else { 0 }
+    :bonuses => if is_paid or is_sold {
+      @bonuses.sum(bonus => if bonus.month == month { bonus.amount } else { 0 })
+    } else {
+      0
+    }
+    :amortisation => opening - value_after(@fee, @contract, @extensions, @until_sold(at + 1))
+    :book_value_sold => if is_sold { opening } else { 0 }
+    :sale_proceeds => if is_sold and @sale is some(sale) { sale.price } else { 0 }
+    :players_sold => if is_sold { 1 } else { 0 }
+  }
+}
+
 // Has an item for each season, from `first_season` to `last_season`.
 pub fn Player.costs(self) -> List<Costs> {
   claim result.size == season_count

@@ -10,10 +10,15 @@ pub spec fn Ledger.after(self, moves: [Move]) -> Ledger? {
 }
 
 pub spec fn Ledger.after_move(self, move: Move) -> Ledger? {
-  if season_of(date_of(move)) < @cap.current_season { return none }
+  if @is_closed(date_of(move)) { return none }
   if move is :sign(_) and @squad.size() >= 2_000 { return none }
   player = try player_after(@squad.get(player_of(move)), move)
   Ledger { ..self, squad: @squad.with_entry(player_of(move), player) }
+}
+
+spec fn Ledger.is_closed(self, month: Month) -> Bool {
+  season_of(month) < @cap.current_season
+    or (@cap.current_month is some(current) and month_number(month) < month_number(current))
 }
 
 pub spec fn player_after(found: Player?, move: Move) -> Player? {
@@ -125,6 +130,49 @@ pub proof fn closed_seasons_never_change(before: Ledger, moves: [Move], season: 
       player.change_spares_earlier_seasons(was, moved, date_of(last), season, line)
     } else {
       player.signing_spares_earlier_seasons(moved.name, moved.fee, moved.contract, season, line)
+    }
+  }
+}
+
+// Rule 9: each player has cost the same in each closed month, and a new one has cost nothing.
+pub spec fn spares_closed_months(before: Ledger, after: Ledger) -> Bool {
+  every id: Text, month: Month, line: Line {
+    if before.is_closed(month) {
+      after.cost_of(id, month, line) == before.cost_of(id, month, line)
+    }
+  }
+}
+
+spec fn Ledger.cost_of(self, id: Text, month: Month, line: Line) -> Int {
+  if @squad.get(id) is some(player) { player.cost_in_month(month, line) } else { 0 }
+}
+
+// The harm: a package erases wages that have been paid, or changes any other cost that's past.
+pub proof fn closed_months_never_change(before: Ledger, moves: [Move]) {
+  claim if before.after(moves) is some(after) { spares_closed_months(before, after) }
+
+  if moves.last() is some(last) and before.after(moves[..moves.size - 1]) is some(so_far) {
+    closed_months_never_change(before, moves[..moves.size - 1])
+    move_spares_closed_months(so_far, last)
+  }
+}
+
+proof fn move_spares_closed_months(before: Ledger, move: Move) {
+  claim if before.after_move(move) is some(after) { spares_closed_months(before, after) }
+
+  spec id = player_of(move)
+  if before.after_move(move) is not none
+      and player_after(before.squad.get(id), move) is some(moved) {
+    prove every month: Month, line: Line {
+      if before.is_closed(month) {
+        moved.cost_in_month(month, line) == before.cost_of(id, month, line)
+      }
+    } by {
+      if before.squad.get(id) is some(was) {
+        player.change_spares_earlier_months(was, moved, date_of(move), month, line)
+      } else {
+        player.signing_spares_earlier_months(moved.name, moved.fee, moved.contract, month, line)
+      }
     }
   }
 }

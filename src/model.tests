@@ -7,12 +7,12 @@ import ./units { Month }
 
 fn index(month: Month) -> Int { (month.year - 2000) * 12 + month.month - 7 }
 
-// What the player costs in a season, less what he's sold for.
-fn net_cost(player: Player, season: Int, is_down: Bool) -> Int {
+// What the player costs in the months `from..to`, less what he's sold for.
+fn net_cost(player: Player, from: Int, to: Int, is_down: Bool) -> Int {
   var term = player.contract, to_spread: Int = player.fee, unspent: Int = player.fee
   var cost = 0, wages_in_1200ths = 0, now = index(term.from)
   loop {
-    counts = 2000 + now / 12 == season
+    counts = from <= now < to
     for bonus in player.bonuses {
       if counts and index(bonus.month) == now { cost += bonus.amount }
     }
@@ -55,7 +55,8 @@ pub fn headroom(books: Books, last_season: Int, is_relegated: Bool) -> Int? {
     trading = if is_down { try forecast.relegated } else { try forecast.staying_up }
     if is_down { left -= books.cap.relegation_cut }
     left += trading.revenue - trading.other_costs
-    for _, player in books.squad { left -= net_cost(player, season, is_down) }
+    july = (season - 2000) * 12
+    for _, player in books.squad { left -= net_cost(player, july, july + 12, is_down) }
   }
 
   left
@@ -100,7 +101,20 @@ pub fn after_move(books: Books, move: Move) -> Books? {
     }
   }
 
-  if 2000 + index(when) / 12 < books.cap.current_season { none } else { after }
+  if index(when) < first_open(books) { none } else { after }
+}
+
+fn first_open(books: Books) -> Int {
+  if books.cap.current_month is some(month) {
+    index(month)
+  } else {
+    (books.cap.current_season - 2000) * 12
+  }
+}
+
+// What the player with this id has cost before the current month, less what he was sold for.
+pub fn cost_so_far(books: Books, id: Str, is_down: Bool) -> Int {
+  net_cost(books.squad.get(id) else return 0, 0, first_open(books), is_down)
 }
 
 // Whether one of his terms has this month, and he wasn't sold before it.

@@ -2,7 +2,7 @@
 import json { Json }
 import ./ledger { Ledger, total }
 import ./player { Costs, Line, Player }
-import ./units { Pounds, Season, first_season, last_season, season_count }
+import ./units { Month, Pounds, Season, first_season, last_season, season_count, season_of }
 
 pub type PlayerId = Text
   where 1 <= it.size <= 64 and it.bytes.all(b => b is 'a'..='z' | '0'..='9' | '-'),
@@ -23,14 +23,19 @@ pub type Seasons = List<Season>
   where every i in 0..it.size { not it[..i].has(it[i]) }, "can't list a season twice"
 
 // The club may lose `max_loss` over any `period_seasons` seasons in a row, less `relegation_cut`
-// for each of those that it spends relegated. Seasons before `current_season` are closed.
+// for each of those that it spends relegated. Months before `current_month` are closed, and if
+// there's none, those before `current_season`.
 pub data Cap {
   current_season: Season,
   period_seasons: PeriodLength,
   max_loss: Pounds,
   relegation_cut: Pounds,
   seasons_down: Seasons = [],
-} where relegation_cut * period_seasons <= max_loss, "relegation can't cut the cap below zero"
+  current_month: Month? = none,
+}
+  where relegation_cut * period_seasons <= max_loss, "relegation can't cut the cap below zero",
+    if current_month is some(month) { season_of(month) == current_season },
+    "the current month must be in the current season"
 
 pub Cap is Json
 

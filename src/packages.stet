@@ -164,6 +164,7 @@ fn commit_trial(edit state: State, id: Str, version: Int, director: Str, at: Mom
   state.packages.put(id, package)
   proof if was is some(stored) and state.ledger() is some(now) {
     prove now.squad == after.ledger().squad
+    ledger.closed_months_never_change(before.ledger(), package.moves)
     ledger.same_books_stay_within_cap(before.ledger(), after.ledger(), stored, now)
   }
 

@@ -86,13 +86,15 @@ spec fn squad_of(rows: SpecMap<Text, PlayerRow>, ids: [Text]) -> SpecMap<Text, P
   if rows.get(last) is some(row) { others.with_entry(last, row.player) } else { others }
 }
 
-// Rule 2: the books have changed by just these moves, and each affected period is within the cap.
+// Rules 2 and 9: the books have changed by just these moves, each affected period is within the
+// cap, and what each player cost in the closed months is as it was.
 pub spec fn is_fair_commit(before: State, after: State, moves: [Move]) -> Bool {
   before.ledger() is some(was)
     and after.ledger() is some(now)
     and was.after(moves) is some(expected)
     and now == expected
     and ledger.stays_within_cap(was, now)
+    and ledger.spares_closed_months(was, now)
 }
 
 // The version for this player's next record. If he's new, a deleted player may have had his id.
