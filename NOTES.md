@@ -5,7 +5,6 @@
 1. **Must a package fit under relegation too, to be committed?** The spec shows both cases but doesn't say which one binds. We took the safer reading: both have to fit.
 2. **May a director commit a package that helps a period which is over the cap, but not by enough?** The spec says every affected period has to be within the cap, so no. If such a sale happens anyway, finance records it on the player.
 4. **Is a fee spread over at most five years, as the real leagues now require?** No. The spec says the contract's length, so a fee on an eight-year contract takes eight years.
-6. **May a move be dated in a month that has passed?** Yes, back to July of the current season, and that removes wages and bonuses that have been paid. In the README's example, dating the January sale in July lowers its price from £16.5m to £14m. The alternative is for finance to name a current month.
 7. **May a package fit because of a sale that nobody has agreed to?** Yes. A sale counts at any price and any later date, and only the director judges it. The alternative is for finance to approve each price.
 8. **Should a commit be refused if the books have changed since the director read the assessment?** It isn't, so long as it still fits, and it may leave less headroom than they saw. Likewise the cap and the forecasts have no version, so the later of two edits wins, even if it reopens a closed season.
 9. **Is the admin trusted with the books?** In effect, yes. They can make themselves an account in any role, and they know each first password, which nobody has to change. An admin also can't be removed: starting with a new `ADMIN_NAME` adds a second, and the first keeps working. When one leaves, someone has to take over their account and change its password.
@@ -22,6 +21,7 @@
 6. Only the club's staff see its figures, and only finance sets the cap and the forecasts.
 7. A correction to a player is saved only over the record that finance read, even if his id has since been deleted and used again.
 8. A season that finance lists as down counts as down, exactly once, in every headroom, quote and commit.
+9. No package changes what a player has cost before the current month.
 
 ## Other rules
 
@@ -43,14 +43,14 @@
 
 **Packages**
 - Periods roll: one ends with each season. A package affects a period if it changes any line of the squad's totals in one of its seasons, even if another line makes up for it. So forecasts have to run past the last season that it changes, by a period less one season. A signing who costs exactly what a sold player would have doesn't change the seasons after the sale.
-- The current season is whichever finance says, and not the clock's. No move may be dated before it.
-- Moves are made in order. A package whose moves can't be made isn't saved, and one that the books have since overtaken gets 409 when it's assessed or committed.
+- The current season and month are whichever finance says, and not the clock's. A move dated in an earlier season gets 409 `season_closed`, and one in an earlier month of this season gets 409 `month_closed`. The current month is open. A signing or an extension is dated by its contract's `from`.
+- Moves are made in order. A package whose moves can't be made isn't saved, and one that the books or the month have since overtaken gets 409 when it's assessed or committed. Its author can still revise or discard it.
 - With several sales, each one's lowest price holds the others at the package's prices. It's null if a period without that sale is over the cap, a forecast is missing, or it would be over £100 billion, which can't be entered.
-- A committed package keeps the figures that it was committed on.
+- A committed package keeps the figures that it was committed on, whatever finance sets later.
 - A player's id is 1 to 64 lower-case letters, digits or hyphens, chosen by whoever enters him. A player who is sold and bought back needs a new one.
 
 **Finance and accounts**
-- Finance's entries aren't tested against the cap, and may put the club over it. Finance may correct any player, including what a committed package did to him, but can't delete one who is in a committed package.
+- Finance's entries aren't tested against the cap, and may put the club over it. Finance may correct any player in any month, including what a committed package did to him, but can't delete one who is in a committed package.
 - A player's `version` only goes up. Once anyone has been deleted, a new player's doesn't start at 1.
 - Each person has one role, and the admin has none, so can't read the books from that account. The admin chooses a person's first password.
 - Removing someone deletes their trials, and keeps their committed packages. If an analyst moves to another role, their trials stay as they are.

@@ -27,10 +27,11 @@ done
 finance=$(login finance) analyst=$(login analyst) director=$(login director)
 ```
 
-Finance allows a loss of £105m over three seasons, less £22m for each season after relegation, and enters its forecasts and a player:
+Finance allows a loss of £105m over three seasons, less £22m for each season after relegation, closes the months before January, and enters its forecasts and a player:
 
 ```sh
-call $finance PUT /cap '{"current_season":2026,"period_seasons":3,"max_loss":105000000,"relegation_cut":22000000}'
+call $finance PUT /cap '{"current_season":2026,"period_seasons":3,"max_loss":105000000,"relegation_cut":22000000,
+  "current_month":"2027-01"}'
 for season in $(seq 2024 2032); do
   call $finance PUT /forecasts/$season '{"staying_up":{"revenue":180000000,"other_costs":195000000},
     "relegated":{"revenue":90000000,"other_costs":85000000}}'
@@ -74,7 +75,7 @@ call $finance PUT /forecasts/2027 '{"relegated":{"revenue":80000000,"other_costs
 | `POST /password` | anyone with an account | `password`, `new_password` |
 | `GET /staff`, `POST /staff` | admin | `name`, `password`, `role` |
 | `PUT /staff/:id`, `DELETE /staff/:id` | admin | `role` |
-| `PUT /cap` | finance | as above, with any `seasons_down`, in any order and without repeats. It replaces the whole cap |
+| `PUT /cap` | finance | as above. `seasons_down` may be in any order, without repeats, and `current_month` has to be in `current_season`. It replaces the whole cap, so leaving those out means no seasons down, and July. `GET /cap` always shows both |
 | `PUT /forecasts/:season` | finance | as above, or with just one half. A season needs `relegated` in a case where it's down, and otherwise `staying_up` |
 | `PUT /players/:id`, `DELETE /players/:id` | finance | as above, with any `extensions` (each like `contract`), `bonuses` (`month`, `amount`) and `sale` (`month`, `price`). To correct a record, send the `version` that you read |
 | `POST /packages`, `PUT /packages/:id`, `DELETE /packages/:id` | analyst | `name`, `moves` |

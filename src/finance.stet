@@ -20,7 +20,7 @@ pub fn add_routes(edit router: http.Router<Text>) {
 
 fn show_cap(caller: SignedIn<Text>, request: Request) -> Cap {
   cap = access.view(caller, request, state => error.found(state.cap))
-  Cap { ..cap, seasons_down: cap.seasons_down.sorted() }
+  Cap { ..cap, seasons_down: cap.seasons_down.sorted(), current_month: cap.first_open_month() }
 }
 
 fn set_cap(caller: SignedIn<Text>, request: Request, cap: Cap) -> Response {

@@ -5,7 +5,7 @@ import server/access_test { Customer }
 import server/request_search
 import server/scenarios { Reply, TestClient, anonymous, as_user, kill, start, wait }
 import server/two_worlds
-import ./fixtures { bonus, extend, readme_books, sample_books, sell, sign, term }
+import ./fixtures { bonus, extend, month, readme_books, sample_books, sell, sign, term }
 import ./model
 import ./moves { Move }
 import ./outlook { Books, Cap }
@@ -114,7 +114,8 @@ test "finance enters the cap and the forecasts, and the rest of the staff can on
 
     expect finance.put("/cap", cap).status() == 204
     expect finance.put("/forecasts/2024", forecast).status() == 204
-    expect director.get("/cap").body == cap.replace("}", `,"seasons_down":[]}`)
+    expect director.get("/cap").body
+      == cap.replace("}", `,"seasons_down":[],"current_month":"2026-07"}`)
     expect analyst.get("/forecasts").int_at("forecasts.0.staying_up.revenue") == 7
     expect admin.get("/cap").status() == 403
   })
@@ -512,8 +513,8 @@ fn readme_swap(sold_in: Str, price: Pounds) -> List<Move> {
   [signing, sell("ade-okoro", sold_in, price)]
 }
 
-fn set_month(finance: TestClient, month: Str) {
-  expect finance.put("/cap", readme_cap(2026, `"current_month":` + json.quote(month))).status()
+fn set_month(finance: TestClient, current: Str) {
+  expect finance.put("/cap", readme_cap(2026, `"current_month":` + json.quote(current))).status()
     == 204
 }
 
@@ -683,7 +684,8 @@ fn set_up_team(name: Str) -> Customer {
   director = hire(admin, "{name}-director", "director").0
   (leaver, leaver_id) = hire(admin, "{name}-leaver", "finance")
 
-  _ = finance.put("/cap", json.encode(Cap { ..books.cap, seasons_down: [2024, 2025] }))
+  cap = Cap { ..books.cap, seasons_down: [2024, 2025], current_month: month("2026-12") }
+  _ = finance.put("/cap", json.encode(cap))
   for season in 2024..=2030 {
     _ = finance.put("/forecasts/{season}", json.encode(books.forecasts[season]))
   }

@@ -19,6 +19,7 @@ pub type Moves = List<Move> where it.size <= max_moves
 
 pub table Obstacle   | reason: Literal {
   season_closed      | "is dated before the current season"
+  month_closed       | "is dated before the current month"
   player_exists      | "signs a player whose id is already in the books"
   no_such_player     | "is for a player who isn't in the books"
   already_sold       | "is for a player who has been sold"
@@ -74,6 +75,8 @@ pub fn after_moves(books: Books, moves: [Move]) -> Books {
     if season_of(move.month()) < books.cap.current_season {
       fail BadMove { at, obstacle: :season_closed }
     }
+
+    if move.month() < books.cap.first_open_month() { fail BadMove { at, obstacle: :month_closed } }
 
     moved = move.applied_to(squad.get(move.player())) catch obstacle {
       fail BadMove { at, obstacle }

@@ -1,4 +1,5 @@
 import ./fixtures { bonus, extend, month, sample_books, sell, sign, term }
+import ./outlook { Cap }
 
 test "a move builds on those before it" {
   (contract, extension) = (term("2027-01", "2028-06"), term("2028-01", "2030-06"))
@@ -35,6 +36,26 @@ test "nothing is dated back into a closed season" {
   expect obstacle_to([bonus("ade", "2026-06", 1)]) == :season_closed
   expect obstacle_to([extend("ade", term("2026-06", "2030-06"))]) == :season_closed
   expect obstacle_to([sign("bo", 1, term("2026-06", "2030-06"))]) == :season_closed
+}
+
+test "nothing is dated back into a closed month, and the current one is open" {
+  var books = sample_books()
+  books.cap = Cap { ..books.cap, current_month: month("2027-01") }
+  when = each("2026-06", "2026-07", "2026-12", "2027-01")
+  expected: Obstacle? = match when {
+    "2026-06" => :season_closed
+    "2027-01" => none
+    else => :month_closed
+  }
+
+  contract = term(when, "2030-06")
+  move = each(
+    sell("ade", when, 1),
+    bonus("ade", when, 1),
+    extend("ade", contract),
+    sign("bo", 1, contract),
+  )
+  expect obstacle_to([move], books) == expected
 }
 
 test "a player is bought once and sold once" {

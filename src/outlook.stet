@@ -1,5 +1,6 @@
 // The club's losses and headroom, from the cap, the forecasts and the squad.
 import json { Json }
+import time
 import ./ledger { Ledger, total }
 import ./player { Costs, Line, Player }
 import ./units { Month, Pounds, Season, first_season, last_season, season_count, season_of }
@@ -38,6 +39,10 @@ pub data Cap {
     "the current month must be in the current season"
 
 pub Cap is Json
+
+pub fn Cap.first_open_month(self) -> Month {
+  @current_month else time.YearMonth { year: @current_season, month: 7 }
+}
 
 // `other_costs` is every cost that counts toward the cap, apart from the players' contracts.
 pub data Trading { revenue: Pounds, other_costs: Pounds }
