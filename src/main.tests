@@ -17,10 +17,12 @@ fn with_server(scene: fn()) {
   scenarios.run(main, settings: ["ADMIN_NAME=admin", "ADMIN_PASSWORD=admin password"], scene)
 }
 
-fn log_in(name: Str) -> TestClient {
-  login = json.object().put("name", name).put("password", "{name} password").finish()
-  as_user(name).with_login(anonymous().post("/login", login))
+fn try_login(name: Str) -> Reply {
+  anonymous()
+    .post("/login", json.object().put("name", name).put("password", "{name} password").finish())
 }
+
+fn log_in(name: Str) -> TestClient { as_user(name).with_login(try_login(name)) }
 
 fn colleague_json(name: Str, role: Str) -> Text {
   json.object().put("name", name).put("password", "{name} password").put("role", role).finish()
@@ -588,6 +590,44 @@ test "a cap without a current month is in July of its season" {
     expect finance.put("/cap", readme_cap(2026)).status() == 204
     expect analyst.get("/cap").text_at("current_month") == "2026-07"
     expect analyst.post("/packages", draft(readme_swap("2026-07", 0))).status() == 201
+  })
+}
+
+fn start_with_admin(name: Str) {
+  start(["ADMIN_NAME={name}", "ADMIN_PASSWORD={name} password"])
+}
+
+test "a start with a new admin's name shuts the old admin out for good, and keeps all else" {
+  with_server(() => {
+    Club { admin, analyst, .. } = set_up_club()
+    path = build(analyst, [bonus("ade", "2027-01", 1)])
+    paths = [path, "{path}/assessment", "/cap", "/forecasts", "/players"]
+    (staff, books) = (admin.get("/staff").body, paths.map(at => analyst.get(at).body))
+
+    for name in ["successor", "admin"] {
+      start_with_admin(name)
+      wait(1m)
+      expect admin.post("/staff", colleague_json("eve", "director")).status() == 401
+      expect try_login("admin").status() == 401
+      expect log_in("successor").get("/staff").body == staff
+      expect paths.map(at => analyst.get(at).body) == books
+    }
+
+    expect analyst.put(path, draft([])).status() == 200
+  })
+}
+
+test "no request removes an admin" {
+  with_server(() => {
+    Club { admin, finance, analyst, director } = set_up_club()
+    path = "/staff/{try_login("admin").text_at("id")}"
+    for other in [finance, analyst, director] {
+      expect other.delete(path).status() == 403
+      expect other.put(path, `{"role":"analyst"}`).status() == 403
+    }
+
+    expect admin.delete(path).status() == 404
+    expect admin.get("/staff").status() == 200
   })
 }
 
