@@ -3,7 +3,7 @@ import json
 import tasks
 import server/access_test { Customer }
 import server/request_search
-import server/scenarios { Reply, TestClient, anonymous, as_user, kill, start, wait }
+import server/scenarios { Reply, TestClient, anonymous, as_user, kill, power_loss, start, wait }
 import server/two_worlds
 import ./fixtures { bonus, extend, month, readme_books, sample_books, sell, sign, term }
 import ./model
@@ -614,6 +614,56 @@ test "a start with a new admin's name shuts the old admin out for good, and keep
     }
 
     expect analyst.put(path, draft([])).status() == 200
+  })
+}
+
+type AdminName = admin | bea | cal
+type Stop = clean | killed | power_cut
+
+// A start may have no admin's name, and a name may be sent in capitals.
+data Restart { stop: Stop, name: AdminName?, is_shouted: Bool }
+type Restarts = List<Restart> where it.size <= 6
+
+// Rule 10. The admin is whoever had the latest name that no earlier start had.
+test "after any series of starts, only the newest admin can do anything" (restarts: Restarts) {
+  set_time_limit(5m)
+  with_server(() => {
+    var admins: List<(AdminName, TestClient)> = [(AdminName.admin, log_in("admin"))]
+    for Restart { stop, name, is_shouted } in restarts {
+      match stop {
+        :clean => {}
+        :killed => kill()
+        :power_cut => power_loss()
+      }
+
+      if name is some(given) {
+        sent = if is_shouted { given.name.upper_ascii() } else { Text(given.name) }
+        start(["ADMIN_NAME={sent}", "ADMIN_PASSWORD={given.name} password"])
+        if not admins.any(((used, _)) => used == given) { admins.push((given, log_in(given.name))) }
+      } else {
+        start(["ADMIN_NAME="])
+      }
+
+      wait(1h)
+      for i, (used, client) in admins {
+        expected = if i == admins.size - 1 { 200 } else { 401 }
+        expect client.get("/staff").status() == expected
+        expect try_login(used.name).status() == expected
+      }
+    }
+  })
+}
+
+test "whatever fails while an admin is replaced, there's exactly one" {
+  set_time_limit(5m)
+  with_server(() => {
+    admin = log_in("admin")
+    simulate(() => start_with_admin("successor"))
+    statuses = [admin.get("/staff").status(), try_login("successor").status()]
+    expect statuses.sorted() == [200, 401]
+
+    start_with_admin("successor")
+    expect (admin.get("/staff").status(), try_login("successor").status()) == (401, 200)
   })
 }
 
