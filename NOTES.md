@@ -7,7 +7,6 @@
 4. **Is a fee spread over at most five years, as the real leagues now require?** No. The spec says the contract's length, so a fee on an eight-year contract takes eight years.
 7. **May a package fit because of a sale that nobody has agreed to?** Yes. A sale counts at any price and any later date, and only the director judges it. The alternative is for finance to approve each price.
 8. **Should a commit be refused if the books have changed since the director read the assessment?** It isn't, so long as it still fits, and it may leave less headroom than they saw. Likewise the cap and the forecasts have no version, so the later of two edits wins, even if it reopens a closed season.
-9. **Is the admin trusted with the books?** In effect, yes. They can make themselves an account in any role, and they know each first password, which nobody has to change. An admin also can't be removed: starting with a new `ADMIN_NAME` adds a second, and the first keeps working. When one leaves, someone has to take over their account and change its password.
 10. **May someone commit a package that they wrote?** Yes, if the admin has since made them a director. The alternative is to require a second person.
 11. **Does a replacement at exactly the same cost affect the later periods?** No, since their figures don't move. So it can be committed though one of them is over the cap or has no forecast, while the same deal at a pound less in wages can't.
 
@@ -22,6 +21,7 @@
 7. A correction to a player is saved only over the record that finance read, even if his id has since been deleted and used again.
 8. A season that finance lists as down counts as down, exactly once, in every headroom, quote and commit.
 9. No package changes what a player has cost before the current month.
+10. A replaced admin's account can never do anything again.
 
 ## Other rules
 
@@ -52,7 +52,9 @@
 **Finance and accounts**
 - Finance's entries aren't tested against the cap, and may put the club over it. Finance may correct any player in any month, including what a committed package did to him, but can't delete one who is in a committed package.
 - A player's `version` only goes up. Once anyone has been deleted, a new player's doesn't start at 1.
-- Each person has one role, and the admin has none, so can't read the books from that account. The admin chooses a person's first password.
+- Each person has one role, and the admin has none, so can't read the books from that account.
+- A serving admin is trusted. They can make themselves an account in any role, and they choose each first password, which nobody has to change.
+- No request removes an admin. Only a start with a new `ADMIN_NAME` does, and it removes every earlier one. If an earlier release left several admins, they all serve until then.
 - Removing someone deletes their trials, and keeps their committed packages. If an analyst moves to another role, their trials stay as they are.
 
 **Limits**

@@ -11,6 +11,19 @@ Money is in whole pounds, and months are written `2027-01`. Season 2026 runs fro
 
 That adds the admin's account on the first start, and listens on 127.0.0.1:8080. `HOST` and `PORT` change the address, and `DATA` the folder for its data, which is data/.
 
+### Replacing the admin
+
+This doesn't need the old password, and leaves the staff, their trials and the books as they are.
+
+1. Stop the server, and start it on the same data with a name that no admin has ever had and no member of staff has, and a password of at least 8 characters:
+
+       ADMIN_NAME=successor ADMIN_PASSWORD='successor password' tmp/main
+
+2. Log in with that name, and check that `GET /staff` gets 200. If the name or the password wouldn't do, the server logs a warning and starts with the old admin, so go back to step 1.
+3. Look through that list, and remove any account that the old admin made for themselves. Ask anyone who still has their first password to change it, since the old admin knows it.
+
+The start that adds the new admin removes every earlier one. Their passwords and tokens get 401 from then on, even after a start with their `ADMIN_NAME` and `ADMIN_PASSWORD`.
+
 ## A worked example
 
 In another shell, the admin adds one person in each role:

@@ -9,3 +9,4 @@ limits src/main.stet
   nobody may use saved_state.Tx.skip_proof
   only src/access may use saved_state.Database.read, saved_state.Database.write
   only src/access may use saved_state.Database.state, saved_state.Database.change, saved_state.Database.watch
+  only src/accounts may use members.allowed_by_app
