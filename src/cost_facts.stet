@@ -77,7 +77,7 @@ pub proof fn signing_spares_earlier_months(
   line: Line,
 ) {
   require month_number(month) < contract.start()
-  claim Player { name, fee, contract }.cost_in_month(month, line) == 0
+  claim Player { name, fee, contract }.cost_in_month(month_number(month), line) == 0
 }
 
 pub proof fn change_spares_earlier_months(
@@ -88,7 +88,7 @@ pub proof fn change_spares_earlier_months(
   line: Line,
 ) {
   require month_number(month) < month_number(when), is_changed_from(was, now, when)
-  claim now.cost_in_month(month, line) == was.cost_in_month(month, line)
+  claim now.cost_in_month(month_number(month), line) == was.cost_in_month(month_number(month), line)
 
   same_terms_pay_the_same(
     was,
@@ -137,4 +137,39 @@ spec fn share_terms(a: Player, b: Player, terms: Int) -> Bool {
   a.contract == b.contract
     and terms <= min(a.extensions.size, b.extensions.size) + 1
     and every i in 0..terms - 1 { a.extensions[i] == b.extensions[i] }
+}
+
+// The months' costs are the ones behind the headroom: a season's twelve add up to its own.
+pub proof fn months_add_up(player: Player, season: Season, line: Line) {
+  spec sum = player.cost_between(july_of(season), july_of(season + 1), line)
+  claim player.exact_cost(season, line)
+    == if line is :wages | :wages_if_relegated { sum.ceil_div(1200) } else { sum }
+
+  months_so_far(player, july_of(season), july_of(season + 1), line)
+}
+
+spec fn Player.cost_between(self, from: Int, to: Int, line: Line) -> Int {
+  range_list(from, to).sum(at => @cost_in_month(at, line))
+}
+
+proof fn months_so_far(player: Player, from: Int, to: Int, line: Line) {
+  require july_of(first_season) <= from <= to <= july_of(last_season + 1)
+  decreases to - from
+
+  spec terms = player.extensions.size + 1
+  spec is_sold = player.sale is some(sale) and from <= month_number(sale.month) < to
+  spec opening =
+    value_after(player.fee, player.contract, player.extensions, player.until_sold(from))
+  spec closing = value_after(player.fee, player.contract, player.extensions, player.until_sold(to))
+  claim player.cost_between(from, to, line) == match line {
+    :wages => player.parts_between(terms, from, player.until_sold(to), false)
+    :wages_if_relegated => player.parts_between(terms, from, player.until_sold(to), true)
+    :bonuses => due_between(player.bonuses, from, player.until_sold(to - 1) + 1)
+    :amortisation => opening - closing
+    :book_value_sold => if is_sold { closing } else { 0 }
+    :sale_proceeds => if is_sold and player.sale is some(sale) { sale.price } else { 0 }
+    :players_sold => if is_sold { 1 } else { 0 }
+  }
+
+  if from < to { months_so_far(player, from, to - 1, line) }
 }

@@ -68,26 +68,27 @@ spec fn Player.bonus_paid(self, bonus: Bonus, season: Int) -> Int {
   if season_of(bonus.month) == season and not is_canceled { bonus.amount } else { 0 }
 }
 
-// One line of a player's costs in one month. Wages are in parts of a pound, since only a season's
-// are rounded.
-pub spec fn Player.cost_in_month(self, month: Month, line: Line) -> Int {
+// One line of a player's costs in month number `at`. Wages are in parts of a pound, since only a
+// season's are rounded.
+pub spec fn Player.cost_in_month(self, at: Int, line: Line) -> Int {
   opaque
-  at = month_number(month)
-  (is_paid, is_sold) = (at < @until_sold(at + 1), @sale?.month == month)
+  if not (july_of(first_season) <= at < july_of(last_season + 1)) { return 0 }
+  is_paid = at < @until_sold(at + 1)
+  is_sold = @sale is some(sale) and month_number(sale.month) == at
   opening = value_after(@fee, @contract, @extensions, @until_sold(at))
   match line {
     :wages => if is_paid { @parts_in_month(@extensions.size + 1, at, false) } else { 0 }
     :wages_if_relegated => if is_paid { @parts_in_month(@extensions.size + 1, at, true) } else { 0 }
-    :bonuses => if is_paid or is_sold {
-      @bonuses.sum(bonus => if bonus.month == month { bonus.amount } else { 0 })
-    } else {
-      0
-    }
+    :bonuses => if is_paid or is_sold { due_between(@bonuses, at, at + 1) } else { 0 }
     :amortisation => opening - value_after(@fee, @contract, @extensions, @until_sold(at + 1))
     :book_value_sold => if is_sold { opening } else { 0 }
     :sale_proceeds => if is_sold and @sale is some(sale) { sale.price } else { 0 }
     :players_sold => if is_sold { 1 } else { 0 }
   }
+}
+
+spec fn due_between(bonuses: [Bonus], from: Int, to: Int) -> Int {
+  bonuses.sum(bonus => if from <= month_number(bonus.month) < to { bonus.amount } else { 0 })
 }
 
 // Has an item for each season, from `first_season` to `last_season`.

@@ -144,7 +144,7 @@ pub spec fn spares_closed_months(before: Ledger, after: Ledger) -> Bool {
 }
 
 spec fn Ledger.cost_of(self, id: Text, month: Month, line: Line) -> Int {
-  if @squad.get(id) is some(player) { player.cost_in_month(month, line) } else { 0 }
+  if @squad.get(id) is some(player) { player.cost_in_month(month_number(month), line) } else { 0 }
 }
 
 // The harm: a package erases wages that have been paid, or changes any other cost that's past.
@@ -165,7 +165,7 @@ proof fn move_spares_closed_months(before: Ledger, move: Move) {
       and player_after(before.squad.get(id), move) is some(moved) {
     prove every month: Month, line: Line {
       if before.is_closed(month) {
-        moved.cost_in_month(month, line) == before.cost_of(id, month, line)
+        moved.cost_in_month(month_number(month), line) == before.cost_of(id, month, line)
       }
     } by {
       if before.squad.get(id) is some(was) {
