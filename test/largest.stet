@@ -1,5 +1,6 @@
 // Runs the built server on the largest books that its limits allow: 2,000 players, each with every
-// extension and bonus that he may have over 91 seasons, and a package of 100 sales.
+// extension and bonus that he may have over 91 seasons, every season listed as down, and a
+// package of 100 sales.
 //
 // It runs in an empty folder, with the program's path in PROGRAM, a free port in PORT, and its
 // address in URL.
@@ -78,12 +79,17 @@ data Signing {
 
 Signing is Json { kind as "type" }
 
+data Cap is Json {
+  current_season: Int = 2009,
+  current_month: Text = "2009-07",
+  period_seasons: Int = 10,
+  max_loss: Int = 10,
+  relegation_cut: Int = 1,
+  seasons_down: List<Int>,
+}
+
 fn enter_forecasts(finance: web.Client) {
-  put(
-    finance,
-    "/cap",
-    `{"current_season":2009,"period_seasons":10,"max_loss":10,"relegation_cut":1}`,
-  )
+  put(finance, "/cap", json.encode(Cap { seasons_down: List.filled_by(100, i => 2099 - i) }))
   trading = json.object().put("revenue", most).put("other_costs", 0)
   forecast = json.object().object("staying_up", trading).object("relegated", trading).finish()
   for season in 2000..2100 { put(finance, "/forecasts/{season}", forecast) }
