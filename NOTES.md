@@ -2,13 +2,7 @@
 
 ## Open questions about the spec
 
-1. **Must a package fit under relegation too, to be committed?** The spec shows both cases but doesn't say which one binds. We took the safer reading: both have to fit.
-2. **May a director commit a package that helps a period which is over the cap, but not by enough?** The spec says every affected period has to be within the cap, so no. If such a sale happens anyway, finance records it on the player.
-4. **Is a fee spread over at most five years, as the real leagues now require?** No. The spec says the contract's length, so a fee on an eight-year contract takes eight years.
-7. **May a package fit because of a sale that nobody has agreed to?** Yes. A sale counts at any price and any later date, and only the director judges it. The alternative is for finance to approve each price.
-8. **Should a commit be refused if the books have changed since the director read the assessment?** It isn't, so long as it still fits, and it may leave less headroom than they saw. Likewise the cap and the forecasts have no version, so the later of two edits wins, even if it reopens a closed season.
-10. **May someone commit a package that they wrote?** Yes, if the admin has since made them a director. The alternative is to require a second person.
-11. **Does a replacement at exactly the same cost affect the later periods?** No, since their figures don't move. So it can be committed though one of them is over the cap or has no forecast, while the same deal at a pound less in wages can't.
+None.
 
 ## Rules that must always hold
 
@@ -26,7 +20,7 @@
 ## Other rules
 
 **Accounting**
-- A fee is written off evenly by the month. An extension spreads what's left from its own first month to its last, and its wage starts then too.
+- A fee is written off evenly by the month. An extension spreads what's left from its own first month to its last, and its wage starts then too. There's no five-year limit, so a fee on an eight-year contract takes eight years.
 - An extension starts after the player's latest term starts, leaves no gap, and ends later.
 - A sale takes effect at the start of its month. The whole price and the rest of the fee count in that season, however the cash is paid.
 - A sale cancels later extensions and bonuses. A bonus in the month of the sale is still paid.
@@ -42,7 +36,12 @@
 - Moving the current season on doesn't record a relegation. Finance has to list the season, and go on listing it in each `PUT /cap`.
 
 **Packages**
-- Periods roll: one ends with each season. A package affects a period if it changes any line of the squad's totals in one of its seasons, even if another line makes up for it. So forecasts have to run past the last season that it changes, by a period less one season. A signing who costs exactly what a sold player would have doesn't change the seasons after the sale.
+- Periods roll: one ends with each season. A package affects a period if it changes any line of the squad's totals in one of its seasons, even if another line makes up for it. So forecasts have to run past the last season that it changes, by a period less one season.
+- A signing who costs exactly what a sold player would have doesn't change the seasons after the sale. So the swap can be committed though a later period is over the cap or has no forecast, while the same deal at a pound less in wages can't.
+- A package that helps a period which is over the cap, but not by enough, can't be committed. If such a sale happens anyway, finance records it on the player.
+- A sale counts at any price and in any open month, whether or not a buyer has agreed. Only the director judges that.
+- A commit is tested against the books as they are then. It isn't refused because they've changed since the director read the assessment, so it may leave less headroom than they saw.
+- An analyst who has since become a director may commit a package that they wrote.
 - The current season and month are whichever finance says, and not the clock's. A move dated in an earlier season gets 409 `season_closed`, and one in an earlier month of this season gets 409 `month_closed`. The current month is open. A signing or an extension is dated by its contract's `from`.
 - Moves are made in order. A package whose moves can't be made isn't saved, and one that the books or the month have since overtaken gets 409 when it's assessed or committed. Its author can still revise or discard it.
 - With several sales, each one's lowest price holds the others at the package's prices. It's null if a period without that sale is over the cap, a forecast is missing, or it would be over £100 billion, which can't be entered.
@@ -51,6 +50,7 @@
 
 **Finance and accounts**
 - Finance's entries aren't tested against the cap, and may put the club over it. Finance may correct any player in any month, including what a committed package did to him, but can't delete one who is in a committed package.
+- The cap and the forecasts have no version, so the later of two edits wins, even if it reopens a closed month or season.
 - A player's `version` only goes up. Once anyone has been deleted, a new player's doesn't start at 1.
 - Each person has one role, and the admin has none, so can't read the books from that account.
 - A serving admin is trusted. They can make themselves an account in any role, and they choose each first password, which nobody has to change.

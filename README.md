@@ -2,7 +2,7 @@
 
 An HTTP service that tests one football club's transfers against a cap on its losses over several seasons. Finance enters the cap, the forecasts and the contracts. Analysts try packages of signings, sales, extensions and bonuses, and see the headroom in each affected period, with and without relegation, and the lowest sale price that would make the package fit. A director commits a package that fits.
 
-Money is in whole pounds, and months are written `2027-01`. Season 2026 runs from July 2026 to June 2027. NOTES.md has the accounting rules, and the questions that the spec leaves open.
+Money is in whole pounds, and months are written `2027-01`. Season 2026 runs from July 2026 to June 2027. NOTES.md has the accounting rules.
 
 ## Running it
 
