@@ -103,26 +103,28 @@ Each move has a `type` and a `player`. A `sign` also has `name`, `fee` and `cont
 
 ## What's proved, and what isn't
 
-The proofs compare the code with a plain statement of the accounting rules, in `Player.exact_cost` and src/ledger.stet, so those are what to read. They take the toolchain's word for its store and its sign-in, and they don't rule out that a request panics, or runs out of time or memory.
+The proofs compare the code with a plain statement of the accounting rules, in `Player.exact_cost`, `Player.cost_in_month` and src/ledger.stet, so those are what to read. They take the toolchain's word for its store and its sign-in, and they don't rule out that a request panics, or runs out of time or memory.
 
 Proved:
 - Whatever his extensions and sale, a player's write-offs add up to exactly his fee, and none is negative. No move changes the fee or the first contract of a player who's in the books, or sells him twice.
-- Each season's wages, bonuses, write-offs and sale proceeds follow from the players' records by those rules, and so do the squad's totals and each period's headroom. A headroom is unknown just when a forecast is missing.
-- The books after a package hold exactly its moves, and its moves are refused only if one can't be made. No other player changes, and nor does a closed season.
+- Each season's wages, bonuses, write-offs and sale proceeds follow from the players' records by those rules, and so do the squad's totals and each period's headroom. A headroom is unknown just when one of its seasons lacks the half of the forecast that the case needs.
+- A season that finance lists as down is down in both cases, in every headroom, quote and commit. Listing it takes exactly one cut from each period that holds it, and none where it was down already.
+- The books after a package hold exactly its moves, and its moves are refused only if one can't be made. No other player changes, and nor does a closed season, or what any player has cost in a month before the current one. Those monthly costs add up to the season's.
 - An assessment lists just the periods that the package affects, with their headroom before and after it. It says that the package fits exactly when each of them is fully forecast and within the cap, with and without relegation.
-- Each sale gets a quote, which is never too high to enter. With that sale at any price that can be entered, the package fits if and only if the price is at least the quoted one. If none is quoted, no such price fits. The same goes for the quote that leaves out relegation.
-- On every route, if a package becomes committed, the stored books change by exactly its moves, and every period that they affect is fully forecast and within the cap, with and without relegation. The commit's own code accepts any trial that fits, at the version that the director sent, and at no other.
+- Each sale gets a quote, which is never too high to enter. With that sale at any price that can be entered, the package fits if and only if the price is at least the quoted one. If none is quoted, no such price fits. The same goes for the quote for staying up alone.
+- On every route, if a package becomes committed, the stored books change by exactly its moves, no player's cost in a closed month changes, and every period that they affect is fully forecast and within the cap, with and without relegation. The commit's own code accepts any trial that fits, at the version that the director sent, and at no other.
 - On every route, only finance changes the cap and the forecasts, and the squad changes only by finance or along with a commit. So a trial changes nothing that the real headroom is worked out from.
 - On every route, only a director commits, only its author changes a trial or discards it, each revision has a higher version, a commit changes nothing else in the package, and a committed package never changes.
 - On every route, a player's record that changes gets a version that his id has never had.
-- Someone with no role gets the same refusal, whatever is in the books, from the test that src/access.stet makes before each read or change. package.stet lets no other module call the database's reads and writes, and the admin's handlers are given only the roles. This trusts access.stet to pass the real caller, and doesn't cover timing, the library's own routes and replies, or the hooks that it calls when a password changes or a member is removed.
+- Someone with no role gets the same refusal, whatever is in the books, from the test that src/access.stet makes before each read or change. package.stet lets no other module call the database's reads and writes, and the admin's handlers are given only the roles. This trusts access.stet to pass the real caller, and doesn't cover timing, the library's own routes and replies, or the hooks that it calls when an admin is added, a password changes or a member is removed.
 
 Checked on every change, before it's saved: only an admin changes roles, and the quotas hold. The proved rules on versions and on who may change what are checked then too, and so is a second opinion that each period whose costs a commit changes is forecast and within the cap.
 
 Only tested:
-- That the routes save what was sent, and that `GET /headroom` and an assessment send the proved figures for the stored books. The same goes for `missing_forecasts`, the reason for a refusal, and the figures that a committed package keeps.
+- That the routes save what was sent, and that `GET /headroom` and an assessment send the proved figures for the stored books. The same goes for what `GET /cap` shows, `missing_forecasts`, the reason for a refusal, such as `month_closed`, and the figures that a committed package keeps.
 - How months are numbered, and when a term starts and ends, which the proofs share with the code. Generated packages and forecasts are compared with a month-by-month model that makes the moves itself, and are assessed again at the lowest price and a pound below it.
 - That a correction is refused unless it has the player's latest version, and that a player in a committed package can't be deleted.
+- That a replaced admin is shut out for good. Generated series of starts, kills and power cuts leave only the newest admin, and no fault during a replacement leaves two or none.
 - That a package which fits also passes the checks before saving, so that its commit gets a 200.
 - That the whole server gives nothing away. A stranger, the admin and someone who has left get the same replies, byte for byte, whether or not the cap, a forecast, a player, a trial or a commit has changed.
 - Each route's refusal of the wrong roles, racing commits, and crashes during a commit. test/largest.stet runs the largest books, on which a commit takes about a tenth of a second.
