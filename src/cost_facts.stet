@@ -69,17 +69,6 @@ pub proof fn change_spares_earlier_seasons(
   }
 }
 
-pub proof fn signing_spares_earlier_months(
-  name: Name,
-  fee: Pounds,
-  contract: Term,
-  month: Month,
-  line: Line,
-) {
-  require month_number(month) < contract.start()
-  claim Player { name, fee, contract }.cost_in_month(month_number(month), line) == 0
-}
-
 pub proof fn change_spares_earlier_months(
   was: Player,
   now: Player,

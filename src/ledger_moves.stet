@@ -170,8 +170,6 @@ proof fn move_spares_closed_months(before: Ledger, move: Move) {
     } by {
       if before.squad.get(id) is some(was) {
         player.change_spares_earlier_months(was, moved, date_of(move), month, line)
-      } else {
-        player.signing_spares_earlier_months(moved.name, moved.fee, moved.contract, month, line)
       }
     }
   }
