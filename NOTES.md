@@ -2,7 +2,7 @@
 
 ## Open questions about the spec
 
-None.
+- May a borrowed player be bought from a month before his loan starts? The loans ticket says that `sign` accepts him "during or after his loan", but also that a purchase in "the loan's first month or earlier" cancels the loan. For now the signing is accepted, and cancels it.
 
 ## Rules that must always hold
 
@@ -16,6 +16,9 @@ None.
 8. A season that finance lists as down counts as down, exactly once, in every headroom, quote and commit.
 9. No package changes what a player has cost before the current month.
 10. A replaced admin's account can never do anything again.
+11. Unless a loan is cancelled, its fee counts exactly once in total, however it ends.
+12. Lending a player never changes how his purchase fee is written off.
+13. The club never sells or lends a player who is only borrowed.
 
 ## Other rules
 
@@ -28,6 +31,17 @@ None.
 - A book value, and a player's wages for a season, are rounded up to a pound.
 - A season's profit offsets another's loss in the same period. Headroom of exactly 0 is within the cap.
 - For a closed season, finance enters the actual figures as its forecast. `other_costs` leaves out the players who are in the books.
+
+**Loans**
+- A loan covers both `from` and `until`. Its fee counts evenly by the month, with what's left rounded up to a pound, in `loan_fees_received` or `loan_fees_paid`. Relegation changes neither.
+- While a player is lent, the borrower pays its share of the wage then due, after any extension or relegation cut. His bonuses and write-offs carry on, and he can be extended or sold.
+- What the club pays a player in a season is rounded up once, even if he's borrowed, bought and lent in it.
+- A loan stops at the start of the month of its `ended`, of a lent player's sale or of a borrowed one's purchase, whichever is earliest. The rest of its fee counts in that month. If that's its first month or earlier, it's cancelled, and none of its fee counts. A sale or a purchase leaves the loan's entry as it was.
+- `end_loan` needs a loan that has started by its month and hasn't stopped, or it gets 409 `not_on_loan`. So it can bring an `ended` forward, but can't repeat one or put it back.
+- After the checks on its date and its player, `loan_out` gets the first that applies of `already_sold` (it starts in or after the month of his sale), `not_under_contract`, `loan_overlap` and `record_full`. Finance's record gets 400 for the last three.
+- A loan out's months from its `ended` on are free for another, whichever was entered first. They still have to be under contract.
+- A player who is only borrowed has no `fee`, `contract`, extensions, bonuses, loans out or sale, and a move that would add one of the last four gets 409 `not_owned`. `sign` buys him, even if the books are full, and he takes its name. He then can't be sold, lent or given a bonus in a month before that contract starts.
+- `loan_in` needs a new id, so a player who is borrowed twice has two.
 
 **Relegation**
 - A season in the cap's `seasons_down` is down in both cases, `staying_up` and `relegated`. Any other is down only in the `relegated` case, and only if it's after the current one. So for a club that's down now, `staying_up` means going back up.
@@ -42,7 +56,7 @@ None.
 - A sale counts at any price and in any open month, whether or not a buyer has agreed. Only the director judges that.
 - A commit is tested against the books as they are then. It isn't refused because they've changed since the director read the assessment, so it may leave less headroom than they saw.
 - An analyst who has since become a director may commit a package that they wrote.
-- The current season and month are whichever finance says, and not the clock's. A move dated in an earlier season gets 409 `season_closed`, and one in an earlier month of this season gets 409 `month_closed`. The current month is open. A signing or an extension is dated by its contract's `from`.
+- The current season and month are whichever finance says, and not the clock's. A move dated in an earlier season gets 409 `season_closed`, and one in an earlier month of this season gets 409 `month_closed`. The current month is open. A signing, an extension or a loan in is dated by its contract's `from`, and a loan out by its own.
 - Moves are made in order. A package whose moves can't be made isn't saved, and one that the books or the month have since overtaken gets 409 when it's assessed or committed. Its author can still revise or discard it.
 - With several sales, each one's lowest price holds the others at the package's prices. It's null if a period without that sale is over the cap, a forecast is missing, or it would be over £100 billion, which can't be entered.
 - A committed package keeps the figures that it was committed on, whatever finance sets later.
@@ -59,4 +73,4 @@ None.
 
 **Limits**
 - Amounts go up to £100 billion, seasons from 2000 to 2099, and a period has 1 to 10 seasons. A period that runs outside those seasons can't be forecast, so a package that affects one never fits. A forecast can be replaced, but not deleted.
-- The books hold 2,000 players, each with 20 extensions and 100 bonuses. Those who have been sold count, and a signing can't be made once the books are full. An analyst may keep 1,000 trials, each with 100 moves. A name has up to 200 bytes, and a request up to 64 KiB.
+- The books hold 2,000 players, each with 20 extensions, 100 bonuses and 20 loans out, including cancelled ones. Those who have been sold or were only borrowed count, and no move adds a player once the books are full. An analyst may keep 1,000 trials, each with 100 moves. A name has up to 200 bytes, and a request up to 64 KiB.
