@@ -132,7 +132,7 @@ spec fn share_terms(a: Player, b: Player, terms: Int) -> Bool {
 pub proof fn months_add_up(player: Player, season: Season, line: Line) {
   spec sum = player.cost_between(july_of(season), july_of(season + 1), line)
   claim player.exact_cost(season, line)
-    == if line is :wages | :wages_if_relegated { sum.ceil_div(1200) } else { sum }
+    == if line is :wages | :wages_if_relegated { sum.ceil_div(120_000) } else { sum }
 
   months_so_far(player, july_of(season), july_of(season + 1), line)
 }
@@ -145,19 +145,19 @@ proof fn months_so_far(player: Player, from: Int, to: Int, line: Line) {
   require july_of(first_season) <= from <= to <= july_of(last_season + 1)
   decreases to - from
 
-  spec terms = player.extensions.size + 1
   spec is_sold = player.sale is some(sale) and from <= month_number(sale.month) < to
   spec opening =
     value_after(player.fee, player.contract, player.extensions, player.until_sold(from))
   spec closing = value_after(player.fee, player.contract, player.extensions, player.until_sold(to))
   claim player.cost_between(from, to, line) == match line {
-    :wages => player.parts_between(terms, from, player.until_sold(to), false)
-    :wages_if_relegated => player.parts_between(terms, from, player.until_sold(to), true)
+    :wages => player.paid_between(from, to, false)
+    :wages_if_relegated => player.paid_between(from, to, true)
     :bonuses => due_between(player.bonuses, from, player.until_sold(to - 1) + 1)
     :amortisation => opening - closing
     :book_value_sold => if is_sold { closing } else { 0 }
     :sale_proceeds => if is_sold and player.sale is some(sale) { sale.price } else { 0 }
     :players_sold => if is_sold { 1 } else { 0 }
+    :loan_fees_received => fees_received(player.loans_out, player.sale, from, to)
   }
 
   if from < to { months_so_far(player, from, to - 1, line) }

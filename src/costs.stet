@@ -9,6 +9,7 @@ pub data Costs {
   book_value_sold: Int = 0,
   sale_proceeds: Int = 0,
   players_sold: Int = 0,
+  loan_fees_received: Int = 0,
 }
 
 pub fn Costs.plus(self, other: Costs) -> Costs {
@@ -20,6 +21,7 @@ pub fn Costs.plus(self, other: Costs) -> Costs {
     book_value_sold: @book_value_sold + other.book_value_sold,
     sale_proceeds: @sale_proceeds + other.sale_proceeds,
     players_sold: @players_sold + other.players_sold,
+    loan_fees_received: @loan_fees_received + other.loan_fees_received,
   }
 }
 
@@ -34,6 +36,7 @@ pub type Line =
   | book_value_sold
   | sale_proceeds
   | players_sold
+  | loan_fees_received
 
 pub spec fn Costs.amount(self, line: Line) -> Int {
   match line {
@@ -44,6 +47,7 @@ pub spec fn Costs.amount(self, line: Line) -> Int {
     :book_value_sold => @book_value_sold
     :sale_proceeds => @sale_proceeds
     :players_sold => @players_sold
+    :loan_fees_received => @loan_fees_received
   }
 }
 
@@ -52,14 +56,16 @@ pub spec fn Player.exact_cost(self, season: Int, line: Line) -> Int {
   opaque
   if not (first_season <= season <= last_season) { return 0 }
   is_sold = @sale is some(sale) and season_of(sale.month) == season
+  (from, to) = (july_of(season), july_of(season + 1))
   match line {
-    :wages => @parts_paid(season, false).ceil_div(1200)
-    :wages_if_relegated => @parts_paid(season, true).ceil_div(1200)
+    :wages => @paid_between(from, to, false).ceil_div(120_000)
+    :wages_if_relegated => @paid_between(from, to, true).ceil_div(120_000)
     :bonuses => @bonuses.sum(bonus => @bonus_paid(bonus, season))
     :amortisation => @book_value(season) - @book_value(season + 1)
     :book_value_sold => if is_sold { @book_value(season + 1) } else { 0 }
     :sale_proceeds => if is_sold and @sale is some(sale) { sale.price } else { 0 }
     :players_sold => if is_sold { 1 } else { 0 }
+    :loan_fees_received => fees_received(@loans_out, @sale, from, to)
   }
 }
 
@@ -77,13 +83,14 @@ pub spec fn Player.cost_in_month(self, at: Int, line: Line) -> Int {
   is_sold = @sale is some(sale) and month_number(sale.month) == at
   opening = value_after(@fee, @contract, @extensions, @until_sold(at))
   match line {
-    :wages => if is_paid { @parts_in_month(@extensions.size + 1, at, false) } else { 0 }
-    :wages_if_relegated => if is_paid { @parts_in_month(@extensions.size + 1, at, true) } else { 0 }
+    :wages => @paid_in_month(at, false)
+    :wages_if_relegated => @paid_in_month(at, true)
     :bonuses => if is_paid or is_sold { due_between(@bonuses, at, at + 1) } else { 0 }
     :amortisation => opening - value_after(@fee, @contract, @extensions, @until_sold(at + 1))
     :book_value_sold => if is_sold { opening } else { 0 }
     :sale_proceeds => if is_sold and @sale is some(sale) { sale.price } else { 0 }
     :players_sold => if is_sold { 1 } else { 0 }
+    :loan_fees_received => fees_received(@loans_out, @sale, at, at + 1)
   }
 }
 
@@ -102,12 +109,13 @@ pub fn Player.costs(self) -> List<Costs> {
   claim result.sum(line => line.amortisation + line.book_value_sold) == @fee
   claim every line in result { line.amortisation >= 0 and line.book_value_sold >= 0 }
 
-  (wages, write_offs) = (@wages(), @write_offs())
+  (wages, write_offs, received) = (@wages(), @write_offs(), @loan_fees_received())
   var costs = List.filled_by(season_count, i => Costs {
     wages: wages[i].full.ceil_div(parts_per_pound),
     wages_if_relegated: wages[i].cut.ceil_div(parts_per_pound),
     amortisation: write_offs[i].amortisation,
     book_value_sold: write_offs[i].book_value_sold,
+    loan_fees_received: received[i],
   })
 
   // A bonus in the month of a sale is still paid, as a pay-off would be.

@@ -3,13 +3,19 @@ import time
 import ./units { Month, Pounds }
 import ./moves { Extending, Move, Rewarding, Selling, Signing }
 import ./outlook { Books, Cap, Forecast, Trading }
-import ./player { Player, Term }
+import ./player { LoanOut, Percent, Player, Term }
 
 pub fn month(text: Str) -> Month { time.YearMonth.parse(text) else panic("that's a month") }
 
 pub fn term(from: Str, until: Str, yearly_wage: Pounds = 0) -> Term {
   Term { from: month(from), until: month(until), yearly_wage }
 }
+
+pub fn loan(from: Str, until: Str, fee: Pounds = 0, percent: Percent = 0) -> LoanOut {
+  LoanOut { from: month(from), until: month(until), fee, borrower_pays_percent: percent }
+}
+
+pub fn ended(lent: LoanOut, when: Str) -> LoanOut { LoanOut { ..lent, ended: month(when) } }
 
 pub fn sign(id: Str, fee: Pounds, contract: Term) -> Move {
   :sign(Signing { player: id, name: "A Signing", fee, contract })

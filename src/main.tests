@@ -593,6 +593,51 @@ test "a cap without a current month is in July of its season" {
   })
 }
 
+// The README's club, in January 2027.
+fn set_up_january() -> Club {
+  club = set_up_club(readme_books())
+  set_month(club.finance, "2027-01")
+  club
+}
+
+// One line of the squad's real figures, in this season and the next.
+fn Club.figures(self, line: Str, season: Int = 2026) -> (Int, Int) {
+  report = @director.get("/headroom")
+  at = season - report.int_at("seasons.0.season")
+  (report.int_at("seasons.{at}.squad.{line}"), report.int_at("seasons.{at + 1}.squad.{line}"))
+}
+
+test "finance records a loan out, even in closed months" {
+  with_server(() => {
+    club = set_up_january()
+    (path, empty) = ("/players/ade-okoro", `"loans_out":[]`)
+    record = club.finance.get(path).body
+    lent = `{"from":"2026-01","until":"2026-12","fee":1200000,"borrower_pays_percent":100,`
+      + `"ended":"2026-09"}`
+    second = `{"from":"2026-08","until":"2026-12","fee":0,"borrower_pays_percent":0}`
+    for loans in [
+      lent.replace("2026-09", "2027-01"),
+      lent.replace("2026-09", "2025-12"),
+      "{lent},{second}",
+      second.replace("2026-12", "2026-07"),
+    ] {
+      expect club.finance.put(path, record.replace(empty, `"loans_out":` + "[{loans}]")).status()
+        == 400
+    }
+
+    expect club.finance.put(path, record.replace(empty, `"loans_out":` + "[{lent}]")).status()
+      == 200
+    if each(false, true) {
+      kill()
+      start([])
+    }
+
+    expect club.analyst.get(path).json_at("loans_out") == "[{lent}]"
+    expect club.figures("loan_fees_received", 2025) == (600_000, 600_000)
+    expect club.figures("wages", 2025) == (2_500_000, 4_166_667)
+  })
+}
+
 fn start_with_admin(name: Str) {
   start(["ADMIN_NAME={name}", "ADMIN_PASSWORD={name} password"])
 }

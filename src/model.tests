@@ -2,15 +2,15 @@
 // the code that it checks.
 import ./moves { Move }
 import ./outlook { Books }
-import ./player { Bonus, Player, Sale }
+import ./player { Bonus, LoanOut, Player, Sale, Term }
 import ./units { Month }
 
 fn index(month: Month) -> Int { (month.year - 2000) * 12 + month.month - 7 }
 
-// What the player costs in the months `from..to`, less what he's sold for.
+// What the player costs in the months `from..to`, less what he's sold or lent for.
 fn net_cost(player: Player, from: Int, to: Int, is_down: Bool) -> Int {
   var term = player.contract, to_spread: Int = player.fee, unspent: Int = player.fee
-  var cost = 0, wages_in_1200ths = 0, now = index(term.from)
+  var cost = 0, wage_parts = 0, now = index(term.from)
   loop {
     counts = from <= now < to
     for bonus in player.bonuses {
@@ -34,15 +34,52 @@ fn net_cost(player: Player, from: Int, to: Int, is_down: Bool) -> Int {
       (to_spread * (index(term.until) - now)).ceil_div(index(term.until) + 1 - index(term.from))
     if counts {
       cost += unspent - left
-      wages_in_1200ths += term.yearly_wage
-        * (100 - if is_down { term.relegation_wage_cut_percent } else { 0 })
+      lent = player.loans_out.first_where(loan => months_lent(player, loan).has(now))
+      wage_parts += monthly_wage(term, is_down) * (100 - (lent?.borrower_pays_percent else 0))
     }
 
     unspent = left
     now += 1
   }
 
-  cost + wages_in_1200ths.ceil_div(1200)
+  for loan in player.loans_out {
+    cost -= loan_fee(loan.fee, loan.until, months_lent(player, loan), from, to)
+  }
+
+  cost + wage_parts.ceil_div(120_000)
+}
+
+// In 1,200ths of a pound.
+fn monthly_wage(term: Term, is_down: Bool) -> Int {
+  term.yearly_wage * (100 - if is_down { term.relegation_wage_cut_percent } else { 0 })
+}
+
+// The months that a loan really runs for, if any of `stops` ends it.
+fn months_run(from: Month, until: Month, stops: [Month?]) -> List<Int> {
+  var months = List<Int>()
+  for now in index(from)..=index(until) {
+    if stops.any(stop => stop is some(month) and index(month) <= now) { break }
+    months.push(now)
+  }
+
+  months
+}
+
+fn months_lent(player: Player, loan: LoanOut) -> List<Int> {
+  months_run(loan.from, loan.until, [loan.ended, player.sale?.month])
+}
+
+// What counts in the months `from..to` of the fee for a loan that was to last to `until`.
+fn loan_fee(fee: Int, until: Month, months: [Int], from: Int, to: Int) -> Int {
+  first = months.first() else return 0
+  var counted = 0, unspent = fee
+  for now in months {
+    left = (fee * (index(until) - now)).ceil_div(index(until) + 1 - first)
+    if from <= now < to { counted += unspent - left }
+    unspent = left
+  }
+
+  if from <= first + months.size < to { counted + unspent } else { counted }
 }
 
 pub fn headroom(books: Books, last_season: Int, is_relegated: Bool) -> Int? {

@@ -1,10 +1,10 @@
 // A player's contract and what happens to it, and what that costs the club in each season.
-part cost_facts, costs, wages, write_off
+part cost_facts, costs, loans, wages, write_off
 
 import json { Json }
 import ./units {
-  Month, Pounds, Season, first_season, last_season, month_number, season_count, season_of,
-  season_start,
+  Month, Pounds, Season, first_season, last_season, month_number, season_at, season_count,
+  season_of, season_start,
 }
 
 pub const max_extensions = 20
@@ -48,13 +48,17 @@ pub data Player {
   extensions: Extensions = [],
   bonuses: Bonuses = [],
   sale: Sale? = none,
+  loans_out: LoansOut = [],
 }
   where are_in_order(contract, extensions),
     "each extension must start after the term before it starts, leave no gap, and end later",
     if sale is some(sold) { is_covered(contract, extensions, sold.month) },
     "must be sold while under contract",
     bonuses.all(bonus => is_covered(contract, extensions, bonus.month)),
-    "each bonus must fall due while under contract"
+    "each bonus must fall due while under contract",
+    loans_out.all(loan => covers_loan(contract, extensions, loan)),
+    "each loan out must be under contract in all of its months",
+    are_apart(loans_out), "two loans out can't share a month"
 
 pub Player is Json
 
@@ -76,4 +80,8 @@ fn latest_term(contract: Term, extensions: [Term]) -> Term { extensions.last() e
 
 fn is_covered(contract: Term, extensions: [Term], month: Month) -> Bool {
   contract.start() <= month_number(month) < latest_term(contract, extensions).end()
+}
+
+fn covers_loan(contract: Term, extensions: [Term], loan: LoanOut) -> Bool {
+  is_covered(contract, extensions, loan.from) and is_covered(contract, extensions, loan.until)
 }

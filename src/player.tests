@@ -1,4 +1,4 @@
-import ./fixtures { month, term }
+import ./fixtures { ended, loan, month, term }
 
 fn bought(fee: Pounds, from: Str, until: Str) -> Player {
   Player { name: "Ade Okoro", fee, contract: term(from, until) }
@@ -98,4 +98,59 @@ test "a bonus counts in its own season, unless the player has been sold before i
   }
 
   expect (player.costs_in(2026).bonuses, player.costs_in(2027).bonuses) == (1, 110)
+}
+
+// The loan fees received in each season from 2026 to 2029.
+fn received(lent: LoanOut, sold_in: Str = "2031-06") -> List<Int> {
+  sale = Sale { month: month(sold_in), price: 0 }
+  player = Player { ..bought(0, "2026-07", "2031-06"), loans_out: [lent], sale }
+  List.filled_by(4, i => player.costs_in(2026 + i).loan_fees_received)
+}
+
+test "a loan's fee is spread over its months, and the rest counts in the month that it stops" {
+  lent = loan("2027-07", "2030-06", 100)
+  expect received(lent) == [0, 33, 33, 34]
+  expect received(lent, sold_in: "2030-07") == [0, 33, 33, 34]
+  expect received(ended(lent, "2028-07")) == [0, 33, 67, 0]
+  expect received(ended(lent, "2029-07"), sold_in: "2028-07") == [0, 33, 67, 0]
+  expect received(ended(lent, "2027-08"), sold_in: "2028-07") == [0, 100, 0, 0]
+}
+
+test "a loan that stops by its first month is cancelled" {
+  lent = loan("2027-07", "2030-06", 100)
+  expect received(ended(lent, "2027-07")) == [0, 0, 0, 0]
+  expect received(lent, sold_in: each("2027-07", "2026-08")) == [0, 0, 0, 0]
+}
+
+test "what the club still pays a lent player is rounded up once a season" {
+  player = Player {
+    ..bought(0, "2026-07", "2027-06"),
+    contract: Term { ..term("2026-07", "2027-06", 12), relegation_wage_cut_percent: 50 },
+    loans_out: [loan("2027-01", "2027-06", 0, 97), loan("2026-07", "2026-12", 0, 80)],
+  }
+
+  // It pays 1.20 and 0.18, or half of that.
+  expect player.costs_in(2026) == Costs { wages: 2, wages_if_relegated: 1 }
+}
+
+data Lent is Json { loans_out: List<LoanOut> }
+
+fn are_read(loans_out: List<LoanOut>) -> Bool {
+  lent = json.encode(Lent { loans_out })
+  extended = `,"extensions":[{"from":"2028-07","until":"2029-06","yearly_wage":1}],`
+  is_read(`{"from":"2026-07","until":"2028-06","yearly_wage":1}`, extended + lent[1..lent.size - 1])
+}
+
+test "a record's loans out are under contract, share no month, and number at most 20" {
+  expect are_read([loan("2026-07", "2029-06")])
+  expect not are_read([loan("2026-06", "2029-06")])
+  expect not are_read([ended(loan("2026-07", "2029-07"), "2027-01")])
+
+  (year, summer) = (loan("2027-01", "2027-12"), loan("2027-06", "2027-08"))
+  expect not are_read(each([year, summer], [summer, year], [summer, ended(year, "2027-07")]))
+  expect are_read(each([ended(year, "2027-06"), summer], [summer, ended(year, "2027-06")]))
+
+  canceled = ended(summer, "2027-06")
+  expect are_read(List.filled(19, canceled) + [year])
+  expect not are_read(List.filled(20, canceled) + [year])
 }

@@ -21,6 +21,9 @@ pub fn month_number(month: time.YearMonth) -> Int { month.year * 12 + month.mont
 // The number of the July that begins a season.
 pub fn season_start(season: Int) -> Int { season * 12 + 6 }
 
+// The season that has month number `at`.
+pub fn season_at(at: Int) -> Int { (at - 6).floor_div(12) }
+
 pub fn season_of(month: Month) -> Season {
   claim season_start(result) <= month_number(month) < season_start(result + 1)
 

@@ -1,74 +1,79 @@
 // What a player is paid in each season, with and without his cut for relegation.
 part of player
 
-// A month's share of a percentage of a yearly wage is a whole number of these. Only a season's
-// total is rounded, and that's upward, so that rounding never adds headroom.
-const parts_per_pound = 12 * 100
+// A month's share of a yearly wage is a whole number of these, after a cut and a borrower's share.
+// Only a season's total is rounded, and that's upward, so that rounding never adds headroom.
+const parts_per_pound = 12 * 100 * 100
 
 data WageParts { full: Int = 0, cut: Int = 0 }
 
-// Has an item for each season. It adds the terms from the latest back, each up to the next one.
+// A percentage of the wages that are due in the months `from..to`. A borrower's is negative.
+data Share { from: Int, to: Int, percent: Int }
+
+// Has an item for each season.
 fn Player.wages(self) -> List<WageParts> {
   claim result.size == season_count
   claim every i, parts in result {
     every is_cut: Bool {
-      parts.amount(is_cut) == @parts_paid(first_season + i, is_cut)
+      parts.amount(is_cut)
+        == @paid_between(july_of(first_season + i), july_of(first_season + i + 1), is_cut)
     }
   }
 
   var wages = List.filled(season_count, WageParts {})
-  var until = @until_sold(season_start(last_season + 1))
-  for count in reverse 0..@extensions.size + 1 {
-    invariant every i, parts in wages {
-      every is_cut: Bool {
-        parts.amount(is_cut) + @parts_from_terms(count, until, first_season + i, is_cut)
-          == @parts_paid(first_season + i, is_cut)
-      }
-    }
-
-    term = latest_term(@contract, @extensions[..count])
-    proof latest_term_pays_the_rest(self, count, term, until)
-    term.add_wages(edit wages, until)
-    until = min(until, term.start())
-  }
+  (from, to) = (season_start(first_season), @until_sold(season_start(last_season + 1)))
+  @add_wages(edit wages, Share { from, to, percent: 100 })
+  for loan in @loans_out { @add_wages(edit wages, @borrowers_share(loan)) }
 
   wages
 }
 
-// Adds what this term pays before month `until`.
-fn Term.add_wages(self, edit wages: List<WageParts>, until: Int) {
+fn Player.borrowers_share(self, loan: LoanOut) -> Share {
+  Share { from: loan.start(), to: @spell_out(loan).stop, percent: -loan.borrower_pays_percent }
+}
+
+// Adds a share of what his terms pay. It goes from the latest back, each up to the next one.
+fn Player.add_wages(self, edit wages: List<WageParts>, share: Share) {
   require wages.size == season_count
-  claim wages.size == season_count
-  claim every i, parts in wages { @was_added((old wages)[i], parts, until, first_season + i) }
 
-  for season in season_of(@from)..season_of(@until) + 1 {
-    invariant every i, parts in wages {
-      if first_season + i < season {
-        @was_added((old wages)[i], parts, until, first_season + i)
-      } else {
-        parts == (old wages)[i]
-      }
-    }
-
-    months = min(min(until, @end()), season_start(season + 1)) - max(@start(), season_start(season))
-    if months <= 0 { break }
-    edit parts = wages[season - first_season]
-    parts.full += months * (@yearly_wage * 100)
-    parts.cut += months * (@yearly_wage * (100 - @relegation_wage_cut_percent))
+  var until = share.to
+  for count in reverse 0..@extensions.size + 1 {
+    term = latest_term(@contract, @extensions[..count])
+    term.add_wages(edit wages, Share { ..share, to: until })
+    until = min(until, term.start())
   }
 }
 
-// The rule for wages: a season's are those of its twelve months, up to any sale.
-spec fn Player.parts_paid(self, season: Int, is_cut: Bool) -> Int {
-  until = if @sale is some(sale) { month_number(sale.month) } else { july_of(last_season + 1) }
-  @parts_from_terms(@extensions.size + 1, until, season, is_cut)
+// Adds a share of what this term pays.
+fn Term.add_wages(self, edit wages: List<WageParts>, share: Share) {
+  require wages.size == season_count
+
+  (from, to) = (max(@start(), share.from), min(@end(), share.to))
+  if to <= from { return }
+  for season in season_at(from)..season_at(to - 1) + 1 {
+    months = min(to, season_start(season + 1)) - max(from, season_start(season))
+    edit parts = wages[season - first_season]
+    parts.full += share.percent * (months * (@yearly_wage * 100))
+    parts.cut += share.percent * (months * (@yearly_wage * (100 - @relegation_wage_cut_percent)))
+  }
 }
 
-// What his first `terms` terms pay in a season, if he leaves at the start of month `until`.
-spec fn Player.parts_from_terms(self, terms: Int, until: Int, season: Int, is_cut: Bool) -> Int {
-  @parts_between(terms, july_of(season), min(july_of(season + 1), until), is_cut)
+// The rule for wages: up to any sale, the club pays what's due, less a borrower's share of it.
+spec fn Player.paid_in_month(self, at: Int, is_cut: Bool) -> Int {
+  if @sale is some(sale) and month_number(sale.month) <= at { return 0 }
+  (100 - percent_lent(@loans_out, @sale, at)) * @parts_in_month(@extensions.size + 1, at, is_cut)
 }
 
+// The percentage of his wage that a borrower pays in month `at`.
+spec fn percent_lent(loans: [LoanOut], sale: Sale?, at: Int) -> Int {
+  loans.sum(loan => if loan.with_sale(sale).covers(at) { loan.borrower_pays_percent } else { 0 })
+}
+
+spec fn Player.paid_between(self, from: Int, to: Int, is_cut: Bool) -> Int {
+  range_list(from, to).sum(at => @paid_in_month(at, is_cut))
+}
+
+// One percent of what's due under his first `terms` terms.
 spec fn Player.parts_between(self, terms: Int, from: Int, to: Int, is_cut: Bool) -> Int {
   decreases to - from
 
@@ -96,28 +101,6 @@ spec fn WageParts.amount(self, is_cut: Bool) -> Int {
 
 spec fn Term.parts_between(self, from: Int, to: Int, is_cut: Bool) -> Int {
   max(min(@end(), to) - max(@start(), from), 0) * @monthly_parts(is_cut)
-}
-
-spec fn Term.parts_paid(self, until: Int, season: Int, is_cut: Bool) -> Int {
-  @parts_between(july_of(season), min(july_of(season + 1), until), is_cut)
-}
-
-spec fn Term.was_added(self, was: WageParts, now: WageParts, until: Int, season: Int) -> Bool {
-  now.full == was.full + @parts_paid(until, season, false)
-    and now.cut == was.cut + @parts_paid(until, season, true)
-}
-
-// `term` follows `count` others, which pay up to its start.
-proof fn latest_term_pays_the_rest(player: Player, count: Int, term: Term, until: Int) {
-  require 0 <= count <= player.extensions.size,
-    term == latest_term(player.contract, player.extensions[..count])
-  claim every season: Season, is_cut: Bool {
-    player.parts_from_terms(count + 1, until, season, is_cut)
-      == player.parts_from_terms(count, min(until, term.start()), season, is_cut)
-        + term.parts_paid(until, season, is_cut)
-  } by {
-    months_split(player, count, term, july_of(season), min(july_of(season + 1), until), is_cut)
-  }
 }
 
 proof fn months_split(player: Player, count: Int, term: Term, from: Int, to: Int, is_cut: Bool) {

@@ -2,17 +2,22 @@
 // that season, so rounding can't lose a pound or count one twice.
 part of player
 
-// What's left at the start of month `at` of a value that is spread evenly over this term.
-fn Term.value_left(self, value: Pounds, at: Int) -> Pounds {
-  // It's the share of the months that are still to come, rounded up to a pound.
-  claim if @start() <= at <= @end() {
-    0 <= result * (@end() - @start()) - value * (@end() - at) < @end() - @start()
-  }
+// What's left at the start of month `at` of a value that is spread evenly over the months `from` to
+// `until`.
+fn value_left(value: Pounds, from: Month, until: Month, at: Int) -> Pounds {
+  spec months = month_number(until) + 1 - month_number(from)
+  spec to_come = month_number(until) + 1 - at
 
-  if at <= @start() { return value }
-  if at >= @end() { return 0 }
-  value - value * (at - @start()) / (@end() - @start())
+  // It's the share of the months that are still to come, rounded up to a pound.
+  claim if 0 <= to_come <= months and months > 0 { 0 <= result * months - value * to_come < months }
+
+  (start, end) = (month_number(from), month_number(until) + 1)
+  if at <= start { return value }
+  if at >= end { return 0 }
+  value - value * (at - start) / (end - start)
 }
+
+fn Term.value_left(self, value: Pounds, at: Int) -> Pounds { value_left(value, @from, @until, at) }
 
 // What's left of the fee at the start of month `at`, if the player hasn't been sold by then. Each
 // extension spreads what was left when it started.

@@ -1,0 +1,106 @@
+// A player's loans: when each one stops, and how its fee is spread.
+part of player
+
+pub const max_loans_out = 20
+
+// It covers both `from` and `until`, unless he's recalled at the start of `ended`, or sold.
+pub data LoanOut {
+  from: Month,
+  until: Month,
+  fee: Pounds,
+  borrower_pays_percent: Percent,
+  ended: Month? = none,
+}
+  where month_number(from) <= month_number(until), "can't end before it starts",
+    ends_within(from, until, ended), "`ended` must be one of the loan's months"
+
+pub type LoansOut = List<LoanOut> where it.size <= max_loans_out
+
+fn ends_within(from: Month, until: Month, ended: Month?) -> Bool {
+  month = ended else return true
+  month_number(from) <= month_number(month) <= month_number(until)
+}
+
+fn LoanOut.start(self) -> Int { month_number(@from) }
+
+// The first month that's free for another loan.
+fn LoanOut.end(self) -> Int {
+  if @ended is some(month) { month_number(month) } else { month_number(@until) + 1 }
+}
+
+pub fn LoanOut.overlaps(self, other: LoanOut) -> Bool {
+  max(@start(), other.start()) < min(@end(), other.end())
+}
+
+fn are_apart(loans: [LoanOut]) -> Bool {
+  every later in 0..loans.size {
+    every earlier in 0..later { not loans[later].overlaps(loans[earlier]) }
+  }
+}
+
+// A loan as it turns out. It was agreed for the months `from` to `until`, and stops at the start of
+// month number `stop`.
+data Spell { fee: Pounds, from: Month, until: Month, stop: Int }
+  where month_number(from) <= month_number(until), stop <= month_number(until) + 1
+
+fn Player.spell_out(self, loan: LoanOut) -> Spell {
+  Spell { fee: loan.fee, from: loan.from, until: loan.until, stop: @until_sold(loan.end()) }
+}
+
+// What has still to count at the start of month `at`. A season's share is the fall in this, so
+// rounding can't lose a pound or count one twice.
+fn Spell.fee_left(self, at: Int) -> Pounds {
+  is_canceled = @stop <= month_number(@from)
+  if is_canceled or at > @stop { 0 } else { value_left(@fee, @from, @until, at) }
+}
+
+// `fees` has an item for each season.
+fn Spell.add_fee(self, edit fees: List<Int>) {
+  require fees.size == season_count
+
+  for season in season_of(@from)..season_of(@until) + 1 {
+    share = @fee_left(season_start(season)) - @fee_left(season_start(season + 1))
+    fees[season - first_season] += share
+  }
+}
+
+// Has an item for each season.
+fn Player.loan_fees_received(self) -> List<Int> {
+  var fees = List.filled(season_count, 0)
+  for loan in @loans_out { @spell_out(loan).add_fee(edit fees) }
+
+  fees
+}
+
+// The rules for a loan, for claims to use. `transfer` is the month of a lent player's sale.
+spec data Loan { fee: Pounds, from: Month, until: Month, ended: Month?, transfer: Month? }
+
+spec fn LoanOut.with_sale(self, sale: Sale?) -> Loan {
+  Loan { fee: @fee, from: @from, until: @until, ended: @ended, transfer: sale?.month }
+}
+
+// Whether it's ended early, at the start of month number `at` or before.
+spec fn Loan.is_stopped_by(self, at: Int) -> Bool {
+  (@ended is some(ended) and month_number(ended) <= at)
+    or (@transfer is some(transfer) and month_number(transfer) <= at)
+}
+
+spec fn Loan.is_canceled(self) -> Bool { @is_stopped_by(month_number(@from)) }
+
+spec fn Loan.covers(self, at: Int) -> Bool {
+  month_number(@from) <= at <= month_number(@until) and not @is_stopped_by(at)
+}
+
+// How much of the fee counts in the months before `at`.
+spec fn Loan.fee_before(self, at: Int) -> Int {
+  (start, end) = (month_number(@from), month_number(@until) + 1)
+  if @is_canceled() or at <= start { return 0 }
+  if @is_stopped_by(at - 1) or at >= end { return @fee }
+  @fee - (@fee * (end - at)).ceil_div(end - start)
+}
+
+spec fn Loan.fee_between(self, from: Int, to: Int) -> Int { @fee_before(to) - @fee_before(from) }
+
+spec fn fees_received(loans: [LoanOut], sale: Sale?, from: Int, to: Int) -> Int {
+  loans.sum(loan => loan.with_sale(sale).fee_between(from, to))
+}
