@@ -1,7 +1,7 @@
 // Short ways to write the values that several modules' tests need.
 import time
 import ./units { Month, Pounds }
-import ./moves { Extending, Move, Rewarding, Selling, Signing }
+import ./moves { Extending, Lending, Move, Rewarding, Selling, Signing }
 import ./outlook { Books, Cap, Forecast, Trading }
 import ./player { LoanOut, Percent, Player, Term }
 
@@ -29,6 +29,16 @@ pub fn extend(id: Str, contract: Term) -> Move { :extend(Extending { player: id,
 
 pub fn bonus(id: Str, when: Str, amount: Pounds) -> Move {
   :bonus(Rewarding { player: id, month: month(when), amount })
+}
+
+pub fn lend(id: Str, from: Str, until: Str, fee: Pounds = 0, percent: Percent = 0) -> Move {
+  :loan_out(Lending {
+    player: id,
+    from: month(from),
+    until: month(until),
+    fee,
+    borrower_pays_percent: percent,
+  })
 }
 
 // A club in 2026/27 with forecasts from 2024 to 2031. It loses 10 a season before its players, or

@@ -46,8 +46,24 @@ pub spec fn player_after(found: Player?, move: Move) -> Player? {
           ..was,
           bonuses: was.bonuses + [Bonus { month, amount }],
         }
+    :loan_out(Lending { from, until, fee, borrower_pays_percent, .. })
+      if is_under_contract
+        and month_number(until) <= month_number(latest.until)
+        and not (was.sale is some(sale) and month_number(sale.month) <= when)
+        and was.loans_out.all(other => leaves_free(other, from, until))
+        and was.loans_out.size < 20 => Player {
+          ..was,
+          loans_out: was.loans_out + [LoanOut { from, until, fee, borrower_pays_percent }],
+        }
     else => none
   }
+}
+
+// Whether this loan has none of the months `from` to `until`, or none before it was ended.
+spec fn leaves_free(loan: LoanOut, from: Month, until: Month) -> Bool {
+  first = month_number(loan.from)
+  last = if loan.ended is some(ended) { month_number(ended) - 1 } else { month_number(loan.until) }
+  last < first or last < month_number(from) or month_number(until) < first
 }
 
 pub spec fn player_of(move: Move) -> Text {
@@ -55,7 +71,8 @@ pub spec fn player_of(move: Move) -> Text {
     :sign(Signing { player, .. })
       | :sell(Selling { player, .. })
       | :extend(Extending { player, .. })
-      | :bonus(Rewarding { player, .. }) => player
+      | :bonus(Rewarding { player, .. })
+      | :loan_out(Lending { player, .. }) => player
   }
 }
 
@@ -63,6 +80,7 @@ pub spec fn date_of(move: Move) -> Month {
   match move {
     :sign(Signing { contract, .. }) | :extend(Extending { contract, .. }) => contract.from
     :sell(Selling { month, .. }) | :bonus(Rewarding { month, .. }) => month
+    :loan_out(lending) => lending.from
   }
 }
 
@@ -110,6 +128,10 @@ spec fn shows(player: Player, move: Move) -> Bool {
     :sell(Selling { month, price, .. }) => player.sale == Sale { month, price }
     :extend(extending) => player.extensions.has(extending.contract)
     :bonus(Rewarding { month, amount, .. }) => player.bonuses.has(Bonus { month, amount })
+    :loan_out(lending) => any loan in player.loans_out {
+      (loan.from, loan.until, loan.fee, loan.borrower_pays_percent)
+        == (lending.from, lending.until, lending.fee, lending.borrower_pays_percent)
+    }
   }
 }
 

@@ -5,10 +5,11 @@ import server/access_test { Customer }
 import server/request_search
 import server/scenarios { Reply, TestClient, anonymous, as_user, kill, power_loss, start, wait }
 import server/two_worlds
-import ./fixtures { bonus, extend, month, readme_books, sample_books, sell, sign, term }
+import ./fixtures { bonus, extend, lend, month, readme_books, sample_books, sell, sign, term }
 import ./model
 import ./moves { Move }
 import ./outlook { Books, Cap }
+import ./player { Term }
 import ./units { Pounds }
 
 with scenarios
@@ -635,6 +636,112 @@ test "finance records a loan out, even in closed months" {
     expect club.analyst.get(path).json_at("loans_out") == "[{lent}]"
     expect club.figures("loan_fees_received", 2025) == (600_000, 600_000)
     expect club.figures("wages", 2025) == (2_500_000, 4_166_667)
+  })
+}
+
+// A period's real headroom, staying up and relegated.
+fn Club.headrooms(self, last_season: Int) -> (Int, Int) {
+  (report, at) = (@director.get("/headroom"), "periods.{last_season - 2026}")
+  (report.int_at("{at}.staying_up.headroom"), report.int_at("{at}.relegated.headroom"))
+}
+
+fn Club.make(self, moves: List<Move>) {
+  expect commit(@director, build(@analyst, moves)).status() == 200
+}
+
+// The code of the 409 that a package of these moves gets. It mustn't be saved.
+fn Club.refusal(self, moves: List<Move>) -> Text {
+  saved = @analyst.get("/packages").body
+  reply = @analyst.post("/packages", draft(moves))
+  expect reply.status() == 409 and @analyst.get("/packages").body == saved
+  reply.text_at("error")
+}
+
+fn okoro_loan() -> Move { lend("ade-okoro", "2027-01", "2027-12", 3_000_000, 60) }
+
+test "a loan out adds its fee and the borrower's wages to the headroom, once it's committed" {
+  with_server(() => {
+    club = set_up_january()
+    real = club.director.get("/headroom").body
+    path = build(club.analyst, [okoro_loan()])
+    expect club.analyst.get(path).json_at("moves.0")
+      == `{"type":"loan_out","player":"ade-okoro","from":"2027-01","until":"2027-12",`
+        + `"fee":3000000,"borrower_pays_percent":60}`
+
+    shown = club.director.get("{path}/assessment")
+    expect shown.json_at("fits") == "true"
+    expect List.filled_by(
+      shown.int_at("periods.size"),
+      i => shown.int_at("periods.{i}.last_season"),
+    ) == [2026, 2027, 2028, 2029]
+    expect shown.int_at("periods.1.staying_up.headroom") == 21_000_000
+    expect shown.int_at("periods.1.relegated.headroom") == 20_400_000
+    expect club.director.get("/headroom").body == real
+    expect club.headrooms(2027) == (15_000_000, 15_000_000)
+
+    expect commit(club.director, path).status() == 200
+    expect club.headrooms(2027) == (21_000_000, 20_400_000)
+    expect club.figures("wages") == (3_500_000, 3_500_000)
+    expect club.figures("wages_if_relegated") == (2_100_000, 2_100_000)
+    expect club.figures("loan_fees_received") == (1_500_000, 1_500_000)
+    expect club.figures("amortisation") == (10_000_000, 10_000_000)
+  })
+}
+
+// The README's package, with the loan at index `at`.
+fn swap_with_loan(at: Int, sold_in: Str, price: Pounds) -> List<Move> {
+  var moves = readme_swap(sold_in, price)
+  moves.insert(at, okoro_loan())
+  moves
+}
+
+test "a lent player's lowest price allows for his sale ending or cancelling the loan" {
+  with_server(() => {
+    (club, at) = (set_up_january(), each(1, 2))
+    canceled = build(club.analyst, swap_with_loan(1, "2027-01", 0))
+    expect club.analyst.get("{canceled}/assessment").int_at("sales.0.lowest_price") == 16_500_000
+
+    path = build(club.analyst, swap_with_loan(at, "2027-07", 14_499_999))
+    shown = club.analyst.get("{path}/assessment")
+    expect shown.int_at("sales.0.lowest_price") == 14_500_000
+    expect shown.int_at("sales.0.lowest_price_staying_up") == 10_500_000
+    expect commit(club.director, path).text_at("error") == "over_cap"
+
+    club.make(swap_with_loan(at, "2027-07", 14_500_000))
+    expect club.figures("loan_fees_received") == (1_500_000, 1_500_000)
+    expect club.figures("book_value_sold") == (0, 20_000_000)
+    expect not club.finance.get("/players/ade-okoro").contains("ended")
+  })
+}
+
+test "the borrower pays a share of the wage that's due after an extension" {
+  with_server(() => {
+    club = set_up_january()
+    extension = Term { ..term("2027-07", "2030-06", 7_000_000), relegation_wage_cut_percent: 40 }
+    club.make([
+      extend("ade-okoro", extension),
+      lend("ade-okoro", "2027-03", "2027-09", 1_000_000, 33),
+    ])
+    expect club.figures("wages") == (4_450_000, 6_422_500)
+    expect club.figures("wages_if_relegated") == (2_670_000, 3_853_500)
+    expect club.figures("loan_fees_received") == (571_428, 428_572)
+  })
+}
+
+test "a loan out that can't be made, or makes no sense, isn't saved" {
+  with_server(() => {
+    club = set_up_january()
+    expect club.refusal([lend("ade-okoro", "2026-12", "2027-12")]) == "month_closed"
+    expect club.refusal([lend("ade-okoro", "2029-01", "2029-07")]) == "not_under_contract"
+    expect club.refusal([sell("ade-okoro", "2027-07", 1), lend("ade-okoro", "2027-07", "2027-12")])
+      == "already_sold"
+
+    for (good, bad) in [(":60", ":101"), ("2027-12", "2026-12"), (":60", `:60,"ended":"2027-04"`)] {
+      expect club.analyst.post("/packages", draft([okoro_loan()]).replace(good, bad)).status()
+        == 400
+    }
+
+    expect club.analyst.get("/packages").int_at("packages.size") == 0
   })
 }
 

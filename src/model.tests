@@ -1,6 +1,6 @@
 // A slow model of the books, which goes through each contract a month at a time. It calls none of
 // the code that it checks.
-import ./moves { Move }
+import ./moves { Lending, Move }
 import ./outlook { Books }
 import ./player { Bonus, LoanOut, Player, Sale, Term }
 import ./units { Month }
@@ -136,6 +136,13 @@ pub fn after_move(books: Books, move: Move) -> Books? {
       after.squad[rewarding.player] = Player { ..was, bonuses: was.bonuses + [bonus] }
       rewarding.month
     }
+    :loan_out(Lending { player, from, until, fee, borrower_pays_percent }) => {
+      was = try books.squad.get(player)
+      if not can_lend(was, from, until) { return none }
+      loan = LoanOut { from, until, fee, borrower_pays_percent }
+      after.squad[player] = Player { ..was, loans_out: was.loans_out + [loan] }
+      from
+    }
   }
 
   if index(when) < first_open(books) { none } else { after }
@@ -158,4 +165,13 @@ pub fn cost_so_far(books: Books, id: Str, is_down: Bool) -> Int {
 fn plays_in(player: Player, month: Month) -> Bool {
   if player.sale is some(sale) and sale.month < month { return false }
   (player.extensions + [player.contract]).any(term => term.from <= month <= term.until)
+}
+
+fn can_lend(player: Player, from: Month, until: Month) -> Bool {
+  if player.sale is some(sale) and sale.month <= from { return false }
+  taken = player.loans_out.flat_map(loan => months_run(loan.from, loan.until, [loan.ended]))
+  signed =
+    (player.extensions + [player.contract]).flat_map(term => months_run(term.from, term.until, []))
+  player.loans_out.size < 20
+    and months_run(from, until, []).all(now => signed.has(now) and not taken.has(now))
 }

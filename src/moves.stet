@@ -1,9 +1,9 @@
-// The signings, sales, extensions and bonuses that a package is made of.
+// The signings, sales, extensions, bonuses and loans that a package is made of.
 import json { Json }
 import ./ledger
 import ./outlook { Books, max_players, PlayerId }
-import ./player { Bonus, Name, Player, Sale, Term }
-import ./units { Month, Pounds, season_of }
+import ./player { Bonus, LoanOut, Name, Percent, Player, Sale, Term }
+import ./units { Month, Pounds, month_number, season_of }
 
 pub const max_moves = 100
 
@@ -12,7 +12,21 @@ pub data Selling { player: PlayerId, month: Month, price: Pounds }
 pub data Extending { player: PlayerId, contract: Term }
 pub data Rewarding { player: PlayerId, month: Month, amount: Pounds }
 
-pub type Move = sign(Signing) | sell(Selling) | extend(Extending) | bonus(Rewarding)
+pub data Lending {
+  player: PlayerId,
+  from: Month,
+  until: Month,
+  fee: Pounds,
+  borrower_pays_percent: Percent,
+} where month_number(from) <= month_number(until), "can't end before it starts"
+
+pub type Move =
+  | sign(Signing)
+  | sell(Selling)
+  | extend(Extending)
+  | bonus(Rewarding)
+  | loan_out(Lending)
+
 pub Move is Json { tag = :member("type") }
 
 pub type Moves = List<Move> where it.size <= max_moves
@@ -25,7 +39,8 @@ pub table Obstacle   | reason: Literal {
   already_sold       | "is for a player who has been sold"
   not_under_contract | "is dated outside the player's contract"
   not_an_extension   | "must start after the player's latest term starts, leave no gap, and end later"
-  record_full        | "gives the player too many extensions or bonuses"
+  loan_overlap       | "shares a month with another of the player's loans out"
+  record_full        | "gives the player too many extensions, bonuses or loans out"
   books_full         | "signs a player when the books have no room for another"
 }
 
@@ -38,6 +53,7 @@ pub fn Move.player(self) -> Str {
     :sell(selling) => selling.player
     :extend(extending) => extending.player
     :bonus(rewarding) => rewarding.player
+    :loan_out(lending) => lending.player
   }
 }
 
@@ -47,6 +63,7 @@ fn Move.month(self) -> Month {
     :sell(selling) => selling.month
     :extend(extending) => extending.contract.from
     :bonus(rewarding) => rewarding.month
+    :loan_out(lending) => lending.from
   }
 }
 
@@ -116,6 +133,8 @@ fn Move.applied_to(self, found: Player?) -> Player {
     (:sell(Selling { month, price, .. }), some(was)) => sold(was, Sale { month, price })
     (:extend(extending), some(was)) => extended(was, extending.contract)
     (:bonus(Rewarding { month, amount, .. }), some(was)) => rewarded(was, Bonus { month, amount })
+    (:loan_out(Lending { from, until, fee, borrower_pays_percent, .. }), some(was)) =>
+      lent(was, LoanOut { from, until, fee, borrower_pays_percent })
   }
 }
 
@@ -137,4 +156,15 @@ fn rewarded(was: Player, bonus: Bonus) -> Player {
   if not was.is_under_contract(bonus.month) { fail Obstacle.not_under_contract }
   if was.bonuses.size == player.max_bonuses { fail Obstacle.record_full }
   Player { ..was, bonuses: was.bonuses + [bonus] }
+}
+
+fn lent(was: Player, loan: LoanOut) -> Player {
+  if was.sale is some(sale) and sale.month <= loan.from { fail Obstacle.already_sold }
+  if not (was.is_under_contract(loan.from) and was.is_under_contract(loan.until)) {
+    fail Obstacle.not_under_contract
+  }
+
+  if was.loans_out.any(other => loan.overlaps(other)) { fail Obstacle.loan_overlap }
+  if was.loans_out.size == player.max_loans_out { fail Obstacle.record_full }
+  Player { ..was, loans_out: was.loans_out + [loan] }
 }

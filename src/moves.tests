@@ -1,4 +1,4 @@
-import ./fixtures { bonus, extend, month, sample_books, sell, sign, term }
+import ./fixtures { bonus, extend, lend, month, sample_books, sell, sign, term }
 import ./outlook { Cap }
 
 test "a move builds on those before it" {
@@ -54,6 +54,7 @@ test "nothing is dated back into a closed month, and the current one is open" {
     bonus("ade", when, 1),
     extend("ade", contract),
     sign("bo", 1, contract),
+    lend("ade", when, "2027-06"),
   )
   expect obstacle_to([move], books) == expected
 }
@@ -88,4 +89,28 @@ test "the books have room for 2,000 players, including those who have been sold"
   moves = [sign("bo", 1, contract), sell("ade", "2027-01", 1)]
   expect obstacle_to(moves, books) is none
   expect obstacle_to(moves + [sign("cy", 1, contract)], books) == :books_full
+}
+
+test "a loan out is refused for the first reason that applies" {
+  monthly = List.filled_by(20, i => {
+    when = "{2027 + i / 10}-{(i % 10 + 1).zero_pad(2)}"
+    lend("ade", when, when)
+  })
+
+  full = monthly + [sell("ade", "2028-01", 1)]
+  expect obstacle_to(full) is none
+  expect obstacle_to(full + [lend("bo", "2026-06", "2029-07")]) == :season_closed
+  expect obstacle_to(full + [lend("bo", "2028-01", "2029-07")]) == :no_such_player
+  expect obstacle_to(full + [lend("ade", "2028-01", "2029-07")]) == :already_sold
+  expect obstacle_to(full + [lend("ade", "2027-12", "2029-07")]) == :not_under_contract
+  expect obstacle_to(full + [lend("ade", "2027-12", "2028-01")]) == :loan_overlap
+  expect obstacle_to(full + [lend("ade", "2027-10", "2027-12")]) == :loan_overlap
+  expect obstacle_to(full + [lend("ade", "2027-11", "2027-12")]) == :record_full
+}
+
+test "a loan out may run into an extension, but can't start before the contract" {
+  (signing, extension) =
+    (sign("bo", 1, term("2027-01", "2027-06")), extend("bo", term("2027-07", "2028-06")))
+  expect obstacle_to([signing, extension, lend("bo", "2027-01", "2028-06")]) is none
+  expect obstacle_to([signing, lend("bo", "2026-12", "2027-06")]) == :not_under_contract
 }
