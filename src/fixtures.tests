@@ -1,7 +1,7 @@
 // Short ways to write the values that several modules' tests need.
 import time
 import ./units { Month, Pounds }
-import ./moves { Extending, Lending, Move, Rewarding, Selling, Signing }
+import ./moves { Ending, Extending, Lending, Move, Rewarding, Selling, Signing }
 import ./outlook { Books, Cap, Forecast, Trading }
 import ./player { LoanOut, Percent, Player, Term }
 
@@ -40,6 +40,8 @@ pub fn lend(id: Str, from: Str, until: Str, fee: Pounds = 0, percent: Percent = 
     borrower_pays_percent: percent,
   })
 }
+
+pub fn end_loan(id: Str, when: Str) -> Move { :end_loan(Ending { player: id, month: month(when) }) }
 
 // A club in 2026/27 with forecasts from 2024 to 2031. It loses 10 a season before its players, or
 // 15 if it's relegated. Its one player, "ade", costs 10 a season in fee and 12 in wages until June

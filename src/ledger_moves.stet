@@ -55,8 +55,15 @@ pub spec fn player_after(found: Player?, move: Move) -> Player? {
           ..was,
           loans_out: was.loans_out + [LoanOut { from, until, fee, borrower_pays_percent }],
         }
+    :end_loan(ending) => with_loan_ended(was, ending.month)
     else => none
   }
+}
+
+spec fn with_loan_ended(was: Player, month: Month) -> Player? {
+  at = try was.loans_out.find_where(loan => loan.with_sale(was.sale).covers(month_number(month)))
+  ended = LoanOut { ..was.loans_out[at], ended: month }
+  Player { ..was, loans_out: was.loans_out.with_item_at(at, ended) }
 }
 
 // Whether this loan has none of the months `from` to `until`, or none before it was ended.
@@ -72,7 +79,8 @@ pub spec fn player_of(move: Move) -> Text {
       | :sell(Selling { player, .. })
       | :extend(Extending { player, .. })
       | :bonus(Rewarding { player, .. })
-      | :loan_out(Lending { player, .. }) => player
+      | :loan_out(Lending { player, .. })
+      | :end_loan(Ending { player, .. }) => player
   }
 }
 
@@ -81,6 +89,7 @@ pub spec fn date_of(move: Move) -> Month {
     :sign(Signing { contract, .. }) | :extend(Extending { contract, .. }) => contract.from
     :sell(Selling { month, .. }) | :bonus(Rewarding { month, .. }) => month
     :loan_out(lending) => lending.from
+    :end_loan(ending) => ending.month
   }
 }
 
@@ -132,7 +141,16 @@ spec fn shows(player: Player, move: Move) -> Bool {
       (loan.from, loan.until, loan.fee, loan.borrower_pays_percent)
         == (lending.from, lending.until, lending.fee, lending.borrower_pays_percent)
     }
+    :end_loan(ending) => any loan in player.loans_out {
+      was_ended_by(loan.with_sale(player.sale), ending.month)
+    }
   }
+}
+
+// A later move may end the same loan sooner.
+spec fn was_ended_by(loan: Loan, month: Month) -> Bool {
+  loan.ended is some(ended)
+    and month_number(ended) <= month_number(month) <= month_number(loan.until)
 }
 
 // The harm: a package rewrites a season that's closed.

@@ -47,6 +47,13 @@ fn Player.spell_out(self, loan: LoanOut) -> Spell {
   Spell { fee: loan.fee, from: loan.from, until: loan.until, stop: @until_sold(loan.end()) }
 }
 
+fn Spell.covers(self, month: Month) -> Bool { month_number(@from) <= month_number(month) < @stop }
+
+// The position of the loan out that still covers this month.
+pub fn Player.find_loan_out(self, month: Month) -> Int? {
+  @loans_out.find_where(loan => @spell_out(loan).covers(month))
+}
+
 // What has still to count at the start of month `at`. A season's share is the fall in this, so
 // rounding can't lose a pound or count one twice.
 fn Spell.fee_left(self, at: Int) -> Pounds {
@@ -73,9 +80,9 @@ fn Player.loan_fees_received(self) -> List<Int> {
 }
 
 // The rules for a loan, for claims to use. `transfer` is the month of a lent player's sale.
-spec data Loan { fee: Pounds, from: Month, until: Month, ended: Month?, transfer: Month? }
+pub spec data Loan { fee: Pounds, from: Month, until: Month, ended: Month?, transfer: Month? }
 
-spec fn LoanOut.with_sale(self, sale: Sale?) -> Loan {
+pub spec fn LoanOut.with_sale(self, sale: Sale?) -> Loan {
   Loan { fee: @fee, from: @from, until: @until, ended: @ended, transfer: sale?.month }
 }
 
@@ -87,7 +94,7 @@ spec fn Loan.is_stopped_by(self, at: Int) -> Bool {
 
 spec fn Loan.is_canceled(self) -> Bool { @is_stopped_by(month_number(@from)) }
 
-spec fn Loan.covers(self, at: Int) -> Bool {
+pub spec fn Loan.covers(self, at: Int) -> Bool {
   month_number(@from) <= at <= month_number(@until) and not @is_stopped_by(at)
 }
 

@@ -5,7 +5,9 @@ import server/access_test { Customer }
 import server/request_search
 import server/scenarios { Reply, TestClient, anonymous, as_user, kill, power_loss, start, wait }
 import server/two_worlds
-import ./fixtures { bonus, extend, lend, month, readme_books, sample_books, sell, sign, term }
+import ./fixtures {
+  bonus, end_loan, extend, lend, month, readme_books, sample_books, sell, sign, term,
+}
 import ./model
 import ./moves { Move }
 import ./outlook { Books, Cap }
@@ -688,6 +690,33 @@ test "a loan out adds its fee and the borrower's wages to the headroom, once it'
   })
 }
 
+test "a recall brings the wages back, and the rest of the loan's fee forward" {
+  with_server(() => {
+    club = set_up_january()
+    club.make([okoro_loan()])
+    club.make([end_loan("ade-okoro", "2027-04")])
+    expect club.figures("wages") == (4_250_000, 5_000_000)
+    expect club.figures("loan_fees_received") == (3_000_000, 0)
+    expect club.headrooms(2027) == (18_750_000, 18_750_000)
+    expect club.finance.get("/players/ade-okoro").text_at("loans_out.0.ended") == "2027-04"
+
+    again = draft([lend("ade-okoro", "2027-04", "2027-12")])
+    expect club.analyst.post("/packages", again).status() == 201
+    expect club.refusal([lend("ade-okoro", "2027-03", "2027-12")]) == "loan_overlap"
+    expect club.refusal([end_loan("ade-okoro", "2027-05")]) == "not_on_loan"
+  })
+}
+
+test "a recall in the loan's first month leaves every figure as it was before the loan" {
+  with_server(() => {
+    club = set_up_january()
+    real = club.director.get("/headroom").body
+    club.make([okoro_loan()])
+    club.make([end_loan("ade-okoro", "2027-01")])
+    expect club.director.get("/headroom").body == real
+  })
+}
+
 // The README's package, with the loan at index `at`.
 fn swap_with_loan(at: Int, sold_in: Str, price: Pounds) -> List<Move> {
   var moves = readme_swap(sold_in, price)
@@ -838,7 +867,11 @@ test "when directors race for the same headroom or the same player, only one win
   with_server(() => {
     Club { admin, analyst, director, .. } = set_up_club()
     directors = [director, hire(admin, "don", "director").0]
-    move = each(bonus("ade", "2027-01", 20), sell("ade", "2027-01", 0))
+    move = each(
+      bonus("ade", "2027-01", 20),
+      sell("ade", "2027-01", 0),
+      lend("ade", "2027-01", "2027-06", 5),
+    )
     paths = [build(analyst, [move]), build(analyst, [move])]
     promised = analyst.get("{paths[0]}/assessment").int_at("periods.2.relegated.headroom")
     statuses =
@@ -937,9 +970,12 @@ fn set_up_team(name: Str) -> Customer {
   }
 
   // The access test copies a route's first request, and makes up the other kinds of move. It can't
-  // make up an extension that ends later than the contract, so that one has to come first.
-  extension = extend("{name}-spare", term("2027-01", "2030-06"))
+  // make up an extension that ends later than the contract, so that one has to come first. The
+  // spare is on loan before its months, so that a loan can be both ended and made.
+  extension = extend("{name}-spare", term("2028-01", "2030-06"))
   _ = analyst.put(build(analyst, [extension]), draft([extension]))
+  _ = commit(director, build(analyst, [lend("{name}-spare", "2026-12", "2027-12", 200)]))
+  _ = build(analyst, [end_loan("{name}-spare", "2027-01")])
   _ = commit(director, build(analyst, [sell(name, "2027-01", 200)]))
   _ = build(analyst, [sign("{name}-new", 10, term("2027-01", "2028-06"))])
   _ = build(analyst, [bonus("{name}-spare", "2027-01", 1)])

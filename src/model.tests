@@ -1,6 +1,6 @@
 // A slow model of the books, which goes through each contract a month at a time. It calls none of
 // the code that it checks.
-import ./moves { Lending, Move }
+import ./moves { Ending, Lending, Move }
 import ./outlook { Books }
 import ./player { Bonus, LoanOut, Player, Sale, Term }
 import ./units { Month }
@@ -143,6 +143,10 @@ pub fn after_move(books: Books, move: Move) -> Books? {
       after.squad[player] = Player { ..was, loans_out: was.loans_out + [loan] }
       from
     }
+    :end_loan(Ending { player, month }) => {
+      after.squad[player] = try with_loan_ended(try books.squad.get(player), month)
+      month
+    }
   }
 
   if index(when) < first_open(books) { none } else { after }
@@ -174,4 +178,12 @@ fn can_lend(player: Player, from: Month, until: Month) -> Bool {
     (player.extensions + [player.contract]).flat_map(term => months_run(term.from, term.until, []))
   player.loans_out.size < 20
     and months_run(from, until, []).all(now => signed.has(now) and not taken.has(now))
+}
+
+fn with_loan_ended(was: Player, month: Month) -> Player? {
+  loans_out = was.loans_out.map(loan => {
+    if months_lent(was, loan).has(index(month)) { LoanOut { ..loan, ended: month } } else { loan }
+  })
+
+  if loans_out == was.loans_out { none } else { Player { ..was, loans_out } }
 }

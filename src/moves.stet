@@ -20,12 +20,15 @@ pub data Lending {
   borrower_pays_percent: Percent,
 } where month_number(from) <= month_number(until), "can't end before it starts"
 
+pub data Ending { player: PlayerId, month: Month }
+
 pub type Move =
   | sign(Signing)
   | sell(Selling)
   | extend(Extending)
   | bonus(Rewarding)
   | loan_out(Lending)
+  | end_loan(Ending)
 
 pub Move is Json { tag = :member("type") }
 
@@ -40,6 +43,7 @@ pub table Obstacle   | reason: Literal {
   not_under_contract | "is dated outside the player's contract"
   not_an_extension   | "must start after the player's latest term starts, leave no gap, and end later"
   loan_overlap       | "shares a month with another of the player's loans out"
+  not_on_loan        | "is dated in a month that none of the player's loans still covers"
   record_full        | "gives the player too many extensions, bonuses or loans out"
   books_full         | "signs a player when the books have no room for another"
 }
@@ -54,6 +58,7 @@ pub fn Move.player(self) -> Str {
     :extend(extending) => extending.player
     :bonus(rewarding) => rewarding.player
     :loan_out(lending) => lending.player
+    :end_loan(ending) => ending.player
   }
 }
 
@@ -64,6 +69,7 @@ fn Move.month(self) -> Month {
     :extend(extending) => extending.contract.from
     :bonus(rewarding) => rewarding.month
     :loan_out(lending) => lending.from
+    :end_loan(ending) => ending.month
   }
 }
 
@@ -135,6 +141,7 @@ fn Move.applied_to(self, found: Player?) -> Player {
     (:bonus(Rewarding { month, amount, .. }), some(was)) => rewarded(was, Bonus { month, amount })
     (:loan_out(Lending { from, until, fee, borrower_pays_percent, .. }), some(was)) =>
       lent(was, LoanOut { from, until, fee, borrower_pays_percent })
+    (:end_loan(ending), some(was)) => returned(was, ending.month)
   }
 }
 
@@ -167,4 +174,11 @@ fn lent(was: Player, loan: LoanOut) -> Player {
   if was.loans_out.any(other => loan.overlaps(other)) { fail Obstacle.loan_overlap }
   if was.loans_out.size == player.max_loans_out { fail Obstacle.record_full }
   Player { ..was, loans_out: was.loans_out + [loan] }
+}
+
+fn returned(was: Player, month: Month) -> Player {
+  at = was.find_loan_out(month) else fail Obstacle.not_on_loan
+  var loans_out = copy was.loans_out
+  loans_out[at] = LoanOut { ..loans_out[at], ended: month }
+  Player { ..was, loans_out }
 }

@@ -1,4 +1,6 @@
-import ./fixtures { bonus, extend, lend, month, sample_books, sell, sign, term }
+import ./fixtures {
+  bonus, end_loan, ended, extend, lend, loan, month, sample_books, sell, sign, term,
+}
 import ./outlook { Cap }
 
 test "a move builds on those before it" {
@@ -113,4 +115,22 @@ test "a loan out may run into an extension, but can't start before the contract"
     (sign("bo", 1, term("2027-01", "2027-06")), extend("bo", term("2027-07", "2028-06")))
   expect obstacle_to([signing, extension, lend("bo", "2027-01", "2028-06")]) is none
   expect obstacle_to([signing, lend("bo", "2026-12", "2027-06")]) == :not_under_contract
+}
+
+test "a loan out can be ended just in a month that it still covers" {
+  loans = [lend("ade", "2028-01", "2028-06"), lend("ade", "2027-01", "2027-06")]
+  recall = end_loan("ade", "2027-04")
+  expect obstacle_to([recall]) == :not_on_loan
+  expect obstacle_to([end_loan("bo", "2027-04")]) == :no_such_player
+  expect obstacle_to(loans + [end_loan("ade", each("2026-12", "2027-07"))]) == :not_on_loan
+  expect obstacle_to(loans + [recall, recall]) == :not_on_loan
+  expect obstacle_to(loans + [sell("ade", "2027-04", 1), recall]) == :not_on_loan
+  expect obstacle_to(loans + [sell("ade", "2027-05", 1), recall]) is none
+
+  var books = after_moves(sample_books(), loans + [end_loan("ade", "2027-06"), recall])
+  expect books.squad["ade"].loans_out
+    == [loan("2028-01", "2028-06"), ended(loan("2027-01", "2027-06"), "2027-04")]
+
+  books.cap = Cap { ..books.cap, current_month: month("2027-03") }
+  expect obstacle_to([end_loan("ade", "2027-02")], books) == :month_closed
 }
