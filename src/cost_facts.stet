@@ -146,9 +146,8 @@ proof fn months_so_far(player: Player, from: Int, to: Int, line: Line) {
   decreases to - from
 
   spec is_sold = player.sale is some(sale) and from <= month_number(sale.month) < to
-  spec opening =
-    value_after(player.fee, player.contract, player.extensions, player.until_sold(from))
-  spec closing = value_after(player.fee, player.contract, player.extensions, player.until_sold(to))
+  spec opening = player.value_at(player.until_sold(from))
+  spec closing = player.value_at(player.until_sold(to))
   claim player.cost_between(from, to, line) == match line {
     :wages => player.paid_between(from, to, false)
     :wages_if_relegated => player.paid_between(from, to, true)
@@ -158,6 +157,7 @@ proof fn months_so_far(player: Player, from: Int, to: Int, line: Line) {
     :sale_proceeds => if is_sold and player.sale is some(sale) { sale.price } else { 0 }
     :players_sold => if is_sold { 1 } else { 0 }
     :loan_fees_received => fees_received(player.loans_out, player.sale, from, to)
+    :loan_fees_paid => player.fees_paid(from, to)
   }
 
   if from < to { months_so_far(player, from, to - 1, line) }

@@ -10,6 +10,7 @@ pub data Costs {
   sale_proceeds: Int = 0,
   players_sold: Int = 0,
   loan_fees_received: Int = 0,
+  loan_fees_paid: Int = 0,
 }
 
 pub fn Costs.plus(self, other: Costs) -> Costs {
@@ -22,6 +23,7 @@ pub fn Costs.plus(self, other: Costs) -> Costs {
     sale_proceeds: @sale_proceeds + other.sale_proceeds,
     players_sold: @players_sold + other.players_sold,
     loan_fees_received: @loan_fees_received + other.loan_fees_received,
+    loan_fees_paid: @loan_fees_paid + other.loan_fees_paid,
   }
 }
 
@@ -37,6 +39,7 @@ pub type Line =
   | sale_proceeds
   | players_sold
   | loan_fees_received
+  | loan_fees_paid
 
 pub spec fn Costs.amount(self, line: Line) -> Int {
   match line {
@@ -48,6 +51,7 @@ pub spec fn Costs.amount(self, line: Line) -> Int {
     :sale_proceeds => @sale_proceeds
     :players_sold => @players_sold
     :loan_fees_received => @loan_fees_received
+    :loan_fees_paid => @loan_fees_paid
   }
 }
 
@@ -66,6 +70,7 @@ pub spec fn Player.exact_cost(self, season: Int, line: Line) -> Int {
     :sale_proceeds => if is_sold and @sale is some(sale) { sale.price } else { 0 }
     :players_sold => if is_sold { 1 } else { 0 }
     :loan_fees_received => fees_received(@loans_out, @sale, from, to)
+    :loan_fees_paid => @fees_paid(from, to)
   }
 }
 
@@ -81,16 +86,17 @@ pub spec fn Player.cost_in_month(self, at: Int, line: Line) -> Int {
   if not (july_of(first_season) <= at < july_of(last_season + 1)) { return 0 }
   is_paid = at < @until_sold(at + 1)
   is_sold = @sale is some(sale) and month_number(sale.month) == at
-  opening = value_after(@fee, @contract, @extensions, @until_sold(at))
+  opening = @value_at(@until_sold(at))
   match line {
     :wages => @paid_in_month(at, false)
     :wages_if_relegated => @paid_in_month(at, true)
     :bonuses => if is_paid or is_sold { due_between(@bonuses, at, at + 1) } else { 0 }
-    :amortisation => opening - value_after(@fee, @contract, @extensions, @until_sold(at + 1))
+    :amortisation => opening - @value_at(@until_sold(at + 1))
     :book_value_sold => if is_sold { opening } else { 0 }
     :sale_proceeds => if is_sold and @sale is some(sale) { sale.price } else { 0 }
     :players_sold => if is_sold { 1 } else { 0 }
     :loan_fees_received => fees_received(@loans_out, @sale, at, at + 1)
+    :loan_fees_paid => @fees_paid(at, at + 1)
   }
 }
 
@@ -109,13 +115,15 @@ pub fn Player.costs(self) -> List<Costs> {
   claim result.sum(line => line.amortisation + line.book_value_sold) == @fee
   claim every line in result { line.amortisation >= 0 and line.book_value_sold >= 0 }
 
-  (wages, write_offs, received) = (@wages(), @write_offs(), @loan_fees_received())
+  (wages, write_offs) = (@wages(), @write_offs())
+  (received, paid) = (@loan_fees_received(), @loan_fees_paid())
   var costs = List.filled_by(season_count, i => Costs {
     wages: wages[i].full.ceil_div(parts_per_pound),
     wages_if_relegated: wages[i].cut.ceil_div(parts_per_pound),
     amortisation: write_offs[i].amortisation,
     book_value_sold: write_offs[i].book_value_sold,
     loan_fees_received: received[i],
+    loan_fees_paid: paid[i],
   })
 
   // A bonus in the month of a sale is still paid, as a pay-off would be.

@@ -27,8 +27,12 @@ pub spec fn player_after(found: Player?, move: Move) -> Player? {
   }
 
   was = try found
-  (latest, when) = (was.extensions.last() else was.contract, month_number(date_of(move)))
-  is_under_contract = month_number(was.contract.from) <= when <= month_number(latest.until)
+  if move is :end_loan(ending) { return with_loan_ended(was, ending.month) }
+
+  // The other moves are only for a player whom the club owns.
+  first = try was.contract
+  (latest, when) = (was.extensions.last() else first, month_number(date_of(move)))
+  is_under_contract = month_number(first.from) <= when <= month_number(latest.until)
   match move {
     :sell(Selling { month, price, .. }) if is_under_contract and was.sale is none => Player {
       ..was,
@@ -55,7 +59,6 @@ pub spec fn player_after(found: Player?, move: Move) -> Player? {
           ..was,
           loans_out: was.loans_out + [LoanOut { from, until, fee, borrower_pays_percent }],
         }
-    :end_loan(ending) => with_loan_ended(was, ending.month)
     else => none
   }
 }
@@ -168,8 +171,8 @@ pub proof fn closed_seasons_never_change(before: Ledger, moves: [Move], season: 
     total_with_player(so_far.squad, player_of(last), moved, season, line)
     if so_far.squad.get(player_of(last)) is some(was) {
       player.change_spares_earlier_seasons(was, moved, date_of(last), season, line)
-    } else {
-      player.signing_spares_earlier_seasons(moved.name, moved.fee, moved.contract, season, line)
+    } else if last is :sign(Signing { name, fee, contract, .. }) {
+      player.signing_spares_earlier_seasons(name, fee, contract, season, line)
     }
   }
 }

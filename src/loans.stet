@@ -16,6 +16,12 @@ pub data LoanOut {
 
 pub type LoansOut = List<LoanOut> where it.size <= max_loans_out
 
+// `contract` gives the loan's months, and the wage that the club pays. The loan stops early if he's
+// sent back at the start of `ended`, or bought.
+pub data LoanIn { fee: Pounds, contract: Term, ended: Month? = none }
+  where ends_within(contract.from, contract.until, ended),
+    "`ended` must be one of the loan's months"
+
 fn ends_within(from: Month, until: Month, ended: Month?) -> Bool {
   month = ended else return true
   month_number(from) <= month_number(month) <= month_number(until)
@@ -45,6 +51,12 @@ data Spell { fee: Pounds, from: Month, until: Month, stop: Int }
 
 fn Player.spell_out(self, loan: LoanOut) -> Spell {
   Spell { fee: loan.fee, from: loan.from, until: loan.until, stop: @until_sold(loan.end()) }
+}
+
+fn Player.spell_in(self, loan: LoanIn) -> Spell {
+  end = if loan.ended is some(month) { month_number(month) } else { loan.contract.end() }
+  stop = if @contract is some(bought) { min(end, bought.start()) } else { end }
+  Spell { fee: loan.fee, from: loan.contract.from, until: loan.contract.until, stop }
 }
 
 fn Spell.covers(self, month: Month) -> Bool { month_number(@from) <= month_number(month) < @stop }
@@ -79,11 +91,29 @@ fn Player.loan_fees_received(self) -> List<Int> {
   fees
 }
 
-// The rules for a loan, for claims to use. `transfer` is the month of a lent player's sale.
+// Has an item for each season.
+fn Player.loan_fees_paid(self) -> List<Int> {
+  var fees = List.filled(season_count, 0)
+  if @loan_in is some(loan) { @spell_in(loan).add_fee(edit fees) }
+  fees
+}
+
+// The rules for a loan, for claims to use. `transfer` is the month of a lent player's sale, or of a
+// borrowed one's purchase.
 pub spec data Loan { fee: Pounds, from: Month, until: Month, ended: Month?, transfer: Month? }
 
 pub spec fn LoanOut.with_sale(self, sale: Sale?) -> Loan {
   Loan { fee: @fee, from: @from, until: @until, ended: @ended, transfer: sale?.month }
+}
+
+pub spec fn LoanIn.with_purchase(self, bought: Term?) -> Loan {
+  Loan {
+    fee: @fee,
+    from: @contract.from,
+    until: @contract.until,
+    ended: @ended,
+    transfer: bought?.from,
+  }
 }
 
 // Whether it's ended early, at the start of month number `at` or before.
@@ -110,4 +140,8 @@ spec fn Loan.fee_between(self, from: Int, to: Int) -> Int { @fee_before(to) - @f
 
 spec fn fees_received(loans: [LoanOut], sale: Sale?, from: Int, to: Int) -> Int {
   loans.sum(loan => loan.with_sale(sale).fee_between(from, to))
+}
+
+spec fn Player.fees_paid(self, from: Int, to: Int) -> Int {
+  if @loan_in is some(loan) { loan.with_purchase(@contract).fee_between(from, to) } else { 0 }
 }

@@ -774,6 +774,39 @@ test "a loan out that can't be made, or makes no sense, isn't saved" {
   })
 }
 
+test "finance records a borrowed player, who has nothing of an owned one's" {
+  with_server(() => {
+    club = set_up_january()
+    expect club.finance.delete("/players/ade-okoro").status() == 204
+    months = `"from":"2026-01","until":"2027-12"`
+    contract = "\{{months}," + `"yearly_wage":120,"relegation_wage_cut_percent":0}`
+    borrowed = `{"name":"Kai Berg","loan_in":{"fee":24,"contract":` + contract
+    for rest in [
+      `},"sale":{"month":"2027-01","price":1}}`,
+      `},"bonuses":[{"month":"2027-01","amount":1}]}`,
+      `},"extensions":[` + contract + "]}",
+      `},"loans_out":[{"fee":1,"borrower_pays_percent":1,` + months + "}]}",
+      `},"fee":1}`,
+      `},"contract":` + contract + "}",
+      `,"ended":"2025-12"}}`,
+      `,"ended":"2028-01"}}`,
+    ] {
+      reply = club.finance.put("/players/kai-berg", json.parse(borrowed + rest).root().json())
+      expect reply.status() == 400
+    }
+
+    expect club.finance.put("/players/kai-berg", `{"name":"Kai Berg"}`).status() == 400
+    expect club.finance.put("/players/kai-berg", borrowed + `,"ended":"2027-08"}}`).status() == 201
+    expect club.figures("loan_fees_paid") == (12, 6) and club.figures("wages") == (120, 10)
+
+    record = club.finance.get("/players/kai-berg").body
+    expect club.finance.put("/players/kai-berg", record.replace("2027-08", "2026-09")).status()
+      == 200
+    expect club.figures("loan_fees_paid") == (18, 0) and club.figures("wages") == (20, 0)
+    expect club.refusal([sell("kai-berg", "2027-01", 1)]) == "not_owned"
+  })
+}
+
 fn start_with_admin(name: Str) {
   start(["ADMIN_NAME={name}", "ADMIN_PASSWORD={name} password"])
 }

@@ -2,14 +2,32 @@
 // the code that it checks.
 import ./moves { Ending, Lending, Move }
 import ./outlook { Books }
-import ./player { Bonus, LoanOut, Player, Sale, Term }
+import ./player { Bonus, LoanIn, LoanOut, Player, Sale, Term }
 import ./units { Month }
 
 fn index(month: Month) -> Int { (month.year - 2000) * 12 + month.month - 7 }
 
 // What the player costs in the months `from..to`, less what he's sold or lent for.
 fn net_cost(player: Player, from: Int, to: Int, is_down: Bool) -> Int {
-  var term = player.contract, to_spread: Int = player.fee, unspent: Int = player.fee
+  (own_cost, own_wage_parts) = cost_as_owned(player, from, to, is_down) else (0, 0)
+  var cost = own_cost, wage_parts = own_wage_parts
+  for loan in player.loans_out {
+    cost -= loan_fee(loan.fee, loan.until, months_lent(player, loan), from, to)
+  }
+
+  if player.loan_in is some(loan) {
+    months = months_borrowed(player, loan)
+    cost += loan_fee(loan.fee, loan.contract.until, months, from, to)
+    wage_parts += months.count(now => from <= now < to) * monthly_wage(loan.contract, is_down) * 100
+  }
+
+  cost + wage_parts.ceil_div(120_000)
+}
+
+// Returns what his own contracts cost apart from wages, and the club's share of their wages in
+// 120,000ths of a pound, or none if he's only borrowed.
+fn cost_as_owned(player: Player, from: Int, to: Int, is_down: Bool) -> (Int, Int)? {
+  var term = try player.contract, to_spread: Int = try player.fee, unspent = to_spread
   var cost = 0, wage_parts = 0, now = index(term.from)
   loop {
     counts = from <= now < to
@@ -42,11 +60,7 @@ fn net_cost(player: Player, from: Int, to: Int, is_down: Bool) -> Int {
     now += 1
   }
 
-  for loan in player.loans_out {
-    cost -= loan_fee(loan.fee, loan.until, months_lent(player, loan), from, to)
-  }
-
-  cost + wage_parts.ceil_div(120_000)
+  (cost, wage_parts)
 }
 
 // In 1,200ths of a pound.
@@ -67,6 +81,10 @@ fn months_run(from: Month, until: Month, stops: [Month?]) -> List<Int> {
 
 fn months_lent(player: Player, loan: LoanOut) -> List<Int> {
   months_run(loan.from, loan.until, [loan.ended, player.sale?.month])
+}
+
+fn months_borrowed(player: Player, loan: LoanIn) -> List<Int> {
+  months_run(loan.contract.from, loan.contract.until, [loan.ended, player.contract?.from])
 }
 
 // What counts in the months `from..to` of the fee for a loan that was to last to `until`.
@@ -122,7 +140,7 @@ pub fn after_move(books: Books, move: Move) -> Books? {
     }
     :extend(extending) => {
       (was, next) = (try books.squad.get(extending.player), extending.contract)
-      last = was.extensions.last() else was.contract
+      last = try terms(was).last()
       starts_in_time = last.from < next.from and index(next.from) <= index(last.until) + 1
       if was.sale is not none or not starts_in_time or next.until <= last.until { return none }
       if was.extensions.size == 20 { return none }
@@ -165,17 +183,20 @@ pub fn cost_so_far(books: Books, id: Str, is_down: Bool) -> Int {
   net_cost(books.squad.get(id) else return 0, 0, first_open(books), is_down)
 }
 
+fn terms(player: Player) -> List<Term> {
+  if player.contract is some(first) { [first] + player.extensions } else { [] }
+}
+
 // Whether one of his terms has this month, and he wasn't sold before it.
 fn plays_in(player: Player, month: Month) -> Bool {
   if player.sale is some(sale) and sale.month < month { return false }
-  (player.extensions + [player.contract]).any(term => term.from <= month <= term.until)
+  terms(player).any(term => term.from <= month <= term.until)
 }
 
 fn can_lend(player: Player, from: Month, until: Month) -> Bool {
   if player.sale is some(sale) and sale.month <= from { return false }
   taken = player.loans_out.flat_map(loan => months_run(loan.from, loan.until, [loan.ended]))
-  signed =
-    (player.extensions + [player.contract]).flat_map(term => months_run(term.from, term.until, []))
+  signed = terms(player).flat_map(term => months_run(term.from, term.until, []))
   player.loans_out.size < 20
     and months_run(from, until, []).all(now => signed.has(now) and not taken.has(now))
 }

@@ -39,6 +39,7 @@ pub table Obstacle   | reason: Literal {
   month_closed       | "is dated before the current month"
   player_exists      | "signs a player whose id is already in the books"
   no_such_player     | "is for a player who isn't in the books"
+  not_owned          | "is for a player who is only borrowed"
   already_sold       | "is for a player who has been sold"
   not_under_contract | "is dated outside the player's contract"
   not_an_extension   | "must start after the player's latest term starts, leave no gap, and end later"
@@ -136,12 +137,13 @@ fn Move.applied_to(self, found: Player?) -> Player {
     (:sign(Signing { name, fee, contract, .. }), none) => Player { name, fee, contract }
     (:sign(_), some(_)) => fail Obstacle.player_exists
     (_, none) => fail Obstacle.no_such_player
+    (:end_loan(ending), some(was)) => returned(was, ending.month)
+    (_, some(was)) if was.contract is none => fail Obstacle.not_owned
     (:sell(Selling { month, price, .. }), some(was)) => sold(was, Sale { month, price })
     (:extend(extending), some(was)) => extended(was, extending.contract)
     (:bonus(Rewarding { month, amount, .. }), some(was)) => rewarded(was, Bonus { month, amount })
     (:loan_out(Lending { from, until, fee, borrower_pays_percent, .. }), some(was)) =>
       lent(was, LoanOut { from, until, fee, borrower_pays_percent })
-    (:end_loan(ending), some(was)) => returned(was, ending.month)
   }
 }
 

@@ -156,7 +156,8 @@ pub fn Outlook.season_loss(self, season: Int, scenario: Scenario) -> Int? {
   }
 
   spent = trading.other_costs + wages + squad.bonuses + squad.amortisation + squad.book_value_sold
-  spent - trading.revenue - squad.sale_proceeds - squad.loan_fees_received
+  net_loan_fees = squad.loan_fees_paid - squad.loan_fees_received
+  spent + net_loan_fees - trading.revenue - squad.sale_proceeds
 }
 
 // How much more the club could lose in a period, which is negative if it's over the cap. Returns

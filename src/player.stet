@@ -40,17 +40,24 @@ pub type Extensions = List<Term> where it.size <= max_extensions
 pub type Bonuses = List<Bonus> where it.size <= max_bonuses
 
 // Each extension replaces the term before it, from its own first month on. A sale cancels the
-// extensions and bonuses that come after it.
+// extensions and bonuses that come after it. A player who is only borrowed has no `fee` or
+// `contract`.
 pub data Player {
   name: Name,
-  fee: Pounds,
-  contract: Term,
+  fee: Pounds?,
+  contract: Term?,
   extensions: Extensions = [],
   bonuses: Bonuses = [],
   sale: Sale? = none,
   loans_out: LoansOut = [],
+  loan_in: LoanIn? = none,
 }
-  where are_in_order(contract, extensions),
+  where contract is not none or loan_in is not none, "needs a contract or a loan_in",
+    (fee is none) == (contract is none), "needs both a fee and a contract, or neither",
+    if contract is none {
+      extensions.is_empty() and bonuses.is_empty() and loans_out.is_empty() and sale is none
+    }, "can't have extensions, bonuses, loans out or a sale while he's only borrowed",
+    if contract is some(first) { are_in_order(first, extensions) },
     "each extension must start after the term before it starts, leave no gap, and end later",
     if sale is some(sold) { is_covered(contract, extensions, sold.month) },
     "must be sold while under contract",
@@ -67,7 +74,7 @@ pub fn Player.is_under_contract(self, month: Month) -> Bool {
 }
 
 pub fn Player.can_extend_by(self, extension: Term) -> Bool {
-  extension.extends(latest_term(@contract, @extensions))
+  @contract is some(first) and extension.extends(latest_term(first, @extensions))
 }
 
 fn are_in_order(contract: Term, extensions: [Term]) -> Bool {
@@ -78,10 +85,11 @@ fn are_in_order(contract: Term, extensions: [Term]) -> Bool {
 
 fn latest_term(contract: Term, extensions: [Term]) -> Term { extensions.last() else contract }
 
-fn is_covered(contract: Term, extensions: [Term], month: Month) -> Bool {
-  contract.start() <= month_number(month) < latest_term(contract, extensions).end()
+fn is_covered(contract: Term?, extensions: [Term], month: Month) -> Bool {
+  first = contract else return false
+  first.start() <= month_number(month) < latest_term(first, extensions).end()
 }
 
-fn covers_loan(contract: Term, extensions: [Term], loan: LoanOut) -> Bool {
+fn covers_loan(contract: Term?, extensions: [Term], loan: LoanOut) -> Bool {
   is_covered(contract, extensions, loan.from) and is_covered(contract, extensions, loan.until)
 }

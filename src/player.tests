@@ -154,3 +154,24 @@ test "a record's loans out are under contract, share no month, and number at mos
   expect are_read(List.filled(19, canceled) + [year])
   expect not are_read(List.filled(20, canceled) + [year])
 }
+
+// A loan from 2026-07 to 2029-06, and any contract that buys him. Returns its fee and his wages in
+// each of those seasons.
+fn borrowed(ended_in: Month?, contract: Term? = none) -> List<(Int, Int)> {
+  loan_in = LoanIn { fee: 100, contract: term("2026-07", "2029-06", 13), ended: ended_in }
+  player = Player { name: "Kai Berg", fee: contract.map(_ => Pounds(0)), contract, loan_in }
+  player.costs()[26..29].map(costs => (costs.loan_fees_paid, costs.wages))
+}
+
+test "a loan in costs its fee and its wage, until he's sent back or bought" {
+  expect borrowed(none) == [(33, 13), (33, 13), (34, 13)]
+  expect borrowed(none, term("2029-07", "2030-06")) == borrowed(none)
+  expect borrowed(month("2027-07")) == [(33, 13), (67, 0), (0, 0)]
+  expect borrowed(month("2026-07")) == [(0, 0), (0, 0), (0, 0)]
+  expect borrowed(none, term(each("2026-07", "2026-01"), "2027-06", 5)) == [(0, 5), (0, 0), (0, 0)]
+
+  // His 6.50 as a borrowed player and his 2.50 as a bought one are rounded together.
+  bought = term("2027-01", "2030-06", 5)
+  expect borrowed(month("2028-01"), bought) == [(100, 9), (0, 5), (0, 5)]
+  expect borrowed(month("2026-08"), bought) == [(100, 4), (0, 5), (0, 5)]
+}

@@ -25,6 +25,10 @@ fn Player.wages(self) -> List<WageParts> {
   @add_wages(edit wages, Share { from, to, percent: 100 })
   for loan in @loans_out { @add_wages(edit wages, @borrowers_share(loan)) }
 
+  if @loan_in is some(loan) {
+    loan.contract.add_wages(edit wages, Share { from, to: @spell_in(loan).stop, percent: 100 })
+  }
+
   wages
 }
 
@@ -36,9 +40,10 @@ fn Player.borrowers_share(self, loan: LoanOut) -> Share {
 fn Player.add_wages(self, edit wages: List<WageParts>, share: Share) {
   require wages.size == season_count
 
+  contract = @contract else return
   var until = share.to
   for count in reverse 0..@extensions.size + 1 {
-    term = latest_term(@contract, @extensions[..count])
+    term = latest_term(contract, @extensions[..count])
     term.add_wages(edit wages, Share { ..share, to: until })
     until = min(until, term.start())
   }
@@ -58,8 +63,13 @@ fn Term.add_wages(self, edit wages: List<WageParts>, share: Share) {
   }
 }
 
-// The rule for wages: up to any sale, the club pays what's due, less a borrower's share of it.
+// The rule for wages. The club pays a loan in's wage while that runs. For its own player, it pays
+// what's due up to any sale, less a borrower's share of it.
 spec fn Player.paid_in_month(self, at: Int, is_cut: Bool) -> Int {
+  if @loan_in is some(loan) and loan.with_purchase(@contract).covers(at) {
+    return 100 * loan.contract.monthly_parts(is_cut)
+  }
+
   if @sale is some(sale) and month_number(sale.month) <= at { return 0 }
   (100 - percent_lent(@loans_out, @sale, at)) * @parts_in_month(@extensions.size + 1, at, is_cut)
 }
@@ -84,7 +94,8 @@ spec fn Player.parts_between(self, terms: Int, from: Int, to: Int, is_cut: Bool)
 // A month is paid by the latest of those terms that has started, unless that one has ended.
 spec fn Player.parts_in_month(self, terms: Int, month: Int, is_cut: Bool) -> Int {
   if not (1 <= terms <= @extensions.size + 1) { return 0 }
-  term = if terms == 1 { @contract } else { @extensions[terms - 2] }
+  contract = @contract else return 0
+  term = if terms == 1 { contract } else { @extensions[terms - 2] }
   if month < term.start() { return @parts_in_month(terms - 1, month, is_cut) }
   if month < term.end() { term.monthly_parts(is_cut) } else { 0 }
 }
@@ -105,7 +116,7 @@ spec fn Term.parts_between(self, from: Int, to: Int, is_cut: Bool) -> Int {
 
 proof fn months_split(player: Player, count: Int, term: Term, from: Int, to: Int, is_cut: Bool) {
   require 0 <= count <= player.extensions.size,
-    term == latest_term(player.contract, player.extensions[..count])
+    player.contract is some(first) and term == latest_term(first, player.extensions[..count])
   decreases to - from
   claim player.parts_between(count + 1, from, to, is_cut)
     == player.parts_between(count, from, min(to, term.start()), is_cut)

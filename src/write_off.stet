@@ -27,6 +27,12 @@ spec fn value_after(fee: Pounds, contract: Term, extensions: [Term], at: Int) ->
   latest.value_left(value_after(fee, contract, earlier, min(at, latest.start())), at)
 }
 
+// A player who is only borrowed has no value in the books.
+spec fn Player.value_at(self, at: Int) -> Pounds {
+  (some(fee), some(contract)) = (@fee, @contract) else return 0
+  value_after(fee, contract, @extensions, at)
+}
+
 fn Player.until_sold(self, at: Int) -> Int {
   if @sale is some(sale) { min(at, month_number(sale.month)) } else { at }
 }
@@ -34,22 +40,20 @@ fn Player.until_sold(self, at: Int) -> Int {
 // The book value at the start of a season. From a sale on, it stays at the value that was sold.
 spec fn Player.book_value(self, season: Int) -> Pounds {
   at = july_of(season.clamp(first_season, last_season + 1))
-  value_after(
-    @fee,
-    @contract,
-    @extensions,
-    if @sale is some(sale) { min(at, month_number(sale.month)) } else { at },
-  )
+  @value_at(if @sale is some(sale) { min(at, month_number(sale.month)) } else { at })
 }
 
 // Has an item for each season, and one for the end of the last.
 fn Player.book_values(self) -> List<Pounds> {
   claim result.size == season_count + 1
   claim every i, value in result {
-    value == value_after(@fee, @contract, @extensions, @until_sold(season_start(first_season + i)))
+    value == @value_at(@until_sold(season_start(first_season + i)))
   }
 
-  var values = List<Pounds>(), term = @contract, opening = @fee, begun = 0
+  (some(fee), some(contract)) =
+    (@fee, @contract) else return List.filled(season_count + 1, Pounds(0))
+
+  var values = List<Pounds>(), term = contract, opening = fee, begun = 0
   for i in 0..season_count + 1 {
     at = @until_sold(season_start(first_season + i))
     while begun < @extensions.size and @extensions[begun].start() <= at {
@@ -60,7 +64,7 @@ fn Player.book_values(self) -> List<Pounds> {
       begun += 1
     }
 
-    proof later_terms_change_nothing(@fee, @contract, @extensions, begun, at)
+    proof later_terms_change_nothing(fee, contract, @extensions, begun, at)
     values.push(term.value_left(opening, at))
   }
 
@@ -70,11 +74,12 @@ fn Player.book_values(self) -> List<Pounds> {
 // Whether `term` is the one that follows `begun` extensions, and began by month `at` with
 // `opening`.
 spec fn Player.is_in_force(self, begun: Int, term: Term, opening: Pounds, at: Int) -> Bool {
-  if begun == 0 { return term == @contract and opening == @fee }
+  (some(fee), some(contract)) = (@fee, @contract) else return false
+  if begun == 0 { return term == contract and opening == fee }
   0 < begun <= @extensions.size
     and term == @extensions[begun - 1]
     and term.start() <= at
-    and opening == value_after(@fee, @contract, @extensions[..begun - 1], term.start())
+    and opening == value_after(fee, contract, @extensions[..begun - 1], term.start())
 }
 
 // The part of the fee that's written off in one season: month by month, and at once by a sale.
@@ -84,18 +89,21 @@ data WriteOff { amortisation: Pounds, book_value_sold: Pounds }
 fn Player.write_offs(self) -> List<WriteOff> {
   claim never panics  // so no write-off is negative
   claim result.size == season_count
-  claim result.sum(part => part.amortisation + part.book_value_sold) == @fee
+  claim result.sum(part => part.amortisation + part.book_value_sold) == (@fee else 0)
   claim every i, part in result {
     part.amortisation == @exact_cost(first_season + i, :amortisation)
       and part.book_value_sold == @exact_cost(first_season + i, :book_value_sold)
   }
 
   values = @book_values()
-  proof value_starts_at_fee(@fee, @contract, @extensions, @until_sold(season_start(first_season)))
+  proof if (@fee, @contract) is (some(fee), some(contract)) {
+    value_starts_at_fee(fee, contract, @extensions, @until_sold(season_start(first_season)))
+  }
+
   var parts = List<WriteOff>()
   for i in 0..season_count {
     invariant parts.sum(part => part.amortisation + part.book_value_sold)
-      == @fee
+      == (@fee else 0)
         - if @sale is some(sale) and season_of(sale.month) < first_season + i {
           0
         } else {
@@ -103,13 +111,16 @@ fn Player.write_offs(self) -> List<WriteOff> {
         }
 
     season = first_season + i
-    proof value_never_rises(
-      @fee,
-      @contract,
-      @extensions,
-      @until_sold(season_start(season)),
-      @until_sold(season_start(season + 1)),
-    )
+    proof if (@fee, @contract) is (some(fee), some(contract)) {
+      value_never_rises(
+        fee,
+        contract,
+        @extensions,
+        @until_sold(season_start(season)),
+        @until_sold(season_start(season + 1)),
+      )
+    }
+
     is_sold = @sale is some(sale) and season_of(sale.month) == season
     parts.push(WriteOff {
       amortisation: values[i] - values[i + 1],
