@@ -1,4 +1,4 @@
-import ./fixtures { bonus, end_loan, extend, lend, month, sample_books, sell, sign, term }
+import ./fixtures { bonus, borrow, end_loan, extend, lend, month, sample_books, sell, sign, term }
 import ./model
 import ./moves { BadMove, Move, after_moves }
 import ./outlook { Books, Cap, Forecast, PeriodLength, Trading }
@@ -124,7 +124,7 @@ test "each sale is priced with the others as they are" {
 
 // Small choices, so that moves often meet the same player and packages land near the cap.
 type Who = ade | bo | cy
-type Kind = signing | sale | extension | reward | lending | ending
+type Kind = signing | sale | extension | reward | lending | borrowing | ending
 type Offset = Int where 0 <= it <= 47
 type Amount = Int where 0 <= it <= 200
 
@@ -148,6 +148,7 @@ fn Step.move(self) -> Move {
     :extension => extend(@who.name, contract)
     :reward => bonus(@who.name, "{from}", @amount)
     :lending => lend(@who.name, "{from}", "{until}", @amount, @cut)
+    :borrowing => borrow(@who.name, @amount, contract)
     :ending => end_loan(@who.name, "{from}")
   }
 }

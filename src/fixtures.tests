@@ -41,6 +41,10 @@ pub fn lend(id: Str, from: Str, until: Str, fee: Pounds = 0, percent: Percent = 
   })
 }
 
+pub fn borrow(id: Str, fee: Pounds, contract: Term) -> Move {
+  :loan_in(Signing { player: id, name: "A Loanee", fee, contract })
+}
+
 pub fn end_loan(id: Str, when: Str) -> Move { :end_loan(Ending { player: id, month: month(when) }) }
 
 // A club in 2026/27 with forecasts from 2024 to 2031. It loses 10 a season before its players, or

@@ -4,7 +4,7 @@ part ledger_moves, ledger_prices
 
 import ./moves { Ending, Extending, Lending, Move, Rewarding, Selling, Signing }
 import ./outlook { Cap, Forecast, Scenario, Trading }
-import ./player { Bonus, Line, Loan, LoanOut, Player, Sale }
+import ./player { Bonus, Line, Loan, LoanIn, LoanOut, Player, Sale }
 import ./units { first_season, last_season, Month, month_number, Pounds, Season, season_of }
 
 pub spec data Ledger { cap: Cap, forecasts: SpecMap<Int, Forecast>, squad: SpecMap<Text, Player> }

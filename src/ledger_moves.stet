@@ -11,7 +11,7 @@ pub spec fn Ledger.after(self, moves: [Move]) -> Ledger? {
 
 pub spec fn Ledger.after_move(self, move: Move) -> Ledger? {
   if @is_closed(date_of(move)) { return none }
-  if move is :sign(_) and @squad.size() >= 2_000 { return none }
+  if not @squad.has(player_of(move)) and @squad.size() >= 2_000 { return none }
   player = try player_after(@squad.get(player_of(move)), move)
   Ledger { ..self, squad: @squad.with_entry(player_of(move), player) }
 }
@@ -23,7 +23,13 @@ spec fn Ledger.is_closed(self, month: Month) -> Bool {
 
 pub spec fn player_after(found: Player?, move: Move) -> Player? {
   if move is :sign(Signing { name, fee, contract, .. }) {
-    return if found is none { Player { name, fee, contract } } else { none }
+    if found?.contract is not none { return none }
+    return Player { name, fee, contract, loan_in: found?.loan_in }
+  }
+
+  if move is :loan_in(Signing { name, fee, contract, .. }) {
+    if found is not none { return none }
+    return Player { name, fee: none, contract: none, loan_in: LoanIn { fee, contract } }
   }
 
   was = try found
@@ -64,6 +70,10 @@ pub spec fn player_after(found: Player?, move: Move) -> Player? {
 }
 
 spec fn with_loan_ended(was: Player, month: Month) -> Player? {
+  if was.loan_in is some(loan) and loan.with_purchase(was.contract).covers(month_number(month)) {
+    return Player { ..was, loan_in: LoanIn { ..loan, ended: month } }
+  }
+
   at = try was.loans_out.find_where(loan => loan.with_sale(was.sale).covers(month_number(month)))
   ended = LoanOut { ..was.loans_out[at], ended: month }
   Player { ..was, loans_out: was.loans_out.with_item_at(at, ended) }
@@ -83,13 +93,16 @@ pub spec fn player_of(move: Move) -> Text {
       | :extend(Extending { player, .. })
       | :bonus(Rewarding { player, .. })
       | :loan_out(Lending { player, .. })
+      | :loan_in(Signing { player, .. })
       | :end_loan(Ending { player, .. }) => player
   }
 }
 
 pub spec fn date_of(move: Move) -> Month {
   match move {
-    :sign(Signing { contract, .. }) | :extend(Extending { contract, .. }) => contract.from
+    :sign(Signing { contract, .. })
+      | :extend(Extending { contract, .. })
+      | :loan_in(Signing { contract, .. }) => contract.from
     :sell(Selling { month, .. }) | :bonus(Rewarding { month, .. }) => month
     :loan_out(lending) => lending.from
     :end_loan(ending) => ending.month
@@ -144,9 +157,11 @@ spec fn shows(player: Player, move: Move) -> Bool {
       (loan.from, loan.until, loan.fee, loan.borrower_pays_percent)
         == (lending.from, lending.until, lending.fee, lending.borrower_pays_percent)
     }
-    :end_loan(ending) => any loan in player.loans_out {
-      was_ended_by(loan.with_sale(player.sale), ending.month)
-    }
+    :loan_in(signing) =>
+      player.loan_in is some(loan) and loan.fee == signing.fee and loan.contract == signing.contract
+    :end_loan(Ending { month, .. }) => (player.loan_in is some(loan)
+        and was_ended_by(loan.with_purchase(player.contract), month))
+      or player.loans_out.any(lent => was_ended_by(lent.with_sale(player.sale), month))
   }
 }
 

@@ -61,6 +61,10 @@ fn Player.spell_in(self, loan: LoanIn) -> Spell {
 
 fn Spell.covers(self, month: Month) -> Bool { month_number(@from) <= month_number(month) < @stop }
 
+pub fn Player.is_borrowed_in(self, month: Month) -> Bool {
+  @loan_in is some(loan) and @spell_in(loan).covers(month)
+}
+
 // The position of the loan out that still covers this month.
 pub fn Player.find_loan_out(self, month: Month) -> Int? {
   @loans_out.find_where(loan => @spell_out(loan).covers(month))

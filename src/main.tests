@@ -6,7 +6,7 @@ import server/request_search
 import server/scenarios { Reply, TestClient, anonymous, as_user, kill, power_loss, start, wait }
 import server/two_worlds
 import ./fixtures {
-  bonus, end_loan, extend, lend, month, readme_books, sample_books, sell, sign, term,
+  bonus, borrow, end_loan, extend, lend, month, readme_books, sample_books, sell, sign, term,
 }
 import ./model
 import ./moves { Move }
@@ -804,6 +804,58 @@ test "finance records a borrowed player, who has nothing of an owned one's" {
       == 200
     expect club.figures("loan_fees_paid") == (18, 0) and club.figures("wages") == (20, 0)
     expect club.refusal([sell("kai-berg", "2027-01", 1)]) == "not_owned"
+  })
+}
+
+fn berg_loan(fee: Pounds) -> Move {
+  contract = Term { ..term("2027-01", "2028-06", 2_400_000), relegation_wage_cut_percent: 50 }
+  borrow("kai-berg", fee, contract)
+}
+
+test "a loan in has to fit, and doesn't make the player the club's" {
+  with_server(() => {
+    club = set_up_january()
+    path = build(club.analyst, [berg_loan(11_400_000)])
+    expect club.analyst.get(path).text_at("moves.0.type") == "loan_in"
+    expect club.analyst.get("{path}/assessment").json_at("fits") == "true"
+    expect commit(club.director, build(club.analyst, [berg_loan(11_400_001)])).text_at("error")
+      == "over_cap"
+
+    club.make([berg_loan(6_000_000)])
+    expect club.figures("loan_fees_paid") == (2_000_000, 4_000_000)
+    expect club.headrooms(2027) == (5_400_000, 6_600_000)
+    expect club.finance.get("/players/kai-berg").body
+      == `{"version":1,"name":"A Loanee","extensions":[],"bonuses":[],"loans_out":[],`
+        + `"loan_in":{"fee":6000000,"contract":{"from":"2027-01","until":"2028-06",`
+        + `"yearly_wage":2400000,"relegation_wage_cut_percent":50}}}`
+
+    for move in [
+      sell("kai-berg", "2027-08", 1),
+      extend("kai-berg", term("2028-07", "2029-06")),
+      lend("kai-berg", "2027-08", "2027-12"),
+      bonus("kai-berg", "2027-08", 1),
+    ] {
+      expect club.refusal([move]) == "not_owned"
+    }
+  })
+}
+
+test "buying a borrowed player stops his loan, and makes him like any other" {
+  with_server(() => {
+    club = set_up_january()
+    club.make([berg_loan(6_000_000)])
+    history = club.finance.get("/players/kai-berg").json_at("loan_in")
+    contract = Term { ..term("2027-04", "2029-03", 3_000_000), relegation_wage_cut_percent: 50 }
+    purchase = sign("kai-berg", 2_400_000, contract)
+    club.make([purchase])
+
+    record = club.finance.get("/players/kai-berg")
+    expect record.text_at("name") == "A Signing" and record.json_at("loan_in") == history
+    expect club.figures("wages").0 == 6_350_000 and club.figures("amortisation").0 == 10_300_000
+    expect club.figures("loan_fees_paid") == (6_000_000, 0)
+    expect club.headrooms(2028) == (0, 2_625_000)
+    expect club.analyst.post("/packages", draft([sell("kai-berg", "2027-08", 1)])).status() == 201
+    for again in [purchase, berg_loan(1)] { expect club.refusal([again]) == "player_exists" }
   })
 }
 

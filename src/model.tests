@@ -1,6 +1,6 @@
 // A slow model of the books, which goes through each contract a month at a time. It calls none of
 // the code that it checks.
-import ./moves { Ending, Lending, Move }
+import ./moves { Ending, Lending, Move, Signing }
 import ./outlook { Books }
 import ./player { Bonus, LoanIn, LoanOut, Player, Sale, Term }
 import ./units { Month }
@@ -122,14 +122,22 @@ pub fn after_move(books: Books, move: Move) -> Books? {
   var after = copy books
   when = match move {
     :sign(signing) => {
-      if books.squad.has(signing.player) or books.squad.size == 2_000 { return none }
+      found = books.squad.get(signing.player)
+      if found?.contract is not none { return none }
       after.squad[signing.player] = Player {
         name: signing.name,
         fee: signing.fee,
         contract: signing.contract,
+        loan_in: found?.loan_in,
       }
 
       signing.contract.from
+    }
+    :loan_in(Signing { player, name, fee, contract }) => {
+      if books.squad.has(player) { return none }
+      loan_in = LoanIn { fee, contract }
+      after.squad[player] = Player { name, fee: none, contract: none, loan_in }
+      contract.from
     }
     :sell(selling) => {
       was = try books.squad.get(selling.player)
@@ -167,7 +175,7 @@ pub fn after_move(books: Books, move: Move) -> Books? {
     }
   }
 
-  if index(when) < first_open(books) { none } else { after }
+  if index(when) < first_open(books) or after.squad.size > 2_000 { none } else { after }
 }
 
 fn first_open(books: Books) -> Int {
@@ -202,6 +210,10 @@ fn can_lend(player: Player, from: Month, until: Month) -> Bool {
 }
 
 fn with_loan_ended(was: Player, month: Month) -> Player? {
+  if was.loan_in is some(loan) and months_borrowed(was, loan).has(index(month)) {
+    return Player { ..was, loan_in: LoanIn { ..loan, ended: month } }
+  }
+
   loans_out = was.loans_out.map(loan => {
     if months_lent(was, loan).has(index(month)) { LoanOut { ..loan, ended: month } } else { loan }
   })

@@ -2,7 +2,7 @@
 import json { Json }
 import ./ledger
 import ./outlook { Books, max_players, PlayerId }
-import ./player { Bonus, LoanOut, Name, Percent, Player, Sale, Term }
+import ./player { Bonus, LoanIn, LoanOut, Name, Percent, Player, Sale, Term }
 import ./units { Month, Pounds, month_number, season_of }
 
 pub const max_moves = 100
@@ -28,6 +28,7 @@ pub type Move =
   | extend(Extending)
   | bonus(Rewarding)
   | loan_out(Lending)
+  | loan_in(Signing)
   | end_loan(Ending)
 
 pub Move is Json { tag = :member("type") }
@@ -54,7 +55,7 @@ pub data BadMove { at: Int, obstacle: Obstacle }
 
 pub fn Move.player(self) -> Str {
   match self {
-    :sign(signing) => signing.player
+    :sign(signing) | :loan_in(signing) => signing.player
     :sell(selling) => selling.player
     :extend(extending) => extending.player
     :bonus(rewarding) => rewarding.player
@@ -65,7 +66,7 @@ pub fn Move.player(self) -> Str {
 
 fn Move.month(self) -> Month {
   match self {
-    :sign(signing) => signing.contract.from
+    :sign(signing) | :loan_in(signing) => signing.contract.from
     :sell(selling) => selling.month
     :extend(extending) => extending.contract.from
     :bonus(rewarding) => rewarding.month
@@ -106,7 +107,10 @@ pub fn after_moves(books: Books, moves: [Move]) -> Books {
       fail BadMove { at, obstacle }
     }
 
-    if move is :sign(_) and squad.size >= max_players { fail BadMove { at, obstacle: :books_full } }
+    if squad.size >= max_players and not squad.has(move.player()) {
+      fail BadMove { at, obstacle: :books_full }
+    }
+
     spec was = SpecMap.of(squad)
     spec id = ledger.player_of(move)
     prove books.ledger().after(moves[..at + 1]) is some(next)
@@ -126,8 +130,8 @@ fn Move.applied_to(self, found: Player?) -> Player {
     ledger.player_after(found, self) is some(expected) and identical(result, expected)
   }
 
-  // No move changes what a player cost, or sells him a second time.
-  claim if succeeds and found is some(was) {
+  // No move changes what the club paid to buy a player, or sells him a second time.
+  claim if succeeds and found is some(was) and was.contract is not none {
     result.fee == was.fee
       and result.contract == was.contract
       and (was.sale is none or result.sale == was.sale)
@@ -135,7 +139,19 @@ fn Move.applied_to(self, found: Player?) -> Player {
 
   match (self, found) {
     (:sign(Signing { name, fee, contract, .. }), none) => Player { name, fee, contract }
-    (:sign(_), some(_)) => fail Obstacle.player_exists
+    (:sign(Signing { name, fee, contract, .. }), some(was)) if was.contract is none => Player {
+      ..was,
+      name,
+      fee,
+      contract,
+    }
+    (:loan_in(Signing { name, fee, contract, .. }), none) => Player {
+      name,
+      fee: none,
+      contract: none,
+      loan_in: LoanIn { fee, contract },
+    }
+    (:sign(_) | :loan_in(_), some(_)) => fail Obstacle.player_exists
     (_, none) => fail Obstacle.no_such_player
     (:end_loan(ending), some(was)) => returned(was, ending.month)
     (_, some(was)) if was.contract is none => fail Obstacle.not_owned
@@ -179,6 +195,10 @@ fn lent(was: Player, loan: LoanOut) -> Player {
 }
 
 fn returned(was: Player, month: Month) -> Player {
+  if was.loan_in is some(loan) and was.is_borrowed_in(month) {
+    return Player { ..was, loan_in: LoanIn { ..loan, ended: month } }
+  }
+
   at = was.find_loan_out(month) else fail Obstacle.not_on_loan
   var loans_out = copy was.loans_out
   loans_out[at] = LoanOut { ..loans_out[at], ended: month }

@@ -1,5 +1,5 @@
 import ./fixtures {
-  bonus, end_loan, ended, extend, lend, loan, month, sample_books, sell, sign, term,
+  bonus, borrow, end_loan, ended, extend, lend, loan, month, sample_books, sell, sign, term,
 }
 import ./outlook { Cap }
 
@@ -57,6 +57,7 @@ test "nothing is dated back into a closed month, and the current one is open" {
     extend("ade", contract),
     sign("bo", 1, contract),
     lend("ade", when, "2027-06"),
+    borrow("bo", 1, contract),
   )
   expect obstacle_to([move], books) == expected
 }
@@ -91,6 +92,11 @@ test "the books have room for 2,000 players, including those who have been sold"
   moves = [sign("bo", 1, contract), sell("ade", "2027-01", 1)]
   expect obstacle_to(moves, books) is none
   expect obstacle_to(moves + [sign("cy", 1, contract)], books) == :books_full
+  expect obstacle_to(moves + [borrow("cy", 1, contract)], books) == :books_full
+
+  // A borrowed player takes a place, and needs no other when he's bought.
+  expect obstacle_to([borrow("bo", 1, contract), sign("cy", 1, contract)], books) == :books_full
+  expect obstacle_to([borrow("bo", 1, contract), sign("bo", 1, contract)], books) is none
 }
 
 test "a loan out is refused for the first reason that applies" {
@@ -133,4 +139,26 @@ test "a loan out can be ended just in a month that it still covers" {
 
   books.cap = Cap { ..books.cap, current_month: month("2027-03") }
   expect obstacle_to([end_loan("ade", "2027-02")], books) == :month_closed
+}
+
+test "a borrowed player is the club's only from the month that he's bought" {
+  bought = [borrow("bo", 1, term("2027-01", "2028-06")), sign("bo", 1, term("2027-04", "2029-06"))]
+  when = each("2027-03", "2027-04")
+  expected: Obstacle? = if when == "2027-04" { none } else { :not_under_contract }
+  move = each(sell("bo", when, 1), lend("bo", when, "2027-12"), bonus("bo", when, 1))
+  expect obstacle_to(bought + [move]) == expected
+}
+
+test "a loan in can be ended just in a month that it still covers" {
+  (borrowing, ending) = (borrow("bo", 1, term("2027-01", "2027-06")), end_loan("bo", "2027-04"))
+  expect obstacle_to([borrowing, end_loan("bo", each("2026-12", "2027-07"))]) == :not_on_loan
+  expect obstacle_to([borrowing, ending, ending]) == :not_on_loan
+  expect obstacle_to([borrowing, sign("bo", 1, term("2027-04", "2029-06")), ending]) == :not_on_loan
+  expect obstacle_to([borrowing, ending, borrow("bo", 1, term("2028-01", "2028-06"))])
+    == :player_exists
+
+  // Once he's been bought and lent, the month says which loan is meant.
+  lent_on = [borrowing, sign("bo", 1, term("2027-05", "2029-06")), lend("bo", "2027-05", "2027-12")]
+  bo = after_moves(sample_books(), lent_on + [end_loan("bo", "2027-06"), ending]).squad["bo"]
+  expect bo.loan_in?.ended == month("2027-04") and bo.loans_out[0].ended == month("2027-06")
 }
