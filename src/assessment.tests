@@ -231,6 +231,27 @@ fn possible_moves(books: Books, steps: [Step]) -> (List<Move>, Books) {
 }
 
 test "every figure agrees with a month-by-month model" (club: Club, steps: List<Step>) {
+  compare_with_model(club, steps)
+}
+
+// Drawn steps seldom end a loan or buy a borrowed player, so these are all for one player, in the
+// months around the turn of a season.
+test "a player who is borrowed, bought, lent and sold agrees with the model" (
+  club: Club,
+  first: Step,
+  rest: [Step; 24],
+) {
+  steps = ([Step { ..first, kind: :borrowing }] + rest[..]).map(step => Step {
+    ..step,
+    who: :bo,
+    start: 18 + step.start % 12,
+    length: if step.kind is :lending { step.length % 8 } else { step.length },
+  })
+
+  compare_with_model(club, steps)
+}
+
+fn compare_with_model(club: Club, steps: [Step]) {
   before = club.books()
   (moves, after) = possible_moves(before, steps)
   expect after_moves(before, moves) == after
