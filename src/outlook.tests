@@ -1,5 +1,5 @@
-import ./fixtures { month, sample_books, term }
-import ./player { Bonus }
+import ./fixtures { loan, month, sample_books, term }
+import ./player { Bonus, LoanIn }
 
 test "headroom is the cap less the losses of the period's seasons" {
   outlook = sample_books().outlook()
@@ -61,4 +61,22 @@ test "the most players at the highest amounts don't overflow" {
   }
 
   expect books.outlook().headroom(2026, :staying_up) == 150 - 30 - 2_000 * 102 * most
+}
+
+test "the most players on loan at the highest amounts don't overflow" {
+  most = 100_000_000_000
+  star = Player {
+    name: "A Star",
+    fee: 0,
+    contract: term("2026-07", "2100-06", most),
+    loans_out: [loan("2026-07", "2027-06", most, 99), loan("2027-07", "2100-06", most, 100)],
+    loan_in: LoanIn { fee: most, contract: term("2024-07", "2100-06", most) },
+  }
+
+  books = Books {
+    ..sample_books(),
+    squad: Map.of_pairs(List.filled_by(2_000, i => ("p{i}", star))),
+  }
+
+  expect books.outlook().headroom(2026, :staying_up) == 150 - 30 - 2_000 * (2 * most + most / 100)
 }

@@ -1,6 +1,6 @@
 // Runs the built server on the largest books that its limits allow: 2,000 players, each with every
-// extension and bonus that he may have over 91 seasons, every season listed as down, and a
-// package of 100 sales.
+// extension, bonus and loan that he may have over 91 seasons, every season listed as down, and
+// packages of 100 recalls and 100 sales.
 //
 // It runs in an empty folder, with the program's path in PROGRAM, a free port in PORT, and its
 // address in URL.
@@ -57,6 +57,8 @@ fn put(client: web.Client, path: Url, body: Str) {
 
 data Term { from: Text, until: Text, yearly_wage: Int = 1_000_003 }
 data Bonus { month: Text, amount: Int = 1_000 }
+data LoanOut { from: Text, until: Text, fee: Int = 999_983, borrower_pays_percent: Int = 33 }
+data LoanIn { fee: Int = 999_983, contract: Term }
 
 data Player is Json {
   name: Text,
@@ -64,10 +66,15 @@ data Player is Json {
   contract: Term,
   extensions: List<Term>,
   bonuses: List<Bonus>,
+  loans_out: List<LoanOut>,
+  loan_in: LoanIn,
 }
 
 data Sale { kind: Text = "sell", player: Text, month: Text = "2009-07", price: Int = most }
 Sale is Json { kind as "type" }
+
+data Recall { kind: Text = "end_loan", player: Text, month: Text = "2009-07" }
+Recall is Json { kind as "type" }
 
 data Signing {
   kind: Text = "sign",
@@ -99,9 +106,14 @@ fn enter_players(finance: web.Client) {
   player = json.encode(Player {
     name: "n".repeat(200),
     fee: 999_999_937,
-    contract: Term { from: "2000-07", until: "2071-06" },
+    contract: Term { from: "2000-08", until: "2071-06" },
     extensions: List.filled_by(20, i => Term { from: "{2001 + i}-07", until: "{2072 + i}-06" }),
-    bonuses: List.filled_by(100, i => Bonus { month: "{2000 + i % 91}-07" }),
+    bonuses: List.filled_by(100, i => Bonus { month: "{2000 + i % 91}-08" }),
+    loans_out: List.filled_by(20, i => LoanOut {
+      from: "{2002 + 4 * i}-01",
+      until: "{2005 + 4 * i}-12",
+    }),
+    loan_in: LoanIn { contract: Term { from: "2000-07", until: "2091-06" } },
   })
 
   for i in 0..2_000 { put(finance, "/players/p{i}", player) }
@@ -125,6 +137,17 @@ fn timed_get(client: web.Client, path: Url) -> json.Doc {
   response.json()
 }
 
+// Commits a package, and returns the first period's headroom as its assessment showed it.
+fn timed_commit(analyst: web.Client, director: web.Client, draft: Str) -> Int {
+  id = analyst.post_json<Made>("/packages", draft).id
+  assessment = timed_get(director, "/packages/{id}/assessment")
+
+  began = Clock.monotonic()
+  _ = director.post_json<Made>("/packages/{id}/commit", `{"version":1}`)
+  Console.print("commit: {Clock.monotonic() - began}")
+  assessment.at("periods").item(0).at("relegated").at("headroom").int()
+}
+
 fn main() {
   var server = start()
   admin = log_in("admin")
@@ -141,17 +164,12 @@ fn main() {
     panic("a player is missing")
   }
 
+  recalls = List.filled_by(100, i => Recall { player: "p{100 + i}" })
   sales = List.filled_by(100, i => Sale { player: "p{i}" })
-  id = analyst.post_json<Made>(
-    "/packages",
-    json.object().put("name", "Clear-out").put("moves", sales).finish(),
-  ).id
-  assessment = timed_get(director, "/packages/{id}/assessment")
-  promised = assessment.at("periods").item(0).at("relegated").at("headroom").int()
-
-  began = Clock.monotonic()
-  _ = director.post_json<Made>("/packages/{id}/commit", `{"version":1}`)
-  Console.print("commit: {Clock.monotonic() - began}")
+  homecoming = json.object().put("name", "Homecoming").put("moves", recalls).finish()
+  clear_out = json.object().put("name", "Clear-out").put("moves", sales).finish()
+  _ = timed_commit(analyst, director, homecoming)
+  promised = timed_commit(analyst, director, clear_out)
 
   // The commit is really on the disk.
   _ = exec.stop(server, :kill, 0s)
