@@ -21,6 +21,14 @@ pub proof fn price_changes_only_proceeds(
       } else {
         0
       }
+
+  spec other = player.sold_for(price)
+  prove every at: Int, is_cut: Bool {
+    other.paid_in_month(at, is_cut) == player.paid_in_month(at, is_cut)
+  } by {
+    same_terms_pay_the_same(player, other, player.extensions.size + 1, at)
+    same_loans_count_the_same(player.loans_out, player.sale, other.loans_out, other.sale, at)
+  }
 }
 
 pub proof fn sale_counts_once(player: Player, season: Int) {
@@ -28,64 +36,50 @@ pub proof fn sale_counts_once(player: Player, season: Int) {
     == if player.sale is some(sale) and season_of(sale.month) == season { 1 } else { 0 }
 }
 
-pub proof fn signing_spares_earlier_seasons(
-  name: Name,
-  fee: Pounds,
-  contract: Term,
-  season: Int,
-  line: Line,
-) {
-  require season < season_of(contract.from)
-
-  spec player = Player { name, fee, contract }
-  claim player.exact_cost(season, line) == 0
-
-  spec to = min(july_of(season + 1), july_of(last_season + 1))
-  months_split(player, 0, contract, july_of(season), to, false)
-  months_split(player, 0, contract, july_of(season), to, true)
-  no_terms_pay_nothing(player, july_of(season), min(to, contract.start()))
-}
-
-pub proof fn change_spares_earlier_seasons(
-  was: Player,
-  now: Player,
-  when: Month,
-  season: Int,
-  line: Line,
-) {
-  require season < season_of(when), is_changed_from(was, now, when)
-  claim now.exact_cost(season, line) == was.exact_cost(season, line)
-
-  spec terms = was.extensions.size + 1
-  spec from = july_of(season)
-  spec to = min(
-    july_of(season + 1),
-    if was.sale is some(sale) { month_number(sale.month) } else { july_of(last_season + 1) },
-  )
-  same_terms_pay_the_same(was, now, terms, from, to)
-  if now.extensions.size == terms {
-    months_split(now, terms, now.extensions[terms - 1], from, to, false)
-    months_split(now, terms, now.extensions[terms - 1], from, to, true)
+// Whether he costs the same in each month before `when`, or nothing if he wasn't in the books.
+pub spec fn cost_the_same_before(found: Player?, now: Player, when: Month) -> Bool {
+  every at: Int, line: Line {
+    if at < month_number(when) {
+      now.cost_in_month(at, line)
+        == if found is some(was) { was.cost_in_month(at, line) } else { 0 }
+    }
   }
 }
 
-pub proof fn change_spares_earlier_months(
-  was: Player,
+pub proof fn same_months_make_the_same_season(
+  found: Player?,
   now: Player,
   when: Month,
-  month: Month,
+  season: Int,
   line: Line,
 ) {
-  require month_number(month) < month_number(when), is_changed_from(was, now, when)
-  claim now.cost_in_month(month_number(month), line) == was.cost_in_month(month_number(month), line)
+  require season < season_of(when), cost_the_same_before(found, now, when)
+  claim now.exact_cost(season, line)
+    == if found is some(was) { was.exact_cost(season, line) } else { 0 }
 
-  same_terms_pay_the_same(
-    was,
-    now,
-    was.extensions.size + 1,
-    month_number(month),
-    month_number(month) + 1,
-  )
+  if first_season <= season {
+    spec from = july_of(season)
+    spec to = july_of(season + 1)
+    months_add_up(now, season, line)
+    if found is some(was) {
+      months_add_up(was, season, line)
+      prove now.cost_between(from, to, line) == was.cost_between(from, to, line)
+    } else {
+      prove now.cost_between(from, to, line) == 0
+    }
+  }
+}
+
+pub proof fn change_spares_earlier_months(was: Player, now: Player, when: Month) {
+  require is_changed_from(was, now, when)
+  claim cost_the_same_before(was, now, when)
+
+  prove every at: Int, line: Line {
+    if at < month_number(when) { now.cost_in_month(at, line) == was.cost_in_month(at, line) }
+  } by {
+    same_terms_pay_the_same(was, now, was.extensions.size + 1, at)
+    same_loans_count_the_same(was.loans_out, was.sale, now.loans_out, now.sale, at)
+  }
 }
 
 // Whether `now` is `was` with no more than a sale, an extension and a bonus, all dated `when`.
@@ -99,26 +93,94 @@ pub spec fn is_changed_from(was: Player, now: Player, when: Month) -> Bool {
     and now.bonuses == was.bonuses + [bonus]
   now.fee == was.fee
     and now.contract == was.contract
+    and now.loans_out == was.loans_out
+    and now.loan_in == was.loan_in
     and (now.sale == was.sale or is_sold)
     and (now.extensions == was.extensions or is_extended)
     and (now.bonuses == was.bonuses or is_rewarded)
 }
 
-proof fn no_terms_pay_nothing(player: Player, from: Int, to: Int) {
-  decreases to - from
-  claim every is_cut: Bool { player.parts_between(0, from, to, is_cut) == 0 }
+pub proof fn loan_spares_earlier_months(was: Player, now: Player, when: Month) {
+  require has_loans_changed_from(was, now, when)
+  claim cost_the_same_before(was, now, when)
 
-  if from < to { no_terms_pay_nothing(player, from, to - 1) }
+  spec earlier = now.loans_out[..was.loans_out.size]
+  prove every at: Int, line: Line {
+    if at < month_number(when) { now.cost_in_month(at, line) == was.cost_in_month(at, line) }
+  } by {
+    same_terms_pay_the_same(was, now, was.extensions.size + 1, at)
+    same_loans_count_the_same(was.loans_out, was.sale, earlier, now.sale, at)
+    prove percent_lent(now.loans_out, now.sale, at) == percent_lent(earlier, now.sale, at)
+    prove fees_received(now.loans_out, now.sale, at, at + 1)
+      == fees_received(earlier, now.sale, at, at + 1)
+  }
 }
 
-proof fn same_terms_pay_the_same(a: Player, b: Player, terms: Int, from: Int, to: Int) {
+// Whether `now` is `was` with no more than a new loan out and the end of some loans, dated `when`.
+pub spec fn has_loans_changed_from(was: Player, now: Player, when: Month) -> Bool {
+  count = was.loans_out.size
+  is_lent = now.loans_out.size == count + 1 and now.loans_out[count].from == when
+  is_sent_back = was.loan_in is some(running)
+    and running.with_purchase(was.contract).covers(month_number(when))
+    and now.loan_in == LoanIn { ..running, ended: when }
+  differ_only_by_loans(was, now)
+    and (now.loan_in == was.loan_in or is_sent_back)
+    and (now.loans_out.size == count or is_lent)
+    and every i, loan in was.loans_out {
+      now.loans_out[i] == loan
+        or (loan.with_sale(was.sale).covers(month_number(when))
+          and now.loans_out[i] == LoanOut { ..loan, ended: when })
+    }
+}
+
+pub spec fn differ_only_by_loans(a: Player, b: Player) -> Bool {
+  a.fee == b.fee
+    and a.contract == b.contract
+    and a.extensions == b.extensions
+    and a.bonuses == b.bonuses
+    and a.sale == b.sale
+}
+
+// A month depends only on whether each loan has stopped by then, and not on what happens later.
+proof fn same_loans_count_the_same(
+  a: [LoanOut],
+  a_sale: Sale?,
+  b: [LoanOut],
+  b_sale: Sale?,
+  at: Int,
+) {
+  require a.size == b.size,
+    every i in 0..a.size {
+      a[i].borrower_pays_percent == b[i].borrower_pays_percent
+        and a[i].with_sale(a_sale).is_same_so_far(b[i].with_sale(b_sale), at)
+    }
+
+  claim percent_lent(a, a_sale, at) == percent_lent(b, b_sale, at)
+  claim fees_received(a, a_sale, at, at + 1) == fees_received(b, b_sale, at, at + 1)
+
+  if not a.is_empty() {
+    spec last = a.size - 1
+    same_loans_count_the_same(a[..last], a_sale, b[..last], b_sale, at)
+    prove a[last].with_sale(a_sale).fee_between(at, at + 1)
+      == b[last].with_sale(b_sale).fee_between(at, at + 1)
+  }
+}
+
+spec fn Loan.is_same_so_far(self, other: Loan, at: Int) -> Bool {
+  (@fee, @from, @until) == (other.fee, other.from, other.until)
+    and @is_stopped_by(at) == other.is_stopped_by(at)
+    and @is_stopped_by(at - 1) == other.is_stopped_by(at - 1)
+    and (at < month_number(@from) or @is_canceled() == other.is_canceled())
+}
+
+proof fn same_terms_pay_the_same(a: Player, b: Player, terms: Int, at: Int) {
   require share_terms(a, b, terms)
-  decreases to - from
+  decreases terms
   claim every is_cut: Bool {
-    a.parts_between(terms, from, to, is_cut) == b.parts_between(terms, from, to, is_cut)
+    a.parts_in_month(terms, at, is_cut) == b.parts_in_month(terms, at, is_cut)
   }
 
-  if from < to { same_terms_pay_the_same(a, b, terms, from, to - 1) }
+  if terms > 0 { same_terms_pay_the_same(a, b, terms - 1, at) }
 }
 
 // Whether their first `terms` terms are the same.

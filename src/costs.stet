@@ -112,7 +112,7 @@ pub fn Player.costs(self) -> List<Costs> {
   }
 
   // Whatever the extensions and the sale, the fee is written off exactly once.
-  claim result.sum(line => line.amortisation + line.book_value_sold) == @fee
+  claim result.sum(line => line.amortisation + line.book_value_sold) == (@fee else 0)
   claim every line in result { line.amortisation >= 0 and line.book_value_sold >= 0 }
 
   (wages, write_offs) = (@wages(), @write_offs())

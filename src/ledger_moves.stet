@@ -184,11 +184,22 @@ pub proof fn closed_seasons_never_change(before: Ledger, moves: [Move], season: 
       and player_after(so_far.squad.get(player_of(last)), last) is some(moved) {
     closed_seasons_never_change(before, moves[..moves.size - 1], season, line)
     total_with_player(so_far.squad, player_of(last), moved, season, line)
-    if so_far.squad.get(player_of(last)) is some(was) {
-      player.change_spares_earlier_seasons(was, moved, date_of(last), season, line)
-    } else if last is :sign(Signing { name, fee, contract, .. }) {
-      player.signing_spares_earlier_seasons(name, fee, contract, season, line)
-    }
+    spec found = so_far.squad.get(player_of(last))
+    move_spares_earlier_months(found, last, moved)
+    player.same_months_make_the_same_season(found, moved, date_of(last), season, line)
+  }
+}
+
+proof fn move_spares_earlier_months(found: Player?, move: Move, moved: Player) {
+  require player_after(found, move) == moved
+  claim player.cost_the_same_before(found, moved, date_of(move)) by { cases move }
+
+  if found is some(was) and move is :sell(_) | :extend(_) | :bonus(_) {
+    player.change_spares_earlier_months(was, moved, date_of(move))
+  }
+
+  if found is some(was) and move is :loan_out(_) | :end_loan(_) {
+    player.loan_spares_earlier_months(was, moved, date_of(move))
   }
 }
 
@@ -221,14 +232,6 @@ proof fn move_spares_closed_months(before: Ledger, move: Move) {
   spec id = player_of(move)
   if before.after_move(move) is not none
       and player_after(before.squad.get(id), move) is some(moved) {
-    prove every month: Month, line: Line {
-      if before.is_closed(month) {
-        moved.cost_in_month(month_number(month), line) == before.cost_of(id, month, line)
-      }
-    } by {
-      if before.squad.get(id) is some(was) {
-        player.change_spares_earlier_months(was, moved, date_of(move), month, line)
-      }
-    }
+    move_spares_earlier_months(before.squad.get(id), move, moved)
   }
 }

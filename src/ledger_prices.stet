@@ -204,6 +204,18 @@ proof fn price_changes_one_move(
   claim if a.after_move(move) is some(after) {
     b.after_move(with_price(move, id, price)) is some(other)
       and differ_by_price(after, other, id, price, is_sold or is_sale_of(move, id))
+  }
+
+  if a.squad.get(id) is some(was) and player_of(move) == id {
+    price_changes_one_player(was, move, price)
+  }
+}
+
+proof fn price_changes_one_player(was: Player, move: Move, price: Pounds) {
+  claim if player_after(was, move) is some(now) {
+    player_after(was.sold_for(price), with_price(move, player_of(move), price))
+        == now.sold_for(price)
+      and (now.sale is not none) == (was.sale is not none or move is :sell(_))
   } by {
     cases move
   }

@@ -77,28 +77,60 @@ fn Spell.fee_left(self, at: Int) -> Pounds {
   if is_canceled or at > @stop { 0 } else { value_left(@fee, @from, @until, at) }
 }
 
+fn Spell.fee_in(self, season: Season) -> Int {
+  @fee_left(season_start(season)) - @fee_left(season_start(season + 1))
+}
+
 // `fees` has an item for each season.
 fn Spell.add_fee(self, edit fees: List<Int>) {
   require fees.size == season_count
+  claim fees.size == season_count
+  claim every i, sum in fees { sum == (old fees)[i] + @fee_in(first_season + i) }
 
   for season in season_of(@from)..season_of(@until) + 1 {
-    share = @fee_left(season_start(season)) - @fee_left(season_start(season + 1))
-    fees[season - first_season] += share
+    invariant every i, sum in fees {
+      sum == (old fees)[i] + if first_season + i < season { @fee_in(first_season + i) } else { 0 }
+    }
+
+    fees[season - first_season] += @fee_in(season)
   }
 }
 
 // Has an item for each season.
 fn Player.loan_fees_received(self) -> List<Int> {
+  claim result.size == season_count
+  claim every i, sum in result { sum == @exact_cost(first_season + i, :loan_fees_received) }
+
   var fees = List.filled(season_count, 0)
-  for loan in @loans_out { @spell_out(loan).add_fee(edit fees) }
+  for at, loan in @loans_out {
+    invariant fees.size == season_count
+    invariant every i, sum in fees {
+      sum == fees_received(
+        @loans_out[..at],
+        @sale,
+        july_of(first_season + i),
+        july_of(first_season + i + 1),
+      )
+    }
+
+    proof spell_follows_the_rules(@spell_out(loan), loan.with_sale(@sale))
+    @spell_out(loan).add_fee(edit fees)
+  }
 
   fees
 }
 
 // Has an item for each season.
 fn Player.loan_fees_paid(self) -> List<Int> {
+  claim result.size == season_count
+  claim every i, sum in result { sum == @exact_cost(first_season + i, :loan_fees_paid) }
+
   var fees = List.filled(season_count, 0)
-  if @loan_in is some(loan) { @spell_in(loan).add_fee(edit fees) }
+  if @loan_in is some(loan) {
+    proof spell_follows_the_rules(@spell_in(loan), loan.with_purchase(@contract))
+    @spell_in(loan).add_fee(edit fees)
+  }
+
   fees
 }
 
@@ -134,6 +166,7 @@ pub spec fn Loan.covers(self, at: Int) -> Bool {
 
 // How much of the fee counts in the months before `at`.
 spec fn Loan.fee_before(self, at: Int) -> Int {
+  opaque
   (start, end) = (month_number(@from), month_number(@until) + 1)
   if @is_canceled() or at <= start { return 0 }
   if @is_stopped_by(at - 1) or at >= end { return @fee }
@@ -148,4 +181,39 @@ spec fn fees_received(loans: [LoanOut], sale: Sale?, from: Int, to: Int) -> Int 
 
 spec fn Player.fees_paid(self, from: Int, to: Int) -> Int {
   if @loan_in is some(loan) { loan.with_purchase(@contract).fee_between(from, to) } else { 0 }
+}
+
+// Whether this is how that loan turns out.
+spec fn Spell.is_of(self, loan: Loan) -> Bool {
+  end = month_number(loan.until) + 1
+  ended = if loan.ended is some(month) { month_number(month) } else { end }
+  transfer = if loan.transfer is some(month) { month_number(month) } else { end }
+  (@fee, @from, @until) == (loan.fee, loan.from, loan.until)
+    and @stop == min(end, min(ended, transfer))
+}
+
+proof fn spell_follows_the_rules(spell: Spell, loan: Loan) {
+  require spell.is_of(loan)
+  claim every season: Season {
+    spell.fee_in(season) == loan.fee_between(july_of(season), july_of(season + 1))
+  } by {
+    what_is_left_has_not_counted(spell, loan, july_of(season))
+    what_is_left_has_not_counted(spell, loan, july_of(season + 1))
+  }
+}
+
+proof fn what_is_left_has_not_counted(spell: Spell, loan: Loan, at: Int) {
+  require spell.is_of(loan), july_of(first_season) <= at <= july_of(last_season + 1)
+  claim spell.fee_left(at) + loan.fee_before(at) == if loan.is_canceled() { 0 } else { loan.fee }
+
+  spec months = month_number(loan.until) + 1 - month_number(loan.from)
+  spec to_come = month_number(loan.until) + 1 - at
+  if 0 < to_come < months {
+    is_rounded_up(value_left(loan.fee, loan.from, loan.until, at), loan.fee * to_come, months)
+  }
+}
+
+proof fn is_rounded_up(share: Int, total: Int, count: Int) {
+  require count > 0, 0 <= share * count - total < count
+  claim share == total.ceil_div(count)
 }

@@ -23,8 +23,31 @@ fn Player.wages(self) -> List<WageParts> {
   var wages = List.filled(season_count, WageParts {})
   (from, to) = (season_start(first_season), @until_sold(season_start(last_season + 1)))
   @add_wages(edit wages, Share { from, to, percent: 100 })
-  for loan in @loans_out { @add_wages(edit wages, @borrowers_share(loan)) }
+  prove every season: Season, is_cut: Bool {
+    @kept_between([], july_of(season), july_of(season + 1), is_cut)
+      == @parts_from_terms(@extensions.size + 1, Share { from, to, percent: 100 }, season, is_cut)
+  } by {
+    without_loans_all_is_paid(self, july_of(season), july_of(season + 1), is_cut)
+  }
 
+  for at, loan in @loans_out {
+    invariant wages.size == season_count
+    invariant every i, parts in wages {
+      every is_cut: Bool {
+        parts.amount(is_cut) == @kept_between(
+          @loans_out[..at],
+          july_of(first_season + i),
+          july_of(first_season + i + 1),
+          is_cut,
+        )
+      }
+    }
+
+    proof borrower_pays_its_share(self, at)
+    @add_wages(edit wages, @borrowers_share(loan))
+  }
+
+  proof loan_in_pays_the_rest(self)
   if @loan_in is some(loan) {
     loan.contract.add_wages(edit wages, Share { from, to: @spell_in(loan).stop, percent: 100 })
   }
@@ -39,11 +62,30 @@ fn Player.borrowers_share(self, loan: LoanOut) -> Share {
 // Adds a share of what his terms pay. It goes from the latest back, each up to the next one.
 fn Player.add_wages(self, edit wages: List<WageParts>, share: Share) {
   require wages.size == season_count
+  claim wages.size == season_count
+  claim every i, parts in wages {
+    every is_cut: Bool {
+      parts.amount(is_cut)
+        == (old wages)[i].amount(is_cut)
+          + @parts_from_terms(@extensions.size + 1, share, first_season + i, is_cut)
+    }
+  }
 
   contract = @contract else return
   var until = share.to
   for count in reverse 0..@extensions.size + 1 {
+    invariant wages.size == season_count
+    invariant every i, parts in wages {
+      every is_cut: Bool {
+        parts.amount(is_cut)
+            + @parts_from_terms(count, Share { ..share, to: until }, first_season + i, is_cut)
+          == (old wages)[i].amount(is_cut)
+            + @parts_from_terms(@extensions.size + 1, share, first_season + i, is_cut)
+      }
+    }
+
     term = latest_term(contract, @extensions[..count])
+    proof latest_term_pays_the_rest(self, count, term, Share { ..share, to: until })
     term.add_wages(edit wages, Share { ..share, to: until })
     until = min(until, term.start())
   }
@@ -52,10 +94,20 @@ fn Player.add_wages(self, edit wages: List<WageParts>, share: Share) {
 // Adds a share of what this term pays.
 fn Term.add_wages(self, edit wages: List<WageParts>, share: Share) {
   require wages.size == season_count
+  claim wages.size == season_count
+  claim every i, parts in wages { @was_added((old wages)[i], parts, share, first_season + i) }
 
   (from, to) = (max(@start(), share.from), min(@end(), share.to))
   if to <= from { return }
   for season in season_at(from)..season_at(to - 1) + 1 {
+    invariant every i, parts in wages {
+      if first_season + i < season {
+        @was_added((old wages)[i], parts, share, first_season + i)
+      } else {
+        parts == (old wages)[i]
+      }
+    }
+
     months = min(to, season_start(season + 1)) - max(from, season_start(season))
     edit parts = wages[season - first_season]
     parts.full += share.percent * (months * (@yearly_wage * 100))
@@ -70,8 +122,13 @@ spec fn Player.paid_in_month(self, at: Int, is_cut: Bool) -> Int {
     return 100 * loan.contract.monthly_parts(is_cut)
   }
 
+  @kept_in_month(@loans_out, at, is_cut)
+}
+
+// What these loans out leave the club to pay under his own contracts.
+spec fn Player.kept_in_month(self, loans: [LoanOut], at: Int, is_cut: Bool) -> Int {
   if @sale is some(sale) and month_number(sale.month) <= at { return 0 }
-  (100 - percent_lent(@loans_out, @sale, at)) * @parts_in_month(@extensions.size + 1, at, is_cut)
+  (100 - percent_lent(loans, @sale, at)) * @parts_in_month(@extensions.size + 1, at, is_cut)
 }
 
 // The percentage of his wage that a borrower pays in month `at`.
@@ -83,9 +140,23 @@ spec fn Player.paid_between(self, from: Int, to: Int, is_cut: Bool) -> Int {
   range_list(from, to).sum(at => @paid_in_month(at, is_cut))
 }
 
+spec fn Player.kept_between(self, loans: [LoanOut], from: Int, to: Int, is_cut: Bool) -> Int {
+  decreases to - from
+
+  if to <= from { return 0 }
+  @kept_between(loans, from, to - 1, is_cut) + @kept_in_month(loans, to - 1, is_cut)
+}
+
+// A share of what his first `terms` terms pay in a season.
+spec fn Player.parts_from_terms(self, terms: Int, share: Share, season: Int, is_cut: Bool) -> Int {
+  (from, to) = (max(july_of(season), share.from), min(july_of(season + 1), share.to))
+  share.percent * @parts_between(terms, from, to, is_cut)
+}
+
 // One percent of what's due under his first `terms` terms.
 spec fn Player.parts_between(self, terms: Int, from: Int, to: Int, is_cut: Bool) -> Int {
   decreases to - from
+  claim if terms == 0 or @contract is none { result == 0 }
 
   if to <= from { return 0 }
   @parts_between(terms, from, to - 1, is_cut) + @parts_in_month(terms, to - 1, is_cut)
@@ -114,13 +185,12 @@ spec fn Term.parts_between(self, from: Int, to: Int, is_cut: Bool) -> Int {
   max(min(@end(), to) - max(@start(), from), 0) * @monthly_parts(is_cut)
 }
 
-proof fn months_split(player: Player, count: Int, term: Term, from: Int, to: Int, is_cut: Bool) {
-  require 0 <= count <= player.extensions.size,
-    player.contract is some(first) and term == latest_term(first, player.extensions[..count])
-  decreases to - from
-  claim player.parts_between(count + 1, from, to, is_cut)
-    == player.parts_between(count, from, min(to, term.start()), is_cut)
-      + term.parts_between(from, to, is_cut)
+spec fn Term.parts_paid(self, share: Share, season: Int, is_cut: Bool) -> Int {
+  (from, to) = (max(july_of(season), share.from), min(july_of(season + 1), share.to))
+  share.percent * @parts_between(from, to, is_cut)
+}
 
-  if from < to { months_split(player, count, term, from, to - 1, is_cut) }
+spec fn Term.was_added(self, was: WageParts, now: WageParts, share: Share, season: Int) -> Bool {
+  now.full == was.full + @parts_paid(share, season, false)
+    and now.cut == was.cut + @parts_paid(share, season, true)
 }

@@ -1,0 +1,126 @@
+// Why wages.stet's sums over whole terms and loans agree with its month-by-month rule.
+part of player
+
+// `term` follows `count` others, which pay up to its start.
+proof fn latest_term_pays_the_rest(player: Player, count: Int, term: Term, share: Share) {
+  require 0 <= count <= player.extensions.size,
+    player.contract is some(first) and term == latest_term(first, player.extensions[..count])
+  claim every season: Season, is_cut: Bool {
+    player.parts_from_terms(count + 1, share, season, is_cut)
+      == player.parts_from_terms(
+        count,
+        Share { ..share, to: min(share.to, term.start()) },
+        season,
+        is_cut,
+      ) + term.parts_paid(share, season, is_cut)
+  } by {
+    months_split(
+      player,
+      count,
+      term,
+      max(july_of(season), share.from),
+      min(july_of(season + 1), share.to),
+      is_cut,
+    )
+  }
+}
+
+proof fn months_split(player: Player, count: Int, term: Term, from: Int, to: Int, is_cut: Bool) {
+  require 0 <= count <= player.extensions.size,
+    player.contract is some(first) and term == latest_term(first, player.extensions[..count])
+  decreases to - from
+  claim player.parts_between(count + 1, from, to, is_cut)
+    == player.parts_between(count, from, min(to, term.start()), is_cut)
+      + term.parts_between(from, to, is_cut)
+
+  if from < to { months_split(player, count, term, from, to - 1, is_cut) }
+}
+
+proof fn without_loans_all_is_paid(player: Player, from: Int, to: Int, is_cut: Bool) {
+  decreases to - from
+
+  spec until = if player.sale is some(sale) { min(to, month_number(sale.month)) } else { to }
+  claim player.kept_between([], from, to, is_cut)
+    == 100 * player.parts_between(player.extensions.size + 1, from, until, is_cut)
+
+  if from < to { without_loans_all_is_paid(player, from, to - 1, is_cut) }
+}
+
+// The loan at index `at` takes its share off what the earlier ones left.
+proof fn borrower_pays_its_share(player: Player, at: Int) {
+  require 0 <= at < player.loans_out.size
+
+  spec share = player.borrowers_share(player.loans_out[at])
+  claim every season: Season, is_cut: Bool {
+    (from, to) = (july_of(season), july_of(season + 1))
+    player.kept_between(player.loans_out[..at + 1], from, to, is_cut)
+      == player.kept_between(player.loans_out[..at], from, to, is_cut)
+        + player.parts_from_terms(player.extensions.size + 1, share, season, is_cut)
+  } by {
+    borrower_pays_each_month(player, at, july_of(season), july_of(season + 1), is_cut)
+  }
+}
+
+proof fn borrower_pays_each_month(player: Player, at: Int, from: Int, to: Int, is_cut: Bool) {
+  require 0 <= at < player.loans_out.size
+  decreases to - from
+
+  spec share = player.borrowers_share(player.loans_out[at])
+  spec due = player.parts_between(
+    player.extensions.size + 1,
+    max(from, share.from),
+    min(to, share.to),
+    is_cut,
+  )
+  claim player.kept_between(player.loans_out[..at + 1], from, to, is_cut)
+    == player.kept_between(player.loans_out[..at], from, to, is_cut) + share.percent * due
+
+  if from < to {
+    borrower_pays_each_month(player, at, from, to - 1, is_cut)
+    prove percent_lent(player.loans_out[..at + 1], player.sale, to - 1)
+      == percent_lent(player.loans_out[..at], player.sale, to - 1)
+        - if share.from <= to - 1 < share.to { share.percent } else { 0 }
+  }
+}
+
+// What isn't paid under his own contracts is paid under his loan in.
+proof fn loan_in_pays_the_rest(player: Player) {
+  claim every season: Season, is_cut: Bool {
+    splits_at_purchase(player, july_of(season), july_of(season + 1), is_cut)
+  } by {
+    loan_in_pays_each_month(player, july_of(season), july_of(season + 1), is_cut)
+  }
+}
+
+spec fn splits_at_purchase(player: Player, from: Int, to: Int, is_cut: Bool) -> Bool {
+  player.paid_between(from, to, is_cut)
+    == player.kept_between(player.loans_out, from, to, is_cut)
+      + if player.loan_in is some(loan) {
+        100 * loan.contract.parts_between(from, min(to, player.spell_in(loan).stop), is_cut)
+      } else {
+        0
+      }
+}
+
+proof fn loan_in_pays_each_month(player: Player, from: Int, to: Int, is_cut: Bool) {
+  decreases to - from
+  claim splits_at_purchase(player, from, to, is_cut)
+
+  if from < to {
+    loan_in_pays_each_month(player, from, to - 1, is_cut)
+    nothing_is_due_before_purchase(player, player.extensions.size + 1, to - 1, is_cut)
+  }
+}
+
+proof fn nothing_is_due_before_purchase(player: Player, terms: Int, at: Int, is_cut: Bool) {
+  require 1 <= terms <= player.extensions.size + 1
+  decreases terms
+  claim if player.contract is some(first) and at < first.start() {
+    player.parts_in_month(terms, at, is_cut) == 0
+      and (terms == 1 or at < player.extensions[terms - 2].start())
+  }
+
+  if terms > 1 {
+    nothing_is_due_before_purchase(player, terms - 1, at, is_cut)
+  }
+}
