@@ -235,3 +235,19 @@ proof fn move_spares_closed_months(before: Ledger, move: Move) {
     move_spares_earlier_months(before.squad.get(id), move, moved)
   }
 }
+
+// Rule 12: lending a player, or ending his loan, changes none of his write-offs.
+pub proof fn lending_leaves_write_offs_alone(was: Player, move: Move) {
+  require move is :loan_out(_) | :end_loan(_)
+  claim if player_after(was, move) is some(now) { player.have_the_same_write_offs(was, now) }
+
+  if player_after(was, move) is some(now) { player.loans_leave_write_offs_alone(was, now) }
+}
+
+// Rule 13: a player is sold or lent only if the books already show him as bought by that month.
+pub proof fn a_borrowed_player_is_never_sold_or_lent(before: Ledger, move: Move) {
+  require move is :sell(_) | :loan_out(_)
+  claim if before.after_move(move) is not none {
+    before.squad.get(player_of(move)) is some(was) and was.is_bought_by(date_of(move))
+  }
+}

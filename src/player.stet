@@ -1,5 +1,5 @@
 // A player's contract and what happens to it, and what that costs the club in each season.
-part cost_facts, costs, loans, wage_facts, wages, write_off
+part cost_facts, costs, loan_facts, loans, wage_facts, wages, write_off
 
 import json { Json }
 import ./units {
