@@ -58,15 +58,8 @@ pub proof fn same_months_make_the_same_season(
     == if found is some(was) { was.exact_cost(season, line) } else { 0 }
 
   if first_season <= season {
-    spec from = july_of(season)
-    spec to = july_of(season + 1)
     months_add_up(now, season, line)
-    if found is some(was) {
-      months_add_up(was, season, line)
-      prove now.cost_between(from, to, line) == was.cost_between(from, to, line)
-    } else {
-      prove now.cost_between(from, to, line) == 0
-    }
+    if found is some(was) { months_add_up(was, season, line) }
   }
 }
 

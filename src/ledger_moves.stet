@@ -240,8 +240,6 @@ proof fn move_spares_closed_months(before: Ledger, move: Move) {
 pub proof fn lending_leaves_write_offs_alone(was: Player, move: Move) {
   require move is :loan_out(_) | :end_loan(_)
   claim if player_after(was, move) is some(now) { player.have_the_same_write_offs(was, now) }
-
-  if player_after(was, move) is some(now) { player.loans_leave_write_offs_alone(was, now) }
 }
 
 // Rule 13: a player is sold or lent only if the books already show him as bought by that month.

@@ -88,10 +88,6 @@ fn Spell.add_fee(self, edit fees: List<Int>) {
   claim every i, sum in fees { sum == (old fees)[i] + @fee_in(first_season + i) }
 
   for season in season_of(@from)..season_of(@until) + 1 {
-    invariant every i, sum in fees {
-      sum == (old fees)[i] + if first_season + i < season { @fee_in(first_season + i) } else { 0 }
-    }
-
     fees[season - first_season] += @fee_in(season)
   }
 }
@@ -103,7 +99,6 @@ fn Player.loan_fees_received(self) -> List<Int> {
 
   var fees = List.filled(season_count, 0)
   for at, loan in @loans_out {
-    invariant fees.size == season_count
     invariant every i, sum in fees {
       sum == fees_received(
         @loans_out[..at],
@@ -197,7 +192,10 @@ proof fn spell_follows_the_rules(spell: Spell, loan: Loan) {
   claim every season: Season {
     spell.fee_in(season) == loan.fee_between(july_of(season), july_of(season + 1))
   } by {
+    // They agree as the season starts,
     what_is_left_has_not_counted(spell, loan, july_of(season))
+
+    // and as it ends.
     what_is_left_has_not_counted(spell, loan, july_of(season + 1))
   }
 }

@@ -31,7 +31,6 @@ fn Player.wages(self) -> List<WageParts> {
   }
 
   for at, loan in @loans_out {
-    invariant wages.size == season_count
     invariant every i, parts in wages {
       every is_cut: Bool {
         parts.amount(is_cut) == @kept_between(
@@ -74,7 +73,6 @@ fn Player.add_wages(self, edit wages: List<WageParts>, share: Share) {
   contract = @contract else return
   var until = share.to
   for count in reverse 0..@extensions.size + 1 {
-    invariant wages.size == season_count
     invariant every i, parts in wages {
       every is_cut: Bool {
         parts.amount(is_cut)
