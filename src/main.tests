@@ -1050,18 +1050,20 @@ fn set_up_team(name: Str) -> Customer {
     _ = finance.put("/forecasts/{season}", json.encode(books.forecasts[season]))
   }
 
-  for id in [name, "{name}-spare"] {
+  for id in [name, "{name}-spare", "{name}-lent"] {
     _ = finance.put("/players/{id}", json.encode(books.squad["ade"]))
   }
 
   // The access test copies a route's first request, and makes up the other kinds of move. It can't
-  // make up an extension that ends later than the contract, so that one has to come first. The
-  // spare is on loan before its months, so that a loan can be both ended and made.
-  extension = extend("{name}-spare", term("2028-01", "2030-06"))
+  // make up an extension that ends later than the contract, so that one has to come first. Its
+  // player is on loan before its months, so that a loan can be both ended and made. The spare is in
+  // no committed package, so that he can be deleted.
+  extension = extend("{name}-lent", term("2028-01", "2030-06"))
   _ = analyst.put(build(analyst, [extension]), draft([extension]))
-  _ = commit(director, build(analyst, [lend("{name}-spare", "2026-12", "2027-12", 200)]))
-  _ = build(analyst, [end_loan("{name}-spare", "2027-01")])
-  _ = commit(director, build(analyst, [sell(name, "2027-01", 200)]))
+  lending = lend("{name}-lent", "2026-12", "2027-12", 200)
+  _ = commit(director, build(analyst, [sell(name, "2027-01", 200), lending]))
+  _ = build(analyst, [end_loan("{name}-lent", "2027-01")])
+  _ = build(analyst, [borrow("{name}-new", 10, term("2027-01", "2027-06"))])
   _ = build(analyst, [sign("{name}-new", 10, term("2027-01", "2028-06"))])
   _ = build(analyst, [bonus("{name}-spare", "2027-01", 1)])
   _ = build(analyst, [sell("{name}-spare", "2027-01", 1)])
