@@ -2,7 +2,7 @@
 
 ## Open questions about the spec
 
-- May a borrowed player be bought from a month before his loan starts? The loans ticket says that `sign` accepts him "during or after his loan", but also that a purchase in "the loan's first month or earlier" cancels the loan. For now the signing is accepted, and cancels it.
+None.
 
 ## Rules that must always hold
 
@@ -19,6 +19,8 @@
 11. Unless a loan is cancelled, its fee counts exactly once in total, however it ends.
 12. Lending a player never changes how his purchase fee is written off.
 13. The club never sells or lends a player who is only borrowed.
+14. A sell-on share counts exactly once, in the season of the sale. It's never negative, and never more than the gain over the player's fee.
+15. A player with no sell-on share owes nothing on a sale, and a share changes none of a player's other costs.
 
 ## Other rules
 
@@ -40,8 +42,14 @@
 - `end_loan` needs a loan that has started by its month and hasn't stopped, or it gets 409 `not_on_loan`. So it can bring an `ended` forward, but can't repeat one or put it back.
 - After the checks on its date and its player, `loan_out` gets the first that applies of `already_sold` (it starts in or after the month of his sale), `not_under_contract`, `loan_overlap` and `record_full`. Finance's record gets 400 for the last three.
 - A loan out's months from its `ended` on are free for another, whichever was entered first. They still have to be under contract.
-- A player who is only borrowed has no `fee`, `contract`, extensions, bonuses, loans out or sale, and a move that would add one of the last four gets 409 `not_owned`. `sign` buys him, even if the books are full, and he takes its name. He then can't be sold, lent or given a bonus in a month before that contract starts.
+- A player who is only borrowed has no `fee`, `contract`, extensions, bonuses, loans out or sale, and a move that would add one of the last four gets 409 `not_owned`. `sign` buys him, even if the books are full, and he takes its name. It may be dated before his loan starts, which cancels the loan. He then can't be sold, lent or given a bonus in a month before that contract starts.
 - `loan_in` needs a new id, so a player who is borrowed twice has two.
+
+**Sell-on shares**
+- A sale owes the player's previous club his `sell_on_percent` of the amount by which the price exceeds his purchase `fee`, rounded up to a pound. His book value and loan fees play no part.
+- That counts in `sell_on_paid`, with or without relegation. A sale's `price`, `sale_proceeds` and a quoted lowest price are all that the buyer pays, before the share comes out.
+- Only the signing that buys a player sets his share, and only finance changes it, even after his sale.
+- A `loan_in` move, or the record of a player who is only borrowed, gets 400 for a share above 0. Every record, `sign` and `loan_in` shows its share when it's read, even if that's 0.
 
 **Relegation**
 - A season in the cap's `seasons_down` is down in both cases, `staying_up` and `relegated`. Any other is down only in the `relegated` case, and only if it's after the current one. So for a club that's down now, `staying_up` means going back up.
@@ -58,7 +66,7 @@
 - An analyst who has since become a director may commit a package that they wrote.
 - The current season and month are whichever finance says, and not the clock's. A move dated in an earlier season gets 409 `season_closed`, and one in an earlier month of this season gets 409 `month_closed`. The current month is open. A signing, an extension or a loan in is dated by its contract's `from`, and a loan out by its own.
 - Moves are made in order. A package whose moves can't be made isn't saved, and one that the books or the month have since overtaken gets 409 when it's assessed or committed. Its author can still revise or discard it.
-- With several sales, each one's lowest price holds the others at the package's prices. It's null if a period without that sale is over the cap, a forecast is missing, or it would be over £100 billion, which can't be entered.
+- With several sales, each one's lowest price holds the others at the package's prices. It's null if a period without that sale is over the cap, a forecast is missing, a sell-on share of 100% would take all of the gain that's needed, or it would be over £100 billion, which can't be entered.
 - A committed package keeps the figures that it was committed on, whatever finance sets later.
 - A player's id is 1 to 64 lower-case letters, digits or hyphens, chosen by whoever enters him. A player who is sold and bought back needs a new one.
 
