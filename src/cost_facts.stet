@@ -213,6 +213,11 @@ proof fn months_so_far(player: Player, from: Int, to: Int, line: Line) {
     :players_sold => if is_sold { 1 } else { 0 }
     :loan_fees_received => fees_received(player.loans_out, player.sale, from, to)
     :loan_fees_paid => player.fees_paid(from, to)
+    :sell_on_paid => if is_sold and player.sale is some(sale) {
+      player.share_owed(sale.price)
+    } else {
+      0
+    }
   }
 
   if from < to { months_so_far(player, from, to - 1, line) }

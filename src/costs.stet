@@ -11,6 +11,7 @@ pub data Costs {
   players_sold: Int = 0,
   loan_fees_received: Int = 0,
   loan_fees_paid: Int = 0,
+  sell_on_paid: Int = 0,
 }
 
 pub fn Costs.plus(self, other: Costs) -> Costs {
@@ -24,6 +25,7 @@ pub fn Costs.plus(self, other: Costs) -> Costs {
     players_sold: @players_sold + other.players_sold,
     loan_fees_received: @loan_fees_received + other.loan_fees_received,
     loan_fees_paid: @loan_fees_paid + other.loan_fees_paid,
+    sell_on_paid: @sell_on_paid + other.sell_on_paid,
   }
 }
 
@@ -40,6 +42,7 @@ pub type Line =
   | players_sold
   | loan_fees_received
   | loan_fees_paid
+  | sell_on_paid
 
 pub spec fn Costs.amount(self, line: Line) -> Int {
   match line {
@@ -52,6 +55,7 @@ pub spec fn Costs.amount(self, line: Line) -> Int {
     :players_sold => @players_sold
     :loan_fees_received => @loan_fees_received
     :loan_fees_paid => @loan_fees_paid
+    :sell_on_paid => @sell_on_paid
   }
 }
 
@@ -71,6 +75,7 @@ pub spec fn Player.exact_cost(self, season: Int, line: Line) -> Int {
     :players_sold => if is_sold { 1 } else { 0 }
     :loan_fees_received => fees_received(@loans_out, @sale, from, to)
     :loan_fees_paid => @fees_paid(from, to)
+    :sell_on_paid => if is_sold and @sale is some(sale) { @share_owed(sale.price) } else { 0 }
   }
 }
 
@@ -97,6 +102,7 @@ pub spec fn Player.cost_in_month(self, at: Int, line: Line) -> Int {
     :players_sold => if is_sold { 1 } else { 0 }
     :loan_fees_received => fees_received(@loans_out, @sale, at, at + 1)
     :loan_fees_paid => @fees_paid(at, at + 1)
+    :sell_on_paid => if is_sold and @sale is some(sale) { @share_owed(sale.price) } else { 0 }
   }
 }
 
@@ -145,6 +151,7 @@ pub fn Player.costs(self) -> List<Costs> {
     edit line = costs[season_of(sale.month) - first_season]
     line.sale_proceeds = sale.price
     line.players_sold = 1
+    line.sell_on_paid = @sell_on_due(sale.price)
   }
 
   costs

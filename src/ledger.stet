@@ -45,6 +45,7 @@ pub spec fn Ledger.loss(self, season: Int, scenario: Scenario) -> Int {
     + total(@squad, season, :amortisation)
     + total(@squad, season, :book_value_sold)
     + total(@squad, season, :loan_fees_paid)
+    + total(@squad, season, :sell_on_paid)
     - total(@squad, season, :sale_proceeds)
     - total(@squad, season, :loan_fees_received)
 }

@@ -827,7 +827,7 @@ test "a loan in has to fit, and doesn't make the player the club's" {
     expect club.finance.get("/players/kai-berg").body
       == `{"version":1,"name":"A Loanee","extensions":[],"bonuses":[],"loans_out":[],`
         + `"loan_in":{"fee":6000000,"contract":{"from":"2027-01","until":"2028-06",`
-        + `"yearly_wage":2400000,"relegation_wage_cut_percent":50}}}`
+        + `"yearly_wage":2400000,"relegation_wage_cut_percent":50}},"sell_on_percent":0}`
 
     for move in [
       sell("kai-berg", "2027-08", 1),
@@ -856,6 +856,53 @@ test "buying a borrowed player stops his loan, and makes him like any other" {
     expect club.headrooms(2028) == (0, 2_625_000)
     expect club.analyst.post("/packages", draft([sell("kai-berg", "2027-08", 1)])).status() == 201
     for again in [purchase, berg_loan(1)] { expect club.refusal([again]) == "player_exists" }
+  })
+}
+
+// The README's club in January 2027, when Okoro's old club has 20% of any gain.
+fn set_up_sell_on() -> Club {
+  var books = readme_books()
+  books.squad["ade-okoro"].sell_on_percent = 20
+  club = set_up_club(books)
+  set_month(club.finance, "2027-01")
+  club
+}
+
+fn share_json(percent: Str) -> Text { `"sell_on_percent":` + percent }
+
+const bad_shares: List<Text> = ["-1", "101", "12.5", "null", `"10"`, "true"]
+
+test "finance records a sale that owes a sell-on share, and corrects the share afterwards" {
+  with_server(() => {
+    (club, path) = (set_up_sell_on(), "/players/ade-okoro")
+    sale = `"sale":{"month":"2026-01","price":60000000},"fee"`
+    sold = club.finance.put(path, club.finance.get(path).body.replace(`"fee"`, sale))
+    expect sold.int_at("sell_on_percent") == 20
+    expect club.figures("sell_on_paid", 2025) == (4_000_000, 0)
+    expect club.headrooms(2026) == (73_500_000, 73_500_000)
+
+    corrected = sold.body.replace(share_json("20"), share_json("25"))
+    expect club.finance.put(path, corrected).status() == 200
+    expect club.analyst.get("/players").int_at("players.0.sell_on_percent") == 25
+    expect club.figures("sell_on_paid", 2025) == (5_000_000, 0)
+    expect club.headrooms(2026) == (72_500_000, 72_500_000)
+  })
+}
+
+test "a record's sell-on share is a whole percentage, and 0 if he's only borrowed" {
+  with_server(() => {
+    finance = set_up_sell_on().finance
+    deal = `"fee":1,"contract":{"from":"2027-01","until":"2027-06","yearly_wage":1}`
+    (owned, borrowed) = (`{"name":"Bo",` + deal, `{"name":"Cy","loan_in":{` + deal + "}")
+    for bad in bad_shares {
+      expect finance.put("/players/bo", "{owned},{share_json(bad)}}").status() == 400
+    }
+
+    refused = finance.put("/players/cy", "{borrowed},{share_json("10")}}")
+    expect refused.status() == 400 and refused.contains("sell-on share while he's only borrowed")
+    expect finance.put("/players/cy", "{borrowed},{share_json("0")}}").status() == 201
+    expect finance.put("/players/bo", "{owned},{share_json("100")}}").status() == 201
+    expect finance.put("/players/di", "{owned}}").int_at("sell_on_percent") == 0
   })
 }
 

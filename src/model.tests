@@ -36,7 +36,10 @@ fn cost_as_owned(player: Player, from: Int, to: Int, is_down: Bool) -> (Int, Int
     }
 
     if player.sale is some(sale) and index(sale.month) == now {
-      if counts { cost += unspent - sale.price }
+      if counts {
+        cost += unspent - sale.price + sell_on(try player.fee, sale.price, player.sell_on_percent)
+      }
+
       break
     }
 
@@ -61,6 +64,12 @@ fn cost_as_owned(player: Player, from: Int, to: Int, is_down: Bool) -> (Int, Int
   }
 
   (cost, wage_parts)
+}
+
+// The club keeps the whole pounds of its own part of the gain, and the old club gets the rest.
+fn sell_on(fee: Int, price: Int, percent: Int) -> Int {
+  if price <= fee { return 0 }
+  price - fee - (price - fee) * (100 - percent) / 100
 }
 
 // In 1,200ths of a pound.

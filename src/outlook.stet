@@ -157,7 +157,8 @@ pub fn Outlook.season_loss(self, season: Int, scenario: Scenario) -> Int? {
 
   spent = trading.other_costs + wages + squad.bonuses + squad.amortisation + squad.book_value_sold
   net_loan_fees = squad.loan_fees_paid - squad.loan_fees_received
-  spent + net_loan_fees - trading.revenue - squad.sale_proceeds
+  kept_from_sales = squad.sale_proceeds - squad.sell_on_paid
+  spent + net_loan_fees - trading.revenue - kept_from_sales
 }
 
 // How much more the club could lose in a period, which is negative if it's over the cap. Returns

@@ -1,5 +1,5 @@
 // A player's contract and what happens to it, and what that costs the club in each season.
-part cost_facts, costs, loan_facts, loans, wage_facts, wages, write_off
+part cost_facts, costs, loan_facts, loans, sell_on, wage_facts, wages, write_off
 
 import json { Json }
 import ./units {
@@ -41,7 +41,7 @@ pub type Bonuses = List<Bonus> where it.size <= max_bonuses
 
 // Each extension replaces the term before it, from its own first month on. A sale cancels the
 // extensions and bonuses that come after it. A player who is only borrowed has no `fee` or
-// `contract`.
+// `contract`. `sell_on_percent` is his previous club's share of any gain over `fee` at a sale.
 pub data Player {
   name: Name,
   fee: Pounds?,
@@ -51,12 +51,15 @@ pub data Player {
   sale: Sale? = none,
   loans_out: LoansOut = [],
   loan_in: LoanIn? = none,
+  sell_on_percent: Percent = 0,
 }
   where contract is not none or loan_in is not none, "needs a contract or a loan_in",
     (fee is none) == (contract is none), "needs both a fee and a contract, or neither",
     if contract is none {
       extensions.is_empty() and bonuses.is_empty() and loans_out.is_empty() and sale is none
     }, "can't have extensions, bonuses, loans out or a sale while he's only borrowed",
+    contract is not none or sell_on_percent == 0,
+    "can't have a sell-on share while he's only borrowed",
     if contract is some(first) { are_in_order(first, extensions) },
     "each extension must start after the term before it starts, leave no gap, and end later",
     if sale is some(sold) { is_covered(contract, extensions, sold.month) },

@@ -175,3 +175,25 @@ test "a loan in costs its fee and its wage, until he's sent back or bought" {
   expect borrowed(month("2028-01"), bought) == [(100, 9), (0, 5), (0, 5)]
   expect borrowed(month("2026-08"), bought) == [(100, 4), (0, 5), (0, 5)]
 }
+
+test "a sale owes a share of the gain over the fee, rounded up, and changes no other line" {
+  most = 100_000_000_000
+  (fee, price, sell_on_percent, owed) = each(
+    (400, 0, 20, 0),
+    (400, 399, 100, 0),
+    (400, 400, 100, 0),
+    (400, 401, 1, 1),
+    (400, 500, 0, 0),
+    (400, 500, 20, 20),
+    (400, 501, 20, 21),
+    (0, most, 100, most),
+  )
+  sold = Player {
+    ..bought(fee, "2026-07", "2030-06"),
+    sale: Sale { month: month("2028-07"), price },
+  }
+
+  var expected = sold.costs()
+  expected[2028 - first_season].sell_on_paid = owed
+  expect Player { ..sold, sell_on_percent }.costs() == expected
+}
