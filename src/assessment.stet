@@ -2,7 +2,8 @@
 import json { Json }
 import ./ledger { affects, fits_either_way, Ledger, repriced }
 import ./moves { Move, Selling }
-import ./outlook { Outlook, Scenario }
+import ./outlook { Books, Outlook, Scenario }
+import ./player { Player }
 import ./units { Pounds, season_of }
 
 // One period in one scenario. Both headrooms are null if a forecast is missing.
@@ -31,8 +32,8 @@ pub data Assessment {
 
 pub Assessment is Json
 
-// Compares the club's outlook before these moves with its outlook after them.
-pub fn assess(before: Outlook, after: Outlook, moves: [Move]) -> Assessment {
+// Compares the club's books before these moves with its books after them.
+pub fn assess(before: Books, after: Books, moves: [Move]) -> Assessment {
   proved require identical(before.ledger().after(moves), some(after.ledger()))
   claim lists_affected_periods(result.periods, before.ledger(), after.ledger())
   claim result.fits == fits_either_way(before.ledger(), after.ledger())
@@ -47,15 +48,16 @@ pub fn assess(before: Outlook, after: Outlook, moves: [Move]) -> Assessment {
   }
 
   proof ledger.open_periods_are_enough(before.ledger(), after.ledger(), moves)
-  periods = affected_periods(before, after)
+  outlook = after.outlook()
+  periods = affected_periods(before.outlook(), outlook)
   fits = periods.all(period => period.fits())
-  sold = moves.filter_map(move => if move is :sell(sale) { sale } else { none })
-  prove every sale in sold { predicts_every_price(periods, sale, before.ledger(), moves) } by {
+  to_quote = moves.filter_map(move => if move is :sell(sale) { sale } else { none })
+  prove every sale in to_quote { predicts_every_price(periods, sale, before.ledger(), moves) } by {
     periods_predict_every_price(periods, sale, before.ledger(), after.ledger(), moves)
   }
 
-  sales = sold.map(sale => quote(periods, sale))
-  Assessment { fits, missing_forecasts: missing_forecasts(after, periods), periods, sales }
+  sales = to_quote.map(sale => quote(periods, sale, after.squad[sale.player]))
+  Assessment { fits, missing_forecasts: missing_forecasts(outlook, periods), periods, sales }
 }
 
 fn AffectedPeriod.fits(self) -> Bool { @staying_up.is_within_cap() and @relegated.is_within_cap() }
@@ -114,7 +116,7 @@ fn missing_forecasts(outlook: Outlook, periods: [AffectedPeriod]) -> List<Int> {
   seasons
 }
 
-fn quote(periods: [AffectedPeriod], sale: Selling) -> Quote {
+fn quote(periods: [AffectedPeriod], sale: Selling, sold: Player) -> Quote {
   claim result.player == sale.player and result.price == sale.price and result.can_be_entered()
   claim every price: Pounds {
     (result.lowest_price_staying_up is some(lowest) and price >= lowest)
@@ -126,8 +128,8 @@ fn quote(periods: [AffectedPeriod], sale: Selling) -> Quote {
       == (fits_at(periods, :staying_up, sale, price) and fits_at(periods, :relegated, sale, price))
   }
 
-  staying_up = lowest_price(periods, :staying_up, sale)
-  relegated = lowest_price(periods, :relegated, sale)
+  staying_up = lowest_price(periods, :staying_up, sale, sold)
+  relegated = lowest_price(periods, :relegated, sale, sold)
   Quote {
     player: sale.player,
     price: sale.price,
@@ -140,24 +142,30 @@ fn quote(periods: [AffectedPeriod], sale: Selling) -> Quote {
   }
 }
 
-// Each pound of the price is a pound of headroom in the periods that have the sale's season. No
-// price helps any other period.
-fn lowest_price(periods: [AffectedPeriod], scenario: Scenario, sale: Selling) -> Pounds? {
+// Each pound that the club keeps of the price is a pound of headroom in the periods that have the
+// sale's season. No price helps any other period.
+fn lowest_price(
+  periods: [AffectedPeriod],
+  scenario: Scenario,
+  sale: Selling,
+  sold: Player,
+) -> Pounds? {
   claim every price: Pounds {
     (result is some(lowest) and price >= lowest) == fits_at(periods, scenario, sale, price)
   }
 
-  var lowest = 0
+  kept = sold.kept_from(sale.price)
+  var needed = 0
   for period in periods {
     left = try period.effect(scenario).headroom
     if period.has_season(season_of(sale.month)) {
-      lowest = max(lowest, sale.price - left)
+      needed = max(needed, kept - left)
     } else if left < 0 {
       return none
     }
   }
 
-  Pounds.of(lowest)
+  sold.lowest_price_to_keep(try Pounds.of(needed))
 }
 
 fn AffectedPeriod.effect(self, scenario: Scenario) -> Effect {

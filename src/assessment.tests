@@ -6,7 +6,7 @@ import ./player { Percent, Player, Term }
 import ./units { Month, Pounds, Season }
 
 fn assessed(moves: [Move], books: Books = sample_books()) -> Assessment {
-  assess(books.outlook(), after_moves(books, moves).outlook(), moves)
+  assess(books, after_moves(books, moves), moves)
 }
 
 fn affected(moves: [Move]) -> List<Int> {
@@ -82,6 +82,25 @@ test "the lowest price fits and a pound less doesn't, whatever price was tried" 
   expect assessed(swap_at(43)).fits and not assessed(swap_at(42)).fits
 }
 
+test "the lowest price covers the sell-on share, whatever price was tried" {
+  // The club has to keep 43, which is 3 over ade's fee. Staying up takes 28, which owes nothing.
+  (percent, lowest_price) =
+    each((1, some(44)), (25, some(44)), (26, some(45)), (99, some(340)), (100, none))
+  price = each(0, 41, 5_000)
+  var books = sample_books()
+  books.squad["ade"].sell_on_percent = percent
+  expect assessed(swap_at(price), books).sales
+    == [Quote { player: "ade", price, lowest_price, lowest_price_staying_up: 28 }]
+}
+
+test "with a share of 100%, the club can keep the fee and no more" {
+  var books = sample_books()
+  books.squad["ade"].sell_on_percent = 100
+  (fee, lowest) = each((87, some(40)), (88, none))
+  moves = [sign("bo", fee, term("2027-01", "2027-06")), sell("ade", "2027-01", 5_000)]
+  expect assessed(moves, books).sales[0].lowest_price == lowest
+}
+
 test "the lowest price is 0 if the player could be given away" {
   expect assessed([sell("ade", "2027-01", 9)]).sales[0].lowest_price == 0
 }
@@ -97,7 +116,7 @@ test "no price helps a period that doesn't have the sale, or that has no forecas
 }
 
 // Sells a player who costs nothing, when any three seasons are over the cap by `shortfall`'s sum.
-fn quote_when_short_by(shortfall: List<Pounds>) -> Quote {
+fn quote_when_short_by(shortfall: List<Pounds>, sell_on_percent: Percent = 0) -> Quote {
   var books = sample_books()
   books.cap = Cap { ..books.cap, max_loss: 0, relegation_cut: 0 }
   for season in 2024..=2031 {
@@ -105,7 +124,13 @@ fn quote_when_short_by(shortfall: List<Pounds>) -> Quote {
     books.forecasts[season] = Forecast { staying_up: trading, relegated: trading }
   }
 
-  books.squad["ade"] = Player { name: "Ade", fee: 0, contract: term("2025-07", "2027-06") }
+  books.squad["ade"] = Player {
+    name: "Ade",
+    fee: 0,
+    contract: term("2025-07", "2027-06"),
+    sell_on_percent,
+  }
+
   assessed([sell("ade", "2027-01", 5)], books).sales[0]
 }
 
@@ -115,6 +140,12 @@ test "a price that's too high to enter isn't quoted" {
     == Quote { player: "ade", price: 5, lowest_price: most, lowest_price_staying_up: most }
   expect quote_when_short_by(each([most, 1, 0], [most, most, most]))
     == Quote { player: "ade", price: 5, lowest_price: none, lowest_price_staying_up: none }
+}
+
+test "a price that the sell-on share makes too high to enter isn't quoted" {
+  most = 100_000_000_000
+  expect quote_when_short_by([most / 100, 0, 0], 99).lowest_price == most
+  expect quote_when_short_by(each([most / 100, 1, 0], [most, most, most]), 99).lowest_price is none
 }
 
 test "each sale is priced with the others as they are" {
@@ -174,11 +205,13 @@ data Club {
   months_gone: MonthsGone?,
   seasons_down: List<Ahead>,
   revisions: List<(Ahead, Revision)>,
+  ade_sell_on: Percent,
 }
 
 // Each season has its own forecast, and they cover most of what the steps can reach.
 fn Club.books(self) -> Books {
   var books = sample_books()
+  books.squad["ade"].sell_on_percent = @ade_sell_on
   july = month("{2026 + @seasons_closed}-07")
   books.cap = Cap {
     ..books.cap,

@@ -906,6 +906,72 @@ test "a record's sell-on share is a whole percentage, and 0 if he's only borrowe
   })
 }
 
+test "a sale's sell-on share comes out of the headroom, and can't be spent" {
+  with_server(() => {
+    club = set_up_sell_on()
+    path = build(club.analyst, [sell("ade-okoro", "2027-01", 50_000_000)])
+    shown = club.director.get("{path}/assessment")
+    expect shown.int_at("periods.1.staying_up.headroom") == 60_500_000
+    expect shown.int_at("periods.1.relegated.headroom") == 58_500_000
+    expect club.headrooms(2027) == (15_000_000, 15_000_000)
+
+    expect commit(club.director, path).status() == 200
+    if each(false, true) {
+      kill()
+      start([])
+    }
+
+    expect club.headrooms(2027) == (60_500_000, 58_500_000)
+    expect club.figures("sale_proceeds") == (50_000_000, 0)
+    expect club.figures("book_value_sold") == (25_000_000, 0)
+    report = club.director.get("/headroom")
+    for season in 2024..=2032 {
+      expect report.int_at("seasons.{season - 2024}.squad.sell_on_paid")
+        == if season == 2026 { 2_000_000 } else { 0 }
+    }
+
+    contract = term("2027-01", "2027-06")
+    too_dear = build(club.analyst, [sign("bo", 58_500_001, contract)])
+    expect commit(club.director, too_dear).text_at("error") == "over_cap"
+    club.make([sign("bo", 58_500_000, contract)])
+  })
+}
+
+test "a sale owes a share only above the fee, whatever the book value" {
+  with_server(() => {
+    club = set_up_sell_on()
+    (price, owed) = each((30_000_000, 0), (40_000_000, 0), (40_000_001, 1))
+    club.make([sell("ade-okoro", "2027-01", price)])
+    expect club.figures("sell_on_paid") == (owed, 0)
+  })
+}
+
+test "an extension and a loan leave the sell-on share alone" {
+  with_server(() => {
+    club = set_up_sell_on()
+    extension = Term { ..term("2027-01", "2030-06", 5_000_000), relegation_wage_cut_percent: 40 }
+    club.make([
+      extend("ade-okoro", extension),
+      okoro_loan(),
+      sell("ade-okoro", "2027-07", 45_000_000),
+    ])
+    expect club.figures("sell_on_paid") == (0, 1_000_000)
+  })
+}
+
+test "a sale with a sell-on share is committed at its lowest price, and not at a pound less" {
+  with_server(() => {
+    club = set_up_sell_on()
+    signing = sign("bo", 58_500_000, term("2027-01", "2027-06"))
+    path = build(club.analyst, [signing, sell("ade-okoro", "2027-01", 49_999_999)])
+    shown = club.analyst.get("{path}/assessment")
+    expect shown.int_at("sales.0.lowest_price") == 50_000_000
+    expect shown.int_at("sales.0.lowest_price_staying_up") == 47_500_000
+    expect commit(club.director, path).text_at("error") == "over_cap"
+    club.make([signing, sell("ade-okoro", "2027-01", 50_000_000)])
+  })
+}
+
 fn start_with_admin(name: Str) {
   start(["ADMIN_NAME={name}", "ADMIN_PASSWORD={name} password"])
 }

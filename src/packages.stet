@@ -81,7 +81,7 @@ fn show_assessment(caller: SignedIn<Text>, request: Request, id: Str) -> Assesse
       commitment.assessment
     } else {
       books = state.books()
-      assess(books.outlook(), books_after(books, package.moves).outlook(), package.moves)
+      assess(books, books_after(books, package.moves), package.moves)
     }
 
     Assessed { version: package.version, assessment: Flat(assessed) }
@@ -155,7 +155,7 @@ fn commit_trial(edit state: State, id: Str, version: Int, director: Str, at: Mom
   }
 
   after = books_after(before, trial.moves)
-  assessed = assess(before.outlook(), after.outlook(), trial.moves)
+  assessed = assess(before, after, trial.moves)
   if not assessed.fits { fail refusal(assessed) }
 
   proof ledger.only_its_players_change(before.ledger(), trial.moves)
