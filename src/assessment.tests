@@ -153,6 +153,16 @@ test "each sale is priced with the others as they are" {
   expect assessed(moves).sales.map(sale => sale.lowest_price else -1) == [23, 33]
 }
 
+test "a player who is signed and sold in one package is priced with the signing's share" {
+  // The bonus is 10 more than the headroom, so the club has to keep 10 over bo's fee.
+  moves = [
+    bonus("ade", "2027-01", 46),
+    sign("bo", 90, term("2027-01", "2027-06"), 50),
+    sell("bo", "2027-03", 0),
+  ]
+  expect assessed(moves).sales[0].lowest_price == 110
+}
+
 // Small choices, so that moves often meet the same player and packages land near the cap.
 type Who = ade | bo | cy
 type Kind = signing | sale | extension | reward | lending | borrowing | ending
@@ -167,6 +177,7 @@ data Step {
   amount: Amount,
   wage: Amount,
   cut: Percent,
+  sell_on: Percent,
 }
 
 fn Step.move(self) -> Move {
@@ -174,7 +185,7 @@ fn Step.move(self) -> Move {
   until = from.plus_months(@length) else panic("that's in range")
   contract = Term { from, until, yearly_wage: @wage, relegation_wage_cut_percent: @cut }
   match @kind {
-    :signing => sign(@who.name, @amount, contract)
+    :signing => sign(@who.name, @amount, contract, @sell_on)
     :sale => sell(@who.name, "{from}", @amount)
     :extension => extend(@who.name, contract)
     :reward => bonus(@who.name, "{from}", @amount)

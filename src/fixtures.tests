@@ -1,7 +1,7 @@
 // Short ways to write the values that several modules' tests need.
 import time
 import ./units { Month, Pounds }
-import ./moves { Ending, Extending, Lending, Move, Rewarding, Selling, Signing }
+import ./moves { Borrowing, Ending, Extending, Lending, Move, Rewarding, Selling, Signing }
 import ./outlook { Books, Cap, Forecast, Trading }
 import ./player { LoanOut, Percent, Player, Term }
 
@@ -17,8 +17,8 @@ pub fn loan(from: Str, until: Str, fee: Pounds = 0, percent: Percent = 0) -> Loa
 
 pub fn ended(lent: LoanOut, when: Str) -> LoanOut { LoanOut { ..lent, ended: month(when) } }
 
-pub fn sign(id: Str, fee: Pounds, contract: Term) -> Move {
-  :sign(Signing { player: id, name: "A Signing", fee, contract })
+pub fn sign(id: Str, fee: Pounds, contract: Term, sell_on_percent: Percent = 0) -> Move {
+  :sign(Signing { player: id, name: "A Signing", fee, contract, sell_on_percent })
 }
 
 pub fn sell(id: Str, when: Str, price: Pounds) -> Move {
@@ -42,7 +42,7 @@ pub fn lend(id: Str, from: Str, until: Str, fee: Pounds = 0, percent: Percent = 
 }
 
 pub fn borrow(id: Str, fee: Pounds, contract: Term) -> Move {
-  :loan_in(Signing { player: id, name: "A Loanee", fee, contract })
+  :loan_in(Borrowing { player: id, name: "A Loanee", fee, contract })
 }
 
 pub fn end_loan(id: Str, when: Str) -> Move { :end_loan(Ending { player: id, month: month(when) }) }

@@ -22,12 +22,12 @@ spec fn Ledger.is_closed(self, month: Month) -> Bool {
 }
 
 pub spec fn player_after(found: Player?, move: Move) -> Player? {
-  if move is :sign(Signing { name, fee, contract, .. }) {
+  if move is :sign(Signing { name, fee, contract, sell_on_percent, .. }) {
     if found?.contract is not none { return none }
-    return Player { name, fee, contract, loan_in: found?.loan_in }
+    return Player { name, fee, contract, loan_in: found?.loan_in, sell_on_percent }
   }
 
-  if move is :loan_in(Signing { name, fee, contract, .. }) {
+  if move is :loan_in(Borrowing { name, fee, contract, .. }) {
     if found is not none { return none }
     return Player { name, fee: none, contract: none, loan_in: LoanIn { fee, contract } }
   }
@@ -93,7 +93,7 @@ pub spec fn player_of(move: Move) -> Text {
       | :extend(Extending { player, .. })
       | :bonus(Rewarding { player, .. })
       | :loan_out(Lending { player, .. })
-      | :loan_in(Signing { player, .. })
+      | :loan_in(Borrowing { player, .. })
       | :end_loan(Ending { player, .. }) => player
   }
 }
@@ -102,7 +102,7 @@ pub spec fn date_of(move: Move) -> Month {
   match move {
     :sign(Signing { contract, .. })
       | :extend(Extending { contract, .. })
-      | :loan_in(Signing { contract, .. }) => contract.from
+      | :loan_in(Borrowing { contract, .. }) => contract.from
     :sell(Selling { month, .. }) | :bonus(Rewarding { month, .. }) => month
     :loan_out(lending) => lending.from
     :end_loan(ending) => ending.month
@@ -149,7 +149,9 @@ pub proof fn no_move_is_lost(before: Ledger, moves: [Move]) {
 
 spec fn shows(player: Player, move: Move) -> Bool {
   match move {
-    :sign(signing) => player.fee == signing.fee and player.contract == signing.contract
+    :sign(signing) => player.fee == signing.fee
+      and player.contract == signing.contract
+      and player.sell_on_percent == signing.sell_on_percent
     :sell(Selling { month, price, .. }) => player.sale == Sale { month, price }
     :extend(extending) => player.extensions.has(extending.contract)
     :bonus(Rewarding { month, amount, .. }) => player.bonuses.has(Bonus { month, amount })

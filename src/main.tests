@@ -972,6 +972,51 @@ test "a sale with a sell-on share is committed at its lowest price, and not at a
   })
 }
 
+test "buying a borrowed player puts the signing's sell-on share on his record" {
+  with_server(() => {
+    club = set_up_sell_on()
+    path = build(club.analyst, [
+      borrow("kai-berg", 1_000_000, term("2027-01", "2027-06", 1_000_000)),
+      sign("kai-berg", 2_000_000, term("2027-04", "2029-03", 1_000_000), 15),
+      sell("kai-berg", "2027-08", 6_000_000),
+    ])
+    if each(false, true) {
+      kill()
+      start([])
+    }
+
+    expect club.director.get(path).int_at("moves.1.sell_on_percent") == 15
+    expect commit(club.director, path).status() == 200
+    expect club.finance.get("/players/kai-berg").int_at("sell_on_percent") == 15
+    expect club.figures("sell_on_paid") == (0, 600_000)
+  })
+}
+
+test "a signing's sell-on share is a whole percentage, and a loan in has none" {
+  with_server(() => {
+    analyst = set_up_sell_on().analyst
+    signing = draft([sign("bo", 1, term("2027-01", "2027-06"))])
+    (borrowing, zero) = (draft([berg_loan(1)]), share_json("0"))
+    for bad in bad_shares {
+      expect analyst.post("/packages", signing.replace(zero, share_json(bad))).status() == 400
+    }
+
+    with_share = borrowing.replace(zero, share_json("10"))
+    for reply in [
+      analyst.post("/packages", with_share),
+      analyst.put(build(analyst, []), with_share),
+    ] {
+      expect reply.status() == 400 and reply.contains("a loan can't have a sell-on share")
+    }
+
+    for good in [signing, borrowing] {
+      for sent in [good, good.replace(",{zero}", "")] {
+        expect analyst.post("/packages", sent).int_at("moves.0.sell_on_percent") == 0
+      }
+    }
+  })
+}
+
 fn start_with_admin(name: Str) {
   start(["ADMIN_NAME={name}", "ADMIN_PASSWORD={name} password"])
 }

@@ -7,7 +7,23 @@ import ./units { Month, Pounds, month_number, season_of }
 
 pub const max_moves = 100
 
-pub data Signing { player: PlayerId, name: Name, fee: Pounds, contract: Term }
+pub data Signing {
+  player: PlayerId,
+  name: Name,
+  fee: Pounds,
+  contract: Term,
+  sell_on_percent: Percent = 0,
+}
+
+// A share of 0 may be sent, as with a signing.
+pub data Borrowing {
+  player: PlayerId,
+  name: Name,
+  fee: Pounds,
+  contract: Term,
+  sell_on_percent: Percent = 0,
+} where sell_on_percent == 0, "a loan can't have a sell-on share"
+
 pub data Selling { player: PlayerId, month: Month, price: Pounds }
 pub data Extending { player: PlayerId, contract: Term }
 pub data Rewarding { player: PlayerId, month: Month, amount: Pounds }
@@ -28,7 +44,7 @@ pub type Move =
   | extend(Extending)
   | bonus(Rewarding)
   | loan_out(Lending)
-  | loan_in(Signing)
+  | loan_in(Borrowing)
   | end_loan(Ending)
 
 pub Move is Json { tag = :member("type") }
@@ -55,22 +71,24 @@ pub data BadMove { at: Int, obstacle: Obstacle }
 
 pub fn Move.player(self) -> Str {
   match self {
-    :sign(signing) | :loan_in(signing) => signing.player
+    :sign(signing) => signing.player
     :sell(selling) => selling.player
     :extend(extending) => extending.player
     :bonus(rewarding) => rewarding.player
     :loan_out(lending) => lending.player
+    :loan_in(borrowing) => borrowing.player
     :end_loan(ending) => ending.player
   }
 }
 
 fn Move.month(self) -> Month {
   match self {
-    :sign(signing) | :loan_in(signing) => signing.contract.from
+    :sign(signing) => signing.contract.from
     :sell(selling) => selling.month
     :extend(extending) => extending.contract.from
     :bonus(rewarding) => rewarding.month
     :loan_out(lending) => lending.from
+    :loan_in(borrowing) => borrowing.contract.from
     :end_loan(ending) => ending.month
   }
 }
@@ -130,22 +148,24 @@ fn Move.applied_to(self, found: Player?) -> Player {
     ledger.player_after(found, self) is some(expected) and identical(result, expected)
   }
 
-  // No move changes what the club paid to buy a player, or sells him a second time.
+  // No move changes the terms on which the club bought a player, or sells him a second time.
   claim if succeeds and found is some(was) and was.contract is not none {
     result.fee == was.fee
       and result.contract == was.contract
+      and result.sell_on_percent == was.sell_on_percent
       and (was.sale is none or result.sale == was.sale)
   }
 
   match (self, found) {
-    (:sign(Signing { name, fee, contract, .. }), none) => Player { name, fee, contract }
-    (:sign(Signing { name, fee, contract, .. }), some(was)) if was.contract is none => Player {
-      ..was,
+    (:sign(Signing { name, fee, contract, sell_on_percent, .. }), none) => Player {
       name,
       fee,
       contract,
+      sell_on_percent,
     }
-    (:loan_in(Signing { name, fee, contract, .. }), none) => Player {
+    (:sign(Signing { name, fee, contract, sell_on_percent, .. }), some(was))
+      if was.contract is none => Player { ..was, name, fee, contract, sell_on_percent }
+    (:loan_in(Borrowing { name, fee, contract, .. }), none) => Player {
       name,
       fee: none,
       contract: none,
