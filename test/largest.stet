@@ -1,6 +1,6 @@
 // Runs the built server on the largest books that its limits allow: 2,000 players, each with every
 // extension, bonus and loan that he may have over 91 seasons, every season listed as down, and
-// packages of 100 recalls and 100 sales.
+// packages of 100 recalls and of 100 sales that each owe a sell-on share.
 //
 // It runs in an empty folder, with the program's path in PROGRAM, a free port in PORT, and its
 // address in URL.
@@ -68,6 +68,7 @@ data Player is Json {
   bonuses: List<Bonus>,
   loans_out: List<LoanOut>,
   loan_in: LoanIn,
+  sell_on_percent: Int = 99,
 }
 
 data Sale { kind: Text = "sell", player: Text, month: Text = "2009-07", price: Int = most }
