@@ -52,8 +52,14 @@ pub fn assess(before: Books, after: Books, moves: [Move]) -> Assessment {
   periods = affected_periods(before.outlook(), outlook)
   fits = periods.all(period => period.fits())
   to_quote = moves.filter_map(move => if move is :sell(sale) { sale } else { none })
-  prove every sale in to_quote { predicts_every_price(periods, sale, before.ledger(), moves) } by {
-    periods_predict_every_price(periods, sale, before.ledger(), after.ledger(), moves)
+  prove every sale in to_quote {
+    after.squad.get(sale.player) is some(sold)
+      and predicts_every_price(periods, sale, sold, before.ledger(), moves)
+  } by {
+    ledger.no_move_is_lost(before.ledger(), moves)
+    if after.squad.get(sale.player) is some(sold) {
+      periods_predict_every_price(periods, sale, sold, before.ledger(), after.ledger(), moves)
+    }
   }
 
   sales = to_quote.map(sale => quote(periods, sale, after.squad[sale.player]))
@@ -120,12 +126,13 @@ fn quote(periods: [AffectedPeriod], sale: Selling, sold: Player) -> Quote {
   claim result.player == sale.player and result.price == sale.price and result.can_be_entered()
   claim every price: Pounds {
     (result.lowest_price_staying_up is some(lowest) and price >= lowest)
-      == fits_at(periods, :staying_up, sale, price)
+      == fits_at(periods, :staying_up, sale, sold, price)
   }
 
   claim every price: Pounds {
     (result.lowest_price is some(lowest) and price >= lowest)
-      == (fits_at(periods, :staying_up, sale, price) and fits_at(periods, :relegated, sale, price))
+      == (fits_at(periods, :staying_up, sale, sold, price)
+        and fits_at(periods, :relegated, sale, sold, price))
   }
 
   staying_up = lowest_price(periods, :staying_up, sale, sold)
@@ -151,7 +158,7 @@ fn lowest_price(
   sold: Player,
 ) -> Pounds? {
   claim every price: Pounds {
-    (result is some(lowest) and price >= lowest) == fits_at(periods, scenario, sale, price)
+    (result is some(lowest) and price >= lowest) == fits_at(periods, scenario, sale, sold, price)
   }
 
   kept = sold.kept_from(sale.price)
@@ -216,11 +223,16 @@ spec fn Effect.is_true_of(
 }
 
 // Whether these periods would all be within the cap if the sale were made at `price`.
-spec fn fits_at(periods: [AffectedPeriod], scenario: Scenario, sale: Selling, price: Int) -> Bool {
+spec fn fits_at(
+  periods: [AffectedPeriod],
+  scenario: Scenario,
+  sale: Selling,
+  sold: Player,
+  price: Pounds,
+) -> Bool {
   every period in periods {
     period.effect(scenario).headroom is some(left)
-      and left + (if period.has_season(season_of(sale.month)) { price - sale.price } else { 0 })
-        >= 0
+      and left + ledger.gain(sale, sold, price, period.first_season, period.last_season + 1) >= 0
   }
 }
 
@@ -246,11 +258,12 @@ spec fn Quote.can_be_entered(self) -> Bool {
 spec fn predicts_every_price(
   periods: [AffectedPeriod],
   sale: Selling,
+  sold: Player,
   before: Ledger,
   moves: [Move],
 ) -> Bool {
   every price: Pounds, scenario: Scenario {
-    fits_at(periods, scenario, sale, price)
+    fits_at(periods, scenario, sale, sold, price)
       == before.has_room_for(repriced(moves, sale.player, price), scenario)
   }
 }
@@ -258,22 +271,24 @@ spec fn predicts_every_price(
 proof fn periods_predict_every_price(
   periods: [AffectedPeriod],
   sale: Selling,
+  sold: Player,
   before: Ledger,
   after: Ledger,
   moves: [Move],
 ) {
   require identical(before.after(moves), some(after)),
     moves.has(:sell(sale)),
+    after.squad.get(sale.player) == sold,
     lists_affected_periods(periods, before, after)
-  claim predicts_every_price(periods, sale, before, moves)
+  claim predicts_every_price(periods, sale, sold, before, moves)
 
   prove every price: Pounds, scenario: Scenario {
-    fits_at(periods, scenario, sale, price)
+    fits_at(periods, scenario, sale, sold, price)
       == before.has_room_for(repriced(moves, sale.player, price), scenario)
   } by {
-    ledger.a_pound_of_price_is_a_pound_of_headroom(before, after, moves, sale, price, scenario)
-    prove fits_at(periods, scenario, sale, price)
-        == ledger.fits_pound_for_pound(before, after, scenario, sale, price) by {
+    ledger.a_pound_kept_is_a_pound_of_headroom(before, after, moves, sale, sold, price, scenario)
+    prove fits_at(periods, scenario, sale, sold, price)
+        == ledger.fits_pound_for_pound(before, after, scenario, sale, sold, price) by {
       cases scenario
     }
   }

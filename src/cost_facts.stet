@@ -6,7 +6,16 @@ pub spec fn Player.sold_for(self, price: Pounds) -> Player {
   Player { ..self, sale: Sale { ..sale, price } }
 }
 
-pub proof fn price_changes_only_proceeds(
+// What selling him for `now`, and not for `was`, adds to one line in the season of the sale.
+pub spec fn Player.price_effect(self, was: Pounds, now: Pounds, line: Line) -> Int {
+  match line {
+    :sale_proceeds => now - was
+    :sell_on_paid => @share_owed(now) - @share_owed(was)
+    else => 0
+  }
+}
+
+pub proof fn price_changes_only_proceeds_and_share(
   player: Player,
   sale: Sale,
   price: Pounds,
@@ -16,8 +25,8 @@ pub proof fn price_changes_only_proceeds(
   require player.sale == sale
   claim player.sold_for(price).exact_cost(season, line)
     == player.exact_cost(season, line)
-      + if line is :sale_proceeds and season == season_of(sale.month) {
-        price - sale.price
+      + if season == season_of(sale.month) {
+        player.price_effect(sale.price, price, line)
       } else {
         0
       }
@@ -86,6 +95,7 @@ pub spec fn is_changed_from(was: Player, now: Player, when: Month) -> Bool {
     and now.bonuses == was.bonuses + [bonus]
   now.fee == was.fee
     and now.contract == was.contract
+    and now.sell_on_percent == was.sell_on_percent
     and now.loans_out == was.loans_out
     and now.loan_in == was.loan_in
     and (now.sale == was.sale or is_sold)
@@ -132,6 +142,7 @@ pub spec fn differ_only_by_loans(a: Player, b: Player) -> Bool {
     and a.extensions == b.extensions
     and a.bonuses == b.bonuses
     and a.sale == b.sale
+    and a.sell_on_percent == b.sell_on_percent
 }
 
 // A month depends only on whether each loan has stopped by then, and not on what happens later.

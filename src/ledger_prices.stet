@@ -19,52 +19,60 @@ pub spec fn Ledger.has_room_for(self, moves: [Move], scenario: Scenario) -> Bool
   @after(moves) is some(after) and fits(self, after, scenario)
 }
 
-// What `fits` would be if each pound of this sale's price were a pound of headroom in the periods
-// that have its season, and changed nothing else.
+// What `fits` would be if each pound that the club keeps of this sale's price were a pound of
+// headroom in the periods that have its season, and changed nothing else.
 pub spec fn fits_pound_for_pound(
   before: Ledger,
   after: Ledger,
   scenario: Scenario,
   sale: Selling,
+  sold: Player,
   price: Pounds,
 ) -> Bool {
   every period in after.cap.current_season..last_season + after.cap.period_seasons {
     if affects(before, after, period) {
       after.is_forecast(period, scenario)
         and after.headroom(period, scenario)
-            + gain(sale, price, period + 1 - after.cap.period_seasons, period + 1)
+            + gain(sale, sold, price, period + 1 - after.cap.period_seasons, period + 1)
           >= 0
     }
   }
 }
 
-// What selling at `price` instead would add to the seasons `from..to`.
-pub spec fn gain(sale: Selling, price: Pounds, from: Int, to: Int) -> Int {
-  if from <= season_of(sale.month) < to { price - sale.price } else { 0 }
+// What selling at `price` instead would add to the seasons `from..to`, after the sell-on share.
+pub spec fn gain(sale: Selling, sold: Player, price: Pounds, from: Int, to: Int) -> Int {
+  more_owed = sold.share_owed(price) - sold.share_owed(sale.price)
+  if from <= season_of(sale.month) < to { price - sale.price - more_owed } else { 0 }
 }
 
-pub proof fn a_pound_of_price_is_a_pound_of_headroom(
+pub proof fn a_pound_kept_is_a_pound_of_headroom(
   before: Ledger,
   after: Ledger,
   moves: [Move],
   sale: Selling,
+  sold: Player,
   price: Pounds,
   scenario: Scenario,
 ) {
-  require identical(before.after(moves), some(after)), moves.has(:sell(sale))
+  require identical(before.after(moves), some(after)),
+    moves.has(:sell(sale)),
+    after.squad.get(sale.player) == sold
   claim before.has_room_for(repriced(moves, sale.player, price), scenario)
-    == fits_pound_for_pound(before, after, scenario, sale, price)
+    == fits_pound_for_pound(before, after, scenario, sale, sold, price)
 
   price_changes_one_record(before, moves, sale.player, price)
   no_move_is_lost(before, moves)
   sales_add_up(before, moves, season_of(sale.month))
-  if before.after(repriced(moves, sale.player, price)) is some(other)
-      and after.squad.get(sale.player) is some(sold) {
+  if before.after(repriced(moves, sale.player, price)) is some(other) {
     prove sold.sale == Sale { month: sale.month, price: sale.price }
     prove every season: Int, line: Line {
       total(other.squad, season, line)
         == total(after.squad, season, line)
-          + if line is :sale_proceeds { gain(sale, price, season, season + 1) } else { 0 }
+          + if season == season_of(sale.month) {
+            sold.price_effect(sale.price, price, line)
+          } else {
+            0
+          }
     } by {
       same_players_cost_the_same(
         other.squad,
@@ -73,7 +81,7 @@ pub proof fn a_pound_of_price_is_a_pound_of_headroom(
         line,
       )
       total_with_player(after.squad, sale.player, sold.sold_for(price), season, line)
-      player.price_changes_only_proceeds(
+      player.price_changes_only_proceeds_and_share(
         sold,
         Sale { month: sale.month, price: sale.price },
         price,
@@ -85,7 +93,7 @@ pub proof fn a_pound_of_price_is_a_pound_of_headroom(
     // The sale's season changes at any price, so the same periods are affected.
     prove total(after.squad, season_of(sale.month), :players_sold)
       > total(before.squad, season_of(sale.month), :players_sold)
-    proceeds_move_headroom(before, after, other, sale, price, scenario)
+    proceeds_move_headroom(before, after, other, sale, sold, price, scenario)
   }
 }
 
@@ -95,15 +103,17 @@ proof fn proceeds_move_headroom(
   after: Ledger,
   other: Ledger,
   sale: Selling,
+  sold: Player,
   price: Pounds,
   scenario: Scenario,
 ) {
   require other.cap == after.cap,
     identical(other.forecasts, after.forecasts),
-    differ_by_proceeds(after, other, sale, price),
+    differ_by_proceeds(after, other, sale, sold, price),
     total(after.squad, season_of(sale.month), :players_sold)
       > total(before.squad, season_of(sale.month), :players_sold)
-  claim fits(before, other, scenario) == fits_pound_for_pound(before, after, scenario, sale, price)
+  claim fits(before, other, scenario)
+    == fits_pound_for_pound(before, after, scenario, sale, sold, price)
 
   prove every season: Int {
     changes_season(before, other, season) == changes_season(before, after, season)
@@ -118,13 +128,14 @@ proof fn proceeds_move_headroom(
     if after.is_forecast(period, scenario) {
       other.headroom(period, scenario)
         == after.headroom(period, scenario)
-          + gain(sale, price, period + 1 - after.cap.period_seasons, period + 1)
+          + gain(sale, sold, price, period + 1 - after.cap.period_seasons, period + 1)
     }
   } by {
     proceeds_move_losses(
       after,
       other,
       sale,
+      sold,
       price,
       scenario,
       period + 1 - after.cap.period_seasons,
@@ -137,6 +148,7 @@ proof fn proceeds_move_losses(
   after: Ledger,
   other: Ledger,
   sale: Selling,
+  sold: Player,
   price: Pounds,
   scenario: Scenario,
   from: Int,
@@ -144,24 +156,34 @@ proof fn proceeds_move_losses(
 ) {
   require other.cap == after.cap,
     identical(other.forecasts, after.forecasts),
-    differ_by_proceeds(after, other, sale, price),
+    differ_by_proceeds(after, other, sale, sold, price),
     every season in from..to { after.has_forecast(season, scenario) }
   decreases to - from
   claim other.losses(from, to, scenario)
-    == after.losses(from, to, scenario) - gain(sale, price, from, to)
+    == after.losses(from, to, scenario) - gain(sale, sold, price, from, to)
 
   if from < to {
-    proceeds_move_losses(after, other, sale, price, scenario, from, to - 1)
+    proceeds_move_losses(after, other, sale, sold, price, scenario, from, to - 1)
     prove other.loss(to - 1, scenario)
-      == after.loss(to - 1, scenario) - gain(sale, price, to - 1, to)
+      == after.loss(to - 1, scenario) - gain(sale, sold, price, to - 1, to)
   }
 }
 
-spec fn differ_by_proceeds(after: Ledger, other: Ledger, sale: Selling, price: Pounds) -> Bool {
+spec fn differ_by_proceeds(
+  after: Ledger,
+  other: Ledger,
+  sale: Selling,
+  sold: Player,
+  price: Pounds,
+) -> Bool {
   every season: Int, line: Line {
     total(other.squad, season, line)
       == total(after.squad, season, line)
-        + if line is :sale_proceeds { gain(sale, price, season, season + 1) } else { 0 }
+        + if season == season_of(sale.month) {
+          sold.price_effect(sale.price, price, line)
+        } else {
+          0
+        }
   }
 }
 

@@ -29,5 +29,9 @@ pub fn Player.lowest_price_to_keep(self, wanted: Pounds) -> Pounds? {
 
 // The rule for what a sale at this price owes, for claims to use.
 pub spec fn Player.share_owed(self, price: Pounds) -> Int {
+  opaque
+
+  claim 0 <= result <= price
+
   if @fee is some(fee) { (max(price - fee, 0) * @sell_on_percent).ceil_div(100) } else { 0 }
 }
