@@ -35,3 +35,37 @@ pub spec fn Player.share_owed(self, price: Pounds) -> Int {
 
   if @fee is some(fee) { (max(price - fee, 0) * @sell_on_percent).ceil_div(100) } else { 0 }
 }
+
+// Rule 14: the share counts in full in the season of the sale, and in no other.
+pub proof fn sell_on_counts_once(player: Player, season: Int) {
+  claim player.exact_cost(season, :sell_on_paid)
+    == if player.sale is some(sale) and season_of(sale.month) == season {
+      player.share_owed(sale.price)
+    } else {
+      0
+    }
+}
+
+// The harm: the previous club pays us, or takes some of what only earns the fee back.
+pub proof fn sell_on_comes_out_of_the_gain(player: Player, price: Pounds) {
+  claim 0 <= player.share_owed(price) <= max(price - (player.fee else price), 0)
+}
+
+// The harm: rounding the share up makes a higher price worth less to the club.
+pub proof fn a_higher_price_never_leaves_less(player: Player, low: Pounds, high: Pounds) {
+  require low <= high
+  claim low - player.share_owed(low) <= high - player.share_owed(high)
+}
+
+// Rule 15: without his share he'd owe nothing on a sale, and cost the same on every other line.
+pub proof fn sell_on_changes_no_other_cost(player: Player, season: Int, line: Line) {
+  spec without = Player { ..player, sell_on_percent: 0 }
+  claim without.exact_cost(season, line)
+    == if line is :sell_on_paid { 0 } else { player.exact_cost(season, line) }
+
+  prove every at: Int, is_cut: Bool {
+    without.paid_in_month(at, is_cut) == player.paid_in_month(at, is_cut)
+  } by {
+    same_terms_pay_the_same(player, without, player.extensions.size + 1, at)
+  }
+}
