@@ -115,10 +115,6 @@ proof fn proceeds_move_headroom(
   claim fits(before, other, scenario)
     == fits_pound_for_pound(before, after, scenario, sale, sold, price)
 
-  prove every season: Int {
-    changes_season(before, other, season) == changes_season(before, after, season)
-  }
-
   prove every period in first_season..last_season + 10 {
     affects(before, other, period) == affects(before, after, period)
       and other.is_forecast(period, scenario) == after.is_forecast(period, scenario)

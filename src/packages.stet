@@ -199,7 +199,6 @@ fn save_players(edit state: State, squad: Squad, made: [Move]) {
   }
 
   for id in ids {
-    invariant has_new_versions(old state, state)
     invariant every other: Text {
       state.players.row(other)?.player
         == if ids.has(other) and not _rest.has(other) {

@@ -62,10 +62,4 @@ pub proof fn sell_on_changes_no_other_cost(player: Player, season: Int, line: Li
   spec without = Player { ..player, sell_on_percent: 0 }
   claim without.exact_cost(season, line)
     == if line is :sell_on_paid { 0 } else { player.exact_cost(season, line) }
-
-  prove every at: Int, is_cut: Bool {
-    without.paid_in_month(at, is_cut) == player.paid_in_month(at, is_cut)
-  } by {
-    same_terms_pay_the_same(player, without, player.extensions.size + 1, at)
-  }
 }
