@@ -83,6 +83,16 @@ id=$(call $analyst POST /packages '{"name":"Loans","moves":[
 call $analyst GET /packages/$id/assessment
 ```
 
+A signing or a player's record may have a `sell_on_percent`, his previous club's share of any gain over his fee. This package buys Kim for £2m and sells him for £6m, so it owes 15% of £4m. Once it's committed, season 2027 shows £600,000 in `sell_on_paid`. Lowest prices allow for the share.
+
+```sh
+id=$(call $analyst POST /packages '{"name":"Sell-on","moves":[
+  {"type":"sign","player":"jo-kim","name":"Jo Kim","fee":2000000,"sell_on_percent":15,
+   "contract":{"from":"2027-04","until":"2029-03","yearly_wage":1000000}},
+  {"type":"sell","player":"jo-kim","month":"2027-08","price":6000000}]}' | field id)
+call $analyst GET /packages/$id/assessment
+```
+
 If the club does go down, finance moves the season on and lists it in `seasons_down`, which holds every season that the club spent, spends or knows that it will spend in the lower division:
 
 ```sh
@@ -101,27 +111,29 @@ call $finance PUT /forecasts/2027 '{"relegated":{"revenue":80000000,"other_costs
 | `PUT /staff/:id`, `DELETE /staff/:id` | admin | `role` |
 | `PUT /cap` | finance | as above. `seasons_down` may be in any order, without repeats, and `current_month` has to be in `current_season`. It replaces the whole cap, so leaving those out means no seasons down, and July. `GET /cap` always shows both |
 | `PUT /forecasts/:season` | finance | as above, or with just one half. A season needs `relegated` in a case where it's down, and otherwise `staying_up` |
-| `PUT /players/:id`, `DELETE /players/:id` | finance | as above, with any `extensions` (each like `contract`), `bonuses` (`month`, `amount`), `sale` (`month`, `price`), `loans_out` (`from`, `until`, `fee`, `borrower_pays_percent`) and `loan_in` (`fee`, `contract`). Either kind of loan may have `ended`, one of its own months. A player who is only borrowed has just `name` and `loan_in`. To correct a record, send the `version` that you read |
+| `PUT /players/:id`, `DELETE /players/:id` | finance | as above, with any `sell_on_percent` (a whole number from 0 to 100, and 0 if it's left out), `extensions` (each like `contract`), `bonuses` (`month`, `amount`), `sale` (`month`, `price`), `loans_out` (`from`, `until`, `fee`, `borrower_pays_percent`) and `loan_in` (`fee`, `contract`). Either kind of loan may have `ended`, one of its own months. A player who is only borrowed has just `name` and `loan_in`. To correct a record, send the `version` that you read |
 | `POST /packages`, `PUT /packages/:id`, `DELETE /packages/:id` | analyst | `name`, `moves` |
 | `POST /packages/:id/commit` | director | the `version` that you read |
 | `GET /cap`, `/forecasts`, `/players`, `/players/:id` | all three roles | what finance entered, with the committed moves |
-| `GET /headroom` | all three roles | the real headroom in each period, and each season's figures, including `loan_fees_received` and `loan_fees_paid` |
+| `GET /headroom` | all three roles | the real headroom in each period, and each season's figures, including `loan_fees_received`, `loan_fees_paid` and `sell_on_paid` |
 | `GET /packages`, `/packages/:id` | all three roles | newest first; pass a page's `next` as `?from=` |
 | `GET /packages/:id/assessment` | all three roles | `fits`, `missing_forecasts`, the affected `periods`, and the lowest price for each of its `sales` |
 | `GET /healthz` | anyone | whether the server is ready |
 
-Each move has a `type` and a `player`. A `sign` also has `name`, `fee` and `contract`, a `sell` has `month` and `price`, an `extend` has `contract`, and a `bonus` has `month` and `amount`. A `loan_out` has `from`, `until`, `fee` and `borrower_pays_percent`, a `loan_in` has the same fields as a `sign`, and an `end_loan` has `month`. To buy a borrowed player, `sign` him with the same id. A refusal has a code and a reason, as in `{"error":"over_cap","message":"an affected period would be over the cap"}`.
+Each move has a `type` and a `player`. A `sign` also has `name`, `fee`, `contract` and any `sell_on_percent`, a `sell` has `month` and `price`, an `extend` has `contract`, and a `bonus` has `month` and `amount`. A `loan_out` has `from`, `until`, `fee` and `borrower_pays_percent`, a `loan_in` has the same fields as a `sign` but no share above 0, and an `end_loan` has `month`. To buy a borrowed player, `sign` him with the same id. A refusal has a code and a reason, as in `{"error":"over_cap","message":"an affected period would be over the cap"}`.
 
 ## What's proved, and what isn't
 
 The proofs compare the code with a plain statement of the accounting rules, in `Player.exact_cost`, `Player.cost_in_month`, the spec functions that they call, and src/ledger.stet, so those are what to read. They take the toolchain's word for its store and its sign-in, and they don't rule out that a request panics, or runs out of time or memory.
 
 Proved:
-- Whatever his extensions, loans and sale, a player's write-offs add up to exactly his fee, and none is negative. No move changes the fee or the first contract of a player whom the club has bought, or sells him twice.
+- Whatever his extensions, loans and sale, a player's write-offs add up to exactly his fee, and none is negative. No move changes the fee, the sell-on share or the first contract of a player whom the club has bought, or sells him twice.
 - Unless a loan is cancelled, its fee counts exactly once in total, however it ends. A cancelled loan's doesn't count at all. No month's share is negative, or falls outside the loan's months.
 - Lending a player, ending his loan or correcting only the loans on his record changes none of his write-offs, in any month or season.
 - No move sells or lends a player from a month before the club has bought him, and no record shows that. Borrowers never pay more than 100% of a month's wage.
-- Each season's wages, bonuses, write-offs, loan fees and sale proceeds follow from the players' records by those rules, and so do the squad's totals and each period's headroom. A headroom is unknown just when one of its seasons lacks the half of the forecast that the case needs.
+- A sell-on share counts exactly once, in the season of the sale. It's never negative or more than the gain over the player's fee, and a higher price never leaves the club less.
+- A player with no sell-on share owes nothing on a sale, and a share changes no other line of a player's costs in any season.
+- Each season's wages, bonuses, write-offs, loan fees, sale proceeds and sell-on shares follow from the players' records by those rules, and so do the squad's totals and each period's headroom. A headroom is unknown just when one of its seasons lacks the half of the forecast that the case needs.
 - A season that finance lists as down is down in both cases, in every headroom, quote and commit. Listing it takes exactly one cut from each period that holds it, and none where it was down already.
 - The books after a package hold exactly its moves, and its moves are refused only if one can't be made. No other player changes, and nor does a closed season, or what any player has cost in a month before the current one. Those monthly costs add up to the season's.
 - An assessment lists just the periods that the package affects, with their headroom before and after it. It says that the package fits exactly when each of them is fully forecast and within the cap, with and without relegation.
@@ -137,7 +149,7 @@ Checked on every change, before it's saved: only an admin changes roles, and the
 Only tested:
 - That the routes save what was sent, and that `GET /headroom` and an assessment send the proved figures for the stored books. The same goes for what `GET /cap` shows, `missing_forecasts`, the reason for a refusal, such as `month_closed` or `loan_overlap`, and the figures that a committed package keeps.
 - How months are numbered, and when a term starts and ends, which the proofs share with the code. Generated packages and forecasts are compared with a month-by-month model that makes the moves itself, and are assessed again at the lowest price and a pound below it.
-- Which records with loans finance may enter, and which get 400.
+- Which records with loans finance may enter, and which get 400. The same goes for a sell-on share, on a record or a move.
 - That a correction is refused unless it has the player's latest version, and that a player in a committed package can't be deleted.
 - That a replaced admin is shut out for good. Generated series of starts, kills and power cuts leave only the newest admin, and no fault during a replacement leaves two or none.
 - That a package which fits also passes the checks before saving, so that its commit gets a 200.
