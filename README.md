@@ -124,34 +124,57 @@ Each move has a `type` and a `player`. A `sign` also has `name`, `fee`, `contrac
 
 ## What's proved, and what isn't
 
-The proofs compare the code with a plain statement of the accounting rules, in `Player.exact_cost`, `Player.cost_in_month`, the spec functions that they call, and src/ledger.stet, so those are what to read. They take the toolchain's word for its store and its sign-in, and they don't rule out that a request panics, or runs out of time or memory.
+The proofs compare the code with a plain statement of the accounting rules, in `Player.exact_cost`, `Player.cost_in_month`, the spec functions that they call, and src/ledger.stet, so those are what to read. These limits apply to them all:
 
-Proved:
-- Whatever his extensions, loans and sale, a player's write-offs add up to exactly his fee, and none is negative. No move changes the fee, the sell-on share or the first contract of a player whom the club has bought, or sells him twice.
-- Unless a loan is cancelled, its fee counts exactly once in total, however it ends. A cancelled loan's doesn't count at all. No month's share is negative, or falls outside the loan's months.
-- Lending a player, ending his loan or correcting only the loans on his record changes none of his write-offs, in any month or season.
-- No move sells or lends a player from a month before the club has bought him, and no record shows that. Borrowers never pay more than 100% of a month's wage.
-- A sell-on share counts exactly once, in the season of the sale. It's never negative or more than the gain over the player's fee, and a higher price never leaves the club less.
-- A player with no sell-on share owes nothing on a sale, and a share changes no other line of a player's costs in any season.
-- Each season's wages, bonuses, write-offs, loan fees, sale proceeds and sell-on shares follow from the players' records by those rules, and so do the squad's totals and each period's headroom. A headroom is unknown just when one of its seasons lacks the half of the forecast that the case needs.
-- A season that finance lists as down is down in both cases, in every headroom, quote and commit. Listing it takes exactly one cut from each period that holds it, and none where it was down already.
-- The books after a package hold exactly its moves, and its moves are refused only if one can't be made. No other player changes, and nor does a closed season, or what any player has cost in a month before the current one. Those monthly costs add up to the season's.
-- An assessment lists just the periods that the package affects, with their headroom before and after it. It says that the package fits exactly when each of them is fully forecast and within the cap, with and without relegation.
-- Each sale gets a quote, which is never too high to enter. With that sale at any price that can be entered, the package fits if and only if the price is at least the quoted one. If none is quoted, no such price fits. The same goes for the quote for staying up alone.
-- On every route, if a package becomes committed, the stored books change by exactly its moves, no player's cost in a closed month changes, and every period that they affect is fully forecast and within the cap, with and without relegation. The commit's own code accepts any trial that fits, at the version that the director sent, and at no other.
-- On every route, only finance changes the cap and the forecasts, and the squad changes only by finance or along with a commit. So a trial changes nothing that the real headroom is worked out from.
-- On every route, only a director commits, only its author changes a trial or discards it, each revision has a higher version, a commit changes nothing else in the package, and a committed package never changes.
-- On every route, a player's record that changes gets a version that his id has never had.
-- Someone with no role gets the same refusal, whatever is in the books, from the test that src/access.stet makes before each read or change. package.stet lets no other module call the database's reads and writes, and the admin's handlers are given only the roles. This trusts access.stet to pass the real caller, and doesn't cover timing, the library's own routes and replies, or the hooks that it calls when an admin is added, a password changes or a member is removed.
+- They take each figure as it was entered. Nothing checks that a buyer has agreed to a price, or a borrower to a fee.
+- The rules on packages don't bind finance. Its entries can put the club over the cap, change or reopen a closed month, and undo a committed deal. A correction replaces the player's whole record, so it erases a sale or a share that it leaves out.
+- They cover how a figure is worked out. That a route saves what was sent, and replies with the proved figure, is only tested.
+- They trust the toolchain's store and sign-in, and don't rule out that a request panics, or runs out of time or memory.
 
-Checked on every change, before it's saved: only an admin changes roles, and the quotas hold. The proved rules on versions and on who may change what are checked then too, and so is a second opinion that each period whose costs a commit changes is forecast and within the cap.
+A package *affects* a period if it changes one of the squad's totals, such as its wages, in one of that period's seasons. So an exact like-for-like swap doesn't affect the periods that start after its season. A package *fits* if every period that it affects is fully forecast and within the cap, with and without relegation.
+
+Proved of a player's costs:
+- His write-offs add up to exactly his fee, whatever his extensions, loans and sale. None is negative.
+- Lending him, ending his loan or correcting only his loans changes none of his write-offs.
+- A loan's fee counts exactly once in total, however the loan ends, and not at all if it's cancelled. No month's part is negative, or falls outside the loan.
+- He's never sold or lent from a month before the club bought him, whether by a package or by finance.
+- Borrowers never pay more than his whole wage.
+- A sell-on share counts exactly once, in the season of the sale. It's never negative or more than the gain over his fee, and a higher price never leaves the club less.
+- With no sell-on share, nothing is owed on his sale. A share changes none of his other costs.
+
+Proved of the headroom:
+- Each season's totals, and each period's headroom, follow from the cap, the forecasts and the players' records by the accounting rules. A player's monthly costs add up to his season's.
+- A headroom is unknown just when one of its seasons lacks the forecast that's needed, `staying_up` or `relegated`.
+- A season in `seasons_down` counts as down in every headroom, quote and commit, with and without a further relegation. It takes `relegation_cut` exactly once from each period that holds it.
+
+Proved of a package:
+- It changes the books by exactly its moves, and no other player changes. Its moves are refused only if one can't be made.
+- It never changes the fee, the sell-on share or the first contract of a player whom the club has bought, or sells him twice.
+- It never changes a closed season, or what a player has cost before the current month.
+- A trial's assessment lists just the periods that it affects, with their headroom before and after, and says rightly whether it fits.
+- Each sale gets a quote. With the other moves as they are, the package fits at the quoted lowest price or more, and at nothing less. The price is never too high to enter, and is null only if no price that can be entered would fit. The same goes for the price for staying up alone.
+
+Proved of every change, whichever route makes it:
+- A package is committed only if it fits the books as they are then, which may have changed since the director read its assessment. The stored books then change by exactly its moves, and no player's cost in a closed month changes.
+- Only finance changes the cap and the forecasts, and only finance or a commit changes the squad. So a trial never changes the real headroom.
+- Only a director commits, though it may be a package that they wrote as an analyst. Only its author revises or discards a trial.
+- Each revision has a higher version. A commit keeps the package's name and moves, and a committed package never changes.
+- A player's record that changes gets a version that his id has never had.
+
+Proved in part:
+- A director can commit any trial that fits, but only by sending its latest version. It's proved that any other version is refused, and that the commit itself accepts a trial that fits. That it then passes the checks below, and gets a 200, is only tested.
+- Only staff see the club's figures. It's proved that the check before each read or change gives someone with no role the same refusal, whatever is in the books. The compiler keeps handlers from going round that check, and the admin's handlers get only the roles. That the check is given the real caller is only tested. The proof doesn't cover how long a reply takes, the server library's own routes, such as logging in, or what runs when an admin is added, a password changes or someone is removed.
+
+Checked on every change, before it's saved:
+- Only an admin changes roles, an analyst has at most 1,000 trials, and the books have at most 2,000 players.
+- The proved rules on versions and on who may change what are checked again, and so is the cap in each period that a commit affects.
 
 Only tested:
-- That the routes save what was sent, and that `GET /headroom` and an assessment send the proved figures for the stored books. The same goes for what `GET /cap` shows, `missing_forecasts`, the reason for a refusal, such as `month_closed` or `loan_overlap`, and the figures that a committed package keeps.
+- What `GET /cap` shows, `missing_forecasts`, and the reason for a refusal, such as `month_closed` or `loan_overlap`.
+- The figures that a committed package keeps, and whom it names as its director.
 - How months are numbered, and when a term starts and ends, which the proofs share with the code. Generated packages and forecasts are compared with a month-by-month model that makes the moves itself, and are assessed again at the lowest price and a pound below it.
 - Which records with loans finance may enter, and which get 400. The same goes for a sell-on share, on a record or a move.
 - That a correction is refused unless it has the player's latest version, and that a player in a committed package can't be deleted.
 - That a replaced admin is shut out for good. Generated series of starts, kills and power cuts leave only the newest admin, and no fault during a replacement leaves two or none.
-- That a package which fits also passes the checks before saving, so that its commit gets a 200.
 - That the whole server gives nothing away. A stranger, the admin and someone who has left get the same replies, byte for byte, whether or not the cap, a forecast, a player, a trial or a commit has changed.
 - Each route's refusal of the wrong roles, racing commits, and crashes during a commit. test/largest.stet runs the largest books, on which a commit takes about a tenth of a second.
