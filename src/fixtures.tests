@@ -17,8 +17,14 @@ pub fn loan(from: Str, until: Str, fee: Pounds = 0, percent: Percent = 0) -> Loa
 
 pub fn ended(lent: LoanOut, when: Str) -> LoanOut { LoanOut { ..lent, ended: month(when) } }
 
-pub fn sign(id: Str, fee: Pounds, contract: Term, sell_on_percent: Percent = 0) -> Move {
-  :sign(Signing { player: id, name: "A Signing", fee, contract, sell_on_percent })
+pub fn sign(
+  id: Str,
+  fee: Pounds,
+  contract: Term,
+  sell_on_percent: Percent = 0,
+  name: Str = "A Newcomer",
+) -> Move {
+  :sign(Signing { player: id, name, fee, contract, sell_on_percent })
 }
 
 pub fn sell(id: Str, when: Str, price: Pounds) -> Move {
@@ -41,8 +47,8 @@ pub fn lend(id: Str, from: Str, until: Str, fee: Pounds = 0, percent: Percent = 
   })
 }
 
-pub fn borrow(id: Str, fee: Pounds, contract: Term) -> Move {
-  :loan_in(Borrowing { player: id, name: "A Loanee", fee, contract })
+pub fn borrow(id: Str, fee: Pounds, contract: Term, name: Str = "A Newcomer") -> Move {
+  :loan_in(Borrowing { player: id, name, fee, contract })
 }
 
 pub fn end_loan(id: Str, when: Str) -> Move { :end_loan(Ending { player: id, month: month(when) }) }

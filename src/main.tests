@@ -825,7 +825,7 @@ test "a loan in has to fit, and doesn't make the player the club's" {
     expect club.figures("loan_fees_paid") == (2_000_000, 4_000_000)
     expect club.headrooms(2027) == (5_400_000, 6_600_000)
     expect club.finance.get("/players/kai-berg").body
-      == `{"version":1,"name":"A Loanee","extensions":[],"bonuses":[],"loans_out":[],`
+      == `{"version":1,"name":"A Newcomer","extensions":[],"bonuses":[],"loans_out":[],`
         + `"loan_in":{"fee":6000000,"contract":{"from":"2027-01","until":"2028-06",`
         + `"yearly_wage":2400000,"relegation_wage_cut_percent":50}},"sell_on_percent":0}`
 
@@ -850,7 +850,7 @@ test "buying a borrowed player stops his loan, and makes him like any other" {
     club.make([purchase])
 
     record = club.finance.get("/players/kai-berg")
-    expect record.text_at("name") == "A Signing" and record.json_at("loan_in") == history
+    expect record.text_at("name") == "A Newcomer" and record.json_at("loan_in") == history
     expect club.figures("wages").0 == 6_350_000 and club.figures("amortisation").0 == 10_300_000
     expect club.figures("loan_fees_paid") == (6_000_000, 0)
     expect club.headrooms(2028) == (0, 2_625_000)
@@ -1014,6 +1014,44 @@ test "a signing's sell-on share is a whole percentage, and a loan in has none" {
         expect analyst.post("/packages", sent).int_at("moves.0.sell_on_percent") == 0
       }
     }
+  })
+}
+
+// The code of a reply that has to be a 409.
+fn conflict(reply: Reply) -> Text {
+  expect reply.status() == 409
+  reply.text_at("error")
+}
+
+// The code of the 409 that both a trial's assessment and its commit get.
+fn Club.obstacle(self, path: Str) -> Text {
+  code = conflict(@director.get("{path}/assessment"))
+  expect conflict(commit(@director, path, @director.get(path).int_at("version"))) == code
+  code
+}
+
+// The real headroom for 2025 to 2027, in the worse case.
+fn Club.left(self) -> Int {
+  (staying_up, relegated) = @headrooms(2027)
+  min(staying_up, relegated)
+}
+
+fn until_june(yearly_wage: Pounds = 0) -> Term { term("2027-01", "2027-06", yearly_wage) }
+
+test "a signing doesn't buy a borrowed player who has his id and another name" {
+  with_server(() => {
+    club = set_up_january()
+    john = sign("j-smith", 14_000_000, until_june(), name: "John Smith")
+    path = build(club.analyst, [john])
+    club.make([borrow("j-smith", 10_000_000, until_june(4_000_000), "James Smith")])
+    record = club.finance.get("/players/j-smith").body
+
+    expect club.obstacle(path) == "player_exists" and club.refusal([john]) == "player_exists"
+    expect club.finance.get("/players/j-smith").body == record and club.left() == 3_000_000
+
+    james = sign("j-smith", 14_000_000, until_june(), name: "James Smith")
+    expect club.analyst.put(path, draft([james])).status() == 200
+    expect commit(club.director, path, 2).status() == 200 and club.left() == 1_000_000
   })
 }
 

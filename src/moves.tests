@@ -14,7 +14,7 @@ test "a move builds on those before it" {
   squad = after_moves(sample_books(), moves).squad
   expect squad["ade"] == sample_books().squad["ade"]
   expect squad["bo"] == Player {
-    name: "A Signing",
+    name: "A Newcomer",
     fee: 9,
     contract,
     extensions: [extension],
