@@ -178,19 +178,21 @@ data Step {
   wage: Amount,
   cut: Percent,
   sell_on: Percent,
+  is_renamed: Bool,
 }
 
 fn Step.move(self) -> Move {
   from = month("2026-07").plus_months(@start) else panic("that's in range")
   until = from.plus_months(@length) else panic("that's in range")
   contract = Term { from, until, yearly_wage: @wage, relegation_wage_cut_percent: @cut }
+  name = if @is_renamed { "J. SMITH" } else { "J. Smith" }
   match @kind {
-    :signing => sign(@who.name, @amount, contract, @sell_on)
+    :signing => sign(@who.name, @amount, contract, @sell_on, name)
     :sale => sell(@who.name, "{from}", @amount)
     :extension => extend(@who.name, contract)
     :reward => bonus(@who.name, "{from}", @amount)
     :lending => lend(@who.name, "{from}", "{until}", @amount, @cut)
-    :borrowing => borrow(@who.name, @amount, contract)
+    :borrowing => borrow(@who.name, @amount, contract, name)
     :ending => end_loan(@who.name, "{from}")
   }
 }

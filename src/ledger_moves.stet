@@ -23,7 +23,7 @@ spec fn Ledger.is_closed(self, month: Month) -> Bool {
 
 pub spec fn player_after(found: Player?, move: Move) -> Player? {
   if move is :sign(Signing { name, fee, contract, sell_on_percent, .. }) {
-    if found?.contract is not none { return none }
+    if found is some(known) and (known.contract is not none or known.name != name) { return none }
     return Player { name, fee, contract, loan_in: found?.loan_in, sell_on_percent }
   }
 

@@ -133,6 +133,7 @@ pub fn after_move(books: Books, move: Move) -> Books? {
     :sign(signing) => {
       found = books.squad.get(signing.player)
       if found?.contract is not none { return none }
+      if found is some(borrowed) and borrowed.name != signing.name { return none }
       after.squad[signing.player] = Player {
         name: signing.name,
         fee: signing.fee,

@@ -148,6 +148,9 @@ fn Move.applied_to(self, found: Player?) -> Player {
     ledger.player_after(found, self) is some(expected) and identical(result, expected)
   }
 
+  // No move turns a player into someone else.
+  claim if succeeds and found is some(was) { result.name == was.name }
+
   // No move changes the terms on which the club bought a player, or sells him a second time.
   claim if succeeds and found is some(was) and was.contract is not none {
     result.fee == was.fee
