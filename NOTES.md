@@ -42,7 +42,7 @@ None.
 - `end_loan` needs a loan that has started by its month and hasn't stopped, or it gets 409 `not_on_loan`. So it can bring an `ended` forward, but can't repeat one or put it back.
 - After the checks on its date and its player, `loan_out` gets the first that applies of `already_sold` (it starts in or after the month of his sale), `not_under_contract`, `loan_overlap` and `record_full`. Finance's record gets 400 for the last three.
 - A loan out's months from its `ended` on are free for another, whichever was entered first. They still have to be under contract.
-- A player who is only borrowed has no `fee`, `contract`, extensions, bonuses, loans out or sale, and a move that would add one of the last four gets 409 `not_owned`. `sign` buys him, even if the books are full, and he takes its name. It may be dated before his loan starts, which cancels the loan. He then can't be sold, lent or given a bonus in a month before that contract starts.
+- A player who is only borrowed has no `fee`, `contract`, extensions, bonuses, loans out or sale, and a move that would add one of the last four gets 409 `not_owned`. A `sign` with his name, byte for byte, buys him, even if the books are full. It may be dated before his loan starts, which cancels the loan. He then can't be sold, lent or given a bonus in a month before that contract starts.
 - `loan_in` needs a new id, so a player who is borrowed twice has two.
 
 **Sell-on shares**

@@ -120,7 +120,7 @@ call $finance PUT /forecasts/2027 '{"relegated":{"revenue":80000000,"other_costs
 | `GET /packages/:id/assessment` | all three roles | `fits`, `missing_forecasts`, the affected `periods`, and the lowest price for each of its `sales` |
 | `GET /healthz` | anyone | whether the server is ready |
 
-Each move has a `type` and a `player`. A `sign` also has `name`, `fee`, `contract` and any `sell_on_percent`, a `sell` has `month` and `price`, an `extend` has `contract`, and a `bonus` has `month` and `amount`. A `loan_out` has `from`, `until`, `fee` and `borrower_pays_percent`, a `loan_in` has the same fields as a `sign` but no share above 0, and an `end_loan` has `month`. To buy a borrowed player, `sign` him with the same id. A refusal has a code and a reason, as in `{"error":"over_cap","message":"an affected period would be over the cap"}`.
+Each move has a `type` and a `player`. A `sign` also has `name`, `fee`, `contract` and any `sell_on_percent`, a `sell` has `month` and `price`, an `extend` has `contract`, and a `bonus` has `month` and `amount`. A `loan_out` has `from`, `until`, `fee` and `borrower_pays_percent`, a `loan_in` has the same fields as a `sign` but no share above 0, and an `end_loan` has `month`. To buy a borrowed player, `sign` him with the same id and exactly the same `name`. Any other name gets 409 `player_exists`. That can't tell namesakes apart, so give two players who share a name different ids. A refusal has a code and a reason, as in `{"error":"over_cap","message":"an affected period would be over the cap"}`.
 
 ## What's proved, and what isn't
 
@@ -149,6 +149,7 @@ Proved of the headroom:
 
 Proved of a package:
 - It changes the books by exactly its moves, and no other player changes. Its moves are refused only if one can't be made.
+- It never changes a player's name, so a signing can't buy a borrowed player who has another.
 - It never changes the fee, the sell-on share or the first contract of a player whom the club has bought, or sells him twice.
 - It never changes a closed season, or what a player has cost before the current month.
 - A trial's assessment lists just the periods that it affects, with their headroom before and after, and says rightly whether it fits.

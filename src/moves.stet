@@ -167,7 +167,12 @@ fn Move.applied_to(self, found: Player?) -> Player {
       sell_on_percent,
     }
     (:sign(Signing { name, fee, contract, sell_on_percent, .. }), some(was))
-      if was.contract is none => Player { ..was, name, fee, contract, sell_on_percent }
+      if was.contract is none and was.name == name => Player {
+        ..was,
+        fee,
+        contract,
+        sell_on_percent,
+      }
     (:loan_in(Borrowing { name, fee, contract, .. }), none) => Player {
       name,
       fee: none,
