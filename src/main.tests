@@ -11,7 +11,7 @@ import ./fixtures {
 import ./model
 import ./moves { Move }
 import ./outlook { Books, Cap }
-import ./player { Term }
+import ./player { Player, Term }
 import ./units { Pounds }
 
 with scenarios
@@ -1052,6 +1052,44 @@ test "a signing doesn't buy a borrowed player who has his id and another name" {
     james = sign("j-smith", 14_000_000, until_june(), name: "James Smith")
     expect club.analyst.put(path, draft([james])).status() == 200
     expect commit(club.director, path, 2).status() == 200 and club.left() == 1_000_000
+  })
+}
+
+// Has finance enter a new player, on a contract from January to June.
+fn Club.enter(self, id: Str, name: Str, fee: Pounds) {
+  record = json.encode(Player { name, fee, contract: until_june() })
+  expect @finance.put("/players/{id}", record).status() == 201
+}
+
+test "a trial for a deleted player doesn't act on whoever has his id now, until it's revised" {
+  with_server(() => {
+    club = set_up_january()
+    club.enter("j-smith", "John Smith", 2_000_000)
+    moves = [sell("j-smith", "2027-03", 3_000_000)]
+    path = build(club.analyst, moves)
+    expect club.finance.delete("/players/j-smith").status() == 204
+    club.enter("j-smith", each("John Smith", "James Smith"), 5_000_000)
+    expect club.obstacle(path) == "no_such_player"
+
+    kill()
+    start([])
+    expect club.obstacle(path) == "no_such_player" and club.left() == 10_000_000
+    expect club.analyst.put(path, draft(moves)).status() == 200
+    expect commit(club.director, path, 2).status() == 200 and club.left() == 13_000_000
+  })
+}
+
+test "a correction or a committed deal doesn't make a player someone else" {
+  with_server(() => {
+    club = set_up_january()
+    club.enter("j-smith", "John Smith", 2_000_000)
+    path = build(club.analyst, [sell("j-smith", "2027-03", 3_000_000)])
+    record = club.finance.get("/players/j-smith").body
+    corrected = record.replace("John", "James").replace("2000000", "5000000")
+    expect club.finance.put("/players/j-smith", corrected).status() == 200
+    if each(false, true) { club.make([bonus("j-smith", "2027-01", 0)]) }
+
+    expect commit(club.director, path).status() == 200 and club.left() == 13_000_000
   })
 }
 
