@@ -11,7 +11,7 @@ import ./fixtures {
 import ./model
 import ./moves { Move }
 import ./outlook { Books, Cap }
-import ./player { Player, Term }
+import ./player { LoanIn, Player, Term }
 import ./units { Pounds }
 
 with scenarios
@@ -1090,6 +1090,90 @@ test "a correction or a committed deal doesn't make a player someone else" {
     if each(false, true) { club.make([bonus("j-smith", "2027-01", 0)]) }
 
     expect commit(club.director, path).status() == 200 and club.left() == 13_000_000
+  })
+}
+
+type Arrival = entered_as_bought | entered_as_borrowed | borrowed_in_a_package
+type Plan = signing | sale
+
+// `turn_over` deletes bo if he's in the books, and otherwise gives his id to someone new.
+type Event = turn_over(Arrival) | correct | save(Plan) | revise(Plan) | crash
+
+fn Club.add_bo(self, arrival: Arrival) {
+  match arrival {
+    :entered_as_bought => @enter("bo", "Bo", 1)
+    :entered_as_borrowed => {
+      loan_in = LoanIn { fee: 1, contract: until_june() }
+      record = json.encode(Player { name: "Bo", fee: none, contract: none, loan_in })
+      expect @finance.put("/players/bo", record).status() == 201
+    }
+    :borrowed_in_a_package => @make([borrow("bo", 1, until_june(), "Bo")])
+  }
+}
+
+fn Plan.moves(self) -> List<Move> {
+  move = match self {
+    :signing => sign("bo", 1, until_june(), name: "Bo")
+    :sale => sell("bo", "2027-03", 1)
+  }
+
+  [bonus("ade-okoro", "2027-01", 1), move]
+}
+
+// What a new package would be refused for, given how the bo in the books came there.
+table refusal_of(plan: Plan, bo: Arrival?) -> Text? {
+  :signing | some(:entered_as_bought) => "player_exists"
+  :signing | _                        => none
+  :sale    | some(:entered_as_bought) => none
+  :sale    | some(_)                  => "not_owned"
+  :sale    | none                     => "no_such_player"
+}
+
+// Rule 16. Every bo has the same name, and is known here by the event that brought him.
+test "however an id changes hands, a trial acts only on the player it was saved for" (
+  events: [Event; 20],
+) {
+  set_time_limit(5m)
+  with_server(() => {
+    club = set_up_january()
+    var bo: Arrival? = none, latest = -1, trials = List<(Plan, Text, Int?)>()
+    for at, event in events {
+      match event {
+        :turn_over(arrival) => if bo is none {
+          club.add_bo(arrival)
+          bo = arrival
+          latest = at
+        } else if bo != :borrowed_in_a_package {
+          expect club.finance.delete("/players/bo").status() == 204
+          bo = none
+        }
+        :correct => if bo is not none {
+          expect club.finance.put("/players/bo", club.finance.get("/players/bo").body).status()
+            == 200
+        }
+        :save(plan) => if refusal_of(plan, bo) is none {
+          trials.push((plan, build(club.analyst, plan.moves()), bo.map(_ => latest)))
+        }
+        :revise(plan) => if refusal_of(plan, bo) is none and trials.pop() is some((_, path, _)) {
+          expect club.analyst.put(path, draft(plan.moves())).status() == 200
+          trials.push((plan, path, bo.map(_ => latest)))
+        }
+        :crash => {
+          kill()
+          start([])
+        }
+      }
+
+      for (plan, path, saved_for) in trials {
+        is_replaced = saved_for is some(meant) and meant != latest
+        expected: Text? = if is_replaced { "no_such_player" } else { refusal_of(plan, bo) }
+        if expected is some(code) {
+          expect club.obstacle(path) == code
+        } else {
+          expect club.director.get("{path}/assessment").status() == 200
+        }
+      }
+    }
   })
 }
 
