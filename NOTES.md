@@ -21,6 +21,7 @@ None.
 13. The club never sells or lends a player who is only borrowed.
 14. A sell-on share counts exactly once, in the season of the sale. It's never negative, and never more than the gain over the player's fee.
 15. A player with no sell-on share owes nothing on a sale, and a share changes none of a player's other costs.
+16. A trial never acts on a player who has taken the id of the one whom it was last saved for.
 
 ## Other rules
 
@@ -66,6 +67,9 @@ None.
 - An analyst who has since become a director may commit a package that they wrote.
 - The current season and month are whichever finance says, and not the clock's. A move dated in an earlier season gets 409 `season_closed`, and one in an earlier month of this season gets 409 `month_closed`. The current month is open. A signing, an extension or a loan in is dated by its contract's `from`, and a loan out by its own.
 - Moves are made in order. A package whose moves can't be made isn't saved, and one that the books or the month have since overtaken gets 409 when it's assessed or committed. Its author can still revise or discard it.
+- A trial's `no_such_player` for an id that has been used again comes before any other refusal of its moves, and lasts even if the newcomer is deleted too. Until the id is used again, a `sign` that was to buy the deleted player signs a new one.
+- A trial that brings a player in under a free id was saved for nobody in the books. So its `sign` buys a namesake who has been borrowed under that id since.
+- A trial from before the upgrade that brought rule 16 is for the players who were in the books at that upgrade. If it needs one who had already been deleted, it doesn't act on the next to have his id.
 - With several sales, each one's lowest price holds the others at the package's prices. It's null if a period without that sale is over the cap, a forecast is missing, a sell-on share of 100% would take all of the gain that's needed, or it would be over £100 billion, which can't be entered.
 - A committed package keeps the figures that it was committed on, whatever finance sets later.
 - A player's id is 1 to 64 lower-case letters, digits or hyphens, chosen by whoever enters him. A player who is sold and bought back needs a new one.

@@ -122,6 +122,8 @@ call $finance PUT /forecasts/2027 '{"relegated":{"revenue":80000000,"other_costs
 
 Each move has a `type` and a `player`. A `sign` also has `name`, `fee`, `contract` and any `sell_on_percent`, a `sell` has `month` and `price`, an `extend` has `contract`, and a `bonus` has `month` and `amount`. A `loan_out` has `from`, `until`, `fee` and `borrower_pays_percent`, a `loan_in` has the same fields as a `sign` but no share above 0, and an `end_loan` has `month`. To buy a borrowed player, `sign` him with the same id and exactly the same `name`. Any other name gets 409 `player_exists`. That can't tell namesakes apart, so give two players who share a name different ids. A refusal has a code and a reason, as in `{"error":"over_cap","message":"an affected period would be over the cap"}`.
 
+A trial is for the players who had its ids when it was last saved. If one is deleted and his id is used again, its assessment and commit get 409 `no_such_player` until its author revises it. A correction or a committed deal doesn't make him someone else.
+
 ## What's proved, and what isn't
 
 The proofs compare the code with a plain statement of the accounting rules, in `Player.exact_cost`, `Player.cost_in_month`, the spec functions that they call, and src/ledger.stet, so those are what to read. These limits apply to them all:

@@ -80,6 +80,7 @@ fn show_assessment(caller: SignedIn<Text>, request: Request, id: Str) -> Assesse
     assessed = if package.commitment is some(commitment) {
       commitment.assessment
     } else {
+      refuse_if_replaced(state, package)
       books = state.books()
       assess(books, books_after(books, package.moves), package.moves)
     }
@@ -95,7 +96,14 @@ fn create(caller: SignedIn<Text>, request: Request, draft: Draft) -> Response {
     access.permit(state, tx.user_id, :build_packages)
     _ = books_after(state.books(), draft.moves)
     id = tx.new_id()
-    package = Package { author: tx.user_id, name: draft.name, moves: draft.moves, version: 1 }
+    package = Package {
+      author: tx.user_id,
+      name: draft.name,
+      moves: draft.moves,
+      version: 1,
+      saved_for: state.holders_in(draft.moves),
+    }
+
     state.packages.insert(id, package)
     Created(detail_of(id, package)).respond()
   })
@@ -105,7 +113,14 @@ fn revise(caller: SignedIn<Text>, request: Request, id: Str, draft: Draft) -> Re
   access.change(caller, request, (state, tx) => {
     was = access.own_trial(state, tx.user_id, id)
     _ = books_after(state.books(), draft.moves)
-    package = Package { ..was, name: draft.name, moves: draft.moves, version: was.version + 1 }
+    package = Package {
+      ..was,
+      name: draft.name,
+      moves: draft.moves,
+      version: was.version + 1,
+      saved_for: state.holders_in(draft.moves),
+    }
+
     state.packages.put(id, package)
     http.json_of(200, detail_of(id, package))
   })
@@ -148,6 +163,7 @@ fn commit_trial(edit state: State, id: Str, version: Int, director: Str, at: Mom
     fail error.conflict("the package is at version {trial.version}", code: "stale_version")
   }
 
+  refuse_if_replaced(state, trial)
   spec was = state.ledger()
   before = state.books()
   proof if was is some(stored) {
@@ -209,7 +225,7 @@ fn save_players(edit state: State, squad: Squad, made: [Move]) {
     }
 
     version = state.next_version(id)
-    state.players.put(id, PlayerRow { player: squad[id], version, is_in_a_package: true })
+    state.put_player(id, PlayerRow { player: squad[id], version, is_in_a_package: true })
   }
 }
 
@@ -227,6 +243,15 @@ fn refusal(assessed: Assessment) -> error.Error {
   } else {
     error.conflict("an affected period would be over the cap", code: "over_cap")
   }
+}
+
+// This comes before the moves are tried, since they'd be tried on the wrong player.
+fn refuse_if_replaced(state: State, trial: Package) {
+  at = trial.moves.find_where(move => state.is_replaced(trial, move.player())) else return
+  fail error.conflict(
+    "moves[{at}] is for a deleted player, whose id has been used again",
+    code: "no_such_player",
+  )
 }
 
 // Fails with 409 if a move can't be made. A saved package can come to that, as when another one

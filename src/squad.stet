@@ -48,7 +48,7 @@ fn save(caller: SignedIn<Text>, request: Request, id: PlayerId, sent: Record) ->
     }
 
     row = PlayerRow { player: sent.player.value, version: state.next_version(id), is_in_a_package }
-    state.players.put(id, row)
+    state.put_player(id, row)
     http.json_of(if was is none { 201 } else { 200 }, record_of(row))
   })
 }
@@ -62,8 +62,7 @@ fn remove(caller: SignedIn<Text>, request: Request, id: Str) -> Response {
       fail error.conflict("the player is in a committed package", code: "in_a_package")
     }
 
-    state.players.remove(id)
-    state.highest_deleted_version = max(state.highest_deleted_version, row.version)
+    state.remove_player(id)
     http.empty(204)
   })
 }

@@ -20,15 +20,22 @@ pub type Role = finance | analyst | director
 // `version` goes up with each change. `is_in_a_package` counts only committed ones.
 pub data PlayerRow { player: Player, version: Int, is_in_a_package: Bool = false }
 
+// How many players have been added under one id, and how many deleted. Each holder of the id is
+// known by what he brought `added` to, so one from before these were counted is holder 0.
+pub data IdUses { added: Int = 0, deleted: Int = 0 }
+
 pub data Commitment { director: Text, at: Moment, assessment: Assessment }
 
-// A trial holds only its moves, so it's always tested against the books as they are now.
+// A trial holds no figures, so it's always tested against the books as they are now. `saved_for`
+// has the holder of each of its ids that was in the books when it was last saved. It's none if that
+// was before holders were counted.
 pub data Package {
   author: Text,
   name: Name,
   moves: Moves,
   version: Int,
   commitment: Commitment? = none,
+  saved_for: Map<Text, Int>? = none,
 }
 
 pub data PackageIndexes { trial_author: store.Index<Text> }
@@ -46,6 +53,7 @@ pub type State {
   pub forecasts: store.Table<Int, Forecast> = store.Table(),  // by season
   pub players: store.Table<Text, PlayerRow> = store.Table(),
   pub highest_deleted_version: Int = 0,  // of any player, so that his id can be used again
+  pub id_uses: store.Table<Text, IdUses> = store.Table(),
   pub packages: store.Table<Text, Package, store.InMemory, PackageIndexes> = store.Table(),
 }
 
@@ -102,6 +110,47 @@ pub fn State.next_version(self, id: Str) -> Int {
   (@players.get(id)?.version else @highest_deleted_version) + 1
 }
 
+pub fn State.uses_of(self, id: Str) -> IdUses { @id_uses.get(id) else IdUses {} }
+
+pub fn State.put_player(edit self, id: Str, row: PlayerRow) {
+  if not @players.has(id) {
+    so_far = @uses_of(id)
+    @id_uses.put(id, IdUses { ..so_far, added: so_far.added + 1 })
+  }
+
+  @players.put(id, row)
+}
+
+pub fn State.remove_player(edit self, id: Str) {
+  row = @players.get(id) else return
+  so_far = @uses_of(id)
+  @id_uses.put(id, IdUses { ..so_far, deleted: so_far.deleted + 1 })
+  @highest_deleted_version = max(@highest_deleted_version, row.version)
+  @players.remove(id)
+}
+
+// The `saved_for` of a trial that's saved now.
+pub fn State.holders_in(self, moves: [Move]) -> Map<Text, Int> {
+  var holders = Map<Text, Int>()
+  for move in moves {
+    if @players.has(move.player()) { holders[move.player()] = @uses_of(move.player()).added }
+  }
+
+  holders
+}
+
+// Whether the trial was saved for a player whose id has since been given to another.
+pub fn State.is_replaced(self, trial: Package, id: Str) -> Bool {
+  IdUses { added, deleted } = @uses_of(id)
+  if trial.saved_for is some(holders) { return holders.get(id) is some(holder) and holder != added }
+
+  // An older trial is for holder 0, unless it brings a player in under an id that was free then.
+  was_free = Int(@players.has(id)) == added - deleted
+  brings_him_in =
+    trial.moves.first_where(move => move.player() == id) is some(:sign(_) | :loan_in(_))
+  added > 0 and not (was_free and brings_him_in)
+}
+
 // Fails with 404 if there's no such package, and with 409 if it has been committed.
 pub fn State.trial(self, id: Str) -> Package {
   package = error.found(@packages.get(id))
@@ -125,7 +174,7 @@ pub State is saved_state.Stored {
   // This runs after every change, whichever route made it. If a rule is broken, nothing is saved.
   fn rules(before: State, after: State, edit tx: Tx) {
     // A new table won't compile until it's listed here.
-    State { staff, cap, forecasts, players, highest_deleted_version, packages } = after
+    State { staff, cap, forecasts, players, highest_deleted_version, id_uses, packages } = after
 
     by_admin = staff.all_changes(before.staff, (_, _, _) => tx.role >= admin_role)
     tx.guard_rule("only an admin gives or takes a role", by_admin)
@@ -153,6 +202,11 @@ pub State is saved_state.Stored {
 
     kept_new_version = tx.keeps_rule("a player's id never has a version twice", is_new_version)
     proved require kept_new_version
+
+    // Otherwise a trial couldn't tell its player from the next to have his id.
+    are_counted = players.all_changes(before.players, (id, _, _) => is_counted(before, after, id))
+      and id_uses.all_changes(before.id_uses, (id, _, _) => is_counted(before, after, id))
+    tx.guard_rule("each use of a player's id is counted", are_counted)
 
     by_director = packages.all_changes(
       before.packages,
@@ -214,6 +268,13 @@ pub State is saved_state.Stored {
       message: "The books have too many players.",
     )
   }
+}
+
+fn is_counted(before: State, after: State, id: Str) -> Bool {
+  (was, now) = (before.uses_of(id), after.uses_of(id))
+  (was_taken, is_taken) = (before.players.has(id), after.players.has(id))
+  now.added == was.added + Int(is_taken and not was_taken)
+    and now.deleted == was.deleted + Int(was_taken and not is_taken)
 }
 
 // This is a second opinion on a commit, from the rows that are about to be saved. It doesn't use

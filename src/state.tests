@@ -1,6 +1,6 @@
 // These tests break each rule in `State.rules` on purpose. The routes never do, so nothing else
 // would notice if a rule were weakened or removed.
-import ./fixtures { sample_books, term }
+import ./fixtures { borrow, end_loan, sample_books, sell, sign, term }
 
 // A club with one member of staff in each role, whose id is the role's name.
 fn club() -> State {
@@ -39,7 +39,7 @@ test "only finance sets the cap and the forecasts" {
 
 fn add_players(edit state: State, count: Int) {
   row = PlayerRow { player: sample_books().squad["ade"], version: 1 }
-  for i in 0..count { state.players.put("player-{i}", row) }
+  for i in 0..count { state.put_player("player-{i}", row) }
 }
 
 test "only finance or a commit changes the squad" {
@@ -62,13 +62,56 @@ test "a player's id never has a version twice" {
   corrected = PlayerRow { player: Player { ..row.player, fee: 1 }, version: 6 - short_by }
   added = PlayerRow { ..row, version: 4 - short_by }
   expect broken_rule(before, "finance", state => state.players.put("ade", corrected)) == expected
-  expect broken_rule(before, "finance", state => state.players.put("bo", added)) == expected
+  expect broken_rule(before, "finance", state => state.put_player("bo", added)) == expected
   expect broken_rule(before, "finance", state => state.highest_deleted_version = 3 - short_by)
     == expected
   expect broken_rule(before, "finance", state => {
-    state.players.remove("ade")
+    state.remove_player("ade")
     state.highest_deleted_version = 5 - short_by
   }) == expected
+}
+
+test "each use of a player's id is counted" {
+  var before = club()
+  row = PlayerRow { player: sample_books().squad["ade"], version: 1 }
+  before.put_player("ade", row)
+
+  broken = "each use of a player's id is counted"
+  expect broken_rule(before, "finance", state => state.players.put("bo", row)) == broken
+  expect broken_rule(before, "finance", state => state.id_uses.remove("ade")) == broken
+  expect broken_rule(before, "finance", state => {
+    state.players.remove("ade")
+    state.highest_deleted_version = 1
+  }) == broken
+}
+
+test "a trial from before holders were counted is for the players in the books at the upgrade" {
+  row = PlayerRow { player: sample_books().squad["ade"], version: 1 }
+  (contract, sale) = (term("2027-01", "2027-06"), sell("bo", "2027-03", 1))
+  (moves, needs_bo) = each<(List<Move>, Bool)>(
+    ([sale], true),
+    ([end_loan("bo", "2027-01"), sign("bo", 1, contract)], true),
+    ([sign("bo", 1, contract), sale], false),
+    ([borrow("bo", 1, contract)], false),
+  )
+  trial = Package { author: "analyst", name: "January", moves, version: 1 }
+
+  var state = club()
+  was_in_books = each(false, true)
+  if was_in_books {
+    state.players.put("bo", row)
+    state.put_player("bo", PlayerRow { ..row, version: 2 })
+  }
+
+  expect not state.is_replaced(trial, "bo")
+  state.remove_player("bo")
+  expect not state.is_replaced(trial, "bo")
+  for _ in 0..2 {
+    state.put_player("bo", row)
+    expect state.is_replaced(trial, "bo") == (was_in_books or needs_bo)
+    state.remove_player("bo")
+    expect state.is_replaced(trial, "bo") == (was_in_books or needs_bo)
+  }
 }
 
 test "the books have at most 2,000 players" {
@@ -111,7 +154,7 @@ fn commit(edit state: State, fee: units.Pounds, month: Str = "2027-01") {
   commitment = Commitment { director: "director", at: Moment.epoch(), assessment }
   _ = state.packages.update("0", package => { package.commitment = commitment })
   player = Player { name: "Bo", fee, contract: term(month, month) }
-  state.players.put("bo", PlayerRow { player, version: 1 })
+  state.put_player("bo", PlayerRow { player, version: 1 })
 }
 
 test "only a director commits a package" {
