@@ -1177,6 +1177,45 @@ test "however an id changes hands, a trial acts only on the player it was saved 
   })
 }
 
+// A JSON object, less these top-level fields.
+fn without(body: Str, names: [Str]) -> Text {
+  var object = json.parse(body).tree()
+  for name in names { _ = object.remove(name) }
+
+  object.json()
+}
+
+// Whether the reply is a refusal that names one of these fields as left out.
+fn is_left_out(reply: Reply, names: [Str]) -> Bool {
+  conflict(reply) == "field_left_out"
+    and names.any(name => reply.text_at("message").contains("`{name}`"))
+}
+
+test "a correction removes a share or a sale only if it says so" {
+  with_server(() => {
+    (club, path) = (set_up_sell_on(), "/players/ade-okoro")
+    club.make([sell("ade-okoro", "2027-01", 50_000_000)])
+    record = club.finance.get(path).body
+    for name in ["sell_on_percent", "sale"] {
+      partial = without(record, [name])
+      expect is_left_out(club.finance.put(path, partial), [name])
+      stale = partial.replace(`"version":2`, `"version":1`)
+      expect conflict(club.finance.put(path, stale)) == "stale_version"
+      expect club.analyst.put(path, partial).status() == 403
+    }
+
+    expect club.finance.get(path).body == record and club.left() == 58_500_000
+    too_dear = build(club.analyst, [sign("bo", 60_500_000, until_june())])
+    expect conflict(commit(club.director, too_dear)) == "over_cap"
+
+    unshared = club.finance.put(path, record.replace(share_json("20"), share_json("0")))
+    expect unshared.status() == 200 and club.left() == 60_500_000
+    unsold =
+      without(unshared.body, ["sale", "sell_on_percent"]).replace(`"fee"`, `"sale":null,"fee"`)
+    expect club.finance.put(path, unsold).status() == 200 and club.left() == 15_000_000
+  })
+}
+
 fn start_with_admin(name: Str) {
   start(["ADMIN_NAME={name}", "ADMIN_PASSWORD={name} password"])
 }
