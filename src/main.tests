@@ -1216,6 +1216,89 @@ test "a correction removes a share or a sale only if it says so" {
   })
 }
 
+// A record with something in each field.
+fn full_record() -> Text {
+  moves = [
+    borrow("bo", 1, until_june()),
+    sign("bo", 0, term("2027-04", "2028-06"), 1),
+    extend("bo", term("2028-07", "2029-06")),
+    bonus("bo", "2027-05", 1),
+    lend("bo", "2027-07", "2027-12"),
+    end_loan("bo", "2027-10"),
+    sell("bo", "2029-01", 1),
+  ]
+  var books = sample_books()
+  for move in moves {
+    books = model.after_move(books, move) else panic("that move can be made")
+  }
+
+  json.encode(books.squad["bo"])
+}
+
+fn field_names(body: Str) -> List<Text> {
+  json.parse(body).root().entries().map(member => Text(member.name))
+}
+
+// The names whose bits are set in `mask`.
+fn subset(names: [Text], mask: Int) -> List<Str> {
+  var chosen = List<Str>()
+  for i, name in names {
+    if ((mask >> i) & 1) == 1 { chosen.push(name) }
+  }
+
+  chosen
+}
+
+// Rule 17. The record lacks some fields from the start, and each set of fields is left out in turn.
+test "whatever a correction leaves out, the record loses nothing" {
+  set_time_limit(5m)
+  with_server(() => {
+    (finance, names) = (set_up_club().finance, field_names(full_record()))
+    lacks = each<List<Str>>(
+      [],
+      ["extensions", "bonuses", "sale", "loans_out", "sell_on_percent", "loan_in"],
+      ["extensions", "bonuses", "sale", "loans_out", "sell_on_percent", "fee", "contract"],
+    )
+    var record = finance.put("/players/bo", without(full_record(), lacks)).body
+    for mask in 0..1 << names.size {
+      left_out = subset(names, mask)
+      (sent, at_risk) = (without(record, left_out), left_out.filter(name => not lacks.has(name)))
+      reply = finance.put("/players/bo", sent)
+      if json.try_decode<Player>(sent) is none {
+        expect reply.status() == 400
+      } else if at_risk.is_empty() {
+        expect without(reply.body, ["version"]) == without(record, ["version"])
+        record = reply.body
+      } else {
+        expect is_left_out(reply, at_risk)
+      }
+
+      expect finance.get("/players/bo").body == record
+    }
+  })
+}
+
+test "a field that's sent replaces the old one whole, even with nothing" {
+  with_server(() => {
+    (finance, path) = (set_up_club().finance, "/players/bo")
+    record = finance.put(path, full_record()).body
+    resumed = finance.put(path, record.replace(`,"ended":"2027-10"`, ""))
+    expect resumed.int_at("loans_out.size") == 1 and not resumed.contains("ended")
+
+    (names, nulls) = each<(List<Str>, Str)>(
+      (["loan_in"], `"loan_in":null,`),
+      (["fee", "contract"], `"fee":null,"contract":null,`),
+    )
+    blanks = `"extensions":[],"bonuses":[],"sale":null,"loans_out":[],"sell_on_percent":0,`
+    rest = without(
+      resumed.body,
+      names + ["extensions", "bonuses", "sale", "loans_out", "sell_on_percent"],
+    )
+    expect finance.put(path, rest.replace(`"name"`, nulls + blanks + `"name"`)).status() == 200
+    expect json.decode<Player>(finance.get(path).body) == json.decode<Player>(rest)
+  })
+}
+
 fn start_with_admin(name: Str) {
   start(["ADMIN_NAME={name}", "ADMIN_PASSWORD={name} password"])
 }
