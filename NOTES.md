@@ -22,6 +22,7 @@ None.
 14. A sell-on share counts exactly once, in the season of the sale. It's never negative, and never more than the gain over the player's fee.
 15. A player with no sell-on share owes nothing on a sale, and a share changes none of a player's other costs.
 16. A trial never acts on a player who has taken the id of the one whom it was last saved for.
+17. Nothing in a player's record is erased just because a request left out its top-level field.
 
 ## Other rules
 

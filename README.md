@@ -111,7 +111,7 @@ call $finance PUT /forecasts/2027 '{"relegated":{"revenue":80000000,"other_costs
 | `PUT /staff/:id`, `DELETE /staff/:id` | admin | `role` |
 | `PUT /cap` | finance | as above. `seasons_down` may be in any order, without repeats, and `current_month` has to be in `current_season`. It replaces the whole cap, so leaving those out means no seasons down, and July. `GET /cap` always shows both |
 | `PUT /forecasts/:season` | finance | as above, or with just one half. A season needs `relegated` in a case where it's down, and otherwise `staying_up` |
-| `PUT /players/:id`, `DELETE /players/:id` | finance | as above, with any `sell_on_percent` (a whole number from 0 to 100, and 0 if it's left out), `extensions` (each like `contract`), `bonuses` (`month`, `amount`), `sale` (`month`, `price`), `loans_out` (`from`, `until`, `fee`, `borrower_pays_percent`) and `loan_in` (`fee`, `contract`). Either kind of loan may have `ended`, one of its own months. A player who is only borrowed has just `name` and `loan_in`. To correct a record, send the `version` that you read |
+| `PUT /players/:id`, `DELETE /players/:id` | finance | as above, with any `sell_on_percent` (a whole number from 0 to 100, and 0 if a new player's is left out), `extensions` (each like `contract`), `bonuses` (`month`, `amount`), `sale` (`month`, `price`), `loans_out` (`from`, `until`, `fee`, `borrower_pays_percent`) and `loan_in` (`fee`, `contract`). Either kind of loan may have `ended`, one of its own months. A player who is only borrowed has just `name` and `loan_in`. To correct a record, send the `version` that you read |
 | `POST /packages`, `PUT /packages/:id`, `DELETE /packages/:id` | analyst | `name`, `moves` |
 | `POST /packages/:id/commit` | director | the `version` that you read |
 | `GET /cap`, `/forecasts`, `/players`, `/players/:id` | all three roles | what finance entered, with the committed moves |
@@ -124,12 +124,24 @@ Each move has a `type` and a `player`. A `sign` also has `name`, `fee`, `contrac
 
 A trial is for the players who had its ids when it was last saved. If one is deleted and his id is used again, its assessment and commit get 409 `no_such_player` until its author revises it. A correction or a committed deal doesn't make him someone else.
 
+### Correcting a player
+
+Read his record, change it and send it back with its `version`. A correction gets 409 `field_left_out`, with one such field's name in `field`, if it leaves out:
+
+| A field that the record has | To remove it, send |
+|-|-|
+| `fee`, `contract`, `sale` or `loan_in` | `null` |
+| `extensions`, `bonuses` or `loans_out`, with any entries | `[]` |
+| `sell_on_percent`, above 0 | `0` |
+
+A 400 or `stale_version` comes first. A field that's sent replaces the old one whole, so a loan that's sent without `ended` has none, and a contract without `relegation_wage_cut_percent` has no cut.
+
 ## What's proved, and what isn't
 
 The proofs compare the code with a plain statement of the accounting rules, in `Player.exact_cost`, `Player.cost_in_month`, the spec functions that they call, and src/ledger.stet, so those are what to read. These limits apply to them all:
 
 - They take each figure as it was entered. Nothing checks that a buyer has agreed to a price, or a borrower to a fee.
-- The rules on packages don't bind finance. Its entries can put the club over the cap, change or reopen a closed month, and undo a committed deal. A correction replaces the player's whole record, so it erases a sale or a share that it leaves out.
+- The rules on packages don't bind finance. Its entries can put the club over the cap, change or reopen a closed month, and undo a committed deal.
 - They cover how a figure is worked out. That a route saves what was sent, and replies with the proved figure, is only tested.
 - They trust the toolchain's store and sign-in, and don't rule out that a request panics, or runs out of time or memory.
 

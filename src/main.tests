@@ -1188,7 +1188,9 @@ fn without(body: Str, names: [Str]) -> Text {
 // Whether the reply is a refusal that names one of these fields as left out.
 fn is_left_out(reply: Reply, names: [Str]) -> Bool {
   conflict(reply) == "field_left_out"
-    and names.any(name => reply.text_at("message").contains("`{name}`"))
+    and names.any(
+      name => reply.text_at("field") == name and reply.text_at("message").contains(name)
+    )
 }
 
 test "a correction removes a share or a sale only if it says so" {

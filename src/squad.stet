@@ -5,6 +5,7 @@ import json { Json }
 import server/http { Request, Response, SignedIn }
 import server/verbs { Verbs }
 import ./access
+import ./left_out
 import ./outlook { PlayerId }
 import ./player { Player }
 import ./state { PlayerRow }
@@ -38,13 +39,23 @@ fn show(caller: SignedIn<Text>, request: Request, id: Str) -> Record {
 }
 
 // The version keeps a correction from undoing a deal that was committed since the record was read.
-fn save(caller: SignedIn<Text>, request: Request, id: PlayerId, sent: Record) -> Response {
+fn save(
+  caller: SignedIn<Text>,
+  request: Request,
+  id: PlayerId,
+  body: http.Later<json.Doc>,
+  sent: Record,
+) -> Response {
   access.change(caller, request, (state, tx) => {
     access.permit(state, tx.user_id, :keep_books)
     was = state.players.get(id)
     (version, is_in_a_package) = (was?.version else 0, was?.is_in_a_package else false)
     if sent.version != version {
       fail error.conflict("the player's record is at version {version}", code: "stale_version")
+    }
+
+    if was is some(stored) {
+      left_out.refuse_erasure(stored.player, sent.player.value, body.read())
     }
 
     row = PlayerRow { player: sent.player.value, version: state.next_version(id), is_in_a_package }
