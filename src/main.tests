@@ -1301,6 +1301,29 @@ test "a field that's sent replaces the old one whole, even with nothing" {
   })
 }
 
+test "a cap forgets a relegation or reopens a month only if it says so" {
+  with_server(() => {
+    club = set_up_january()
+    cap = readme_cap(2026, `"seasons_down":[2026],"current_month":"2027-01"`)
+    forecast = json.encode(readme_books().forecasts[2026]).replace(":90000000", ":80000000")
+    expect club.finance.put("/cap", cap).status() == 204
+    expect club.finance.put("/forecasts/2026", forecast).status() == 204
+
+    names = each<List<Str>>(["seasons_down"], ["current_month"], ["seasons_down", "current_month"])
+    expect is_left_out(club.finance.put("/cap", without(cap, names)), names)
+    expect is_left_out(club.finance.put("/cap", readme_cap(2027)), ["seasons_down"])
+    expect club.finance.get("/cap").body == cap and club.left() == 5_000_000
+    too_dear = build(club.analyst, [sign("bo", 10_000_000, until_june())])
+    expect conflict(commit(club.director, too_dear)) == "over_cap"
+    expect club.refusal([sell("ade-okoro", "2026-08", 1)]) == "month_closed"
+
+    for down in [`"seasons_down":[2026]`, `"seasons_down":[]`] {
+      expect club.finance.put("/cap", readme_cap(2027, down)).status() == 204
+      expect club.finance.get("/cap").body == readme_cap(2027, down + `,"current_month":"2027-07"`)
+    }
+  })
+}
+
 fn start_with_admin(name: Str) {
   start(["ADMIN_NAME={name}", "ADMIN_PASSWORD={name} password"])
 }
