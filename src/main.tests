@@ -1324,6 +1324,38 @@ test "a cap forgets a relegation or reopens a month only if it says so" {
   })
 }
 
+// Rule 17, from each kind of cap, with each set of fields left out.
+test "whatever a cap leaves out, it loses nothing but the month of an old season" {
+  with_server(() => {
+    finance = hire(log_in("admin"), "fay", "finance").0
+    (down, current) = (each("[]", "[2025]"), each("null", `"2026-07"`, `"2026-08"`, `"2027-06"`))
+    first = readme_cap(2026, `"seasons_down":` + down + `,"current_month":` + current)
+    (season, names) = (each(2025, 2026, 2027), field_names(first))
+    next = readme_cap(season, `"seasons_down":[2024],"current_month":"` + "{season}-09\"")
+    for mask in 0..1 << names.size {
+      expect finance.put("/cap", first).status() == 204
+      (was, left_out) = (finance.get("/cap"), subset(names, mask))
+      at_risk = left_out.filter(name => match name {
+        "seasons_down" => down != "[]"
+        "current_month" => season == 2026 and was.text_at("current_month") != "2026-07"
+        else => true
+      })
+
+      sent = without(next, left_out)
+      reply = finance.put("/cap", sent)
+      now = finance.get("/cap")
+      if json.try_decode<Cap>(sent) is none {
+        expect reply.status() == 400 and now.body == was.body
+      } else if at_risk.is_empty() {
+        expect reply.status() == 204 and without(now.body, left_out) == sent
+        if left_out.has("current_month") { expect now.text_at("current_month") == "{season}-07" }
+      } else {
+        expect is_left_out(reply, at_risk) and now.body == was.body
+      }
+    }
+  })
+}
+
 fn start_with_admin(name: Str) {
   start(["ADMIN_NAME={name}", "ADMIN_PASSWORD={name} password"])
 }
