@@ -109,8 +109,8 @@ call $finance PUT /forecasts/2027 '{"relegated":{"revenue":80000000,"other_costs
 | `POST /password` | anyone with an account | `password`, `new_password` |
 | `GET /staff`, `POST /staff` | admin | `name`, `password`, `role` |
 | `PUT /staff/:id`, `DELETE /staff/:id` | admin | `role` |
-| `PUT /cap` | finance | as above. `seasons_down` may be in any order, without repeats, and `current_month` has to be in `current_season`. It replaces the whole cap, so leaving those out means no seasons down, and July. `GET /cap` always shows both |
-| `PUT /forecasts/:season` | finance | as above, or with just one half. A season needs `relegated` in a case where it's down, and otherwise `staying_up` |
+| `PUT /cap` | finance | as above. `seasons_down` may be in any order, without repeats, and `current_month` has to be in `current_season`. It gets 409 `field_left_out` if it leaves out `seasons_down` while any are listed, or keeps the season and leaves out a month that's later than July. Send either to change it, such as `[]` for no seasons down. A change of season with no month means July. `GET /cap` always shows both |
+| `PUT /forecasts/:season` | finance | as above, or with just one half, which removes the other. A season needs `relegated` in a case where it's down, and otherwise `staying_up` |
 | `PUT /players/:id`, `DELETE /players/:id` | finance | as above, with any `sell_on_percent` (a whole number from 0 to 100, and 0 if a new player's is left out), `extensions` (each like `contract`), `bonuses` (`month`, `amount`), `sale` (`month`, `price`), `loans_out` (`from`, `until`, `fee`, `borrower_pays_percent`) and `loan_in` (`fee`, `contract`). Either kind of loan may have `ended`, one of its own months. A player who is only borrowed has just `name` and `loan_in`. To correct a record, send the `version` that you read |
 | `POST /packages`, `PUT /packages/:id`, `DELETE /packages/:id` | analyst | `name`, `moves` |
 | `POST /packages/:id/commit` | director | the `version` that you read |

@@ -459,10 +459,10 @@ test "a later season that's listed as down isn't cut twice" {
   })
 }
 
-test "a cap without seasons down clears them, and the relegated forecast doesn't stand in" {
+test "an empty list clears the seasons down, and the relegated forecast doesn't stand in" {
   with_server(() => {
     Club { finance, analyst, director, .. } = set_up_relegated_club()
-    expect finance.put("/cap", readme_cap(2027)).status() == 204
+    expect finance.put("/cap", readme_cap(2027, `"seasons_down":[]`)).status() == 204
     expect director.get("/cap").json_at("seasons_down") == "[]"
     for scenario in ["staying_up", "relegated"] {
       expect director.get("/headroom").json_at("periods.0.{scenario}")
@@ -586,11 +586,12 @@ test "a closed month stops neither finance's correction, nor an author's revisio
   })
 }
 
-test "a cap without a current month is in July of its season" {
+test "finance reopens its season by sending July, or a null month" {
   with_server(() => {
     Club { finance, analyst, .. } = set_up_club(readme_books())
     set_month(finance, "2027-01")
-    expect finance.put("/cap", readme_cap(2026)).status() == 204
+    july = `"current_month":` + each(`"2026-07"`, "null")
+    expect finance.put("/cap", readme_cap(2026, july)).status() == 204
     expect analyst.get("/cap").text_at("current_month") == "2026-07"
     expect analyst.post("/packages", draft(readme_swap("2026-07", 0))).status() == 201
   })
