@@ -1357,6 +1357,23 @@ test "whatever a cap leaves out, it loses nothing but the month of an old season
   })
 }
 
+test "a player who has closed months can be deleted only once his dates are corrected" {
+  with_server(() => {
+    (club, path) = (set_up_january(), "/players/ade-okoro")
+    sale = `"sale":{"month":"2026-12","price":0}`
+    sold =
+      club.finance.put(path, club.finance.get(path).body.replace(`"fee"`, sale + `,"fee"`)).body
+    expect conflict(club.finance.delete(path)) == "has_history"
+    expect club.finance.get(path).body == sold and club.left() == 10_916_666
+    too_dear = build(club.analyst, [sign("bo", 50_000_000, until_june())])
+    expect conflict(commit(club.director, too_dear)) == "over_cap"
+
+    corrected = sold.replace(sale, `"sale":null`).replace("2025-07", "2027-01")
+    expect club.finance.put(path, corrected).status() == 200
+    expect club.finance.delete(path).status() == 204 and club.left() == 58_000_000
+  })
+}
+
 fn start_with_admin(name: Str) {
   start(["ADMIN_NAME={name}", "ADMIN_PASSWORD={name} password"])
 }
