@@ -1374,6 +1374,45 @@ test "a player who has closed months can be deleted only once his dates are corr
   })
 }
 
+test "a player has history just if his contract or loan in starts before the current month" {
+  with_server(() => {
+    finance = hire(log_in("admin"), "fay", "finance").0
+    current = each<Str?>(none, "2026-07", "2027-01")
+    if current is not none { expect finance.put("/cap", readme_cap(2026)).status() == 204 }
+    if current == "2027-01" { set_month(finance, "2027-01") }
+
+    starts: List<Str?> = [none, "2026-06", "2026-07", "2026-12", "2027-01"]
+    for i, bought in starts {
+      for j, borrowed in starts {
+        if bought is none and borrowed is none { continue }
+        record = Player {
+          name: "Bo",
+          fee: bought.map(_ => Pounds(0)),
+          contract: bought.map(from => term(from, "2027-06")),
+          loan_in: borrowed.map(from => LoanIn { fee: 0, contract: term(from, "2027-06") }),
+        }
+
+        expect finance.put("/players/bo-{i}-{j}", json.encode(record)).status() == 201
+        reply = finance.delete("/players/bo-{i}-{j}")
+        if current is some(open)
+            and [bought, borrowed].any(it => it is some(from) and from < open) {
+          expect conflict(reply) == "has_history"
+        } else {
+          expect reply.status() == 204
+        }
+      }
+    }
+  })
+}
+
+test "a player in a committed package is refused for that before his history" {
+  with_server(() => {
+    club = set_up_january()
+    club.make([bonus("ade-okoro", "2027-01", 1)])
+    expect conflict(club.finance.delete("/players/ade-okoro")) == "in_a_package"
+  })
+}
+
 fn start_with_admin(name: Str) {
   start(["ADMIN_NAME={name}", "ADMIN_PASSWORD={name} password"])
 }

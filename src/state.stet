@@ -105,6 +105,12 @@ pub spec fn is_fair_commit(before: State, after: State, moves: [Move]) -> Bool {
     and ledger.spares_closed_months(was, now)
 }
 
+// Whether each player has cost the same in each closed month. Until there's a cap, none is closed.
+pub spec fn keeps_closed_months(before: State, after: State) -> Bool {
+  was = before.ledger() else return true
+  after.ledger() is some(now) and ledger.spares_closed_months(was, now)
+}
+
 // The version for this player's next record. If he's new, a deleted player may have had his id.
 pub fn State.next_version(self, id: Str) -> Int {
   (@players.get(id)?.version else @highest_deleted_version) + 1
@@ -255,6 +261,15 @@ pub State is saved_state.Stored {
     // Finance records facts, even bad ones.
     within_cap = is_squad_same or role == :finance or changes_stay_within_cap(before, after)
     tx.guard_rule("every period that a commit changes is within the cap", within_cap)
+
+    // Rule 18, which is also only proved.
+    if not tx.skips_proof {
+      proved require every id: Text {
+        if before.players.row(id) is not none and players.row(id) is none {
+          keeps_closed_months(before, after)
+        }
+      }
+    }
 
     tx.guard_rule(
       "an analyst has at most 1,000 trial packages",
