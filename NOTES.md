@@ -23,6 +23,7 @@ None.
 15. A player with no sell-on share owes nothing on a sale, and a share changes none of a player's other costs.
 16. A trial never acts on a player who has taken the id of the one whom it was last saved for.
 17. Nothing in a player's record or the cap is erased just because a request left out its top-level field, except the month when the season changes.
+18. Deleting a player never changes a closed month's figures.
 
 ## Other rules
 
@@ -77,6 +78,7 @@ None.
 
 **Finance and accounts**
 - Finance's entries aren't tested against the cap, and may put the club over it. Finance may correct any player in any month, including what a committed package did to him, but can't delete one who is in a committed package.
+- `has_history` goes by the dates alone, so it applies even if the player has cost nothing, or his loan in was cancelled.
 - The cap and the forecasts have no version, so the later of two edits wins, even if it reopens a closed month or season. A `current_month` of `null` counts as sent, and means July.
 - A player's `version` only goes up. Once anyone has been deleted, a new player's doesn't start at 1.
 - Each person has one role, and the admin has none, so can't read the books from that account.

@@ -136,6 +136,12 @@ Read his record, change it and send it back with its `version`. A correction get
 
 A 400 or `stale_version` comes first. A field that's sent replaces the old one whole, so a loan that's sent without `ended` has none, and a contract without `relegation_wage_cut_percent` has no cut.
 
+### Removing a player who was entered by mistake
+
+`DELETE /players/:id` gets 409 `in_a_package` if he's in a committed package, and otherwise 409 `has_history` if his contract or loan in starts before the current month. Until there's a cap, no month is closed.
+
+To remove a mistake that has history, first correct his record so that his `contract` and any `loan_in` start in the current month or later. Move or remove whatever would then be outside them, as with `"sale":null` or `"bonuses":[]`. That correction takes his costs out of the closed months. Then delete him. A player who has really left stays in the books, with his sale.
+
 ## What's proved, and what isn't
 
 The proofs compare the code with a plain statement of the accounting rules, in `Player.exact_cost`, `Player.cost_in_month`, the spec functions that they call, and src/ledger.stet, so those are what to read. These limits apply to them all:

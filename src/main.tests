@@ -126,6 +126,11 @@ test "finance enters the cap and the forecasts, and the rest of the staff can on
   })
 }
 
+// Corrects the sample's player to start in an open month, so that he can be deleted.
+fn clear_history(finance: TestClient, path: Str) {
+  expect finance.put(path, finance.get(path).body.replace("2025-07", "2027-01")).status() == 200
+}
+
 test "finance corrects the version of a player that it read, or removes him" {
   with_server(() => {
     Club { finance, analyst, .. } = set_up_club()
@@ -135,6 +140,7 @@ test "finance corrects the version of a player that it read, or removes him" {
     expect finance.put("/players/ade", corrected).text_at("error") == "stale_version"
     expect analyst.get("/players").int_at("players.0.fee") == 44
 
+    clear_history(finance, "/players/ade")
     expect analyst.delete("/players/ade").status() == 403
     expect finance.delete("/players/ade").status() == 204
     expect finance.get("/players/ade").status() == 404
@@ -368,6 +374,7 @@ test "a correction to a deleted player doesn't overwrite whoever has his id now"
   with_server(() => {
     Club { finance, analyst, director, .. } = set_up_club()
     stale = finance.get("/players/ade").body
+    clear_history(finance, "/players/ade")
     expect finance.delete("/players/ade").status() == 204
 
     kill()
@@ -778,6 +785,7 @@ test "a loan out that can't be made, or makes no sense, isn't saved" {
 test "finance records a borrowed player, who has nothing of an owned one's" {
   with_server(() => {
     club = set_up_january()
+    clear_history(club.finance, "/players/ade-okoro")
     expect club.finance.delete("/players/ade-okoro").status() == 204
     months = `"from":"2026-01","until":"2027-12"`
     contract = "\{{months}," + `"yearly_wage":120,"relegation_wage_cut_percent":0}`
@@ -1567,6 +1575,8 @@ test "nobody outside the club's staff can tell what's in its books" {
     expect admin.delete("/staff/{leaver_id}").status() == 204
 
     (books, path) = (sample_books(), build(analyst, [sell("ade", "2027-01", 5)]))
+    if secret is :removed_player { clear_history(finance, "/players/ade") }
+
     outsiders = [admin, leaver, anonymous()]
     made = worlds.secretly(owner: director, outsiders, () => match secret {
       :cap => finance.put("/cap", json.encode(Cap { ..books.cap, max_loss: 30 }))
@@ -1604,14 +1614,17 @@ fn set_up_team(name: Str) -> Customer {
     _ = finance.put("/forecasts/{season}", json.encode(books.forecasts[season]))
   }
 
-  for id in [name, "{name}-spare", "{name}-lent"] {
+  for id in [name, "{name}-lent"] {
     _ = finance.put("/players/{id}", json.encode(books.squad["ade"]))
   }
+
+  contract = Term { ..term("2027-01", "2029-06", 12), relegation_wage_cut_percent: 50 }
+  _ = finance.put("/players/{name}-spare", json.encode(Player { name: "Spare", fee: 25, contract }))
 
   // The access test copies a route's first request, and makes up the other kinds of move. It can't
   // make up an extension that ends later than the contract, so that one has to come first. Its
   // player is on loan before its months, so that a loan can be both ended and made. The spare is in
-  // no committed package, so that he can be deleted.
+  // no committed package or closed month, so that he can be deleted.
   extension = extend("{name}-lent", term("2028-01", "2030-06"))
   _ = analyst.put(build(analyst, [extension]), draft([extension]))
   lending = lend("{name}-lent", "2026-12", "2027-12", 200)

@@ -76,6 +76,12 @@ pub fn Player.is_under_contract(self, month: Month) -> Bool {
   is_covered(@contract, @extensions, month)
 }
 
+// Whether his contract or his loan in starts before this month.
+pub fn Player.starts_before(self, month: Month) -> Bool {
+  (@contract is some(first) and first.start() < month_number(month))
+    or (@loan_in is some(loan) and loan.contract.start() < month_number(month))
+}
+
 pub fn Player.can_extend_by(self, extension: Term) -> Bool {
   @contract is some(first) and extension.extends(latest_term(first, @extensions))
 }

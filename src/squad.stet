@@ -73,6 +73,13 @@ fn remove(caller: SignedIn<Text>, request: Request, id: Str) -> Response {
       fail error.conflict("the player is in a committed package", code: "in_a_package")
     }
 
+    if state.cap is some(cap) and row.player.starts_before(cap.first_open_month()) {
+      fail error.conflict(
+        "the player's contract or loan in starts before the current month",
+        code: "has_history",
+      )
+    }
+
     state.remove_player(id)
     http.empty(204)
   })
