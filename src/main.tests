@@ -189,6 +189,10 @@ fn draft(moves: List<Move>) -> Text {
   json.object().put("name", "January").put("moves", moves).finish()
 }
 
+fn revision(moves: List<Move>, version: Int = 1, name: Str = "January") -> Text {
+  json.object().put("version", version).put("name", name).put("moves", moves).finish()
+}
+
 // Saves a trial package, and returns its path.
 fn build(analyst: TestClient, moves: List<Move>) -> Text {
   "/packages/{analyst.post("/packages", draft(moves)).text_at("id")}"
@@ -1418,6 +1422,29 @@ test "a player in a committed package is refused for that before his history" {
     club = set_up_january()
     club.make([bonus("ade-okoro", "2027-01", 1)])
     expect conflict(club.finance.delete("/players/ade-okoro")) == "in_a_package"
+  })
+}
+
+test "a revision from an older copy doesn't overwrite newer work" {
+  with_server(() => {
+    analyst = set_up_january().analyst
+    (path, signing) = (build(analyst, []), sign("bo", 1_000_000, until_june()))
+    expect analyst.put(path, draft([signing])).status() == 400
+    revised = analyst.put(path, revision([signing], 1))
+    expect revised.int_at("version") == 2
+
+    for version in [1, 3] {
+      expect conflict(analyst.put(path, revision([], version, "Renamed"))) == "stale_version"
+    }
+
+    renamed = revision([], 2, "Renamed")
+    for unversioned in [without(renamed, ["version"]), renamed.replace("2", "null")] {
+      expect analyst.put(path, unversioned).status() == 400
+    }
+
+    expect analyst.get(path).body == revised.body
+    expect analyst.put(path, renamed).int_at("version") == 3
+    expect analyst.post("/packages", renamed).status() == 400
   })
 }
 
