@@ -1573,6 +1573,19 @@ test "a revision that races with a commit is never committed" {
   })
 }
 
+test "when revisions of the same copy race, only one is saved" {
+  with_server(() => {
+    analyst = set_up_club().analyst
+    path = build(analyst, [])
+    statuses = simulate(only: [], () => tasks.map_index(3, i => {
+      analyst.put(path, revision([], 1, "Plan {i}")).status()
+    }))
+
+    expect statuses.sorted() == [200, 409, 409] and analyst.get(path).int_at("version") == 2
+    expect statuses.find(200) is some(won) and analyst.get(path).text_at("name") == "Plan {won}"
+  })
+}
+
 // Each run has a different fault: a crash, a power loss, a full disk or a failed sync.
 test "whatever fails, a commit is saved whole or not at all, and a retry doesn't repeat it" {
   set_time_limit(5m)

@@ -109,21 +109,32 @@ fn create(caller: SignedIn<Text>, request: Request, draft: Draft) -> Response {
   })
 }
 
-fn revise(caller: SignedIn<Text>, request: Request, id: Str, draft: Draft) -> Response {
-  access.change(caller, request, (state, tx) => {
-    was = access.own_trial(state, tx.user_id, id)
-    _ = books_after(state.books(), draft.moves)
-    package = Package {
-      ..was,
-      name: draft.name,
-      moves: draft.moves,
-      version: was.version + 1,
-      saved_for: state.holders_in(draft.moves),
-    }
+// `version` is the one that was read. It's optional here so that its absence is refused in its
+// turn.
+data Revision is Json { version: Int?, name: Name, moves: Moves }
 
+fn revise(caller: SignedIn<Text>, request: Request, id: Str, revision: Revision) -> Response {
+  access.change(caller, request, (state, tx) => {
+    package = revised(state, access.own_trial(state, tx.user_id, id), revision)
     state.packages.put(id, package)
     http.json_of(200, detail_of(id, package))
   })
+}
+
+fn revised(state: State, trial: Package, revision: Revision) -> Package {
+  // Nothing is overwritten unread, and the same copy can't be revised twice.
+  claim if succeeds {
+    revision.version == trial.version and result.version > trial.version
+  }
+
+  _ = books_after(state.books(), revision.moves)
+  Package {
+    ..trial,
+    name: revision.name,
+    moves: revision.moves,
+    version: trial.version + 1,
+    saved_for: state.holders_in(revision.moves),
+  }
 }
 
 fn discard(caller: SignedIn<Text>, request: Request, id: Str) -> Response {
