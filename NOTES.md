@@ -24,6 +24,7 @@ None.
 16. A trial never acts on a player who has taken the id of the one whom it was last saved for.
 17. Nothing in a player's record or the cap is erased just because a request left out its top-level field, except the month when the season changes.
 18. Deleting a player never changes a closed month's figures.
+19. A revision is saved only over the version of the trial that its author read.
 
 ## Other rules
 
@@ -72,6 +73,7 @@ None.
 - A trial's `no_such_player` for an id that has been used again comes before any other refusal of its moves, and lasts even if the newcomer is deleted too. Until the id is used again, a `sign` that was to buy the deleted player signs a new one.
 - A trial that brings a player in under a free id was saved for nobody in the books. So its `sign` buys a namesake who has been borrowed under that id since.
 - A trial from before the upgrade that brought rule 16 is for the players who were in the books at that upgrade. If it needs one who had already been deleted, it doesn't act on the next to have his id.
+- A revision with no `version`, or a null one, gets its 400 where a stale one would get 409: after `committed` and `not_yours`. Any other 400 comes before those.
 - With several sales, each one's lowest price holds the others at the package's prices. It's null if a period without that sale is over the cap, a forecast is missing, a sell-on share of 100% would take all of the gain that's needed, or it would be over £100 billion, which can't be entered.
 - A committed package keeps the figures that it was committed on, whatever finance sets later.
 - A player's id is 1 to 64 lower-case letters, digits or hyphens, chosen by whoever enters him. A player who is sold and bought back needs a new one.

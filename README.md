@@ -65,10 +65,10 @@ id=$(call $analyst POST /packages "$(swap 0)" | field id)
 call $analyst GET /packages/$id/assessment
 ```
 
-The assessment lists the periods, and has `"fits":false` and `"lowest_price":16500000`. At that price, a director can commit it:
+The assessment lists the periods, and has `"fits":false` and `"lowest_price":16500000`. The analyst revises it to that price, naming the version that they read, and a director can then commit it:
 
 ```sh
-call $analyst PUT /packages/$id "$(swap 16500000)"
+call $analyst PUT /packages/$id "$(swap 16500000 | sed '1s/{/{"version":1,/')"
 call $director POST /packages/$id/commit '{"version":2}'
 ```
 
@@ -112,7 +112,7 @@ call $finance PUT /forecasts/2027 '{"relegated":{"revenue":80000000,"other_costs
 | `PUT /cap` | finance | as above. `seasons_down` may be in any order, without repeats, and `current_month` has to be in `current_season`. It gets 409 `field_left_out` if it leaves out `seasons_down` while any are listed, or keeps the season and leaves out a month that's later than July. Send either to change it, such as `[]` for no seasons down. A change of season with no month means July. `GET /cap` always shows both |
 | `PUT /forecasts/:season` | finance | as above, or with just one half, which removes the other. A season needs `relegated` in a case where it's down, and otherwise `staying_up` |
 | `PUT /players/:id`, `DELETE /players/:id` | finance | as above, with any `sell_on_percent` (a whole number from 0 to 100, and 0 if a new player's is left out), `extensions` (each like `contract`), `bonuses` (`month`, `amount`), `sale` (`month`, `price`), `loans_out` (`from`, `until`, `fee`, `borrower_pays_percent`) and `loan_in` (`fee`, `contract`). Either kind of loan may have `ended`, one of its own months. A player who is only borrowed has just `name` and `loan_in`. To correct a record, send the `version` that you read |
-| `POST /packages`, `PUT /packages/:id`, `DELETE /packages/:id` | analyst | `name`, `moves` |
+| `POST /packages`, `PUT /packages/:id`, `DELETE /packages/:id` | analyst | `name`, `moves`. A `PUT` also needs the `version` that you read. It gets 400 without one, and 409 `stale_version` with any but the latest |
 | `POST /packages/:id/commit` | director | the `version` that you read |
 | `GET /cap`, `/forecasts`, `/players`, `/players/:id` | all three roles | what finance entered, with the committed moves |
 | `GET /headroom` | all three roles | the real headroom in each period, and each season's figures, including `loan_fees_received`, `loan_fees_paid` and `sell_on_paid` |

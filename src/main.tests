@@ -205,7 +205,7 @@ test "building, revising and discarding a trial never changes the real books" {
     path = build(analyst, [sign("bo", 900, term("2027-01", "2029-06", 50))])
     expect (analyst.get("/headroom").body, analyst.get("/players").body) == real
 
-    expect analyst.put(path, draft([sell("ade", "2027-01", 5)])).int_at("version") == 2
+    expect analyst.put(path, revision([sell("ade", "2027-01", 5)])).int_at("version") == 2
     expect analyst.get(path).json_at("moves")
       == `[{"type":"sell","player":"ade","month":"2027-01","price":5}]`
     expect (analyst.get("/headroom").body, analyst.get("/players").body) == real
@@ -219,8 +219,11 @@ test "building, revising and discarding a trial never changes the real books" {
 test "a package with a move that can't be made is refused, with the reason" {
   with_server(() => {
     analyst = set_up_club().analyst
-    bad = draft([bonus("ade", "2027-01", 1), sell("bo", "2027-01", 5)])
-    for reply in [analyst.post("/packages", bad), analyst.put(build(analyst, []), bad)] {
+    bad = [bonus("ade", "2027-01", 1), sell("bo", "2027-01", 5)]
+    for reply in [
+      analyst.post("/packages", draft(bad)),
+      analyst.put(build(analyst, []), revision(bad)),
+    ] {
       expect reply.status() == 409 and reply.text_at("error") == "no_such_player"
       expect reply.text_at("message") == "moves[1] is for a player who isn't in the books"
     }
@@ -234,7 +237,7 @@ test "all staff see a trial, only its author changes it, and it goes when they d
     (kept, path) = (build(analyst, []), build(al, []))
     for other in [finance, analyst, director] {
       expect other.get(path).text_at("author") == al_id
-      expect other.put(path, draft([])).status() == 403 and other.delete(path).status() == 403
+      expect other.put(path, revision([])).status() == 403 and other.delete(path).status() == 403
     }
 
     expect director.post("/packages", draft([])).status() == 403
@@ -287,7 +290,7 @@ test "a director commits a package once, and the real headroom becomes what was 
     expect commit(director, path).status() == 200
     expect least_headroom(analyst) == 0 and shown.int_at("periods.2.relegated.headroom") == 0
     expect analyst.get("{path}/assessment").body == shown.body
-    for again in [commit(director, path), analyst.put(path, draft([])), analyst.delete(path)] {
+    for again in [commit(director, path), analyst.put(path, revision([])), analyst.delete(path)] {
       expect again.text_at("error") == "committed"
     }
 
@@ -367,7 +370,7 @@ test "nobody acts on a version that they haven't seen" {
   with_server(() => {
     Club { finance, analyst, director, .. } = set_up_club()
     (path, record) = (build(analyst, []), finance.get("/players/ade").body)
-    expect analyst.put(path, draft([sell("ade", "2027-01", 5)])).status() == 200
+    expect analyst.put(path, revision([sell("ade", "2027-01", 5)])).status() == 200
     expect commit(director, path, 1).text_at("error") == "stale_version"
     expect commit(director, path, 2).status() == 200
     expect finance.put("/players/ade", record).text_at("error") == "stale_version"
@@ -547,8 +550,11 @@ test "a sale can't be backdated to erase wages that have been paid" {
       ("2026-07", "month_closed"),
       ("2026-06", "season_closed"),
     ] {
-      backdated = draft(readme_swap(sold_in, 0))
-      for reply in [analyst.post("/packages", backdated), analyst.put(path, backdated)] {
+      backdated = readme_swap(sold_in, 0)
+      for reply in [
+        analyst.post("/packages", draft(backdated)),
+        analyst.put(path, revision(backdated)),
+      ] {
         expect reply.status() == 409 and reply.text_at("error") == code
       }
     }
@@ -562,7 +568,7 @@ test "a trial that the month has overtaken is refused, and a committed package k
     Club { finance, analyst, director, .. } = set_up_club(readme_books())
     set_month(finance, "2027-01")
     path = build(analyst, readme_swap("2027-01", 0))
-    expect analyst.put(path, draft(readme_swap("2027-01", 16_500_000))).status() == 200
+    expect analyst.put(path, revision(readme_swap("2027-01", 16_500_000))).status() == 200
     shown = director.get("{path}/assessment").body
 
     set_month(finance, "2027-02")
@@ -588,7 +594,7 @@ test "a closed month stops neither finance's correction, nor an author's revisio
     moves = [bonus("ade-okoro", "2026-07", 1)]
     (revised, discarded) = (build(analyst, moves), build(analyst, moves))
     set_month(finance, "2027-06")
-    expect analyst.put(revised, draft([bonus("ade-okoro", "2027-06", 1)])).status() == 200
+    expect analyst.put(revised, revision([bonus("ade-okoro", "2027-06", 1)])).status() == 200
     expect analyst.delete(discarded).status() == 204
 
     record = finance.get("/players/ade-okoro").body
@@ -1017,7 +1023,7 @@ test "a signing's sell-on share is a whole percentage, and a loan in has none" {
     with_share = borrowing.replace(zero, share_json("10"))
     for reply in [
       analyst.post("/packages", with_share),
-      analyst.put(build(analyst, []), with_share),
+      analyst.put(build(analyst, []), `{"version":1,` + with_share[1..]),
     ] {
       expect reply.status() == 400 and reply.contains("a loan can't have a sell-on share")
     }
@@ -1063,7 +1069,7 @@ test "a signing doesn't buy a borrowed player who has his id and another name" {
     expect club.finance.get("/players/j-smith").body == record and club.left() == 3_000_000
 
     james = sign("j-smith", 14_000_000, until_june(), name: "James Smith")
-    expect club.analyst.put(path, draft([james])).status() == 200
+    expect club.analyst.put(path, revision([james])).status() == 200
     expect commit(club.director, path, 2).status() == 200 and club.left() == 1_000_000
   })
 }
@@ -1087,7 +1093,7 @@ test "a trial for a deleted player doesn't act on whoever has his id now, until 
     kill()
     start([])
     expect club.obstacle(path) == "no_such_player" and club.left() == 10_000_000
-    expect club.analyst.put(path, draft(moves)).status() == 200
+    expect club.analyst.put(path, revision(moves)).status() == 200
     expect commit(club.director, path, 2).status() == 200 and club.left() == 13_000_000
   })
 }
@@ -1168,7 +1174,8 @@ test "however an id changes hands, a trial acts only on the player it was saved 
           trials.push((plan, build(club.analyst, plan.moves()), bo.map(_ => latest)))
         }
         :revise(plan) => if refusal_of(plan, bo) is none and trials.pop() is some((_, path, _)) {
-          expect club.analyst.put(path, draft(plan.moves())).status() == 200
+          version = club.analyst.get(path).int_at("version")
+          expect club.analyst.put(path, revision(plan.moves(), version)).status() == 200
           trials.push((plan, path, bo.map(_ => latest)))
         }
         :crash => {
@@ -1448,6 +1455,21 @@ test "a revision from an older copy doesn't overwrite newer work" {
   })
 }
 
+test "a revision's version is tested after its author and any commit, and before its moves" {
+  with_server(() => {
+    Club { admin, analyst, director, .. } = set_up_club()
+    (path, impossible) = (build(analyst, []), [sell("bo", "2027-01", 1)])
+    (stale, unversioned) = (revision(impossible, 2), draft(impossible))
+    expect conflict(analyst.put(path, stale)) == "stale_version"
+    expect analyst.put(path, unversioned).status() == 400
+
+    sent = each(stale, unversioned)
+    expect hire(admin, "al", "analyst").0.put(path, sent).text_at("error") == "not_yours"
+    expect commit(director, path).status() == 200
+    expect conflict(analyst.put(path, sent)) == "committed"
+  })
+}
+
 fn start_with_admin(name: Str) {
   start(["ADMIN_NAME={name}", "ADMIN_PASSWORD={name} password"])
 }
@@ -1468,7 +1490,7 @@ test "a start with a new admin's name shuts the old admin out for good, and keep
       expect paths.map(at => analyst.get(at).body) == books
     }
 
-    expect analyst.put(path, draft([])).status() == 200
+    expect analyst.put(path, revision([])).status() == 200
   })
 }
 
@@ -1562,7 +1584,7 @@ test "a revision that races with a commit is never committed" {
       reply = if i == 0 {
         commit(director, path)
       } else {
-        analyst.put(path, draft([bonus("ade", "2027-01", 9)]))
+        analyst.put(path, revision([bonus("ade", "2027-01", 9)]))
       }
 
       reply.status()
@@ -1632,7 +1654,7 @@ test "nobody outside the club's staff can tell what's in its books" {
     // These need several inputs that agree, which the generated requests may not have.
     for outsider in outsiders {
       _ = commit(outsider, path)
-      _ = outsider.put(path, draft([sell("bo", "2027-01", 5)]))
+      _ = outsider.put(path, revision([sell("bo", "2027-01", 5)]))
       _ = outsider.put("/players/ade", json.encode(books.squad["ade"]))
       _ = outsider.put("/players/bo", json.encode(books.squad["ade"]))
     }
@@ -1666,7 +1688,7 @@ fn set_up_team(name: Str) -> Customer {
   // player is on loan before its months, so that a loan can be both ended and made. The spare is in
   // no committed package or closed month, so that he can be deleted.
   extension = extend("{name}-lent", term("2028-01", "2030-06"))
-  _ = analyst.put(build(analyst, [extension]), draft([extension]))
+  _ = analyst.put(build(analyst, [extension]), revision([extension]))
   lending = lend("{name}-lent", "2026-12", "2027-12", 200)
   _ = commit(director, build(analyst, [sell(name, "2027-01", 200), lending]))
   _ = build(analyst, [end_loan("{name}-lent", "2027-01")])

@@ -127,6 +127,7 @@ fn revised(state: State, trial: Package, revision: Revision) -> Package {
     revision.version == trial.version and result.version > trial.version
   }
 
+  refuse_if_stale(trial, error.check_field("version", revision.version, "is needed"))
   _ = books_after(state.books(), revision.moves)
   Package {
     ..trial,
@@ -170,10 +171,7 @@ fn commit_trial(edit state: State, id: Str, version: Int, director: Str, at: Mom
   }
 
   trial = state.trial(id)
-  if version != trial.version {
-    fail error.conflict("the package is at version {trial.version}", code: "stale_version")
-  }
-
+  refuse_if_stale(trial, version)
   refuse_if_replaced(state, trial)
   spec was = state.ledger()
   before = state.books()
@@ -253,6 +251,12 @@ fn refusal(assessed: Assessment) -> error.Error {
     error.conflict("season {season} needs a forecast", code: "missing_forecast")
   } else {
     error.conflict("an affected period would be over the cap", code: "over_cap")
+  }
+}
+
+fn refuse_if_stale(trial: Package, version: Int) {
+  if version != trial.version {
+    fail error.conflict("the package is at version {trial.version}", code: "stale_version")
   }
 }
 
