@@ -55,6 +55,43 @@ pub spec fn cost_the_same_before(found: Player?, now: Player, when: Month) -> Bo
   }
 }
 
+proof fn costs_nothing_before_he_starts(player: Player, when: Month) {
+  spec is_bought = player.contract is some(first) and month_number(first.from) < month_number(when)
+  spec is_borrowed =
+    player.loan_in is some(loan) and month_number(loan.contract.from) < month_number(when)
+  claim is_bought or is_borrowed or cost_the_same_before(none, player, when)
+
+  if not is_bought and not is_borrowed {
+    extensions_start_later(player, player.extensions.size)
+    prove every at: Int, line: Line {
+      if at < month_number(when) { player.cost_in_month(at, line) == 0 }
+    } by {
+      nothing_is_due_before_purchase(
+        player,
+        player.extensions.size + 1,
+        at,
+        line is :wages_if_relegated,
+      )
+      if at < month_number(when) and (player.fee, player.contract) is (some(fee), some(contract)) {
+        value_starts_at_fee(fee, contract, player.extensions, at)
+        value_starts_at_fee(fee, contract, player.extensions, at + 1)
+      }
+
+      cases line
+    }
+  }
+}
+
+proof fn extensions_start_later(player: Player, count: Int) {
+  require 0 <= count <= player.extensions.size
+  decreases count
+  claim if player.contract is some(first) {
+    every i in 0..count { first.start() < player.extensions[i].start() }
+  }
+
+  if count > 0 { extensions_start_later(player, count - 1) }
+}
+
 pub proof fn same_months_make_the_same_season(
   found: Player?,
   now: Player,

@@ -11,7 +11,7 @@ import ./ledger
 import ./moves { Move, Moves }
 import ./outlook { Books, Squad }
 import ./player { Name }
-import ./state { Commitment, database, is_fair_commit, Package, PlayerRow, State }
+import ./state { Commitment, database, is_counted, is_fair_commit, Package, PlayerRow, State }
 
 pub fn add_routes(edit router: http.Router<Text>) {
   router.read("GET /packages", list)
@@ -166,6 +166,7 @@ fn commit_trial(edit state: State, id: Str, version: Int, director: Str, at: Mom
   claim succeeds == can_commit(old state, id, version)
   claim if succeeds { is_fair_commit(old state, state, result.moves) }
   claim has_new_versions(old state, state)
+  claim every player_id: Text { is_counted(old state, state, player_id) }
   claim if succeeds {
     result.commitment is not none and state.packages.row(id) == result
   }
@@ -196,11 +197,13 @@ fn commit_trial(edit state: State, id: Str, version: Int, director: Str, at: Mom
   package
 }
 
-// Whether that's a trial at this version, whose moves can be made and keep within the cap.
+// Whether that's a trial at this version, whose players haven't been replaced, and whose moves can
+// be made and keep within the cap.
 spec fn can_commit(state: State, id: Str, version: Int) -> Bool {
   state.packages.row(id) is some(trial)
     and trial.commitment is none
     and trial.version == version
+    and every move in trial.moves { not state.is_replaced(trial, move.player()) }
     and state.ledger() is some(was)
     and was.after(trial.moves) is some(now)
     and ledger.stays_within_cap(was, now)
@@ -209,6 +212,7 @@ spec fn can_commit(state: State, id: Str, version: Int) -> Bool {
 // Saves the records of the players who are in these moves.
 fn save_players(edit state: State, squad: Squad, made: [Move]) {
   claim has_new_versions(old state, state)
+  claim every player_id: Text { is_counted(old state, state, player_id) }
   claim every id: Text {
     state.players.row(id)?.player
       == if made.any(move => ledger.player_of(move) == id) {

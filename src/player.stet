@@ -78,6 +78,10 @@ pub fn Player.is_under_contract(self, month: Month) -> Bool {
 
 // Whether his contract or his loan in starts before this month.
 pub fn Player.starts_before(self, month: Month) -> Bool {
+  claim result or cost_the_same_before(none, self, month) by {
+    costs_nothing_before_he_starts(self, month)
+  }
+
   (@contract is some(first) and first.start() < month_number(month))
     or (@loan_in is some(loan) and loan.contract.start() < month_number(month))
 }

@@ -106,9 +106,31 @@ pub spec fn is_fair_commit(before: State, after: State, moves: [Move]) -> Bool {
 }
 
 // Whether each player has cost the same in each closed month. Until there's a cap, none is closed.
-pub spec fn keeps_closed_months(before: State, after: State) -> Bool {
+spec fn keeps_closed_months(before: State, after: State) -> Bool {
   was = before.ledger() else return true
   after.ledger() is some(now) and ledger.spares_closed_months(was, now)
+}
+
+// Whether a trial records who holds each of its ids that's in the books.
+spec fn names_its_players(trial: Package, state: State) -> Bool {
+  trial.saved_for is some(holders) and every move in trial.moves {
+    holders.get(ledger.player_of(move)) == state.holder_of(ledger.player_of(move))
+  }
+}
+
+// Rule 16: none of the ids that a trial was saved for is held by someone else.
+spec fn still_has_its_players(trial: Package, state: State) -> Bool {
+  holders = trial.saved_for else return true
+  every move in trial.moves {
+    if holders.get(ledger.player_of(move)) is some(meant)
+        and state.holder_of(ledger.player_of(move)) is some(holder) {
+      holder == meant
+    }
+  }
+}
+
+spec fn State.holder_of(self, id: Text) -> Int? {
+  if @players.row(id) is none { none } else { @id_uses.row(id)?.added else 0 }
 }
 
 // The version for this player's next record. If he's new, a deleted player may have had his id.
@@ -137,6 +159,10 @@ pub fn State.remove_player(edit self, id: Str) {
 
 // The `saved_for` of a trial that's saved now.
 pub fn State.holders_in(self, moves: [Move]) -> Map<Text, Int> {
+  claim every move in moves {
+    result.get(ledger.player_of(move)) == @holder_of(ledger.player_of(move))
+  }
+
   var holders = Map<Text, Int>()
   for move in moves {
     if @players.has(move.player()) { holders[move.player()] = @uses_of(move.player()).added }
@@ -212,7 +238,8 @@ pub State is saved_state.Stored {
     // Otherwise a trial couldn't tell its player from the next to have his id.
     are_counted = players.all_changes(before.players, (id, _, _) => is_counted(before, after, id))
       and id_uses.all_changes(before.id_uses, (id, _, _) => is_counted(before, after, id))
-    tx.guard_rule("each use of a player's id is counted", are_counted)
+    kept_counted = tx.keeps_rule("each use of a player's id is counted", are_counted)
+    proved require kept_counted
 
     by_director = packages.all_changes(
       before.packages,
@@ -262,8 +289,18 @@ pub State is saved_state.Stored {
     within_cap = is_squad_same or role == :finance or changes_stay_within_cap(before, after)
     tx.guard_rule("every period that a commit changes is within the cap", within_cap)
 
-    // Rule 18, which is also only proved.
+    // Rules 16 and 18, which are also only proved.
     if not tx.skips_proof {
+      proved require every id: Text {
+        if packages.row(id) is some(package) and before.packages.row(id) != package {
+          if package.commitment is none {
+            names_its_players(package, after)
+          } else {
+            still_has_its_players(package, before)
+          }
+        }
+      }
+
       proved require every id: Text {
         if before.players.row(id) is not none and players.row(id) is none {
           keeps_closed_months(before, after)
@@ -285,7 +322,7 @@ pub State is saved_state.Stored {
   }
 }
 
-fn is_counted(before: State, after: State, id: Str) -> Bool {
+pub fn is_counted(before: State, after: State, id: Str) -> Bool {
   (was, now) = (before.uses_of(id), after.uses_of(id))
   (was_taken, is_taken) = (before.players.has(id), after.players.has(id))
   now.added == was.added + Int(is_taken and not was_taken)
