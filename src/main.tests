@@ -1717,6 +1717,32 @@ test "each route turns away the roles that may not use it" {
   access_test.run(with_server, set_up_team, [:shared("/*")])
 }
 
+// The access test can't make up these revisions, since each needs the trial's latest version.
+test "only its author revises a trial, whatever kind of move is sent" {
+  with_server(() => {
+    Club { admin, finance, analyst, director } = set_up_club()
+    (path, others) =
+      (build(analyst, []), [admin, finance, director, hire(admin, "al", "analyst").0])
+    lending = lend("ade", "2027-01", "2027-06")
+    revisions: List<List<Move>> = [
+      [sign("bo", 1, until_june(), 10)],
+      [borrow("bo", 1, until_june())],
+      [sell("ade", "2027-01", 1)],
+      [extend("ade", term("2028-01", "2030-06"))],
+      [bonus("ade", "2027-01", 1)],
+      [lending],
+      [lending, end_loan("ade", "2027-02")],
+    ]
+    for i, moves in revisions {
+      for other in others {
+        expect other.put(path, revision(moves, i + 1)).status() == 403
+      }
+
+      expect analyst.put(path, revision(moves, i + 1)).status() == 200
+    }
+  })
+}
+
 // This fails if a generated request breaks a rule in state.stet, causes a panic or gets a 500.
 test "no sequence of requests breaks a rule" (seed: request_search.Seed) {
   set_time_limit(5m)

@@ -138,13 +138,15 @@ fn timed_get(client: web.Client, path: Url) -> json.Doc {
   response.json()
 }
 
-// Commits a package, and returns the first period's headroom as its assessment showed it.
+// Revises and commits a package, and returns the first period's headroom as its assessment showed
+// it.
 fn timed_commit(analyst: web.Client, director: web.Client, draft: Str) -> Int {
   id = analyst.post_json<Made>("/packages", draft).id
+  put(analyst, "/packages/{id}", draft.replace(`"moves"`, `"version":1,"moves"`))
   assessment = timed_get(director, "/packages/{id}/assessment")
 
   began = Clock.monotonic()
-  _ = director.post_json<Made>("/packages/{id}/commit", `{"version":1}`)
+  _ = director.post_json<Made>("/packages/{id}/commit", `{"version":2}`)
   Console.print("commit: {Clock.monotonic() - began}")
   assessment.at("periods").item(0).at("relegated").at("headroom").int()
 }
@@ -164,6 +166,9 @@ fn main() {
   if timed_get(analyst, "/players").at("players").items().count() != 2_000 {
     panic("a player is missing")
   }
+
+  put(finance, "/cap", finance.get("/cap").json().json())
+  put(finance, "/players/p0", finance.get("/players/p0").json().json())
 
   recalls = List.filled_by(100, i => Recall { player: "p{100 + i}" })
   sales = List.filled_by(100, i => Sale { player: "p{i}" })
