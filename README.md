@@ -122,7 +122,7 @@ call $finance PUT /forecasts/2027 '{"relegated":{"revenue":80000000,"other_costs
 
 Each move has a `type` and a `player`. A `sign` also has `name`, `fee`, `contract` and any `sell_on_percent`, a `sell` has `month` and `price`, an `extend` has `contract`, and a `bonus` has `month` and `amount`. A `loan_out` has `from`, `until`, `fee` and `borrower_pays_percent`, a `loan_in` has the same fields as a `sign` but no share above 0, and an `end_loan` has `month`. To buy a borrowed player, `sign` him with the same id and exactly the same `name`. Any other name gets 409 `player_exists`. That can't tell namesakes apart, so give two players who share a name different ids. A refusal has a code and a reason, as in `{"error":"over_cap","message":"an affected period would be over the cap"}`.
 
-A trial is for the players who had its ids when it was last saved. If one is deleted and his id is used again, its assessment and commit get 409 `no_such_player` until its author revises it. A correction or a committed deal doesn't make him someone else.
+A trial is for the players who had its ids when it was last saved. If one is deleted and his id is used again, its assessment and commit get 409 `no_such_player` until its author revises it. A correction or a committed deal doesn't make him someone else. A trial from a release that didn't record this is for the players who were in the books at the upgrade.
 
 ### Correcting a player
 
@@ -181,21 +181,26 @@ Proved of every change, whichever route makes it:
 - Only a director commits, though it may be a package that they wrote as an analyst. Only its author revises or discards a trial.
 - Each revision has a higher version. A commit keeps the package's name and moves, and a committed package never changes.
 - A player's record that changes gets a version that his id has never had.
+- Saving a trial records who has each of its ids that's in the books, and it's never committed while someone else has one of those. For an assessment, and for a trial from before that was recorded, this is only tested.
+- Deleting a player changes no player's cost in a closed month. The correction that lets finance delete one may do so.
 
 Proved in part:
-- A director can commit any trial that fits, but only by sending its latest version. It's proved that any other version is refused, and that the commit itself accepts a trial that fits. That it then passes the checks below, and gets a 200, is only tested.
+- A director can commit any trial that fits and whose players haven't been replaced, but only by sending its latest version. It's proved that any other version is refused, and that the commit itself accepts such a trial. That nobody is wrongly taken to be replaced, and that the commit then passes the checks below and gets a 200, is only tested.
+- A revision never overwrites newer work. It's proved that one is refused unless it names the version of the trial that it's applied to. That the route applies it to the stored trial, and accepts the latest version, is only tested.
 - Only staff see the club's figures. It's proved that the check before each read or change gives someone with no role the same refusal, whatever is in the books. The compiler keeps handlers from going round that check, and the admin's handlers get only the roles. That the check is given the real caller is only tested. The proof doesn't cover how long a reply takes, the server library's own routes, such as logging in, or what runs when an admin is added, a password changes or someone is removed.
 
 Checked on every change, before it's saved:
 - Only an admin changes roles, an analyst has at most 1,000 trials, and the books have at most 2,000 players.
-- The proved rules on versions and on who may change what are checked again, and so is the cap in each period that a commit affects.
+- The proved rules on versions, on counting an id's players and on who may change what are checked again, and so is the cap in each period that a commit affects.
 
 Only tested:
 - What `GET /cap` shows, `missing_forecasts`, and the reason for a refusal, such as `month_closed` or `loan_overlap`.
 - The figures that a committed package keeps, and whom it names as its director.
 - How months are numbered, and when a term starts and ends, which the proofs share with the code. Generated packages and forecasts are compared with a month-by-month model that makes the moves itself, and are assessed again at the lowest price and a pound below it.
 - Which records with loans finance may enter, and which get 400. The same goes for a sell-on share, on a record or a move.
-- That a correction is refused unless it has the player's latest version, and that a player in a committed package can't be deleted.
+- That a correction is refused unless it has the player's latest version, and that a player in a committed package can't be deleted. So is that one with no history can be.
+- That a correction or a new cap erases nothing by leaving it out. Every set of top-level fields is left out in turn, from several kinds of record and cap.
+- That a trial gets `no_such_player` just when it should. Generated series of entries, deletions, corrections, revisions and crashes are compared with a model.
 - That a replaced admin is shut out for good. Generated series of starts, kills and power cuts leave only the newest admin, and no fault during a replacement leaves two or none.
 - That the whole server gives nothing away. A stranger, the admin and someone who has left get the same replies, byte for byte, whether or not the cap, a forecast, a player, a trial or a commit has changed.
 - Each route's refusal of the wrong roles, racing commits, and crashes during a commit. test/largest.stet runs the largest books, on which a commit takes about a tenth of a second.
