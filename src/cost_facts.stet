@@ -74,10 +74,7 @@ proof fn costs_nothing_before_he_starts(player: Player, when: Month) {
       )
       if at < month_number(when) and (player.fee, player.contract) is (some(fee), some(contract)) {
         value_starts_at_fee(fee, contract, player.extensions, at)
-        value_starts_at_fee(fee, contract, player.extensions, at + 1)
       }
-
-      cases line
     }
   }
 }
