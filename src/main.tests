@@ -1698,6 +1698,13 @@ fn set_up_team(name: Str) -> Customer {
   _ = build(analyst, [sell("{name}-spare", "2027-01", 1)])
   _ = admin.delete("/staff/{leaver_id}")
 
+  // The search is slow to find a deletion that works, and seldom uses a trial's id again.
+  mistake = json.encode(Player { name: "Mistake", fee: 0, contract: until_june() })
+  _ = finance.put("/players/{name}-mistake", mistake)
+  _ = build(analyst, [sell("{name}-mistake", "2027-01", 1)])
+  _ = finance.delete("/players/{name}-mistake")
+  _ = finance.put("/players/{name}-mistake", mistake)
+
   Customer {
     people: [finance, analyst, director],
     staff: [admin],
