@@ -6,25 +6,20 @@ None.
 
 ## Rules that must always hold
 
-1. A purchase fee is written off exactly once in total, through any extensions or sale.
+1. A purchase fee is written off exactly once in total, through any extensions or sale. Lending the player never changes how it's written off.
 2. A package is committed only if every period that it affects stays within the cap, with and without relegation. A period with no forecast never counts as within it.
 3. An analyst's trial package never changes the club's real headroom.
-4. Only a director commits a package, only once, and only as they last saw it.
+4. Only the club's staff see its figures, and only finance sets the cap and the forecasts. Only a director commits a package, and only once.
 5. A package fits at the lowest sale price that's quoted, and doesn't at a pound less. No price is quoted that can't be entered.
-6. Only the club's staff see its figures, and only finance sets the cap and the forecasts.
-7. A correction to a player is saved only over the record that finance read, even if his id has since been deleted and used again.
-8. A season that finance lists as down counts as down, exactly once, in every headroom, quote and commit.
-9. No package changes what a player has cost before the current month.
-10. A replaced admin's account can never do anything again.
-11. Unless a loan is cancelled, its fee counts exactly once in total, however it ends.
-12. Lending a player never changes how his purchase fee is written off.
-13. The club never sells or lends a player who is only borrowed.
-14. A sell-on share counts exactly once, in the season of the sale. It's never negative, and never more than the gain over the player's fee.
-15. A player with no sell-on share owes nothing on a sale, and a share changes none of a player's other costs.
-16. A trial never acts on a player who has taken the id of the one whom it was last saved for.
-17. Nothing in a player's record or the cap is erased just because a request left out its top-level field, except the month when the season changes.
-18. Deleting a player never changes a closed month's figures.
-19. A revision is saved only over the version of the trial that its author read.
+6. A commit, a revision or a correction acts only on the version of the trial or the player that its sender read, even if the player's id has since been deleted and used again.
+7. A season that finance lists as down counts as down, exactly once, in every headroom, quote and commit.
+8. Neither a package nor the deletion of a player changes what any player has cost before the current month.
+9. A replaced admin's account can never do anything again.
+10. Unless a loan is cancelled, its fee counts exactly once in total, however it ends.
+11. The club never sells or lends a player who is only borrowed.
+12. A sell-on share counts exactly once, in the season of the sale, and changes none of the player's other costs. It's never negative or more than the gain over his fee, and a player with no share owes nothing.
+13. A trial never acts on a player who has taken the id of the one whom it was last saved for.
+14. Nothing in a player's record or the cap is erased just because a request left out its top-level field, except the month when the season changes.
 
 ## Other rules
 
@@ -72,7 +67,7 @@ None.
 - Moves are made in order. A package whose moves can't be made isn't saved, and one that the books or the month have since overtaken gets 409 when it's assessed or committed. Its author can still revise or discard it.
 - A trial's `no_such_player` for an id that has been used again comes before any other refusal of its moves, and lasts even if the newcomer is deleted too. Until the id is used again, a `sign` that was to buy the deleted player signs a new one.
 - A trial that brings a player in under a free id was saved for nobody in the books. So its `sign` buys a namesake who has been borrowed under that id since.
-- A trial from before the upgrade that brought rule 16 is for the players who were in the books at that upgrade. If it needs one who had already been deleted, it doesn't act on the next to have his id.
+- A trial from before the upgrade that brought rule 13 is for the players who were in the books at that upgrade. If it needs one who had already been deleted, it doesn't act on the next to have his id.
 - A revision with no `version`, or a null one, gets its 400 where a stale one would get 409: after `committed` and `not_yours`. Any other 400 comes before those.
 - With several sales, each one's lowest price holds the others at the package's prices. It's null if a period without that sale is over the cap, a forecast is missing, a sell-on share of 100% would take all of the gain that's needed, or it would be over £100 billion, which can't be entered.
 - A committed package keeps the figures that it was committed on, whatever finance sets later.

@@ -205,7 +205,7 @@ proof fn move_spares_earlier_months(found: Player?, move: Move, moved: Player) {
   }
 }
 
-// Rule 9: each player has cost the same in each closed month, and a new one has cost nothing.
+// Rule 8: each player has cost the same in each closed month, and a new one has cost nothing.
 pub spec fn spares_closed_months(before: Ledger, after: Ledger) -> Bool {
   every id: Text, month: Month, line: Line {
     if before.is_closed(month) {
@@ -238,13 +238,13 @@ proof fn move_spares_closed_months(before: Ledger, move: Move) {
   }
 }
 
-// Rule 12: lending a player, or ending his loan, changes none of his write-offs.
+// Rule 1: lending a player, or ending his loan, changes none of his write-offs.
 pub proof fn lending_leaves_write_offs_alone(was: Player, move: Move) {
   require move is :loan_out(_) | :end_loan(_)
   claim if player_after(was, move) is some(now) { player.have_the_same_write_offs(was, now) }
 }
 
-// Rule 13: a player is sold or lent only if the books already show him as bought by that month.
+// Rule 11: a player is sold or lent only if the books already show him as bought by that month.
 pub proof fn a_borrowed_player_is_never_sold_or_lent(before: Ledger, move: Move) {
   require move is :sell(_) | :loan_out(_)
   claim if before.after_move(move) is not none {

@@ -1,4 +1,4 @@
-// Rule 17: a request that replaces a stored value can't erase a field just by leaving it out.
+// Rule 14: a request that replaces a stored value can't erase a field just by leaving it out.
 import error
 import json { Json }
 

@@ -1,7 +1,7 @@
 // What no loan on a player's record can do, whether a package or finance put it there.
 part of player
 
-// Rule 11: over all seasons, the loan fees are just those of the loans that weren't cancelled.
+// Rule 10: over all seasons, the loan fees are just those of the loans that weren't cancelled.
 pub proof fn loan_fees_count_once(player: Player) {
   spec seasons = range_list(first_season, last_season + 1)
   claim seasons.sum(season => player.exact_cost(season, :loan_fees_received))
@@ -42,7 +42,7 @@ pub proof fn loan_fee_stays_in_its_months(loan: Loan, at: Int) {
   claim loan.fee_between(start, end) == loan.fee_due()
 }
 
-// Rule 12: whatever his loans, his fee is written off in the same way.
+// Rule 1: whatever his loans, his fee is written off in the same way.
 pub proof fn loans_leave_write_offs_alone(a: Player, b: Player) {
   require differ_only_by_loans(a, b)
   claim have_the_same_write_offs(a, b)
@@ -57,7 +57,7 @@ pub spec fn have_the_same_write_offs(a: Player, b: Player) -> Bool {
   }
 }
 
-// Rule 13, of any record.
+// Rule 11, of any record.
 pub proof fn only_an_owned_player_leaves(player: Player) {
   claim if player.sale is some(sale) { player.is_bought_by(sale.month) }
   claim every loan in player.loans_out { player.is_bought_by(loan.from) }

@@ -1148,7 +1148,7 @@ table refusal_of(plan: Plan, bo: Arrival?) -> Text? {
   :sale    | none                     => "no_such_player"
 }
 
-// Rule 16. Every bo has the same name, and is known here by the event that brought him.
+// Rule 13. Every bo has the same name, and is known here by the event that brought him.
 test "however an id changes hands, a trial acts only on the player it was saved for" (
   events: [Event; 20],
 ) {
@@ -1271,7 +1271,7 @@ fn subset(names: [Text], mask: Int) -> List<Str> {
   chosen
 }
 
-// Rule 17. The record lacks some fields from the start, and each set of fields is left out in turn.
+// Rule 14. The record lacks some fields from the start, and each set of fields is left out in turn.
 test "whatever a correction leaves out, the record loses nothing" {
   set_time_limit(5m)
   with_server(() => {
@@ -1344,7 +1344,7 @@ test "a cap forgets a relegation or reopens a month only if it says so" {
   })
 }
 
-// Rule 17, from each kind of cap, with each set of fields left out.
+// Rule 14, from each kind of cap, with each set of fields left out.
 test "whatever a cap leaves out, it loses nothing but the month of an old season" {
   with_server(() => {
     finance = hire(log_in("admin"), "fay", "finance").0
@@ -1501,7 +1501,7 @@ type Stop = clean | killed | power_cut
 data Restart { stop: Stop, name: AdminName?, is_shouted: Bool }
 type Restarts = List<Restart> where it.size <= 6
 
-// Rule 10. The admin is whoever had the latest name that no earlier start had.
+// Rule 9. The admin is whoever had the latest name that no earlier start had.
 test "after any series of starts, only the newest admin can do anything" (restarts: Restarts) {
   set_time_limit(5m)
   with_server(() => {

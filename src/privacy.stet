@@ -1,5 +1,5 @@
-// Proves rule 6: whoever has no role gets the same refusal, whatever is in the books and whatever
-// the handler would have done. Nothing calls this code.
+// Proves the first part of rule 4: whoever has no role gets the same refusal, whatever is in the
+// books and whatever the handler would have done. Nothing calls this code.
 import error
 import server/http { Response }
 import server/saved_state { Tx }

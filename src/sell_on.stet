@@ -36,7 +36,7 @@ pub spec fn Player.share_owed(self, price: Pounds) -> Int {
   if @fee is some(fee) { (max(price - fee, 0) * @sell_on_percent).ceil_div(100) } else { 0 }
 }
 
-// Rule 14: the share counts in full in the season of the sale, and in no other.
+// Rule 12: the share counts in full in the season of the sale, and in no other.
 pub proof fn sell_on_counts_once(player: Player, season: Int) {
   claim player.exact_cost(season, :sell_on_paid)
     == if player.sale is some(sale) and season_of(sale.month) == season {
@@ -57,7 +57,7 @@ pub proof fn a_higher_price_never_leaves_less(player: Player, low: Pounds, high:
   claim low - player.share_owed(low) <= high - player.share_owed(high)
 }
 
-// Rule 15: without his share he'd owe nothing on a sale, and cost the same on every other line.
+// Rule 12: without his share he'd owe nothing on a sale, and cost the same on every other line.
 pub proof fn sell_on_changes_no_other_cost(player: Player, season: Int, line: Line) {
   spec without = Player { ..player, sell_on_percent: 0 }
   claim without.exact_cost(season, line)

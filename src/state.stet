@@ -94,7 +94,7 @@ spec fn squad_of(rows: SpecMap<Text, PlayerRow>, ids: [Text]) -> SpecMap<Text, P
   if rows.get(last) is some(row) { others.with_entry(last, row.player) } else { others }
 }
 
-// Rules 2 and 9: the books have changed by just these moves, each affected period is within the
+// Rules 2 and 8: the books have changed by just these moves, each affected period is within the
 // cap, and what each player cost in the closed months is as it was.
 pub spec fn is_fair_commit(before: State, after: State, moves: [Move]) -> Bool {
   before.ledger() is some(was)
@@ -118,7 +118,7 @@ spec fn names_its_players(trial: Package, state: State) -> Bool {
   }
 }
 
-// Rule 16: none of the ids that a trial was saved for is held by someone else.
+// Rule 13: none of the ids that a trial was saved for is held by someone else.
 spec fn still_has_its_players(trial: Package, state: State) -> Bool {
   holders = trial.saved_for else return true
   every move in trial.moves {
@@ -289,7 +289,7 @@ pub State is saved_state.Stored {
     within_cap = is_squad_same or role == :finance or changes_stay_within_cap(before, after)
     tx.guard_rule("every period that a commit changes is within the cap", within_cap)
 
-    // Rules 16 and 18, which are also only proved.
+    // Rules 8 and 13, which are also only proved.
     if not tx.skips_proof {
       proved require every id: Text {
         if packages.row(id) is some(package) and before.packages.row(id) != package {
