@@ -95,3 +95,18 @@ pub fn readme_books() -> Books {
     squad: Map.of_pairs([("ade-okoro", Player { name: "Ade Okoro", fee: 40_000_000, contract })]),
   }
 }
+
+pub fn until_june(yearly_wage: Pounds = 0) -> Term { term("2027-01", "2027-06", yearly_wage) }
+
+// The README's package, with its sale in this month.
+pub fn readme_swap(sold_in: Str, price: Pounds) -> List<Move> {
+  signing = sign("luis-vega", 45_000_000, term("2027-01", "2031-06", 6_000_000))
+  [signing, sell("ade-okoro", sold_in, price)]
+}
+
+pub fn okoro_loan() -> Move { lend("ade-okoro", "2027-01", "2027-12", 3_000_000, 60) }
+
+pub fn berg_loan(fee: Pounds) -> Move {
+  contract = Term { ..term("2027-01", "2028-06", 2_400_000), relegation_wage_cut_percent: 50 }
+  borrow("kai-berg", fee, contract)
+}

@@ -3,38 +3,27 @@ import json
 import tasks
 import server/access_test { Customer }
 import server/request_search
-import server/scenarios { Reply, TestClient, anonymous, as_user, kill, power_loss, start, wait }
+import server/scenarios { Reply, TestClient, anonymous, kill, power_loss, start, wait }
 import server/two_worlds
 import ./fixtures {
-  bonus, borrow, end_loan, extend, lend, month, readme_books, sample_books, sell, sign, term,
+  berg_loan, bonus, borrow, end_loan, extend, lend, month, okoro_loan, readme_books, readme_swap,
+  sample_books, sell, sign, term, until_june,
 }
 import ./model
 import ./moves { Move }
-import ./outlook { Books, Cap }
+import ./outlook { Cap }
 import ./player { LoanIn, Player, Term }
 import ./units { Pounds }
+import ./scenes/bodies { field_names, without }
+import ./scenes/club {
+  Club, build, clear_history, colleague_json, commit, conflict, draft, hire, least_headroom, log_in,
+  readme_cap, revision, set_month, set_up_club, set_up_january, set_up_sell_on, standing, try_login,
+}
 
 with scenarios
 
 fn with_server(scene: fn()) {
   scenarios.run(main, settings: ["ADMIN_NAME=admin", "ADMIN_PASSWORD=admin password"], scene)
-}
-
-fn try_login(name: Str) -> Reply {
-  anonymous()
-    .post("/login", json.object().put("name", name).put("password", "{name} password").finish())
-}
-
-fn log_in(name: Str) -> TestClient { as_user(name).with_login(try_login(name)) }
-
-fn colleague_json(name: Str, role: Str) -> Text {
-  json.object().put("name", name).put("password", "{name} password").put("role", role).finish()
-}
-
-// Adds a member of staff, and returns their client and their id.
-fn hire(admin: TestClient, name: Str, role: Str) -> (TestClient, Text) {
-  id = admin.post("/staff", colleague_json(name, role)).text_at("id")
-  (log_in(name), id)
 }
 
 test "only an admin adds staff, and their accounts survive a crash" {
@@ -79,29 +68,6 @@ test "a new password shuts out whoever knew the first one" {
   })
 }
 
-data Club { admin: TestClient, finance: TestClient, analyst: TestClient, director: TestClient }
-
-// Hires one person in each role, and enters the books.
-fn set_up_club(books: Books = sample_books()) -> Club {
-  admin = log_in("admin")
-  finance = hire(admin, "fay", "finance").0
-  expect finance.put("/cap", json.encode(books.cap)).status() == 204
-  for season, forecast in books.forecasts {
-    expect finance.put("/forecasts/{season}", json.encode(forecast)).status() == 204
-  }
-
-  for id, player in books.squad {
-    expect finance.put("/players/{id}", json.encode(player)).status() == 201
-  }
-
-  Club {
-    admin,
-    finance,
-    analyst: hire(admin, "ann", "analyst").0,
-    director: hire(admin, "dee", "director").0,
-  }
-}
-
 test "finance enters the cap and the forecasts, and the rest of the staff can only read them" {
   with_server(() => {
     Club { admin, finance, analyst, director } = set_up_club()
@@ -124,11 +90,6 @@ test "finance enters the cap and the forecasts, and the rest of the staff can on
     expect analyst.get("/forecasts").int_at("forecasts.0.staying_up.revenue") == 7
     expect admin.get("/cap").status() == 403
   })
-}
-
-// Corrects the sample's player to start in an open month, so that he can be deleted.
-fn clear_history(finance: TestClient, path: Str) {
-  expect finance.put(path, finance.get(path).body.replace("2025-07", "2027-01")).status() == 200
 }
 
 test "finance corrects the version of a player that it read, or removes him" {
@@ -183,19 +144,6 @@ test "there's no headroom until there's a cap" {
     (ann, _) = hire(log_in("admin"), "ann", "analyst")
     expect ann.get("/headroom").text_at("error") == "no_cap"
   })
-}
-
-fn draft(moves: List<Move>) -> Text {
-  json.object().put("name", "January").put("moves", moves).finish()
-}
-
-fn revision(moves: List<Move>, version: Int = 1, name: Str = "January") -> Text {
-  json.object().put("version", version).put("name", name).put("moves", moves).finish()
-}
-
-// Saves a trial package, and returns its path.
-fn build(analyst: TestClient, moves: List<Move>) -> Text {
-  "/packages/{analyst.post("/packages", draft(moves)).text_at("id")}"
 }
 
 test "building, revising and discarding a trial never changes the real books" {
@@ -269,15 +217,6 @@ test "a trial is assessed against the books as they are now" {
       == 204
     expect director.get(path).text_at("error") == "season_closed"
   })
-}
-
-fn commit(director: TestClient, path: Str, version: Int = 1) -> Reply {
-  director.post("{path}/commit", json.object().put("version", version).finish())
-}
-
-// The sample's tightest period, which starts with 36.
-fn least_headroom(client: TestClient) -> Int {
-  client.get("/headroom").int_at("periods.2.relegated.headroom")
 }
 
 test "a director commits a package once, and the real headroom becomes what was shown" {
@@ -416,13 +355,6 @@ test "a package is committed at the lowest sale price, and not at a pound less" 
   })
 }
 
-// The README's cap in this season, with any `more` fields.
-fn readme_cap(season: Int, more: Str = "") -> Text {
-  limits = `"period_seasons":3,"max_loss":105000000,"relegation_cut":22000000`
-  fields = `"current_season":` + "{season},{limits}"
-  if more.is_empty() { "\{{fields}}" } else { "\{{fields},{more}}" }
-}
-
 // The README's club, once it has gone down at the end of season 2026.
 fn set_up_relegated_club() -> Club {
   club = set_up_club(readme_books())
@@ -431,14 +363,6 @@ fn set_up_relegated_club() -> Club {
   expect club.finance.put("/forecasts/2027", forecast).status() == 204
   expect club.analyst.get("/forecasts").json_at("forecasts.3") == `{"season":2027,` + forecast[1..]
   club
-}
-
-// A period's permitted loss and its headroom, in millions.
-fn standing(report: Reply, last_season: Int, scenario: Str) -> (Int, Int) {
-  at = "periods.{last_season - report.int_at("periods.0.last_season")}.{scenario}"
-  (permitted, left) = (report.int_at("{at}.permitted_loss"), report.int_at("{at}.headroom"))
-  expect permitted % 1_000_000 == 0 and left % 1_000_000 == 0
-  (permitted / 1_000_000, left / 1_000_000)
 }
 
 test "a club that has been relegated commits against the lower cap" {
@@ -526,17 +450,6 @@ test "a cap or a forecast that makes no sense is refused, and changes nothing" {
   })
 }
 
-// The README's package, with its sale in this month.
-fn readme_swap(sold_in: Str, price: Pounds) -> List<Move> {
-  signing = sign("luis-vega", 45_000_000, term("2027-01", "2031-06", 6_000_000))
-  [signing, sell("ade-okoro", sold_in, price)]
-}
-
-fn set_month(finance: TestClient, current: Str) {
-  expect finance.put("/cap", readme_cap(2026, `"current_month":` + json.quote(current))).status()
-    == 204
-}
-
 test "a sale can't be backdated to erase wages that have been paid" {
   with_server(() => {
     Club { finance, analyst, .. } = set_up_club(readme_books())
@@ -614,20 +527,6 @@ test "finance reopens its season by sending July, or a null month" {
   })
 }
 
-// The README's club, in January 2027.
-fn set_up_january() -> Club {
-  club = set_up_club(readme_books())
-  set_month(club.finance, "2027-01")
-  club
-}
-
-// One line of the squad's real figures, in this season and the next.
-fn Club.figures(self, line: Str, season: Int = 2026) -> (Int, Int) {
-  report = @director.get("/headroom")
-  at = season - report.int_at("seasons.0.season")
-  (report.int_at("seasons.{at}.squad.{line}"), report.int_at("seasons.{at + 1}.squad.{line}"))
-}
-
 test "finance records a loan out, even in closed months" {
   with_server(() => {
     club = set_up_january()
@@ -658,26 +557,6 @@ test "finance records a loan out, even in closed months" {
     expect club.figures("wages", 2025) == (2_500_000, 4_166_667)
   })
 }
-
-// A period's real headroom, staying up and relegated.
-fn Club.headrooms(self, last_season: Int) -> (Int, Int) {
-  (report, at) = (@director.get("/headroom"), "periods.{last_season - 2026}")
-  (report.int_at("{at}.staying_up.headroom"), report.int_at("{at}.relegated.headroom"))
-}
-
-fn Club.make(self, moves: List<Move>) {
-  expect commit(@director, build(@analyst, moves)).status() == 200
-}
-
-// The code of the 409 that a package of these moves gets. It mustn't be saved.
-fn Club.refusal(self, moves: List<Move>) -> Text {
-  saved = @analyst.get("/packages").body
-  reply = @analyst.post("/packages", draft(moves))
-  expect reply.status() == 409 and @analyst.get("/packages").body == saved
-  reply.text_at("error")
-}
-
-fn okoro_loan() -> Move { lend("ade-okoro", "2027-01", "2027-12", 3_000_000, 60) }
 
 test "a loan out adds its fee and the borrower's wages to the headroom, once it's committed" {
   with_server(() => {
@@ -826,11 +705,6 @@ test "finance records a borrowed player, who has nothing of an owned one's" {
   })
 }
 
-fn berg_loan(fee: Pounds) -> Move {
-  contract = Term { ..term("2027-01", "2028-06", 2_400_000), relegation_wage_cut_percent: 50 }
-  borrow("kai-berg", fee, contract)
-}
-
 test "a loan in has to fit, and doesn't make the player the club's" {
   with_server(() => {
     club = set_up_january()
@@ -876,15 +750,6 @@ test "buying a borrowed player stops his loan, and makes him like any other" {
     expect club.analyst.post("/packages", draft([sell("kai-berg", "2027-08", 1)])).status() == 201
     for again in [purchase, berg_loan(1)] { expect club.refusal([again]) == "player_exists" }
   })
-}
-
-// The README's club in January 2027, when Okoro's old club has 20% of any gain.
-fn set_up_sell_on() -> Club {
-  var books = readme_books()
-  books.squad["ade-okoro"].sell_on_percent = 20
-  club = set_up_club(books)
-  set_month(club.finance, "2027-01")
-  club
 }
 
 fn share_json(percent: Str) -> Text { `"sell_on_percent":` + percent }
@@ -1036,27 +901,6 @@ test "a signing's sell-on share is a whole percentage, and a loan in has none" {
   })
 }
 
-// The code of a reply that has to be a 409.
-fn conflict(reply: Reply) -> Text {
-  expect reply.status() == 409
-  reply.text_at("error")
-}
-
-// The code of the 409 that both a trial's assessment and its commit get.
-fn Club.obstacle(self, path: Str) -> Text {
-  code = conflict(@director.get("{path}/assessment"))
-  expect conflict(commit(@director, path, @director.get(path).int_at("version"))) == code
-  code
-}
-
-// The real headroom for 2025 to 2027, in the worse case.
-fn Club.left(self) -> Int {
-  (staying_up, relegated) = @headrooms(2027)
-  min(staying_up, relegated)
-}
-
-fn until_june(yearly_wage: Pounds = 0) -> Term { term("2027-01", "2027-06", yearly_wage) }
-
 test "a signing doesn't buy a borrowed player who has his id and another name" {
   with_server(() => {
     club = set_up_january()
@@ -1072,12 +916,6 @@ test "a signing doesn't buy a borrowed player who has his id and another name" {
     expect club.analyst.put(path, revision([james])).status() == 200
     expect commit(club.director, path, 2).status() == 200 and club.left() == 1_000_000
   })
-}
-
-// Has finance enter a new player, on a contract from January to June.
-fn Club.enter(self, id: Str, name: Str, fee: Pounds) {
-  record = json.encode(Player { name, fee, contract: until_june() })
-  expect @finance.put("/players/{id}", record).status() == 201
 }
 
 test "a trial for a deleted player doesn't act on whoever has his id now, until it's revised" {
@@ -1197,14 +1035,6 @@ test "however an id changes hands, a trial acts only on the player it was saved 
   })
 }
 
-// A JSON object, less these top-level fields.
-fn without(body: Str, names: [Str]) -> Text {
-  var object = json.parse(body).tree()
-  for name in names { _ = object.remove(name) }
-
-  object.json()
-}
-
 // Whether the reply is a refusal that names one of these fields as left out.
 fn is_left_out(reply: Reply, names: [Str]) -> Bool {
   conflict(reply) == "field_left_out"
@@ -1255,10 +1085,6 @@ fn full_record() -> Text {
   }
 
   json.encode(books.squad["bo"])
-}
-
-fn field_names(body: Str) -> List<Text> {
-  json.parse(body).root().entries().map(member => Text(member.name))
 }
 
 // The names whose bits are set in `mask`.
