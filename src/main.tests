@@ -16,8 +16,8 @@ import ./player { LoanIn, Player, Term }
 import ./units { Pounds }
 import ./scenes/bodies { field_names, without }
 import ./scenes/club {
-  Club, build, clear_history, colleague_json, commit, conflict, draft, hire, least_headroom, log_in,
-  readme_cap, revision, set_month, set_up_club, set_up_january, set_up_sell_on, standing, try_login,
+  Cases, Club, build, clear_history, colleague_json, commit, conflict, draft, headroom, hire,
+  log_in, permitted_loss, readme_cap, revision, set_month, set_up_club, set_up_january, try_login,
 }
 
 with scenarios
@@ -98,7 +98,7 @@ test "finance corrects the version of a player that it read, or removes him" {
     corrected = finance.get("/players/ade").body.replace(`"fee":40`, `"fee":44`)
     expect analyst.put("/players/ade", corrected).status() == 403
     expect finance.put("/players/ade", corrected).int_at("version") == 2
-    expect finance.put("/players/ade", corrected).text_at("error") == "stale_version"
+    expect conflict(finance.put("/players/ade", corrected)) == "stale_version"
     expect analyst.get("/players").int_at("players.0.fee") == 44
 
     clear_history(finance, "/players/ade")
@@ -142,7 +142,7 @@ test "staff see the real headroom in each period, and each season's figures" {
 test "there's no headroom until there's a cap" {
   with_server(() => {
     (ann, _) = hire(log_in("admin"), "ann", "analyst")
-    expect ann.get("/headroom").text_at("error") == "no_cap"
+    expect conflict(ann.get("/headroom")) == "no_cap"
   })
 }
 
@@ -172,7 +172,7 @@ test "a package with a move that can't be made is refused, with the reason" {
       analyst.post("/packages", draft(bad)),
       analyst.put(build(analyst, []), revision(bad)),
     ] {
-      expect reply.status() == 409 and reply.text_at("error") == "no_such_player"
+      expect conflict(reply) == "no_such_player"
       expect reply.text_at("message") == "moves[1] is for a player who isn't in the books"
     }
   })
@@ -215,7 +215,7 @@ test "a trial is assessed against the books as they are now" {
     expect finance.put("/cap", json.encode(Cap { ..sample_books().cap, current_season: 2027 }))
         .status()
       == 204
-    expect director.get(path).text_at("error") == "season_closed"
+    expect conflict(director.get(path)) == "season_closed"
   })
 }
 
@@ -227,14 +227,15 @@ test "a director commits a package once, and the real headroom becomes what was 
     for other in [admin, finance, analyst] { expect commit(other, path).status() == 403 }
 
     expect commit(director, path).status() == 200
-    expect least_headroom(analyst) == 0 and shown.int_at("periods.2.relegated.headroom") == 0
+    expect headroom(analyst, 2028).relegated == 0
+    expect shown.int_at("periods.2.relegated.headroom") == 0
     expect analyst.get("{path}/assessment").body == shown.body
     for again in [commit(director, path), analyst.put(path, revision([])), analyst.delete(path)] {
-      expect again.text_at("error") == "committed"
+      expect conflict(again) == "committed"
     }
 
     expect finance.put("/players/bo", finance.get("/players/bo").body).int_at("version") == 2
-    expect finance.delete("/players/bo").text_at("error") == "in_a_package"
+    expect conflict(finance.delete("/players/bo")) == "in_a_package"
   })
 }
 
@@ -297,8 +298,7 @@ test "a package that's over the cap, or runs past the forecasts, isn't committed
   with_server(() => {
     Club { analyst, director, .. } = set_up_club()
     real = director.get("/players").body
-    expect commit(director, build(analyst, [bonus("ade", "2027-01", 37)])).text_at("error")
-      == "over_cap"
+    expect conflict(commit(director, build(analyst, [bonus("ade", "2027-01", 37)]))) == "over_cap"
     late = build(analyst, [sign("bo", 1, term("2030-07", "2031-06"))])
     expect commit(director, late).text_at("message") == "season 2032 needs a forecast"
     expect director.get("/players").body == real
@@ -310,9 +310,9 @@ test "nobody acts on a version that they haven't seen" {
     Club { finance, analyst, director, .. } = set_up_club()
     (path, record) = (build(analyst, []), finance.get("/players/ade").body)
     expect analyst.put(path, revision([sell("ade", "2027-01", 5)])).status() == 200
-    expect commit(director, path, 1).text_at("error") == "stale_version"
+    expect conflict(commit(director, path, 1)) == "stale_version"
     expect commit(director, path, 2).status() == 200
-    expect finance.put("/players/ade", record).text_at("error") == "stale_version"
+    expect conflict(finance.put("/players/ade", record)) == "stale_version"
   })
 }
 
@@ -333,8 +333,7 @@ test "a correction to a deleted player doesn't overwrite whoever has his id now"
       expect finance.put("/players/ade", other).status() == 201
     }
 
-    refused = finance.put("/players/ade", stale)
-    expect refused.status() == 409 and refused.text_at("error") == "stale_version"
+    expect conflict(finance.put("/players/ade", stale)) == "stale_version"
     current = finance.get("/players/ade")
     expect current.int_at("fee") == 30
     expect finance.put("/players/ade", current.body).status() == 200
@@ -344,14 +343,15 @@ test "a correction to a deleted player doesn't overwrite whoever has his id now"
 test "a package is committed at the lowest sale price, and not at a pound less" {
   with_server(() => {
     Club { analyst, director, .. } = set_up_club()
-    signing = sign("bo", 90, term("2027-01", "2027-06"))
+    signing = sign("bo", 90, until_june())
     path = build(analyst, [signing, sell("ade", "2027-01", 0)])
     expect analyst.get("{path}/assessment").json_at("sales")
       == `[{"player":"ade","price":0,"lowest_price":43,"lowest_price_staying_up":28}]`
 
-    expect commit(director, build(analyst, [signing, sell("ade", "2027-01", 42)])).status() == 409
+    too_cheap = build(analyst, [signing, sell("ade", "2027-01", 42)])
+    expect conflict(commit(director, too_cheap)) == "over_cap"
     expect commit(director, build(analyst, [signing, sell("ade", "2027-01", 43)])).status() == 200
-    expect analyst.get("{path}/assessment").text_at("error") == "player_exists"
+    expect conflict(analyst.get("{path}/assessment")) == "player_exists"
   })
 }
 
@@ -372,14 +372,15 @@ test "a club that has been relegated commits against the lower cap" {
     expect report.int_at("seasons.2.season") == 2027
     for scenario in ["staying_up", "relegated"] {
       expect report.int_at("seasons.2.loss_{scenario}") == 18_000_000
-      expect standing(report, 2027, scenario) == (83, 5)
     }
 
-    expect standing(report, 2029, "staying_up") == (83, 20)
-    expect standing(report, 2029, "relegated") == (39, 18)
+    expect permitted_loss(director, 2027) == Cases(83_000_000, 83_000_000)
+    expect headroom(director, 2027) == Cases(5_000_000, 5_000_000)
+    expect permitted_loss(director, 2029) == Cases(83_000_000, 39_000_000)
+    expect headroom(director, 2029) == Cases(20_000_000, 18_000_000)
 
-    over = commit(director, build(analyst, [bonus("ade-okoro", "2027-08", 5_000_001)]))
-    expect over.status() == 409 and over.text_at("error") == "over_cap"
+    too_dear = build(analyst, [bonus("ade-okoro", "2027-08", 5_000_001)])
+    expect conflict(commit(director, too_dear)) == "over_cap"
     expect commit(director, build(analyst, [bonus("ade-okoro", "2027-08", 5_000_000)])).status()
       == 200
   })
@@ -391,9 +392,8 @@ test "a later season that's listed as down isn't cut twice" {
     expect finance.put("/cap", readme_cap(2027, `"seasons_down":[2028,2027]`)).status() == 204
     expect director.get("/cap").json_at("seasons_down") == "[2027,2028]"
     expect director.get("/cap").text_at("current_month") == "2027-07"
-    for scenario in ["staying_up", "relegated"] {
-      expect standing(director.get("/headroom"), 2028, scenario) == (61, 5)
-    }
+    expect permitted_loss(director, 2028) == Cases(61_000_000, 61_000_000)
+    expect headroom(director, 2028) == Cases(5_000_000, 5_000_000)
   })
 }
 
@@ -409,8 +409,7 @@ test "an empty list clears the seasons down, and the relegated forecast doesn't 
 
     path = build(analyst, [bonus("ade-okoro", "2027-08", 1)])
     expect director.get("{path}/assessment").json_at("missing_forecasts") == "[2027]"
-    refused = commit(director, path)
-    expect refused.status() == 409 and refused.text_at("error") == "missing_forecast"
+    expect conflict(commit(director, path)) == "missing_forecast"
   })
 }
 
@@ -418,11 +417,12 @@ test "a promoted club's cap is cut for the seasons that it spent down" {
   with_server(() => {
     Club { finance, director, .. } = set_up_club(readme_books())
     expect finance.put("/cap", readme_cap(2026, `"seasons_down":[2024,2025]`)).status() == 204
-    (report, periods) = (director.get("/headroom"), [2026, 2027, 2028])
-    expect periods.map(last => standing(report, last, "staying_up"))
-      == [(61, 28), (83, 15), (105, 15)]
-    expect periods.map(last => standing(report, last, "relegated"))
-      == [(61, 28), (61, 15), (61, 15)]
+    expect permitted_loss(director, 2026) == Cases(61_000_000, 61_000_000)
+    expect headroom(director, 2026) == Cases(28_000_000, 28_000_000)
+    expect permitted_loss(director, 2027) == Cases(83_000_000, 61_000_000)
+    expect headroom(director, 2027) == Cases(15_000_000, 15_000_000)
+    expect permitted_loss(director, 2028) == Cases(105_000_000, 61_000_000)
+    expect headroom(director, 2028) == Cases(15_000_000, 15_000_000)
   })
 }
 
@@ -468,7 +468,7 @@ test "a sale can't be backdated to erase wages that have been paid" {
         analyst.post("/packages", draft(backdated)),
         analyst.put(path, revision(backdated)),
       ] {
-        expect reply.status() == 409 and reply.text_at("error") == code
+        expect conflict(reply) == code
       }
     }
 
@@ -486,7 +486,7 @@ test "a trial that the month has overtaken is refused, and a committed package k
 
     set_month(finance, "2027-02")
     for reply in [director.get("{path}/assessment"), commit(director, path, 2)] {
-      expect reply.status() == 409 and reply.text_at("error") == "month_closed"
+      expect conflict(reply) == "month_closed"
     }
 
     set_month(finance, "2027-01")
@@ -576,10 +576,10 @@ test "a loan out adds its fee and the borrower's wages to the headroom, once it'
     expect shown.int_at("periods.1.staying_up.headroom") == 21_000_000
     expect shown.int_at("periods.1.relegated.headroom") == 20_400_000
     expect club.director.get("/headroom").body == real
-    expect club.headrooms(2027) == (15_000_000, 15_000_000)
+    expect headroom(club.director, 2027) == Cases(15_000_000, 15_000_000)
 
     expect commit(club.director, path).status() == 200
-    expect club.headrooms(2027) == (21_000_000, 20_400_000)
+    expect headroom(club.director, 2027) == Cases(21_000_000, 20_400_000)
     expect club.figures("wages") == (3_500_000, 3_500_000)
     expect club.figures("wages_if_relegated") == (2_100_000, 2_100_000)
     expect club.figures("loan_fees_received") == (1_500_000, 1_500_000)
@@ -594,7 +594,7 @@ test "a recall brings the wages back, and the rest of the loan's fee forward" {
     club.make([end_loan("ade-okoro", "2027-04")])
     expect club.figures("wages") == (4_250_000, 5_000_000)
     expect club.figures("loan_fees_received") == (3_000_000, 0)
-    expect club.headrooms(2027) == (18_750_000, 18_750_000)
+    expect headroom(club.director, 2027) == Cases(18_750_000, 18_750_000)
     expect club.finance.get("/players/ade-okoro").text_at("loans_out.0.ended") == "2027-04"
 
     again = draft([lend("ade-okoro", "2027-04", "2027-12")])
@@ -631,7 +631,7 @@ test "a lent player's lowest price allows for his sale ending or cancelling the 
     shown = club.analyst.get("{path}/assessment")
     expect shown.int_at("sales.0.lowest_price") == 14_500_000
     expect shown.int_at("sales.0.lowest_price_staying_up") == 10_500_000
-    expect commit(club.director, path).text_at("error") == "over_cap"
+    expect conflict(commit(club.director, path)) == "over_cap"
 
     club.make(swap_with_loan(at, "2027-07", 14_500_000))
     expect club.figures("loan_fees_received") == (1_500_000, 1_500_000)
@@ -711,12 +711,12 @@ test "a loan in has to fit, and doesn't make the player the club's" {
     path = build(club.analyst, [berg_loan(11_400_000)])
     expect club.analyst.get(path).text_at("moves.0.type") == "loan_in"
     expect club.analyst.get("{path}/assessment").json_at("fits") == "true"
-    expect commit(club.director, build(club.analyst, [berg_loan(11_400_001)])).text_at("error")
+    expect conflict(commit(club.director, build(club.analyst, [berg_loan(11_400_001)])))
       == "over_cap"
 
     club.make([berg_loan(6_000_000)])
     expect club.figures("loan_fees_paid") == (2_000_000, 4_000_000)
-    expect club.headrooms(2027) == (5_400_000, 6_600_000)
+    expect headroom(club.director, 2027) == Cases(5_400_000, 6_600_000)
     expect club.finance.get("/players/kai-berg").body
       == `{"version":1,"name":"A Newcomer","extensions":[],"bonuses":[],"loans_out":[],`
         + `"loan_in":{"fee":6000000,"contract":{"from":"2027-01","until":"2028-06",`
@@ -746,7 +746,7 @@ test "buying a borrowed player stops his loan, and makes him like any other" {
     expect record.text_at("name") == "A Newcomer" and record.json_at("loan_in") == history
     expect club.figures("wages").0 == 6_350_000 and club.figures("amortisation").0 == 10_300_000
     expect club.figures("loan_fees_paid") == (6_000_000, 0)
-    expect club.headrooms(2028) == (0, 2_625_000)
+    expect headroom(club.director, 2028) == Cases(0, 2_625_000)
     expect club.analyst.post("/packages", draft([sell("kai-berg", "2027-08", 1)])).status() == 201
     for again in [purchase, berg_loan(1)] { expect club.refusal([again]) == "player_exists" }
   })
@@ -758,24 +758,24 @@ const bad_shares: List<Text> = ["-1", "101", "12.5", "null", `"10"`, "true"]
 
 test "finance records a sale that owes a sell-on share, and corrects the share afterwards" {
   with_server(() => {
-    (club, path) = (set_up_sell_on(), "/players/ade-okoro")
+    (club, path) = (set_up_january(sell_on_percent: 20), "/players/ade-okoro")
     sale = `"sale":{"month":"2026-01","price":60000000},"fee"`
     sold = club.finance.put(path, club.finance.get(path).body.replace(`"fee"`, sale))
     expect sold.int_at("sell_on_percent") == 20
     expect club.figures("sell_on_paid", 2025) == (4_000_000, 0)
-    expect club.headrooms(2026) == (73_500_000, 73_500_000)
+    expect headroom(club.director, 2026) == Cases(73_500_000, 73_500_000)
 
     corrected = sold.body.replace(share_json("20"), share_json("25"))
     expect club.finance.put(path, corrected).status() == 200
     expect club.analyst.get("/players").int_at("players.0.sell_on_percent") == 25
     expect club.figures("sell_on_paid", 2025) == (5_000_000, 0)
-    expect club.headrooms(2026) == (72_500_000, 72_500_000)
+    expect headroom(club.director, 2026) == Cases(72_500_000, 72_500_000)
   })
 }
 
 test "a record's sell-on share is a whole percentage, and 0 if he's only borrowed" {
   with_server(() => {
-    finance = set_up_sell_on().finance
+    finance = set_up_january(sell_on_percent: 20).finance
     deal = `"fee":1,"contract":{"from":"2027-01","until":"2027-06","yearly_wage":1}`
     (owned, borrowed) = (`{"name":"Bo",` + deal, `{"name":"Cy","loan_in":{` + deal + "}")
     for bad in bad_shares {
@@ -792,12 +792,12 @@ test "a record's sell-on share is a whole percentage, and 0 if he's only borrowe
 
 test "a sale's sell-on share comes out of the headroom, and can't be spent" {
   with_server(() => {
-    club = set_up_sell_on()
+    club = set_up_january(sell_on_percent: 20)
     path = build(club.analyst, [sell("ade-okoro", "2027-01", 50_000_000)])
     shown = club.director.get("{path}/assessment")
     expect shown.int_at("periods.1.staying_up.headroom") == 60_500_000
     expect shown.int_at("periods.1.relegated.headroom") == 58_500_000
-    expect club.headrooms(2027) == (15_000_000, 15_000_000)
+    expect headroom(club.director, 2027) == Cases(15_000_000, 15_000_000)
 
     expect commit(club.director, path).status() == 200
     if each(false, true) {
@@ -805,7 +805,7 @@ test "a sale's sell-on share comes out of the headroom, and can't be spent" {
       start([])
     }
 
-    expect club.headrooms(2027) == (60_500_000, 58_500_000)
+    expect headroom(club.director, 2027) == Cases(60_500_000, 58_500_000)
     expect club.figures("sale_proceeds") == (50_000_000, 0)
     expect club.figures("book_value_sold") == (25_000_000, 0)
     report = club.director.get("/headroom")
@@ -814,16 +814,15 @@ test "a sale's sell-on share comes out of the headroom, and can't be spent" {
         == if season == 2026 { 2_000_000 } else { 0 }
     }
 
-    contract = term("2027-01", "2027-06")
-    too_dear = build(club.analyst, [sign("bo", 58_500_001, contract)])
-    expect commit(club.director, too_dear).text_at("error") == "over_cap"
-    club.make([sign("bo", 58_500_000, contract)])
+    too_dear = build(club.analyst, [sign("bo", 58_500_001, until_june())])
+    expect conflict(commit(club.director, too_dear)) == "over_cap"
+    club.make([sign("bo", 58_500_000, until_june())])
   })
 }
 
 test "a sale owes a share only above the fee, whatever the book value" {
   with_server(() => {
-    club = set_up_sell_on()
+    club = set_up_january(sell_on_percent: 20)
     (price, owed) = each((30_000_000, 0), (40_000_000, 0), (40_000_001, 1))
     club.make([sell("ade-okoro", "2027-01", price)])
     expect club.figures("sell_on_paid") == (owed, 0)
@@ -832,7 +831,7 @@ test "a sale owes a share only above the fee, whatever the book value" {
 
 test "an extension and a loan leave the sell-on share alone" {
   with_server(() => {
-    club = set_up_sell_on()
+    club = set_up_january(sell_on_percent: 20)
     extension = Term { ..term("2027-01", "2030-06", 5_000_000), relegation_wage_cut_percent: 40 }
     club.make([
       extend("ade-okoro", extension),
@@ -845,20 +844,20 @@ test "an extension and a loan leave the sell-on share alone" {
 
 test "a sale with a sell-on share is committed at its lowest price, and not at a pound less" {
   with_server(() => {
-    club = set_up_sell_on()
-    signing = sign("bo", 58_500_000, term("2027-01", "2027-06"))
+    club = set_up_january(sell_on_percent: 20)
+    signing = sign("bo", 58_500_000, until_june())
     path = build(club.analyst, [signing, sell("ade-okoro", "2027-01", 49_999_999)])
     shown = club.analyst.get("{path}/assessment")
     expect shown.int_at("sales.0.lowest_price") == 50_000_000
     expect shown.int_at("sales.0.lowest_price_staying_up") == 47_500_000
-    expect commit(club.director, path).text_at("error") == "over_cap"
+    expect conflict(commit(club.director, path)) == "over_cap"
     club.make([signing, sell("ade-okoro", "2027-01", 50_000_000)])
   })
 }
 
 test "buying a borrowed player puts the signing's sell-on share on his record" {
   with_server(() => {
-    club = set_up_sell_on()
+    club = set_up_january(sell_on_percent: 20)
     path = build(club.analyst, [
       borrow("kai-berg", 1_000_000, term("2027-01", "2027-06", 1_000_000)),
       sign("kai-berg", 2_000_000, term("2027-04", "2029-03", 1_000_000), 15),
@@ -878,8 +877,8 @@ test "buying a borrowed player puts the signing's sell-on share on his record" {
 
 test "a signing's sell-on share is a whole percentage, and a loan in has none" {
   with_server(() => {
-    analyst = set_up_sell_on().analyst
-    signing = draft([sign("bo", 1, term("2027-01", "2027-06"))])
+    analyst = set_up_january(sell_on_percent: 20).analyst
+    signing = draft([sign("bo", 1, until_june())])
     (borrowing, zero) = (draft([berg_loan(1)]), share_json("0"))
     for bad in bad_shares {
       expect analyst.post("/packages", signing.replace(zero, share_json(bad))).status() == 400
@@ -910,11 +909,13 @@ test "a signing doesn't buy a borrowed player who has his id and another name" {
     record = club.finance.get("/players/j-smith").body
 
     expect club.obstacle(path) == "player_exists" and club.refusal([john]) == "player_exists"
-    expect club.finance.get("/players/j-smith").body == record and club.left() == 3_000_000
+    expect club.finance.get("/players/j-smith").body == record
+    expect headroom(club.director, 2027).worse() == 3_000_000
 
     james = sign("j-smith", 14_000_000, until_june(), name: "James Smith")
     expect club.analyst.put(path, revision([james])).status() == 200
-    expect commit(club.director, path, 2).status() == 200 and club.left() == 1_000_000
+    expect commit(club.director, path, 2).status() == 200
+    expect headroom(club.director, 2027).worse() == 1_000_000
   })
 }
 
@@ -930,9 +931,11 @@ test "a trial for a deleted player doesn't act on whoever has his id now, until 
 
     kill()
     start([])
-    expect club.obstacle(path) == "no_such_player" and club.left() == 10_000_000
+    expect club.obstacle(path) == "no_such_player"
+    expect headroom(club.director, 2027).worse() == 10_000_000
     expect club.analyst.put(path, revision(moves)).status() == 200
-    expect commit(club.director, path, 2).status() == 200 and club.left() == 13_000_000
+    expect commit(club.director, path, 2).status() == 200
+    expect headroom(club.director, 2027).worse() == 13_000_000
   })
 }
 
@@ -946,7 +949,8 @@ test "a correction or a committed deal doesn't make a player someone else" {
     expect club.finance.put("/players/j-smith", corrected).status() == 200
     if each(false, true) { club.make([bonus("j-smith", "2027-01", 0)]) }
 
-    expect commit(club.director, path).status() == 200 and club.left() == 13_000_000
+    expect commit(club.director, path).status() == 200
+    expect headroom(club.director, 2027).worse() == 13_000_000
   })
 }
 
@@ -1045,7 +1049,7 @@ fn is_left_out(reply: Reply, names: [Str]) -> Bool {
 
 test "a correction removes a share or a sale only if it says so" {
   with_server(() => {
-    (club, path) = (set_up_sell_on(), "/players/ade-okoro")
+    (club, path) = (set_up_january(sell_on_percent: 20), "/players/ade-okoro")
     club.make([sell("ade-okoro", "2027-01", 50_000_000)])
     record = club.finance.get(path).body
     for name in ["sell_on_percent", "sale"] {
@@ -1056,15 +1060,17 @@ test "a correction removes a share or a sale only if it says so" {
       expect club.analyst.put(path, partial).status() == 403
     }
 
-    expect club.finance.get(path).body == record and club.left() == 58_500_000
+    expect club.finance.get(path).body == record
+    expect headroom(club.director, 2027).worse() == 58_500_000
     too_dear = build(club.analyst, [sign("bo", 60_500_000, until_june())])
     expect conflict(commit(club.director, too_dear)) == "over_cap"
 
     unshared = club.finance.put(path, record.replace(share_json("20"), share_json("0")))
-    expect unshared.status() == 200 and club.left() == 60_500_000
+    expect unshared.status() == 200 and headroom(club.director, 2027).worse() == 60_500_000
     unsold =
       without(unshared.body, ["sale", "sell_on_percent"]).replace(`"fee"`, `"sale":null,"fee"`)
-    expect club.finance.put(path, unsold).status() == 200 and club.left() == 15_000_000
+    expect club.finance.put(path, unsold).status() == 200
+    expect headroom(club.director, 2027).worse() == 15_000_000
   })
 }
 
@@ -1158,7 +1164,8 @@ test "a cap forgets a relegation or reopens a month only if it says so" {
     names = each<List<Str>>(["seasons_down"], ["current_month"], ["seasons_down", "current_month"])
     expect is_left_out(club.finance.put("/cap", without(cap, names)), names)
     expect is_left_out(club.finance.put("/cap", readme_cap(2027)), ["seasons_down"])
-    expect club.finance.get("/cap").body == cap and club.left() == 5_000_000
+    expect club.finance.get("/cap").body == cap
+    expect headroom(club.director, 2027).worse() == 5_000_000
     too_dear = build(club.analyst, [sign("bo", 10_000_000, until_june())])
     expect conflict(commit(club.director, too_dear)) == "over_cap"
     expect club.refusal([sell("ade-okoro", "2026-08", 1)]) == "month_closed"
@@ -1209,13 +1216,15 @@ test "a player who has closed months can be deleted only once his dates are corr
     sold =
       club.finance.put(path, club.finance.get(path).body.replace(`"fee"`, sale + `,"fee"`)).body
     expect conflict(club.finance.delete(path)) == "has_history"
-    expect club.finance.get(path).body == sold and club.left() == 10_916_666
+    expect club.finance.get(path).body == sold
+    expect headroom(club.director, 2027).worse() == 10_916_666
     too_dear = build(club.analyst, [sign("bo", 50_000_000, until_june())])
     expect conflict(commit(club.director, too_dear)) == "over_cap"
 
     corrected = sold.replace(sale, `"sale":null`).replace("2025-07", "2027-01")
     expect club.finance.put(path, corrected).status() == 200
-    expect club.finance.delete(path).status() == 204 and club.left() == 58_000_000
+    expect club.finance.delete(path).status() == 204
+    expect headroom(club.director, 2027).worse() == 58_000_000
   })
 }
 
@@ -1398,7 +1407,7 @@ test "when directors race for the same headroom or the same player, only one win
     promised = analyst.get("{paths[0]}/assessment").int_at("periods.2.relegated.headroom")
     statuses =
       simulate(only: [], () => tasks.map_index(2, i => commit(directors[i], paths[i]).status()))
-    expect statuses.sorted() == [200, 409] and least_headroom(analyst) == promised
+    expect statuses.sorted() == [200, 409] and headroom(analyst, 2028).relegated == promised
   })
 }
 
@@ -1417,7 +1426,7 @@ test "a revision that races with a commit is never committed" {
     }))
 
     expect statuses.sorted() == [200, 409]
-    expect least_headroom(analyst) == if statuses[0] == 200 { 35 } else { 36 }
+    expect headroom(analyst, 2028).relegated == if statuses[0] == 200 { 35 } else { 36 }
   })
 }
 
@@ -1439,14 +1448,14 @@ test "whatever fails, a commit is saved whole or not at all, and a retry doesn't
   set_time_limit(5m)
   with_server(() => {
     Club { analyst, director, .. } = set_up_club()
-    path = build(analyst, [sign("bo", 10, term("2027-01", "2027-06")), bonus("ade", "2027-01", 1)])
+    path = build(analyst, [sign("bo", 10, until_june()), bonus("ade", "2027-01", 1)])
     reply = simulate(() => commit(director, path))
 
     is_committed = analyst.get(path).contains("committed_at")
     if reply.end is :status(200) { expect is_committed }
-    expect least_headroom(analyst) == if is_committed { 25 } else { 36 }
+    expect headroom(analyst, 2028).relegated == if is_committed { 25 } else { 36 }
     expect commit(director, path).status() == if is_committed { 409 } else { 200 }
-    expect least_headroom(analyst) == 25
+    expect headroom(analyst, 2028).relegated == 25
   })
 }
 
@@ -1518,7 +1527,7 @@ fn set_up_team(name: Str) -> Customer {
   lending = lend("{name}-lent", "2026-12", "2027-12", 200)
   _ = commit(director, build(analyst, [sell(name, "2027-01", 200), lending]))
   _ = build(analyst, [end_loan("{name}-lent", "2027-01")])
-  _ = build(analyst, [borrow("{name}-new", 10, term("2027-01", "2027-06"))])
+  _ = build(analyst, [borrow("{name}-new", 10, until_june())])
   _ = build(analyst, [sign("{name}-new", 10, term("2027-01", "2028-06"))])
   _ = build(analyst, [bonus("{name}-spare", "2027-01", 1)])
   _ = build(analyst, [sell("{name}-spare", "2027-01", 1)])

@@ -5,7 +5,7 @@ import server/scenarios { Reply, TestClient, anonymous, as_user }
 import ../fixtures { readme_books, sample_books, until_june }
 import ../moves { Move }
 import ../outlook { Books }
-import ../player { Player }
+import ../player { Percent, Player }
 import ../units { Pounds }
 
 pub fn try_login(name: Str) -> Reply {
@@ -48,17 +48,10 @@ pub fn set_up_club(books: Books = sample_books()) -> Club {
   }
 }
 
-// The README's club, in January 2027.
-pub fn set_up_january() -> Club {
-  club = set_up_club(readme_books())
-  set_month(club.finance, "2027-01")
-  club
-}
-
-// The README's club in January 2027, when Okoro's old club has 20% of any gain.
-pub fn set_up_sell_on() -> Club {
+// The README's club, in January 2027. Okoro's old club has `sell_on_percent` of any gain.
+pub fn set_up_january(sell_on_percent: Percent = 0) -> Club {
   var books = readme_books()
-  books.squad["ade-okoro"].sell_on_percent = 20
+  books.squad["ade-okoro"].sell_on_percent = sell_on_percent
   club = set_up_club(books)
   set_month(club.finance, "2027-01")
   club
@@ -117,9 +110,9 @@ pub fn conflict(reply: Reply) -> Text {
 // The code of the 409 that a package of these moves gets. It mustn't be saved.
 pub fn Club.refusal(self, moves: List<Move>) -> Text {
   saved = @analyst.get("/packages").body
-  reply = @analyst.post("/packages", draft(moves))
-  expect reply.status() == 409 and @analyst.get("/packages").body == saved
-  reply.text_at("error")
+  code = conflict(@analyst.post("/packages", draft(moves)))
+  expect @analyst.get("/packages").body == saved
+  code
 }
 
 // The code of the 409 that both a trial's assessment and its commit get.
@@ -129,29 +122,27 @@ pub fn Club.obstacle(self, path: Str) -> Text {
   code
 }
 
-// The sample's tightest period, which starts with 36.
-pub fn least_headroom(client: TestClient) -> Int {
-  client.get("/headroom").int_at("periods.2.relegated.headroom")
+// One of a period's figures, in each case.
+pub data Cases { staying_up: Int, relegated: Int }
+
+pub fn Cases.new(staying_up: Int, relegated: Int) -> Cases { Cases { staying_up, relegated } }
+
+pub fn Cases.worse(self) -> Int { min(@staying_up, @relegated) }
+
+// The real headroom of the period that ends with this season. In the sample books, the tightest is
+// 2028's if the club is relegated, which starts at 36.
+pub fn headroom(client: TestClient, period: Int) -> Cases {
+  period_figure(client, period, "headroom")
 }
 
-// A period's permitted loss and its headroom, in millions.
-pub fn standing(report: Reply, last_season: Int, scenario: Str) -> (Int, Int) {
-  at = "periods.{last_season - report.int_at("periods.0.last_season")}.{scenario}"
-  (permitted, left) = (report.int_at("{at}.permitted_loss"), report.int_at("{at}.headroom"))
-  expect permitted % 1_000_000 == 0 and left % 1_000_000 == 0
-  (permitted / 1_000_000, left / 1_000_000)
+pub fn permitted_loss(client: TestClient, period: Int) -> Cases {
+  period_figure(client, period, "permitted_loss")
 }
 
-// A period's real headroom, staying up and relegated.
-pub fn Club.headrooms(self, last_season: Int) -> (Int, Int) {
-  (report, at) = (@director.get("/headroom"), "periods.{last_season - 2026}")
-  (report.int_at("{at}.staying_up.headroom"), report.int_at("{at}.relegated.headroom"))
-}
-
-// The real headroom for 2025 to 2027, in the worse case.
-pub fn Club.left(self) -> Int {
-  (staying_up, relegated) = @headrooms(2027)
-  min(staying_up, relegated)
+fn period_figure(client: TestClient, period: Int, field: Str) -> Cases {
+  report = client.get("/headroom")
+  at = "periods.{period - report.int_at("periods.0.last_season")}"
+  Cases(report.int_at("{at}.staying_up.{field}"), report.int_at("{at}.relegated.{field}"))
 }
 
 // One line of the squad's real figures, in this season and the next.
