@@ -14,7 +14,7 @@ import ./moves { Move }
 import ./outlook { Cap }
 import ./player { LoanIn, Player, Term }
 import ./units { Pounds }
-import ./scenes/bodies { field_names, without }
+import ./scenes/bodies { added, changed, field_names, null, raw, without }
 import ./scenes/club {
   Cases, Club, build, clear_history, colleague_json, commit, conflict, draft, headroom, hire,
   log_in, permitted_loss, readme_cap, revision, set_month, set_up_club, set_up_january, try_login,
@@ -78,15 +78,16 @@ test "finance enters the cap and the forecasts, and the rest of the staff can on
       expect other.put("/forecasts/2024", forecast).status() == 403
     }
 
-    expect finance.put("/cap", cap.replace("66", "65")).status() == 400
-    expect finance.put("/forecasts/2024", forecast.replace("7", "-7")).status() == 400
+    expect finance.put("/cap", changed(cap, "max_loss", 65)).status() == 400
+    negative = changed(forecast, "staying_up.revenue", -7)
+    expect finance.put("/forecasts/2024", negative).status() == 400
     expect finance.put("/forecasts/2100", forecast).status() == 404
     expect analyst.get("/cap").int_at("max_loss") == 150
 
     expect finance.put("/cap", cap).status() == 204
     expect finance.put("/forecasts/2024", forecast).status() == 204
     expect director.get("/cap").body
-      == cap.replace("}", `,"seasons_down":[],"current_month":"2026-07"}`)
+      == added(added(cap, "seasons_down", raw("[]")), "current_month", "2026-07")
     expect analyst.get("/forecasts").int_at("forecasts.0.staying_up.revenue") == 7
     expect admin.get("/cap").status() == 403
   })
@@ -95,7 +96,7 @@ test "finance enters the cap and the forecasts, and the rest of the staff can on
 test "finance corrects the version of a player that it read, or removes him" {
   with_server(() => {
     Club { finance, analyst, .. } = set_up_club()
-    corrected = finance.get("/players/ade").body.replace(`"fee":40`, `"fee":44`)
+    corrected = changed(finance.get("/players/ade").body, "fee", 44)
     expect analyst.put("/players/ade", corrected).status() == 403
     expect finance.put("/players/ade", corrected).int_at("version") == 2
     expect conflict(finance.put("/players/ade", corrected)) == "stale_version"
@@ -112,12 +113,13 @@ test "a contract that makes no sense is refused, with the reason" {
   with_server(() => {
     finance = set_up_club().finance
     player = json.encode(sample_books().squad["ade"])
-    backward = finance.put("/players/bo", player.replace("2029-06", "2025-06"))
+    backward = finance.put("/players/bo", changed(player, "contract.until", "2025-06"))
     expect backward.status() == 400 and backward.contains("can't end before it starts")
 
-    sold_late = player.replace(`"fee"`, `"sale":{"month":"2029-07","price":1},"fee"`)
+    sold_late = added(player, "sale", raw(`{"month":"2029-07","price":1}`))
     expect finance.put("/players/bo", sold_late).contains("must be sold while under contract")
-    expect finance.put("/players/bo", player.replace("extensions", "extension")).status() == 400
+    misspelt = added(without(player, ["extensions"]), "extension", raw("[]"))
+    expect finance.put("/players/bo", misspelt).status() == 400
   })
 }
 
@@ -329,7 +331,7 @@ test "a correction to a deleted player doesn't overwrite whoever has his id now"
       signing = build(analyst, [sign("ade", 30, term("2027-01", "2028-06"))])
       expect commit(director, signing).status() == 200
     } else {
-      other = json.encode(sample_books().squad["ade"]).replace(`"fee":40`, `"fee":30`)
+      other = json.encode(Player { ..sample_books().squad["ade"], fee: 30 })
       expect finance.put("/players/ade", other).status() == 201
     }
 
@@ -361,7 +363,9 @@ fn set_up_relegated_club() -> Club {
   forecast = `{"relegated":{"revenue":80000000,"other_costs":85000000}}`
   expect club.finance.put("/cap", readme_cap(2027, `"seasons_down":[2027]`)).status() == 204
   expect club.finance.put("/forecasts/2027", forecast).status() == 204
-  expect club.analyst.get("/forecasts").json_at("forecasts.3") == `{"season":2027,` + forecast[1..]
+  listed = club.analyst.get("/forecasts")
+  expect listed.int_at("forecasts.3.season") == 2027
+  expect without(listed.json_at("forecasts.3"), ["season"]) == forecast
   club
 }
 
@@ -511,7 +515,7 @@ test "a closed month stops neither finance's correction, nor an author's revisio
     expect analyst.delete(discarded).status() == 204
 
     record = finance.get("/players/ade-okoro").body
-    sold = record.replace(`"fee"`, `"sale":{"month":"2026-08","price":1},"fee"`)
+    sold = added(record, "sale", raw(`{"month":"2026-08","price":1}`))
     expect finance.put("/players/ade-okoro", sold).text_at("sale.month") == "2026-08"
   })
 }
@@ -530,23 +534,21 @@ test "finance reopens its season by sending July, or a null month" {
 test "finance records a loan out, even in closed months" {
   with_server(() => {
     club = set_up_january()
-    (path, empty) = ("/players/ade-okoro", `"loans_out":[]`)
+    path = "/players/ade-okoro"
     record = club.finance.get(path).body
     lent = `{"from":"2026-01","until":"2026-12","fee":1200000,"borrower_pays_percent":100,`
       + `"ended":"2026-09"}`
     second = `{"from":"2026-08","until":"2026-12","fee":0,"borrower_pays_percent":0}`
     for loans in [
-      lent.replace("2026-09", "2027-01"),
-      lent.replace("2026-09", "2025-12"),
+      changed(lent, "ended", "2027-01"),
+      changed(lent, "ended", "2025-12"),
       "{lent},{second}",
-      second.replace("2026-12", "2026-07"),
+      changed(second, "until", "2026-07"),
     ] {
-      expect club.finance.put(path, record.replace(empty, `"loans_out":` + "[{loans}]")).status()
-        == 400
+      expect club.finance.put(path, changed(record, "loans_out", raw("[{loans}]"))).status() == 400
     }
 
-    expect club.finance.put(path, record.replace(empty, `"loans_out":` + "[{lent}]")).status()
-      == 200
+    expect club.finance.put(path, changed(record, "loans_out", raw("[{lent}]"))).status() == 200
     if each(false, true) {
       kill()
       start([])
@@ -662,9 +664,13 @@ test "a loan out that can't be made, or makes no sense, isn't saved" {
     expect club.refusal([sell("ade-okoro", "2027-07", 1), lend("ade-okoro", "2027-07", "2027-12")])
       == "already_sold"
 
-    for (good, bad) in [(":60", ":101"), ("2027-12", "2026-12"), (":60", `:60,"ended":"2027-04"`)] {
-      expect club.analyst.post("/packages", draft([okoro_loan()]).replace(good, bad)).status()
-        == 400
+    good = draft([okoro_loan()])
+    for bad in [
+      changed(good, "moves.0.borrower_pays_percent", 101),
+      changed(good, "moves.0.until", "2026-12"),
+      added(good, "moves.0.ended", "2027-04"),
+    ] {
+      expect club.analyst.post("/packages", bad).status() == 400
     }
 
     expect club.analyst.get("/packages").int_at("packages.size") == 0
@@ -676,30 +682,30 @@ test "finance records a borrowed player, who has nothing of an owned one's" {
     club = set_up_january()
     clear_history(club.finance, "/players/ade-okoro")
     expect club.finance.delete("/players/ade-okoro").status() == 204
-    months = `"from":"2026-01","until":"2027-12"`
-    contract = "\{{months}," + `"yearly_wage":120,"relegation_wage_cut_percent":0}`
-    borrowed = `{"name":"Kai Berg","loan_in":{"fee":24,"contract":` + contract
-    for rest in [
-      `},"sale":{"month":"2027-01","price":1}}`,
-      `},"bonuses":[{"month":"2027-01","amount":1}]}`,
-      `},"extensions":[` + contract + "]}",
-      `},"loans_out":[{"fee":1,"borrower_pays_percent":1,` + months + "}]}",
-      `},"fee":1}`,
-      `},"contract":` + contract + "}",
-      `,"ended":"2025-12"}}`,
-      `,"ended":"2028-01"}}`,
+    contract = raw(`{"from":"2026-01","until":"2027-12","yearly_wage":120}`)
+    lent = raw(`{"from":"2026-01","until":"2027-12","fee":1,"borrower_pays_percent":1}`)
+    borrowed = added(`{"name":"Kai Berg","loan_in":{"fee":24}}`, "loan_in.contract", contract)
+    for bad in [
+      added(borrowed, "sale", raw(`{"month":"2027-01","price":1}`)),
+      added(borrowed, "bonuses", raw(`[{"month":"2027-01","amount":1}]`)),
+      added(borrowed, "extensions", [contract]),
+      added(borrowed, "loans_out", [lent]),
+      added(borrowed, "fee", 1),
+      added(borrowed, "contract", contract),
+      added(borrowed, "loan_in.ended", "2025-12"),
+      added(borrowed, "loan_in.ended", "2028-01"),
+      without(borrowed, ["loan_in"]),
     ] {
-      reply = club.finance.put("/players/kai-berg", json.parse(borrowed + rest).root().json())
-      expect reply.status() == 400
+      expect club.finance.put("/players/kai-berg", bad).status() == 400
     }
 
-    expect club.finance.put("/players/kai-berg", `{"name":"Kai Berg"}`).status() == 400
-    expect club.finance.put("/players/kai-berg", borrowed + `,"ended":"2027-08"}}`).status() == 201
+    sent_back = added(borrowed, "loan_in.ended", "2027-08")
+    expect club.finance.put("/players/kai-berg", sent_back).status() == 201
     expect club.figures("loan_fees_paid") == (12, 6) and club.figures("wages") == (120, 10)
 
     record = club.finance.get("/players/kai-berg").body
-    expect club.finance.put("/players/kai-berg", record.replace("2027-08", "2026-09")).status()
-      == 200
+    corrected = changed(record, "loan_in.ended", "2026-09")
+    expect club.finance.put("/players/kai-berg", corrected).status() == 200
     expect club.figures("loan_fees_paid") == (18, 0) and club.figures("wages") == (20, 0)
     expect club.refusal([sell("kai-berg", "2027-01", 1)]) == "not_owned"
   })
@@ -752,20 +758,18 @@ test "buying a borrowed player stops his loan, and makes him like any other" {
   })
 }
 
-fn share_json(percent: Str) -> Text { `"sell_on_percent":` + percent }
-
 const bad_shares: List<Text> = ["-1", "101", "12.5", "null", `"10"`, "true"]
 
 test "finance records a sale that owes a sell-on share, and corrects the share afterwards" {
   with_server(() => {
     (club, path) = (set_up_january(sell_on_percent: 20), "/players/ade-okoro")
-    sale = `"sale":{"month":"2026-01","price":60000000},"fee"`
-    sold = club.finance.put(path, club.finance.get(path).body.replace(`"fee"`, sale))
+    sale = raw(`{"month":"2026-01","price":60000000}`)
+    sold = club.finance.put(path, added(club.finance.get(path).body, "sale", sale))
     expect sold.int_at("sell_on_percent") == 20
     expect club.figures("sell_on_paid", 2025) == (4_000_000, 0)
     expect headroom(club.director, 2026) == Cases(73_500_000, 73_500_000)
 
-    corrected = sold.body.replace(share_json("20"), share_json("25"))
+    corrected = changed(sold.body, "sell_on_percent", 25)
     expect club.finance.put(path, corrected).status() == 200
     expect club.analyst.get("/players").int_at("players.0.sell_on_percent") == 25
     expect club.figures("sell_on_paid", 2025) == (5_000_000, 0)
@@ -776,17 +780,17 @@ test "finance records a sale that owes a sell-on share, and corrects the share a
 test "a record's sell-on share is a whole percentage, and 0 if he's only borrowed" {
   with_server(() => {
     finance = set_up_january(sell_on_percent: 20).finance
-    deal = `"fee":1,"contract":{"from":"2027-01","until":"2027-06","yearly_wage":1}`
-    (owned, borrowed) = (`{"name":"Bo",` + deal, `{"name":"Cy","loan_in":{` + deal + "}")
+    deal = `{"fee":1,"contract":{"from":"2027-01","until":"2027-06","yearly_wage":1}}`
+    (owned, borrowed) = (added(deal, "name", "Bo"), added(`{"name":"Cy"}`, "loan_in", raw(deal)))
     for bad in bad_shares {
-      expect finance.put("/players/bo", "{owned},{share_json(bad)}}").status() == 400
+      expect finance.put("/players/bo", added(owned, "sell_on_percent", raw(bad))).status() == 400
     }
 
-    refused = finance.put("/players/cy", "{borrowed},{share_json("10")}}")
+    refused = finance.put("/players/cy", added(borrowed, "sell_on_percent", 10))
     expect refused.status() == 400 and refused.contains("sell-on share while he's only borrowed")
-    expect finance.put("/players/cy", "{borrowed},{share_json("0")}}").status() == 201
-    expect finance.put("/players/bo", "{owned},{share_json("100")}}").status() == 201
-    expect finance.put("/players/di", "{owned}}").int_at("sell_on_percent") == 0
+    expect finance.put("/players/cy", added(borrowed, "sell_on_percent", 0)).status() == 201
+    expect finance.put("/players/bo", added(owned, "sell_on_percent", 100)).status() == 201
+    expect finance.put("/players/di", owned).int_at("sell_on_percent") == 0
   })
 }
 
@@ -879,22 +883,22 @@ test "a signing's sell-on share is a whole percentage, and a loan in has none" {
   with_server(() => {
     analyst = set_up_january(sell_on_percent: 20).analyst
     signing = draft([sign("bo", 1, until_june())])
-    (borrowing, zero) = (draft([berg_loan(1)]), share_json("0"))
+    (borrowing, share) = (draft([berg_loan(1)]), "moves.0.sell_on_percent")
     for bad in bad_shares {
-      expect analyst.post("/packages", signing.replace(zero, share_json(bad))).status() == 400
+      expect analyst.post("/packages", changed(signing, share, raw(bad))).status() == 400
     }
 
-    with_share = borrowing.replace(zero, share_json("10"))
+    with_share = changed(borrowing, share, 10)
     for reply in [
       analyst.post("/packages", with_share),
-      analyst.put(build(analyst, []), `{"version":1,` + with_share[1..]),
+      analyst.put(build(analyst, []), added(with_share, "version", 1)),
     ] {
       expect reply.status() == 400 and reply.contains("a loan can't have a sell-on share")
     }
 
     for good in [signing, borrowing] {
-      for sent in [good, good.replace(",{zero}", "")] {
-        expect analyst.post("/packages", sent).int_at("moves.0.sell_on_percent") == 0
+      for sent in [good, without(good, [share])] {
+        expect analyst.post("/packages", sent).int_at(share) == 0
       }
     }
   })
@@ -945,7 +949,7 @@ test "a correction or a committed deal doesn't make a player someone else" {
     club.enter("j-smith", "John Smith", 2_000_000)
     path = build(club.analyst, [sell("j-smith", "2027-03", 3_000_000)])
     record = club.finance.get("/players/j-smith").body
-    corrected = record.replace("John", "James").replace("2000000", "5000000")
+    corrected = changed(changed(record, "name", "James Smith"), "fee", 5_000_000)
     expect club.finance.put("/players/j-smith", corrected).status() == 200
     if each(false, true) { club.make([bonus("j-smith", "2027-01", 0)]) }
 
@@ -1055,7 +1059,7 @@ test "a correction removes a share or a sale only if it says so" {
     for name in ["sell_on_percent", "sale"] {
       partial = without(record, [name])
       expect is_left_out(club.finance.put(path, partial), [name])
-      stale = partial.replace(`"version":2`, `"version":1`)
+      stale = changed(partial, "version", 1)
       expect conflict(club.finance.put(path, stale)) == "stale_version"
       expect club.analyst.put(path, partial).status() == 403
     }
@@ -1065,10 +1069,9 @@ test "a correction removes a share or a sale only if it says so" {
     too_dear = build(club.analyst, [sign("bo", 60_500_000, until_june())])
     expect conflict(commit(club.director, too_dear)) == "over_cap"
 
-    unshared = club.finance.put(path, record.replace(share_json("20"), share_json("0")))
+    unshared = club.finance.put(path, changed(record, "sell_on_percent", 0))
     expect unshared.status() == 200 and headroom(club.director, 2027).worse() == 60_500_000
-    unsold =
-      without(unshared.body, ["sale", "sell_on_percent"]).replace(`"fee"`, `"sale":null,"fee"`)
+    unsold = changed(without(unshared.body, ["sell_on_percent"]), "sale", null())
     expect club.finance.put(path, unsold).status() == 200
     expect headroom(club.director, 2027).worse() == 15_000_000
   })
@@ -1136,19 +1139,17 @@ test "a field that's sent replaces the old one whole, even with nothing" {
   with_server(() => {
     (finance, path) = (set_up_club().finance, "/players/bo")
     record = finance.put(path, full_record()).body
-    resumed = finance.put(path, record.replace(`,"ended":"2027-10"`, ""))
+    resumed = finance.put(path, without(record, ["loans_out.0.ended"]))
     expect resumed.int_at("loans_out.size") == 1 and not resumed.contains("ended")
 
-    (names, nulls) = each<(List<Str>, Str)>(
-      (["loan_in"], `"loan_in":null,`),
-      (["fee", "contract"], `"fee":null,"contract":null,`),
-    )
-    blanks = `"extensions":[],"bonuses":[],"sale":null,"loans_out":[],"sell_on_percent":0,`
-    rest = without(
-      resumed.body,
-      names + ["extensions", "bonuses", "sale", "loans_out", "sell_on_percent"],
-    )
-    expect finance.put(path, rest.replace(`"name"`, nulls + blanks + `"name"`)).status() == 200
+    nulled = each<List<Str>>(["sale", "loan_in"], ["sale", "fee", "contract"])
+    emptied: List<Str> = ["extensions", "bonuses", "loans_out"]
+    var blanked = changed(resumed.body, "sell_on_percent", 0)
+    for name in nulled { blanked = changed(blanked, name, null()) }
+    for name in emptied { blanked = changed(blanked, name, raw("[]")) }
+
+    expect finance.put(path, blanked).status() == 200
+    rest = without(resumed.body, nulled + emptied + ["sell_on_percent"])
     expect json.decode<Player>(finance.get(path).body) == json.decode<Player>(rest)
   })
 }
@@ -1157,7 +1158,7 @@ test "a cap forgets a relegation or reopens a month only if it says so" {
   with_server(() => {
     club = set_up_january()
     cap = readme_cap(2026, `"seasons_down":[2026],"current_month":"2027-01"`)
-    forecast = json.encode(readme_books().forecasts[2026]).replace(":90000000", ":80000000")
+    forecast = changed(json.encode(readme_books().forecasts[2026]), "relegated.revenue", 80_000_000)
     expect club.finance.put("/cap", cap).status() == 204
     expect club.finance.put("/forecasts/2026", forecast).status() == 204
 
@@ -1212,16 +1213,15 @@ test "whatever a cap leaves out, it loses nothing but the month of an old season
 test "a player who has closed months can be deleted only once his dates are corrected" {
   with_server(() => {
     (club, path) = (set_up_january(), "/players/ade-okoro")
-    sale = `"sale":{"month":"2026-12","price":0}`
-    sold =
-      club.finance.put(path, club.finance.get(path).body.replace(`"fee"`, sale + `,"fee"`)).body
+    sale = raw(`{"month":"2026-12","price":0}`)
+    sold = club.finance.put(path, added(club.finance.get(path).body, "sale", sale)).body
     expect conflict(club.finance.delete(path)) == "has_history"
     expect club.finance.get(path).body == sold
     expect headroom(club.director, 2027).worse() == 10_916_666
     too_dear = build(club.analyst, [sign("bo", 50_000_000, until_june())])
     expect conflict(commit(club.director, too_dear)) == "over_cap"
 
-    corrected = sold.replace(sale, `"sale":null`).replace("2025-07", "2027-01")
+    corrected = changed(changed(sold, "sale", null()), "contract.from", "2027-01")
     expect club.finance.put(path, corrected).status() == 200
     expect club.finance.delete(path).status() == 204
     expect headroom(club.director, 2027).worse() == 58_000_000
@@ -1280,7 +1280,7 @@ test "a revision from an older copy doesn't overwrite newer work" {
     }
 
     renamed = revision([], 2, "Renamed")
-    for unversioned in [without(renamed, ["version"]), renamed.replace("2", "null")] {
+    for unversioned in [without(renamed, ["version"]), changed(renamed, "version", null())] {
       expect analyst.put(path, unversioned).status() == 400
     }
 

@@ -7,6 +7,7 @@ import ../moves { Move }
 import ../outlook { Books }
 import ../player { Percent, Player }
 import ../units { Pounds }
+import ./bodies { changed }
 
 pub fn try_login(name: Str) -> Reply {
   anonymous()
@@ -77,7 +78,8 @@ pub fn Club.enter(self, id: Str, name: Str, fee: Pounds) {
 
 // Corrects the sample's player to start in an open month, so that he can be deleted.
 pub fn clear_history(finance: TestClient, path: Str) {
-  expect finance.put(path, finance.get(path).body.replace("2025-07", "2027-01")).status() == 200
+  corrected = changed(finance.get(path).body, "contract.from", "2027-01")
+  expect finance.put(path, corrected).status() == 200
 }
 
 pub fn draft(moves: List<Move>) -> Text {
