@@ -1,12 +1,10 @@
 // These tests run the real server on a simulated network, disk and clock.
 import json
 import tasks
-import server/access_test { Customer }
 import server/request_search
-import server/scenarios { Reply, TestClient, anonymous, kill, power_loss, start, wait }
-import server/two_worlds
+import server/scenarios { Reply, kill, start, wait }
 import ./fixtures {
-  berg_loan, bonus, borrow, end_loan, extend, lend, month, okoro_loan, readme_books, readme_swap,
+  berg_loan, bonus, borrow, end_loan, extend, lend, okoro_loan, readme_books, readme_swap,
   sample_books, sell, sign, term, until_june,
 }
 import ./model
@@ -14,58 +12,17 @@ import ./moves { Move }
 import ./outlook { Cap }
 import ./player { LoanIn, Player, Term }
 import ./units { Pounds }
+import ./scenes/access { set_up_team }
 import ./scenes/bodies { added, changed, field_names, null, raw, without }
 import ./scenes/club {
-  Cases, Club, build, clear_history, colleague_json, commit, conflict, draft, headroom, hire,
-  log_in, permitted_loss, readme_cap, revision, set_month, set_up_club, set_up_january, try_login,
+  Cases, Club, build, clear_history, commit, conflict, draft, headroom, hire, log_in,
+  permitted_loss, readme_cap, revision, set_month, set_up_club, set_up_january,
 }
 
 with scenarios
 
-fn with_server(scene: fn()) {
+pub fn with_server(scene: fn()) {
   scenarios.run(main, settings: ["ADMIN_NAME=admin", "ADMIN_PASSWORD=admin password"], scene)
-}
-
-test "only an admin adds staff, and their accounts survive a crash" {
-  with_server(() => {
-    admin = log_in("admin")
-    (dee, _) = hire(admin, "dee", "director")
-    expect dee.post("/staff", colleague_json("eve", "finance")).status() == 403
-    expect anonymous().post("/staff", colleague_json("eve", "finance")).status() == 401
-    expect admin.post("/staff", colleague_json("eve", "owner")).status() == 400
-
-    kill()
-    start([])
-    expect admin.post("/staff", colleague_json("dee", "finance")).status() == 409
-    expect dee.post("/logout", "").status() == 204
-  })
-}
-
-test "an admin changes a role, and removes someone for good" {
-  with_server(() => {
-    admin = log_in("admin")
-    (ann, id) = hire(admin, "ann", "analyst")
-    expect ann.put("/staff/{id}", `{"role":"director"}`).status() == 403
-    expect admin.put("/staff/{id}", `{"role":"finance"}`).status() == 204
-    expect admin.get("/staff").int_at("staff.size") == 1
-    expect admin.get("/staff").text_at("staff.0.role") == "finance"
-
-    expect admin.delete("/staff/{id}").status() == 204
-    expect ann.post("/logout", "").status() == 401
-    expect admin.put("/staff/{id}", `{"role":"finance"}`).status() == 404
-    expect admin.get("/staff").int_at("staff.size") == 0
-  })
-}
-
-test "a new password shuts out whoever knew the first one" {
-  with_server(() => {
-    (ann, _) = hire(log_in("admin"), "ann", "analyst")
-    change = `{"password":"ann password","new_password":"known only to ann"}`
-    expect ann.post("/password", change).status() == 200
-    expect anonymous().post("/login", `{"name":"ann","password":"ann password"}`).status() == 401
-    expect anonymous().post("/login", `{"name":"ann","password":"known only to ann"}`).status()
-      == 200
-  })
 }
 
 test "finance enters the cap and the forecasts, and the rest of the staff can only read them" {
@@ -177,27 +134,6 @@ test "a package with a move that can't be made is refused, with the reason" {
       expect conflict(reply) == "no_such_player"
       expect reply.text_at("message") == "moves[1] is for a player who isn't in the books"
     }
-  })
-}
-
-test "all staff see a trial, only its author changes it, and it goes when they do" {
-  with_server(() => {
-    Club { admin, finance, analyst, director } = set_up_club()
-    (al, al_id) = hire(admin, "al", "analyst")
-    (kept, path) = (build(analyst, []), build(al, []))
-    for other in [finance, analyst, director] {
-      expect other.get(path).text_at("author") == al_id
-      expect other.put(path, revision([])).status() == 403 and other.delete(path).status() == 403
-    }
-
-    expect director.post("/packages", draft([])).status() == 403
-    first = director.get("/packages?limit=1")
-    expect "/packages/{first.text_at("packages.0.id")}" == path
-    expect director.get("/packages?from={first.text_at("next")}").int_at("packages.size") == 1
-
-    expect admin.delete("/staff/{al_id}").status() == 204
-    wait(1m)
-    expect director.get(path).status() == 404 and director.get(kept).status() == 200
   })
 }
 
@@ -1305,94 +1241,6 @@ test "a revision's version is tested after its author and any commit, and before
   })
 }
 
-fn start_with_admin(name: Str) {
-  start(["ADMIN_NAME={name}", "ADMIN_PASSWORD={name} password"])
-}
-
-test "a start with a new admin's name shuts the old admin out for good, and keeps all else" {
-  with_server(() => {
-    Club { admin, analyst, .. } = set_up_club()
-    path = build(analyst, [bonus("ade", "2027-01", 1)])
-    paths = [path, "{path}/assessment", "/cap", "/forecasts", "/players"]
-    (staff, books) = (admin.get("/staff").body, paths.map(at => analyst.get(at).body))
-
-    for name in ["successor", "admin"] {
-      start_with_admin(name)
-      wait(1m)
-      expect admin.post("/staff", colleague_json("eve", "director")).status() == 401
-      expect try_login("admin").status() == 401
-      expect log_in("successor").get("/staff").body == staff
-      expect paths.map(at => analyst.get(at).body) == books
-    }
-
-    expect analyst.put(path, revision([])).status() == 200
-  })
-}
-
-type AdminName = admin | bea | cal
-type Stop = clean | killed | power_cut
-
-// A start may have no admin's name, and a name may be sent in capitals.
-data Restart { stop: Stop, name: AdminName?, is_shouted: Bool }
-type Restarts = List<Restart> where it.size <= 6
-
-// Rule 9. The admin is whoever had the latest name that no earlier start had.
-test "after any series of starts, only the newest admin can do anything" (restarts: Restarts) {
-  set_time_limit(5m)
-  with_server(() => {
-    var admins: List<(AdminName, TestClient)> = [(AdminName.admin, log_in("admin"))]
-    for Restart { stop, name, is_shouted } in restarts {
-      match stop {
-        :clean => {}
-        :killed => kill()
-        :power_cut => power_loss()
-      }
-
-      if name is some(given) {
-        sent = if is_shouted { given.name.upper_ascii() } else { Text(given.name) }
-        start(["ADMIN_NAME={sent}", "ADMIN_PASSWORD={given.name} password"])
-        if not admins.any(((used, _)) => used == given) { admins.push((given, log_in(given.name))) }
-      } else {
-        start(["ADMIN_NAME="])
-      }
-
-      wait(1h)
-      for i, (used, client) in admins {
-        expected = if i == admins.size - 1 { 200 } else { 401 }
-        expect client.get("/staff").status() == expected
-        expect try_login(used.name).status() == expected
-      }
-    }
-  })
-}
-
-test "whatever fails while an admin is replaced, there's exactly one" {
-  set_time_limit(5m)
-  with_server(() => {
-    admin = log_in("admin")
-    simulate(() => start_with_admin("successor"))
-    statuses = [admin.get("/staff").status(), try_login("successor").status()]
-    expect statuses.sorted() == [200, 401]
-
-    start_with_admin("successor")
-    expect (admin.get("/staff").status(), try_login("successor").status()) == (401, 200)
-  })
-}
-
-test "no request removes an admin" {
-  with_server(() => {
-    Club { admin, finance, analyst, director } = set_up_club()
-    path = "/staff/{try_login("admin").text_at("id")}"
-    for other in [finance, analyst, director] {
-      expect other.delete(path).status() == 403
-      expect other.put(path, `{"role":"analyst"}`).status() == 403
-    }
-
-    expect admin.delete(path).status() == 404
-    expect admin.get("/staff").status() == 200
-  })
-}
-
 // With `only: []` there are no faults, and just the order of the server's tasks changes.
 test "when directors race for the same headroom or the same player, only one wins" {
   with_server(() => {
@@ -1456,132 +1304,6 @@ test "whatever fails, a commit is saved whole or not at all, and a retry doesn't
     expect headroom(analyst, 2028).relegated == if is_committed { 25 } else { 36 }
     expect commit(director, path).status() == if is_committed { 409 } else { 200 }
     expect headroom(analyst, 2028).relegated == 25
-  })
-}
-
-type Secret = cap | forecast | new_player | removed_player | trial | commitment
-
-// The admin has no role, and the leaver has lost his. Neither may notice a change to the books by
-// any reply, count or refusal, and nor may a stranger.
-test "nobody outside the club's staff can tell what's in its books" {
-  set_time_limit(5m)
-  secret = each(Secret.all)
-  two_worlds.run(with_server, worlds => {
-    Club { admin, finance, analyst, director } = set_up_club()
-    (leaver, leaver_id) = hire(admin, "lee", "director")
-    expect admin.delete("/staff/{leaver_id}").status() == 204
-
-    (books, path) = (sample_books(), build(analyst, [sell("ade", "2027-01", 5)]))
-    if secret is :removed_player { clear_history(finance, "/players/ade") }
-
-    outsiders = [admin, leaver, anonymous()]
-    made = worlds.secretly(owner: director, outsiders, () => match secret {
-      :cap => finance.put("/cap", json.encode(Cap { ..books.cap, max_loss: 30 }))
-      :forecast => finance.put("/forecasts/2032", json.encode(books.forecasts[2031]))
-      :new_player => finance.put("/players/bo", json.encode(books.squad["ade"]))
-      :removed_player => finance.delete("/players/ade")
-      :trial => analyst.post("/packages", draft([bonus("ade", "2027-01", 1)]))
-      :commitment => commit(director, path)
-    })
-
-    expect made.status() < 300
-
-    // These need several inputs that agree, which the generated requests may not have.
-    for outsider in outsiders {
-      _ = commit(outsider, path)
-      _ = outsider.put(path, revision([sell("bo", "2027-01", 5)]))
-      _ = outsider.put("/players/ade", json.encode(books.squad["ade"]))
-      _ = outsider.put("/players/bo", json.encode(books.squad["ade"]))
-    }
-  })
-}
-
-// The next two tests find each route by themselves. A server holds one club, so their "customers"
-// are two teams of its staff.
-fn set_up_team(name: Str) -> Customer {
-  (admin, books) = (log_in("admin"), sample_books())
-  finance = hire(admin, "{name}-finance", "finance").0
-  analyst = hire(admin, "{name}-analyst", "analyst").0
-  director = hire(admin, "{name}-director", "director").0
-  (leaver, leaver_id) = hire(admin, "{name}-leaver", "finance")
-
-  cap = Cap { ..books.cap, seasons_down: [2024, 2025], current_month: month("2026-12") }
-  _ = finance.put("/cap", json.encode(cap))
-  for season in 2024..=2030 {
-    _ = finance.put("/forecasts/{season}", json.encode(books.forecasts[season]))
-  }
-
-  for id in [name, "{name}-lent"] {
-    _ = finance.put("/players/{id}", json.encode(books.squad["ade"]))
-  }
-
-  contract = Term { ..term("2027-01", "2029-06", 12), relegation_wage_cut_percent: 50 }
-  _ = finance.put("/players/{name}-spare", json.encode(Player { name: "Spare", fee: 25, contract }))
-
-  // The access test copies a route's first request, and makes up the other kinds of move. It can't
-  // make up an extension that ends later than the contract, so that one has to come first. Its
-  // player is on loan before its months, so that a loan can be both ended and made. The spare is in
-  // no committed package or closed month, so that he can be deleted.
-  extension = extend("{name}-lent", term("2028-01", "2030-06"))
-  _ = analyst.put(build(analyst, [extension]), revision([extension]))
-  lending = lend("{name}-lent", "2026-12", "2027-12", 200)
-  _ = commit(director, build(analyst, [sell(name, "2027-01", 200), lending]))
-  _ = build(analyst, [end_loan("{name}-lent", "2027-01")])
-  _ = build(analyst, [borrow("{name}-new", 10, until_june())])
-  _ = build(analyst, [sign("{name}-new", 10, term("2027-01", "2028-06"))])
-  _ = build(analyst, [bonus("{name}-spare", "2027-01", 1)])
-  _ = build(analyst, [sell("{name}-spare", "2027-01", 1)])
-  _ = admin.delete("/staff/{leaver_id}")
-
-  // The search is slow to find a deletion that works, and seldom uses a trial's id again.
-  mistake = json.encode(Player { name: "Mistake", fee: 0, contract: until_june() })
-  _ = finance.put("/players/{name}-mistake", mistake)
-  _ = build(analyst, [sell("{name}-mistake", "2027-01", 1)])
-  _ = finance.delete("/players/{name}-mistake")
-  _ = finance.put("/players/{name}-mistake", mistake)
-
-  Customer {
-    people: [finance, analyst, director],
-    staff: [admin],
-    staff_only: ["/staff/*"],
-    refused: [
-      (admin, "/* except /staff/* /login /logout /password /healthz"),
-      (leaver, "/* except /login /healthz"),
-      (finance, "POST PUT DELETE /packages/*"),
-      (analyst, "POST PUT DELETE /* except /packages /packages/:id /login /logout /password"),
-      (director, "POST PUT DELETE /* except /packages/:id/commit /login /logout /password"),
-    ],
-  }
-}
-
-test "each route turns away the roles that may not use it" {
-  set_time_limit(5m)
-  access_test.run(with_server, set_up_team, [:shared("/*")])
-}
-
-// The access test can't make up these revisions, since each needs the trial's latest version.
-test "only its author revises a trial, whatever kind of move is sent" {
-  with_server(() => {
-    Club { admin, finance, analyst, director } = set_up_club()
-    (path, others) =
-      (build(analyst, []), [admin, finance, director, hire(admin, "al", "analyst").0])
-    lending = lend("ade", "2027-01", "2027-06")
-    revisions: List<List<Move>> = [
-      [sign("bo", 1, until_june(), 10)],
-      [borrow("bo", 1, until_june())],
-      [sell("ade", "2027-01", 1)],
-      [extend("ade", term("2028-01", "2030-06"))],
-      [bonus("ade", "2027-01", 1)],
-      [lending],
-      [lending, end_loan("ade", "2027-02")],
-    ]
-    for i, moves in revisions {
-      for other in others {
-        expect other.put(path, revision(moves, i + 1)).status() == 403
-      }
-
-      expect analyst.put(path, revision(moves, i + 1)).status() == 200
-    }
   })
 }
 
