@@ -2,107 +2,26 @@
 import json
 import tasks
 import server/request_search
-import server/scenarios { Reply, kill, start, wait }
+import server/scenarios { kill, start, wait }
 import ./fixtures {
   berg_loan, bonus, borrow, end_loan, extend, lend, okoro_loan, readme_books, readme_swap,
   sample_books, sell, sign, term, until_june,
 }
-import ./model
 import ./moves { Move }
 import ./outlook { Cap }
 import ./player { LoanIn, Player, Term }
 import ./units { Pounds }
 import ./scenes/access { set_up_team }
-import ./scenes/bodies { added, changed, field_names, null, raw, without }
+import ./scenes/bodies { added, changed, raw, without }
 import ./scenes/club {
-  Cases, Club, build, clear_history, commit, conflict, draft, headroom, hire, log_in,
-  permitted_loss, readme_cap, revision, set_month, set_up_club, set_up_january,
+  Cases, Club, build, clear_history, commit, conflict, draft, headroom, hire, readme_cap, revision,
+  set_month, set_up_club, set_up_january,
 }
 
 with scenarios
 
 pub fn with_server(scene: fn()) {
   scenarios.run(main, settings: ["ADMIN_NAME=admin", "ADMIN_PASSWORD=admin password"], scene)
-}
-
-test "finance enters the cap and the forecasts, and the rest of the staff can only read them" {
-  with_server(() => {
-    Club { admin, finance, analyst, director } = set_up_club()
-    cap = `{"current_season":2026,"period_seasons":3,"max_loss":66,"relegation_cut":22}`
-    forecast = `{"staying_up":{"revenue":7,"other_costs":0}}`
-    for other in [admin, analyst, director] {
-      expect other.put("/cap", cap).status() == 403
-      expect other.put("/forecasts/2024", forecast).status() == 403
-    }
-
-    expect finance.put("/cap", changed(cap, "max_loss", 65)).status() == 400
-    negative = changed(forecast, "staying_up.revenue", -7)
-    expect finance.put("/forecasts/2024", negative).status() == 400
-    expect finance.put("/forecasts/2100", forecast).status() == 404
-    expect analyst.get("/cap").int_at("max_loss") == 150
-
-    expect finance.put("/cap", cap).status() == 204
-    expect finance.put("/forecasts/2024", forecast).status() == 204
-    expect director.get("/cap").body
-      == added(added(cap, "seasons_down", raw("[]")), "current_month", "2026-07")
-    expect analyst.get("/forecasts").int_at("forecasts.0.staying_up.revenue") == 7
-    expect admin.get("/cap").status() == 403
-  })
-}
-
-test "finance corrects the version of a player that it read, or removes him" {
-  with_server(() => {
-    Club { finance, analyst, .. } = set_up_club()
-    corrected = changed(finance.get("/players/ade").body, "fee", 44)
-    expect analyst.put("/players/ade", corrected).status() == 403
-    expect finance.put("/players/ade", corrected).int_at("version") == 2
-    expect conflict(finance.put("/players/ade", corrected)) == "stale_version"
-    expect analyst.get("/players").int_at("players.0.fee") == 44
-
-    clear_history(finance, "/players/ade")
-    expect analyst.delete("/players/ade").status() == 403
-    expect finance.delete("/players/ade").status() == 204
-    expect finance.get("/players/ade").status() == 404
-  })
-}
-
-test "a contract that makes no sense is refused, with the reason" {
-  with_server(() => {
-    finance = set_up_club().finance
-    player = json.encode(sample_books().squad["ade"])
-    backward = finance.put("/players/bo", changed(player, "contract.until", "2025-06"))
-    expect backward.status() == 400 and backward.contains("can't end before it starts")
-
-    sold_late = added(player, "sale", raw(`{"month":"2029-07","price":1}`))
-    expect finance.put("/players/bo", sold_late).contains("must be sold while under contract")
-    misspelt = added(without(player, ["extensions"]), "extension", raw("[]"))
-    expect finance.put("/players/bo", misspelt).status() == 400
-  })
-}
-
-test "staff see the real headroom in each period, and each season's figures" {
-  with_server(() => {
-    Club { finance, director, .. } = set_up_club()
-    expect finance.put("/forecasts/2032", `{"staying_up":{"revenue":0,"other_costs":0}}`).status()
-      == 204
-
-    report = director.get("/headroom")
-    expect report.int_at("periods.size") == 7 and report.int_at("periods.1.first_season") == 2025
-    expect report.json_at("periods.1.staying_up") == `{"permitted_loss":150,"headroom":54}`
-    expect report.json_at("periods.1.relegated") == `{"permitted_loss":140,"headroom":45}`
-    expect report.json_at("periods.6.relegated") == `{"permitted_loss":120,"headroom":null}`
-    expect report.int_at("seasons.0.season") == 2024
-    expect report.int_at("seasons.3.squad.amortisation") == 10
-    expect report.int_at("seasons.3.loss_staying_up") == 32
-    expect report.int_at("seasons.3.loss_relegated") == 31
-  })
-}
-
-test "there's no headroom until there's a cap" {
-  with_server(() => {
-    (ann, _) = hire(log_in("admin"), "ann", "analyst")
-    expect conflict(ann.get("/headroom")) == "no_cap"
-  })
 }
 
 test "building, revising and discarding a trial never changes the real books" {
@@ -192,46 +111,6 @@ test "a committed package names its author, and the director who committed it" {
   })
 }
 
-// The proofs stop short of the replies, so this follows figures that all differ through the routes.
-test "the headroom that's sent, before and after a commit, is the model's" {
-  with_server(() => {
-    Club { finance, analyst, director, .. } = set_up_club()
-    var before = sample_books()
-    for season, edit forecast in before.forecasts {
-      if edit forecast.staying_up is some(up) { up.revenue += (season - 2020) * (season - 2020) }
-      if edit forecast.relegated is some(down) { down.revenue += 7 * (season - 2020) }
-      expect finance.put("/forecasts/{season}", json.encode(forecast)).status() == 204
-    }
-
-    moves = [
-      sign("bo", 31, term("2027-01", "2028-06", 5)),
-      extend("bo", term("2028-02", "2030-06", 7)),
-      bonus("bo", "2029-08", 3),
-      sell("ade", "2027-11", 19),
-    ]
-    var after = copy before
-    for move in moves {
-      after = model.after_move(after, move) else panic("that move can be made")
-    }
-
-    path = build(analyst, moves)
-    (was, assessed) = (director.get("/headroom"), director.get("{path}/assessment"))
-    expect commit(director, path).status() == 200
-    now = director.get("/headroom")
-    for season in 2026..=2031 {
-      for scenario in ["staying_up", "relegated"] {
-        at = "periods.{season - 2026}.{scenario}"
-        left_before = model.headroom(before, season, scenario == "relegated")
-        left_after = model.headroom(after, season, scenario == "relegated")
-        expect was.int_at("{at}.headroom") == left_before
-        expect assessed.int_at("{at}.headroom_before") == left_before
-        expect assessed.int_at("{at}.headroom") == left_after
-        expect now.int_at("{at}.headroom") == left_after
-      }
-    }
-  })
-}
-
 test "a package that's over the cap, or runs past the forecasts, isn't committed" {
   with_server(() => {
     Club { analyst, director, .. } = set_up_club()
@@ -240,41 +119,6 @@ test "a package that's over the cap, or runs past the forecasts, isn't committed
     late = build(analyst, [sign("bo", 1, term("2030-07", "2031-06"))])
     expect commit(director, late).text_at("message") == "season 2032 needs a forecast"
     expect director.get("/players").body == real
-  })
-}
-
-test "nobody acts on a version that they haven't seen" {
-  with_server(() => {
-    Club { finance, analyst, director, .. } = set_up_club()
-    (path, record) = (build(analyst, []), finance.get("/players/ade").body)
-    expect analyst.put(path, revision([sell("ade", "2027-01", 5)])).status() == 200
-    expect conflict(commit(director, path, 1)) == "stale_version"
-    expect commit(director, path, 2).status() == 200
-    expect conflict(finance.put("/players/ade", record)) == "stale_version"
-  })
-}
-
-test "a correction to a deleted player doesn't overwrite whoever has his id now" {
-  with_server(() => {
-    Club { finance, analyst, director, .. } = set_up_club()
-    stale = finance.get("/players/ade").body
-    clear_history(finance, "/players/ade")
-    expect finance.delete("/players/ade").status() == 204
-
-    kill()
-    start([])
-    if each(true, false) {
-      signing = build(analyst, [sign("ade", 30, term("2027-01", "2028-06"))])
-      expect commit(director, signing).status() == 200
-    } else {
-      other = json.encode(Player { ..sample_books().squad["ade"], fee: 30 })
-      expect finance.put("/players/ade", other).status() == 201
-    }
-
-    expect conflict(finance.put("/players/ade", stale)) == "stale_version"
-    current = finance.get("/players/ade")
-    expect current.int_at("fee") == 30
-    expect finance.put("/players/ade", current.body).status() == 200
   })
 }
 
@@ -290,103 +134,6 @@ test "a package is committed at the lowest sale price, and not at a pound less" 
     expect conflict(commit(director, too_cheap)) == "over_cap"
     expect commit(director, build(analyst, [signing, sell("ade", "2027-01", 43)])).status() == 200
     expect conflict(analyst.get("{path}/assessment")) == "player_exists"
-  })
-}
-
-// The README's club, once it has gone down at the end of season 2026.
-fn set_up_relegated_club() -> Club {
-  club = set_up_club(readme_books())
-  forecast = `{"relegated":{"revenue":80000000,"other_costs":85000000}}`
-  expect club.finance.put("/cap", readme_cap(2027, `"seasons_down":[2027]`)).status() == 204
-  expect club.finance.put("/forecasts/2027", forecast).status() == 204
-  listed = club.analyst.get("/forecasts")
-  expect listed.int_at("forecasts.3.season") == 2027
-  expect without(listed.json_at("forecasts.3"), ["season"]) == forecast
-  club
-}
-
-test "a club that has been relegated commits against the lower cap" {
-  with_server(() => {
-    Club { analyst, director, .. } = set_up_relegated_club()
-    report = director.get("/headroom")
-    expect report.int_at("seasons.2.season") == 2027
-    for scenario in ["staying_up", "relegated"] {
-      expect report.int_at("seasons.2.loss_{scenario}") == 18_000_000
-    }
-
-    expect permitted_loss(director, 2027) == Cases(83_000_000, 83_000_000)
-    expect headroom(director, 2027) == Cases(5_000_000, 5_000_000)
-    expect permitted_loss(director, 2029) == Cases(83_000_000, 39_000_000)
-    expect headroom(director, 2029) == Cases(20_000_000, 18_000_000)
-
-    too_dear = build(analyst, [bonus("ade-okoro", "2027-08", 5_000_001)])
-    expect conflict(commit(director, too_dear)) == "over_cap"
-    expect commit(director, build(analyst, [bonus("ade-okoro", "2027-08", 5_000_000)])).status()
-      == 200
-  })
-}
-
-test "a later season that's listed as down isn't cut twice" {
-  with_server(() => {
-    Club { finance, director, .. } = set_up_relegated_club()
-    expect finance.put("/cap", readme_cap(2027, `"seasons_down":[2028,2027]`)).status() == 204
-    expect director.get("/cap").json_at("seasons_down") == "[2027,2028]"
-    expect director.get("/cap").text_at("current_month") == "2027-07"
-    expect permitted_loss(director, 2028) == Cases(61_000_000, 61_000_000)
-    expect headroom(director, 2028) == Cases(5_000_000, 5_000_000)
-  })
-}
-
-test "an empty list clears the seasons down, and the relegated forecast doesn't stand in" {
-  with_server(() => {
-    Club { finance, analyst, director, .. } = set_up_relegated_club()
-    expect finance.put("/cap", readme_cap(2027, `"seasons_down":[]`)).status() == 204
-    expect director.get("/cap").json_at("seasons_down") == "[]"
-    for scenario in ["staying_up", "relegated"] {
-      expect director.get("/headroom").json_at("periods.0.{scenario}")
-        == `{"permitted_loss":105000000,"headroom":null}`
-    }
-
-    path = build(analyst, [bonus("ade-okoro", "2027-08", 1)])
-    expect director.get("{path}/assessment").json_at("missing_forecasts") == "[2027]"
-    expect conflict(commit(director, path)) == "missing_forecast"
-  })
-}
-
-test "a promoted club's cap is cut for the seasons that it spent down" {
-  with_server(() => {
-    Club { finance, director, .. } = set_up_club(readme_books())
-    expect finance.put("/cap", readme_cap(2026, `"seasons_down":[2024,2025]`)).status() == 204
-    expect permitted_loss(director, 2026) == Cases(61_000_000, 61_000_000)
-    expect headroom(director, 2026) == Cases(28_000_000, 28_000_000)
-    expect permitted_loss(director, 2027) == Cases(83_000_000, 61_000_000)
-    expect headroom(director, 2027) == Cases(15_000_000, 15_000_000)
-    expect permitted_loss(director, 2028) == Cases(105_000_000, 61_000_000)
-    expect headroom(director, 2028) == Cases(15_000_000, 15_000_000)
-  })
-}
-
-test "a cap or a forecast that makes no sense is refused, and changes nothing" {
-  with_server(() => {
-    finance = set_up_club(readme_books()).finance
-    was = (finance.get("/cap").body, finance.get("/forecasts").body)
-    for more in [
-      `"seasons_down":[2025,2025]`,
-      `"seasons_down":[2025,2024,2025]`,
-      `"seasons_down":[1999]`,
-      `"seasons_down":[2100]`,
-      `"current_month":"2027-07"`,
-      `"current_month":"2026-06"`,
-    ] {
-      expect finance.put("/cap", readme_cap(2026, more)).status() == 400
-    }
-
-    for forecast in [`{}`, `{"staying_up":null,"relegated":null}`] {
-      expect finance.put("/forecasts/2026", forecast).status() == 400
-    }
-
-    expect (finance.get("/cap").body, finance.get("/forecasts").body) == was
-    expect finance.put("/cap", readme_cap(2026, `"seasons_down":[2099,2000]`)).status() == 204
   })
 }
 
@@ -453,17 +200,6 @@ test "a closed month stops neither finance's correction, nor an author's revisio
     record = finance.get("/players/ade-okoro").body
     sold = added(record, "sale", raw(`{"month":"2026-08","price":1}`))
     expect finance.put("/players/ade-okoro", sold).text_at("sale.month") == "2026-08"
-  })
-}
-
-test "finance reopens its season by sending July, or a null month" {
-  with_server(() => {
-    Club { finance, analyst, .. } = set_up_club(readme_books())
-    set_month(finance, "2027-01")
-    july = `"current_month":` + each(`"2026-07"`, "null")
-    expect finance.put("/cap", readme_cap(2026, july)).status() == 204
-    expect analyst.get("/cap").text_at("current_month") == "2026-07"
-    expect analyst.post("/packages", draft(readme_swap("2026-07", 0))).status() == 201
   })
 }
 
@@ -979,268 +715,6 @@ test "however an id changes hands, a trial acts only on the player it was saved 
   })
 }
 
-// Whether the reply is a refusal that names one of these fields as left out.
-fn is_left_out(reply: Reply, names: [Str]) -> Bool {
-  conflict(reply) == "field_left_out"
-    and names.any(
-      name => reply.text_at("field") == name and reply.text_at("message").contains(name)
-    )
-}
-
-test "a correction removes a share or a sale only if it says so" {
-  with_server(() => {
-    (club, path) = (set_up_january(sell_on_percent: 20), "/players/ade-okoro")
-    club.make([sell("ade-okoro", "2027-01", 50_000_000)])
-    record = club.finance.get(path).body
-    for name in ["sell_on_percent", "sale"] {
-      partial = without(record, [name])
-      expect is_left_out(club.finance.put(path, partial), [name])
-      stale = changed(partial, "version", 1)
-      expect conflict(club.finance.put(path, stale)) == "stale_version"
-      expect club.analyst.put(path, partial).status() == 403
-    }
-
-    expect club.finance.get(path).body == record
-    expect headroom(club.director, 2027).worse() == 58_500_000
-    too_dear = build(club.analyst, [sign("bo", 60_500_000, until_june())])
-    expect conflict(commit(club.director, too_dear)) == "over_cap"
-
-    unshared = club.finance.put(path, changed(record, "sell_on_percent", 0))
-    expect unshared.status() == 200 and headroom(club.director, 2027).worse() == 60_500_000
-    unsold = changed(without(unshared.body, ["sell_on_percent"]), "sale", null())
-    expect club.finance.put(path, unsold).status() == 200
-    expect headroom(club.director, 2027).worse() == 15_000_000
-  })
-}
-
-// A record with something in each field.
-fn full_record() -> Text {
-  moves = [
-    borrow("bo", 1, until_june()),
-    sign("bo", 0, term("2027-04", "2028-06"), 1),
-    extend("bo", term("2028-07", "2029-06")),
-    bonus("bo", "2027-05", 1),
-    lend("bo", "2027-07", "2027-12"),
-    end_loan("bo", "2027-10"),
-    sell("bo", "2029-01", 1),
-  ]
-  var books = sample_books()
-  for move in moves {
-    books = model.after_move(books, move) else panic("that move can be made")
-  }
-
-  json.encode(books.squad["bo"])
-}
-
-// The names whose bits are set in `mask`.
-fn subset(names: [Text], mask: Int) -> List<Str> {
-  var chosen = List<Str>()
-  for i, name in names {
-    if ((mask >> i) & 1) == 1 { chosen.push(name) }
-  }
-
-  chosen
-}
-
-// Rule 14. The record lacks some fields from the start, and each set of fields is left out in turn.
-test "whatever a correction leaves out, the record loses nothing" {
-  set_time_limit(5m)
-  with_server(() => {
-    (finance, names) = (set_up_club().finance, field_names(full_record()))
-    lacks = each<List<Str>>(
-      [],
-      ["extensions", "bonuses", "sale", "loans_out", "sell_on_percent", "loan_in"],
-      ["extensions", "bonuses", "sale", "loans_out", "sell_on_percent", "fee", "contract"],
-    )
-    var record = finance.put("/players/bo", without(full_record(), lacks)).body
-    for mask in 0..1 << names.size {
-      left_out = subset(names, mask)
-      (sent, at_risk) = (without(record, left_out), left_out.filter(name => not lacks.has(name)))
-      reply = finance.put("/players/bo", sent)
-      if json.try_decode<Player>(sent) is none {
-        expect reply.status() == 400
-      } else if at_risk.is_empty() {
-        expect without(reply.body, ["version"]) == without(record, ["version"])
-        record = reply.body
-      } else {
-        expect is_left_out(reply, at_risk)
-      }
-
-      expect finance.get("/players/bo").body == record
-    }
-  })
-}
-
-test "a field that's sent replaces the old one whole, even with nothing" {
-  with_server(() => {
-    (finance, path) = (set_up_club().finance, "/players/bo")
-    record = finance.put(path, full_record()).body
-    resumed = finance.put(path, without(record, ["loans_out.0.ended"]))
-    expect resumed.int_at("loans_out.size") == 1 and not resumed.contains("ended")
-
-    nulled = each<List<Str>>(["sale", "loan_in"], ["sale", "fee", "contract"])
-    emptied: List<Str> = ["extensions", "bonuses", "loans_out"]
-    var blanked = changed(resumed.body, "sell_on_percent", 0)
-    for name in nulled { blanked = changed(blanked, name, null()) }
-    for name in emptied { blanked = changed(blanked, name, raw("[]")) }
-
-    expect finance.put(path, blanked).status() == 200
-    rest = without(resumed.body, nulled + emptied + ["sell_on_percent"])
-    expect json.decode<Player>(finance.get(path).body) == json.decode<Player>(rest)
-  })
-}
-
-test "a cap forgets a relegation or reopens a month only if it says so" {
-  with_server(() => {
-    club = set_up_january()
-    cap = readme_cap(2026, `"seasons_down":[2026],"current_month":"2027-01"`)
-    forecast = changed(json.encode(readme_books().forecasts[2026]), "relegated.revenue", 80_000_000)
-    expect club.finance.put("/cap", cap).status() == 204
-    expect club.finance.put("/forecasts/2026", forecast).status() == 204
-
-    names = each<List<Str>>(["seasons_down"], ["current_month"], ["seasons_down", "current_month"])
-    expect is_left_out(club.finance.put("/cap", without(cap, names)), names)
-    expect is_left_out(club.finance.put("/cap", readme_cap(2027)), ["seasons_down"])
-    expect club.finance.get("/cap").body == cap
-    expect headroom(club.director, 2027).worse() == 5_000_000
-    too_dear = build(club.analyst, [sign("bo", 10_000_000, until_june())])
-    expect conflict(commit(club.director, too_dear)) == "over_cap"
-    expect club.refusal([sell("ade-okoro", "2026-08", 1)]) == "month_closed"
-
-    for down in [`"seasons_down":[2026]`, `"seasons_down":[]`] {
-      expect club.finance.put("/cap", readme_cap(2027, down)).status() == 204
-      expect club.finance.get("/cap").body == readme_cap(2027, down + `,"current_month":"2027-07"`)
-    }
-  })
-}
-
-// Rule 14, from each kind of cap, with each set of fields left out.
-test "whatever a cap leaves out, it loses nothing but the month of an old season" {
-  with_server(() => {
-    finance = hire(log_in("admin"), "fay", "finance").0
-    (down, current) = (each("[]", "[2025]"), each("null", `"2026-07"`, `"2026-08"`, `"2027-06"`))
-    first = readme_cap(2026, `"seasons_down":` + down + `,"current_month":` + current)
-    (season, names) = (each(2025, 2026, 2027), field_names(first))
-    next = readme_cap(season, `"seasons_down":[2024],"current_month":"` + "{season}-09\"")
-    for mask in 0..1 << names.size {
-      expect finance.put("/cap", first).status() == 204
-      (was, left_out) = (finance.get("/cap"), subset(names, mask))
-      at_risk = left_out.filter(name => match name {
-        "seasons_down" => down != "[]"
-        "current_month" => season == 2026 and was.text_at("current_month") != "2026-07"
-        else => true
-      })
-
-      sent = without(next, left_out)
-      reply = finance.put("/cap", sent)
-      now = finance.get("/cap")
-      if json.try_decode<Cap>(sent) is none {
-        expect reply.status() == 400 and now.body == was.body
-      } else if at_risk.is_empty() {
-        expect reply.status() == 204 and without(now.body, left_out) == sent
-        if left_out.has("current_month") { expect now.text_at("current_month") == "{season}-07" }
-      } else {
-        expect is_left_out(reply, at_risk) and now.body == was.body
-      }
-    }
-  })
-}
-
-test "a player who has closed months can be deleted only once his dates are corrected" {
-  with_server(() => {
-    (club, path) = (set_up_january(), "/players/ade-okoro")
-    sale = raw(`{"month":"2026-12","price":0}`)
-    sold = club.finance.put(path, added(club.finance.get(path).body, "sale", sale)).body
-    expect conflict(club.finance.delete(path)) == "has_history"
-    expect club.finance.get(path).body == sold
-    expect headroom(club.director, 2027).worse() == 10_916_666
-    too_dear = build(club.analyst, [sign("bo", 50_000_000, until_june())])
-    expect conflict(commit(club.director, too_dear)) == "over_cap"
-
-    corrected = changed(changed(sold, "sale", null()), "contract.from", "2027-01")
-    expect club.finance.put(path, corrected).status() == 200
-    expect club.finance.delete(path).status() == 204
-    expect headroom(club.director, 2027).worse() == 58_000_000
-  })
-}
-
-test "a player has history just if his contract or loan in starts before the current month" {
-  with_server(() => {
-    finance = hire(log_in("admin"), "fay", "finance").0
-    current = each<Str?>(none, "2026-07", "2027-01")
-    if current is not none { expect finance.put("/cap", readme_cap(2026)).status() == 204 }
-    if current == "2027-01" { set_month(finance, "2027-01") }
-
-    starts: List<Str?> = [none, "2026-06", "2026-07", "2026-12", "2027-01"]
-    for i, bought in starts {
-      for j, borrowed in starts {
-        if bought is none and borrowed is none { continue }
-        record = Player {
-          name: "Bo",
-          fee: bought.map(_ => Pounds(0)),
-          contract: bought.map(from => term(from, "2027-06")),
-          loan_in: borrowed.map(from => LoanIn { fee: 0, contract: term(from, "2027-06") }),
-        }
-
-        expect finance.put("/players/bo-{i}-{j}", json.encode(record)).status() == 201
-        reply = finance.delete("/players/bo-{i}-{j}")
-        if current is some(open)
-            and [bought, borrowed].any(it => it is some(from) and from < open) {
-          expect conflict(reply) == "has_history"
-        } else {
-          expect reply.status() == 204
-        }
-      }
-    }
-  })
-}
-
-test "a player in a committed package is refused for that before his history" {
-  with_server(() => {
-    club = set_up_january()
-    club.make([bonus("ade-okoro", "2027-01", 1)])
-    expect conflict(club.finance.delete("/players/ade-okoro")) == "in_a_package"
-  })
-}
-
-test "a revision from an older copy doesn't overwrite newer work" {
-  with_server(() => {
-    analyst = set_up_january().analyst
-    (path, signing) = (build(analyst, []), sign("bo", 1_000_000, until_june()))
-    expect analyst.put(path, draft([signing])).status() == 400
-    revised = analyst.put(path, revision([signing], 1))
-    expect revised.int_at("version") == 2
-
-    for version in [1, 3] {
-      expect conflict(analyst.put(path, revision([], version, "Renamed"))) == "stale_version"
-    }
-
-    renamed = revision([], 2, "Renamed")
-    for unversioned in [without(renamed, ["version"]), changed(renamed, "version", null())] {
-      expect analyst.put(path, unversioned).status() == 400
-    }
-
-    expect analyst.get(path).body == revised.body
-    expect analyst.put(path, renamed).int_at("version") == 3
-    expect analyst.post("/packages", renamed).status() == 400
-  })
-}
-
-test "a revision's version is tested after its author and any commit, and before its moves" {
-  with_server(() => {
-    Club { admin, analyst, director, .. } = set_up_club()
-    (path, impossible) = (build(analyst, []), [sell("bo", "2027-01", 1)])
-    (stale, unversioned) = (revision(impossible, 2), draft(impossible))
-    expect conflict(analyst.put(path, stale)) == "stale_version"
-    expect analyst.put(path, unversioned).status() == 400
-
-    sent = each(stale, unversioned)
-    expect hire(admin, "al", "analyst").0.put(path, sent).text_at("error") == "not_yours"
-    expect commit(director, path).status() == 200
-    expect conflict(analyst.put(path, sent)) == "committed"
-  })
-}
-
 // With `only: []` there are no faults, and just the order of the server's tasks changes.
 test "when directors race for the same headroom or the same player, only one wins" {
   with_server(() => {
@@ -1256,38 +730,6 @@ test "when directors race for the same headroom or the same player, only one win
     statuses =
       simulate(only: [], () => tasks.map_index(2, i => commit(directors[i], paths[i]).status()))
     expect statuses.sorted() == [200, 409] and headroom(analyst, 2028).relegated == promised
-  })
-}
-
-test "a revision that races with a commit is never committed" {
-  with_server(() => {
-    Club { analyst, director, .. } = set_up_club()
-    path = build(analyst, [bonus("ade", "2027-01", 1)])
-    statuses = simulate(only: [], () => tasks.map_index(2, i => {
-      reply = if i == 0 {
-        commit(director, path)
-      } else {
-        analyst.put(path, revision([bonus("ade", "2027-01", 9)]))
-      }
-
-      reply.status()
-    }))
-
-    expect statuses.sorted() == [200, 409]
-    expect headroom(analyst, 2028).relegated == if statuses[0] == 200 { 35 } else { 36 }
-  })
-}
-
-test "when revisions of the same copy race, only one is saved" {
-  with_server(() => {
-    analyst = set_up_club().analyst
-    path = build(analyst, [])
-    statuses = simulate(only: [], () => tasks.map_index(3, i => {
-      analyst.put(path, revision([], 1, "Plan {i}")).status()
-    }))
-
-    expect statuses.sorted() == [200, 409, 409] and analyst.get(path).int_at("version") == 2
-    expect statuses.find(200) is some(won) and analyst.get(path).text_at("name") == "Plan {won}"
   })
 }
 

@@ -32,6 +32,16 @@ pub fn field_names(body: Str) -> List<Text> {
   json.parse(body).root().entries().map(member => Text(member.name))
 }
 
+// The names whose bits are set in `mask`.
+pub fn subset(names: [Text], mask: Int) -> List<Str> {
+  var chosen = List<Str>()
+  for i, name in names {
+    if ((mask >> i) & 1) == 1 { chosen.push(name) }
+  }
+
+  chosen
+}
+
 fn has_field(body: Str, path: Str) -> Bool { without(body, [path]) != without(body, []) }
 
 fn with_field<T: Json>(body: Str, path: Str, value: T) -> Text {

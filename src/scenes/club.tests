@@ -109,6 +109,14 @@ pub fn conflict(reply: Reply) -> Text {
   reply.text_at("error")
 }
 
+// Whether the reply is a refusal that names one of these fields as left out.
+pub fn is_left_out(reply: Reply, names: [Str]) -> Bool {
+  conflict(reply) == "field_left_out"
+    and names.any(
+      name => reply.text_at("field") == name and reply.text_at("message").contains(name)
+    )
+}
+
 // The code of the 409 that a package of these moves gets. It mustn't be saved.
 pub fn Club.refusal(self, moves: List<Move>) -> Text {
   saved = @analyst.get("/packages").body
