@@ -10,7 +10,10 @@ import ../main { with_server }
 import ../moves { Move }
 import ../outlook { Cap }
 import ../player { Player, Term }
-import ./club { Club, build, clear_history, commit, draft, hire, log_in, revision, set_up_club }
+import ./club {
+  Club, build, clear_history, commit, draft, headroom, hire, log_in, revision, set_up_club,
+  set_up_january,
+}
 
 with scenarios
 
@@ -125,6 +128,20 @@ test "only its author revises a trial, whatever kind of move is sent" {
 
       expect analyst.put(path, revision(moves, i + 1)).status() == 200
     }
+  })
+}
+
+test "an analyst who becomes a director can commit their own trial, but no longer change it" {
+  with_server(() => {
+    admin = set_up_january().admin
+    (al, al_id) = hire(admin, "al", "analyst")
+    path = build(al, [sign("bo", 1_000_000, until_june())])
+    expect admin.put("/staff/{al_id}", `{"role":"director"}`).status() == 204
+    expect al.put(path, revision([])).status() == 403 and al.delete(path).status() == 403
+
+    expect commit(al, path).status() == 200
+    expect headroom(al, 2027).worse() == 14_000_000
+    expect al.get(path).text_at("author") == al_id and al.get(path).text_at("committed_by") == al_id
   })
 }
 

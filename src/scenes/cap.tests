@@ -1,7 +1,7 @@
 // Finance's cap and forecasts, including the seasons that it lists as down.
 import json
 import server/scenarios
-import ../fixtures { bonus, readme_books, readme_swap, sell, sign, until_june }
+import ../fixtures { bonus, readme_books, readme_swap, sell, sign, term, until_june }
 import ../main { with_server }
 import ../outlook { Cap }
 import ./bodies { added, changed, field_names, raw, subset, without }
@@ -22,6 +22,16 @@ fn set_up_relegated_club() -> Club {
   expect listed.int_at("forecasts.3.season") == 2027
   expect without(listed.json_at("forecasts.3"), ["season"]) == forecast
   club
+}
+
+test "a new server has no cap or forecasts, so it takes no package" {
+  with_server(() => {
+    (ann, _) = hire(log_in("admin"), "ann", "analyst")
+    expect ann.get("/cap").status() == 404
+    forecasts = ann.get("/forecasts")
+    expect forecasts.status() == 200 and forecasts.int_at("forecasts.size") == 0
+    expect conflict(ann.post("/packages", draft([]))) == "no_cap"
+  })
 }
 
 test "finance enters the cap and the forecasts, and the rest of the staff can only read them" {
@@ -131,6 +141,25 @@ test "a promoted club's cap is cut for the seasons that it spent down" {
     expect headroom(director, 2027) == Cases(15_000_000, 15_000_000)
     expect permitted_loss(director, 2028) == Cases(105_000_000, 61_000_000)
     expect headroom(director, 2028) == Cases(15_000_000, 15_000_000)
+  })
+}
+
+test "a package needn't fit going down and straight back up, and an ended period isn't shown" {
+  with_server(() => {
+    club = set_up_january()
+    forecast = json.encode(readme_books().forecasts[2027])
+    poorer = changed(forecast, "relegated.revenue", 80_000_000)
+    leaner = changed(poorer, "relegated.other_costs", 65_000_000)
+    expect club.finance.put("/forecasts/2027", poorer).status() == 204
+    expect club.finance.put("/forecasts/2028", leaner).status() == 204
+    club.make([sign("bo", 15_000_000, term("2028-07", "2029-06"))])
+    expect headroom(club.director, 2028) == Cases(0, 0)
+
+    expect club.finance.put("/cap", readme_cap(2027, `"seasons_down":[2027]`)).status() == 204
+    expect headroom(club.director, 2028) == Cases(-10_000_000, 0)
+    report = club.director.get("/headroom")
+    expect report.int_at("periods.0.first_season") == 2025
+    expect report.int_at("periods.0.last_season") == 2027
   })
 }
 

@@ -1,9 +1,13 @@
 // Committing a package, even in a race or a crash.
+import json
 import tasks
 import server/scenarios { wait }
-import ../fixtures { bonus, lend, sell, sign, term, until_june }
+import ../fixtures { bonus, lend, readme_books, sell, sign, term, until_june }
 import ../main { with_server }
-import ./club { Club, build, commit, conflict, headroom, hire, revision, set_up_club }
+import ./bodies { changed, null }
+import ./club {
+  Club, build, commit, conflict, draft, headroom, hire, revision, set_up_club, set_up_january,
+}
 
 with scenarios
 
@@ -65,6 +69,50 @@ test "a package is committed at the lowest sale price, and not at a pound less" 
     expect conflict(commit(director, too_cheap)) == "over_cap"
     expect commit(director, build(analyst, [signing, sell("ade", "2027-01", 43)])).status() == 200
     expect conflict(analyst.get("{path}/assessment")) == "player_exists"
+  })
+}
+
+test "a commit is tested against the books as they are then, and keeps those figures" {
+  with_server(() => {
+    Club { finance, analyst, director, .. } = set_up_january()
+    path = build(analyst, [sign("bo", 1_000_000, until_june())])
+    expect director.get("{path}/assessment").int_at("periods.1.staying_up.headroom") == 14_000_000
+
+    forecast = json.encode(readme_books().forecasts[2026])
+    dearer = changed(forecast, "staying_up.other_costs", 209_000_000)
+    expect finance.put("/forecasts/2026", dearer).status() == 204
+    expect commit(director, path).status() == 200
+    expect headroom(director, 2027).worse() == 0
+
+    kept = director.get("{path}/assessment")
+    expect kept.int_at("periods.1.staying_up.headroom_before") == 1_000_000
+    expect kept.int_at("periods.1.staying_up.headroom") == 0
+  })
+}
+
+test "the same bonus can be committed from two packages" {
+  with_server(() => {
+    club = set_up_january()
+    paths = List.filled_by(2, _ => build(club.analyst, [bonus("ade-okoro", "2027-02", 1_000_000)]))
+    for path in paths { expect commit(club.director, path).status() == 200 }
+
+    expect club.finance.get("/players/ade-okoro").int_at("bonuses.size") == 2
+    expect headroom(club.director, 2027).worse() == 13_000_000
+  })
+}
+
+test "a committed future sale blocks an earlier one, until finance removes it" {
+  with_server(() => {
+    club = set_up_january()
+    later = build(club.analyst, [sell("ade-okoro", "2029-06", 10_000_000)])
+    expect commit(club.director, later).status() == 200
+    sooner = [sell("ade-okoro", "2027-01", 10_000_000)]
+    expect club.refusal(sooner) == "already_sold"
+
+    unsold = changed(club.finance.get("/players/ade-okoro").body, "sale", null())
+    expect club.finance.put("/players/ade-okoro", unsold).status() == 200
+    expect club.analyst.post("/packages", draft(sooner)).status() == 201
+    expect club.analyst.get(later).contains("committed_at")
   })
 }
 

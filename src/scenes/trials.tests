@@ -1,12 +1,16 @@
 // Building, listing and assessing trial packages.
 import json
-import server/scenarios
+import server/scenarios { Reply }
 import ../fixtures { bonus, sample_books, sell, sign, term }
 import ../main { with_server }
 import ../outlook { Cap }
-import ./club { Club, build, conflict, draft, revision, set_up_club }
+import ./club { Club, build, conflict, draft, revision, set_up_club, set_up_january }
 
 with scenarios
+
+fn paths_in(page: Reply) -> List<Text> {
+  List.filled_by(page.int_at("packages.size"), i => "/packages/{page.text_at("packages.{i}.id")}")
+}
 
 test "building, revising and discarding a trial never changes the real books" {
   with_server(() => {
@@ -57,5 +61,21 @@ test "a trial is assessed against the books as they are now" {
         .status()
       == 204
     expect conflict(director.get(path)) == "season_closed"
+  })
+}
+
+test "packages are listed newest first, 50 to a page unless a limit of up to 200 is given" {
+  with_server(() => {
+    analyst = set_up_january().analyst
+    newest_first = List.filled_by(51, _ => build(analyst, [])).reversed()
+    first = analyst.get("/packages")
+    expect paths_in(first) == newest_first[..50]
+    expect paths_in(analyst.get("/packages?from={first.text_at("next")}")) == newest_first[50..]
+
+    all = analyst.get("/packages?limit=200")
+    expect paths_in(all) == newest_first and all.json_at("next") == "null"
+    for limit in [0, 201] {
+      expect analyst.get("/packages?limit={limit}").status() == 400
+    }
   })
 }
