@@ -1,5 +1,7 @@
 // The stored data, and the rules that it follows. Rows are kept in memory, and each change is
 // synced to a log on disk before its response is sent.
+part player_ids
+
 import error
 import server/saved_state { Tx }
 import server/store
@@ -19,10 +21,6 @@ pub type Role = finance | analyst | director
 
 // `version` goes up with each change. `is_in_a_package` counts only committed ones.
 pub data PlayerRow { player: Player, version: Int, is_in_a_package: Bool = false }
-
-// How many players have been added under one id, and how many deleted. Each holder of the id is
-// known by what he brought `added` to, so one from before these were counted is holder 0.
-pub data IdUses { added: Int = 0, deleted: Int = 0 }
 
 pub data Commitment { director: Text, at: Moment, assessment: Assessment }
 
@@ -52,7 +50,7 @@ pub type State {
   pub cap: Cap? = none,
   pub forecasts: store.Table<Int, Forecast> = store.Table(),  // by season
   pub players: store.Table<Text, PlayerRow> = store.Table(),
-  pub highest_deleted_version: Int = 0,  // of any player, so that his id can be used again
+  pub highest_deleted_version: Int = 0,  // player_ids.stet explains this and `id_uses`
   pub id_uses: store.Table<Text, IdUses> = store.Table(),
   pub packages: store.Table<Text, Package, store.InMemory, PackageIndexes> = store.Table(),
 }
@@ -109,78 +107,6 @@ pub spec fn is_fair_commit(before: State, after: State, moves: [Move]) -> Bool {
 spec fn keeps_closed_months(before: State, after: State) -> Bool {
   was = before.ledger() else return true
   after.ledger() is some(now) and ledger.spares_closed_months(was, now)
-}
-
-// Whether a trial records who holds each of its ids that's in the books.
-spec fn names_its_players(trial: Package, state: State) -> Bool {
-  trial.saved_for is some(holders) and every move in trial.moves {
-    holders.get(ledger.player_of(move)) == state.holder_of(ledger.player_of(move))
-  }
-}
-
-// Rule 13: none of the ids that a trial was saved for is held by someone else.
-spec fn still_has_its_players(trial: Package, state: State) -> Bool {
-  holders = trial.saved_for else return true
-  every move in trial.moves {
-    if holders.get(ledger.player_of(move)) is some(meant)
-        and state.holder_of(ledger.player_of(move)) is some(holder) {
-      holder == meant
-    }
-  }
-}
-
-spec fn State.holder_of(self, id: Text) -> Int? {
-  if @players.row(id) is none { none } else { @id_uses.row(id)?.added else 0 }
-}
-
-// The version for this player's next record. If he's new, a deleted player may have had his id.
-pub fn State.next_version(self, id: Str) -> Int {
-  (@players.get(id)?.version else @highest_deleted_version) + 1
-}
-
-pub fn State.uses_of(self, id: Str) -> IdUses { @id_uses.get(id) else IdUses {} }
-
-pub fn State.put_player(edit self, id: Str, row: PlayerRow) {
-  if not @players.has(id) {
-    so_far = @uses_of(id)
-    @id_uses.put(id, IdUses { ..so_far, added: so_far.added + 1 })
-  }
-
-  @players.put(id, row)
-}
-
-pub fn State.remove_player(edit self, id: Str) {
-  row = @players.get(id) else return
-  so_far = @uses_of(id)
-  @id_uses.put(id, IdUses { ..so_far, deleted: so_far.deleted + 1 })
-  @highest_deleted_version = max(@highest_deleted_version, row.version)
-  @players.remove(id)
-}
-
-// The `saved_for` of a trial that's saved now.
-pub fn State.holders_in(self, moves: [Move]) -> Map<Text, Int> {
-  claim every move in moves {
-    result.get(ledger.player_of(move)) == @holder_of(ledger.player_of(move))
-  }
-
-  var holders = Map<Text, Int>()
-  for move in moves {
-    if @players.has(move.player()) { holders[move.player()] = @uses_of(move.player()).added }
-  }
-
-  holders
-}
-
-// Whether the trial was saved for a player whose id has since been given to another.
-pub fn State.is_replaced(self, trial: Package, id: Str) -> Bool {
-  IdUses { added, deleted } = @uses_of(id)
-  if trial.saved_for is some(holders) { return holders.get(id) is some(holder) and holder != added }
-
-  // An older trial is for holder 0, unless it brings a player in under an id that was free then.
-  was_free = Int(@players.has(id)) == added - deleted
-  brings_him_in =
-    trial.moves.first_where(move => move.player() == id) is some(:sign(_) | :loan_in(_))
-  added > 0 and not (was_free and brings_him_in)
 }
 
 // Fails with 404 if there's no such package, and with 409 if it has been committed.
@@ -320,13 +246,6 @@ pub State is saved_state.Stored {
       message: "The books have too many players.",
     )
   }
-}
-
-pub fn is_counted(before: State, after: State, id: Str) -> Bool {
-  (was, now) = (before.uses_of(id), after.uses_of(id))
-  (was_taken, is_taken) = (before.players.has(id), after.players.has(id))
-  now.added == was.added + Int(is_taken and not was_taken)
-    and now.deleted == was.deleted + Int(was_taken and not is_taken)
 }
 
 // This is a second opinion on a commit, from the rows that are about to be saved. It doesn't use
