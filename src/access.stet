@@ -16,7 +16,7 @@ table may(role: Role, action: Action) -> Bool {
   _         | _                => false
 }
 
-// Inside a change, pass `tx.user_id`, which is who the rules in state.stet are about.
+// Inside a change, pass `tx.user_id`, which is who the rules in state_rules.stet are about.
 pub fn permit(state: State, user_id: Str, action: Action) {
   claim succeeds == match action {
     :see => state.staff.row(user_id) is not none
