@@ -1,9 +1,9 @@
 // A player's contract and what happens to it, and what that costs the club in each season.
-part cost_facts, costs, loan_facts, loans, sell_on, wage_facts, wages, write_off
+part cost_facts, costs, loan_facts, loans, sell_on, wage_facts, wage_rule, wages, write_off
 
 import json { Json }
 import ./units {
-  Month, Pounds, Season, first_season, last_season, month_number, season_at, season_count,
+  Month, Pounds, Season, first_season, july_of, last_season, month_number, season_at, season_count,
   season_of, season_start,
 }
 
@@ -74,6 +74,12 @@ pub Player is Json
 
 pub fn Player.is_under_contract(self, month: Month) -> Bool {
   is_covered(@contract, @extensions, month)
+}
+
+// Month number `at`, or the month of his sale if that's earlier. His wages, his write-off and any
+// loan out all stop there.
+fn Player.until_sold(self, at: Int) -> Int {
+  if @sale is some(sale) { min(at, month_number(sale.month)) } else { at }
 }
 
 // Whether his contract or his loan in starts before this month.

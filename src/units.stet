@@ -21,6 +21,10 @@ pub fn month_number(month: time.YearMonth) -> Int { month.year * 12 + month.mont
 // The number of the July that begins a season.
 pub fn season_start(season: Int) -> Int { season * 12 + 6 }
 
+// The same month, for claims to use. It repeats `season_start` on purpose: if the rules called
+// that, a slip in it would move their seasons along with the code's, and the proofs would pass.
+pub spec fn july_of(season: Int) -> Int { season * 12 + 6 }
+
 // The season that has month number `at`.
 pub fn season_at(at: Int) -> Int { (at - 6).floor_div(12) }
 

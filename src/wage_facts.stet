@@ -1,5 +1,50 @@
-// Why wages.stet's sums over whole terms and loans agree with its month-by-month rule.
+// Why wages.stet's sums over whole terms and loans agree with wage_rule.stet's month-by-month rule.
+// The spec functions here only describe those sums along the way, and are no part of the rule.
 part of player
+
+spec fn WageParts.amount(self, is_cut: Bool) -> Int {
+  if is_cut { @cut } else { @full }
+}
+
+// What these loans out leave the club to pay in the months `from..to`.
+spec fn Player.kept_between(self, loans: [LoanOut], from: Int, to: Int, is_cut: Bool) -> Int {
+  decreases to - from
+
+  if to <= from { return 0 }
+  @kept_between(loans, from, to - 1, is_cut) + @kept_in_month(loans, to - 1, is_cut)
+}
+
+// A share of what his first `terms` terms pay in a season.
+spec fn Player.parts_from_terms(self, terms: Int, share: Share, season: Int, is_cut: Bool) -> Int {
+  (from, to) = (max(july_of(season), share.from), min(july_of(season + 1), share.to))
+  share.percent * @parts_between(terms, from, to, is_cut)
+}
+
+// One percent of what's due under his first `terms` terms.
+spec fn Player.parts_between(self, terms: Int, from: Int, to: Int, is_cut: Bool) -> Int {
+  decreases to - from
+  claim if terms == 0 or @contract is none { result == 0 }
+
+  if to <= from { return 0 }
+  @parts_between(terms, from, to - 1, is_cut) + @parts_in_month(terms, to - 1, is_cut)
+}
+
+// One percent of what this term would pay in the months `from..to`, if no later one replaced it.
+spec fn Term.parts_while_running(self, from: Int, to: Int, is_cut: Bool) -> Int {
+  max(min(@end(), to) - max(@start(), from), 0) * @monthly_parts(is_cut)
+}
+
+// A share of that, in one season.
+spec fn Term.parts_paid(self, share: Share, season: Int, is_cut: Bool) -> Int {
+  (from, to) = (max(july_of(season), share.from), min(july_of(season + 1), share.to))
+  share.percent * @parts_while_running(from, to, is_cut)
+}
+
+// Whether `now` is `was` with that share added.
+spec fn Term.was_added(self, was: WageParts, now: WageParts, share: Share, season: Int) -> Bool {
+  now.full == was.full + @parts_paid(share, season, false)
+    and now.cut == was.cut + @parts_paid(share, season, true)
+}
 
 // `term` follows `count` others, which pay up to its start.
 proof fn latest_term_pays_the_rest(player: Player, count: Int, term: Term, share: Share) {
@@ -31,7 +76,7 @@ proof fn months_split(player: Player, count: Int, term: Term, from: Int, to: Int
   decreases to - from
   claim player.parts_between(count + 1, from, to, is_cut)
     == player.parts_between(count, from, min(to, term.start()), is_cut)
-      + term.parts_between(from, to, is_cut)
+      + term.parts_while_running(from, to, is_cut)
 
   if from < to { months_split(player, count, term, from, to - 1, is_cut) }
 }
@@ -96,7 +141,7 @@ spec fn splits_at_purchase(player: Player, from: Int, to: Int, is_cut: Bool) -> 
   player.paid_between(from, to, is_cut)
     == player.kept_between(player.loans_out, from, to, is_cut)
       + if player.loan_in is some(loan) {
-        100 * loan.contract.parts_between(from, min(to, player.spell_in(loan).stop), is_cut)
+        100 * loan.contract.parts_while_running(from, min(to, player.spell_in(loan).stop), is_cut)
       } else {
         0
       }

@@ -33,10 +33,6 @@ spec fn Player.value_at(self, at: Int) -> Pounds {
   value_after(fee, contract, @extensions, at)
 }
 
-fn Player.until_sold(self, at: Int) -> Int {
-  if @sale is some(sale) { min(at, month_number(sale.month)) } else { at }
-}
-
 // The book value at the start of a season. From a sale on, it stays at the value that was sold.
 spec fn Player.book_value(self, season: Int) -> Pounds {
   at = july_of(season.clamp(first_season, last_season + 1))
