@@ -32,8 +32,8 @@ pub proof fn price_changes_only_proceeds_and_share(
       }
 
   spec other = player.sold_for(price)
-  prove every at: Int, is_cut: Bool {
-    other.paid_in_month(at, is_cut) == player.paid_in_month(at, is_cut)
+  prove every at: Int, rate: WageRate {
+    other.paid_in_month(at, rate) == player.paid_in_month(at, rate)
   } by {
     same_terms_pay_the_same(player, other, player.extensions.size + 1, at)
     same_loans_count_the_same(player.loans_out, player.sale, other.loans_out, other.sale, at)
@@ -66,12 +66,8 @@ proof fn costs_nothing_before_he_starts(player: Player, when: Month) {
     prove every at: Int, line: Line {
       if at < month_number(when) { player.cost_in_month(at, line) == 0 }
     } by {
-      nothing_is_due_before_purchase(
-        player,
-        player.extensions.size + 1,
-        at,
-        line is :wages_if_relegated,
-      )
+      nothing_is_due_before_purchase(player, player.extensions.size + 1, at, :full)
+      nothing_is_due_before_purchase(player, player.extensions.size + 1, at, :relegated)
       if at < month_number(when) and (player.fee, player.contract) is (some(fee), some(contract)) {
         value_starts_at_fee(fee, contract, player.extensions, at)
       }
@@ -214,8 +210,8 @@ spec fn Loan.is_same_so_far(self, other: Loan, at: Int) -> Bool {
 proof fn same_terms_pay_the_same(a: Player, b: Player, terms: Int, at: Int) {
   require share_terms(a, b, terms)
   decreases terms
-  claim every is_cut: Bool {
-    a.parts_in_month(terms, at, is_cut) == b.parts_in_month(terms, at, is_cut)
+  claim every rate: WageRate {
+    a.parts_in_month(terms, at, rate) == b.parts_in_month(terms, at, rate)
   }
 
   if terms > 0 { same_terms_pay_the_same(a, b, terms - 1, at) }
@@ -232,7 +228,7 @@ spec fn share_terms(a: Player, b: Player, terms: Int) -> Bool {
 pub proof fn months_add_up(player: Player, season: Season, line: Line) {
   spec sum = player.cost_between(july_of(season), july_of(season + 1), line)
   claim player.exact_cost(season, line)
-    == if line is :wages | :wages_if_relegated { sum.ceil_div(120_000) } else { sum }
+    == if line is :wages | :wages_if_relegated { rounded_up_to_pounds(sum) } else { sum }
 
   months_so_far(player, july_of(season), july_of(season + 1), line)
 }
@@ -249,8 +245,8 @@ proof fn months_so_far(player: Player, from: Int, to: Int, line: Line) {
   spec opening = player.value_at(player.until_sold(from))
   spec closing = player.value_at(player.until_sold(to))
   claim player.cost_between(from, to, line) == match line {
-    :wages => player.paid_between(from, to, false)
-    :wages_if_relegated => player.paid_between(from, to, true)
+    :wages => player.paid_between(from, to, :full)
+    :wages_if_relegated => player.paid_between(from, to, :relegated)
     :bonuses => due_between(player.bonuses, from, player.until_sold(to - 1) + 1)
     :amortisation => opening - closing
     :book_value_sold => if is_sold { closing } else { 0 }

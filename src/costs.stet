@@ -66,8 +66,8 @@ pub spec fn Player.exact_cost(self, season: Int, line: Line) -> Int {
   is_sold = @sale is some(sale) and season_of(sale.month) == season
   (from, to) = (july_of(season), july_of(season + 1))
   match line {
-    :wages => @paid_between(from, to, false).ceil_div(120_000)
-    :wages_if_relegated => @paid_between(from, to, true).ceil_div(120_000)
+    :wages => rounded_up_to_pounds(@paid_between(from, to, :full))
+    :wages_if_relegated => rounded_up_to_pounds(@paid_between(from, to, :relegated))
     :bonuses => @bonuses.sum(bonus => @bonus_paid(bonus, season))
     :amortisation => @book_value(season) - @book_value(season + 1)
     :book_value_sold => if is_sold { @book_value(season + 1) } else { 0 }
@@ -93,8 +93,8 @@ pub spec fn Player.cost_in_month(self, at: Int, line: Line) -> Int {
   is_sold = @sale is some(sale) and month_number(sale.month) == at
   opening = @value_at(@until_sold(at))
   match line {
-    :wages => @paid_in_month(at, false)
-    :wages_if_relegated => @paid_in_month(at, true)
+    :wages => @paid_in_month(at, :full)
+    :wages_if_relegated => @paid_in_month(at, :relegated)
     :bonuses => if is_paid or is_sold { due_between(@bonuses, at, at + 1) } else { 0 }
     :amortisation => opening - @value_at(@until_sold(at + 1))
     :book_value_sold => if is_sold { opening } else { 0 }
@@ -132,7 +132,6 @@ pub fn Player.costs(self) -> List<Costs> {
     loan_fees_paid: paid[i],
   })
 
-  // A bonus in the month of a sale is still paid, as a pay-off would be.
   spec without_bonuses = costs
   for at, bonus in @bonuses {
     invariant costs.size == season_count
@@ -141,8 +140,7 @@ pub fn Player.costs(self) -> List<Costs> {
         and line.bonuses == @bonuses[..at].sum(earlier => @bonus_paid(earlier, first_season + i))
     }
 
-    due = month_number(bonus.month)
-    if @until_sold(due) == due {
+    if not @sale_cancels(bonus) {
       costs[season_of(bonus.month) - first_season].bonuses += bonus.amount
     }
   }
@@ -155,4 +153,10 @@ pub fn Player.costs(self) -> List<Costs> {
   }
 
   costs
+}
+
+// A sale cancels the bonuses after it. One in the month of the sale is still paid, as a pay-off
+// would be.
+fn Player.sale_cancels(self, bonus: Bonus) -> Bool {
+  @sale is some(sale) and sale.month < bonus.month
 }

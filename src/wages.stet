@@ -15,30 +15,30 @@ data Share { from: Int, to: Int, percent: Int }
 fn Player.wages(self) -> List<WageParts> {
   claim result.size == season_count
   claim every i, parts in result {
-    every is_cut: Bool {
-      parts.amount(is_cut)
-        == @paid_between(july_of(first_season + i), july_of(first_season + i + 1), is_cut)
+    every rate: WageRate {
+      parts.amount(rate)
+        == @paid_between(july_of(first_season + i), july_of(first_season + i + 1), rate)
     }
   }
 
   var wages = List.filled(season_count, WageParts {})
   (from, to) = (season_start(first_season), @until_sold(season_start(last_season + 1)))
   @add_wages(edit wages, Share { from, to, percent: 100 })
-  prove every season: Season, is_cut: Bool {
-    @kept_between([], july_of(season), july_of(season + 1), is_cut)
-      == @parts_from_terms(@extensions.size + 1, Share { from, to, percent: 100 }, season, is_cut)
+  prove every season: Season, rate: WageRate {
+    @kept_between([], july_of(season), july_of(season + 1), rate)
+      == @parts_from_terms(@extensions.size + 1, Share { from, to, percent: 100 }, season, rate)
   } by {
-    without_loans_all_is_paid(self, july_of(season), july_of(season + 1), is_cut)
+    without_loans_all_is_paid(self, july_of(season), july_of(season + 1), rate)
   }
 
   for at, loan in @loans_out {
     invariant every i, parts in wages {
-      every is_cut: Bool {
-        parts.amount(is_cut) == @kept_between(
+      every rate: WageRate {
+        parts.amount(rate) == @kept_between(
           @loans_out[..at],
           july_of(first_season + i),
           july_of(first_season + i + 1),
-          is_cut,
+          rate,
         )
       }
     }
@@ -64,10 +64,10 @@ fn Player.add_wages(self, edit wages: List<WageParts>, share: Share) {
   require wages.size == season_count
   claim wages.size == season_count
   claim every i, parts in wages {
-    every is_cut: Bool {
-      parts.amount(is_cut)
-        == (old wages)[i].amount(is_cut)
-          + @parts_from_terms(@extensions.size + 1, share, first_season + i, is_cut)
+    every rate: WageRate {
+      parts.amount(rate)
+        == (old wages)[i].amount(rate)
+          + @parts_from_terms(@extensions.size + 1, share, first_season + i, rate)
     }
   }
 
@@ -75,11 +75,11 @@ fn Player.add_wages(self, edit wages: List<WageParts>, share: Share) {
   var until = share.to
   for count in reverse 0..@extensions.size + 1 {
     invariant every i, parts in wages {
-      every is_cut: Bool {
-        parts.amount(is_cut)
-            + @parts_from_terms(count, Share { ..share, to: until }, first_season + i, is_cut)
-          == (old wages)[i].amount(is_cut)
-            + @parts_from_terms(@extensions.size + 1, share, first_season + i, is_cut)
+      every rate: WageRate {
+        parts.amount(rate)
+            + @parts_from_terms(count, Share { ..share, to: until }, first_season + i, rate)
+          == (old wages)[i].amount(rate)
+            + @parts_from_terms(@extensions.size + 1, share, first_season + i, rate)
       }
     }
 
