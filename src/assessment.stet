@@ -1,6 +1,6 @@
 // What a package would do to the headroom, and whether it fits.
 import json { Json }
-import ./ledger { affects, fits_either_way, Ledger, repriced }
+import ./ledger { affects, Ledger, repriced }
 import ./moves { Move, Selling }
 import ./outlook { Books, Outlook, Scenario }
 import ./player { Player }
@@ -36,7 +36,6 @@ pub Assessment is Json
 pub fn assess(before: Books, after: Books, moves: [Move]) -> Assessment {
   proved require identical(before.ledger().after(moves), some(after.ledger()))
   claim lists_affected_periods(result.periods, before.ledger(), after.ledger())
-  claim result.fits == fits_either_way(before.ledger(), after.ledger())
   claim result.fits == ledger.stays_within_cap(before.ledger(), after.ledger())
   claim if result.fits { ledger.does_no_harm(before.ledger(), after.ledger()) } by {
     ledger.staying_within_cap_does_no_harm(before.ledger(), after.ledger())
@@ -47,10 +46,16 @@ pub fn assess(before: Books, after: Books, moves: [Move]) -> Assessment {
     quoted.is_lowest(sales_in(moves)[i], before.ledger(), moves)
   }
 
-  proof ledger.open_periods_are_enough(before.ledger(), after.ledger(), moves)
   outlook = after.outlook()
   periods = affected_periods(before.outlook(), outlook)
   fits = periods.all(period => period.fits())
+
+  // Those are only the open periods, but no move can affect any other.
+  prove fits
+    == (ledger.fits(before.ledger(), after.ledger(), :staying_up)
+      and ledger.fits(before.ledger(), after.ledger(), :relegated))
+  proof ledger.open_periods_are_enough(before.ledger(), after.ledger(), moves)
+
   to_quote = moves.filter_map(move => if move is :sell(sale) { sale } else { none })
   prove every sale in to_quote {
     after.squad.get(sale.player) is some(sold)
@@ -232,7 +237,8 @@ spec fn fits_at(
 ) -> Bool {
   every period in periods {
     period.effect(scenario).headroom is some(left)
-      and left + ledger.gain(sale, sold, price, period.first_season, period.last_season + 1) >= 0
+      and left + ledger.extra_kept(sale, sold, price, period.first_season, period.last_season + 1)
+        >= 0
   }
 }
 
@@ -288,7 +294,7 @@ proof fn periods_predict_every_price(
   } by {
     ledger.a_pound_kept_is_a_pound_of_headroom(before, after, moves, sale, sold, price, scenario)
     prove fits_at(periods, scenario, sale, sold, price)
-        == ledger.fits_pound_for_pound(before, after, scenario, sale, sold, price) by {
+        == ledger.fits_with_extra_kept(before, after, scenario, sale, sold, price) by {
       cases scenario
     }
   }

@@ -15,21 +15,17 @@ pub spec fn Player.price_effect(self, was: Pounds, now: Pounds, line: Line) -> I
   }
 }
 
-pub proof fn price_changes_only_proceeds_and_share(
-  player: Player,
-  sale: Sale,
-  price: Pounds,
-  season: Int,
-  line: Line,
-) {
+pub proof fn price_changes_only_proceeds_and_share(player: Player, sale: Sale, price: Pounds) {
   require player.sale == sale
-  claim player.sold_for(price).exact_cost(season, line)
-    == player.exact_cost(season, line)
-      + if season == season_of(sale.month) {
-        player.price_effect(sale.price, price, line)
-      } else {
-        0
-      }
+  claim every season: Int, line: Line {
+    player.sold_for(price).exact_cost(season, line)
+      == player.exact_cost(season, line)
+        + if season == season_of(sale.month) {
+          player.price_effect(sale.price, price, line)
+        } else {
+          0
+        }
+  }
 
   spec other = player.sold_for(price)
   prove every at: Int, rate: WageRate {

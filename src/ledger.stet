@@ -93,18 +93,14 @@ pub spec fn affects(before: Ledger, after: Ledger, period: Int) -> Bool {
   }
 }
 
-// Whether every open period that's affected is within the cap.
+// Whether every open period that's affected is within the cap, in one scenario.
 pub spec fn fits(before: Ledger, after: Ledger, scenario: Scenario) -> Bool {
   every period in after.cap.current_season..last_season + after.cap.period_seasons {
     if affects(before, after, period) { after.is_within_cap(period, scenario) }
   }
 }
 
-pub spec fn fits_either_way(before: Ledger, after: Ledger) -> Bool {
-  fits(before, after, :staying_up) and fits(before, after, :relegated)
-}
-
-// Rule 2, of every period that there is.
+// Rule 2, of every period that there is. This is what an assessment's `fits` promises.
 pub spec fn stays_within_cap(before: Ledger, after: Ledger) -> Bool {
   every period: Int, scenario: Scenario {
     if affects(before, after, period) { after.is_within_cap(period, scenario) }
@@ -171,7 +167,8 @@ spec fn lists_one_more(was: Cap, now: Cap, season: Season) -> Bool {
 // No package affects a closed period, or one after the last contract can end.
 pub proof fn open_periods_are_enough(before: Ledger, after: Ledger, moves: [Move]) {
   require identical(before.after(moves), some(after))
-  claim fits_either_way(before, after) == stays_within_cap(before, after)
+  claim stays_within_cap(before, after)
+    == (fits(before, after, :staying_up) and fits(before, after, :relegated))
 
   prove every season: Season, line: Line {
     if season < before.cap.current_season {

@@ -21,7 +21,7 @@ pub spec fn Ledger.has_room_for(self, moves: [Move], scenario: Scenario) -> Bool
 
 // What `fits` would be if each pound that the club keeps of this sale's price were a pound of
 // headroom in the periods that have its season, and changed nothing else.
-pub spec fn fits_pound_for_pound(
+pub spec fn fits_with_extra_kept(
   before: Ledger,
   after: Ledger,
   scenario: Scenario,
@@ -33,14 +33,15 @@ pub spec fn fits_pound_for_pound(
     if affects(before, after, period) {
       after.is_forecast(period, scenario)
         and after.headroom(period, scenario)
-            + gain(sale, sold, price, period + 1 - after.cap.period_seasons, period + 1)
+            + extra_kept(sale, sold, price, period + 1 - after.cap.period_seasons, period + 1)
           >= 0
     }
   }
 }
 
-// What selling at `price` instead would add to the seasons `from..to`, after the sell-on share.
-pub spec fn gain(sale: Selling, sold: Player, price: Pounds, from: Int, to: Int) -> Int {
+// How much more the club would keep in the seasons `from..to` if it sold at `price` instead, once
+// the sell-on share is paid.
+pub spec fn extra_kept(sale: Selling, sold: Player, price: Pounds, from: Int, to: Int) -> Int {
   more_owed = sold.share_owed(price) - sold.share_owed(sale.price)
   if from <= season_of(sale.month) < to { price - sale.price - more_owed } else { 0 }
 }
@@ -58,47 +59,24 @@ pub proof fn a_pound_kept_is_a_pound_of_headroom(
     moves.has(:sell(sale)),
     after.squad.get(sale.player) == sold
   claim before.has_room_for(repriced(moves, sale.player, price), scenario)
-    == fits_pound_for_pound(before, after, scenario, sale, sold, price)
+    == fits_with_extra_kept(before, after, scenario, sale, sold, price)
 
   price_changes_one_record(before, moves, sale.player, price)
   no_move_is_lost(before, moves)
   sales_add_up(before, moves, season_of(sale.month))
   if before.after(repriced(moves, sale.player, price)) is some(other) {
     prove sold.sale == Sale { month: sale.month, price: sale.price }
-    prove every season: Int, line: Line {
-      total(other.squad, season, line)
-        == total(after.squad, season, line)
-          + if season == season_of(sale.month) {
-            sold.price_effect(sale.price, price, line)
-          } else {
-            0
-          }
-    } by {
-      same_players_cost_the_same(
-        other.squad,
-        after.squad.with_entry(sale.player, sold.sold_for(price)),
-        season,
-        line,
-      )
-      total_with_player(after.squad, sale.player, sold.sold_for(price), season, line)
-      player.price_changes_only_proceeds_and_share(
-        sold,
-        Sale { month: sale.month, price: sale.price },
-        price,
-        season,
-        line,
-      )
-    }
+    price_changes_the_totals(after, other, sale, sold, price)
 
     // The sale's season changes at any price, so the same periods are affected.
     prove total(after.squad, season_of(sale.month), :players_sold)
       > total(before.squad, season_of(sale.month), :players_sold)
-    proceeds_move_headroom(before, after, other, sale, sold, price, scenario)
+    extra_kept_adds_to_headroom(before, after, other, sale, sold, price, scenario)
   }
 }
 
-// `other` is `after` with the sale's proceeds changed. The sale affects its periods at any price.
-proof fn proceeds_move_headroom(
+// `other` is `after` with the sale at `price`. The sale affects its periods at any price.
+proof fn extra_kept_adds_to_headroom(
   before: Ledger,
   after: Ledger,
   other: Ledger,
@@ -109,11 +87,11 @@ proof fn proceeds_move_headroom(
 ) {
   require other.cap == after.cap,
     identical(other.forecasts, after.forecasts),
-    differ_by_proceeds(after, other, sale, sold, price),
+    differ_by_proceeds_and_share(after, other, sale, sold, price),
     total(after.squad, season_of(sale.month), :players_sold)
       > total(before.squad, season_of(sale.month), :players_sold)
   claim fits(before, other, scenario)
-    == fits_pound_for_pound(before, after, scenario, sale, sold, price)
+    == fits_with_extra_kept(before, after, scenario, sale, sold, price)
 
   prove every period in first_season..last_season + 10 {
     affects(before, other, period) == affects(before, after, period)
@@ -124,10 +102,10 @@ proof fn proceeds_move_headroom(
     if after.is_forecast(period, scenario) {
       other.headroom(period, scenario)
         == after.headroom(period, scenario)
-          + gain(sale, sold, price, period + 1 - after.cap.period_seasons, period + 1)
+          + extra_kept(sale, sold, price, period + 1 - after.cap.period_seasons, period + 1)
     }
   } by {
-    proceeds_move_losses(
+    extra_kept_comes_off_losses(
       after,
       other,
       sale,
@@ -140,7 +118,7 @@ proof fn proceeds_move_headroom(
   }
 }
 
-proof fn proceeds_move_losses(
+proof fn extra_kept_comes_off_losses(
   after: Ledger,
   other: Ledger,
   sale: Selling,
@@ -152,20 +130,22 @@ proof fn proceeds_move_losses(
 ) {
   require other.cap == after.cap,
     identical(other.forecasts, after.forecasts),
-    differ_by_proceeds(after, other, sale, sold, price),
+    differ_by_proceeds_and_share(after, other, sale, sold, price),
     every season in from..to { after.has_forecast(season, scenario) }
   decreases to - from
   claim other.losses(from, to, scenario)
-    == after.losses(from, to, scenario) - gain(sale, sold, price, from, to)
+    == after.losses(from, to, scenario) - extra_kept(sale, sold, price, from, to)
 
   if from < to {
-    proceeds_move_losses(after, other, sale, sold, price, scenario, from, to - 1)
+    extra_kept_comes_off_losses(after, other, sale, sold, price, scenario, from, to - 1)
     prove other.loss(to - 1, scenario)
-      == after.loss(to - 1, scenario) - gain(sale, sold, price, to - 1, to)
+      == after.loss(to - 1, scenario) - extra_kept(sale, sold, price, to - 1, to)
   }
 }
 
-spec fn differ_by_proceeds(
+// Whether `other` has the totals of `after`, but for what selling at `price` does to the proceeds
+// and the sell-on share in the sale's season.
+spec fn differ_by_proceeds_and_share(
   after: Ledger,
   other: Ledger,
   sale: Selling,
@@ -181,6 +161,40 @@ spec fn differ_by_proceeds(
           0
         }
   }
+}
+
+proof fn price_changes_the_totals(
+  after: Ledger,
+  other: Ledger,
+  sale: Selling,
+  sold: Player,
+  price: Pounds,
+) {
+  spec agreed = Sale { month: sale.month, price: sale.price }
+  spec resold = sold.sold_for(price)
+
+  require after.squad.get(sale.player) == sold,
+    sold.sale == agreed,
+    other.squad == after.squad.with_entry(sale.player, resold)
+
+  claim differ_by_proceeds_and_share(after, other, sale, sold, price)
+
+  // Only his own costs differ,
+  prove every season: Int, line: Line {
+    total(other.squad, season, line) - total(after.squad, season, line)
+      == resold.exact_cost(season, line) - sold.exact_cost(season, line)
+  } by {
+    same_players_cost_the_same(
+      other.squad,
+      after.squad.with_entry(sale.player, resold),
+      season,
+      line,
+    )
+    total_with_player(after.squad, sale.player, resold, season, line)
+  }
+
+  // and of those, only the proceeds and the share.
+  player.price_changes_only_proceeds_and_share(sold, agreed, price)
 }
 
 // The moves can be made at any price, and only the price in that player's record differs.

@@ -52,6 +52,17 @@ spec fn Term.was_added(self, was: WageParts, now: WageParts, share: Share, seaso
     and now.cut == was.cut + @parts_paid(share, season, :relegated)
 }
 
+// `months` counts those that the term, the share and the season all cover.
+proof fn term_pays_for_its_months(term: Term, share: Share, season: Int, months: Int) {
+  require months >= 0,
+    months
+      == min(min(term.end(), share.to), july_of(season + 1))
+        - max(max(term.start(), share.from), july_of(season))
+  claim term.parts_paid(share, season, :full) == share.percent * (months * (term.yearly_wage * 100))
+  claim term.parts_paid(share, season, :relegated)
+    == share.percent * (months * (term.yearly_wage * (100 - term.relegation_wage_cut_percent)))
+}
+
 // `term` follows `count` others, which pay up to its start.
 proof fn latest_term_pays_the_rest(player: Player, count: Int, term: Term, share: Share) {
   require 0 <= count <= player.extensions.size,

@@ -108,6 +108,7 @@ fn Term.add_wages(self, edit wages: List<WageParts>, share: Share) {
     }
 
     months = min(to, season_start(season + 1)) - max(from, season_start(season))
+    proof term_pays_for_its_months(self, share, season, months)
     edit parts = wages[season - first_season]
     parts.full += share.percent * (months * (@yearly_wage * 100))
     parts.cut += share.percent * (months * (@yearly_wage * (100 - @relegation_wage_cut_percent)))
