@@ -1,7 +1,7 @@
 // Short ways to write the values that several modules' tests need.
 import time
 import ./units { Month, Pounds }
-import ./moves { Borrowing, Ending, Extending, Lending, Move, Rewarding, Selling, Signing }
+import ./moves { Ending, Extending, Lending, Move, Rewarding, Selling, Signing }
 import ./outlook { Books, Cap, Forecast, Trading }
 import ./player { LoanOut, Percent, Player, Term }
 
@@ -48,7 +48,7 @@ pub fn lend(id: Str, from: Str, until: Str, fee: Pounds = 0, percent: Percent = 
 }
 
 pub fn borrow(id: Str, fee: Pounds, contract: Term, name: Str = "A Newcomer") -> Move {
-  :loan_in(Borrowing { player: id, name, fee, contract })
+  :loan_in(Signing { player: id, name, fee, contract })
 }
 
 pub fn end_loan(id: Str, when: Str) -> Move { :end_loan(Ending { player: id, month: month(when) }) }

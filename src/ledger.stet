@@ -2,7 +2,7 @@
 // in exact arithmetic. None of this runs, and it mustn't call the code that's proved against it.
 part ledger_moves, ledger_prices
 
-import ./moves { Borrowing, Ending, Extending, Lending, Move, Rewarding, Selling, Signing }
+import ./moves { Ending, Extending, Lending, Move, Rewarding, Selling, Signing }
 import ./outlook { Cap, Forecast, Scenario, Trading }
 import ./player { Bonus, Line, Loan, LoanIn, LoanOut, Player, Sale }
 import ./units { first_season, last_season, Month, month_number, Pounds, Season, season_of }

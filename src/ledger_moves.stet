@@ -27,7 +27,7 @@ pub spec fn player_after(found: Player?, move: Move) -> Player? {
     return Player { name, fee, contract, loan_in: found?.loan_in, sell_on_percent }
   }
 
-  if move is :loan_in(Borrowing { name, fee, contract, .. }) {
+  if move is :loan_in(Signing { name, fee, contract, .. }) {
     if found is not none { return none }
     return Player { name, fee: none, contract: none, loan_in: LoanIn { fee, contract } }
   }
@@ -93,7 +93,7 @@ pub spec fn player_of(move: Move) -> Text {
       | :extend(Extending { player, .. })
       | :bonus(Rewarding { player, .. })
       | :loan_out(Lending { player, .. })
-      | :loan_in(Borrowing { player, .. })
+      | :loan_in(Signing { player, .. })
       | :end_loan(Ending { player, .. }) => player
   }
 }
@@ -102,7 +102,7 @@ pub spec fn date_of(move: Move) -> Month {
   match move {
     :sign(Signing { contract, .. })
       | :extend(Extending { contract, .. })
-      | :loan_in(Borrowing { contract, .. }) => contract.from
+      | :loan_in(Signing { contract, .. }) => contract.from
     :sell(Selling { month, .. }) | :bonus(Rewarding { month, .. }) => month
     :loan_out(lending) => lending.from
     :end_loan(ending) => ending.month
@@ -159,8 +159,9 @@ spec fn shows(player: Player, move: Move) -> Bool {
       (loan.from, loan.until, loan.fee, loan.borrower_pays_percent)
         == (lending.from, lending.until, lending.fee, lending.borrower_pays_percent)
     }
-    :loan_in(signing) =>
-      player.loan_in is some(loan) and loan.fee == signing.fee and loan.contract == signing.contract
+    :loan_in(borrowing) => player.loan_in is some(loan)
+      and loan.fee == borrowing.fee
+      and loan.contract == borrowing.contract
     :end_loan(Ending { month, .. }) => (player.loan_in is some(loan)
         and was_ended_by(loan.with_purchase(player.contract), month))
       or player.loans_out.any(lent => was_ended_by(lent.with_sale(player.sale), month))

@@ -1,6 +1,6 @@
 // A slow model of the books, which goes through each contract a month at a time. It calls none of
 // the code that it checks.
-import ./moves { Borrowing, Ending, Lending, Move, Signing }
+import ./moves { Ending, Lending, Move, Signing }
 import ./outlook { Books }
 import ./player { Bonus, LoanIn, LoanOut, Player, Sale, Term }
 import ./units { Month }
@@ -144,7 +144,7 @@ pub fn after_move(books: Books, move: Move) -> Books? {
 
       signing.contract.from
     }
-    :loan_in(Borrowing { player, name, fee, contract, .. }) => {
+    :loan_in(Signing { player, name, fee, contract, .. }) => {
       if books.squad.has(player) { return none }
       loan_in = LoanIn { fee, contract }
       after.squad[player] = Player { name, fee: none, contract: none, loan_in }

@@ -7,6 +7,7 @@ import ./units { Month, Pounds, month_number, season_of }
 
 pub const max_moves = 100
 
+// Brings a player in, for good or on loan.
 pub data Signing {
   player: PlayerId,
   name: Name,
@@ -14,15 +15,6 @@ pub data Signing {
   contract: Term,
   sell_on_percent: Percent = 0,
 }
-
-// A share of 0 may be sent, as with a signing.
-pub data Borrowing {
-  player: PlayerId,
-  name: Name,
-  fee: Pounds,
-  contract: Term,
-  sell_on_percent: Percent = 0,
-} where sell_on_percent == 0, "a loan can't have a sell-on share"
 
 pub data Selling { player: PlayerId, month: Month, price: Pounds }
 pub data Extending { player: PlayerId, contract: Term }
@@ -44,12 +36,17 @@ pub type Move =
   | extend(Extending)
   | bonus(Rewarding)
   | loan_out(Lending)
-  | loan_in(Borrowing)
+  | loan_in(Signing)
   | end_loan(Ending)
 
 pub Move is Json { tag = :member("type") }
 
-pub type Moves = List<Move> where it.size <= max_moves
+// A loan in is written as a signing is, so it may have a share too, but only of 0.
+pub type ValidMove = Move
+  where if it is :loan_in(borrowing) { borrowing.sell_on_percent == 0 },
+    "a loan can't have a sell-on share"
+
+pub type Moves = List<ValidMove> where it.size <= max_moves
 
 pub table Obstacle   | reason: Literal {
   season_closed      | "is dated before the current season"
@@ -173,7 +170,7 @@ fn Move.applied_to(self, found: Player?) -> Player {
         contract,
         sell_on_percent,
       }
-    (:loan_in(Borrowing { name, fee, contract, .. }), none) => Player {
+    (:loan_in(Signing { name, fee, contract, .. }), none) => Player {
       name,
       fee: none,
       contract: none,

@@ -88,7 +88,7 @@ test "each use of a player's id is counted" {
 test "a trial from before holders were counted is for the players in the books at the upgrade" {
   row = PlayerRow { player: sample_books().squad["ade"], version: 1 }
   (contract, sale) = (term("2027-01", "2027-06"), sell("bo", "2027-03", 1))
-  (moves, needs_bo) = each<(List<Move>, Bool)>(
+  (moves, needs_bo) = each<(Moves, Bool)>(
     ([sale], true),
     ([end_loan("bo", "2027-01"), sign("bo", 1, contract)], true),
     ([sign("bo", 1, contract), sale], false),
