@@ -101,41 +101,34 @@ pub fn after_moves(books: Books, moves: [Move]) -> Books {
     books.ledger().after(moves) is some(after) and identical(after, result.ledger())
   }
 
-  var squad = copy books.squad
+  var after = copy books
   for at, move in moves {
-    invariant books.ledger().after(moves[..at]) is some(so_far)
-      and identical(so_far.squad, SpecMap.of(squad))
+    invariant identical(books.ledger().after(moves[..at]), some(after.ledger()))
 
-    prove if books.ledger().after(moves[..at + 1]) is none {
-      books.ledger().after(moves) is none
-    } by {
+    proof if books.ledger().after(moves[..at + 1]) is none {
       ledger.one_bad_move_stops_them_all(books.ledger(), moves, at + 1)
     }
 
-    if season_of(move.month()) < books.cap.current_season {
-      fail BadMove { at, obstacle: :season_closed }
-    }
-
-    if move.month() < books.cap.first_open_month() { fail BadMove { at, obstacle: :month_closed } }
-
-    moved = move.applied_to(squad.get(move.player())) catch obstacle {
-      fail BadMove { at, obstacle }
-    }
-
-    if squad.size >= max_players and not squad.has(move.player()) {
-      fail BadMove { at, obstacle: :books_full }
-    }
-
-    spec was = SpecMap.of(squad)
-    spec id = ledger.player_of(move)
-    prove books.ledger().after(moves[..at + 1]) is some(next)
-      and identical(next.squad, was.with_entry(id, moved))
-    spec wanted = was.with_entry(id, moved)
-    squad[move.player()] = moved
-    prove identical(SpecMap.of(squad), wanted)
+    make_move(edit after, move) catch obstacle { fail BadMove { at, obstacle } }
   }
 
-  Books { ..books, squad }
+  after
+}
+
+// A move is refused for its date first, then for its player's record, and last for want of room.
+fn make_move(edit books: Books, move: Move) {
+  spec expected = (old books).ledger().after_move(move)
+  claim succeeds == (expected is not none)
+  claim if succeeds { identical(expected, some(books.ledger())) }
+  claim books.cap == (old books).cap and identical(books.forecasts, (old books).forecasts)
+
+  if season_of(move.month()) < books.cap.current_season { fail Obstacle.season_closed }
+  if move.month() < books.cap.first_open_month() { fail Obstacle.month_closed }
+
+  id = move.player()
+  moved = move.applied_to(books.squad.get(id))
+  if books.squad.size >= max_players and not books.squad.has(id) { fail Obstacle.books_full }
+  books.squad[id] = moved
 }
 
 fn Move.applied_to(self, found: Player?) -> Player {
@@ -156,36 +149,40 @@ fn Move.applied_to(self, found: Player?) -> Player {
       and (was.sale is none or result.sale == was.sale)
   }
 
-  match (self, found) {
-    (:sign(Signing { name, fee, contract, sell_on_percent, .. }), none) => Player {
-      name,
-      fee,
-      contract,
-      sell_on_percent,
-    }
-    (:sign(Signing { name, fee, contract, sell_on_percent, .. }), some(was))
-      if was.contract is none and was.name == name => Player {
-        ..was,
-        fee,
-        contract,
-        sell_on_percent,
-      }
-    (:loan_in(Signing { name, fee, contract, .. }), none) => Player {
-      name,
-      fee: none,
-      contract: none,
-      loan_in: LoanIn { fee, contract },
-    }
-    (:sign(_) | :loan_in(_), some(_)) => fail Obstacle.player_exists
-    (_, none) => fail Obstacle.no_such_player
-    (:end_loan(ending), some(was)) => returned(was, ending.month)
-    (_, some(was)) if was.contract is none => fail Obstacle.not_owned
-    (:sell(Selling { month, price, .. }), some(was)) => sold(was, Sale { month, price })
-    (:extend(extending), some(was)) => extended(was, extending.contract)
-    (:bonus(Rewarding { month, amount, .. }), some(was)) => rewarded(was, Bonus { month, amount })
-    (:loan_out(Lending { from, until, fee, borrower_pays_percent, .. }), some(was)) =>
-      lent(was, LoanOut { from, until, fee, borrower_pays_percent })
+  match self {
+    :sign(signing) => signed(found, signing)
+    :loan_in(borrowing) => borrowed(found, borrowing)
+    :end_loan(ending) => returned(in_the_books(found), ending.month)
+    :sell(Selling { month, price, .. }) => sold(owned(found), Sale { month, price })
+    :extend(extending) => extended(owned(found), extending.contract)
+    :bonus(Rewarding { month, amount, .. }) => rewarded(owned(found), Bonus { month, amount })
+    :loan_out(Lending { from, until, fee, borrower_pays_percent, .. }) =>
+      lent(owned(found), LoanOut { from, until, fee, borrower_pays_percent })
   }
+}
+
+fn in_the_books(found: read Player?) -> read Player { found else fail Obstacle.no_such_player }
+
+fn owned(found: read Player?) -> read Player {
+  was = in_the_books(found)
+  if was.contract is none { fail Obstacle.not_owned }
+  was
+}
+
+// A signing under the id and the name of a player who is only borrowed buys him. His loan in stays
+// on his record, and stops when the contract starts.
+fn signed(found: Player?, signing: Signing) -> Player {
+  Signing { name, fee, contract, sell_on_percent, .. } = signing
+  was = found else return Player { name, fee, contract, sell_on_percent }
+  buys_him = was.contract is none and was.name == name
+  if not buys_him { fail Obstacle.player_exists }
+  Player { ..was, fee, contract, sell_on_percent }
+}
+
+fn borrowed(found: Player?, borrowing: Signing) -> Player {
+  if found is not none { fail Obstacle.player_exists }
+  loan_in = LoanIn { fee: borrowing.fee, contract: borrowing.contract }
+  Player { name: borrowing.name, fee: none, contract: none, loan_in }
 }
 
 fn sold(was: Player, sale: Sale) -> Player {

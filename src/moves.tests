@@ -71,6 +71,19 @@ test "a player is bought once and sold once" {
   expect obstacle_to([sale, bonus("ade", "2027-02", 1)]) == :already_sold
 }
 
+test "a move is refused for its date, then for its player, and only then for its terms" {
+  borrowing = borrow("bo", 1, term("2027-01", "2027-06"))
+  (id, when, expected) = each<(Str, Str, Obstacle)>(
+    ("cy", "2026-06", :season_closed),
+    ("bo", "2026-06", :season_closed),
+    ("cy", "2030-01", :no_such_player),
+    ("bo", "2030-01", :not_owned),
+  )
+  move =
+    each(sell(id, when, 1), extend(id, term(when, when)), bonus(id, when, 1), lend(id, when, when))
+  expect obstacle_to([borrowing, move]) == expected
+}
+
 test "a move has to fit the player's contract" {
   expect obstacle_to([sell("ade", "2029-07", 1)]) == :not_under_contract
   expect obstacle_to([bonus("ade", "2029-07", 1)]) == :not_under_contract
