@@ -1,32 +1,23 @@
 # Squad Spending Headroom
 
-An HTTP service that tests one football club's transfers against a cap on its losses over several seasons. Finance enters the cap, the forecasts and the contracts. Analysts try packages of signings, sales, extensions, bonuses and loans, and see the headroom in each affected period, with and without relegation, and the lowest sale price that would make the package fit. A director commits a package that fits.
+This is an HTTP service that tells a football club whether it can afford a transfer. The club may lose only so much over any few seasons in a row, which are called a *period*. What it could still lose in a period is its *headroom*.
+
+Finance enters the cap, the forecasts and the players' contracts. An analyst tries a *package* of moves, such as a signing and the sale that pays for it, and sees the headroom that it would leave, with and without relegation. The service also quotes the lowest sale price that would make the package fit. A package is only a *trial*, and changes nothing, until a director commits it.
 
 Money is in whole pounds, and months are written `2027-01`. Season 2026 runs from July 2026 to June 2027. NOTES.md has the accounting rules.
 
-## Running it
+## Can we afford this signing?
+
+This example needs `stet` and `curl`. Build the server and start it, which adds the admin's account the first time:
 
     stet build
     ADMIN_NAME=admin ADMIN_PASSWORD='admin password' tmp/main
 
-That adds the admin's account on the first start, and listens on 127.0.0.1:8080. `HOST` and `PORT` change the address, and `DATA` the folder for its data, which is data/.
+Run the rest in order, in another shell.
 
-### Replacing the admin
+### Set up the club
 
-This doesn't need the old password, and leaves the staff, their trials and the books as they are.
-
-1. Stop the server, and start it on the same data with a name that no admin has ever had and no member of staff has, and a password of at least 8 characters:
-
-       ADMIN_NAME=successor ADMIN_PASSWORD='successor password' tmp/main
-
-2. Log in with that name, and check that `GET /staff` gets 200. If the name or the password wouldn't do, the server logs a warning and starts with the old admin, so go back to step 1.
-3. Look through that list, and remove any account that the old admin made for themselves. Ask anyone who still has their first password to change it, since the old admin knows it.
-
-The start that adds the new admin removes every earlier one. Their passwords and tokens get 401 from then on, even after a start with their `ADMIN_NAME` and `ADMIN_PASSWORD`.
-
-## A worked example
-
-In another shell, the admin adds one person in each role:
+The admin adds one person in each role:
 
 ```sh
 call() { curl -s -X "$2" "127.0.0.1:8080$3" -H "Authorization: Bearer $1" ${4:+--json} ${4:+"$4"}; echo; }
@@ -40,7 +31,7 @@ done
 finance=$(login finance) analyst=$(login analyst) director=$(login director)
 ```
 
-Finance allows a loss of £105m over three seasons, less £22m for each season after relegation, closes the months before January, and enters its forecasts and a player:
+Finance allows a loss of £105m over three seasons, less £22m for each of them that the club spends relegated, and says that it's January 2027. It forecasts each season in both divisions, leaving out the players' costs, and enters one player:
 
 ```sh
 call $finance PUT /cap '{"current_season":2026,"period_seasons":3,"max_loss":105000000,"relegation_cut":22000000,
@@ -51,26 +42,56 @@ for season in $(seq 2024 2032); do
 done
 call $finance PUT /players/ade-okoro '{"name":"Ade Okoro","fee":40000000,
   "contract":{"from":"2025-07","until":"2029-06","yearly_wage":5000000,"relegation_wage_cut_percent":40}}'
-call $director GET /headroom
 ```
 
-An analyst asks what Okoro has to fetch in January to pay for a £45m signing:
+### Try a package
+
+The club wants Luis Vega for £45m, and would sell Okoro to pay for him. To find out what Okoro has to fetch, the analyst saves a trial that sells him for nothing, and asks for its assessment:
 
 ```sh
-swap() { echo '{"name":"January","moves":[
+moves() { echo '"name":"January","moves":[
   {"type":"sign","player":"luis-vega","name":"Luis Vega","fee":45000000,
    "contract":{"from":"2027-01","until":"2031-06","yearly_wage":6000000}},
-  {"type":"sell","player":"ade-okoro","month":"2027-01","price":'$1'}]}'; }
-id=$(call $analyst POST /packages "$(swap 0)" | field id)
+  {"type":"sell","player":"ade-okoro","month":"2027-01","price":'$1'}]'; }
+id=$(call $analyst POST /packages "{$(moves 0)}" | field id)
 call $analyst GET /packages/$id/assessment
 ```
 
-The assessment lists the periods, and has `"fits":false` and `"lowest_price":16500000`. The analyst revises it to that price, naming the version that they read, and a director can then commit it:
+### Read the assessment
+
+The reply has seven periods. Here it is with just the tightest, which is the third:
+
+```json
+{"version":1, "fits":false, "missing_forecasts":[],
+ "periods":[
+  {"first_season":2026, "last_season":2028,
+   "staying_up":{"permitted_loss":105000000, "headroom_before":15000000, "headroom":-12500000},
+   "relegated":{"permitted_loss":61000000, "headroom_before":15000000, "headroom":-16500000}}],
+ "sales":[
+  {"player":"ade-okoro", "price":0, "lowest_price":16500000, "lowest_price_staying_up":12500000}]}
+```
+
+- `periods` lists the periods that the package *affects*. One period ends with each season, and it's affected if the package changes any of the squad's totals, such as its wages, in one of its seasons.
+- Each period has two cases. In `staying_up` the club is in the top division in every season after this one, and in `relegated` it's down in all of them, so it's permitted a smaller loss.
+- `headroom_before` is the club's real headroom, and `headroom` is what the package would leave. So the club has £15m to spare from 2026 to 2028, and this deal would put it £12.5m over the cap, or £16.5m over if it goes down.
+- The package `fits` if every affected period is fully forecast and within the cap in both cases. `missing_forecasts` lists any seasons that finance still has to forecast, and a headroom that needs one is null.
+- `sales` has a quote for each sale. This package fits if Okoro fetches at least the `lowest_price` of £16.5m. If the club were sure of staying up, £12.5m would do. A quote is null if no price would be enough.
+
+### Commit it
+
+The analyst revises the trial to that price, and a director commits it. Each of them names the version that they read:
 
 ```sh
-call $analyst PUT /packages/$id "$(swap 16500000 | sed '1s/{/{"version":1,/')"
+call $analyst PUT /packages/$id "{\"version\":1,$(moves 16500000)}"
 call $director POST /packages/$id/commit '{"version":2}'
+call $director GET /headroom
 ```
+
+The deal is now in the real books, and 2026 to 2028 has a headroom of £4m if the club stays up, and £0 if it doesn't.
+
+## More examples
+
+These go on from the one above.
 
 Loans are moves too. This package lends Vega for a year, with the borrower paying 60% of his wage, recalls him in October, and borrows someone else:
 
@@ -93,7 +114,7 @@ id=$(call $analyst POST /packages '{"name":"Sell-on","moves":[
 call $analyst GET /packages/$id/assessment
 ```
 
-If the club does go down, finance moves the season on and lists it in `seasons_down`, which holds every season that the club spent, spends or knows that it will spend in the lower division:
+Moving the season on doesn't record a relegation. If the club does go down, finance also lists the season in `seasons_down`, which holds every season that the club spent, spends or knows that it will spend in the lower division. A listed season is down in both cases.
 
 ```sh
 call $finance PUT /cap '{"current_season":2027,"period_seasons":3,"max_loss":105000000,"relegation_cut":22000000,
@@ -101,32 +122,67 @@ call $finance PUT /cap '{"current_season":2027,"period_seasons":3,"max_loss":105
 call $finance PUT /forecasts/2027 '{"relegated":{"revenue":80000000,"other_costs":85000000}}'
 ```
 
+## What it doesn't do
+
+- A package doesn't have to fit the case where the club goes down and comes straight back up. So it may fit both cases, and still leave a period over the cap after a promotion.
+- It doesn't notice that two packages hold the same bonus. If both are committed, the bonus counts twice.
+- A committed future sale blocks an earlier one, which gets 409 `already_sold` until finance removes the first from the player's record.
+- Nobody can reset a forgotten password. The admin can only remove the account and add it again, which deletes that person's trials.
+- A removed analyst's trials are deleted a moment after their account, and a director can still commit one in that moment.
+- A period that has ended isn't shown, even if a correction puts it over the cap. The first in `GET /headroom` is the one that ends with the current season.
+
 ## Routes
 
-| Route | Who | Body or reply |
+"Staff" means anyone in one of the three roles, which are `finance`, `analyst` and `director`. Each person has one role, and the admin has none, so can't read the books.
+
+| Route | Who | What it does |
 |-|-|-|
-| `POST /login`, `POST /logout` | anyone with an account | `name`, `password`; the reply has a bearer `token` |
-| `POST /password` | anyone with an account | `password`, `new_password` |
-| `GET /staff`, `POST /staff` | admin | `name`, `password`, `role` |
-| `PUT /staff/:id`, `DELETE /staff/:id` | admin | `role` |
-| `PUT /cap` | finance | as above. `seasons_down` may be in any order, without repeats, and `current_month` has to be in `current_season`. It gets 409 `field_left_out` if it leaves out `seasons_down` while any are listed, or keeps the season and leaves out a month that's later than July. Send either to change it, such as `[]` for no seasons down. A change of season with no month means July. `GET /cap` always shows both |
-| `PUT /forecasts/:season` | finance | as above, or with just one half, which removes the other. A season needs `relegated` in a case where it's down, and otherwise `staying_up` |
-| `PUT /players/:id`, `DELETE /players/:id` | finance | as above, with any `sell_on_percent` (a whole number from 0 to 100, and 0 if a new player's is left out), `extensions` (each like `contract`), `bonuses` (`month`, `amount`), `sale` (`month`, `price`), `loans_out` (`from`, `until`, `fee`, `borrower_pays_percent`) and `loan_in` (`fee`, `contract`). Either kind of loan may have `ended`, one of its own months. A player who is only borrowed has just `name` and `loan_in`. To correct a record, send the `version` that you read |
-| `POST /packages`, `PUT /packages/:id`, `DELETE /packages/:id` | analyst | `name`, `moves`. A `PUT` also needs the `version` that you read. It gets 400 without one, and 409 `stale_version` with any but the latest |
-| `POST /packages/:id/commit` | director | the `version` that you read |
-| `GET /cap`, `/forecasts`, `/players`, `/players/:id` | all three roles | what finance entered, with the committed moves |
-| `GET /headroom` | all three roles | the real headroom in each period, and each season's figures, including `loan_fees_received`, `loan_fees_paid` and `sell_on_paid` |
-| `GET /packages`, `/packages/:id` | all three roles | newest first; pass a page's `next` as `?from=` |
-| `GET /packages/:id/assessment` | all three roles | `fits`, `missing_forecasts`, the affected `periods`, and the lowest price for each of its `sales` |
-| `GET /healthz` | anyone | whether the server is ready |
+| `POST /login` | anyone with an account | Takes `name` and `password`, and returns a bearer `token` |
+| `POST /logout` | anyone with an account | Ends the session |
+| `POST /password` | anyone with an account | Takes `password` and `new_password` |
+| `GET /staff` | admin | Lists the staff, with their ids |
+| `POST /staff` | admin | Takes `name`, `password` and `role` |
+| `PUT /staff/:id`, `DELETE /staff/:id` | admin | Sets someone's `role`, or removes them |
+| `PUT /cap`, `PUT /forecasts/:season` | finance | Sets the cap, or a season's forecast |
+| `PUT /players/:id`, `DELETE /players/:id` | finance | Enters, corrects or deletes a player |
+| `POST /packages`, `PUT /packages/:id`, `DELETE /packages/:id` | analyst | Saves, revises or discards a trial |
+| `POST /packages/:id/commit` | director | Commits a trial |
+| `GET /cap`, `/forecasts`, `/players`, `/players/:id` | staff | Shows what finance entered, with the committed moves |
+| `GET /headroom` | staff | Shows each period's real headroom, and each season's figures |
+| `GET /packages`, `/packages/:id` | staff | Lists the packages, or shows one |
+| `GET /packages/:id/assessment` | staff | Assesses a package |
+| `GET /healthz` | anyone | Says whether the server is ready |
 
-Each move has a `type` and a `player`. A `sign` also has `name`, `fee`, `contract` and any `sell_on_percent`, a `sell` has `month` and `price`, an `extend` has `contract`, and a `bonus` has `month` and `amount`. A `loan_out` has `from`, `until`, `fee` and `borrower_pays_percent`, a `loan_in` has the same fields as a `sign` but no share above 0, and an `end_loan` has `month`. To buy a borrowed player, `sign` him with the same id and exactly the same `name`. Any other name gets 409 `player_exists`. That can't tell namesakes apart, so give two players who share a name different ids. A refusal has a code and a reason, as in `{"error":"over_cap","message":"an affected period would be over the cap"}`.
+A refusal has a code and a reason, as in `{"error":"over_cap","message":"an affected period would be over the cap"}`.
 
-A trial is for the players who had its ids when it was last saved. If one is deleted and his id is used again, its assessment and commit get 409 `no_such_player` until its author revises it. A correction or a committed deal doesn't make him someone else. A trial from a release that didn't record this is for the players who were in the books at the upgrade.
+### The cap and the forecasts
 
-### Correcting a player
+Until finance has set the cap, `GET /cap` gets 404, and the headroom or a new package gets 409 `no_cap`.
 
-Read his record, change it and send it back with its `version`. A correction gets 409 `field_left_out`, with one such field's name in `field`, if it leaves out:
+The cap's `current_month` has to be in its `current_season`, and the months before it are closed to packages. Its `seasons_down` may be in any order, without repeats. `GET /cap` always shows both.
+
+`PUT /cap` gets 409 `field_left_out` if it leaves out `seasons_down` while any are listed, or if it keeps the season and leaves out a month that's later than July. Send the field to change it, such as `[]` for no seasons down. A `current_month` of `null` means July, and so does a change of season with no month.
+
+A season needs the `relegated` half of its forecast in a case where it's down, and otherwise the `staying_up` half. Sending just one half removes the other.
+
+### Players
+
+A player whom the club has bought has a `name`, a `fee` and a `contract`, as in the example. His record may also have these:
+
+| Field | What it holds |
+|-|-|
+| `extensions` | A list of terms, each like `contract` |
+| `bonuses` | A list, each with `month` and `amount` |
+| `sale` | `month` and `price` |
+| `loans_out` | A list, each with `from`, `until`, `fee` and `borrower_pays_percent` |
+| `loan_in` | `fee` and `contract` |
+| `sell_on_percent` | A whole number from 0 to 100, which starts at 0 |
+
+Either kind of loan may have `ended`, which is one of its own months. A player who is only borrowed has just a `name` and a `loan_in`.
+
+#### Correcting a player
+
+Read his record, change it and send it back with its `version`. Any but the latest gets 409 `stale_version`. A correction gets 409 `field_left_out`, with one such field's name in `field`, if it leaves out:
 
 | A field that the record has | To remove it, send |
 |-|-|
@@ -136,22 +192,77 @@ Read his record, change it and send it back with its `version`. A correction get
 
 A 400 or `stale_version` comes first. A field that's sent replaces the old one whole, so a loan that's sent without `ended` has none, and a contract without `relegation_wage_cut_percent` has no cut.
 
-### Removing a player who was entered by mistake
+#### Removing a player who was entered by mistake
 
 `DELETE /players/:id` gets 409 `in_a_package` if he's in a committed package, and otherwise 409 `has_history` if his contract or loan in starts before the current month. Until there's a cap, no month is closed.
 
 To remove a mistake that has history, first correct his record so that his `contract` and any `loan_in` start in the current month or later. Move or remove whatever would then be outside them, as with `"sale":null` or `"bonuses":[]`. That correction takes his costs out of the closed months. Then delete him. A player who has really left stays in the books, with his sale.
 
-## What's proved, and what isn't
+### Packages
 
-The proofs compare the code with a plain statement of the accounting rules, in `Player.exact_cost`, `Player.cost_in_month`, the spec functions that they call, and src/ledger.stet, so those are what to read. These limits apply to them all:
+A package has a `name` and a list of `moves`. Each move has a `type`, a `player` and these fields:
+
+| Type | Fields |
+|-|-|
+| `sign` | `name`, `fee`, `contract` and any `sell_on_percent` |
+| `sell` | `month`, `price` |
+| `extend` | `contract` |
+| `bonus` | `month`, `amount` |
+| `loan_out` | `from`, `until`, `fee`, `borrower_pays_percent` |
+| `loan_in` | `name`, `fee`, `contract` |
+| `end_loan` | `month` |
+
+To buy a borrowed player, `sign` him with the same id and exactly the same `name`. Any other name gets 409 `player_exists`. That can't tell namesakes apart, so give two players who share a name different ids.
+
+Only its author revises or discards a trial. A revision or a commit needs the `version` that you read. It gets 400 without one, and 409 `stale_version` with any but the latest. A committed package's assessment keeps the figures that it was committed on.
+
+A trial is for the players who had its ids when it was last saved. If one is deleted and his id is used again, its assessment and commit get 409 `no_such_player` until its author revises it. A correction or a committed deal doesn't make him someone else. A trial from a release that didn't record this is for the players who were in the books at the upgrade.
+
+`GET /packages` lists the newest first, 50 to a page. For another size, pass a `limit` from 1 to 200, as in `/packages?limit=200`. For the next page, pass this one's `next` as `from`. On the last page, `next` is null.
+
+## Looking after the server
+
+The server listens on 127.0.0.1:8080, and keeps its data in the folder data/. `HOST` and `PORT` change the address, and `DATA` changes the folder.
+
+### Backups and upgrades
+
+To take a backup, stop the server and copy its data folder.
+
+Back up before every upgrade. Once a new release has used the data, an older one may refuse it, and then the backup is the way back.
+
+Stop the server before you restore its data, and start it again afterwards. If the folder is swapped while the server runs, a commit can get 200 and be saved only in the old folder.
+
+### Replacing the admin
+
+This doesn't need the old password, and leaves the staff, their trials and the books as they are.
+
+1. Stop the server, and start it on the same data with a name that no admin has ever had and no member of staff has, and a password of at least 8 characters:
+
+       ADMIN_NAME=successor ADMIN_PASSWORD='successor password' tmp/main
+
+2. Log in with that name, and check that `GET /staff` gets 200. If the name or the password wouldn't do, the server logs a warning and starts with the old admin, so go back to step 1.
+3. Look through that list, and remove any account that the old admin made for themselves. Ask anyone who still has their first password to change it, since the old admin knows it.
+
+The start that adds the new admin removes every earlier one. Their passwords and tokens get 401 from then on, even after a start with their `ADMIN_NAME` and `ADMIN_PASSWORD`.
+
+## What's proved, and what's only tested
+
+The main promises are proved, for every input:
+
+- Each headroom follows from what's in the books by the accounting rules, and a purchase fee is written off exactly once.
+- A package is committed only by a director, and only if it fits.
+- A trial never changes the real headroom.
+- A package fits at the lowest price that's quoted, and not at a pound less.
+
+The layer around them is only tested. That includes that a route saves what was sent and replies with the proved figure, which reason a refusal gives, and what happens in a race or a crash. `stet prove` checks the proofs, and `stet test --scripts` runs the tests.
+
+### In detail
+
+The proofs compare the code with a plain statement of the accounting rules, so that's what to read. A player's costs are `Player.exact_cost` and `Player.cost_in_month` in src/costs.stet, with the spec functions that they call, such as the rule for wages in src/wage_rule.stet. The headroom is in src/ledger.stet, and the moves are in src/ledger_moves.stet. These limits apply to all of the proofs:
 
 - They take each figure as it was entered. Nothing checks that a buyer has agreed to a price, or a borrower to a fee.
 - The rules on packages don't bind finance. Its entries can put the club over the cap, change or reopen a closed month, and undo a committed deal.
-- They cover how a figure is worked out. That a route saves what was sent, and replies with the proved figure, is only tested.
 - They trust the toolchain's store and sign-in, and don't rule out that a request panics, or runs out of time or memory.
-
-A package *affects* a period if it changes one of the squad's totals, such as its wages, in one of that period's seasons. So an exact like-for-like swap doesn't affect the periods that start after its season. A package *fits* if every period that it affects is fully forecast and within the cap, with and without relegation.
 
 Proved of a player's costs:
 - His write-offs add up to exactly his fee, whatever his extensions, loans and sale. None is negative.
@@ -194,7 +305,8 @@ Checked on every change, before it's saved:
 - The proved rules on versions, on counting an id's players and on who may change what are checked again, and so is the cap in each period that a commit affects.
 
 Only tested:
-- What `GET /cap` shows, `missing_forecasts`, and the reason for a refusal, such as `month_closed` or `loan_overlap`.
+- That a route saves what was sent, and replies with the proved figure. The proofs cover how a figure is worked out.
+- What `GET /cap` shows, how packages are listed, `missing_forecasts`, and the reason for a refusal, such as `month_closed` or `loan_overlap`.
 - The figures that a committed package keeps, and whom it names as its director.
 - How months are numbered, and when a term starts and ends, which the proofs share with the code. Generated packages and forecasts are compared with a month-by-month model that makes the moves itself, and are assessed again at the lowest price and a pound below it.
 - Which records with loans finance may enter, and which get 400. The same goes for a sell-on share, on a record or a move.
