@@ -24,65 +24,55 @@ None.
 ## Other rules
 
 **Accounting**
-- A fee is written off evenly by the month. An extension spreads what's left from its own first month to its last, and its wage starts then too. There's no five-year limit, so a fee on an eight-year contract takes eight years.
+- A fee is written off evenly by the month, however long the contract. An extension spreads what's left from its own first month to its last, and its wage starts then too.
 - An extension starts after the player's latest term starts, leaves no gap, and ends later.
 - A sale takes effect at the start of its month. The whole price and the rest of the fee count in that season, however the cash is paid.
 - A sale cancels later extensions and bonuses. A bonus in the month of the sale is still paid.
 - A bonus counts in full in the season that it falls due, with or without relegation.
-- A book value, and a player's wages for a season, are rounded up to a pound.
+- A book value, a sell-on share and what's left of a loan's fee are rounded up to a pound. So is what the club pays a player in a season, and just once, even if he's borrowed, bought and lent in it.
 - A season's profit offsets another's loss in the same period. Headroom of exactly 0 is within the cap.
-- For a closed season, finance enters the actual figures as its forecast. `other_costs` leaves out the players who are in the books.
+- For a closed season, finance enters the actual figures as its forecast.
+- A season that's down uses the contracts' relegation wages. The current season and earlier ones are down only if they're listed, so for a club that's down now, `staying_up` means going back up.
 
 **Loans**
-- A loan covers both `from` and `until`. Its fee counts evenly by the month, with what's left rounded up to a pound, in `loan_fees_received` or `loan_fees_paid`. Relegation changes neither.
-- While a player is lent, the borrower pays its share of the wage then due, after any extension or relegation cut. His bonuses and write-offs carry on, and he can be extended or sold.
-- What the club pays a player in a season is rounded up once, even if he's borrowed, bought and lent in it.
-- A loan stops at the start of the month of its `ended`, of a lent player's sale or of a borrowed one's purchase, whichever is earliest. The rest of its fee counts in that month. If that's its first month or earlier, it's cancelled, and none of its fee counts. A sale or a purchase leaves the loan's entry as it was.
+- A loan covers both `from` and `until`. Its fee counts evenly by the month, in `loan_fees_received` or `loan_fees_paid`, with or without relegation.
+- While a player is lent, the borrower pays its share of the wage then due, after any extension or relegation cut. His bonuses carry on, and he can be extended or sold.
+- A loan stops at the start of the month of its `ended`, of a lent player's sale or of a borrowed one's purchase, whichever is earliest. The rest of its fee counts in that month. If that's its first month or earlier, it's cancelled, and none of its fee counts. A sale or a purchase doesn't set its `ended`.
 - `end_loan` needs a loan that has started by its month and hasn't stopped, or it gets 409 `not_on_loan`. So it can bring an `ended` forward, but can't repeat one or put it back.
 - After the checks on its date and its player, `loan_out` gets the first that applies of `already_sold` (it starts in or after the month of his sale), `not_under_contract`, `loan_overlap` and `record_full`. Finance's record gets 400 for the last three.
 - A loan out's months from its `ended` on are free for another, whichever was entered first. They still have to be under contract.
-- A player who is only borrowed has no `fee`, `contract`, extensions, bonuses, loans out or sale, and a move that would add one of the last four gets 409 `not_owned`. A `sign` with his name, byte for byte, buys him, even if the books are full. It may be dated before his loan starts, which cancels the loan. He then can't be sold, lent or given a bonus in a month before that contract starts.
-- `loan_in` needs a new id, so a player who is borrowed twice has two.
+- A sale, an extension, a bonus or a loan out gets 409 `not_owned` for a player who is only borrowed.
+- A borrowed player can be bought even if the books are full. The contract may start before his loan does, which cancels the loan. He can't be sold, lent or given a bonus in a month before that contract starts.
 
 **Sell-on shares**
-- A sale owes the player's previous club his `sell_on_percent` of the amount by which the price exceeds his purchase `fee`, rounded up to a pound. His book value and loan fees play no part.
-- That counts in `sell_on_paid`, with or without relegation. A sale's `price`, `sale_proceeds` and a quoted lowest price are all that the buyer pays, before the share comes out.
+- The share is of the amount by which the price exceeds the player's purchase `fee`. His book value, his loan fees and relegation play no part.
+- A sale's `price`, `sale_proceeds` and a quoted lowest price are all that the buyer pays, before the share comes out.
 - Only the signing that buys a player sets his share, and only finance changes it, even after his sale.
 - A `loan_in` move, or the record of a player who is only borrowed, gets 400 for a share above 0. Every record, `sign` and `loan_in` shows its share when it's read, even if that's 0.
 
-**Relegation**
-- A season in the cap's `seasons_down` is down in both cases, `staying_up` and `relegated`. Any other is down only in the `relegated` case, and only if it's after the current one. So for a club that's down now, `staying_up` means going back up.
-- A season that's down uses its `relegated` forecast and the contracts' relegation wages, and takes `relegation_cut` from each period that holds it.
-- A season that lacks the half of its forecast that a case needs has no forecast in that case. The other half never stands in.
-- Moving the current season on doesn't record a relegation. Finance has to list the season, and go on listing it in each `PUT /cap`.
-
 **Packages**
-- Periods roll: one ends with each season. A package affects a period if it changes any line of the squad's totals in one of its seasons, even if another line makes up for it. So forecasts have to run past the last season that it changes, by a period less one season.
+- A package affects a period even if one line of the squad's totals makes up for another. So forecasts have to run past the last season that it changes, by a period less one season.
 - A signing who costs exactly what a sold player would have doesn't change the seasons after the sale. So the swap can be committed though a later period is over the cap or has no forecast, while the same deal at a pound less in wages can't.
-- A package that helps a period which is over the cap, but not by enough, can't be committed. If such a sale happens anyway, finance records it on the player.
-- A sale counts at any price and in any open month, whether or not a buyer has agreed. Only the director judges that.
-- A commit is tested against the books as they are then. It isn't refused because they've changed since the director read the assessment, so it may leave less headroom than they saw.
-- An analyst who has since become a director may commit a package that they wrote.
-- The current season and month are whichever finance says, and not the clock's. A move dated in an earlier season gets 409 `season_closed`, and one in an earlier month of this season gets 409 `month_closed`. The current month is open. A signing, an extension or a loan in is dated by its contract's `from`, and a loan out by its own.
+- The current season and month are whichever finance says, and not the clock's. A move dated in an earlier season gets 409 `season_closed`, and one in an earlier month of this season gets 409 `month_closed`. A signing, an extension or a loan in is dated by its contract's `from`, and a loan out by its own.
 - Moves are made in order. A package whose moves can't be made isn't saved, and one that the books or the month have since overtaken gets 409 when it's assessed or committed. Its author can still revise or discard it.
+- A revision with no `version`, or a null one, gets its 400 where a stale one would get 409: after `committed` and `not_yours`. Any other 400 comes before those.
+- A quote is null if a period without that sale is over the cap, a forecast is missing, a sell-on share of 100% would take all of the gain that's needed, or the price would be over £100 billion.
+
+**Players and their ids**
+- A player's id is 1 to 64 lower-case letters, digits or hyphens, chosen by whoever enters him. A player who is sold and bought back needs a new one, and so does every `loan_in`.
+- Once anyone has been deleted, a new player's `version` doesn't start at 1.
+- `has_history` goes by the dates alone, so it applies even if the player has cost nothing, or his loan in was cancelled.
 - A trial's `no_such_player` for an id that has been used again comes before any other refusal of its moves, and lasts even if the newcomer is deleted too. Until the id is used again, a `sign` that was to buy the deleted player signs a new one.
 - A trial that brings a player in under a free id was saved for nobody in the books. So its `sign` buys a namesake who has been borrowed under that id since.
-- A trial from before the upgrade that brought rule 13 is for the players who were in the books at that upgrade. If it needs one who had already been deleted, it doesn't act on the next to have his id.
-- A revision with no `version`, or a null one, gets its 400 where a stale one would get 409: after `committed` and `not_yours`. Any other 400 comes before those.
-- With several sales, each one's lowest price holds the others at the package's prices. It's null if a period without that sale is over the cap, a forecast is missing, a sell-on share of 100% would take all of the gain that's needed, or it would be over £100 billion, which can't be entered.
-- A committed package keeps the figures that it was committed on, whatever finance sets later.
-- A player's id is 1 to 64 lower-case letters, digits or hyphens, chosen by whoever enters him. A player who is sold and bought back needs a new one.
+- If a trial from before the upgrade that brought rule 13 needs a player who had already been deleted by then, it doesn't act on the next to have his id.
 
 **Finance and accounts**
-- Finance's entries aren't tested against the cap, and may put the club over it. Finance may correct any player in any month, including what a committed package did to him, but can't delete one who is in a committed package.
-- `has_history` goes by the dates alone, so it applies even if the player has cost nothing, or his loan in was cancelled.
-- The cap and the forecasts have no version, so the later of two edits wins, even if it reopens a closed month or season. A `current_month` of `null` counts as sent, and means July.
-- A player's `version` only goes up. Once anyone has been deleted, a new player's doesn't start at 1.
-- Each person has one role, and the admin has none, so can't read the books from that account.
-- A serving admin is trusted. They can make themselves an account in any role, and they choose each first password, which nobody has to change.
-- No request removes an admin. Only a start with a new `ADMIN_NAME` does, and it removes every earlier one. If an earlier release left several admins, they all serve until then.
-- Removing someone deletes their trials, and keeps their committed packages. If an analyst moves to another role, their trials stay as they are.
+- The cap and the forecasts have no version, so the later of two edits wins, even if it reopens a closed season. A forecast can't be deleted.
+- A serving admin is trusted, and can make themselves an account in any role. They choose each first password, which nobody has to change.
+- No request removes an admin. If an earlier release left several, they all serve until they're replaced.
+- A committed package outlasts its author's account. An analyst who moves to another role keeps their trials, but can't revise or discard them.
 
 **Limits**
-- Amounts go up to £100 billion, seasons from 2000 to 2099, and a period has 1 to 10 seasons. A period that runs outside those seasons can't be forecast, so a package that affects one never fits. A forecast can be replaced, but not deleted.
-- The books hold 2,000 players, each with 20 extensions, 100 bonuses and 20 loans out, including cancelled ones. Those who have been sold or were only borrowed count, and no move adds a player once the books are full. An analyst may keep 1,000 trials, each with 100 moves. A name has up to 200 bytes, and a request up to 64 KiB.
+- Amounts go up to £100 billion, seasons from 2000 to 2099, and a period has 1 to 10 seasons. A period that runs outside those seasons can't be forecast, so a package that affects one never fits.
+- Players who have been sold or were only borrowed count toward the books' 2,000, and no move adds a player once they're full. Each may have 20 extensions, 100 bonuses and 20 loans out, including cancelled ones.
+- A package has up to 100 moves, a name up to 200 bytes, and a request up to 64 KiB.

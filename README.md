@@ -31,7 +31,7 @@ done
 finance=$(login finance) analyst=$(login analyst) director=$(login director)
 ```
 
-Finance allows a loss of £105m over three seasons, less £22m for each of them that the club spends relegated, and says that it's January 2027. It forecasts each season in both divisions, leaving out the players' costs, and enters one player:
+Finance allows a loss of £105m over three seasons, less £22m for each of them that the club spends relegated, and says that it's January 2027. It forecasts each season in both divisions, and enters one player. A forecast's `other_costs` leaves out the players who are in the books.
 
 ```sh
 call $finance PUT /cap '{"current_season":2026,"period_seasons":3,"max_loss":105000000,"relegation_cut":22000000,
@@ -214,7 +214,7 @@ A package has a `name` and a list of `moves`. Each move has a `type`, a `player`
 
 To buy a borrowed player, `sign` him with the same id and exactly the same `name`. Any other name gets 409 `player_exists`. That can't tell namesakes apart, so give two players who share a name different ids.
 
-Only its author revises or discards a trial. A revision or a commit needs the `version` that you read. It gets 400 without one, and 409 `stale_version` with any but the latest. A committed package's assessment keeps the figures that it was committed on.
+Only its author revises or discards a trial. A revision or a commit needs the `version` that you read. It gets 400 without one, and 409 `stale_version` with any but the latest. A commit is tested against the books as they are then, so it may leave less headroom than the director saw. A committed package's assessment keeps the figures that it was committed on.
 
 A trial is for the players who had its ids when it was last saved. If one is deleted and his id is used again, its assessment and commit get 409 `no_such_player` until its author revises it. A correction or a committed deal doesn't make him someone else. A trial from a release that didn't record this is for the players who were in the books at the upgrade.
 
