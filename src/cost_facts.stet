@@ -62,7 +62,10 @@ proof fn costs_nothing_before_he_starts(player: Player, when: Month) {
     prove every at: Int, line: Line {
       if at < month_number(when) { player.cost_in_month(at, line) == 0 }
     } by {
+      // He's owed nothing in full,
       nothing_is_due_before_purchase(player, player.extensions.size + 1, at, :full)
+
+      // or after his cut.
       nothing_is_due_before_purchase(player, player.extensions.size + 1, at, :relegated)
       if at < month_number(when) and (player.fee, player.contract) is (some(fee), some(contract)) {
         value_starts_at_fee(fee, contract, player.extensions, at)

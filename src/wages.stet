@@ -99,6 +99,7 @@ fn Term.add_wages(self, edit wages: List<WageParts>, share: Share) {
   (from, to) = (max(@start(), share.from), min(@end(), share.to))
   if to <= from { return }
   for season in season_at(from)..season_at(to - 1) + 1 {
+    // The earlier seasons have had their share, and the rest are untouched.
     invariant every i, parts in wages {
       if first_season + i < season {
         @was_added((old wages)[i], parts, share, first_season + i)
